@@ -1,0 +1,37 @@
+// The stored data, and the rules that every change to it has to pass.
+import server/saved_state { Tx }
+import server/store
+
+// A college's short name in paths, such as "nit-trichy".
+pub type CollegeCode = Text
+  where is_college_code(it), "must be 1 to 40 lower-case letters, digits and hyphens"
+
+fn is_college_code(code: Str) -> Bool {
+  1 <= code.size <= 40 and code.bytes.all(byte => byte is 'a'..='z' | '0'..='9' | '-')
+}
+
+pub type CollegeName = Text where not it.is_blank() and it.size <= 200, "must be 1 to 200 bytes"
+pub data College { name: CollegeName }
+
+// The role in server/members of the firm's admin.
+pub const admin_role = 1
+
+pub type State {
+  pub colleges: store.Table<Text, College> = store.Table(),  // by code
+}
+
+pub State is store.Tables
+
+pub const database = saved_state.Database<State>.new()
+
+pub State is saved_state.Stored {
+  keeps_members = true
+
+  fn rules(before: State, after: State, edit tx: Tx) {
+    // A new table won't compile until it's listed here.
+    State { colleges } = after
+
+    by_admin = colleges.all_changes(before.colleges, (_, _, _) => tx.role >= admin_role)
+    tx.guard_rule("only the admin changes colleges", by_admin)
+  }
+}
