@@ -16,7 +16,11 @@ pub data College { name: CollegeName }
 // The role in server/members of the firm's admin.
 pub const admin_role = 1
 
+// What an account is for. An officer's role holds their college's code. The admin has no Role.
+pub type Role = recruiter | officer(Text)
+
 pub type State {
+  pub roles: store.Table<Text, Role> = store.Table(),        // by member id
   pub colleges: store.Table<Text, College> = store.Table(),  // by code
 }
 
@@ -29,9 +33,10 @@ pub State is saved_state.Stored {
 
   fn rules(before: State, after: State, edit tx: Tx) {
     // A new table won't compile until it's listed here.
-    State { colleges } = after
+    State { roles, colleges } = after
 
     by_admin = colleges.all_changes(before.colleges, (_, _, _) => tx.role >= admin_role)
-    tx.guard_rule("only the admin changes colleges", by_admin)
+      and roles.all_changes(before.roles, (_, _, _) => tx.role >= admin_role)
+    tx.guard_rule("only the admin changes colleges and roles", by_admin)
   }
 }
