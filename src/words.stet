@@ -1,0 +1,129 @@
+// Splits names, roll numbers and filenames into words, and says which words are alike.
+import text_search
+import unicode
+
+// A run of letters or of digits, in lower case and without accents. It's attached if nothing
+// separates it from the piece before, as with the "cs" and the "045" of "21CS045".
+pub data Piece { text: Text, is_number: Bool, is_attached: Bool }
+
+type CharKind = capital | letter | digit | separator
+
+fn kind_of(char: Char) -> CharKind {
+  if char.is_digit() { return :digit }
+  match unicode.category(char) {
+    :uppercase_letter | :titlecase_letter => :capital
+    // The vowel signs of Indian scripts are marks. Their digits count as letters, so that a number
+    // that's written in them is an unknown word, and isn't dropped.
+    :lowercase_letter | :modifier_letter | :other_letter => :letter
+    :nonspacing_mark | :spacing_mark | :decimal_number => :letter
+    else => :separator
+  }
+}
+
+// Capitals start a piece in "rahulSharma", and the last of several does in "RKSharma".
+table starts_piece(before: CharKind, here: CharKind, after: CharKind) -> Bool {
+  :digit              | :digit   | _       => false
+  :letter or :capital | :letter  | _       => false
+  :capital            | :capital | :letter => true
+  :capital            | :capital | _       => false
+  _                   | _        | _       => true
+}
+
+pub fn pieces(text: Str) -> List<Piece> {
+  chars = unicode.nfkc(text).char_list()
+  kinds = chars.map(char => kind_of(char))
+  var found = List<Piece>()
+  for at, kind in kinds {
+    if kind is :separator { continue }
+    before = kinds.get(at - 1) else :separator
+    if starts_piece(before, kind, kinds.get(at + 1) else :separator) {
+      found.push(Piece {
+        text: "",
+        is_number: kind is :digit,
+        is_attached: before is not :separator,
+      })
+    }
+
+    found[found.size - 1].text.push_char(chars[at])
+  }
+
+  for edit piece in found { piece.text = text_search.fold(piece.text) }
+  found.retain(piece => not piece.text.is_empty())  // A lone accent folds to nothing.
+  found
+}
+
+// What identifies a roll number, so that "21/CS/045" and "21cs045" are the same one.
+pub fn roll_key(roll: Str) -> Text { pieces(roll).map(piece => piece.text).join("") }
+
+pub type Word { pub readonly text: Text, pub readonly letters: List<Char>, sound: Text }
+  where not letters.is_empty()
+
+pub fn Word.new(text: Str) -> Word {
+  require not text.is_empty()
+
+  Word { text, letters: text.char_list(), sound: sound_of(text) }
+}
+
+pub fn Word.is_initial(self) -> Bool { @letters.size == 1 }
+
+// Indian names have several usual spellings in Latin letters, such as Pooja and Puja.
+const same_sounds: List<(Text, Text)> = [
+  ("ksh", "x"),
+  ("oo", "u"),
+  ("ee", "i"),
+  ("aa", "a"),
+  ("w", "v"),
+  ("th", "t"),
+  ("sh", "s"),
+  ("dh", "d"),
+  ("bh", "b"),
+]
+
+fn sound_of(text: Str) -> Text {
+  var sound: Text = text
+  for (spelling, plain) in same_sounds { sound = sound.replace(spelling, plain) }
+  sound
+}
+
+// The parts of a person's name. A short part with no vowel, as in "Priya KS", is initials.
+pub fn name_parts(name: Str) -> List<Word> {
+  var parts = List<Word>()
+  for piece in pieces(name) {
+    if piece.is_number { continue }
+    if piece.text.size <= 3 and piece.text.bytes.all(byte => consonants.has(byte)) {
+      for letter in piece.text.chars { parts.push(Word("{letter}")) }
+    } else {
+      parts.push(Word(piece.text))
+    }
+  }
+
+  parts
+}
+
+const consonants = ascii_set("bcdfghjklmnpqrstvwxz")
+
+// Whether two different words could be one name. A typo has to leave the first letter alone, and a
+// short word gets none, since Tarun isn't Varun and Amit isn't Ajit.
+pub fn Word.is_misspelling_of(self, other: Word) -> Bool {
+  if @is_initial() or other.is_initial() or @text == other.text { return false }
+  if @sound == other.sound { return true }
+  longer = max(@letters.size, other.letters.size)
+  typos = if longer >= 9 { 2 } else if longer >= 5 { 1 } else { 0 }
+  @letters[0] == other.letters[0] and is_within_typos(@letters, other.letters, typos)
+}
+
+// A typo adds, drops or changes a letter, or swaps two neighbors.
+fn is_within_typos(a: [Char], b: [Char], typos: Int) -> Bool {
+  if (a.size - b.size).abs() > typos { return false }
+  var same = 0
+  while same < a.size and same < b.size and a[same] == b[same] { same += 1 }
+  if same == a.size or same == b.size { return true }
+  if typos == 0 { return false }
+
+  (x, y) = (a[same..], b[same..])
+  is_swap = x.size >= 2 and y.size >= 2 and x[0] == y[1] and x[1] == y[0]
+  is_within_typos(x[1..], y[1..], typos - 1)
+    or is_within_typos(x[1..], y, typos - 1)
+    or is_within_typos(x, y[1..], typos - 1)
+    or (is_swap and is_within_typos(x[2..], y[2..], typos - 1))
+}
