@@ -1,5 +1,9 @@
-// Who may do what. Handlers don't test the caller themselves.
+// Who may do what. Handlers don't test the caller themselves, and can look inside a college's rows
+// only through this module.
+import error
 import server/http { SignedIn }
+import server/private_rows { Private, Reader }
+import ./roster { Student }
 import ./state { admin_role, State }
 
 // An officer knows only their own college. Recruiters and the admin know them all.
@@ -9,4 +13,32 @@ pub fn sees_college(state: State, caller: SignedIn<Text>, college: Str) -> Bool 
     some(:recruiter) => true
     none => caller.role >= admin_role
   }
+}
+
+// The right to read and change one college's rows.
+pub check Officer { reader: Reader }
+
+// Another college gets 404 from an officer, as if it didn't exist.
+pub fn officer(state: State, member_id: Str, college: Str) -> Officer {
+  claim succeeds == (state.roles.row(member_id) is some(:officer(own)) and own == college)
+  claim if succeeds { result.reader.owner == college }
+
+  some(:officer(own)) = state.roles.get(member_id)
+    else fail error.forbidden("only the college's placement officers may do that")
+  if own != college { fail error.not_found() }
+  Officer { reader: private_rows.read_as(college) }
+}
+
+pub fn Officer.college(self) -> Str { @reader.owner }
+
+// The key of one of the college's rows.
+pub fn Officer.key(self, id: Str) -> (Text, Text) { (@college(), id) }
+
+// `stored` has to come from under the college's key.
+pub fn Officer.open<T>(self, stored: Private<T>) -> read T {
+  stored.read(@reader) else panic("a row under a college's key belongs to that college")
+}
+
+pub fn Officer.students(self, state: State) -> List<Student> {
+  state.students.all().under(@college()).map(row => copy @open(row.value()))
 }

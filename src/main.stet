@@ -6,14 +6,21 @@ import server/auth
 import server/config
 import server/http
 import server/members
+import server/private_rows
 import server/saved_state
+import ./access
 import ./accounts
 import ./colleges
 import ./state { admin_role, database }
+import ./students
+
+// A college's rows can only be read for one of its officers.
+claim never uses private_rows.read_as except [access.officer]
 
 fn add_routes(edit router: http.Router<Text>) {
   accounts.add_routes(edit router)
   colleges.add_routes(edit router)
+  students.add_routes(edit router)
   router.health("/healthz", () => true)
 }
 

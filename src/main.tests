@@ -82,3 +82,38 @@ test "a new password ends the old sessions, and so does removal" with scenarios 
     expect admin.delete("/accounts/{id}").status() == 404
   })
 }
+
+fn put_roster(officer: TestClient, college: Str, rows: Str) -> Reply {
+  officer.put("/colleges/{college}/roster", "roll,name\n{rows}", :text)
+}
+
+test "a new roster replaces the last, and a bad one changes nothing" with scenarios {
+  with_server(() => {
+    officer = add_college("nitt")
+    expect put_roster(officer, "nitt", "1,Om\n2,Anu\n3,Ravi").int_at("added") == 3
+    changed = put_roster(officer, "nitt", "1,Om\n2,Anu K\n4,Zoya")
+    expect changed.body == `{"students":3,"added":1,"removed":1,"changed":1}`
+    refused = put_roster(officer, "nitt", "5,Dev\n5,Ira")
+    expect refused.status() == 400
+    expect refused.text_at("message") == "line 3: the roll number is also on line 2"
+
+    first = officer.get("/colleges/nitt/students?limit=2")
+    expect first.text_at("students.1.name") == "Anu K"
+    rest = officer.get("/colleges/nitt/students?from={first.text_at("next")}")
+    expect rest.int_at("students.size") == 1 and rest.text_at("students.0.name") == "Zoya"
+  })
+}
+
+test "only a college's officers see or change its roster" with scenarios {
+  with_server(() => {
+    _ = add_college("nitt")
+    for (other, status) in [
+      (add_college("rvce"), 404),
+      (add_recruiter(), 403),
+      (log_in("boss"), 403),
+    ] {
+      expect put_roster(other, "nitt", "1,Om").status() == status
+      expect other.get("/colleges/nitt/students").status() == status
+    }
+  })
+}

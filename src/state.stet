@@ -1,6 +1,8 @@
 // The stored data, and the rules that every change to it has to pass.
+import server/private_rows { Private }
 import server/saved_state { Tx }
 import server/store
+import ./roster { Student }
 
 // A college's short name in paths, such as "nit-trichy".
 pub type CollegeCode = Text
@@ -22,6 +24,9 @@ pub type Role = recruiter | officer(Text)
 pub type State {
   pub roles: store.Table<Text, Role> = store.Table(),        // by member id
   pub colleges: store.Table<Text, College> = store.Table(),  // by code
+
+  // By college and `Student.key`.
+  pub students: store.Table<(Text, Text), Private<Student>> = store.Table(),
 }
 
 pub State is store.Tables
@@ -33,10 +38,21 @@ pub State is saved_state.Stored {
 
   fn rules(before: State, after: State, edit tx: Tx) {
     // A new table won't compile until it's listed here.
-    State { roles, colleges } = after
+    State { roles, colleges, students } = after
 
     by_admin = colleges.all_changes(before.colleges, (_, _, _) => tx.role >= admin_role)
       and roles.all_changes(before.roles, (_, _, _) => tx.role >= admin_role)
     tx.guard_rule("only the admin changes colleges and roles", by_admin)
+
+    own_students = students.all_changes(before.students, ((college, _), _, row) => {
+      may_save(before.roles.get(tx.user_id), college, row?.owner)
+    })
+
+    tx.guard_rule("only a college's officers change its roster", own_students)
   }
+}
+
+// Whether `role` may save a row of `owner`'s under a college's key. A removed row has no owner.
+fn may_save(role: Role?, college: Str, owner: Text?) -> Bool {
+  role is some(:officer(own)) and own == college and (owner is none or owner == some(own))
 }

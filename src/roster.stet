@@ -1,0 +1,87 @@
+// A college's students, and the CSV file that lists them.
+import csv
+import error
+import json { Json }
+import unicode
+import ./words
+
+pub const max_students = 5_000
+const max_roll_bytes = 40
+const max_name_bytes = 200
+const max_name_parts = 12
+const max_columns = 200
+
+// Both fields are as the roster spells them.
+pub data Student { roll: Text, name: Text }
+pub Student is Json
+
+pub fn Student.key(self) -> Text { words.roll_key(@roll) }
+
+// Headings are compared without their case, spaces or punctuation. The first that's found is used.
+const roll_headings: List<Text> = [
+  "roll", "rollno", "rollnumber", "usn", "regno", "registernumber", "registrationnumber",
+]
+
+const name_headings: List<Text> = ["studentname", "fullname", "name"]
+
+// Fails with a 400 that names the first bad line. No two of the students have the same key.
+pub fn read_csv(bytes: [u8]) -> List<Student> {
+  text = bytes.utf8() else fail bad_roster("the roster must be a CSV file in UTF-8")
+  read_rows(text) catch csv.ParseError(e) { fail bad_roster("line {e.line}: {e.kind.message()}") }
+}
+
+fn read_rows(text: Str) -> List<Student> {
+  var rows = csv.named_reader(text, csv.guess_separator(text), max_columns)
+  roll_column = find_column(rows.names, roll_headings)
+    else fail bad_roster("the first line needs a column called roll")
+  name_column = find_column(rows.names, name_headings)
+    else fail bad_roster("the first line needs a column called name")
+
+  var students = List<Student>(), line_of_key = Map<Text, Int>()
+  while rows.next() {
+    // A spreadsheet saves a blank row as ",".
+    if rows.row.all(cell => cell.is_blank()) { continue }
+    student = Student {
+      roll: unicode.trim(rows.row[roll_column]),
+      name: unicode.trim(rows.row[name_column]),
+    }
+
+    if fault_of(student) is some(fault) { fail bad_roster("line {rows.line}: {fault}") }
+    if line_of_key.get(student.key()) is some(earlier) {
+      fail bad_roster("line {rows.line}: the roll number is also on line {earlier}")
+    }
+
+    if students.size == max_students {
+      fail bad_roster("a roster can have at most {max_students} students")
+    }
+
+    line_of_key[student.key()] = rows.line
+    students.push(student)
+  }
+
+  students
+}
+
+fn find_column(headings: [Text], wanted: [Text]) -> Int? {
+  keys = headings.map(heading => words.roll_key(heading))
+  wanted.filter_map(heading => keys.find(heading)).first()
+}
+
+fn fault_of(student: Student) -> error.Sentence? {
+  if student.roll.size > max_roll_bytes { return "the roll number is over {max_roll_bytes} bytes" }
+  if student.name.size > max_name_bytes { return "the name is over {max_name_bytes} bytes" }
+
+  // Without a digit, a roll number couldn't be told from a name in a filename.
+  if not words.pieces(student.roll).any(piece => piece.is_number) {
+    return "the roll number needs a digit"
+  }
+
+  part_count = words.name_parts(student.name).size
+  if part_count == 0 { return "the name needs a letter" }
+  if part_count > max_name_parts { return "the name has over {max_name_parts} parts" }
+  none
+}
+
+fn bad_roster(take reason: error.Sentence) -> error.Error {
+  error.bad_request(reason, code: "bad_roster")
+}

@@ -1,0 +1,36 @@
+fn refusal(text: Str) -> Text {
+  _ = read_csv(text) catch e { return e.public_message() }
+  "accepted"
+}
+
+test "a spreadsheet's roster is read, whatever else is in it" {
+  text =
+    "\u{feff}S.No,Name,Roll No.\r\n1,\"Sharma, Rahul\", 21/CS/045 \r\n,,\r\n2,Priya S,21CS046\r\n"
+  expect read_csv(text) == [
+    Student { roll: "21/CS/045", name: "Sharma, Rahul" },
+    Student { roll: "21CS046", name: "Priya S" },
+  ]
+
+  expect read_csv("USN;Student Name\n1;Om") == [Student { roll: "1", name: "Om" }]
+  expect read_csv("roll,name\n").is_empty()
+}
+
+test "a bad roster is refused with its line" {
+  expect refusal("") == "the first line needs a column called roll"
+  expect refusal("roll,email\n") == "the first line needs a column called name"
+  expect refusal("roll,name\n21CS1,A\n21-cs-1,B") == "line 3: the roll number is also on line 2"
+  expect refusal("roll,name\nRahul,21CS1") == "line 2: the roll number needs a digit"
+  expect refusal("roll,name\n1, ") == "line 2: the name needs a letter"
+  expect refusal("roll,name\n1,{"a ".repeat(13)}") == "line 2: the name has over 12 parts"
+  expect refusal("roll,name\n1,\"Om") == "line 2: a quote isn't closed"
+  expect read_csv([0xff]) fails error.Error { status: 400, .. }
+}
+
+test "a roster has at most 5,000 students" {
+  var text = "roll,name\n"
+  for roll in 0..5_000 { text.add("{roll},Om\n") }
+  expect read_csv(text).size == 5_000
+  expect refusal("{text}5000,Om") == "a roster can have at most 5000 students"
+}
+
+test "any rows are either read or refused" (rows: Text) { _ = refusal("roll,name\n{rows}") }
