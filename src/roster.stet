@@ -3,7 +3,7 @@ import csv
 import error
 import json { Json }
 import unicode
-import ./words
+import ./words { Word }
 
 pub const max_students = 5_000
 const max_roll_bytes = 40
@@ -16,6 +16,49 @@ pub data Student { roll: Text, name: Text }
 pub Student is Json
 
 pub fn Student.key(self) -> Text { words.roll_key(@roll) }
+
+// A student, with what filenames are compared to.
+pub data Entry { student: Student, key: Text, parts: List<Word> }
+
+// One college's students, prepared for matching.
+pub type Roster {
+  pub readonly entries: List<Entry> = [],
+  positions: Map<Text, Size> = Map(),  // by key
+  name_parts: Set<Text> = Set(),
+  roll_shapes: Set<Text> = Set(),
+  pub readonly longest_key: Size = 0,
+}
+
+pub fn Roster.new(students: [Student]) -> Roster {
+  var roster = Roster {}
+  for position, student in students {
+    entry = Entry { student, key: student.key(), parts: words.name_parts(student.name) }
+    if roster.positions.has(entry.key) { panic("a roster's roll numbers are unique") }
+    roster.positions[entry.key] = position
+    for part in entry.parts { roster.name_parts.add(part.text) }
+    roster.roll_shapes.add(shape_of(entry.key))
+    roster.longest_key = max(roster.longest_key, entry.key.size)
+    roster.entries.push(entry)
+  }
+
+  roster
+}
+
+pub fn Roster.find(self, key: Str) -> read Entry? { @entries[try @positions.get(key)] }
+
+pub fn Roster.has_name_part(self, word: Str) -> Bool { @name_parts.has(word) }
+
+// Whether `key` has its letters and digits where some student's roll number does.
+pub fn Roster.has_roll_shaped_like(self, key: Str) -> Bool { @roll_shapes.has(shape_of(key)) }
+
+fn shape_of(key: Str) -> Text {
+  var shape = ""
+  for byte in key.bytes {
+    shape.push(if byte.is_digit() { '9' } else { 'a' })
+  }
+
+  shape
+}
 
 // Headings are compared without their case, spaces or punctuation. The first that's found is used.
 const roll_headings: List<Text> = [
