@@ -1,0 +1,141 @@
+// Decides whether a filename names one student clearly enough to be linked with no officer's help.
+import ./clues { Clues, Revision }
+import ./evidence { Finding }
+import ./roster { Entry, Roster }
+
+// A student needs this score, and this lead over every other student.
+pub const required_score = 50
+pub const required_margin = 15
+
+pub table Doubt         | meaning: Str {
+  no_match              | "Nothing in the filename points to a student on the roster."
+  weak_match            | "The filename says too little to be sure of the student."
+  too_close             | "No student leads by the required margin."
+  roll_contradicts_name | "The roll number is one student's, but the name doesn't agree with it."
+  several_rolls         | "The filename has more than one student's roll number."
+  unknown_roll          | "The filename seems to have a roll number that isn't on the roster."
+}
+
+// `clear` holds the student's key.
+pub type Verdict = clear(Text) | doubtful(Doubt)
+pub data Assessment { verdict: Verdict, revision: Revision }
+
+pub fn assess(filename: Str, roster: Roster) -> Assessment {
+  // Only a student of this roster is ever chosen.
+  claim if result.verdict is :clear(key) { roster.entries.any(entry => entry.key == key) }
+
+  found = clues.read(filename, roster)
+  verdict: Verdict = match choose(roster.entries.map(entry => fit_of(found, entry, roster))) {
+    :student(at) => :clear(roster.entries[at].key)
+    :nobody(doubt) => :doubtful(doubt)
+  }
+
+  Assessment { verdict, revision: found.revision }
+}
+
+// How well a filename fits one student.
+data Fit {
+  score: Int,
+  name_score: Int,  // the score without its points for roll numbers
+  has_roll: Bool,   // Their roll number is in the filename.
+  // So is something like a roll number that's nobody's, nor the end of theirs.
+  has_unknown_roll: Bool,
+  has_extra_word: Bool,
+  name_clashes: Bool,
+}
+
+fn fit_of(found: Clues, entry: Entry, roster: Roster) -> Fit {
+  findings = evidence.findings(found, entry, roster)
+  Fit {
+    score: findings.sum(finding => finding.kind.points),
+    name_score: findings.sum(finding => if finding.kind.is_about_roll() {
+      0
+    } else {
+      finding.kind.points
+    }),
+    has_roll: found.rolls.any(roll => roll.key == entry.key),
+    has_unknown_roll: found.strays.any(stray => not entry.key.ends_with(stray)),
+    has_extra_word: findings.any(finding => finding.kind is :extra_word),
+    name_clashes: findings.any(finding => finding.kind is :clash),
+  }
+}
+
+// `student` holds a position on the roster.
+type Choice = student(Size) | nobody(Doubt)
+
+// `fits` has an item for every student on the roster.
+fn choose(fits: [Fit]) -> Choice {
+  // A student is chosen only with 50 points, and a lead of 15 over everyone else.
+  claim if result is :student(at) { at < fits.size and leads(fits, at) }
+
+  // Nobody is chosen if the name goes against a roll number, however high a score is.
+  claim every at in 0..fits.size {
+    if fits[at].has_roll and is_contradicted(fits, at) {
+      result is :nobody(:roll_contradicts_name | :several_rolls)
+    }
+  }
+
+  // A file with one student's roll number never goes to another student.
+  claim if result is :student(at) {
+    not fits[at].has_unknown_roll and every other in 0..fits.size {
+      if fits[other].has_roll { other == at }
+    }
+  }
+
+  // A file that passes all of those isn't left for an officer.
+  claim every at in 0..fits.size {
+    if leads(fits, at) and is_beyond_doubt(fits, at) { result is :student(chosen) and chosen == at }
+  }
+
+  leader_at = fits.find_max_by(fit => fit.score) else return :nobody(:no_match)
+  if fits.find_where(fit => fit.has_roll) is some(holder_at) {
+    if fits.find_last_where(fit => fit.has_roll) != some(holder_at) {
+      return :nobody(:several_rolls)
+    }
+
+    holder = fits[holder_at]
+    if holder_at != leader_at or holder.name_clashes or fits.any(rival => outdoes(rival, holder)) {
+      return :nobody(:roll_contradicts_name)
+    }
+  }
+
+  leader = fits[leader_at]
+  if leader.has_unknown_roll { return :nobody(:unknown_roll) }
+  if leader.score <= 0 { return :nobody(:no_match) }
+  if leader.score < required_score { return :nobody(:weak_match) }
+  for at, rival in fits {
+    if at != leader_at and rival.score > leader.score - required_margin {
+      return :nobody(:too_close)
+    }
+  }
+
+  :student(leader_at)
+}
+
+// Whether the name in the filename is the rival's more than it's the roll number's holder's.
+fn outdoes(rival: Fit, holder: Fit) -> Bool {
+  not rival.has_roll
+    and (rival.name_score >= holder.name_score + required_margin
+      or (holder.has_extra_word and rival.name_score >= required_score))
+}
+
+spec fn leads(fits: [Fit], at: Int) -> Bool {
+  fits[at].score >= 50
+    and every other in 0..fits.size { other == at or fits[at].score - fits[other].score >= 15 }
+}
+
+// The name clashes with this student's, or fits a classmate's better by the margin, or has a word
+// that isn't this student's and is enough to name a classmate.
+spec fn is_contradicted(fits: [Fit], at: Int) -> Bool {
+  fits[at].name_clashes or any other in 0..fits.size {
+    other != at
+      and (fits[other].name_score - fits[at].name_score >= 15
+        or (fits[at].has_extra_word and fits[other].name_score >= 50))
+  }
+}
+
+spec fn is_beyond_doubt(fits: [Fit], at: Int) -> Bool {
+  not fits[at].has_unknown_roll and every other in 0..fits.size {
+    if fits[other].has_roll { other == at and not is_contradicted(fits, at) }
+  }
+}

@@ -1,0 +1,131 @@
+import ./roster { Student }
+
+fn class() -> Roster {
+  Roster(roster.read_csv("""
+    roll,name
+    21CS001,Rahul Sharma
+    21CS002,Priya Nair
+    21CS003,Priya Menon
+    21CS004,Amit Kumar
+    21CS005,Amit Kumar
+    21CS006,K. S. Lakshmi
+    21CS007,Venkata Saikrishna Reddy
+    21CS008,Ramesh
+    21CS009,Pooja Kumari
+    21CS010,Anjali Deshpande
+    21CS011,Anjali Desai
+    21CS012,Rahul Varma
+    21CS013,Rahul Verma
+    21CS014,अनन्या गुप्ता
+    """))
+}
+
+// The student's key, or the doubt's name.
+fn outcome(filename: Str, roster: Roster = class()) -> Text {
+  match assess(filename, roster).verdict {
+    :clear(key) => key
+    :doubtful(doubt) => "{doubt.name}"
+  }
+}
+
+test "careless filenames are linked" {
+  (filename, key) = each(
+    ("Rahul_Sharma_Resume_FINAL (2).pdf", "21cs001"),
+    ("sharma rahul cv.docx", "21cs001"),
+    ("rahulsharmaresume.pdf", "21cs001"),
+    ("R.Sharma.pdf", "21cs001"),
+    ("Rahul_Shrama_2027.pdf", "21cs001"),
+    ("Rahul Sharma Infosys.pdf", "21cs001"),
+    ("21-cs-001.pdf", "21cs001"),
+    ("21CS001_RS_final.pdf", "21cs001"),
+    ("PriyaN.pdf", "21cs002"),
+    ("Priya 003.pdf", "21cs003"),
+    ("Amit_Kumar_21CS005.pdf", "21cs005"),
+    ("laxmi ks.pdf", "21cs006"),
+    ("Sai Krishna Reddy.pdf", "21cs007"),
+    ("Ramesh.pdf", "21cs008"),
+    ("Puja_Kumari.pdf", "21cs009"),
+    ("Rahul Verma.pdf", "21cs013"),  // Its lead over Rahul Varma is exactly the margin.
+    ("गुप्ता_अनन्या.pdf", "21cs014"),
+  )
+
+  expect outcome(filename) == key
+}
+
+test "doubtful filenames aren't" {
+  (filename, doubt) = each(
+    ("resume_final.pdf", "no_match"),
+    ("Zoya Khan.pdf", "no_match"),
+    ("", "no_match"),
+    ("Pooja.pdf", "weak_match"),
+    ("VSR.pdf", "weak_match"),
+    ("Priya Iyer.pdf", "no_match"),
+    ("Amit Kumar.pdf", "too_close"),
+    ("Anjali D.pdf", "too_close"),
+    ("Rahul Virma.pdf", "too_close"),
+    ("21CS001_Priya_Nair.pdf", "roll_contradicts_name"),
+    ("21CS002_Priya_Menon.pdf", "roll_contradicts_name"),
+    ("21CS002_Priya_M.pdf", "roll_contradicts_name"),
+    ("21CS001_Zoya.pdf", "roll_contradicts_name"),
+    ("21CS012_Rahul_Verma.pdf", "roll_contradicts_name"),
+    ("21CS001_Rahul_Sharma_Priya_Nair.pdf", "roll_contradicts_name"),
+    ("21CS001_21CS002.pdf", "several_rolls"),
+    ("21CS099_Rahul_Sharma.pdf", "unknown_roll"),
+    ("Rahul Sharma 002.pdf", "unknown_roll"),
+  )
+
+  expect outcome(filename) == doubt
+}
+
+expect outcome("Rahul Sharma.pdf", Roster([])) == "no_match"
+
+test "a count that happens to be a roll number needs the name too" {
+  numbered = Roster(roster.read_csv("roll,name\n1,Rahul Sharma\n2,Priya Nair"))
+  expect outcome("resume 2.pdf", numbered) == "weak_match"
+  expect outcome("Priya 2.pdf", numbered) == "2"
+  expect outcome("Rahul Sharma 2.pdf", numbered) == "roll_contradicts_name"
+  expect outcome("Rahul Sharma (2).pdf", numbered) == "1"
+}
+
+test "a roll number with a classmate's name always goes to review" {
+  roster = class()
+  for holder in roster.entries {
+    for named in roster.entries {
+      (roll, name) = (holder.student.roll, named.student.name)
+      expected = if name == holder.student.name { holder.key } else { "roll_contradicts_name" }
+      expect outcome("{roll}_{name}.pdf", roster) == expected
+      expect outcome("final {name.upper_ascii()} {roll} v2.pdf", roster) == expected
+    }
+  }
+}
+
+// With so few names, classmates often share one, or differ by a letter or an initial.
+type NamePart = rahul | rahil | kumar | kumari | sharma | priya | r | k
+type Name = List<NamePart> where 1 <= it.size <= 3
+
+fn spelled(name: [NamePart]) -> Text { name.map(part => "{part.name}").join(" ") }
+
+fn students_named(names: [Name]) -> List<Student> {
+  List.filled_by(names.size, at => Student {
+    roll: "21CS{at.zero_pad(3)}",
+    name: spelled(names[at]),
+  })
+}
+
+test "a student's own name and roll number never lead to a classmate" (names: List<Name>) {
+  students = students_named(names)
+  roster = Roster(students)
+  for student in students {
+    for filename in [student.name, "{student.roll} {student.name}"] {
+      if assess(filename, roster).verdict is :clear(key) { expect key == student.key() }
+    }
+  }
+}
+
+test "the roster's order doesn't matter" (names: List<Name>, name: Name, roll: u8?) {
+  students = students_named(names)
+  filename = spelled(name) + if roll is some(number) { " 21CS00{number % 10}" } else { "" }
+  expect outcome(filename, Roster(students)) == outcome(filename, Roster(students.reversed()))
+}
+
+test "any filename can be assessed" (filename: Text) { _ = outcome(filename) }
