@@ -5,19 +5,19 @@ import ./roster { Entry, Roster }
 import ./words { Word }
 
 pub table Kind    | points: Int | meaning: Str {
-  roll            | 100         | "is the student's roll number"
-  weak_roll       | 40          | "is the student's roll number, but could be a count or a date"
-  roll_ending     | 20          | "is the end of the student's roll number"
-  name_part       | 40          | "has this part of the name"
-  misspelled_part | 25          | "is this part of the name, spelled a little differently"
-  initial         | 15          | "has the initial of this part of the name"
-  expanded        | 15          | "could be what this initial stands for"
-  bare_initial    | 5           | "agrees with this part in its initial, and no part is spelled out"
-  whole_name      | 10          | "every part of the name is accounted for"
-  missing_part    | 0           | "this part of the name isn't in the filename"
-  extra_word      | -20         | "isn't in the student's name"
-  extra_initial   | -10         | "isn't one of the student's initials"
-  clash           | -20         | "the filename has something else in place of a part of the name"
+  roll            | 100         | "The filename has the student's roll number."
+  weak_roll       | 40          | "This is the student's roll number, but could be a count or a date."
+  roll_ending     | 20          | "This is the end of the student's roll number."
+  name_part       | 40          | "The filename has this part of the name."
+  misspelled_part | 25          | "This part of the name is spelled a little differently."
+  initial         | 15          | "The filename has this part's initial."
+  expanded        | 15          | "The roster's initial could stand for this word."
+  bare_initial    | 5           | "The initial agrees, but no part of the name is spelled out."
+  whole_name      | 10          | "Every part of the name is accounted for."
+  missing_part    | 0           | "This part of the name isn't in the filename."
+  extra_word      | -20         | "This word isn't in the student's name."
+  extra_initial   | -10         | "This isn't one of the student's initials."
+  clash           | -20         | "The filename has something else in place of a part of the name."
 }
 
 pub fn Kind.is_about_roll(self) -> Bool { self is :roll | :weak_roll | :roll_ending }

@@ -25,7 +25,7 @@ pub fn assess(filename: Str, roster: Roster) -> Assessment {
   claim if result.verdict is :clear(key) { roster.entries.any(entry => entry.key == key) }
 
   found = clues.read(filename, roster)
-  verdict: Verdict = match choose(roster.entries.map(entry => fit_of(found, entry, roster))) {
+  verdict: Verdict = match choose(score_everyone(found, roster)) {
     :student(at) => :clear(roster.entries[at].key)
     :nobody(doubt) => :doubtful(doubt)
   }
@@ -34,7 +34,7 @@ pub fn assess(filename: Str, roster: Roster) -> Assessment {
 }
 
 // How well a filename fits one student.
-data Fit {
+pub data Fit {
   score: Int,
   name_score: Int,  // the score without its points for roll numbers
   has_roll: Bool,   // Their roll number is in the filename.
@@ -42,6 +42,11 @@ data Fit {
   has_unknown_roll: Bool,
   has_extra_word: Bool,
   name_clashes: Bool,
+}
+
+// An item for each student, in the roster's order.
+pub fn score_everyone(found: Clues, roster: Roster) -> List<Fit> {
+  roster.entries.map(entry => fit_of(found, entry, roster))
 }
 
 fn fit_of(found: Clues, entry: Entry, roster: Roster) -> Fit {
