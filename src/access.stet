@@ -5,6 +5,7 @@ import server/http { SignedIn }
 import server/private_rows { Private, Reader }
 import ./roster { Student }
 import ./state { admin_role, State }
+import ./uploads { Upload }
 
 // An officer knows only their own college. Recruiters and the admin know them all.
 pub fn sees_college(state: State, caller: SignedIn<Text>, college: Str) -> Bool {
@@ -41,4 +42,8 @@ pub fn Officer.open<T>(self, stored: Private<T>) -> read T {
 
 pub fn Officer.students(self, state: State) -> List<Student> {
   state.students.all().under(@college()).map(row => copy @open(row.value()))
+}
+
+pub fn Officer.file(self, state: State, id: Str) -> Upload {
+  @open(error.found(state.files.get(@key(id))))
 }

@@ -2,6 +2,7 @@
 import cores
 import settings
 import system
+import server/attachments
 import server/auth
 import server/config
 import server/http
@@ -11,16 +12,19 @@ import server/saved_state
 import ./access
 import ./accounts
 import ./colleges
+import ./inbox
 import ./state { admin_role, database }
 import ./students
+import ./uploads { max_bytes_per_college }
 
-// A college's rows can only be read for one of its officers.
-claim never uses private_rows.read_as except [access.officer]
+// A college's rows can only be read for one of its officers, or by the rules.
+claim never uses private_rows.read_as except [access.officer, state.State.rules]
 
 fn add_routes(edit router: http.Router<Text>) {
   accounts.add_routes(edit router)
   colleges.add_routes(edit router)
   students.add_routes(edit router)
+  inbox.add_routes(edit router)
   router.health("/healthz", () => true)
 }
 
@@ -40,7 +44,11 @@ fn main() {
 
   // Check the settings first, since opening the data may upgrade it, and that can't be undone.
   http_config.validate(host)
-  with saved_state.Store = database.open() {
+  options = saved_state.Options {
+    files: attachments.Options { max_bytes_per_owner: max_bytes_per_college },
+  }
+
+  with saved_state.Store = database.open(options) {
     members.add_admin_from_env("ADMIN_NAME", "ADMIN_PASSWORD", database, role: admin_role)
     cores.each(config.core_count(port), _ => {
       http.serve(

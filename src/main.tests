@@ -117,3 +117,82 @@ test "only a college's officers see or change its roster" with scenarios {
     }
   })
 }
+
+// Unless it's given, a file's content is its name.
+fn upload(officer: TestClient, college: Str, filename: Str, content: Str? = none) -> Reply {
+  path = "/colleges/{college}/files?name={filename.percent_encode()}"
+  officer.call_with_bytes("POST", path, content else filename)
+}
+
+const class_rows = "21CS001,Rahul Sharma\n21CS002,Priya Nair\n21CS003,Priya Menon"
+
+// Adds the college nitt, with that roster, and returns its officer.
+fn add_class() -> TestClient {
+  officer = add_college("nitt")
+  expect put_roster(officer, "nitt", class_rows).status() == 200
+  officer
+}
+
+fn file_path(reply: Reply) -> Text { "/colleges/nitt/files/{reply.text_at("id")}" }
+
+test "a clear file is linked, and a doubtful one is held with its evidence" with scenarios {
+  with_server(() => {
+    officer = add_class()
+    clear = upload(officer, "nitt", "sharma_rahul FINAL.pdf")
+    expect clear.status() == 201 and clear.text_at("student.roll") == "21CS001"
+    held = upload(officer, "nitt", "21CS001 Priya Nair.pdf")
+
+    review = officer.get("/colleges/nitt/files?status=review")
+    expect review.int_at("files.size") == 1
+    expect review.text_at("files.0.doubt") == "roll_contradicts_name"
+    expect review.text_at("files.0.candidates.0.name") == "Priya Nair"
+    expect review.text_at("files.0.candidates.1.evidence.0.kind") == "roll"
+
+    content = officer.get("{file_path(held)}/content")
+    expect content.body == "21CS001 Priya Nair.pdf"
+      and content.header("content-type") == "application/pdf"
+    expect officer.delete(file_path(held)).status() == 204
+    expect officer.get(file_path(held)).status() == 404
+  })
+}
+
+test "a file that's sent again is kept once, and an empty one is refused" with scenarios {
+  with_server(() => {
+    officer = add_class()
+    (first, again) = (upload(officer, "nitt", "cv.pdf"), upload(officer, "nitt", "cv.pdf"))
+    expect again.status() == 200 and again.text_at("id") == first.text_at("id")
+    expect upload(officer, "nitt", "cv.pdf", "someone else's").status() == 201
+    expect upload(officer, "nitt", "cv.pdf", "").status() == 400
+    expect upload(officer, "nitt", " ").status() == 400
+    expect officer.get("/colleges/nitt/files").int_at("files.size") == 2
+  })
+}
+
+test "a new roster matches every file again" with scenarios {
+  with_server(() => {
+    officer = add_college("nitt")
+    path = file_path(upload(officer, "nitt", "Rahul Sharma.pdf"))
+    expect officer.get(path).text_at("doubt") == "no_match"
+    _ = put_roster(officer, "nitt", class_rows)
+    expect officer.get(path).text_at("student.roll") == "21CS001"
+    _ = put_roster(officer, "nitt", "{class_rows}\n21CS004,Rahul Sharma")
+    expect officer.get(path).text_at("doubt") == "too_close"
+    _ = put_roster(officer, "nitt", "21CS004,Rahul Sharma")
+    expect officer.get(path).text_at("student.roll") == "21CS004"
+  })
+}
+
+test "a file never matches another college's student" with scenarios {
+  with_server(() => {
+    (officer, other) = (add_class(), add_college("rvce"))
+    _ = put_roster(other, "rvce", "1RV21CS001,Zoya Khan")
+    theirs = upload(other, "rvce", "21CS001 Rahul Sharma.pdf")
+    expect theirs.text_at("status") == "review" and theirs.int_at("candidates.size") == 0
+    expect upload(other, "nitt", "Rahul Sharma.pdf").status() == 404
+
+    _ = put_roster(officer, "nitt", class_rows)
+    expect officer.get("/colleges/nitt/files").int_at("files.size") == 0
+    expect officer.get(file_path(theirs)).status() == 404
+    expect other.get("/colleges/rvce/files?status=review").int_at("files.size") == 1
+  })
+}

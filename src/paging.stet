@@ -1,7 +1,7 @@
 // The query of a list that's sent a page at a time.
 import server/http
 
-type PageSize = Int where 1 <= it <= 1_000
+pub type PageSize = Int where 1 <= it <= 1_000
 
 // `from` is the `next` of the page before.
 pub data Paging { from: Text = "", limit: PageSize = 200 }

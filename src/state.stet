@@ -3,6 +3,7 @@ import server/private_rows { Private }
 import server/saved_state { Tx }
 import server/store
 import ./roster { Student }
+import ./uploads { Upload }
 
 // A college's short name in paths, such as "nit-trichy".
 pub type CollegeCode = Text
@@ -27,18 +28,37 @@ pub type State {
 
   // By college and `Student.key`.
   pub students: store.Table<(Text, Text), Private<Student>> = store.Table(),
+
+  // By college and id, which is in the order of upload.
+  pub files: store.Table<(Text, Text), Private<Upload>, store.InMemory, FileIndexes> =
+    store.Table(),
 }
 
 pub State is store.Tables
+
+pub data FileIndexes {
+  // the college, and the key of the student that it's linked to
+  student: store.Index<(Text, Text)>,
+  content: store.Index<(Text, Text, Text)>,  // the college, the hash and the filename
+}
+
+pub FileIndexes is store.Indexes<(Text, Text), Private<Upload>> {
+  fn add_keys(edit self, key: (Text, Text), stored: Private<Upload>) {
+    upload = stored.read_for_index(@student)
+    if upload.student() is some(student) { @student.add((key.0, student)) }
+    @content.add_unique((key.0, upload.content.sha256, upload.filename))
+  }
+}
 
 pub const database = saved_state.Database<State>.new()
 
 pub State is saved_state.Stored {
   keeps_members = true
+  keeps_files = true
 
   fn rules(before: State, after: State, edit tx: Tx) {
     // A new table won't compile until it's listed here.
-    State { roles, colleges, students } = after
+    State { roles, colleges, students, files } = after
 
     by_admin = colleges.all_changes(before.colleges, (_, _, _) => tx.role >= admin_role)
       and roles.all_changes(before.roles, (_, _, _) => tx.role >= admin_role)
@@ -48,7 +68,26 @@ pub State is saved_state.Stored {
       may_save(before.roles.get(tx.user_id), college, row?.owner)
     })
 
-    tx.guard_rule("only a college's officers change its roster", own_students)
+    own_files = files.all_changes(before.files, ((college, _), _, row) => {
+      may_save(before.roles.get(tx.user_id), college, row?.owner)
+    })
+
+    tx.guard_rule(
+      "only a college's officers change its roster and files",
+      own_students and own_files,
+    )
+
+    // A link can be broken by saving a file or by removing a student.
+    links_hold = files.all_changes(before.files, ((college, _), _, row) => {
+      row is not some(stored)
+        or stored.read(private_rows.read_as(college))?.student() is not some(student)
+        or students.has((college, student))
+    })
+      and students.all_changes(before.students, (key, _, row) => {
+        row is not none or files.count_by(it => it.student, key) == 0
+      })
+
+    tx.guard_rule("a file is linked only to a student on its own college's roster", links_hold)
   }
 }
 

@@ -4,8 +4,9 @@ import server/http { Request, Response, SignedIn }
 import server/private_rows { Private }
 import server/verbs { Verbs }
 import ./access { Officer }
+import ./matching { Assessment }
 import ./paging { Paging }
-import ./roster { Student }
+import ./roster { Roster, Student }
 import ./state { database, State }
 
 pub fn add_routes(edit router: http.Router<Text>) {
@@ -21,10 +22,42 @@ data RosterChange is Json { students: Int, added: Int, removed: Int, changed: In
 fn put_roster(caller: SignedIn<Text>, request: Request, college: Str, body: http.Body) -> Response {
   _ = access.officer(database.state(), caller.id, college)  // A stranger's file isn't parsed.
   students = request.compute(() => roster.read_csv(body.bytes))
+
+  // Matching every file takes too long for a change, which other writers wait for. An assessment
+  // depends only on the filename and the new roster, so it can't go out of date meanwhile.
+  assessments = database.read(request, state => {
+    officer = access.officer(state, caller.id, college)
+    new_roster = Roster(students)
+    var by_filename = Map<Text, Assessment>()
+    for row in state.files.all().under(officer.college()) {
+      filename = officer.open(row.value()).filename
+      _ = by_filename.get_or_insert_by(filename, () => matching.assess(filename, new_roster))
+    }
+
+    by_filename
+  })
+
   database.write(request, caller, (state, tx) => {
     officer = access.officer(state, tx.user_id, college)
-    http.json_of(200, replace_students(edit state, officer, students))
+    change = replace_students(edit state, officer, students)
+    rematch_files(edit state, officer, Roster(students), assessments)
+    http.json_of(200, change)
   })
+}
+
+// `assessments` is by filename, and lacks any file that has only just arrived.
+fn rematch_files(
+  edit state: State,
+  officer: Officer,
+  roster: Roster,
+  assessments: Map<Text, Assessment>,
+) {
+  for (key, stored) in state.files.all().under(officer.college()).to_list() {
+    var upload = copy officer.open(stored)
+    upload.assessment =
+      assessments.get(upload.filename) else matching.assess(upload.filename, roster)
+    if upload != officer.open(stored) { state.files.put(key, Private(officer.college(), upload)) }
+  }
 }
 
 fn replace_students(edit state: State, officer: Officer, students: [Student]) -> RosterChange {

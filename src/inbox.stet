@@ -1,0 +1,170 @@
+// The routes by which an officer uploads files and looks through them.
+import error
+import json { Json }
+import server/attachments
+import server/http { Request, Response, SignedIn }
+import server/private_rows { Private }
+import server/rules
+import server/saved_state { Tx }
+import server/verbs { Verbs }
+import ./access { Officer }
+import ./explanation { Candidate }
+import ./matching { Doubt }
+import ./paging
+import ./roster { Roster, Student }
+import ./state { database, State }
+import ./uploads { max_file_bytes, max_files_per_college, Status, Upload }
+
+pub fn add_routes(edit router: http.Router<Text>) {
+  router.with(http.Options { max_body: max_file_bytes, stream_body: true }, group => {
+    group.write_stream("POST /colleges/:college/files", receive)
+  })
+
+  router.read("GET /colleges/:college/files", list)
+  router.read("GET /colleges/:college/files/:id", show)
+  router.stream("GET /colleges/:college/files/:id/content", download)
+  router.write("DELETE /colleges/:college/files/:id", delete)
+}
+
+data FileView {
+  id: Text,
+  filename: Text,
+  bytes: Int,
+  uploaded_at: Moment,
+  status: Status,
+  student: Student?,
+  doubt: Doubt?,
+  note: Text?,
+  candidates: List<Candidate>,
+}
+
+FileView is Json
+
+fn view(id: Str, upload: Upload, roster: Roster) -> FileView {
+  doubt: Doubt? = if upload.assessment.verdict is :doubtful(doubt) { doubt } else { none }
+  FileView {
+    id,
+    filename: upload.filename,
+    bytes: upload.content.blob.size,
+    uploaded_at: upload.uploaded_at,
+    status: upload.status(),
+    student: upload.student().map(key => {
+      copy (roster.find(key) else panic("a linked student is on the roster")).student
+    }),
+    doubt,
+    note: doubt.map(it => "{it.meaning}"),
+    candidates: explanation.candidates(upload.filename, roster),
+  }
+}
+
+type Filename = Text where not it.is_blank() and it.size <= 255, "must be 1 to 255 bytes"
+data NewFile is http.Query { name: Filename }
+
+fn receive(
+  caller: SignedIn<Text>,
+  edit out: http.Stream,
+  request: Request,
+  college: Str,
+  new: NewFile,
+) {
+  attachments.receive(
+    request,
+    rules.caller(caller),
+    database.upload_folder(),
+    max_file_bytes,
+    edit out,
+    database,
+    (state, tx) => access.officer(state, tx.user_id, college).college(),
+    (state, tx, content) => {
+      officer = access.officer(state, tx.user_id, college)
+      add_file(edit state, edit tx, officer, new.name, content)
+    },
+  )
+}
+
+// The file is matched in the change that saves it, so that it can't miss a new roster.
+fn add_file(
+  edit state: State,
+  edit tx: Tx,
+  officer: Officer,
+  filename: Str,
+  content: attachments.File,
+) -> Response {
+  if content.blob.size == 0 {
+    fail error.bad_request("the file is empty", code: "empty_file")
+  }
+
+  roster = Roster(officer.students(state))
+
+  // Sending a whole folder again adds only what's new, and undoes no decision.
+  same_file = (officer.college(), content.sha256, filename)
+  if state.files.find(it => it.content, same_file) is some(((_, id), stored)) {
+    return http.json_of(200, view(id, officer.open(stored), roster))
+  }
+
+  if state.files.count_under(officer.college()) >= max_files_per_college {
+    fail error.conflict(
+      "a college can have at most {max_files_per_college} files",
+      code: "too_many_files",
+    )
+  }
+
+  id = tx.new_id()
+  upload = Upload {
+    filename,
+    content,
+    uploaded_at: tx.now,
+    assessment: matching.assess(filename, roster),
+  }
+
+  state.files.insert(officer.key(id), Private(officer.college(), upload))
+  http.json_of(201, view(id, upload, roster))
+}
+
+data FileFilter is http.Query { status: Status?, from: Text = "", limit: paging.PageSize = 200 }
+data FileList { files: List<FileView>, next: Text? }
+FileList is Json { writes_null = true }
+
+fn list(caller: SignedIn<Text>, request: Request, college: Str, wanted: FileFilter) -> FileList {
+  database.read(request, state => {
+    officer = access.officer(state, caller.id, college)
+    roster = Roster(officer.students(state))
+    rows = state.files.all().under(officer.college())
+    page = rows.page<FileView>(wanted.from, wanted.limit, ((_, id), stored) => {
+      upload = officer.open(stored)
+      if wanted.status is some(status) and status != upload.status() { return none }
+      view(id, upload, roster)
+    })
+
+    FileList { files: page.items, next: page.next }
+  })
+}
+
+fn show(caller: SignedIn<Text>, request: Request, college: Str, id: Str) -> FileView {
+  database.read(request, state => {
+    officer = access.officer(state, caller.id, college)
+    view(id, officer.file(state, id), Roster(officer.students(state)))
+  })
+}
+
+fn download(
+  caller: SignedIn<Text>,
+  edit out: http.Stream,
+  request: Request,
+  college: Str,
+  id: Str,
+) {
+  upload =
+    database.read(request, state => access.officer(state, caller.id, college).file(state, id))
+  folder = database.upload_folder()
+  attachments.send(request, folder, upload.content, upload.media_type(), upload.filename, edit out)
+}
+
+fn delete(caller: SignedIn<Text>, request: Request, college: Str, id: Str) -> Response {
+  database.write(request, caller, (state, tx) => {
+    officer = access.officer(state, tx.user_id, college)
+    _ = officer.file(state, id)  // This fails unless the college has such a file.
+    state.files.remove(officer.key(id))
+    http.empty(204)
+  })
+}

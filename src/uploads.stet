@@ -1,0 +1,44 @@
+// An uploaded file, and where it stands.
+import server/attachments
+import ./matching { Assessment }
+
+pub const max_file_bytes = 10 << 20
+pub const max_files_per_college = 10_000
+pub const max_bytes_per_college = 20 << 30
+
+pub type Status = linked | review
+
+pub data Upload {
+  filename: Text,
+  content: attachments.File,
+  uploaded_at: Moment,
+  assessment: Assessment,  // against the college's current roster
+}
+
+// The key of the student that the file is linked to.
+pub fn Upload.student(self) -> Text? {
+  if @assessment.verdict is :clear(key) { key } else { none }
+}
+
+pub fn Upload.status(self) -> Status {
+  if @student() is none { :review } else { :linked }
+}
+
+// A file is never sent as a type that a browser would run, whatever it's called.
+table Format | media_type: Str {
+  pdf        | "application/pdf"
+  doc        | "application/msword"
+  docx       | "application/vnd.openxmlformats-officedocument.wordprocessingml.document"
+  odt        | "application/vnd.oasis.opendocument.text"
+  rtf        | "application/rtf"
+  txt        | "text/plain"
+  jpg        | "image/jpeg"
+  jpeg       | "image/jpeg"
+  png        | "image/png"
+}
+
+fn Upload.format(self) -> Format? {
+  Format.from_name((try @filename.cut_last('.').1).lower_ascii())
+}
+
+pub fn Upload.media_type(self) -> Str { @format()?.media_type else "application/octet-stream" }
