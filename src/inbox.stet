@@ -9,11 +9,12 @@ import server/saved_state { Tx }
 import server/verbs { Verbs }
 import ./access { Officer }
 import ./explanation { Candidate }
+import ./filing { Decision, Filing, Status }
 import ./matching { Doubt }
 import ./paging
 import ./roster { Roster, Student }
 import ./state { database, State }
-import ./uploads { max_file_bytes, max_files_per_college, Status, Upload }
+import ./uploads { max_file_bytes, max_files_per_college, Upload }
 
 pub fn add_routes(edit router: http.Router<Text>) {
   router.with(http.Options { max_body: max_file_bytes, stream_body: true }, group => {
@@ -26,7 +27,7 @@ pub fn add_routes(edit router: http.Router<Text>) {
   router.write("DELETE /colleges/:college/files/:id", delete)
 }
 
-data FileView {
+pub data FileView {
   id: Text,
   filename: Text,
   bytes: Int,
@@ -34,26 +35,39 @@ data FileView {
   status: Status,
   student: Student?,
   doubt: Doubt?,
-  note: Text?,
+  note: Text?,  // the doubt in words
+  decision: DecisionView?,
   candidates: List<Candidate>,
 }
 
-FileView is Json
+pub FileView is Json
 
-fn view(id: Str, upload: Upload, roster: Roster) -> FileView {
-  doubt: Doubt? = if upload.assessment.verdict is :doubtful(doubt) { doubt } else { none }
+pub data DecisionView { action: Text, student: Student?, officer: Text, at: Moment }
+
+pub fn view(id: Str, upload: Upload, roster: Roster) -> FileView {
+  filing = upload.filing
+  doubt = filing.doubt()
   FileView {
     id,
-    filename: upload.filename,
+    filename: filing.filename,
     bytes: upload.content.blob.size,
     uploaded_at: upload.uploaded_at,
-    status: upload.status(),
-    student: upload.student().map(key => {
+    status: filing.status(),
+    student: filing.student().map(key => {
       copy (roster.find(key) else panic("a linked student is on the roster")).student
     }),
     doubt,
     note: doubt.map(it => "{it.meaning}"),
-    candidates: explanation.candidates(upload.filename, roster),
+    decision: filing.decision.map(decision => view_decision(decision)),
+    candidates: explanation.candidates(filing.filename, roster),
+  }
+}
+
+fn view_decision(decision: Decision) -> DecisionView {
+  Decision { ruling, officer, at } = decision
+  match ruling {
+    :link(_, student) => DecisionView { action: "link", student, officer, at }
+    :reject => DecisionView { action: "reject", student: none, officer, at }
   }
 }
 
@@ -110,13 +124,7 @@ fn add_file(
   }
 
   id = tx.new_id()
-  upload = Upload {
-    filename,
-    content,
-    uploaded_at: tx.now,
-    assessment: matching.assess(filename, roster),
-  }
-
+  upload = Upload { filing: Filing(filename, roster), content, uploaded_at: tx.now }
   state.files.insert(officer.key(id), Private(officer.college(), upload))
   http.json_of(201, view(id, upload, roster))
 }
@@ -132,7 +140,7 @@ fn list(caller: SignedIn<Text>, request: Request, college: Str, wanted: FileFilt
     rows = state.files.all().under(officer.college())
     page = rows.page<FileView>(wanted.from, wanted.limit, ((_, id), stored) => {
       upload = officer.open(stored)
-      if wanted.status is some(status) and status != upload.status() { return none }
+      if wanted.status is some(status) and status != upload.filing.status() { return none }
       view(id, upload, roster)
     })
 
@@ -157,7 +165,14 @@ fn download(
   upload =
     database.read(request, state => access.officer(state, caller.id, college).file(state, id))
   folder = database.upload_folder()
-  attachments.send(request, folder, upload.content, upload.media_type(), upload.filename, edit out)
+  attachments.send(
+    request,
+    folder,
+    upload.content,
+    upload.media_type(),
+    upload.filing.filename,
+    edit out,
+  )
 }
 
 fn delete(caller: SignedIn<Text>, request: Request, college: Str, id: Str) -> Response {

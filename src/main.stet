@@ -12,6 +12,7 @@ import server/saved_state
 import ./access
 import ./accounts
 import ./colleges
+import ./decisions
 import ./inbox
 import ./state { admin_role, database }
 import ./students
@@ -25,6 +26,7 @@ fn add_routes(edit router: http.Router<Text>) {
   colleges.add_routes(edit router)
   students.add_routes(edit router)
   inbox.add_routes(edit router)
+  decisions.add_routes(edit router)
   router.health("/healthz", () => true)
 }
 

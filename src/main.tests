@@ -196,3 +196,47 @@ test "a file never matches another college's student" with scenarios {
     expect other.get("/colleges/rvce/files?status=review").int_at("files.size") == 1
   })
 }
+
+fn link(officer: TestClient, path: Str, roll: Str) -> Reply {
+  officer.put("{path}/decision", json.object().put("action", "link").put("roll", roll).finish())
+}
+
+fn reject(officer: TestClient, path: Str) -> Reply {
+  officer.put("{path}/decision", `{"action":"reject"}`)
+}
+
+test "an officer's decisions survive new rosters and a restart" with scenarios {
+  with_server(() => {
+    officer = add_class()
+    linked = file_path(upload(officer, "nitt", "Priya.pdf"))
+    rejected = file_path(upload(officer, "nitt", "Rahul Sharma.pdf"))
+    expect link(officer, linked, "21CS099").status() == 422
+    expect link(officer, linked, "21-cs-003").text_at("student.name") == "Priya Menon"
+    expect reject(officer, rejected).text_at("decision.officer") == "nitt_officer"
+
+    // The matcher would now give the first file to the only Priya that's left.
+    _ = put_roster(officer, "nitt", "21CS001,Rahul Sharma\n21CS004,Priya")
+    waiting = officer.get(linked)
+    expect waiting.text_at("status") == "review" and waiting.text_at("doubt") == "student_gone"
+    expect waiting.text_at("decision.student.roll") == "21CS003"
+
+    kill()
+    start([])
+    _ = put_roster(officer, "nitt", class_rows)
+    expect officer.get(linked).text_at("student.roll") == "21CS003"
+    expect upload(officer, "nitt", "Rahul Sharma.pdf").text_at("status") == "rejected"
+    expect officer.delete("{rejected}/decision").text_at("student.roll") == "21CS001"
+  })
+}
+
+test "a file can't be given to another college's student, or by its officer" with scenarios {
+  with_server(() => {
+    (officer, other) = (add_class(), add_college("rvce"))
+    _ = put_roster(other, "rvce", "1RV21CS001,Zoya Khan")
+    path = file_path(upload(officer, "nitt", "Zoya Khan.pdf"))
+    expect link(officer, path, "1RV21CS001").status() == 422
+    expect link(other, path, "1RV21CS001").status() == 404
+    expect link(other, path.replace("nitt", "rvce"), "1RV21CS001").status() == 404
+    expect link(add_recruiter(), path, "21CS001").status() == 403
+  })
+}

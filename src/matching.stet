@@ -14,6 +14,7 @@ pub table Doubt         | meaning: Str {
   roll_contradicts_name | "The roll number is one student's, but the name doesn't agree with it."
   several_rolls         | "The filename has more than one student's roll number."
   unknown_roll          | "The filename seems to have a roll number that isn't on the roster."
+  student_gone          | "The student that an officer chose is no longer on the roster under that roll number."
 }
 
 // `clear` holds the student's key.

@@ -45,8 +45,8 @@ pub data FileIndexes {
 pub FileIndexes is store.Indexes<(Text, Text), Private<Upload>> {
   fn add_keys(edit self, key: (Text, Text), stored: Private<Upload>) {
     upload = stored.read_for_index(@student)
-    if upload.student() is some(student) { @student.add((key.0, student)) }
-    @content.add_unique((key.0, upload.content.sha256, upload.filename))
+    if upload.filing.student() is some(student) { @student.add((key.0, student)) }
+    @content.add_unique((key.0, upload.content.sha256, upload.filing.filename))
   }
 }
 
@@ -80,7 +80,7 @@ pub State is saved_state.Stored {
     // A link can be broken by saving a file or by removing a student.
     links_hold = files.all_changes(before.files, ((college, _), _, row) => {
       row is not some(stored)
-        or stored.read(private_rows.read_as(college))?.student() is not some(student)
+        or stored.read(private_rows.read_as(college))?.filing.student() is not some(student)
         or students.has((college, student))
     })
       and students.all_changes(before.students, (key, _, row) => {
@@ -88,6 +88,14 @@ pub State is saved_state.Stored {
       })
 
     tx.guard_rule("a file is linked only to a student on its own college's roster", links_hold)
+
+    keeps_roster = students.all_changes(before.students, (_, _, _) => false)
+    keeps_decisions = files.all_changes(before.files, ((college, _), old_row, new_row) => {
+      reader = private_rows.read_as(college)
+      old_row?.read(reader)?.filing.decision == new_row?.read(reader)?.filing.decision
+    })
+
+    tx.guard_rule("a roster update changes no decision", keeps_roster or keeps_decisions)
   }
 }
 

@@ -30,7 +30,7 @@ fn put_roster(caller: SignedIn<Text>, request: Request, college: Str, body: http
     new_roster = Roster(students)
     var by_filename = Map<Text, Assessment>()
     for row in state.files.all().under(officer.college()) {
-      filename = officer.open(row.value()).filename
+      filename = officer.open(row.value()).filing.filename
       _ = by_filename.get_or_insert_by(filename, () => matching.assess(filename, new_roster))
     }
 
@@ -54,8 +54,8 @@ fn rematch_files(
 ) {
   for (key, stored) in state.files.all().under(officer.college()).to_list() {
     var upload = copy officer.open(stored)
-    upload.assessment =
-      assessments.get(upload.filename) else matching.assess(upload.filename, roster)
+    filename = upload.filing.filename
+    upload.filing.rematch(roster, assessments.get(filename) else matching.assess(filename, roster))
     if upload != officer.open(stored) { state.files.put(key, Private(officer.college(), upload)) }
   }
 }

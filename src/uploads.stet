@@ -1,28 +1,12 @@
-// An uploaded file, and where it stands.
+// An uploaded file.
 import server/attachments
-import ./matching { Assessment }
+import ./filing { Filing }
 
 pub const max_file_bytes = 10 << 20
 pub const max_files_per_college = 10_000
 pub const max_bytes_per_college = 20 << 30
 
-pub type Status = linked | review
-
-pub data Upload {
-  filename: Text,
-  content: attachments.File,
-  uploaded_at: Moment,
-  assessment: Assessment,  // against the college's current roster
-}
-
-// The key of the student that the file is linked to.
-pub fn Upload.student(self) -> Text? {
-  if @assessment.verdict is :clear(key) { key } else { none }
-}
-
-pub fn Upload.status(self) -> Status {
-  if @student() is none { :review } else { :linked }
-}
+pub data Upload { filing: Filing, content: attachments.File, uploaded_at: Moment }
 
 // A file is never sent as a type that a browser would run, whatever it's called.
 table Format | media_type: Str {
@@ -38,7 +22,7 @@ table Format | media_type: Str {
 }
 
 fn Upload.format(self) -> Format? {
-  Format.from_name((try @filename.cut_last('.').1).lower_ascii())
+  Format.from_name((try @filing.filename.cut_last('.').1).lower_ascii())
 }
 
 pub fn Upload.media_type(self) -> Str { @format()?.media_type else "application/octet-stream" }

@@ -1,0 +1,114 @@
+// Where a file stands: what the matcher made of its name, and what an officer decided.
+import server/store
+import ./clues { Clues }
+import ./evidence
+import ./matching { Assessment, Doubt }
+import ./roster { Entry, Roster, Student }
+import ./words
+
+// `student` is as the roster had them when the officer chose them.
+pub type Ruling = link(key: Text, student: Student) | reject
+
+// `officer` is a name, since the decision outlasts their account.
+pub data Decision { ruling: Ruling, officer: Text, at: Moment }
+
+pub type Filing {
+  pub readonly filename: Text,
+  pub readonly assessment: Assessment,  // against the college's current roster
+  pub readonly decision: Decision? = none,
+  pub readonly is_student_gone: Bool = false,  // That roster lacks the student that was chosen.
+}
+
+pub Filing is store.Row
+pub Filing is Equal
+
+pub fn Filing.new(filename: Str, roster: Roster) -> Filing {
+  Filing { filename, assessment: matching.assess(filename, roster) }
+}
+
+// The key of the student that the file is linked to.
+pub fn Filing.student(self) -> Text? {
+  // A file goes only to the student that an officer chose, or if none has decided, to a clear
+  // match.
+  claim if result is some(key) {
+    match @decision {
+      some(decision) => decision.ruling is :link(chosen, _) and chosen == key
+      none => @assessment.verdict is :clear(matched) and matched == key
+    }
+  }
+
+  match @decision?.ruling {
+    some(:link(key, _)) => if @is_student_gone { none } else { key }
+    some(:reject) => none
+    none => if @assessment.verdict is :clear(key) { key } else { none }
+  }
+}
+
+pub type Status = linked | review | rejected
+
+pub fn Filing.status(self) -> Status {
+  if @student() is not none {
+    :linked
+  } else if @decision?.ruling is some(:reject) {
+    :rejected
+  } else {
+    :review
+  }
+}
+
+// Why the file is in review, if it is.
+pub fn Filing.doubt(self) -> Doubt? {
+  if @is_student_gone { return :student_gone }
+  if @decision is none and @assessment.verdict is :doubtful(doubt) { doubt } else { none }
+}
+
+pub fn Filing.link(edit self, entry: Entry, officer: Str, at: Moment) {
+  claim @student() == some(entry.key)
+
+  @decision = Decision { ruling: :link(entry.key, entry.student), officer, at }
+  @is_student_gone = false
+}
+
+pub fn Filing.reject(edit self, officer: Str, at: Moment) {
+  claim @student() is none and @status() is :rejected
+
+  @decision = Decision { ruling: :reject, officer, at }
+  @is_student_gone = false
+}
+
+pub fn Filing.withdraw_decision(edit self) {
+  @decision = none
+  @is_student_gone = false
+}
+
+// `assessment` has to be of this filename against `roster`.
+pub fn Filing.rematch(edit self, roster: Roster, take assessment: Assessment) {
+  // No roster changes a decision.
+  claim @decision == old @decision
+
+  // A file stays with the student that an officer chose for as long as the roster has them.
+  claim if @decision?.ruling is some(:link(key, student)) {
+    match roster.find(key) {
+      some(entry) => entry.student.name != student.name or @student() == some(key)
+      none => @student() is none
+    }
+  }
+
+  @assessment = assessment
+  @is_student_gone = @decision?.ruling is some(:link(key, student))
+    and not (roster.find(key) is some(entry) and is_same_person(student.name, entry, roster))
+}
+
+// A roster may correct a name, but it may also renumber its students, and then a file that followed
+// its roll number would go to a stranger.
+fn is_same_person(old_name: Str, entry: Entry, roster: Roster) -> Bool {
+  if entry.student.name == old_name { return true }
+  old_parts = words.name_parts(old_name)
+  if entry.parts == old_parts { return true }
+
+  as_clues = Clues { words: old_parts }
+  findings = evidence.findings(as_clues, entry, roster)
+  shares_a_part = findings.any(finding => finding.kind is :name_part | :misspelled_part)
+  replaces_a_part = findings.any(finding => finding.kind is :clash)
+  shares_a_part and not (replaces_a_part and roster.entries.any(other => other.parts == old_parts))
+}
