@@ -3,6 +3,7 @@
 import error
 import server/http { SignedIn }
 import server/private_rows { Private, Reader }
+import ./revisions { Revision }
 import ./roster { Student }
 import ./state { admin_role, State }
 import ./uploads { Upload }
@@ -46,4 +47,11 @@ pub fn Officer.students(self, state: State) -> List<Student> {
 
 pub fn Officer.file(self, state: State, id: Str) -> Upload {
   @open(error.found(state.files.get(@key(id))))
+}
+
+// The files that are linked to a student, by their key.
+pub fn Officer.revisions(self, state: State, student: Str) -> List<Revision> {
+  state.files
+    .all_with_key(it => it.student, @key(student))
+    .map(row => Revision { id: row.key().1, upload: @open(row.value()) })
 }

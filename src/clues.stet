@@ -1,5 +1,4 @@
 // Reads a filename as roll numbers, name words and marks of a revision.
-import json { Json }
 import ./roster { Roster }
 import ./words { Piece, Word }
 
@@ -7,21 +6,15 @@ pub data Clues {
   rolls: List<RollClue> = [],
   strays: List<Text> = [],  // These look like roll numbers, but aren't on the roster.
   words: List<Word> = [],   // whatever may be part of a name
-  revision: Revision = Revision {},
+  marks: Marks = Marks {},
 }
 
 // A roll number that's on the roster. It's weak if it could as well be a count, a year or a date.
 pub data RollClue { key: Text, is_weak: Bool }
 
+// What a filename says about which revision it is.
 // `updates` counts words such as "final", and `copy_number` is the 2 of "resume (2).pdf".
-pub data Revision {
-  is_draft: Bool = false,
-  updates: Int = 0,
-  version: Int = 0,
-  copy_number: Int = 0,
-}
-
-pub Revision is Json
+pub data Marks { is_draft: Bool = false, updates: Int = 0, version: Int = 0, copy_number: Int = 0 }
 
 fn word_set(text: Str) -> Set<Text> { Set.of(text.words().map(word => "{word}")) }
 
@@ -52,7 +45,7 @@ fn is_filler(word: Str) -> Bool {
 pub fn read(filename: Str, roster: Roster) -> Clues {
   var clues = Clues {}, text: Text = filename
   for number in 1..=9 {
-    if text.contains("({number})") { clues.revision.copy_number = number }
+    if text.contains("({number})") { clues.marks.copy_number = number }
     text = text.replace("({number})", " ")
   }
 
@@ -149,7 +142,7 @@ fn is_numbered(word: Str) -> Bool {
 
 fn Clues.set_version(edit self, number: Piece) {
   version = number.text.to_int() else panic("a version is one or two digits")
-  @revision.version = max(@revision.version, version)
+  @marks.version = max(@marks.version, version)
 }
 
 // How many pieces from the start look like a roll number, or 0 if none do.
@@ -198,8 +191,8 @@ fn Clues.add_word(edit self, word: Str, roster: Roster) {
   // A student may be called May, but a student with the initials CV doesn't own every "cv".
   is_name = word.size >= 3 and roster.has_name_part(word)
   if not is_name {
-    if update_words.has(word) { @revision.updates += 1 }
-    if draft_words.has(word) { @revision.is_draft = true }
+    if update_words.has(word) { @marks.updates += 1 }
+    if draft_words.has(word) { @marks.is_draft = true }
     if is_filler(word) { return }
     for filler in glued_fillers {
       rest = word.strip_prefix(filler) else word.strip_suffix(filler) else continue

@@ -52,13 +52,13 @@ test "a roll number that could be a count or a date is weak" {
   expect summary("Rahul v2 (2)", rolls) == "rahul"
 }
 
-fn revision(filename: Str) -> Revision { read(filename, roster_of(["21CS045"])).revision }
+fn marks(filename: Str) -> Marks { read(filename, roster_of(["21CS045"])).marks }
 
-expect revision("Rahul 2027.pdf") == Revision {}
-expect revision("final_final_v3 (2)") == Revision { updates: 2, version: 3, copy_number: 2 }
-expect revision("rahulfinal2") == Revision { updates: 1, version: 2 }
-expect revision("Rahul draft version 12") == Revision { is_draft: true, version: 12 }
-expect revision("PriyaV21CS045") == Revision {}
+expect marks("Rahul 2027.pdf") == Marks {}
+expect marks("final_final_v3 (2)") == Marks { updates: 2, version: 3, copy_number: 2 }
+expect marks("rahulfinal2") == Marks { updates: 1, version: 2 }
+expect marks("Rahul draft version 12") == Marks { is_draft: true, version: 12 }
+expect marks("PriyaV21CS045") == Marks {}
 
 test "a roll number is found, whatever is on either side of it" (before: Text, after: Text) {
   expect summary("{before} 21CS045 {after}").contains("#21cs045")

@@ -240,3 +240,29 @@ test "a file can't be given to another college's student, or by its officer" wit
     expect link(add_recruiter(), path, "21CS001").status() == 403
   })
 }
+
+test "revisions are grouped, and students with none are listed" with scenarios {
+  with_server(() => {
+    officer = add_class()
+    final = file_path(upload(officer, "nitt", "Rahul Sharma final.pdf"))
+    for filename in ["21CS001 v2.pdf", "RSharma.pdf", "Priya.pdf"] {
+      _ = upload(officer, "nitt", filename)
+    }
+
+    rahul = officer.get("/colleges/nitt/students/21CS001")
+    expect rahul.int_at("revisions.size") == 3
+    expect rahul.text_at("revisions.0.filename") == "Rahul Sharma final.pdf"
+    expect rahul.json_at("revisions.0.is_current") == "true"
+      and rahul.json_at("revisions.1.is_current") == "false"
+    _ = reject(officer, final)
+    expect officer.get("/colleges/nitt/students/21CS001").text_at("revisions.0.filename")
+      == "21CS001 v2.pdf"
+
+    // A doubtful file isn't anyone's resume yet.
+    missing = officer.get("/colleges/nitt/students?missing=true")
+    expect missing.int_at("students.size") == 2 and not missing.contains("Rahul")
+    expect officer.get("/colleges/nitt/students?missing=false").json_at("students")
+      == `[{"roll":"21CS001","name":"Rahul Sharma","revisions":2}]`
+    expect officer.get("/colleges/nitt/students/21CS099").status() == 404
+  })
+}

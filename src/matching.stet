@@ -1,5 +1,5 @@
 // Decides whether a filename names one student clearly enough to be linked with no officer's help.
-import ./clues { Clues, Revision }
+import ./clues { Clues, Marks }
 import ./evidence { Finding }
 import ./roster { Entry, Roster }
 
@@ -19,7 +19,7 @@ pub table Doubt         | meaning: Str {
 
 // `clear` holds the student's key.
 pub type Verdict = clear(Text) | doubtful(Doubt)
-pub data Assessment { verdict: Verdict, revision: Revision }
+pub data Assessment { verdict: Verdict, marks: Marks }
 
 pub fn assess(filename: Str, roster: Roster) -> Assessment {
   // Only a student of this roster is ever chosen.
@@ -31,7 +31,7 @@ pub fn assess(filename: Str, roster: Roster) -> Assessment {
     :nobody(doubt) => :doubtful(doubt)
   }
 
-  Assessment { verdict, revision: found.revision }
+  Assessment { verdict, marks: found.marks }
 }
 
 // How well a filename fits one student.

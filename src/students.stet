@@ -1,13 +1,17 @@
-// The routes by which an officer keeps their college's roster.
+// The routes by which an officer keeps their college's roster, and sees who has a resume.
+import error
 import json { Json }
 import server/http { Request, Response, SignedIn }
 import server/private_rows { Private }
 import server/verbs { Verbs }
 import ./access { Officer }
+import ./clues { Marks }
 import ./matching { Assessment }
-import ./paging { Paging }
+import ./paging
+import ./revisions
 import ./roster { Roster, Student }
 import ./state { database, State }
+import ./words
 
 pub fn add_routes(edit router: http.Router<Text>) {
   router.with(http.Options { max_body: 5 << 20, cpu: 60s }, group => {
@@ -15,6 +19,7 @@ pub fn add_routes(edit router: http.Router<Text>) {
   })
 
   router.read("GET /colleges/:college/students", list)
+  router.read("GET /colleges/:college/students/:roll", show)
 }
 
 data RosterChange is Json { students: Int, added: Int, removed: Int, changed: Int }
@@ -79,14 +84,53 @@ fn replace_students(edit state: State, officer: Officer, students: [Student]) ->
   change
 }
 
-data StudentList { students: List<Student>, next: Text? }
+data StudentSummary { roll: Text, name: Text, revisions: Int }
+data StudentList { students: List<StudentSummary>, next: Text? }
 StudentList is Json { writes_null = true }
 
-fn list(caller: SignedIn<Text>, request: Request, college: Str, paging: Paging) -> StudentList {
+// `missing` picks the students who have no resume, or those who have one.
+data StudentFilter is http.Query { missing: Bool?, from: Text = "", limit: paging.PageSize = 200 }
+
+fn list(
+  caller: SignedIn<Text>,
+  request: Request,
+  college: Str,
+  wanted: StudentFilter,
+) -> StudentList {
   database.read(request, state => {
     officer = access.officer(state, caller.id, college)
     rows = state.students.all().under(officer.college())
-    page = rows.page<Student>(paging.from, paging.limit, (_, stored) => officer.open(stored))
+    page = rows.page<StudentSummary>(wanted.from, wanted.limit, (key, stored) => {
+      count = state.files.count_by(it => it.student, key)
+      if wanted.missing is some(is_missing) and is_missing != (count == 0) { return none }
+      Student { roll, name } = officer.open(stored)
+      StudentSummary { roll, name, revisions: count }
+    })
+
     StudentList { students: page.items, next: page.next }
+  })
+}
+
+data RevisionView { id: Text, filename: Text, uploaded_at: Moment, is_current: Bool, marks: Marks }
+data StudentView is Json { roll: Text, name: Text, revisions: List<RevisionView> }
+
+fn show(caller: SignedIn<Text>, request: Request, college: Str, roll: Str) -> StudentView {
+  database.read(request, state => {
+    officer = access.officer(state, caller.id, college)
+    key = words.roll_key(roll)
+    student = officer.open(error.found(state.students.get(officer.key(key))))
+    files = officer.revisions(state, key)
+    current_id = revisions.current(files)?.id
+    StudentView {
+      roll: student.roll,
+      name: student.name,
+      revisions: revisions.current_first(files).map(revision => RevisionView {
+        id: revision.id,
+        filename: revision.upload.filing.filename,
+        uploaded_at: revision.upload.uploaded_at,
+        is_current: current_id == some(revision.id),
+        marks: revision.upload.filing.assessment.marks,
+      }),
+    }
   })
 }
