@@ -14,12 +14,13 @@ import ./accounts
 import ./colleges
 import ./decisions
 import ./inbox
+import ./resumes
 import ./state { admin_role, database }
 import ./students
 import ./uploads { max_bytes_per_college }
 
-// A college's rows can only be read for one of its officers, or by the rules.
-claim never uses private_rows.read_as except [access.officer, state.State.rules]
+// A college's rows can only be read for one of its officers, for a recruiter, or by the rules.
+claim never uses private_rows.read_as except [access.officer, access.recruiter, state.State.rules]
 
 fn add_routes(edit router: http.Router<Text>) {
   accounts.add_routes(edit router)
@@ -27,6 +28,7 @@ fn add_routes(edit router: http.Router<Text>) {
   students.add_routes(edit router)
   inbox.add_routes(edit router)
   decisions.add_routes(edit router)
+  resumes.add_routes(edit router)
   router.health("/healthz", () => true)
 }
 

@@ -1,6 +1,6 @@
 // These tests run the real server on a simulated network, disk and clock.
 import json
-import server/scenarios { Reply, TestClient, anonymous, as_user, kill, start }
+import server/scenarios { Reply, TestClient, anonymous, as_user, kill, start, wait }
 
 const admin_settings: List<Text> = ["ADMIN_NAME=boss", "ADMIN_PASSWORD=boss password"]
 
@@ -264,5 +264,47 @@ test "revisions are grouped, and students with none are listed" with scenarios {
     expect officer.get("/colleges/nitt/students?missing=false").json_at("students")
       == `[{"roll":"21CS001","name":"Rahul Sharma","revisions":2}]`
     expect officer.get("/colleges/nitt/students/21CS099").status() == 404
+  })
+}
+
+test "a recruiter gets one current resume for each student, and no other file" with scenarios {
+  with_server(() => {
+    (officer, recruiter) = (add_class(), add_recruiter())
+    _ = upload(officer, "nitt", "Rahul Sharma v2.PDF")
+    older = file_path(upload(officer, "nitt", "21CS001 v1.docx"))
+    doubtful = file_path(upload(officer, "nitt", "21CS002 Priya Menon.exe"))
+
+    listed = recruiter.get("/colleges/nitt/resumes")
+    expect listed.int_at("resumes.size") == 1
+    resume = recruiter.get(listed.text_at("resumes.0.download"))
+    expect resume.body == "Rahul Sharma v2.PDF"
+    expect resume.header("content-disposition").contains("21CS001_rahul_sharma.pdf")
+    for roll in ["21CS002", "21CS003", "21CS099"] {
+      expect recruiter.get("/colleges/nitt/resumes/{roll}").status() == 404
+    }
+
+    for path in [older, "{doubtful}/content", "/colleges/nitt/files"] {
+      expect recruiter.get(path).status() == 403
+    }
+
+    _ = link(officer, doubtful, "21CS003")
+    expect recruiter.get("/colleges/nitt/resumes").text_at("resumes.1.filename")
+      == "21CS003_priya_menon"
+    expect recruiter.get("/colleges/nowhere/resumes").status() == 404
+    expect add_college("rvce").get("/colleges/nitt/resumes/21CS001").status() == 404
+  })
+}
+
+test "a resume that's sent on a later day replaces an old final one" with scenarios {
+  with_server(() => {
+    officer = add_class()
+    _ = upload(officer, "nitt", "Rahul Sharma final.pdf")
+    wait(24h)
+    _ = upload(officer, "nitt", "Rahul Sharma.pdf")
+
+    // Sending the old file again doesn't make it new.
+    wait(24h)
+    _ = upload(officer, "nitt", "Rahul Sharma final.pdf")
+    expect add_recruiter().get("/colleges/nitt/resumes/21CS001").body == "Rahul Sharma.pdf"
   })
 }

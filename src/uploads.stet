@@ -26,3 +26,8 @@ fn Upload.format(self) -> Format? {
 }
 
 pub fn Upload.media_type(self) -> Str { @format()?.media_type else "application/octet-stream" }
+
+// With its dot. It's empty unless it's a known format's, so that no resume is saved as a program.
+pub fn Upload.extension(self) -> Text {
+  if @format() is some(format) { ".{format.name}" } else { "" }
+}
