@@ -1,5 +1,8 @@
 // These tests run the real server on a simulated network, disk and clock.
 import json
+import tasks
+import server/access_test { Customer }
+import server/request_search
 import server/scenarios { Reply, TestClient, anonymous, as_user, kill, start, wait }
 
 const admin_settings: List<Text> = ["ADMIN_NAME=boss", "ADMIN_PASSWORD=boss password"]
@@ -307,4 +310,103 @@ test "a resume that's sent on a later day replaces an old final one" with scenar
     _ = upload(officer, "nitt", "Rahul Sharma final.pdf")
     expect add_recruiter().get("/colleges/nitt/resumes/21CS001").body == "Rahul Sharma.pdf"
   })
+}
+
+// A roster update matches files before its change begins, so this tries every order of that with an
+// upload and a decision.
+test "an upload and a decision aren't lost to a roster update that's under way" with scenarios {
+  with_server(() => {
+    officer = add_class()
+    earlier = file_path(upload(officer, "nitt", "Priya.pdf"))
+    replies = simulate(only: [], () => tasks.map_index(3, task => match task {
+      0 => put_roster(officer, "nitt", "21CS003,Priya Menon\n21CS004,Rahul Sharma\n21CS005,Priya")
+      1 => upload(officer, "nitt", "Rahul Sharma.pdf")
+      else => link(officer, earlier, "21CS003")
+    }))
+
+    expect replies.map(reply => reply.status()) == [200, 201, 200]
+    expect officer.get(file_path(replies[1])).text_at("student.roll") == "21CS004"
+    expect officer.get(earlier).text_at("student.roll") == "21CS003"
+  })
+}
+
+test "when two officers send the same file at once, it's kept once" with scenarios {
+  with_server(() => {
+    officer = add_class()
+    statuses =
+      simulate(only: [], () => tasks.map_index(2, _ => upload(officer, "nitt", "cv.pdf").status()))
+    expect statuses.sorted() == [200, 201]
+    expect officer.get("/colleges/nitt/files").int_at("files.size") == 1
+  })
+}
+
+// The next two tests run many times, with a crash, a power loss or a disk fault at each step in
+// turn.
+test "whatever fails, an acknowledged file is kept, and a retry doesn't add it twice"
+    with scenarios {
+  set_time_limit(120s)
+  with_server(() => {
+    officer = add_class()
+    sent = simulate(() => upload(officer, "nitt", "Priya Nair.pdf"))
+    if sent.end is :status(201) {
+      expect officer.get("/colleges/nitt/resumes/21CS002").status() == 200
+    }
+
+    _ = upload(officer, "nitt", "Priya Nair.pdf")
+    expect officer.get("/colleges/nitt/students/21CS002").int_at("revisions.size") == 1
+    expect officer.get("/colleges/nitt/resumes/21CS002").body == "Priya Nair.pdf"
+  })
+}
+
+test "whatever fails, an acknowledged decision is kept, and a roster is all or nothing"
+    with scenarios {
+  set_time_limit(120s)
+  with_server(() => {
+    officer = add_class()
+    priya = file_path(upload(officer, "nitt", "Priya.pdf"))
+    rahul = file_path(upload(officer, "nitt", "R Sharma.pdf"))
+    renumbered = class_rows.replace("21CS001", "21CS009")
+    (decided, updated) =
+      simulate(() => (link(officer, priya, "21CS003"), put_roster(officer, "nitt", renumbered)))
+
+    if decided.end is :status(200) {
+      expect officer.get(priya).text_at("student.roll") == "21CS003"
+    }
+
+    is_updated = officer.get("/colleges/nitt/students/21CS009").status() == 200
+    if updated.end is :status(200) { expect is_updated }
+    expect officer.get(rahul).text_at("student.roll")
+      == if is_updated { "21CS009" } else { "21CS001" }
+  })
+}
+
+// A customer is a college. The next two tests find each route by themselves.
+fn set_up_customer(name: Str) -> Customer {
+  (officer, admin) = (add_college(name), log_in("boss"))
+  spare_id = add_account(admin, "{name}_spare", "officer", name).text_at("id")
+  _ = put_roster(officer, name, "21CS001,{name} Sharma\n21CS002,{name} Nair")
+  _ = upload(officer, name, "21CS001 {name}.pdf")
+  doubtful = upload(officer, name, "{name}.pdf").text_at("id")
+  _ = link(officer, "/colleges/{name}/files/{doubtful}", "21CS002")
+  Customer {
+    people: [officer],
+    staff: [admin],
+    staff_only: ["POST /colleges", "/accounts/*"],
+    leavers: [(log_in("{name}_spare"), admin.new_request("DELETE", "/accounts/{spare_id}", ""))],
+  }
+}
+
+test "each route keeps colleges apart" with scenarios {
+  set_time_limit(5m)
+
+  // A filename isn't an id. An officer who sends one that another college has used sees it again in
+  // their own files, because they sent it.
+  access_test.run(with_server, set_up_customer, [
+    :shared_input("POST /colleges/:college/files", "name"),
+  ])
+}
+
+test "no sequence of requests breaks a rule" (seed: request_search.Seed) with scenarios {
+  set_time_limit(5m)
+  request_search.run(with_server, seed, set_up_customer)
 }

@@ -1,0 +1,69 @@
+// These tests break each rule in `State.rules` on purpose. The routes never do, so nothing else
+// would notice if a rule were weakened or removed.
+import server/attachments
+import ./filing { Filing }
+import ./roster { Roster }
+
+fn om() -> Student { Student { roll: "1", name: "Om" } }
+
+// A file that an officer has linked to Om.
+fn oms_file() -> Upload {
+  roster = Roster([om()])
+  var filing = Filing("cv.pdf", roster)
+  filing.link(roster.entries[0], "olga", Moment.epoch())
+  Upload { filing, content: attachments.fake_file(), uploaded_at: Moment.epoch() }
+}
+
+// Whether the rules let this user make this edit. Olga's college has Om and his file, and Otto's
+// has nothing.
+fn is_allowed(user_id: Str, make_edit: fn(edit State)) -> Bool {
+  var before = State {}
+  before.roles.put("olga", :officer("nitt"))
+  before.roles.put("otto", :officer("rvce"))
+  before.roles.put("rita", :recruiter)
+  before.students.put(("nitt", "1"), Private("nitt", om()))
+  before.files.put(("nitt", "a"), Private("nitt", oms_file()))
+
+  role = if user_id == "boss" { admin_role } else { 0 }
+  var after = copy before, tx = saved_state.fake_tx(user_id, Moment.epoch(), role)
+  make_edit(edit after)
+  saved_state.run_rules(before, after, edit tx)
+  tx.broken_rule is none
+}
+
+test "only the admin changes colleges and roles" {
+  user = each("boss", "olga", "rita", "")
+  expect is_allowed(user, state => state.roles.put("otto", :officer("nitt"))) == (user == "boss")
+  expect is_allowed(user, state => state.colleges.put("vit", College { name: "VIT" }))
+    == (user == "boss")
+}
+
+test "only a college's officers change its roster and files" {
+  user = each("olga", "otto", "rita", "boss", "")
+  expect is_allowed(user, state => state.files.remove(("nitt", "a"))) == (user == "olga")
+  expect is_allowed(user, state => state.students.put(("nitt", "2"), Private("nitt", om())))
+    == (user == "olga")
+  expect not is_allowed(user, state => state.students.put(("nitt", "2"), Private("rvce", om())))
+}
+
+test "a file is linked only to a student on its own college's roster" {
+  expect not is_allowed(
+    "otto",
+    state => state.files.put(("rvce", "b"), Private("rvce", oms_file())),
+  )
+  expect not is_allowed("olga", state => state.students.remove(("nitt", "1")))
+}
+
+test "a roster update changes no decision" {
+  var undecided = oms_file()
+  undecided.filing.withdraw_decision()
+  changes_roster = each(false, true)
+  removes_file = each(false, true)
+  allowed = is_allowed("olga", state => {
+    if changes_roster { state.students.put(("nitt", "2"), Private("nitt", om())) }
+    state.files.put(("nitt", "a"), Private("nitt", undecided))
+    if removes_file { state.files.remove(("nitt", "a")) }
+  })
+
+  expect allowed == not changes_roster
+}
