@@ -1,11 +1,13 @@
 // Reads a filename as roll numbers, name words and marks of a revision.
-import ./roster { Roster }
+import ./roster { Likeness, Roster }
 import ./words { Piece, Word }
 
 pub data Clues {
   rolls: List<RollClue> = [],
   strays: List<Text> = [],  // These look like roll numbers, but aren't on the roster.
   words: List<Word> = [],   // whatever may be part of a name
+  // the words that are, or nearly are, a part of some student's name
+  lookalikes: Map<Text, Likeness> = Map(),
   marks: Marks = Marks {},
 }
 
@@ -29,7 +31,7 @@ const months = word_set("""
 
 const other_fillers = word_set("""
   pdf doc docx odt rtf txt jpg jpeg png compressed converted copy edited curriculum vitae profile
-  my of for the roll no reg usn campus placement placements fresher batch mr ms
+  my of for the roll no reg usn campus placement placements fresher batch
   btech mtech tech mba mca bca cs cse it ece eee mech civil
   """)
 
@@ -185,21 +187,23 @@ fn is_day(year: u64, month: u64, day: u64) -> Bool {
 // These are also found at either end of a word, as in "rahulresumefinal".
 const glued_fillers: List<Text> = ["resume", "final", "updated", "latest", "cv"]
 
-fn Clues.add_word(edit self, word: Str, roster: Roster) {
-  if word.is_empty() { return }
-
-  // A student may be called May, but a student with the initials CV doesn't own every "cv".
-  is_name = word.size >= 3 and roster.has_name_part(word)
-  if not is_name {
-    if update_words.has(word) { @marks.updates += 1 }
-    if draft_words.has(word) { @marks.is_draft = true }
-    if is_filler(word) { return }
-    for filler in glued_fillers {
-      rest = word.strip_prefix(filler) else word.strip_suffix(filler) else continue
-      @add_word(filler, roster)
-      return @add_word(rest, roster)
-    }
+fn Clues.add_word(edit self, text: Str, roster: Roster) {
+  var rest = text
+  loop {
+    // A student may be called May, but a student with the initials CV doesn't own every "cv".
+    if rest.size >= 3 and roster.has_name_part(rest) { break }
+    if is_filler(rest) { return @add_filler(rest) }
+    filler = glued_fillers.first_where(it => rest.starts_with(it) or rest.ends_with(it)) else break
+    @add_filler(filler)
+    rest = rest.strip_prefix(filler) else rest.trim_suffix(filler)
   }
 
-  @words.push(Word(word))
+  word = Word(rest)
+  if roster.likeness_to_a_name(word) is some(likeness) { @lookalikes[word.text] = likeness }
+  @words.push(word)
+}
+
+fn Clues.add_filler(edit self, word: Str) {
+  if update_words.has(word) { @marks.updates += 1 }
+  if draft_words.has(word) { @marks.is_draft = true }
 }

@@ -1,7 +1,7 @@
 // Compares a filename's clues with one student. A score is the sum of its findings' points, so what
 // an officer is shown is exactly what was counted.
 import ./clues { Clues }
-import ./roster { Entry, Roster }
+import ./roster { Entry }
 import ./words { Word }
 
 pub table Kind    | points: Int | meaning: Str {
@@ -10,6 +10,11 @@ pub table Kind    | points: Int | meaning: Str {
   roll_ending     | 20          | "This is the end of the student's roll number."
   name_part       | 40          | "The filename has this part of the name."
   misspelled_part | 25          | "This part of the name is spelled a little differently."
+  joined_word     | 55          | "This word is parts of the name, run together."
+  joined_or_name  | 40          | "This word could be parts of the name run together, or a name on the roster."
+  joined_or_typo  | 25          | "This word could be parts of the name run together, or a misspelled name."
+  joined_part     | 0           | "That word has this part of the name."
+  joined_initial  | 0           | "That word has this part's initial."
   initial         | 15          | "The filename has this part's initial."
   expanded        | 15          | "The roster's initial could stand for this word."
   bare_initial    | 5           | "The initial agrees, but no part of the name is spelled out."
@@ -26,7 +31,7 @@ pub fn Kind.is_about_roll(self) -> Bool { self is :roll | :weak_roll | :roll_end
 pub data Finding { kind: Kind, in_filename: Str = "", in_roster: Str = "" }
 
 // Empty if the filename has nothing in common with the student.
-pub fn findings(clues: Clues, entry: Entry, roster: Roster) -> List<Finding> {
+pub fn findings(clues: Clues, entry: Entry) -> List<Finding> {
   var found = List<Finding>()
   for roll in clues.rolls {
     kind: Kind = if roll.is_weak { :weak_roll } else { :roll }
@@ -39,11 +44,16 @@ pub fn findings(clues: Clues, entry: Entry, roster: Roster) -> List<Finding> {
     found.push(Finding { kind: :roll_ending, in_filename: ending, in_roster: entry.student.roll })
   }
 
-  pairs = pair_up(clues.words, entry.parts, roster)
+  pairs = pair_up(clues.words, entry.parts)
   if clues.words.is_empty() or (found.is_empty() and pairs.is_empty()) { return found }
 
   is_anchored = pairs.any(pair => pair.is_spelled_out())
-  for pair in pairs {
+  for at, pair in pairs {
+    if pair.kind is :joined_part and pairs.get(at - 1)?.word != some(pair.word) {
+      word = clues.words[pair.word].text
+      found.push(Finding { kind: joined_kind(word, clues), in_filename: word })
+    }
+
     found.push(Finding {
       kind: if is_anchored { pair.kind } else { :bare_initial },
       in_filename: clues.words[pair.word].text,
@@ -68,6 +78,16 @@ pub fn findings(clues: Clues, entry: Entry, roster: Roster) -> List<Finding> {
   found
 }
 
+// A joined word scores the same however it's read. If its parts scored, "priyaiyer" would go to
+// P. Riya Iyer ahead of Priya Iyer, and "priya" ahead of Priya.
+fn joined_kind(word: Str, clues: Clues) -> Kind {
+  match clues.lookalikes.get(word) {
+    some(:exact) => :joined_or_name
+    some(:misspelled) => :joined_or_typo
+    none => :joined_word
+  }
+}
+
 // People leave out a part of their name, or add a word to it. A filename that does both more likely
 // names someone else, as "Rahul Verma" and "Priya R Sharma" do beside Rahul Sharma.
 fn clashes(found: [Finding], pairs: [Pair], parts: [Word]) -> Bool {
@@ -83,7 +103,7 @@ fn clashes(found: [Finding], pairs: [Pair], parts: [Word]) -> Bool {
 // that's split, as in "Sai Krishna" for Saikrishna, takes the next word too.
 data Pair { kind: Kind, word: Size, part: Size, is_split: Bool = false }
 
-fn Pair.is_spelled_out(self) -> Bool { @kind is :name_part | :misspelled_part }
+fn Pair.is_spelled_out(self) -> Bool { @kind is :name_part | :misspelled_part | :joined_part }
 fn Pair.has_word(self, at: Size) -> Bool { at == @word or (@is_split and at == @word + 1) }
 fn has_part(pairs: [Pair], at: Size) -> Bool { pairs.any(pair => pair.part == at) }
 
@@ -91,13 +111,13 @@ fn has_part(pairs: [Pair], at: Size) -> Bool { pairs.any(pair => pair.part == at
 type Way = exact | split | misspelled | joined | by_initial
 
 // Pairs words with parts in any order. No part is used twice.
-fn pair_up(words: [Word], parts: [Word], roster: Roster) -> List<Pair> {
+fn pair_up(words: [Word], parts: [Word]) -> List<Pair> {
   var pairs = List<Pair>()
   for way in Way.all {
     for word_at, word in words {
       if pairs.any(pair => pair.has_word(word_at)) { continue }
       if way is :joined {
-        pair_joined(edit pairs, word, word_at, parts, roster)
+        pair_joined(edit pairs, word, word_at, parts)
         continue
       }
 
@@ -134,32 +154,47 @@ fn likeness(way: Way, words: [Word], part: Word) -> Kind? {
 }
 
 // Pairs a word that's all made of parts and their initials, such as "rahulsharma" or "rksharma".
-fn pair_joined(edit pairs: List<Pair>, word: Word, word_at: Size, parts: [Word], roster: Roster) {
+fn pair_joined(edit pairs: List<Pair>, word: Word, word_at: Size, parts: [Word]) {
+  if word.is_initial() { return }
   earlier = pairs.size
-  var rest: [Char] = word.letters
-  while not rest.is_empty() {
-    var best: Pair? = none, best_size: Size = 0
-    for at, part in parts {
-      if part.letters[0] != rest[0] or has_part(pairs, at) { continue }
-      size: Size = if rest.first_items(part.letters.size) == part.letters {
-        part.letters.size
-      } else {
-        1
-      }
 
-      if size > best_size {
-        best = Pair { kind: if size > 1 { :name_part } else { :initial }, word: word_at, part: at }
-        best_size = size
-      }
+  // Whole parts go first, so that the first s of "ssharma" doesn't use up Sharma.
+  var rest: [Char] = word.letters, initials = List<Char>()
+  while not rest.is_empty() and parts.any(part => part.letters[0] == rest[0]) {
+    if longest_part(rest, parts, pairs) is some(at) {
+      pairs.push(Pair { kind: :joined_part, word: word_at, part: at })
+      rest = rest[parts[at].letters.size..]
+    } else {
+      initials.push(rest[0])
+      rest = rest[1..]
     }
-
-    pairs.push(best else break)
-    rest = rest[best_size..]
   }
 
-  // Amita is a classmate's name before it's Amit A.
-  is_joined = rest.is_empty()
-    and not word.is_initial()
-    and not (word.letters.size >= 3 and roster.has_name_part(word.text))
-  if not is_joined { pairs.truncate(earlier) }
+  if not rest.is_empty() { return pairs.truncate(earlier) }
+  kind: Kind = if pairs.size > earlier { :joined_initial } else { :initial }
+  for initial in initials {
+    at = part_with_initial(initial, parts, pairs) else return pairs.truncate(earlier)
+    pairs.push(Pair { kind, word: word_at, part: at })
+  }
+}
+
+// The position of the longest part that `letters` begins with, of those that aren't yet paired.
+fn longest_part(letters: [Char], parts: [Word], pairs: [Pair]) -> Size? {
+  var best: Size? = none, best_size: Size = 1
+  for at, part in parts {
+    size = part.letters.size
+    if size > best_size and letters.first_items(size) == part.letters and not has_part(pairs, at) {
+      (best, best_size) = (at, size)
+    }
+  }
+
+  best
+}
+
+fn part_with_initial(initial: Char, parts: [Word], pairs: [Pair]) -> Size? {
+  for at, part in parts {
+    if part.letters[0] == initial and not has_part(pairs, at) { return at }
+  }
+
+  none
 }

@@ -37,7 +37,7 @@ pub fn candidates(filename: Str, roster: Roster) -> List<Candidate> {
       roll: entry.student.roll,
       name: entry.student.name,
       score: fits[at].score,
-      evidence: evidence.findings(found, entry, roster).map(finding => describe(finding)),
+      evidence: evidence.findings(found, entry).map(finding => describe(finding)),
     }
   })
 }

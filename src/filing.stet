@@ -106,9 +106,9 @@ fn is_same_person(old_name: Str, entry: Entry, roster: Roster) -> Bool {
   old_parts = words.name_parts(old_name)
   if entry.parts == old_parts { return true }
 
-  as_clues = Clues { words: old_parts }
-  findings = evidence.findings(as_clues, entry, roster)
-  shares_a_part = findings.any(finding => finding.kind is :name_part | :misspelled_part)
+  findings = evidence.findings(Clues { words: old_parts }, entry)
+  shares_a_part =
+    findings.any(finding => finding.kind is :name_part | :misspelled_part | :joined_part)
   replaces_a_part = findings.any(finding => finding.kind is :clash)
   shares_a_part and not (replaces_a_part and roster.entries.any(other => other.parts == old_parts))
 }

@@ -47,11 +47,11 @@ pub data Fit {
 
 // An item for each student, in the roster's order.
 pub fn score_everyone(found: Clues, roster: Roster) -> List<Fit> {
-  roster.entries.map(entry => fit_of(found, entry, roster))
+  roster.entries.map(entry => fit_of(found, entry))
 }
 
-fn fit_of(found: Clues, entry: Entry, roster: Roster) -> Fit {
-  findings = evidence.findings(found, entry, roster)
+fn fit_of(found: Clues, entry: Entry) -> Fit {
+  findings = evidence.findings(found, entry)
   Fit {
     score: findings.sum(finding => finding.kind.points),
     name_score: findings.sum(finding => if finding.kind.is_about_roll() {

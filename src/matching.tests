@@ -79,6 +79,20 @@ test "doubtful filenames aren't" {
 
 expect outcome("Rahul Sharma.pdf", Roster([])) == "no_match"
 
+test "a joined name that can be divided in two ways goes to review" {
+  iyers = Roster(roster.read_csv("roll,name\n1,Priya Iyer\n2,Riya Prasad Iyer"))
+  expect outcome("priyaiyer CV.pdf", iyers) == "too_close"
+  expect outcome("priya.pdf", Roster(roster.read_csv("roll,name\n1,P Riya\n2,Priya")))
+    == "too_close"
+
+  // These are one student's joined name, and a misspelling of another's.
+  other = Roster(
+    roster.read_csv("roll,name\n1,Priya R\n2,Riya Rahil P\n3,Sai Krishna Rao\n4,Saikrishnan Rao")
+  )
+  expect outcome("priyar.pdf", other) == "weak_match"
+  expect outcome("saikrishna rao.pdf", other) == "too_close"
+}
+
 test "a count that happens to be a roll number needs the name too" {
   numbered = Roster(roster.read_csv("roll,name\n1,Rahul Sharma\n2,Priya Nair"))
   expect outcome("resume 2.pdf", numbered) == "weak_match"
@@ -100,7 +114,7 @@ test "a roll number with a classmate's name always goes to review" {
 }
 
 // With so few names, classmates often share one, or differ by a letter or an initial.
-type NamePart = rahul | rahil | kumar | kumari | sharma | priya | r | k
+type NamePart = rahul | rahil | kumar | kumari | sharma | priya | riya | p | r | k
 type Name = List<NamePart> where 1 <= it.size <= 3
 
 fn spelled(name: [NamePart]) -> Text { name.map(part => "{part.name}").join(" ") }
@@ -116,7 +130,7 @@ test "a student's own name and roll number never lead to a classmate" (names: Li
   students = students_named(names)
   roster = Roster(students)
   for student in students {
-    for filename in [student.name, "{student.roll} {student.name}"] {
+    for filename in [student.name, student.name.replace(" ", ""), "{student.roll} {student.name}"] {
       if assess(filename, roster).verdict is :clear(key) { expect key == student.key() }
     }
   }

@@ -23,8 +23,8 @@ pub data Entry { student: Student, key: Text, parts: List<Word> }
 // One college's students, prepared for matching.
 pub type Roster {
   pub readonly entries: List<Entry> = [],
-  positions: Map<Text, Size> = Map(),  // by key
-  name_parts: Set<Text> = Set(),
+  positions: Map<Text, Size> = Map(),   // by key
+  name_parts: Map<Text, Word> = Map(),  // by their text
   roll_shapes: Set<Text> = Set(),
   pub readonly longest_key: Size = 0,
 }
@@ -35,7 +35,7 @@ pub fn Roster.new(students: [Student]) -> Roster {
     entry = Entry { student, key: student.key(), parts: words.name_parts(student.name) }
     if roster.positions.has(entry.key) { panic("a roster's roll numbers are unique") }
     roster.positions[entry.key] = position
-    for part in entry.parts { roster.name_parts.add(part.text) }
+    for part in entry.parts { roster.name_parts[part.text] = part }
     roster.roll_shapes.add(shape_of(entry.key))
     roster.longest_key = max(roster.longest_key, entry.key.size)
     roster.entries.push(entry)
@@ -47,6 +47,14 @@ pub fn Roster.new(students: [Student]) -> Roster {
 pub fn Roster.find(self, key: Str) -> read Entry? { @entries[try @positions.get(key)] }
 
 pub fn Roster.has_name_part(self, word: Str) -> Bool { @name_parts.has(word) }
+
+pub type Likeness = exact | misspelled
+
+// How close `word` comes to a part of any student's name.
+pub fn Roster.likeness_to_a_name(self, word: Word) -> Likeness? {
+  if @has_name_part(word.text) { return :exact }
+  if @name_parts.any((_, part) => word.is_misspelling_of(part)) { :misspelled } else { none }
+}
 
 // Whether `key` has its letters and digits where some student's roll number does.
 pub fn Roster.has_roll_shaped_like(self, key: Str) -> Bool { @roll_shapes.has(shape_of(key)) }

@@ -114,6 +114,8 @@ pub fn Word.is_misspelling_of(self, other: Word) -> Bool {
 
 // A typo adds, drops or changes a letter, or swaps two neighbors.
 fn is_within_typos(a: [Char], b: [Char], typos: Int) -> Bool {
+  claim terminates
+
   if (a.size - b.size).abs() > typos { return false }
   var same = 0
   while same < a.size and same < b.size and a[same] == b[same] { same += 1 }
