@@ -17,11 +17,23 @@ import ./state { database, State }
 import ./uploads { max_file_bytes, max_files_per_college, Upload }
 
 pub fn add_routes(edit router: http.Router<Text>) {
-  router.with(http.Options { max_body: max_file_bytes, stream_body: true }, group => {
+  upload_limits = http.Options {
+    max_body: max_file_bytes,
+    stream_body: true,
+    time_limit: 30m,
+    cpu: 1s,
+  }
+
+  router.with(upload_limits, group => {
     group.write_stream("POST /colleges/:college/files", receive)
   })
 
-  router.read("GET /colleges/:college/files", list)
+  // Each file on a page is explained against the whole roster.
+  router.with(
+    http.Options { slow: :finish },
+    group => group.read("GET /colleges/:college/files", list),
+  )
+
   router.read("GET /colleges/:college/files/:id", show)
   router.stream("GET /colleges/:college/files/:id/content", download)
   router.write("DELETE /colleges/:college/files/:id", delete)

@@ -10,6 +10,7 @@ const max_roll_bytes = 40
 const max_name_bytes = 200
 const max_name_parts = 12
 const max_columns = 200
+const max_heading_bytes = 200
 
 // Both fields are as the roster spells them.
 pub data Student { roll: Text, name: Text }
@@ -114,7 +115,13 @@ fn read_rows(text: Str) -> List<Student> {
 }
 
 fn find_column(headings: [Text], wanted: [Text]) -> Int? {
-  keys = headings.map(heading => words.roll_key(heading))
+  // Splitting a huge cell into words would take more memory than a request has.
+  keys = headings.map(heading => if heading.size <= max_heading_bytes {
+    words.roll_key(heading)
+  } else {
+    ""
+  })
+
   wanted.filter_map(heading => keys.find(heading)).first()
 }
 

@@ -9,7 +9,7 @@ import ./clues { Marks }
 import ./matching { Assessment }
 import ./paging
 import ./revisions
-import ./roster { Roster, Student }
+import ./roster { Entry, Roster, Student }
 import ./state { database, State }
 import ./words
 
@@ -26,13 +26,12 @@ data RosterChange is Json { students: Int, added: Int, removed: Int, changed: In
 
 fn put_roster(caller: SignedIn<Text>, request: Request, college: Str, body: http.Body) -> Response {
   _ = access.officer(database.state(), caller.id, college)  // A stranger's file isn't parsed.
-  students = request.compute(() => roster.read_csv(body.bytes))
+  new_roster = request.compute(() => Frozen.of(Roster(roster.read_csv(body.bytes))))
 
   // Matching every file takes too long for a change, which other writers wait for. An assessment
   // depends only on the filename and the new roster, so it can't go out of date meanwhile.
   assessments = database.read(request, state => {
     officer = access.officer(state, caller.id, college)
-    new_roster = Roster(students)
     var by_filename = Map<Text, Assessment>()
     for row in state.files.all().under(officer.college()) {
       filename = officer.open(row.value()).filing.filename
@@ -44,8 +43,8 @@ fn put_roster(caller: SignedIn<Text>, request: Request, college: Str, body: http
 
   database.write(request, caller, (state, tx) => {
     officer = access.officer(state, tx.user_id, college)
-    change = replace_students(edit state, officer, students)
-    rematch_files(edit state, officer, Roster(students), assessments)
+    change = replace_students(edit state, officer, new_roster)
+    rematch_files(edit state, officer, new_roster, assessments)
     http.json_of(200, change)
   })
 }
@@ -65,11 +64,11 @@ fn rematch_files(
   }
 }
 
-fn replace_students(edit state: State, officer: Officer, students: [Student]) -> RosterChange {
+fn replace_students(edit state: State, officer: Officer, roster: Roster) -> RosterChange {
   var left_out = Map.of(officer.students(state), student => (student.key(), student))
-  var change = RosterChange { students: students.size, added: 0, removed: 0, changed: 0 }
-  for student in students {
-    key = student.key()
+  var change = RosterChange { students: roster.entries.size, added: 0, removed: 0, changed: 0 }
+  for entry in roster.entries {
+    Entry { student, key, .. } = entry
     match left_out.swap_remove(key) {
       none => change.added += 1
       some(before) if before != student => change.changed += 1

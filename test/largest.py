@@ -1,0 +1,136 @@
+#!/usr/bin/env python3
+"""Runs the built server with the largest roster and file, and a college's worth of careless names.
+
+    largest.py [FILES]    FILES is 300 unless it's given, and at most 10000.
+"""
+import concurrent.futures
+import json
+import os
+import random
+import subprocess
+import sys
+import time
+import urllib.error
+import urllib.parse
+import urllib.request
+
+STUDENTS = 5000
+FILES = int(sys.argv[1]) if len(sys.argv) > 1 else 300
+GIVEN = """Aarav Abhishek Aditi Aditya Akash Amit Ananya Anjali Arjun Arun Deepak Deepika Divya
+    Farhan Gaurav Harish Ishaan Karthik Kavya Kiran Lakshmi Manoj Meera Mohammed Naveen Neha Nikhil
+    Pooja Pranav Priya Rahul Rajesh Ramesh Riya Rohan Rohit Sachin Sandeep Sanjay Shreya Siddharth
+    Sneha Suresh Swathi Tarun Varun Venkatesh Vignesh Vikram Zoya""".split()
+MIDDLE = ["", "", "", "Kumar", "Kumari", "Sai", "K", "S", "R", "Prasad", "Devi", "Chandra"]
+FAMILY = """Agarwal Banerjee Bhat Chatterjee Chauhan Das Desai Deshpande Fernandes Ghosh Gowda Gupta
+    Hegde Iyer Jain Joshi Kapoor Khan Krishnan Kulkarni Malhotra Mehta Menon Mishra Mukherjee Naidu
+    Nair Pandey Patel Patil Pillai Rao Reddy Saxena Shah Sharma Shetty Singh Subramanian Thomas
+    Tiwari Varma Verma Yadav""".split()
+
+
+def start():
+    settings = dict(os.environ, ADMIN_NAME="boss", ADMIN_PASSWORD="boss password")
+    server = subprocess.Popen([os.environ["PROGRAM"]], env=settings, stdout=subprocess.PIPE,
+                              stderr=open("server.log", "a"))
+    assert server.stdout.readline(), "the server didn't start"
+    return server
+
+
+def call(token, method, path, body=None, status=200):
+    headers = {"Authorization": f"Bearer {token}"} if token else {}
+    if isinstance(body, dict):
+        body, headers["Content-Type"] = json.dumps(body).encode(), "application/json"
+    request = urllib.request.Request(os.environ["URL"] + path, body, headers, method=method)
+    try:
+        reply = urllib.request.build_opener(urllib.request.ProxyHandler({})).open(request)
+    except urllib.error.HTTPError as refusal:
+        reply = refusal
+    content = reply.read()
+    assert reply.status == status, (method, path, reply.status, content[:200])
+    return json.loads(content) if reply.headers.get_content_type() == "application/json" else content
+
+
+def log_in(name):
+    return call(None, "POST", "/login", {"name": name, "password": f"{name} password"})["token"]
+
+
+def read_all(token, path, field):
+    items, cursor = [], ""
+    while cursor is not None:
+        page = call(token, "GET", f"{path}?limit=1000&from={cursor}")
+        items, cursor = items + page[field], page["next"]
+    return items
+
+
+def timed(what, work):
+    began = time.monotonic()
+    result = work()
+    print(f"{what}: {time.monotonic() - began:.2f} s", flush=True)
+    return result
+
+
+def careless_filename(rng, roll, name):
+    parts = name.split()
+    style = rng.choice([parts, parts[::-1], [roll], [roll] + parts, parts[:1] + [roll.lower()],
+                        [parts[0][0], parts[-1]], ["".join(parts).lower()], [parts[0], roll[-4:]]])
+    ending = rng.choice(["", "resume", "CV", "final", "final v2", "updated (1)", "2027"])
+    return rng.choice(" _-").join(style + [ending]) + ".pdf"
+
+
+def check(servers):
+    admin = log_in("boss")
+    call(admin, "POST", "/colleges", {"code": "big", "name": "Big"}, 201)
+    for name, role in [("olga", {"role": "officer", "college": "big"}), ("rita", {"role": "recruiter"})]:
+        call(admin, "POST", "/accounts", {"name": name, "password": f"{name} password", **role}, 201)
+    officer, recruiter = log_in("olga"), log_in("rita")
+
+    call(officer, "PUT", "/colleges/big/roster", b"aB" * (5 << 19), 400)  # one heading of 5 MiB
+
+    rng = random.Random(1)
+    names = {f"21CS{number:04}": " ".join(f"{rng.choice(GIVEN)} {rng.choice(MIDDLE)} {rng.choice(FAMILY)}".split())
+             for number in range(STUDENTS)}
+    roster = "roll,name\n" + "".join(f"{roll},{name}\n" for roll, name in names.items())
+    timed("first roster", lambda: call(officer, "PUT", "/colleges/big/roster", roster.encode()))
+
+    def upload(filename, content, status=201):
+        return call(officer, "POST", "/colleges/big/files?name=" + urllib.parse.quote(filename), content, status)
+
+    largest = os.urandom(10 << 20)
+    upload("21CS0000.pdf", largest)
+
+    # Each of these files holds its real owner's roll number.
+    owners = rng.choices(list(names)[1:], k=FILES - 1)
+    files = [(careless_filename(rng, roll, names[roll]), f"{roll} {at}".encode()) for at, roll in enumerate(owners)]
+    with concurrent.futures.ThreadPoolExecutor(8) as pool:
+        replies = timed(f"{FILES} uploads", lambda: list(pool.map(lambda file: upload(*file), files)))
+    linked = [(roll, reply) for roll, reply in zip(owners, replies) if reply["status"] == "linked"]
+    wrong = [(reply["filename"], names[roll], reply["student"]) for roll, reply in linked
+             if reply["student"]["roll"] != roll]
+    print(f"{len(linked)} linked, {len(wrong)} of them wrongly")
+    assert not wrong, wrong[:10]
+    assert len(linked) > FILES // 2
+    if FILES == 10000:
+        upload("one too many.pdf", b"x", 409)
+
+    # Every roll number changes, and then changes back, so each linked file is saved again.
+    for text in [roster.replace("21CS", "22CS"), roster]:
+        timed("new roster", lambda: call(officer, "PUT", "/colleges/big/roster", text.encode()))
+
+    servers[0].kill()
+    servers[0].wait()
+    servers[0] = timed("restart", start)
+    assert len(timed("all files", lambda: read_all(officer, "/colleges/big/files", "files"))) == FILES
+    assert len(timed("all students", lambda: read_all(officer, "/colleges/big/students", "students"))) == STUDENTS
+    resumes = timed("all resumes", lambda: read_all(recruiter, "/colleges/big/resumes", "resumes"))
+    assert [resume["roll"] for resume in resumes] == sorted({"21CS0000"} | {roll for roll, _ in linked})
+    assert call(recruiter, "GET", resumes[0]["download"]) == largest
+    for resume in resumes[1:]:
+        assert call(recruiter, "GET", resume["download"]).decode().split()[0] == resume["roll"]
+
+
+servers = [start()]
+try:
+    check(servers)
+finally:
+    servers[0].terminate()
+    exit_code = servers[0].wait()
+assert exit_code == 0, "the server didn't stop cleanly"
