@@ -25,7 +25,9 @@ pub table Kind    | points: Int | meaning: Str {
   clash           | -20         | "The filename has something else in place of a part of the name."
 }
 
-pub fn Kind.is_about_roll(self) -> Bool { self is :roll | :weak_roll | :roll_ending }
+pub fn Kind.name_points(self) -> Int {
+  if self is :roll | :weak_roll | :roll_ending { 0 } else { @points }
+}
 
 // Either text is empty if the finding is about the other alone.
 pub data Finding { kind: Kind, in_filename: Str = "", in_roster: Str = "" }

@@ -22,16 +22,29 @@ pub type Verdict = clear(Text) | doubtful(Doubt)
 pub data Assessment { verdict: Verdict, marks: Marks }
 
 pub fn assess(filename: Str, roster: Roster) -> Assessment {
-  // Only a student of this roster is ever chosen.
-  claim if result.verdict is :clear(key) { roster.entries.any(entry => entry.key == key) }
-
   found = clues.read(filename, roster)
-  verdict: Verdict = match choose(score_everyone(found, roster)) {
+  Assessment { verdict: judge(found, roster), marks: found.marks }
+}
+
+fn judge(found: Clues, roster: Roster) -> Verdict {
+  // The student that's named is this roster's, and is the very one who leads all of its others.
+  claim if result is :clear(key) {
+    any at in 0..roster.entries.size {
+      roster.entries[at].key == key and leads(score_everyone(found, roster), at)
+    }
+  }
+
+  // If the filename has a roll number of the roster's, the file goes to that student or to nobody.
+  claim if result is :clear(key) {
+    every entry in roster.entries {
+      if found.rolls.any(roll => roll.key == entry.key) { entry.key == key }
+    }
+  }
+
+  match choose(score_everyone(found, roster)) {
     :student(at) => :clear(roster.entries[at].key)
     :nobody(doubt) => :doubtful(doubt)
   }
-
-  Assessment { verdict, marks: found.marks }
 }
 
 // How well a filename fits one student.
@@ -47,18 +60,20 @@ pub data Fit {
 
 // An item for each student, in the roster's order.
 pub fn score_everyone(found: Clues, roster: Roster) -> List<Fit> {
-  roster.entries.map(entry => fit_of(found, entry))
+  claim result.size == roster.entries.size and every at, entry in roster.entries {
+    result[at].has_roll == found.rolls.any(roll => roll.key == entry.key)
+  }
+
+  var fits = List<Fit>()
+  for entry in roster.entries { fits.push(fit_of(found, entry)) }
+  fits
 }
 
 fn fit_of(found: Clues, entry: Entry) -> Fit {
   findings = evidence.findings(found, entry)
   Fit {
     score: findings.sum(finding => finding.kind.points),
-    name_score: findings.sum(finding => if finding.kind.is_about_roll() {
-      0
-    } else {
-      finding.kind.points
-    }),
+    name_score: findings.sum(finding => finding.kind.name_points()),
     has_roll: found.rolls.any(roll => roll.key == entry.key),
     has_unknown_roll: found.strays.any(stray => not entry.key.ends_with(stray)),
     has_extra_word: findings.any(finding => finding.kind is :extra_word),

@@ -72,10 +72,11 @@ pub State is saved_state.Stored {
       may_save(before.roles.get(tx.user_id), college, row?.owner)
     })
 
-    tx.guard_rule(
+    kept_officers_only = tx.keeps_rule(
       "only a college's officers change its roster and files",
       own_students and own_files,
     )
+    proved require kept_officers_only
 
     // A link can be broken by saving a file or by removing a student.
     links_hold = files.all_changes(before.files, ((college, _), _, row) => {

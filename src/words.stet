@@ -114,7 +114,7 @@ pub fn Word.is_misspelling_of(self, other: Word) -> Bool {
 
 // A typo adds, drops or changes a letter, or swaps two neighbors.
 fn is_within_typos(a: [Char], b: [Char], typos: Int) -> Bool {
-  claim terminates
+  decreases a.size + b.size
 
   if (a.size - b.size).abs() > typos { return false }
   var same = 0
@@ -124,6 +124,8 @@ fn is_within_typos(a: [Char], b: [Char], typos: Int) -> Bool {
 
   (x, y) = (a[same..], b[same..])
   is_swap = x.size >= 2 and y.size >= 2 and x[0] == y[1] and x[1] == y[0]
+
+  // allow(deep-input): Each call spends a typo, and there are at most two.
   is_within_typos(x[1..], y[1..], typos - 1)
     or is_within_typos(x[1..], y, typos - 1)
     or is_within_typos(x, y[1..], typos - 1)
