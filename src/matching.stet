@@ -41,6 +41,12 @@ fn judge(found: Clues, roster: Roster) -> Verdict {
     }
   }
 
+  // Nor does it go to that student if the name contradicts the roll number.
+  claim every at in 0..roster.entries.size {
+    fits = score_everyone(found, roster)
+    if fits[at].has_roll and is_contradicted(fits, at) { result is :doubtful(_) }
+  }
+
   match choose(score_everyone(found, roster)) {
     :student(at) => :clear(roster.entries[at].key)
     :nobody(doubt) => :doubtful(doubt)
