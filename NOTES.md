@@ -22,3 +22,36 @@
 5. A recruiter gets one resume for each student who has any: the current one, and never a file
    that's doubtful or rejected.
 6. A file, a roster or a decision that the service has acknowledged is never lost.
+
+## Other rules
+- A roster is CSV in UTF-8 with a heading line. It needs a column called roll (or Roll No, USN or
+  Reg No) and one called name (or Student Name or Full Name), and others are ignored. One bad line
+  refuses the whole roster, and the reply gives its number. A roster with no students is accepted.
+- Roll numbers are compared without case or punctuation, have to be unique that way, and need a digit.
+- A roster has at most 5,000 students and 5 MiB. A roll number has at most 40 bytes, and a name 200
+  bytes and 12 parts.
+- A file has 1 byte to 10 MiB, and its name at most 255 bytes. A college has at most 10,000 files and
+  20 GiB. Any type of file is taken, and files may come before the roster.
+- A file with the same name and content as one that the college has isn't added again. The reply is
+  200 with the earlier file, whose decision and time of upload stay as they were.
+- A typo is a letter that's added, dropped, changed or swapped, and not the first. A name part may
+  have one from five letters on, and two from nine.
+- A number that isn't a roll number on the roster holds a file as `unknown_roll` if it's shaped like
+  one or has three or more digits, as a phone number does. Years, dates and the end of the leading
+  student's own roll number don't. Other numbers of one or two digits are ignored.
+- A roll number that's all digits and is under 100, is written in pieces, or reads as a year or a
+  date doesn't link a file without some of the name.
+- A word beside a roll number that's neither the student's name nor a known word such as "resume"
+  counts as a contradiction, unless their whole name is there too.
+- An automatic link isn't a decision, so a new roster can move it or send it to review. An officer
+  can make one last by linking the file themselves.
+- An officer's link follows its roll number through a change of name. It waits as `student_gone` if
+  the two names share no part, or if a part was replaced and the old name is now under another roll
+  number.
+- If two officers decide the same file, the later decision stands. Deleting a file deletes its decision.
+- A student whose only files are doubtful or rejected counts as having none.
+- A recruiter's download is named for the student, and keeps its extension only if that's of a
+  common document or picture format.
+- The admin and a college's own officers can also use the recruiter's routes. The admin can't use an
+  officer's. Removing an account leaves its uploads and decisions, and is also the cure for a
+  forgotten password, since the name can then be used again.
