@@ -232,6 +232,73 @@ test "an officer's decisions survive new rosters and a restart" with scenarios {
   })
 }
 
+// Numbers the students from 21CS001, in this order.
+fn put_names(officer: TestClient, names: [Str]) {
+  rows = List.filled_by(names.size, at => "21CS{(at + 1).zero_pad(3)},{names[at]}")
+  expect put_roster(officer, "nitt", rows.join("\n")).status() == 200
+}
+
+// Uploads this roster and scan.pdf, links the file to the first student, and returns its path.
+fn link_scan(officer: TestClient, names: [Str]) -> Text {
+  put_names(officer, names)
+  path = file_path(upload(officer, "nitt", "scan.pdf"))
+  expect link(officer, path, "21CS001").text_at("student.name") == names[0]
+  path
+}
+
+// The name of the student that a file is linked to, or why it's in review.
+fn standing(file: Reply) -> Text {
+  file.text_at(if file.text_at("status") == "review" { "doubt" } else { "student.name" })
+}
+
+test "a link doesn't pass to a classmate when the class closes up" with scenarios {
+  (chosen, classmate) = each(
+    ("Amit Kumar", "Anil Kumar"),
+    ("Arjun Kumar", "Arun Kumar"),
+    ("Rahul Kumar", "Rahul Kumar Singh"),
+  )
+
+  with_server(() => {
+    (officer, recruiter) = (add_college("nitt"), add_recruiter())
+    path = link_scan(officer, [chosen, classmate])
+    put_names(officer, [classmate])
+    expect standing(officer.get(path)) == "student_gone"
+    expect officer.get(path).text_at("decision.student.name") == chosen
+    expect recruiter.get("/colleges/nitt/resumes").int_at("resumes.size") == 0
+    expect recruiter.get("/colleges/nitt/resumes/21CS001").status() == 404
+    missing = officer.get("/colleges/nitt/students?missing=true")
+    expect missing.text_at("students.0.name") == classmate
+
+    put_names(officer, [chosen, classmate])
+    expect standing(officer.get(path)) == chosen
+  })
+}
+
+test "a link goes on waiting through a restart and a roster, until an officer decides"
+    with scenarios {
+  with_server(() => {
+    officer = add_college("nitt")
+    path = link_scan(officer, ["Arjun Kumar", "Arun Kumar"])
+    put_names(officer, ["Arun Kumar"])
+    kill()
+    start([])
+    expect standing(officer.get(path)) == "student_gone"
+    put_names(officer, ["Arun Kumar"])
+    expect standing(officer.get(path)) == "student_gone"
+    expect standing(link(officer, path, "21CS001")) == "Arun Kumar"
+  })
+}
+
+test "a link follows a corrected name, and not one with a part replaced" with scenarios {
+  name = each("NAIR PRIYA", "Priyaa Nair", "Priya N", "Priya K Nair", "Priya Menon")
+  with_server(() => {
+    officer = add_college("nitt")
+    path = link_scan(officer, ["Priya Nair"])
+    put_names(officer, [name])
+    expect standing(officer.get(path)) == if name == "Priya Menon" { "student_gone" } else { name }
+  })
+}
+
 test "a file can't be given to another college's student, or by its officer" with scenarios {
   with_server(() => {
     (officer, other) = (add_class(), add_college("rvce"))
