@@ -43,3 +43,121 @@ test "a rejection survives until it's withdrawn" {
   filing.withdraw_decision()
   expect filing.student() == "7"
 }
+
+// With so few parts, classmates often differ by a letter, an initial or one part. `spells` is the
+// same for two parts if one is a small misspelling of the other.
+table Part | spells: Str {
+  amit     | "amit"
+  anil     | "anil"
+  arjun    | "arjun"
+  arun     | "arjun"
+  kumar    | "kumar"
+  kumari   | "kumar"
+  a        | "a"
+  k        | "k"
+}
+
+type Name = List<Part> where 1 <= it.size <= 3
+type Class = List<Name> where 1 <= it.size <= 4
+
+fn rows_of(class: [Name]) -> Text {
+  List
+    .filled_by(class.size, at => "{at + 1},{class[at].map(part => "{part.name}").join(" ")}")
+    .join("\n")
+}
+
+// A file that an officer has given to the class's first student.
+fn given_to_first(class: [Name]) -> Filing {
+  roster = roster_of(rows_of(class))
+  var filing = Filing("scan.pdf", roster)
+  filing.link(roster.entries[0], "olga", Moment.epoch())
+  filing
+}
+
+fn is_same(a: Name, b: Name) -> Bool {
+  Part.all.all(part => a.count(it => it == part) == b.count(it => it == part))
+}
+
+type Move = leave(u8) | swap(u8) | send_again | restore
+
+test "however a class is renumbered, a file is with its own student or waits" (
+  first: Class,
+  moves: List<Move>,
+) {
+  var class: List<Name> = copy first, filing = given_to_first(first)
+  for move in moves {
+    match move {
+      :leave(at) => if not class.is_empty() { class.remove(Int(at) % class.size) }
+      :swap(at) => if not class.is_empty() { class.swap(0, Int(at) % class.size) }
+      :send_again => {}
+      :restore => class = first
+    }
+
+    filing.take_roster(rows_of(class))
+    is_in_place = class.first() is some(name) and is_same(name, first[0])
+    expect filing.status() == if is_in_place { :linked } else { :review }
+    expect filing.decision == given_to_first(first).decision
+  }
+}
+
+fn Part.is_initial(self) -> Bool { @name.size == 1 }
+
+// Crosses off the parts that are the same, then the misspellings, and then the initials. If both
+// names have something left, a part was replaced.
+fn replaces_a_part(a: Name, b: Name) -> Bool {
+  var left: List<Part> = copy a, right: List<Part> = copy b
+  for round in 0..3 {
+    for part in copy left {
+      at = right.find_where(other => match round {
+        0 => other == part
+        1 => other.spells == part.spells
+        else => other.name[0] == part.name[0] and (other.is_initial() or part.is_initial())
+      }) else continue
+
+      right.remove(at)
+      left.remove(left.find(part) else panic("each part is crossed off once"))
+    }
+  }
+
+  not left.is_empty() and not right.is_empty()
+}
+
+fn corrects(a: Name, b: Name) -> Bool {
+  not replaces_a_part(a, b)
+    and a.any(part => not part.is_initial() and b.any(other => other.spells == part.spells))
+}
+
+// Each changes the chosen roll number's name.
+type Edit = add(Part) | drop_first | set_last(Part) | take_classmates(u8) | undo_all | keep
+
+test "a link follows corrections of the chosen name, and nothing else" (
+  first: Class,
+  edits: List<Edit>,
+) {
+  var class: List<Name> = copy first, filing = given_to_first(first), is_linked = true
+  for change in edits {
+    (chosen, before) = (first[0], copy class)
+    var name: List<Part> = copy class[0]
+    match change {
+      :add(part) => if name.size < 3 { name.push(part) }
+      :drop_first => if name.size > 1 { name.remove(0) }
+      :set_last(part) => name[name.size - 1] = part
+      :take_classmates(at) => name = class[Int(at) % class.size].reversed()
+      :undo_all => name = chosen.reversed()
+      :keep => {}
+    }
+
+    class[0] = name
+    if is_same(name, chosen) {
+      is_linked = true
+    } else if not is_same(name, before[0]) {
+      is_linked = is_linked
+        and corrects(chosen, name)
+        and not replaces_a_part(before[0], name)
+        and not before[1..].any(classmate => is_same(classmate, name))
+    }
+
+    filing.take_roster(rows_of(class))
+    expect filing.status() == if is_linked { :linked } else { :review }
+  }
+}
