@@ -1,29 +1,31 @@
 # Notes
 
 ## Open questions about the spec
-- **What is "the required margin"?** The spec gives no number. It is 15 points here, which is the
-  gap between a name part that's spelled right and one that's misspelled. The leader also needs 50
-  points, so that a lone first name isn't linked just because nobody else has it.
-- **What does a decision mean once its student is gone?** If a new roster drops the student that an
-  officer chose, or gives their roll number to someone else, the decision is kept, and the file
-  waits in review. It's never linked to anyone else, and the link comes back if the student does.
-- **Which revision is current?** The spec doesn't say whether the word "final" or the time of upload
-  counts for more. A later day wins here, and within one day the filename does, since a folder is
-  uploaded in no useful order.
-- **Who has an account?** The service belongs to one firm. Its admin adds the colleges, the
-  recruiters, who see every college, and the officers, who each work for one.
+- **What if a classmate who has exactly the chosen name moves into the roll number?** Say that the
+  chosen Rahul Kumar was corrected to Rahul Kumar Singh, and another Rahul Kumar then takes his
+  number. A classmate's name makes a file wait, but the chosen name ends any wait. Here the chosen
+  name wins, as it does for any namesake.
+- **Does it count if the part that's replaced was added after the officer chose?** It does here. If
+  the chosen Priya becomes Priya Nair and then Priya Menon, the file waits, though either name alone
+  would be a correction of Priya.
 
 ## Rules that must always hold
-1. A file is linked automatically only when one student leads every other by the required margin.
+1. A file is linked automatically only when one student has 50 points and leads every other by 15.
 2. A file whose roll number contradicts its name is never linked automatically. It goes to review.
-3. An officer's decision survives roster updates. Only an officer's next decision changes it.
+3. No roster changes an officer's decision. Only an officer's next decision does.
 4. A file never matches a student of another college, and an officer never sees or changes another
    college's roster or files.
 5. A recruiter gets one resume for each student who has any: the current one, and never a file
    that's doubtful or rejected.
 6. A file, a roster or a decision that the service has acknowledged is never lost.
+7. A file that an officer gave to one student never passes to a differently named classmate who
+   moves into that roll number.
 
 ## Other rules
+- The service belongs to one firm. Its admin adds the colleges, the recruiters, who see every
+  college, and the officers, who each work for one.
+- A later day's upload is a newer revision than an earlier day's "final". Within one day the filename
+  decides, since a folder is uploaded in no useful order.
 - A roster is CSV in UTF-8 with a heading line. It needs a column called roll (or Roll No, USN or
   Reg No) and one called name (or Student Name or Full Name), and others are ignored. One bad line
   refuses the whole roster, and the reply gives its number. A roster with no students is accepted.
@@ -45,9 +47,12 @@
   counts as a contradiction, unless their whole name is there too.
 - An automatic link isn't a decision, so a new roster can move it or send it to review. An officer
   can make one last by linking the file themselves.
-- An officer's link follows its roll number through a change of name. It waits as `student_gone` if
-  the two names share no part, or if a part was replaced and the old name is now under another roll
-  number.
+- Between two rosters, a part is replaced if each name has one that the other can't account for. One
+  correction may mix misspellings, initials and added parts, and a misspelled part counts as shared.
+- Accents don't make two names different, but a space or a number does. Saikrishna for Sai Krishna
+  is a correction, and so is Amit Kumar 2 for Amit Kumar 1, unless that was a classmate's name.
+- A stored file is matched again at its college's next roster upload, even if the roster is the
+  same. Until then it keeps its last result.
 - If two officers decide the same file, the later decision stands. Deleting a file deletes its decision.
 - A student whose only files are doubtful or rejected counts as having none.
 - A recruiter's download is named for the student, and keeps its extension only if that's of a

@@ -101,6 +101,19 @@ fn clashes(found: [Finding], pairs: [Pair], parts: [Word]) -> Bool {
     or (has_unconfirmed_word and pairs.count(pair => pair.is_spelled_out()) < long_parts)
 }
 
+// How two spellings of a name compare. A part is replaced if each has one that the other lacks.
+pub data Overlap { shares_a_part: Bool, replaces_a_part: Bool }
+
+pub fn overlap(words: [Word], parts: [Word]) -> Overlap {
+  pairs = pair_up(words, parts)
+  Overlap {
+    shares_a_part: pairs.any(pair => pair.is_spelled_out()),
+    // A filename may write Riya Prasad as "priya", but on a roster that's someone else.
+    replaces_a_part: (pairs.size < parts.size and extra_word_count(pairs, words) > 0)
+      or pairs.any(pair => pair.kind is :joined_initial),
+  }
+}
+
 // A part of the name, and the filename's word that accounts for it, by their positions. A part
 // that's split, as in "Sai Krishna" for Saikrishna, takes the next word too.
 data Pair { kind: Kind, word: Size, part: Size, is_split: Bool = false }
@@ -108,6 +121,15 @@ data Pair { kind: Kind, word: Size, part: Size, is_split: Bool = false }
 fn Pair.is_spelled_out(self) -> Bool { @kind is :name_part | :misspelled_part | :joined_part }
 fn Pair.has_word(self, at: Size) -> Bool { at == @word or (@is_split and at == @word + 1) }
 fn has_part(pairs: [Pair], at: Size) -> Bool { pairs.any(pair => pair.part == at) }
+
+fn extra_word_count(pairs: [Pair], words: [Word]) -> Int {
+  var count = 0
+  for at in 0..words.size {
+    if not pairs.any(pair => pair.has_word(at)) { count += 1 }
+  }
+
+  count
+}
 
 // From the best way of pairing a word to the worst.
 type Way = exact | split | misspelled | joined | by_initial

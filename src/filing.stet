@@ -1,10 +1,8 @@
 // Where a file stands: what the matcher made of its name, and what an officer decided.
 import server/store
-import ./clues { Clues }
-import ./evidence
 import ./matching { Assessment, Doubt }
+import ./names
 import ./roster { Entry, Roster, Student }
-import ./words
 
 // `student` is as the roster had them when the officer chose them.
 pub type Ruling = link(key: Text, student: Student) | reject
@@ -81,8 +79,14 @@ pub fn Filing.withdraw_decision(edit self) {
   @is_student_gone = false
 }
 
-// `assessment` has to be of this filename against `roster`.
-pub fn Filing.rematch(edit self, roster: Roster, take assessment: Assessment) {
+// `assessment` has to be of this filename against `roster`, and `taken_over` is what that roster
+// gave for the one that it replaces.
+pub fn Filing.rematch(
+  edit self,
+  roster: Roster,
+  taken_over: Set<Text>,
+  take assessment: Assessment,
+) {
   // No roster changes a decision.
   claim @decision == old @decision
 
@@ -94,21 +98,24 @@ pub fn Filing.rematch(edit self, roster: Roster, take assessment: Assessment) {
     }
   }
 
+  // If it was waiting, or its roll number has been taken over, only the chosen name can have it.
+  claim if @decision?.ruling is some(:link(key, student)) and @student() is not none {
+    if old @is_student_gone or taken_over.has(key) {
+      roster.find(key) is some(entry) and names.is_same(student.name, entry.student.name)
+    }
+  }
+
   @assessment = assessment
+  was_waiting = @is_student_gone
   @is_student_gone = @decision?.ruling is some(:link(key, student))
-    and not (roster.find(key) is some(entry) and is_same_person(student.name, entry, roster))
+    and not (roster.find(key) is some(entry)
+      and is_same_person(student, entry.student, not was_waiting and not taken_over.has(key)))
 }
 
 // A roster may correct a name, but it may also renumber its students, and then a file that followed
-// its roll number would go to a stranger.
-fn is_same_person(old_name: Str, entry: Entry, roster: Roster) -> Bool {
-  if entry.student.name == old_name { return true }
-  old_parts = words.name_parts(old_name)
-  if entry.parts == old_parts { return true }
-
-  findings = evidence.findings(Clues { words: old_parts }, entry)
-  shares_a_part =
-    findings.any(finding => finding.kind is :name_part | :misspelled_part | :joined_part)
-  replaces_a_part = findings.any(finding => finding.kind is :clash)
-  shares_a_part and not (replaces_a_part and roster.entries.any(other => other.parts == old_parts))
+// its roll number would go to a stranger. A correction is always of the name that was chosen, so
+// that small ones can't add up to someone else's.
+fn is_same_person(chosen: Student, holder: Student, may_be_corrected: Bool) -> Bool {
+  names.is_same(chosen.name, holder.name)
+    or (may_be_corrected and names.is_correction(chosen.name, holder.name))
 }

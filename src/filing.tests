@@ -1,13 +1,16 @@
 fn roster_of(rows: Str) -> Roster { Roster(roster.read_csv("roll,name\n{rows}")) }
 
-fn Filing.take_roster(edit self, rows: Str) {
+fn Filing.take_roster(edit self, earlier_rows: Str, rows: Str) {
   roster = roster_of(rows)
-  @rematch(roster, matching.assess(@filename, roster))
+  taken_over = roster.taken_over(roster_of(earlier_rows).entries.map(entry => entry.student))
+  @rematch(roster, taken_over, matching.assess(@filename, roster))
 }
+
+const first_rows = "1,Priya Nair\n2,Zoya Khan"
 
 // The matcher gives this file to Zoya Khan, but an officer has given it to Priya Nair.
 fn overruled() -> Filing {
-  roster = roster_of("1,Priya Nair\n2,Zoya Khan")
+  roster = roster_of(first_rows)
   var filing = Filing("Zoya Khan.pdf", roster)
   expect filing.student() == "2"
   filing.link(roster.entries[0], "olga", Moment.epoch())
@@ -16,29 +19,55 @@ fn overruled() -> Filing {
 
 test "a link survives a correction to the student's name" {
   var filing = overruled()
-  name = each("Priya Nair", "NAIR PRIYA", "Priyaa Nayar", "Priya N", "Priya K Nair", "Priya Menon")
-  filing.take_roster("1,{name}\n2,Zoya Khan")
+  name = each("Priya Nair", "NAIR PRIYA", "Priyaa Nair", "Priya N", "Priya K Nair")
+  filing.take_roster(first_rows, "1,{name}\n2,Zoya Khan")
   expect filing.student() == "1"
 }
 
 test "a link survives when a name is completed to tell two students apart" {
   var filing = overruled()
-  filing.take_roster("1,Priya Suresh Nair\n3,Priya Nair")
+  rows = "1,Priya Suresh Nair\n3,Priya Nair"
+  filing.take_roster(first_rows, rows)
   expect filing.student() == "1"
 }
 
 test "a link waits while its student is gone, and comes back with them" {
   var filing = overruled()
-  filing.take_roster(each("2,Zoya Khan", "1,Zoya Khan", "1,Priya Menon\n2,Priya Nair", ""))
+  rows = each(
+    "2,Zoya Khan",
+    "1,Zoya Khan",
+    "1,Priya Menon\n2,Priya Nair",
+    "1,Priya Menon",
+    "1,Priyaa Nayar",
+    "",
+  )
+
+  filing.take_roster(first_rows, rows)
   expect filing.status() is :review and filing.decision == overruled().decision
-  filing.take_roster("1,Priya Nair\n2,Zoya Khan")
+  filing.take_roster(rows, first_rows)
   expect filing.student() == "1"
+}
+
+test "a correction doesn't bring back a link that's waiting" {
+  var filing = overruled()
+  filing.take_roster(first_rows, "")
+  filing.take_roster("", "1,Priya K Nair")
+  expect filing.doubt() == :student_gone
+  filing.take_roster("1,Priya K Nair", "1,NAIR. PRIYA")
+  expect filing.student() == "1"
+}
+
+// Stored data may have such a link, from before names were compared as they are now.
+test "a link to the wrong name waits, even if the update changes nothing" {
+  var filing = overruled()
+  filing.take_roster("1,Priya Menon", "1,Priya Menon")
+  expect filing.doubt() == :student_gone
 }
 
 test "a rejection survives until it's withdrawn" {
   var filing = overruled()
   filing.reject("olga", Moment.epoch())
-  filing.take_roster("7,Zoya Khan")
+  filing.take_roster(first_rows, "7,Zoya Khan")
   expect filing.status() is :rejected
   filing.withdraw_decision()
   expect filing.student() == "7"
@@ -86,6 +115,7 @@ test "however a class is renumbered, a file is with its own student or waits" (
 ) {
   var class: List<Name> = copy first, filing = given_to_first(first)
   for move in moves {
+    before = copy class
     match move {
       :leave(at) => if not class.is_empty() { class.remove(Int(at) % class.size) }
       :swap(at) => if not class.is_empty() { class.swap(0, Int(at) % class.size) }
@@ -93,7 +123,7 @@ test "however a class is renumbered, a file is with its own student or waits" (
       :restore => class = first
     }
 
-    filing.take_roster(rows_of(class))
+    filing.take_roster(rows_of(before), rows_of(class))
     is_in_place = class.first() is some(name) and is_same(name, first[0])
     expect filing.status() == if is_in_place { :linked } else { :review }
     expect filing.decision == given_to_first(first).decision
@@ -157,7 +187,7 @@ test "a link follows corrections of the chosen name, and nothing else" (
         and not before[1..].any(classmate => is_same(classmate, name))
     }
 
-    filing.take_roster(rows_of(class))
+    filing.take_roster(rows_of(before), rows_of(class))
     expect filing.status() == if is_linked { :linked } else { :review }
   }
 }

@@ -3,6 +3,7 @@ import csv
 import error
 import json { Json }
 import unicode
+import ./names
 import ./words { Word }
 
 pub const max_students = 5_000
@@ -46,6 +47,23 @@ pub fn Roster.new(students: [Student]) -> Roster {
 }
 
 pub fn Roster.find(self, key: Str) -> read Entry? { @entries[try @positions.get(key)] }
+
+// The keys that have passed to someone else since `earlier`, the roster that this one replaces:
+// their name has changed to one that was a classmate's, or has had a part replaced.
+pub fn Roster.taken_over(self, earlier: [Student]) -> Set<Text> {
+  by_letters = earlier.group_by(student => names.letters(student.name))
+  var keys = Set<Text>()
+  for student in earlier {
+    entry = @find(student.key()) else continue
+    name = entry.student.name
+    if names.is_same(student.name, name) { continue }
+    was_a_classmates = by_letters.get(names.letters(name)) is some(classmates)
+      and classmates.any(classmate => names.is_same(classmate.name, name))
+    if was_a_classmates or names.replaces_a_part(student.name, name) { keys.add(entry.key) }
+  }
+
+  keys
+}
 
 pub fn Roster.has_name_part(self, word: Str) -> Bool { @name_parts.has(word) }
 

@@ -43,8 +43,9 @@ fn put_roster(caller: SignedIn<Text>, request: Request, college: Str, body: http
 
   database.write(request, caller, (state, tx) => {
     officer = access.officer(state, tx.user_id, college)
+    taken_over = new_roster.taken_over(officer.students(state))
     change = replace_students(edit state, officer, new_roster)
-    rematch_files(edit state, officer, new_roster, assessments)
+    rematch_files(edit state, officer, new_roster, taken_over, assessments)
     http.json_of(200, change)
   })
 }
@@ -54,12 +55,14 @@ fn rematch_files(
   edit state: State,
   officer: Officer,
   roster: Roster,
+  taken_over: Set<Text>,
   assessments: Map<Text, Assessment>,
 ) {
   for (key, stored) in state.files.all().under(officer.college()).to_list() {
     var upload = copy officer.open(stored)
     filename = upload.filing.filename
-    upload.filing.rematch(roster, assessments.get(filename) else matching.assess(filename, roster))
+    assessment = assessments.get(filename) else matching.assess(filename, roster)
+    upload.filing.rematch(roster, taken_over, assessment)
     if upload != officer.open(stored) { state.files.put(key, Private(officer.college(), upload)) }
   }
 }
