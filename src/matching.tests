@@ -93,6 +93,30 @@ test "a joined name that can be divided in two ways goes to review" {
   expect outcome("saikrishna rao.pdf", other) == "too_close"
 }
 
+// The outcome, and each student's score, with these students numbered from 21CS001.
+fn scored(filename: Str, names: [Str]) -> Text {
+  roster =
+    Roster(List.filled_by(names.size, at => Student { roll: "21CS00{at + 1}", name: names[at] }))
+  scores = score_everyone(clues.read(filename, roster), roster).map(fit => "{fit.score}")
+  "{outcome(filename, roster)} {scores.join(" ")}"
+}
+
+test "Md and Mohd are forms of Mohammed" {
+  khans: List<Str> = ["Farhan Khan", "Mohammed Farhan Khan"]
+  filename = each("Md Farhan Khan.pdf", "Mohd_Farhan_Khan.pdf", "Muhammad Farhan Khan.pdf")
+  expect scored(filename, khans) == "21cs002 70 115"
+  expect scored("Farhan Khan.pdf", khans) == "too_close 90 80"
+  expect scored("21CS002 Md Farhan Khan.pdf", khans) == "21cs002 70 215"
+  expect scored("21CS001 Md Farhan Khan.pdf", khans) == "roll_contradicts_name 170 115"
+  expect scored("Mohammed Farhan Khan.pdf", ["Farhan Khan", "Mohd Farhan Khan"]) == "21cs002 70 115"
+}
+
+test "Kr is a form of Kumar, and can still be two initials" {
+  expect scored("Omkar Kr Patil.pdf", ["Omkar Patel", "Omkar Kumar Patil"]) == "21cs002 55 115"
+  expect scored("Priya KR.pdf", ["Priya K R"]) == "21cs001 80"
+  expect scored("Priya KR.pdf", ["Priya K R", "Priya Kumar"]) == "too_close 80 75"
+}
+
 test "a count that happens to be a roll number needs the name too" {
   numbered = Roster(roster.read_csv("roll,name\n1,Rahul Sharma\n2,Priya Nair"))
   expect outcome("resume 2.pdf", numbered) == "weak_match"
