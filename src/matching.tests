@@ -167,3 +167,55 @@ test "the roster's order doesn't matter" (names: List<Name>, name: Name, roll: u
 }
 
 test "any filename can be assessed" (filename: Text) { _ = outcome(filename) }
+
+const forms_of_mohammed = "Md Mohd Mohamed Mohammad Mohammed Muhammad Muhammed"
+
+// Every pair of different forms of one name part.
+fn pairs_of_forms() -> List<(Str, Str)> {
+  var pairs = List<(Str, Str)>()
+  for forms in [forms_of_mohammed, "Kr Kumar"] {
+    for a in forms.words() {
+      for b in forms.words() {
+        if a != b { pairs.push((a, b)) }
+      }
+    }
+  }
+
+  pairs
+}
+
+// Some of these begin as Md and Kr do, or as their second letters.
+type OtherPart = farhan | manoj | danish | khan | rahul | reddy
+type OtherParts = List<OtherPart> where 1 <= it.size <= 3
+
+fn with_part(parts: [OtherPart], extra: Str, at: u8) -> Text {
+  var texts = parts.map(part => "{part.name}")
+  texts.insert(Int(at) % (parts.size + 1), extra)
+  texts.join(" ")
+}
+
+test "a student who writes another form of a part gets their own file" (
+  parts: OtherParts,
+  classmates: List<OtherParts>,
+  roster_at: u8,
+  filename_at: u8,
+) {
+  for (in_roster, in_filename) in pairs_of_forms() {
+    // One classmate has the same name without that part.
+    names = [with_part(parts, in_roster, roster_at)]
+      + ([parts] + classmates).map(name => with_part(name, "", 0))
+    roster = Roster(List.filled_by(names.size, at => Student { roll: "CS{at}", name: names[at] }))
+    filename = with_part(parts, in_filename, filename_at)
+    found = clues.read(filename, roster)
+
+    expect score_everyone(found, roster)[0].score == 40 * parts.size + 25 + 10
+    expect evidence.findings(found, roster.entries[0]).has(Finding {
+      kind: :misspelled_part,
+      in_filename: in_filename.lower_ascii(),
+      in_roster: in_roster.lower_ascii(),
+    })
+
+    expect outcome(filename, roster) is "cs0" | "too_close"
+    expect outcome("CS0 {filename}", roster) == "cs0"
+  }
+}
