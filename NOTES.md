@@ -38,6 +38,11 @@
   200 with the earlier file, whose decision and time of upload stay as they were.
 - A typo is a letter that's added, dropped, changed or swapped, and not the first. A name part may
   have one from five letters on, and two from nine.
+- Where Md or Kr could be a short form or two initials, it's whichever leaves less of the two names
+  unexplained, and a short form if that's a tie. A roster's MD or KR stands for two of a filename's
+  words, one of them a longer form, only if the rest of the name is there too.
+- M D and K.R., written apart, are only initials. A roster's Md or Kr can always be read that way
+  too, so Md Khan to Manoj Khan reads as a correction.
 - A number that isn't a roll number on the roster holds a file as `unknown_roll` if it's shaped like
   one or has three or more digits, as a phone number does. Years, dates and the end of the leading
   student's own roll number don't. Other numbers of one or two digits are ignored.

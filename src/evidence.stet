@@ -2,7 +2,7 @@
 // an officer is shown is exactly what was counted.
 import ./clues { Clues }
 import ./roster { Entry }
-import ./words { Word }
+import ./words { Word, short_form_at }
 
 pub table Kind    | points: Int | meaning: Str {
   roll            | 100         | "The filename has the student's roll number."
@@ -46,7 +46,7 @@ pub fn findings(clues: Clues, entry: Entry) -> List<Finding> {
     found.push(Finding { kind: :roll_ending, in_filename: ending, in_roster: entry.student.roll })
   }
 
-  pairs = pair_up(clues.words, entry.parts)
+  pairs = best_pairs(clues.words, entry.parts)
   if clues.words.is_empty() or (found.is_empty() and pairs.is_empty()) { return found }
 
   is_anchored = pairs.any(pair => pair.is_spelled_out())
@@ -59,7 +59,7 @@ pub fn findings(clues: Clues, entry: Entry) -> List<Finding> {
     found.push(Finding {
       kind: if is_anchored { pair.kind } else { :bare_initial },
       in_filename: clues.words[pair.word].text,
-      in_roster: entry.parts[pair.part].text,
+      in_roster: pair.part_text(entry.parts),
     })
   }
 
@@ -75,7 +75,10 @@ pub fn findings(clues: Clues, entry: Entry) -> List<Finding> {
     }
   }
 
-  if is_anchored and pairs.size == entry.parts.size { found.push(Finding { kind: :whole_name }) }
+  if is_anchored and part_count(pairs) == entry.parts.size {
+    found.push(Finding { kind: :whole_name })
+  }
+
   if clashes(found, pairs, entry.parts) { found.push(Finding { kind: :clash }) }
   found
 }
@@ -97,30 +100,52 @@ fn clashes(found: [Finding], pairs: [Pair], parts: [Word]) -> Bool {
   has_extra = has_extra_word or found.any(finding => finding.kind is :extra_initial)
   has_unconfirmed_word = has_extra_word or pairs.any(pair => pair.kind is :expanded)
   long_parts = parts.count(part => not part.is_initial())
-  (has_extra and pairs.size < parts.size)
-    or (has_unconfirmed_word and pairs.count(pair => pair.is_spelled_out()) < long_parts)
+  long_pairs = pairs.count(pair => pair.is_spelled_out() and not pair.is_short_form)
+  (has_extra and part_count(pairs) < parts.size)
+    or (has_unconfirmed_word and long_pairs < long_parts)
 }
 
 // How two spellings of a name compare. A part is replaced if each has one that the other lacks.
-pub data Overlap { shares_a_part: Bool, replaces_a_part: Bool }
+pub data Overlap { shares_a_part: Bool, replaces_a_part: Bool, reads_short_form: Bool }
 
 pub fn overlap(words: [Word], parts: [Word]) -> Overlap {
-  pairs = pair_up(words, parts)
+  pairs = best_pairs(words, parts)
   Overlap {
     shares_a_part: pairs.any(pair => pair.is_spelled_out()),
     // A filename may write Riya Prasad as "priya", but on a roster that's someone else.
-    replaces_a_part: (pairs.size < parts.size and extra_word_count(pairs, words) > 0)
+    replaces_a_part: (part_count(pairs) < parts.size and extra_word_count(pairs, words) > 0)
       or pairs.any(pair => pair.kind is :joined_initial),
+    reads_short_form: pairs.any(pair => pair.is_short_form),
   }
 }
 
 // A part of the name, and the filename's word that accounts for it, by their positions. A part
-// that's split, as in "Sai Krishna" for Saikrishna, takes the next word too.
-data Pair { kind: Kind, word: Size, part: Size, is_split: Bool = false }
+// that's split, as in "Sai Krishna" for Saikrishna, takes the next word too. A roster's short
+// form, such as Md, is stored as two initials, so its pair takes the next part too.
+data Pair {
+  kind: Kind,
+  word: Size,
+  part: Size,
+  is_split: Bool = false,
+  is_short_form: Bool = false,
+}
 
 fn Pair.is_spelled_out(self) -> Bool { @kind is :name_part | :misspelled_part | :joined_part }
 fn Pair.has_word(self, at: Size) -> Bool { at == @word or (@is_split and at == @word + 1) }
-fn has_part(pairs: [Pair], at: Size) -> Bool { pairs.any(pair => pair.part == at) }
+
+fn Pair.part_text(self, parts: [Word]) -> Str {
+  if @is_short_form and short_form_at(parts[@part..]) is some(text) {
+    text
+  } else {
+    parts[@part].text
+  }
+}
+
+fn has_part(pairs: [Pair], at: Size) -> Bool {
+  pairs.any(pair => at == pair.part or (pair.is_short_form and at == pair.part + 1))
+}
+
+fn part_count(pairs: [Pair]) -> Int { pairs.size + pairs.count(pair => pair.is_short_form) }
 
 fn extra_word_count(pairs: [Pair], words: [Word]) -> Int {
   var count = 0
@@ -131,13 +156,35 @@ fn extra_word_count(pairs: [Pair], words: [Word]) -> Int {
   count
 }
 
+// Md and Kr are short for Mohammed and Kumar, or else two initials, whichever leaves less of the
+// two names unexplained.
+fn best_pairs(words: [Word], parts: [Word]) -> List<Pair> {
+  as_initials = pair_up(words, parts, reads_short_forms: false)
+  if not words.any(word => parts.any(part => word.differs_by_short_form(part))) {
+    return as_initials
+  }
+
+  as_forms = pair_up(words, parts, reads_short_forms: true)
+
+  // Words stand for a roster's MD or KR only if the rest of the name is there too. Otherwise
+  // "Rahul Kumar Singh" would have both initials of Amit Kr Singh.
+  if as_forms.any(pair => pair.is_short_form) and as_initials.size < parts.size { return as_forms }
+  is_better = unpaired(as_initials, words, parts) < unpaired(as_forms, words, parts)
+  if is_better { as_initials } else { as_forms }
+}
+
+fn unpaired(pairs: [Pair], words: [Word], parts: [Word]) -> Int {
+  extra_word_count(pairs, words) + parts.size - part_count(pairs)
+}
+
 // From the best way of pairing a word to the worst.
-type Way = exact | split | misspelled | joined | by_initial
+type Way = exact | split | misspelled | short_form | joined | by_initial
 
 // Pairs words with parts in any order. No part is used twice.
-fn pair_up(words: [Word], parts: [Word]) -> List<Pair> {
+fn pair_up(words: [Word], parts: [Word], reads_short_forms: Bool) -> List<Pair> {
   var pairs = List<Pair>()
   for way in Way.all {
+    if way is :short_form and not reads_short_forms { continue }
     for word_at, word in words {
       if pairs.any(pair => pair.has_word(word_at)) { continue }
       if way is :joined {
@@ -146,14 +193,14 @@ fn pair_up(words: [Word], parts: [Word]) -> List<Pair> {
       }
 
       for part_at, part in parts {
-        kind = likeness(way, words[word_at..], part) else continue
-        is_split = way is :split
+        kind = likeness(way, words[word_at..], parts[part_at..]) else continue
+        (is_split, is_short_form) = (way is :split, way is :short_form and part.is_initial())
         if has_part(pairs, part_at)
             or (is_split and pairs.any(pair => pair.has_word(word_at + 1))) {
           continue
         }
 
-        pairs.push(Pair { kind, word: word_at, part: part_at, is_split })
+        pairs.push(Pair { kind, word: word_at, part: part_at, is_split, is_short_form })
         break
       }
     }
@@ -162,14 +209,18 @@ fn pair_up(words: [Word], parts: [Word]) -> List<Pair> {
   pairs
 }
 
-// How the first of `words` accounts for `part`, if it does so in this way.
-fn likeness(way: Way, words: [Word], part: Word) -> Kind? {
+// How the first of `words` accounts for the first of `parts`, if it does so in this way.
+fn likeness(way: Way, words: [Word], parts: [Word]) -> Kind? {
   word = words[0]
+  part = parts[0]
   match way {
     :exact if word.text == part.text and not part.is_initial() => :name_part
     :split if words is [_, next, ..] and part.text.strip_prefix(word.text) == some(next.text[..]) =>
       :name_part
-    :misspelled if word.is_misspelling_of(part) => :misspelled_part
+    :misspelled if word.is_misspelling_of(part) and not word.is_short_form() => :misspelled_part
+    :short_form if word.differs_by_short_form(part) => {
+      if part.is_initial() and short_form_at(parts) is none { none } else { :misspelled_part }
+    }
     :by_initial if word.letters[0] == part.letters[0] => {
       if word.is_initial() { :initial } else if part.is_initial() { :expanded } else { none }
     }

@@ -117,6 +117,30 @@ test "Kr is a form of Kumar, and can still be two initials" {
   expect scored("Priya KR.pdf", ["Priya K R", "Priya Kumar"]) == "too_close 80 75"
 }
 
+test "MD and KR are initials for a student who has those initials" {
+  (filename, name, score) = each(
+    ("Priya KR", "Priya KR", 80),
+    ("Priya K R", "Priya KR", 80),
+    ("Priya KR", "Priya Kumar Reddy", 80),
+    ("Priya KR", "Priya Kumar Reddy Nair", 70),
+    ("Md Farhan Khan", "MD FARHAN KHAN", 120),
+    ("Md Khan", "Mohammed Danish Khan", 80),
+    ("Mohammed Danish Khan", "MD Khan", 80),
+    ("Priya Kumar", "Priya K R", 55),  // Initials that are written apart aren't a short form.
+    ("Priya K R", "Priya Kumar", 55),
+  )
+
+  expect scored(filename, [name]) == "21cs001 {score}"
+}
+
+test "a short form doesn't take a letter that another part accounts for" {
+  expect scored("R Kr Sharma", ["Rahul Kumar Sharma"]) == "21cs001 90"
+  expect scored("R Kumar Sharma", ["Rahul Kr Sharma"]) == "21cs001 90"
+  expect scored("Kr sharmarahul", ["Rahul Kumar Sharma"]) == "21cs001 90"
+  expect scored("Rahul Kumar Singh", ["Amit Kr Singh"]) == "weak_match 25"
+  expect scored("Rahul Kumar", ["Rahul Kr", "Rahul K Umar"]) == "too_close 75 75"
+}
+
 test "a count that happens to be a roll number needs the name too" {
   numbered = Roster(roster.read_csv("roll,name\n1,Rahul Sharma\n2,Priya Nair"))
   expect outcome("resume 2.pdf", numbered) == "weak_match"

@@ -45,7 +45,10 @@ fn overlaps(a: Str, b: Str) -> List<evidence.Overlap> {
     }
   }
 
-  [evidence.overlap(left, right), evidence.overlap(right, left)]
+  // An overlap sees Md or Kr only in its second name, so the other one would take it for initials.
+  both = [evidence.overlap(left, right), evidence.overlap(right, left)]
+  has_short_form = both.any(overlap => overlap.reads_short_form)
+  both.filter(overlap => overlap.reads_short_form == has_short_form)
 }
 
 // Capitals and punctuation may or may not divide a name, as in D'Souza, DSouza and DSOUZA. So this

@@ -37,7 +37,13 @@ pub fn Roster.new(students: [Student]) -> Roster {
     entry = Entry { student, key: student.key(), parts: words.name_parts(student.name) }
     if roster.positions.has(entry.key) { panic("a roster's roll numbers are unique") }
     roster.positions[entry.key] = position
-    for part in entry.parts { roster.name_parts[part.text] = part }
+    for at, part in entry.parts {
+      roster.name_parts[part.text] = part
+      if words.short_form_at(entry.parts[at..]) is some(form) {
+        roster.name_parts[form] = Word(form)
+      }
+    }
+
     roster.roll_shapes.add(shape_of(entry.key))
     roster.longest_key = max(roster.longest_key, entry.key.size)
     roster.entries.push(entry)

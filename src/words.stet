@@ -55,16 +55,50 @@ pub fn pieces(text: Str) -> List<Piece> {
 // What identifies a roll number, so that "21/CS/045" and "21cs045" are the same one.
 pub fn roll_key(roll: Str) -> Text { pieces(roll).map(piece => piece.text).join("") }
 
-pub type Word { pub readonly text: Text, pub readonly letters: List<Char>, sound: Text }
-  where not letters.is_empty()
+// A name part that's written in several ways, the shortest of which could also be two initials.
+table Family | short_form: Str {
+  mohammed   | "md"
+  kumar      | "kr"
+}
+
+table family_of(text: Str) -> Family? {
+  "md" or "mohd" or "mohamed" or "mohammad" or "mohammed" or "muhammad" or "muhammed" => :mohammed
+  "kr" or "kumar" => :kumar
+  else            => none
+}
+
+pub type Word {
+  pub readonly text: Text,
+  pub readonly letters: List<Char>,
+  sound: Text,
+  family: Family?,  // The first initial of a roster's "Md" or "Kr" has one too.
+} where not letters.is_empty()
 
 pub fn Word.new(text: Str) -> Word {
   require not text.is_empty()
 
-  Word { text, letters: text.char_list(), sound: sound_of(text) }
+  Word { text, letters: text.char_list(), sound: sound_of(text), family: family_of(text) }
 }
 
 pub fn Word.is_initial(self) -> Bool { @letters.size == 1 }
+
+pub fn Word.is_short_form(self) -> Bool { @family is some(family) and @text == family.short_form }
+
+// Whether this word and a roster's `part` are forms of one name part, and just one of them is its
+// short form. On the roster, that's the first of two initials.
+pub fn Word.differs_by_short_form(self, part: Word) -> Bool {
+  @family is not none
+    and @family == part.family
+    and not @is_initial()
+    and @is_short_form() != part.is_initial()
+}
+
+// The "md" or "kr" that `name_parts` split into the first two of these parts, if it did.
+pub fn short_form_at(parts: [Word]) -> Str? {
+  [first, second, ..] = parts else return none
+  text = (try first.family).short_form
+  if text.strip_prefix(first.text) == some(second.text[..]) { text } else { none }
+}
 
 // Indian names have several usual spellings in Latin letters, such as Pooja and Puja.
 const same_sounds: List<(Text, Text)> = [
@@ -91,7 +125,9 @@ pub fn name_parts(name: Str) -> List<Word> {
   for piece in pieces(name) {
     if piece.is_number { continue }
     if piece.text.size <= 3 and piece.text.bytes.all(byte => consonants.has(byte)) {
+      first = parts.size
       for letter in piece.text.chars { parts.push(Word("{letter}")) }
+      parts[first].family = family_of(piece.text)
     } else {
       parts.push(Word(piece.text))
     }
@@ -106,7 +142,7 @@ const consonants = ascii_set("bcdfghjklmnpqrstvwxz")
 // short word gets none, since Tarun isn't Varun and Amit isn't Ajit.
 pub fn Word.is_misspelling_of(self, other: Word) -> Bool {
   if @is_initial() or other.is_initial() or @text == other.text { return false }
-  if @sound == other.sound { return true }
+  if @sound == other.sound or (@family is not none and @family == other.family) { return true }
   longer = max(@letters.size, other.letters.size)
   typos = if longer >= 9 { 2 } else if longer >= 5 { 1 } else { 0 }
   @letters[0] == other.letters[0] and is_within_typos(@letters, other.letters, typos)
