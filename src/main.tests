@@ -397,6 +397,21 @@ test "an upload and a decision aren't lost to a roster update that's under way" 
   })
 }
 
+test "of two rosters that are sent at once, the later is compared with the earlier" with scenarios {
+  with_server(() => {
+    officer = add_college("nitt")
+    path = link_scan(officer, ["Arjun Kumar"])
+    rosters: List<Str> = ["21CS001,Arjun Kumar\n21CS002,Arun Kumar", "21CS001,Arun Kumar"]
+    statuses = simulate(
+      only: [],
+      () => tasks.map_index(2, at => put_roster(officer, "nitt", rosters[at]).status()),
+    )
+    expect statuses == [200, 200]
+    has_closed_up = officer.get("/colleges/nitt/students").int_at("students.size") == 1
+    expect standing(officer.get(path)) == if has_closed_up { "student_gone" } else { "Arjun Kumar" }
+  })
+}
+
 test "when two officers send the same file at once, it's kept once" with scenarios {
   with_server(() => {
     officer = add_class()

@@ -25,6 +25,7 @@ FAMILY = """Agarwal Banerjee Bhat Chatterjee Chauhan Das Desai Deshpande Fernand
     Hegde Iyer Jain Joshi Kapoor Khan Krishnan Kulkarni Malhotra Mehta Menon Mishra Mukherjee Naidu
     Nair Pandey Patel Patil Pillai Rao Reddy Saxena Shah Sharma Shetty Singh Subramanian Thomas
     Tiwari Varma Verma Yadav""".split()
+FORMS = {"Mohammed": ["Mohammed", "Md", "Mohd", "Muhammad"], "Kumar": ["Kumar", "Kr"]}
 
 
 def start():
@@ -69,7 +70,7 @@ def timed(what, work):
 
 
 def careless_filename(rng, roll, name):
-    parts = name.split()
+    parts = [rng.choice(FORMS.get(part, [part])) for part in name.split()]
     style = rng.choice([parts, parts[::-1], [roll], [roll] + parts, parts[:1] + [roll.lower()],
                         [parts[0][0], parts[-1]], ["".join(parts).lower()], [parts[0], roll[-4:]]])
     ending = rng.choice(["", "resume", "CV", "final", "final v2", "updated (1)", "2027"])
@@ -125,6 +126,17 @@ def check(servers):
     assert call(recruiter, "GET", resumes[0]["download"]) == largest
     for resume in resumes[1:]:
         assert call(recruiter, "GET", resume["download"]).decode().split()[0] == resume["roll"]
+
+    # The officer confirms some links. Then the first student leaves, and everyone else moves up.
+    confirmed = linked[:100]
+    for roll, reply in confirmed:
+        call(officer, "PUT", f"/colleges/big/files/{reply['id']}/decision", {"action": "link", "roll": roll})
+    moved_up = dict(zip(names, list(names.values())[1:]))
+    text = "roll,name\n" + "".join(f"{roll},{name}\n" for roll, name in moved_up.items())
+    timed("closed up", lambda: call(officer, "PUT", "/colleges/big/roster", text.encode()))
+    for roll, reply in confirmed:
+        doubt = call(officer, "GET", f"/colleges/big/files/{reply['id']}").get("doubt")
+        assert doubt == (None if moved_up.get(roll) == names[roll] else "student_gone"), (roll, doubt)
 
 
 servers = [start()]
