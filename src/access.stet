@@ -71,25 +71,53 @@ pub fn recruiter(state: State, caller: SignedIn<Text>, college: Str) -> Recruite
   Recruiter { reader: private_rows.read_as(college) }
 }
 
-pub data Resume { student: Student, upload: Upload }
+pub data Resume { student: Student, revision: Revision }
 
 // The current resume of the student with this key, if there is such a student and they have one.
 pub fn Recruiter.resume(self, state: State, key: Str) -> Resume? {
   // It's a file that's linked to this student, so it's never doubtful or rejected.
-  claim if result is some(resume) { resume.upload.filing.student() == some(key) }
+  claim if result is some(resume) { resume.revision.upload.filing.student() == some(key) }
+
+  // A student who has any file has a resume.
+  claim every id: Text {
+    if state.students.row((@reader.owner, key)) is not none
+        and linked_file(state, @reader, key, id) is not none {
+      result is not none
+    }
+  }
+
+  // It's one of this college's files, and no other file of the student's supersedes it.
+  claim if result is some(Resume { revision, .. }) {
+    linked_file(state, @reader, key, revision.id) == some(revision) and every id: Text {
+      if linked_file(state, @reader, key, id) is some(other) {
+        not revisions.supersedes(other, revision)
+      }
+    }
+  }
 
   student = open(try state.students.get((@reader.owner, key)), @reader)
-  current = try revisions.current(linked_files(state, @reader, key))
-  Resume { student, upload: current.upload }
+  Resume { student, revision: try revisions.current(linked_files(state, @reader, key)) }
 }
 
 fn linked_files(state: State, reader: Reader, student: Str) -> List<Revision> {
-  claim every revision in result { revision.upload.filing.student() == some(student) }
+  claim every revision in result {
+    linked_file(state, reader, student, revision.id) == some(revision)
+  }
+
+  claim every id: Text {
+    if linked_file(state, reader, student, id) is some(revision) { result.has(revision) }
+  }
 
   state.files
     .all_with_key(it => it.student, (reader.owner, student))
     .to_list()
     .map((((_, id), stored)) => Revision { id, upload: open(stored, reader) })
+}
+
+// The college's file with this id, if it's linked to this student.
+spec fn linked_file(state: State, reader: Reader, student: Str, id: Text) -> Revision? {
+  upload = try state.files.row((reader.owner, id))?.read(reader)
+  if upload.filing.student() == some(student) { Revision { id, upload } } else { none }
 }
 
 fn open<T>(stored: Private<T>, reader: Reader) -> read T {

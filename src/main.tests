@@ -379,6 +379,22 @@ test "a resume that's sent on a later day replaces an old final one" with scenar
   })
 }
 
+// What's proved of this is about ids. Twenty of them take a hex counter past its first digit.
+test "of revisions that are otherwise alike, the last to come is current" with scenarios {
+  with_server(() => {
+    officer = add_class()
+    for number in 1..=20 {
+      if number == 10 {
+        kill()
+        start([])
+      }
+
+      _ = upload(officer, "nitt", "Rahul Sharma.pdf", "revision {number}")
+      expect officer.get("/colleges/nitt/resumes/21CS001").body == "revision {number}"
+    }
+  })
+}
+
 // A roster update matches files before its change begins, so this tries every order of that with an
 // upload and a decision.
 test "an upload and a decision aren't lost to a roster update that's under way" with scenarios {

@@ -37,9 +37,9 @@ fn list(caller: SignedIn<Text>, request: Request, college: Str, paging: Paging) 
         roll: resume.student.roll,
         name: resume.student.name,
         filename: tidy_filename(resume),
-        bytes: resume.upload.content.blob.size,
-        sha256: resume.upload.content.sha256,
-        uploaded_at: resume.upload.uploaded_at,
+        bytes: resume.revision.upload.content.blob.size,
+        sha256: resume.revision.upload.content.sha256,
+        uploaded_at: resume.revision.upload.uploaded_at,
         download: "/colleges/{college}/resumes/{key.percent_encode()}",
       }
     })
@@ -59,7 +59,7 @@ fn download(
     error.found(access.recruiter(state, caller, college).resume(state, words.roll_key(roll)))
   })
 
-  Resume { upload, .. } = resume
+  upload = resume.revision.upload
   folder = database.upload_folder()
   attachments.send(
     request,
@@ -74,5 +74,5 @@ fn download(
 // Such as "21CS001_rahul_sharma.pdf". No two students of a college have the same one.
 fn tidy_filename(resume: Resume) -> Text {
   name = words.name_parts(resume.student.name).map(part => part.text).join("_")
-  "{resume.student.key().upper_ascii()}_{name}{resume.upload.extension()}"
+  "{resume.student.key().upper_ascii()}_{name}{resume.revision.upload.extension()}"
 }

@@ -1,3 +1,4 @@
+import time
 import server/attachments
 import ./filing { Filing }
 import ./roster { Roster }
