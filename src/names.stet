@@ -5,11 +5,16 @@ import ./words { Word }
 
 // Numbers count here, since a roster may tell namesakes apart as Amit Kumar 1 and Amit Kumar 2.
 pub fn is_same(a: Str, b: Str) -> Bool {
+  claim if a == b { result } else if result { letters(a) == letters(b) }
+
   if a == b { return true }
   if letters(a) != letters(b) { return false }
   (x, y) = spaced_alike(a, b)
   sorted_parts(x) == sorted_parts(y)
 }
+
+// `is_same`, for a claim about names that the code may have no need to compare.
+pub spec fn are_namesakes(a: Str, b: Str) -> Bool { is_same(a, b) returns _ and is_same(a, b) }
 
 fn sorted_parts(name: Str) -> List<Text> {
   numbers = words.pieces(name).filter(piece => piece.is_number).map(piece => piece.text)

@@ -30,8 +30,15 @@ pub type Roster {
   roll_shapes: Set<Text> = Set(),
   pub readonly longest_key: Size = 0,
 }
+  claim every key, at in @positions { at < @entries.size and @entries[at].key == key }
+  claim every at, entry in @entries { @positions.get(entry.key) == some(at) }
+  claim every entry in @entries { entry.key == entry.student.key() }
+  claim every entry in @entries { entry.key.size <= @longest_key }
 
 pub fn Roster.new(students: [Student]) -> Roster {
+  claim result.entries.size == students.size
+  claim every at, student in students { result.entries[at].student == student }
+
   var roster = Roster {}
   for position, student in students {
     entry = Entry { student, key: student.key(), parts: words.name_parts(student.name) }
@@ -52,23 +59,83 @@ pub fn Roster.new(students: [Student]) -> Roster {
   roster
 }
 
-pub fn Roster.find(self, key: Str) -> read Entry? { @entries[try @positions.get(key)] }
+pub fn Roster.find(self, key: Str) -> read Entry? {
+  claim never panics
+  claim if result is some(found) { found.key == key and @entries.has(found) }
+  claim every entry in @entries { entry.key != key or result == some(entry) }
+
+  @entries[try @positions.get(key)]
+}
 
 // The keys that have passed to someone else since `earlier`, the roster that this one replaces:
 // their name has changed to one that was a classmate's, or has had a part replaced.
 pub fn Roster.taken_over(self, earlier: [Student]) -> Set<Text> {
+  // It has every roll number that has changed hands.
+  claim every student in earlier {
+    if @find(student.key()) is some(entry) and is_someone_else(entry.student, student, earlier) {
+      result.has(student.key())
+    }
+  }
+
+  // It has no other, so a mere correction leaves a link alone.
+  claim every key in result {
+    @find(key) is some(entry) and any student in earlier {
+      student.key() == key and is_someone_else(entry.student, student, earlier)
+    }
+  }
+
   by_letters = earlier.group_by(student => names.letters(student.name))
   var keys = Set<Text>()
-  for student in earlier {
+  for at, student in earlier {
+    invariant every done in earlier[..at] {
+      if @find(done.key()) is some(entry) and is_someone_else(entry.student, done, earlier) {
+        keys.has(done.key())
+      }
+    }
+
+    invariant every key in keys {
+      @find(key) is some(entry) and any done in earlier {
+        done.key() == key and is_someone_else(entry.student, done, earlier)
+      }
+    }
+
     entry = @find(student.key()) else continue
     name = entry.student.name
     if names.is_same(student.name, name) { continue }
     was_a_classmates = by_letters.get(names.letters(name)) is some(classmates)
       and classmates.any(classmate => names.is_same(classmate.name, name))
+    prove every classmate in earlier {
+      if names.are_namesakes(classmate.name, name) { was_a_classmates }
+    }
+
+    prove every _, classmates in by_letters {
+      every classmate in classmates { earlier.has(classmate) }
+    }
+
+    prove if by_letters.get(names.letters(name)) is some(classmates) {
+      every classmate in classmates { earlier.has(classmate) }
+    }
+
+    prove if was_a_classmates {
+      by_letters.get(names.letters(name)) is some(classmates)
+        and any classmate in classmates { names.are_namesakes(classmate.name, name) }
+    }
+
+    prove if was_a_classmates {
+      any classmate in earlier { names.are_namesakes(classmate.name, name) }
+    }
+
     if was_a_classmates or names.replaces_a_part(student.name, name) { keys.add(entry.key) }
   }
 
   keys
+}
+
+// Whether a roll number's `holder` isn't the one who held it on the `earlier` roster.
+pub spec fn is_someone_else(holder: Student, last_holder: Student, earlier: [Student]) -> Bool {
+  not names.is_same(last_holder.name, holder.name)
+    and (names.replaces_a_part(last_holder.name, holder.name)
+      or any classmate in earlier { names.are_namesakes(classmate.name, holder.name) })
 }
 
 pub fn Roster.has_name_part(self, word: Str) -> Bool { @name_parts.has(word) }
