@@ -1,6 +1,6 @@
 // Where a file stands: what the matcher made of its name, and what an officer decided.
 import server/store
-import ./matching { Assessment, Doubt }
+import ./matching { Assessment, Assessor, Doubt }
 import ./names
 import ./roster { Entry, Roster, Student }
 
@@ -21,6 +21,9 @@ pub Filing is store.Row
 pub Filing is Equal
 
 pub fn Filing.new(filename: Str, roster: Roster) -> Filing {
+  claim result.filename == filename and result.assessment.is_of(filename, roster)
+  claim result.decision is none
+
   Filing { filename, assessment: matching.assess(filename, roster) }
 }
 
@@ -79,20 +82,17 @@ pub fn Filing.withdraw_decision(edit self) {
   @is_student_gone = false
 }
 
-// `assessment` has to be of this filename against `roster`, and `taken_over` is what that roster
-// gave for the one that it replaces.
-pub fn Filing.rematch(
-  edit self,
-  roster: Roster,
-  taken_over: Set<Text>,
-  take assessment: Assessment,
-) {
+// `taken_over` is what the assessor's roster gave for the one that it replaces.
+pub fn Filing.rematch(edit self, assessor: Assessor, taken_over: Set<Text>) {
+  // The verdict is of this file's name and the new roster.
+  claim @filename == old @filename and @assessment.is_of(@filename, assessor.roster)
+
   // No roster changes a decision.
   claim @decision == old @decision
 
   // A file stays with the student that an officer chose for as long as the roster has them.
   claim if @decision?.ruling is some(:link(key, student)) {
-    match roster.find(key) {
+    match assessor.roster.find(key) {
       some(entry) => entry.student.name != student.name or @student() == some(key)
       none => @student() is none
     }
@@ -101,14 +101,14 @@ pub fn Filing.rematch(
   // If it was waiting, or its roll number has been taken over, only the chosen name can have it.
   claim if @decision?.ruling is some(:link(key, student)) and @student() is not none {
     if old @is_student_gone or taken_over.has(key) {
-      roster.find(key) is some(entry) and names.is_same(student.name, entry.student.name)
+      assessor.roster.find(key) is some(entry) and names.is_same(student.name, entry.student.name)
     }
   }
 
-  @assessment = assessment
+  @assessment = assessor.assess(@filename)
   was_waiting = @is_student_gone
   @is_student_gone = @decision?.ruling is some(:link(key, student))
-    and not (roster.find(key) is some(entry)
+    and not (assessor.roster.find(key) is some(entry)
       and is_same_person(student, entry.student, not was_waiting and not taken_over.has(key)))
 }
 

@@ -3,7 +3,7 @@ fn roster_of(rows: Str) -> Roster { Roster(roster.read_csv("roll,name\n{rows}"))
 fn Filing.take_roster(edit self, earlier_rows: Str, rows: Str) {
   roster = roster_of(rows)
   taken_over = roster.taken_over(roster_of(earlier_rows).entries.map(entry => entry.student))
-  @rematch(roster, taken_over, matching.assess(@filename, roster))
+  @rematch(Assessor(Frozen.of(roster)), taken_over)
 }
 
 const first_rows = "1,Priya Nair\n2,Zoya Khan"

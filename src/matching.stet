@@ -26,6 +26,27 @@ pub fn assess(filename: Str, roster: Roster) -> Assessment {
   Assessment { verdict: judge(found, roster), marks: found.marks }
 }
 
+// Whether this is what the matcher makes of the filename.
+pub spec fn Assessment.is_of(self, filename: Str, roster: Roster) -> Bool {
+  assess(filename, roster) returns _ and assess(filename, roster) == self
+}
+
+// Assesses filenames against one roster, and can do so ahead of time.
+pub type Assessor { pub readonly roster: Frozen<Roster>, prepared: Map<Text, Assessment> = Map() }
+  claim every filename, assessment in @prepared { assessment.is_of(filename, @roster) }
+
+pub fn Assessor.new(take roster: Frozen<Roster>) -> Assessor { Assessor { roster } }
+
+pub fn Assessor.prepare(edit self, filename: Str) {
+  if not @prepared.has(filename) { @prepared[filename] = assess(filename, @roster) }
+}
+
+pub fn Assessor.assess(self, filename: Str) -> Assessment {
+  claim result.is_of(filename, @roster)
+
+  @prepared.get(filename) else assess(filename, @roster)
+}
+
 fn judge(found: Clues, roster: Roster) -> Verdict {
   // The student that's named is this roster's, and is the very one who leads all of its others.
   claim if result is :clear(key) {

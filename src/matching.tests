@@ -190,6 +190,13 @@ test "the roster's order doesn't matter" (names: List<Name>, name: Name, roll: u
   expect outcome(filename, Roster(students)) == outcome(filename, Roster(students.reversed()))
 }
 
+test "an assessor gives the same answer whether or not it was prepared" {
+  var assessor = Assessor(Frozen.of(class()))
+  assessor.prepare("Priya Nair v2.pdf")
+  filename = each("Priya Nair v2.pdf", "priya nair V2.pdf", "Rahul Sharma.pdf")
+  expect assessor.assess(filename) == assess(filename, class())
+}
+
 test "any filename can be assessed" (filename: Text) { _ = outcome(filename) }
 
 const forms_of_mohammed = "Md Mohd Mohamed Mohammad Mohammed Muhammad Muhammed"

@@ -6,7 +6,7 @@ import server/private_rows { Private }
 import server/verbs { Verbs }
 import ./access { Officer }
 import ./clues { Marks }
-import ./matching { Assessment }
+import ./matching { Assessor }
 import ./paging
 import ./revisions
 import ./roster { Entry, Roster, Student }
@@ -30,39 +30,29 @@ fn put_roster(caller: SignedIn<Text>, request: Request, college: Str, body: http
 
   // Matching every file takes too long for a change, which other writers wait for. An assessment
   // depends only on the filename and the new roster, so it can't go out of date meanwhile.
-  assessments = database.read(request, state => {
+  assessor = database.read(request, state => {
     officer = access.officer(state, caller.id, college)
-    var by_filename = Map<Text, Assessment>()
+    var prepared = Assessor(new_roster)
     for row in state.files.all().under(officer.college()) {
-      filename = officer.open(row.value()).filing.filename
-      _ = by_filename.get_or_insert_by(filename, () => matching.assess(filename, new_roster))
+      prepared.prepare(officer.open(row.value()).filing.filename)
     }
 
-    by_filename
+    prepared
   })
 
   database.write(request, caller, (state, tx) => {
     officer = access.officer(state, tx.user_id, college)
-    taken_over = new_roster.taken_over(officer.students(state))
-    change = replace_students(edit state, officer, new_roster)
-    rematch_files(edit state, officer, new_roster, taken_over, assessments)
+    taken_over = assessor.roster.taken_over(officer.students(state))
+    change = replace_students(edit state, officer, assessor.roster)
+    rematch_files(edit state, officer, assessor, taken_over)
     http.json_of(200, change)
   })
 }
 
-// `assessments` is by filename, and lacks any file that has only just arrived.
-fn rematch_files(
-  edit state: State,
-  officer: Officer,
-  roster: Roster,
-  taken_over: Set<Text>,
-  assessments: Map<Text, Assessment>,
-) {
+fn rematch_files(edit state: State, officer: Officer, assessor: Assessor, taken_over: Set<Text>) {
   for (key, stored) in state.files.all().under(officer.college()).to_list() {
     var upload = copy officer.open(stored)
-    filename = upload.filing.filename
-    assessment = assessments.get(filename) else matching.assess(filename, roster)
-    upload.filing.rematch(roster, taken_over, assessment)
+    upload.filing.rematch(assessor, taken_over)
     if upload != officer.open(stored) { state.files.put(key, Private(officer.college(), upload)) }
   }
 }
