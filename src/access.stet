@@ -4,7 +4,7 @@ import error
 import server/http { SignedIn }
 import server/private_rows { Private, Reader }
 import ./revisions { Revision }
-import ./roster { Student }
+import ./roster { Roster, Student }
 import ./state { admin_role, State }
 import ./uploads { Upload }
 
@@ -40,7 +40,28 @@ pub fn Officer.key(self, id: Str) -> (Text, Text) { (@college(), id) }
 pub fn Officer.open<T>(self, stored: Private<T>) -> read T { open(stored, @reader) }
 
 pub fn Officer.students(self, state: State) -> List<Student> {
-  state.students.all().under(@college()).map(row => copy @open(row.value()))
+  claim if state.has_true_keys() {
+    every student in result {
+      student.key() returns _ and state.student(@college(), student.key()) == some(student)
+    }
+  }
+
+  claim every key: Text {
+    if state.students.row((@college(), key)) is not none {
+      state.student(@college(), key) is some(student) and result.has(student)
+    }
+  }
+
+  rows = state.students.all().under(@college()).to_list()
+  students = rows.map(((_, stored)) => copy @open(stored))
+  prove every at, student in students { state.student(@college(), rows[at].0.1) == some(student) }
+  students
+}
+
+pub fn Officer.roster(self, state: State) -> Roster {
+  claim if state.has_true_keys() { state.has_roster(@college(), result) }
+
+  Roster(@students(state))
 }
 
 pub fn Officer.file(self, state: State, id: Str) -> Upload {

@@ -6,7 +6,6 @@ import server/private_rows { Private }
 import server/verbs { Verbs }
 import ./access
 import ./inbox
-import ./roster { Roster }
 import ./state { database }
 import ./words
 
@@ -44,7 +43,7 @@ fn settle(
   database.write(request, caller, (state, tx) => {
     officer = access.officer(state, tx.user_id, college)
     name = (tx.members.get(tx.user_id) else panic("a signed-in caller is a member")).name
-    roster = Roster(officer.students(state))
+    roster = officer.roster(state)
     var upload = officer.file(state, id)
     match action {
       some(:link(link)) => {

@@ -120,7 +120,7 @@ fn add_file(
     fail error.bad_request("the file is empty", code: "empty_file")
   }
 
-  roster = Roster(officer.students(state))
+  roster = officer.roster(state)
 
   // Sending a whole folder again adds only what's new, and undoes no decision.
   same_file = (officer.college(), content.sha256, filename)
@@ -148,7 +148,7 @@ FileList is Json { writes_null = true }
 fn list(caller: SignedIn<Text>, request: Request, college: Str, wanted: FileFilter) -> FileList {
   database.read(request, state => {
     officer = access.officer(state, caller.id, college)
-    roster = Roster(officer.students(state))
+    roster = officer.roster(state)
     rows = state.files.all().under(officer.college())
     page = rows.page<FileView>(wanted.from, wanted.limit, ((_, id), stored) => {
       upload = officer.open(stored)
@@ -163,7 +163,7 @@ fn list(caller: SignedIn<Text>, request: Request, college: Str, wanted: FileFilt
 fn show(caller: SignedIn<Text>, request: Request, college: Str, id: Str) -> FileView {
   database.read(request, state => {
     officer = access.officer(state, caller.id, college)
-    view(id, officer.file(state, id), Roster(officer.students(state)))
+    view(id, officer.file(state, id), officer.roster(state))
   })
 }
 

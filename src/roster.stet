@@ -32,7 +32,9 @@ pub type Roster {
 }
   claim every key, at in @positions { at < @entries.size and @entries[at].key == key }
   claim every at, entry in @entries { @positions.get(entry.key) == some(at) }
-  claim every entry in @entries { entry.key == entry.student.key() }
+  claim every entry in @entries {
+    entry.student.key() returns _ and entry.key == entry.student.key()
+  }
   claim every entry in @entries { entry.key.size <= @longest_key }
 
 pub fn Roster.new(students: [Student]) -> Roster {

@@ -50,17 +50,62 @@ fn put_roster(caller: SignedIn<Text>, request: Request, college: Str, body: http
 }
 
 fn rematch_files(edit state: State, officer: Officer, assessor: Assessor, taken_over: Set<Text>) {
-  for (key, stored) in state.files.all().under(officer.college()).to_list() {
+  claim every college: Text, id: Text {
+    if college == officer.college() and (old state).files.row((college, id)) is not none {
+      is_rematched(old state, state, college, id)
+    } else {
+      identical(state.files.row((college, id)), (old state).files.row((college, id)))
+    }
+  }
+
+  rows = state.files.all().under(officer.college()).to_list()
+  for at, (key, stored) in rows {
+    invariant every done in rows[..at] { is_rematched(old state, state, done.0.0, done.0.1) }
+    invariant every other: (Text, Text) {
+      rows[..at].any(done => done.0 == other)
+        or identical(state.files.row(other), (old state).files.row(other))
+    }
+
     var upload = copy officer.open(stored)
     upload.filing.rematch(assessor, taken_over)
     if upload != officer.open(stored) { state.files.put(key, Private(officer.college(), upload)) }
   }
 }
 
+spec fn is_rematched(before: State, after: State, college: Text, id: Text) -> Bool {
+  before.file(college, id) is some(was)
+    and after.file(college, id) is some(now)
+    and now.filing.decision == was.filing.decision
+}
+
 fn replace_students(edit state: State, officer: Officer, roster: Roster) -> RosterChange {
+  claim if (old state).has_true_keys() { state.has_roster(officer.college(), roster) }
+  claim state.changes_only_students_of(old state, officer.college())
+
+  spec college = officer.college()
+  spec is_valid = state.has_true_keys()
   var left_out = Map.of(officer.students(state), student => (student.key(), student))
   var change = RosterChange { students: roster.entries.size, added: 0, removed: 0, changed: 0 }
-  for entry in roster.entries {
+  prove if is_valid {
+    every key: Text { left_out.get(key) == state.student(college, key) }
+  }
+
+  for at, entry in roster.entries {
+    invariant state.changes_only_students_of(old state, college)
+    invariant if is_valid {
+      every key: Text {
+        if left_out.has(key) or roster.find(key) is none {
+          left_out.get(key) == state.student(college, key)
+        }
+      }
+    }
+
+    invariant if is_valid {
+      every done in roster.entries[..at] {
+        not left_out.has(done.key) and state.student(college, done.key) == some(done.student)
+      }
+    }
+
     Entry { student, key, .. } = entry
     match left_out.swap_remove(key) {
       none => change.added += 1
@@ -71,7 +116,17 @@ fn replace_students(edit state: State, officer: Officer, roster: Roster) -> Rost
     state.students.put(officer.key(key), Private(officer.college(), student))
   }
 
-  for key, _ in left_out { state.students.remove(officer.key(key)) }
+  for key, _ in left_out {
+    invariant state.changes_only_students_of(old state, college)
+    invariant if is_valid {
+      every other: Text {
+        _rest.has(other) or state.student(college, other) == roster.find(other)?.student
+      }
+    }
+
+    state.students.remove(officer.key(key))
+  }
+
   change.removed = left_out.size
   change
 }
