@@ -45,6 +45,17 @@ pub fn Filing.student(self) -> Text? {
   }
 }
 
+// Whether a file that an officer gave to `chosen` stands as it should, now that `holder` has that
+// roll number. It's linked if that's the very name, and only if it's that name or a correction of
+// it.
+pub spec fn Filing.suits(self, chosen: Student, holder: Student?) -> Bool {
+  student = holder else return @student() is none
+  if @student() is none { return student.name != chosen.name }
+  chosen.is_namesake_of(student)
+    or (names.is_correction(chosen.name, student.name) returns _
+      and names.is_correction(chosen.name, student.name))
+}
+
 pub type Status = linked | review | rejected
 
 pub fn Filing.status(self) -> Status {
@@ -65,6 +76,9 @@ pub fn Filing.doubt(self) -> Doubt? {
 
 pub fn Filing.link(edit self, entry: Entry, officer: Str, at: Moment) {
   claim @student() == some(entry.key)
+  claim @decision?.ruling is some(:link(key, student))
+    and key == entry.key
+    and student == entry.student
 
   @decision = Decision { ruling: :link(entry.key, entry.student), officer, at }
   @is_student_gone = false
@@ -92,10 +106,7 @@ pub fn Filing.rematch(edit self, assessor: Assessor, taken_over: Set<Text>) {
 
   // A file stays with the student that an officer chose for as long as the roster has them.
   claim if @decision?.ruling is some(:link(key, student)) {
-    match assessor.roster.find(key) {
-      some(entry) => entry.student.name != student.name or @student() == some(key)
-      none => @student() is none
-    }
+    @suits(student, assessor.roster.find(key)?.student)
   }
 
   // If it was waiting, or its roll number has been taken over, only the chosen name can have it.

@@ -22,6 +22,8 @@ pub type Verdict = clear(Text) | doubtful(Doubt)
 pub data Assessment { verdict: Verdict, marks: Marks }
 
 pub fn assess(filename: Str, roster: Roster) -> Assessment {
+  claim if result.verdict is :clear(key) { roster.find(key) is not none }
+
   found = clues.read(filename, roster)
   Assessment { verdict: judge(found, roster), marks: found.marks }
 }

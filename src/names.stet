@@ -13,9 +13,6 @@ pub fn is_same(a: Str, b: Str) -> Bool {
   sorted_parts(x) == sorted_parts(y)
 }
 
-// `is_same`, for a claim about names that the code may have no need to compare.
-pub spec fn are_namesakes(a: Str, b: Str) -> Bool { is_same(a, b) returns _ and is_same(a, b) }
-
 fn sorted_parts(name: Str) -> List<Text> {
   numbers = words.pieces(name).filter(piece => piece.is_number).map(piece => piece.text)
   (words.name_parts(name).map(part => part.text) + numbers).sorted()

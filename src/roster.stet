@@ -19,6 +19,12 @@ pub Student is Json
 
 pub fn Student.key(self) -> Text { words.roll_key(@roll) }
 
+// A claim can use this of two students that the code had no need to compare.
+pub spec fn Student.is_namesake_of(self, other: Student) -> Bool {
+  @name == other.name
+    or (names.is_same(@name, other.name) returns _ and names.is_same(@name, other.name))
+}
+
 // A student, with what filenames are compared to.
 pub data Entry { student: Student, key: Text, parts: List<Word> }
 
@@ -107,7 +113,7 @@ pub fn Roster.taken_over(self, earlier: [Student]) -> Set<Text> {
     was_a_classmates = by_letters.get(names.letters(name)) is some(classmates)
       and classmates.any(classmate => names.is_same(classmate.name, name))
     prove every classmate in earlier {
-      if names.are_namesakes(classmate.name, name) { was_a_classmates }
+      if classmate.is_namesake_of(entry.student) { was_a_classmates }
     }
 
     prove every _, classmates in by_letters {
@@ -120,11 +126,11 @@ pub fn Roster.taken_over(self, earlier: [Student]) -> Set<Text> {
 
     prove if was_a_classmates {
       by_letters.get(names.letters(name)) is some(classmates)
-        and any classmate in classmates { names.are_namesakes(classmate.name, name) }
+        and any classmate in classmates { classmate.is_namesake_of(entry.student) }
     }
 
     prove if was_a_classmates {
-      any classmate in earlier { names.are_namesakes(classmate.name, name) }
+      any classmate in earlier { classmate.is_namesake_of(entry.student) }
     }
 
     if was_a_classmates or names.replaces_a_part(student.name, name) { keys.add(entry.key) }
@@ -137,7 +143,7 @@ pub fn Roster.taken_over(self, earlier: [Student]) -> Set<Text> {
 pub spec fn is_someone_else(holder: Student, last_holder: Student, earlier: [Student]) -> Bool {
   not names.is_same(last_holder.name, holder.name)
     and (names.replaces_a_part(last_holder.name, holder.name)
-      or any classmate in earlier { names.are_namesakes(classmate.name, holder.name) })
+      or any classmate in earlier { classmate.is_namesake_of(holder) })
 }
 
 pub fn Roster.has_name_part(self, word: Str) -> Bool { @name_parts.has(word) }

@@ -1,4 +1,6 @@
 // The stored data, and the rules that every change to it has to pass.
+part invariants
+
 import server/private_rows { Private }
 import server/saved_state { Tx }
 import server/store
@@ -104,40 +106,16 @@ pub State is saved_state.Stored {
     // These would take too long to check at each change, so they're only proved.
     if not tx.skips_proof {
       proved require if before.has_true_keys() { after.has_true_keys() }
+      proved require if before.has_true_keys() and before.has_current_verdicts() {
+        after.has_current_verdicts()
+      }
+
+      proved require if before.has_true_keys() and before.has_current_links() {
+        after.has_current_links()
+      }
     }
   }
 }
-
-pub spec fn State.student(self, college: Text, key: Text) -> Student? {
-  @students.row((college, key))?.read(private_rows.read_as(college))
-}
-
-pub spec fn State.file(self, college: Text, id: Text) -> Upload? {
-  @files.row((college, id))?.read(private_rows.read_as(college))
-}
-
-// Each student is stored under their own roll number.
-pub spec fn State.has_true_keys(self) -> Bool {
-  every college: Text, key: Text {
-    if @student(college, key) is some(student) { student.key() returns _ and student.key() == key }
-  }
-}
-
-// `roster` has the college's stored students, and no others.
-pub spec fn State.has_roster(self, college: Text, roster: Roster) -> Bool {
-  every key: Text { @student(college, key) == roster.find(key)?.student }
-}
-
-// A student's row differs only if it's under this college, and is gone or belongs to it.
-pub spec fn State.changes_only_students_of(self, before: State, college: Text) -> Bool {
-  every other: Text, key: Text {
-    row = @students.row((other, key))
-    identical(row, before.students.row((other, key)))
-      or (other == college and (row is not some(stored) or stored.owner == college))
-  }
-}
-
-pub proof fn new_state_is_valid() { claim State {}.has_true_keys() }
 
 // Whether `role` may save a row of `owner`'s under a college's key. A removed row has no owner.
 fn may_save(role: Role?, college: Str, owner: Text?) -> Bool {

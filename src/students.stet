@@ -11,6 +11,7 @@ import ./paging
 import ./revisions
 import ./roster { Entry, Roster, Student }
 import ./state { database, State }
+import ./uploads { Upload }
 import ./words
 
 pub fn add_routes(edit router: http.Router<Text>) {
@@ -50,17 +51,20 @@ fn put_roster(caller: SignedIn<Text>, request: Request, college: Str, body: http
 }
 
 fn rematch_files(edit state: State, officer: Officer, assessor: Assessor, taken_over: Set<Text>) {
-  claim every college: Text, id: Text {
-    if college == officer.college() and (old state).files.row((college, id)) is not none {
-      is_rematched(old state, state, college, id)
+  claim every key: (Text, Text) {
+    if key.0 == officer.college() and (old state).files.row(key) is not none {
+      is_rematched((old state).file(key), state.file(key), assessor.roster)
     } else {
-      identical(state.files.row((college, id)), (old state).files.row((college, id)))
+      identical(state.files.row(key), (old state).files.row(key))
     }
   }
 
   rows = state.files.all().under(officer.college()).to_list()
   for at, (key, stored) in rows {
-    invariant every done in rows[..at] { is_rematched(old state, state, done.0.0, done.0.1) }
+    invariant every (done, _) in rows[..at] {
+      is_rematched((old state).file(done), state.file(done), assessor.roster)
+    }
+
     invariant every other: (Text, Text) {
       rows[..at].any(done => done.0 == other)
         or identical(state.files.row(other), (old state).files.row(other))
@@ -72,10 +76,13 @@ fn rematch_files(edit state: State, officer: Officer, assessor: Assessor, taken_
   }
 }
 
-spec fn is_rematched(before: State, after: State, college: Text, id: Text) -> Bool {
-  before.file(college, id) is some(was)
-    and after.file(college, id) is some(now)
-    and now.filing.decision == was.filing.decision
+spec fn is_rematched(before: Upload?, after: Upload?, roster: Roster) -> Bool {
+  was = before?.filing else return false
+  now = after?.filing else return false
+  now.decision == was.decision
+    and now.assessment.is_of(now.filename, roster)
+    and (now.decision?.ruling is not some(:link(key, chosen))
+      or now.suits(chosen, roster.find(key)?.student))
 }
 
 fn replace_students(edit state: State, officer: Officer, roster: Roster) -> RosterChange {

@@ -1,0 +1,60 @@
+// What `State.rules` proves of the stored rows. None of this runs.
+part of state
+
+// A proof's texts have no limit on their size, but a table's keys do.
+pub spec fn State.student(self, college: Text, key: Text) -> Student? {
+  if max(college.size, key.size) > Size.max_items() { return none }
+  @students.row((college, key))?.read(private_rows.read_as(college))
+}
+
+pub spec fn State.file(self, key: (Text, Text)) -> Upload? {
+  if max(key.0.size, key.1.size) > Size.max_items() { return none }
+  @files.row(key)?.read(private_rows.read_as(key.0))
+}
+
+// Each student is stored under their own roll number.
+pub spec fn State.has_true_keys(self) -> Bool {
+  every college: Text, key: Text {
+    if @student(college, key) is some(student) { student.key() returns _ and student.key() == key }
+  }
+}
+
+// `roster` has the college's stored students, and no others.
+pub spec fn State.has_roster(self, college: Text, roster: Roster) -> Bool {
+  every key: Text { @student(college, key) == roster.find(key)?.student }
+}
+
+// A student's row differs only if it's under this college, and is gone or belongs to it.
+pub spec fn State.changes_only_students_of(self, before: State, college: Text) -> Bool {
+  every other: Text, key: Text {
+    row = @students.row((other, key))
+    identical(row, before.students.row((other, key)))
+      or (other == college and (row is not some(stored) or stored.owner == college))
+  }
+}
+
+// Each file's verdict is of its own name and its own college's current roster.
+pub spec fn State.has_current_verdicts(self) -> Bool {
+  every key: (Text, Text) {
+    if @file(key)?.filing is some(filing) {
+      any roster: Roster {
+        @has_roster(key.0, roster) and filing.assessment.is_of(filing.filename, roster)
+      }
+    }
+  }
+}
+
+// Each file that an officer linked stands as its college's current roster has it stand.
+spec fn State.has_current_links(self) -> Bool {
+  every key: (Text, Text) {
+    if @file(key)?.filing is some(filing) and filing.decision?.ruling is some(:link(roll, chosen)) {
+      filing.suits(chosen, @student(key.0, roll))
+    }
+  }
+}
+
+pub proof fn new_state_is_valid() {
+  claim State {}.has_true_keys()
+    and State {}.has_current_verdicts()
+    and State {}.has_current_links()
+}
