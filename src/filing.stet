@@ -51,9 +51,7 @@ pub fn Filing.student(self) -> Text? {
 pub spec fn Filing.suits(self, chosen: Student, holder: Student?) -> Bool {
   student = holder else return @student() is none
   if @student() is none { return student.name != chosen.name }
-  chosen.is_namesake_of(student)
-    or (names.is_correction(chosen.name, student.name) returns _
-      and names.is_correction(chosen.name, student.name))
+  chosen.is_namesake_of(student) or student.corrects(chosen)
 }
 
 pub type Status = linked | review | rejected
@@ -112,7 +110,16 @@ pub fn Filing.rematch(edit self, assessor: Assessor, taken_over: Set<Text>) {
   // If it was waiting, or its roll number has been taken over, only the chosen name can have it.
   claim if @decision?.ruling is some(:link(key, student)) and @student() is not none {
     if old @is_student_gone or taken_over.has(key) {
-      assessor.roster.find(key) is some(entry) and names.is_same(student.name, entry.student.name)
+      assessor.roster.find(key) is some(entry) and student.is_namesake_of(entry.student)
+    }
+  }
+
+  // The chosen name always has it, however it's written, and otherwise so does a correction.
+  claim if @decision?.ruling is some(:link(key, student))
+      and assessor.roster.find(key)?.student is some(holder) {
+    may_be_corrected = not (old @is_student_gone or taken_over.has(key))
+    if student.is_namesake_of(holder) or (may_be_corrected and holder.corrects(student)) {
+      @student() == some(key)
     }
   }
 

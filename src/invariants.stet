@@ -53,6 +53,31 @@ spec fn State.has_current_links(self) -> Bool {
   }
 }
 
+// Rule 7. If an officer's link was waiting, or its roll number has changed hands since `before`,
+// then nobody has the file now but a student with the chosen name.
+spec fn State.passes_no_file_on(self, before: State) -> Bool {
+  every key: (Text, Text) {
+    if @file(key)?.filing is some(filing)
+        and filing.decision?.ruling is some(:link(roll, chosen))
+        and filing.student() is not none
+        and @student(key.0, roll) is some(holder)
+        and (before.file(key)?.filing.is_student_gone == true
+          or before.had_someone_else(key.0, roll, holder)) {
+      chosen.is_namesake_of(holder)
+    }
+  }
+}
+
+// Whether this roll number was held under another name than `holder`'s, and either the two differ
+// by a replaced part, or `holder`'s name was a classmate's.
+spec fn State.had_someone_else(self, college: Text, roll: Text, holder: Student) -> Bool {
+  last_holder = @student(college, roll) else return false
+  not last_holder.is_namesake_of(holder)
+    and (holder.replaces_a_part_of(last_holder) or any other: Text {
+      @student(college, other) is some(classmate) and classmate.is_namesake_of(holder)
+    })
+}
+
 pub proof fn new_state_is_valid() {
   claim State {}.has_true_keys()
     and State {}.has_current_verdicts()

@@ -19,10 +19,19 @@ pub Student is Json
 
 pub fn Student.key(self) -> Text { words.roll_key(@roll) }
 
-// A claim can use this of two students that the code had no need to compare.
+// A claim can use these three of students that the code had no need to compare.
 pub spec fn Student.is_namesake_of(self, other: Student) -> Bool {
   @name == other.name
     or (names.is_same(@name, other.name) returns _ and names.is_same(@name, other.name))
+}
+
+pub spec fn Student.corrects(self, earlier: Student) -> Bool {
+  names.is_correction(earlier.name, @name) returns _ and names.is_correction(earlier.name, @name)
+}
+
+pub spec fn Student.replaces_a_part_of(self, earlier: Student) -> Bool {
+  names.replaces_a_part(earlier.name, @name) returns _
+    and names.replaces_a_part(earlier.name, @name)
 }
 
 // A student, with what filenames are compared to.
@@ -141,8 +150,8 @@ pub fn Roster.taken_over(self, earlier: [Student]) -> Set<Text> {
 
 // Whether a roll number's `holder` isn't the one who held it on the `earlier` roster.
 pub spec fn is_someone_else(holder: Student, last_holder: Student, earlier: [Student]) -> Bool {
-  not names.is_same(last_holder.name, holder.name)
-    and (names.replaces_a_part(last_holder.name, holder.name)
+  not last_holder.is_namesake_of(holder)
+    and (holder.replaces_a_part_of(last_holder)
       or any classmate in earlier { classmate.is_namesake_of(holder) })
 }
 

@@ -113,6 +113,8 @@ pub State is saved_state.Stored {
       proved require if before.has_true_keys() and before.has_current_links() {
         after.has_current_links()
       }
+
+      proved require if before.has_true_keys() { after.passes_no_file_on(before) }
     }
   }
 }

@@ -53,7 +53,7 @@ fn put_roster(caller: SignedIn<Text>, request: Request, college: Str, body: http
 fn rematch_files(edit state: State, officer: Officer, assessor: Assessor, taken_over: Set<Text>) {
   claim every key: (Text, Text) {
     if key.0 == officer.college() and (old state).files.row(key) is not none {
-      is_rematched((old state).file(key), state.file(key), assessor.roster)
+      is_rematched((old state).file(key), state.file(key), assessor.roster, taken_over)
     } else {
       identical(state.files.row(key), (old state).files.row(key))
     }
@@ -62,7 +62,7 @@ fn rematch_files(edit state: State, officer: Officer, assessor: Assessor, taken_
   rows = state.files.all().under(officer.college()).to_list()
   for at, (key, stored) in rows {
     invariant every (done, _) in rows[..at] {
-      is_rematched((old state).file(done), state.file(done), assessor.roster)
+      is_rematched((old state).file(done), state.file(done), assessor.roster, taken_over)
     }
 
     invariant every other: (Text, Text) {
@@ -76,13 +76,21 @@ fn rematch_files(edit state: State, officer: Officer, assessor: Assessor, taken_
   }
 }
 
-spec fn is_rematched(before: Upload?, after: Upload?, roster: Roster) -> Bool {
+// What `Filing.rematch` claims, of a stored file.
+spec fn is_rematched(
+  before: Upload?,
+  after: Upload?,
+  roster: Roster,
+  taken_over: Set<Text>,
+) -> Bool {
   was = before?.filing else return false
   now = after?.filing else return false
-  now.decision == was.decision
-    and now.assessment.is_of(now.filename, roster)
-    and (now.decision?.ruling is not some(:link(key, chosen))
-      or now.suits(chosen, roster.find(key)?.student))
+  if now.decision != was.decision or not now.assessment.is_of(now.filename, roster) { return false }
+  some(:link(key, chosen)) = now.decision?.ruling else return true
+  holder = roster.find(key)?.student
+  needs_chosen_name = now.student() is not none and (was.is_student_gone or taken_over.has(key))
+  now.suits(chosen, holder)
+    and (not needs_chosen_name or (holder is some(student) and chosen.is_namesake_of(student)))
 }
 
 fn replace_students(edit state: State, officer: Officer, roster: Roster) -> RosterChange {
