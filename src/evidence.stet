@@ -1,6 +1,7 @@
 // Compares a filename's clues with one student. A score is the sum of its findings' points, so what
 // an officer is shown is exactly what was counted.
 import ./clues { Clues }
+import ./contradiction { contradicts, may_stand_for, runs_together }
 import ./roster { Entry }
 import ./words { Word, short_form_at }
 
@@ -34,6 +35,12 @@ pub data Finding { kind: Kind, in_filename: Str = "", in_roster: Str = "" }
 
 // Empty if the filename has nothing in common with the student.
 pub fn findings(clues: Clues, entry: Entry) -> List<Finding> {
+  // Beside the student's roll number, a name that contradicts theirs is always a clash.
+  claim if clues.rolls.any(roll => roll.key == entry.key)
+      and contradicts(clues.words, entry.parts) {
+    result.any(finding => finding.kind is :clash)
+  }
+
   var found = List<Finding>()
   for roll in clues.rolls {
     kind: Kind = if roll.is_weak { :weak_roll } else { :roll }
@@ -64,12 +71,26 @@ pub fn findings(clues: Clues, entry: Entry) -> List<Finding> {
   }
 
   for at, word in clues.words {
+    invariant every done in 0..at {
+      pairs.any(pair => pair.has_word(done))
+        or found.any(finding => finding.kind is :extra_word | :extra_initial)
+    }
+
     if pairs.any(pair => pair.has_word(at)) { continue }
     kind: Kind = if word.is_initial() { :extra_initial } else { :extra_word }
     found.push(Finding { kind, in_filename: word.text })
   }
 
+  spec has_extra = found.any(finding => finding.kind is :extra_word | :extra_initial)
   for at, part in entry.parts {
+    invariant if has_extra {
+      found.any(finding => finding.kind is :extra_word | :extra_initial)
+    }
+
+    invariant every done in 0..at {
+      has_part(pairs, done) or found.any(finding => finding.kind is :missing_part)
+    }
+
     if not has_part(pairs, at) {
       found.push(Finding { kind: :missing_part, in_roster: part.text })
     }
@@ -101,7 +122,7 @@ fn clashes(found: [Finding], pairs: [Pair], parts: [Word]) -> Bool {
   has_unconfirmed_word = has_extra_word or pairs.any(pair => pair.kind is :expanded)
   long_parts = parts.count(part => not part.is_initial())
   long_pairs = pairs.count(pair => pair.is_spelled_out() and not pair.is_short_form)
-  (has_extra and part_count(pairs) < parts.size)
+  (has_extra and found.any(finding => finding.kind is :missing_part))
     or (has_unconfirmed_word and long_pairs < long_parts)
 }
 
@@ -133,6 +154,13 @@ data Pair {
 fn Pair.is_spelled_out(self) -> Bool { @kind is :name_part | :misspelled_part | :joined_part }
 fn Pair.has_word(self, at: Size) -> Bool { at == @word or (@is_split and at == @word + 1) }
 
+// Its words may stand for its parts.
+spec fn Pair.is_sound(self, words: [Word], parts: [Word]) -> Bool {
+  may_stand_for(words, @word, parts, @part)
+    and (not @is_split or may_stand_for(words, @word + 1, parts, @part))
+    and (not @is_short_form or may_stand_for(words, @word, parts, @part + 1))
+}
+
 fn Pair.part_text(self, parts: [Word]) -> Str {
   if @is_short_form and short_form_at(parts[@part..]) is some(text) {
     text
@@ -159,6 +187,8 @@ fn extra_word_count(pairs: [Pair], words: [Word]) -> Int {
 // Md and Kr are short for Mohammed and Kumar, or else two initials, whichever leaves less of the
 // two names unexplained.
 fn best_pairs(words: [Word], parts: [Word]) -> List<Pair> {
+  claim every pair in result { pair.is_sound(words, parts) }
+
   as_initials = pair_up(words, parts, reads_short_forms: false)
   if not words.any(word => parts.any(part => word.differs_by_short_form(part))) {
     return as_initials
@@ -182,10 +212,16 @@ type Way = exact | split | misspelled | short_form | joined | by_initial
 
 // Pairs words with parts in any order. No part is used twice.
 fn pair_up(words: [Word], parts: [Word], reads_short_forms: Bool) -> List<Pair> {
+  claim every pair in result { pair.is_sound(words, parts) }
+
   var pairs = List<Pair>()
   for way in Way.all {
+    invariant every pair in pairs { pair.is_sound(words, parts) }
+
     if way is :short_form and not reads_short_forms { continue }
     for word_at, word in words {
+      invariant every pair in pairs { pair.is_sound(words, parts) }
+
       if pairs.any(pair => pair.has_word(word_at)) { continue }
       if way is :joined {
         pair_joined(edit pairs, word, word_at, parts)
@@ -193,6 +229,8 @@ fn pair_up(words: [Word], parts: [Word], reads_short_forms: Bool) -> List<Pair> 
       }
 
       for part_at, part in parts {
+        invariant every pair in pairs { pair.is_sound(words, parts) }
+
         kind = likeness(way, words[word_at..], parts[part_at..]) else continue
         (is_split, is_short_form) = (way is :split, way is :short_form and part.is_initial())
         if has_part(pairs, part_at)
@@ -230,16 +268,36 @@ fn likeness(way: Way, words: [Word], parts: [Word]) -> Kind? {
 
 // Pairs a word that's all made of parts and their initials, such as "rahulsharma" or "rksharma".
 fn pair_joined(edit pairs: List<Pair>, word: Word, word_at: Size, parts: [Word]) {
+  claim (old pairs).is_prefix_of(pairs)
+  claim every at in (old pairs).size..pairs.size { pairs[at].is_joined_in(word, word_at, parts) }
+
   if word.is_initial() { return }
   earlier = pairs.size
 
   // Whole parts go first, so that the first s of "ssharma" doesn't use up Sharma.
   var rest: [Char] = word.letters, initials = List<Char>()
   while not rest.is_empty() and parts.any(part => part.letters[0] == rest[0]) {
+    invariant (old pairs).is_prefix_of(pairs)
+    invariant every needed: Int? {
+      if runs_together(rest, parts, needed) { runs_together(word.letters, parts, needed) }
+    }
+
+    invariant every at in earlier..pairs.size {
+      if runs_together(rest, parts, none) { pairs[at].is_joined_in(word, word_at, parts) }
+    }
+
+    invariant every at, part in parts {
+      if runs_together(rest, parts, none) and initials.has(part.letters[0]) {
+        runs_together(word.letters, parts, at)
+      }
+    }
+
     if longest_part(rest, parts, pairs) is some(at) {
+      proof run_goes_on(rest, parts, at, parts[at].letters.size)
       pairs.push(Pair { kind: :joined_part, word: word_at, part: at })
       rest = rest[parts[at].letters.size..]
     } else {
+      proof run_goes_on_by_initial(rest, parts)
       initials.push(rest[0])
       rest = rest[1..]
     }
@@ -248,13 +306,51 @@ fn pair_joined(edit pairs: List<Pair>, word: Word, word_at: Size, parts: [Word])
   if not rest.is_empty() { return pairs.truncate(earlier) }
   kind: Kind = if pairs.size > earlier { :joined_initial } else { :initial }
   for initial in initials {
+    invariant (old pairs).is_prefix_of(pairs)
+    invariant every at in earlier..pairs.size { pairs[at].is_joined_in(word, word_at, parts) }
+
     at = part_with_initial(initial, parts, pairs) else return pairs.truncate(earlier)
     pairs.push(Pair { kind, word: word_at, part: at })
   }
 }
 
+spec fn Pair.is_joined_in(self, word: Word, word_at: Size, parts: [Word]) -> Bool {
+  @word == word_at
+    and @part < parts.size
+    and not @is_split
+    and not @is_short_form
+    and runs_together(word.letters, parts, @part)
+}
+
+proof fn run_goes_on(letters: [Char], parts: [Word], at: Int, size: Int) {
+  require 0 <= at < parts.size, 1 <= size <= letters.size
+  require (size == 1 and letters[0] == parts[at].letters[0]) or letters[..size] == parts[at].letters
+
+  claim every needed: Int? {
+    if runs_together(letters[size..], parts, needed) { runs_together(letters, parts, needed) }
+  }
+
+  claim if runs_together(letters[size..], parts, none) { runs_together(letters, parts, at) }
+}
+
+proof fn run_goes_on_by_initial(letters: [Char], parts: [Word]) {
+  require letters.size > 0, any part in parts { part.letters[0] == letters[0] }
+
+  claim every needed: Int? {
+    if runs_together(letters[1..], parts, needed) { runs_together(letters, parts, needed) }
+  }
+
+  claim every at, part in parts {
+    if part.letters[0] == letters[0] and runs_together(letters[1..], parts, none) {
+      runs_together(letters, parts, at)
+    }
+  }
+}
+
 // The position of the longest part that `letters` begins with, of those that aren't yet paired.
 fn longest_part(letters: [Char], parts: [Word], pairs: [Pair]) -> Size? {
+  claim if result is some(at) { at < parts.size and parts[at].letters.is_prefix_of(letters) }
+
   var best: Size? = none, best_size: Size = 1
   for at, part in parts {
     size = part.letters.size

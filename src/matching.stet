@@ -1,5 +1,6 @@
 // Decides whether a filename names one student clearly enough to be linked with no officer's help.
 import ./clues { Clues, Marks }
+import ./contradiction { contradicts }
 import ./evidence { Finding }
 import ./roster { Entry, Roster }
 
@@ -70,6 +71,13 @@ fn judge(found: Clues, roster: Roster) -> Verdict {
     if fits[at].has_roll and is_contradicted(fits, at) { result is :doubtful(_) }
   }
 
+  // Whatever anyone scores, that's so if the words can't be read as their name.
+  claim every entry in roster.entries {
+    if found.rolls.any(roll => roll.key == entry.key) and contradicts(found.words, entry.parts) {
+      result is :doubtful(:roll_contradicts_name | :several_rolls)
+    }
+  }
+
   match choose(score_everyone(found, roster)) {
     :student(at) => :clear(roster.entries[at].key)
     :nobody(doubt) => :doubtful(doubt)
@@ -91,6 +99,10 @@ pub data Fit {
 pub fn score_everyone(found: Clues, roster: Roster) -> List<Fit> {
   claim result.size == roster.entries.size and every at, entry in roster.entries {
     result[at].has_roll == found.rolls.any(roll => roll.key == entry.key)
+  }
+
+  claim every at, entry in roster.entries {
+    if result[at].has_roll and contradicts(found.words, entry.parts) { result[at].name_clashes }
   }
 
   var fits = List<Fit>()

@@ -184,6 +184,50 @@ test "a student's own name and roll number never lead to a classmate" (names: Li
   }
 }
 
+// No two of these are alike, though some begin alike, or as "Jun", "ver" and "new" do.
+type PlainPart = amit | anil | sharma | sanjay | zoya | junaid | vera | newton
+type PlainName = List<PlainPart> where 1 <= it.size <= 3
+
+table Gap | text: Str {
+  space   | " "
+  line    | "_"
+  dash    | " - "
+  dot     | "."
+}
+
+table Noise | text: Str {
+  resume    | "Resume"
+  final     | "FINAL"
+  version   | "v2"
+  copied    | "(1)"
+  year      | "2027"
+  degree    | "B.Tech"
+}
+
+fn written(name: [PlainPart]) -> List<Text> { name.map(part => "{part.name}") }
+
+// The proofs begin at the words that were read from a filename, and this begins at the filename.
+test "a roll number is held if a part of the name is replaced, whatever is around them" (
+  holder: PlainName,
+  named: PlainName,
+  noise: List<(Noise, u8)>,
+  roll_at: u8,
+  gap: Gap,
+  is_in_capitals: Bool,
+) {
+  var items = written(named)
+  for (word, at) in noise { items.insert(Int(at) % (items.size + 1), word.text) }
+  items.insert(Int(roll_at) % (items.size + 1), "21cs001")
+  filename = items.join(gap.text) + ".pdf"
+
+  // With no classmate to fit the name better, only the clash can hold the file.
+  roster = Roster([Student { roll: "21CS001", name: written(holder).join(" ") }])
+  has_extra = named.any(part => named.count(it => it == part) > holder.count(it => it == part))
+  lacks_part = holder.any(part => holder.count(it => it == part) > named.count(it => it == part))
+  expect outcome(if is_in_capitals { filename.upper_ascii() } else { filename }, roster)
+    == if has_extra and lacks_part { "roll_contradicts_name" } else { "21cs001" }
+}
+
 test "the roster's order doesn't matter" (names: List<Name>, name: Name, roll: u8?) {
   students = students_named(names)
   filename = spelled(name) + if roll is some(number) { " 21CS00{number % 10}" } else { "" }
