@@ -44,31 +44,61 @@ fn is_filler(word: Str) -> Bool {
     or other_fillers.has(word)
 }
 
-pub fn read(filename: Str, roster: Roster) -> Clues {
-  var clues = Clues {}, text: Text = filename
-  for number in 1..=9 {
-    if text.contains("({number})") { clues.marks.copy_number = number }
-    text = text.replace("({number})", " ")
-  }
+// The pieces of a filename, without a copy number such as "(2)".
+pub fn pieces_of(filename: Str) -> List<Piece> {
+  var text: Text = filename
+  for number in 1..=9 { text = text.replace("({number})", " ") }
 
   // The s of "Priya's resume" isn't an initial.
   for apostrophe in ["'", "’"] {
     for next in [" ", "_", "-", "."] { text = text.replace("{apostrophe}s{next}", " ") }
   }
 
+  words.pieces(text)
+}
+
+pub fn read(filename: Str, roster: Roster) -> Clues {
+  claim every roll in result.rolls { roster.find(roll.key) is not none }
+
+  // No roll number is overlooked, unless it begins inside another that's found.
+  claim every at in 0..pieces_of(filename).size {
+    if has_roll_at(pieces_of(filename), at, roster) {
+      result.rolls.any(roll => is_written_over(roll.key, pieces_of(filename), at))
+    }
+  }
+
+  var clues = Clues {}
+  for number in 1..=9 {
+    if filename.contains("({number})") { clues.marks.copy_number = number }
+  }
+
   // Roll numbers go first, so that nothing else can take a piece of one.
-  pieces = words.pieces(text)
+  pieces = pieces_of(filename)
   var start = 0, at = 0
   while at < pieces.size {
+    invariant 0 <= start <= at <= pieces.size
+    invariant every roll in clues.rolls { roster.find(roll.key) is not none }
+    invariant every done in 0..at {
+      if has_roll_at(pieces, done, roster) {
+        clues.rolls.any(roll => is_written_over(roll.key, pieces, done))
+      }
+    }
+
     size = longest_run(pieces[at..], roster, key => roster.find(key) is not none)
     is_version =
       size == 1 and pieces[at].text.size == 1 and at > start and is_version_mark(pieces[at - 1..])
     if size == 0 or is_version {
+      prove not has_roll_at(pieces, at, roster)
       at += 1
       continue
     }
 
+    prove pieces[at..][..size] == pieces[at..at + size]
     clues.add_roll(pieces[at..at + size])
+    prove every inside in at..at + size {
+      clues.rolls.any(roll => is_written_over(roll.key, pieces, inside))
+    }
+
     clues.add_others(pieces[start..at], roster)
     at += size
     start = at
@@ -78,11 +108,54 @@ pub fn read(filename: Str, roster: Roster) -> Clues {
   clues
 }
 
+// Whether a student's roll number is written from this piece on. The 2 of "v2" isn't one.
+pub spec fn has_roll_at(pieces: [Piece], at: Int, roster: Roster) -> Bool {
+  if at < 0 or at >= pieces.size { return false }
+  any size in 1..=pieces.size - at {
+    is_version = size == 1
+      and at > 0
+      and pieces[at].text.size == 1
+      and is_version_mark([pieces[at - 1], pieces[at]])
+    not is_version
+      and any entry in roster.entries { entry.key.bytes == spelled(pieces[at..][..size]) }
+  }
+}
+
+// Whether `key` is written with pieces that include this one.
+pub spec fn is_written_over(key: Str, pieces: [Piece], at: Int) -> Bool {
+  0 <= at < pieces.size and any from in 0..=at {
+    any to in at + 1..=pieces.size { key.bytes == spelled(pieces[from..to]) }
+  }
+}
+
+spec fn spelled(pieces: [Piece]) -> [u8] { pieces.flat_map(piece => piece.text.bytes) }
+
 // How many pieces from the start make the longest key that `is_wanted`, or 0 if none do.
-fn longest_run(pieces: [Piece], roster: Roster, is_wanted: fn(Str) -> Bool) -> Size {
+fn longest_run(pieces: [Piece], roster: Roster, is_wanted: pure fn(Str) -> Bool) -> Size {
+  claim result <= pieces.size
+  claim result == 0 or any key: Text { key.bytes == spelled(pieces[..result]) and is_wanted(key) }
+  claim every size in result + 1..=pieces.size {
+    every key: Text {
+      if key.bytes == spelled(pieces[..size]) and key.size <= roster.longest_key {
+        not is_wanted(key)
+      }
+    }
+  }
+
   var key = "", longest: Size = 0
   for at, piece in pieces {
+    invariant longest <= at and key.bytes == spelled(pieces[..at])
+    invariant longest == 0
+      or any run: Text { run.bytes == spelled(pieces[..longest]) and is_wanted(run) }
+    invariant every size in longest + 1..=at {
+      every run: Text {
+        if run.bytes == spelled(pieces[..size]) { not is_wanted(run) }
+      }
+    }
+
     key.add(piece.text)
+    prove key.bytes == spelled(pieces[..at + 1])
+    prove every size in at + 1..=pieces.size { spelled(pieces[..size]).size >= key.size }
     if key.size > roster.longest_key { break }
     if is_wanted(key) { longest = at + 1 }
   }
@@ -90,7 +163,11 @@ fn longest_run(pieces: [Piece], roster: Roster, is_wanted: fn(Str) -> Bool) -> S
   longest
 }
 
-fn joined(pieces: [Piece]) -> Text { pieces.map(piece => piece.text).join("") }
+fn joined(pieces: [Piece]) -> Text {
+  claim result.bytes == spelled(pieces)
+
+  pieces.map(piece => piece.text).join("")
+}
 
 fn Clues.add_roll(edit self, pieces: [Piece]) {
   key = joined(pieces)

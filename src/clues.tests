@@ -19,6 +19,19 @@ test "a roll number is found however it's punctuated" {
   expect summary("{filename}.pdf") == "#21cs045 rahul"
 }
 
+// The claims that use `has_roll_at` would say nothing if it were never true.
+test "a claim sees a roll number where it's written" {
+  (filename, at, has_roll) = each(
+    ("Rahul 21-cs-045", 1, true),
+    ("Rahul 21-cs-045", 2, false),
+    ("Rahul 21CS0456", 1, false),
+    ("Rahul 2", 1, true),
+    ("Rahul v2", 2, false),
+  )
+
+  claim has_roll_at(pieces_of(filename), at, roster_of(["21CS045", "2"])) == has_roll
+}
+
 test "words that aren't names are dropped" {
   expect summary("Copy of Rahul_Sharma B.Tech CSE Resume FINAL v2 (1) 5Jan2027.docx.pdf")
     == "rahul sharma"

@@ -23,7 +23,20 @@ pub type Verdict = clear(Text) | doubtful(Doubt)
 pub data Assessment { verdict: Verdict, marks: Marks }
 
 pub fn assess(filename: Str, roster: Roster) -> Assessment {
+  // So `judge`'s claims hold of this filename and this roster.
+  claim result.verdict == judge(clues.read(filename, roster), roster)
   claim if result.verdict is :clear(key) { roster.find(key) is not none }
+
+  // Wherever the filename has a student's roll number, it's the named student's that's written
+  // there, and the words don't contradict their name.
+  claim if result.verdict is :clear(key) and roster.find(key) is some(named) {
+    every at in 0..clues.pieces_of(filename).size {
+      if clues.has_roll_at(clues.pieces_of(filename), at, roster) {
+        clues.is_written_over(key, clues.pieces_of(filename), at)
+          and not contradicts(clues.read(filename, roster).words, named.parts)
+      }
+    }
+  }
 
   found = clues.read(filename, roster)
   Assessment { verdict: judge(found, roster), marks: found.marks }
