@@ -4,6 +4,7 @@ import tasks
 import server/access_test { Customer }
 import server/request_search
 import server/scenarios { Reply, TestClient, anonymous, as_user, kill, start, wait }
+import server/two_worlds
 
 const admin_settings: List<Text> = ["ADMIN_NAME=boss", "ADMIN_PASSWORD=boss password"]
 
@@ -507,4 +508,38 @@ test "each route keeps colleges apart" with scenarios {
 test "no sequence of requests breaks a rule" (seed: request_search.Seed) with scenarios {
   set_time_limit(5m)
   request_search.run(with_server, seed, set_up_customer)
+}
+
+// The next two tests compare all that an outsider is sent, with a secret and without it. Only the
+// admin can remove an account, and that route reads no college's rows.
+test "an officer can't tell what another college has" with scenarios {
+  set_time_limit(5m)
+  two_worlds.run(with_server, except: ["DELETE /accounts/:id"], scene: worlds => {
+    (officer, outsider) = (add_class(), add_college("rvce"))
+    held = file_path(upload(officer, "nitt", "Priya.pdf"))
+    _ = put_roster(outsider, "rvce", class_rows)
+    _ = worlds.secretly(owner: officer, outsiders: [outsider, anonymous()], () => {
+      _ = put_roster(officer, "nitt", "{class_rows}\n21CS004,Rahul Sharma")
+      _ = link(officer, held, "21CS002")
+      upload(officer, "nitt", "Rahul Sharma.pdf")
+    })
+
+    // It has the same name and content as the other college's.
+    _ = upload(outsider, "rvce", "Rahul Sharma.pdf")
+  })
+}
+
+test "a recruiter can't tell that there's a doubtful, rejected or older file" with scenarios {
+  set_time_limit(5m)
+  two_worlds.run(with_server, except: ["DELETE /accounts/:id"], scene: worlds => {
+    (officer, recruiter) = (add_class(), add_recruiter())
+    _ = upload(officer, "nitt", "Rahul Sharma v2.pdf")
+    _ = worlds.secretly(owner: officer, outsiders: [recruiter], () => {
+      _ = upload(officer, "nitt", "Rahul Sharma v1.pdf")
+      _ = reject(officer, file_path(upload(officer, "nitt", "Priya Nair.pdf")))
+      upload(officer, "nitt", "21CS001 Priya Nair final.pdf")
+    })
+
+    worlds.also_get(["/colleges/nitt/resumes?limit=1", "/colleges/nitt/resumes/21CS002"])
+  })
 }
