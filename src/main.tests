@@ -3,7 +3,7 @@ import json
 import tasks
 import server/access_test { Customer }
 import server/request_search
-import server/scenarios { Reply, TestClient, anonymous, as_user, kill, start, wait }
+import server/scenarios { Reply, TestClient, anonymous, as_user, kill, power_loss, start, wait }
 import server/two_worlds
 
 const admin_settings: List<Text> = ["ADMIN_NAME=boss", "ADMIN_PASSWORD=boss password"]
@@ -476,6 +476,153 @@ test "whatever fails, an acknowledged decision is kept, and a roster is all or n
     if updated.end is :status(200) { expect is_updated }
     expect officer.get(rahul).text_at("student.roll")
       == if is_updated { "21CS009" } else { "21CS001" }
+  })
+}
+
+// A plain model of a college. No two of its names are alike, and both colleges use the same ones.
+table Person | full_name: Str {
+  priya      | "Priya Nair"
+  rahul      | "Rahul Sharma"
+  zoya       | "Zoya Khan"
+}
+
+type Campus = nitt | rvce
+type Seat = Int where 0 <= it <= 2  // a position on the roster, which gives the roll number
+type Class = List<Person> where it.size <= 3
+type Mark = draft | resume | final
+type Choice = matcher | linked(Seat, Person) | rejected
+data Paper { person: Person, seat: Seat?, mark: Mark }
+data ModelFile { id: Text, content: Text, paper: Paper, day: Int, choice: Choice = :matcher }
+data ModelCollege { class: List<Person> = [], files: List<ModelFile> = [] }
+
+fn roll_at(seat: Int) -> Text { "21CS00{seat + 1}" }
+
+fn ModelCollege.seat_of(self, file: ModelFile) -> Int? {
+  Paper { person, seat: written, .. } = file.paper
+  match file.choice {
+    :rejected => none
+    :linked(seat, chosen) => if @class.get(seat) == some(chosen) { seat } else { none }
+    :matcher => match written {
+      some(seat) => if @class.get(seat) == some(person) { seat } else { none }
+      none => if @class.count(it => it == person) == 1 { @class.find(person) } else { none }
+    }
+  }
+}
+
+fn ModelCollege.current(self, seat: Int) -> ModelFile? {
+  own = @files.filter(file => @seat_of(file) == some(seat))
+  own.sorted_by(file => (file.paper.mark is not :draft, file.day, file.paper.mark is :final)).last()
+}
+
+fn ModelCollege.expect_shown(self, code: Str, officer: TestClient, recruiter: TestClient) {
+  listed = officer.get("/colleges/{code}/files")
+  expect listed.int_at("files.size") == @files.size
+  for at, file in @files {
+    unlinked = if file.choice is :rejected { "rejected" } else { "review" }
+    status = listed.text_at("files.{at}.status")
+    shown = if status == "linked" { listed.text_at("files.{at}.student.roll") } else { status }
+    expect listed.text_at("files.{at}.id") == file.id
+    expect shown == (@seat_of(file).map(seat => roll_at(seat)) else unlinked)
+  }
+
+  var with_resume = 0
+  for seat in 0..3 {
+    sent = recruiter.get("/colleges/{code}/resumes/{roll_at(seat)}")
+    if @current(seat) is some(file) {
+      expect sent.body == file.content
+      with_resume += 1
+    } else {
+      expect sent.status() == 404
+    }
+  }
+
+  expect recruiter.get("/colleges/{code}/resumes").int_at("resumes.size") == with_resume
+  expect officer.get("/colleges/{code}/students?missing=true").int_at("students.size")
+    == @class.size - with_resume
+}
+
+// A u8 picks one of the college's files.
+type FileEdit = link(Seat) | reject | withdraw | delete
+type Step = roster(Class) | upload(Paper) | edit_file(u8, FileEdit) | next_day | crash
+type Steps = List<(Campus, Step)> where it.size <= 16
+
+fn ModelCollege.upload(
+  edit self,
+  code: Str,
+  officer: TestClient,
+  paper: Paper,
+  day: Int,
+  content: Str,
+) {
+  roll = paper.seat.map(seat => roll_at(seat)) else ""
+  sent = upload(officer, code, "{roll} {paper.person.full_name} {paper.mark.name}.pdf", content)
+  @files.push(ModelFile { id: sent.text_at("id"), content, paper, day })
+}
+
+fn ModelCollege.edit_file(edit self, code: Str, officer: TestClient, at: Int, change: FileEdit) {
+  path = "/colleges/{code}/files/{@files[at].id}"
+  match change {
+    :link(seat) => {
+      expect link(officer, path, roll_at(seat)).status()
+        == if seat < @class.size { 200 } else { 422 }
+      if @class.get(seat) is some(person) { @files[at].choice = :linked(seat, person) }
+    }
+    :reject => {
+      expect reject(officer, path).status() == 200
+      @files[at].choice = :rejected
+    }
+    :withdraw => {
+      expect officer.delete("{path}/decision").status() == 200
+      @files[at].choice = :matcher
+    }
+    :delete => {
+      expect officer.delete(path).status() == 204
+      @files.remove(at)
+    }
+  }
+}
+
+test "the server agrees with a plain model of two colleges" (steps: Steps) with scenarios {
+  set_time_limit(5m)
+  with_server(() => {
+    (officers, recruiter) = (Campus.all.map(campus => add_college(campus.name)), add_recruiter())
+    var colleges = [ModelCollege {}, ModelCollege {}], day = 0
+
+    // So that even a short list of steps has files to act on.
+    opening: List<Step> = [
+      :upload(Paper { person: :priya, seat: none, mark: :final }),
+      :roster([:priya, :rahul]),
+      :upload(Paper { person: :priya, seat: 0, mark: :resume }),
+    ]
+
+    all_steps = Campus.all.flat_map(campus => opening.map(step => (campus, step))) + steps
+    for number, (campus, step) in all_steps {
+      (code, officer) = (campus.name, officers[Int(campus)])
+      edit college = colleges[Int(campus)]
+      match step {
+        :roster(class) => {
+          rows = List.filled_by(class.size, at => "{roll_at(at)},{class[at].full_name}")
+          expect put_roster(officer, code, rows.join("\n")).status() == 200
+          college.class = class
+        }
+        :upload(paper) => college.upload(code, officer, paper, day, "file {number}")
+        :edit_file(pick, change) => if not college.files.is_empty() {
+          college.edit_file(code, officer, Int(pick) % college.files.size, change)
+        }
+        :next_day => {
+          wait(24h)
+          day += 1
+        }
+        :crash => {
+          power_loss()
+          start([])
+        }
+      }
+
+      for at, shown in Campus.all {
+        colleges[at].expect_shown(shown.name, officers[at], recruiter)
+      }
+    }
   })
 }
 
