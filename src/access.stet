@@ -85,6 +85,12 @@ pub fn recruiter(state: State, caller: SignedIn<Text>, college: Str) -> Recruite
     }
   }
 
+  // A recruiter is never refused a college that exists.
+  claim if state.colleges.row(college) is not none
+      and state.roles.row(caller.id) is some(:recruiter) {
+    succeeds
+  }
+
   if not (state.colleges.has(college) and sees_college(state, caller, college)) {
     fail error.not_found()
   }

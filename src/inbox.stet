@@ -138,16 +138,6 @@ fn add_file(
   id = tx.new_id()
   upload = Upload { filing: Filing(filename, roster), content, uploaded_at: tx.now }
   state.files.insert(officer.key(id), Private(officer.college(), upload))
-  prove if (old state).has_true_keys() { state.has_roster(officer.college(), roster) }
-  prove upload.filing.assessment.is_of(upload.filing.filename, roster)
-  prove every college: Text, other: Roster {
-    if (old state).has_roster(college, other) { state.has_roster(college, other) }
-  }
-
-  prove if (old state).has_true_keys() and (old state).has_current_verdicts() {
-    state.has_current_verdicts()
-  }
-
   http.json_of(201, view(id, upload, roster))
 }
 

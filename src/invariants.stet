@@ -1,10 +1,16 @@
 // What `State.rules` proves of the stored rows. None of this runs.
 part of state
 
+type Students = store.Table<(Text, Text), Private<Student>>
+
 // A proof's texts have no limit on their size, but a table's keys do.
-pub spec fn State.student(self, college: Text, key: Text) -> Student? {
+spec fn student_in(students: Students, college: Text, key: Text) -> Student? {
   if max(college.size, key.size) > Size.max_items() { return none }
-  @students.row((college, key))?.read(private_rows.read_as(college))
+  students.row((college, key))?.read(private_rows.read_as(college))
+}
+
+pub spec fn State.student(self, college: Text, key: Text) -> Student? {
+  student_in(@students, college, key)
 }
 
 pub spec fn State.file(self, key: (Text, Text)) -> Upload? {
@@ -21,7 +27,14 @@ pub spec fn State.has_true_keys(self) -> Bool {
 
 // `roster` has the college's stored students, and no others.
 pub spec fn State.has_roster(self, college: Text, roster: Roster) -> Bool {
-  every key: Text { @student(college, key) == roster.find(key)?.student }
+  is_roster_in(@students, college, roster)
+}
+
+// This takes just the one table, so that a change to the files plainly leaves it true.
+spec fn is_roster_in(students: Students, college: Text, roster: Roster) -> Bool {
+  every key: Text {
+    student_in(students, college, key) == roster.find(key)?.student
+  }
 }
 
 // A student's row differs only if it's under this college, and is gone or belongs to it.
@@ -50,6 +63,15 @@ spec fn State.has_current_links(self) -> Bool {
     if @file(key)?.filing is some(filing) and filing.decision?.ruling is some(:link(roll, chosen)) {
       filing.suits(chosen, @student(key.0, roll))
     }
+  }
+}
+
+// Rule 4 follows, whatever the matcher or an officer made of a file.
+pub proof fn files_stay_in_their_college(state: State, key: (Text, Text)) {
+  require state.has_current_verdicts(), state.has_current_links()
+
+  claim if state.file(key)?.filing.student() is some(roll) {
+    state.student(key.0, roll) is not none
   }
 }
 

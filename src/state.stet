@@ -103,6 +103,19 @@ pub State is saved_state.Stored {
       tx.keeps_rule("a roster update changes no decision", keeps_roster or keeps_decisions)
     proved require kept_decisions
 
+    keeps_files = files.all_changes(before.files, ((college, _), old_row, new_row) => {
+      reader = private_rows.read_as(college)
+      match (old_row?.read(reader), new_row?.read(reader)) {
+        (some(was), some(now)) => now.is_same_file(was)
+        (some(_), none) => keeps_roster
+        (none, _) => true
+      }
+    })
+
+    kept_files =
+      tx.keeps_rule("a file is never overwritten, or lost to a roster update", keeps_files)
+    proved require kept_files
+
     // These would take too long to check at each change, so they're only proved.
     if not tx.skips_proof {
       proved require if before.has_true_keys() { after.has_true_keys() }

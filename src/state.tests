@@ -14,8 +14,8 @@ fn oms_file() -> Upload {
   Upload { filing, content: attachments.fake_file(), uploaded_at: Moment.epoch() }
 }
 
-// Whether the rules let this user make this edit. Olga's college has Om and his file, and Otto's
-// has nothing.
+// Whether the rules let this user make this edit. Olga's college has Om, his file and one that
+// nobody has decided, and Otto's has nothing.
 fn is_allowed(user_id: Str, make_edit: fn(edit State)) -> Bool {
   var before = State {}
   before.roles.put("olga", :officer("nitt"))
@@ -23,6 +23,10 @@ fn is_allowed(user_id: Str, make_edit: fn(edit State)) -> Bool {
   before.roles.put("rita", :recruiter)
   before.students.put(("nitt", "1"), Private("nitt", om()))
   before.files.put(("nitt", "a"), Private("nitt", oms_file()))
+  before.files.put(("nitt", "undecided"), Private("nitt", Upload {
+    ..oms_file(),
+    filing: Filing("scan.pdf", Roster([])),
+  }))
 
   role = if user_id == "boss" { admin_role } else { 0 }
   var after = copy before, tx = saved_state.fake_tx(user_id, Moment.epoch(), role)
@@ -63,6 +67,23 @@ test "a roster update changes no decision" {
     if changes_roster { state.students.put(("nitt", "2"), Private("nitt", om())) }
     state.files.put(("nitt", "a"), Private("nitt", undecided))
     if removes_file { state.files.remove(("nitt", "a")) }
+  })
+
+  expect allowed == not changes_roster
+}
+
+test "a file is never overwritten, or lost to a roster update" {
+  renamed = Upload { ..oms_file(), filing: Filing("other.pdf", Roster([])) }
+  redated = Upload { ..oms_file(), uploaded_at: Moment.epoch() + 1s }
+  for upload in [renamed, redated] {
+    expect not is_allowed("olga", state => state.files.put(("nitt", "a"), Private("nitt", upload)))
+  }
+
+  // It has no decision, so the rule on decisions wouldn't miss it.
+  changes_roster = each(false, true)
+  allowed = is_allowed("olga", state => {
+    if changes_roster { state.students.put(("nitt", "2"), Private("nitt", om())) }
+    state.files.remove(("nitt", "undecided"))
   })
 
   expect allowed == not changes_roster

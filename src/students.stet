@@ -83,8 +83,10 @@ spec fn is_rematched(
   roster: Roster,
   taken_over: Set<Text>,
 ) -> Bool {
-  was = before?.filing else return false
-  now = after?.filing else return false
+  old_upload = before else return false
+  upload = after else return false
+  if not upload.is_same_file(old_upload) { return false }
+  (was, now) = (old_upload.filing, upload.filing)
   if now.decision != was.decision or not now.assessment.is_of(now.filename, roster) { return false }
   some(:link(key, chosen)) = now.decision?.ruling else return true
   holder = roster.find(key)?.student

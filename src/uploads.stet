@@ -8,6 +8,13 @@ pub const max_bytes_per_college = 20 << 30
 
 pub data Upload { filing: Filing, content: attachments.File, uploaded_at: Moment }
 
+// Whether they differ at most in where they stand.
+pub fn Upload.is_same_file(self, other: Upload) -> Bool {
+  @filing.filename == other.filing.filename
+    and @content == other.content
+    and @uploaded_at == other.uploaded_at
+}
+
 // A file is never sent as a type that a browser would run, whatever it's called.
 table Format | media_type: Str {
   pdf        | "application/pdf"
