@@ -52,6 +52,7 @@ test "what looks like a roll number, and isn't on the roster, is a stray" {
   expect summary("21CS0456 Rahul") == "?21cs0456 rahul"
   expect summary("1RV22ME001Rahul") == "?1rv22me001 rahul"
   expect summary("Rahul 045") == "?045 rahul"
+  expect summary("Rahul 45") == "rahul"
   expect summary("CS-99 Rahul", ["CS01"]) == "?cs99 rahul"
   expect summary("CS2027 Rahul", ["CS1001"]) == "?cs2027 rahul"
   expect summary("Rahul CV 2027", ["CS1001", "1001"]) == "rahul"
@@ -60,6 +61,7 @@ test "what looks like a roll number, and isn't on the roster, is a stray" {
 test "a roll number that could be a count or a date is weak" {
   rolls: List<Str> = ["2", "007", "101", "2027", "20270105", "210105"]
   expect summary("2 x 007 x 2027 x 20270105", rolls) == "~2 ~007 ~2027 ~20270105 x x x"
+  expect summary("99 x 100", ["99", "100"]) == "~99 #100 x"
   expect summary("21-01-05", rolls) == "~210105"
   expect summary("101 x 210105", rolls) == "#101 #210105 x"
   expect summary("Rahul v2 (2)", rolls) == "rahul"

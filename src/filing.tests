@@ -73,6 +73,17 @@ test "a rejection survives until it's withdrawn" {
   expect filing.student() == "7"
 }
 
+test "a doubt is shown only until an officer decides" {
+  roster = roster_of(first_rows)
+  var filing = Filing("scan.pdf", roster)
+  filing.link(roster.entries[0], "olga", Moment.epoch())
+  expect filing.doubt() is none
+  filing.reject("olga", Moment.epoch())
+  expect filing.doubt() is none
+  filing.withdraw_decision()
+  expect filing.doubt() == :no_match
+}
+
 // With so few parts, classmates often differ by a letter, an initial or one part. `spells` is the
 // same for two parts if one is a small misspelling of the other.
 table Part | spells: Str {

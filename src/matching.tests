@@ -101,6 +101,39 @@ fn scored(filename: Str, names: [Str]) -> Text {
   "{outcome(filename, roster)} {scores.join(" ")}"
 }
 
+// The margin is proved of whatever the points are, so these are worked out by hand from README.md.
+test "each kind of evidence is worth its points" {
+  roster = Roster(roster.read_csv("""
+    roll,name
+    21CS001,Rahul Sharma
+    7,Priya R
+    8,Sai Ram
+    9,Om Puri
+    10,Ompuria
+    11,Sairam
+    """))
+
+  (filename, at, points) = each(
+    ("21CS001", 0, 100),
+    ("7", 1, 40),
+    ("Rahul 001", 0, 40 + 20),
+    ("Rahul Sharma", 0, 40 + 40 + 10),
+    ("Shrama", 0, 25),
+    ("rsharma", 0, 55 + 10),
+    ("sairam", 2, 40 + 10),
+    ("ompuri", 3, 25 + 10),
+    ("R Sharma", 0, 15 + 40 + 10),
+    ("Priya Rao", 1, 40 + 15 + 10),
+    ("R S", 0, 5 + 5),
+    ("Rahul Sharma Zoya", 0, 90 - 20),
+    ("Rahul Sharma Z", 0, 90 - 10),
+    ("Rahul Zoya", 0, 40 - 20 - 20),
+    ("Rahul Z", 0, 40 - 10 - 20),
+  )
+
+  expect score_everyone(clues.read(filename, roster), roster)[at].score == points
+}
+
 test "Md and Mohd are forms of Mohammed" {
   khans: List<Str> = ["Farhan Khan", "Mohammed Farhan Khan"]
   filename = each("Md Farhan Khan.pdf", "Mohd_Farhan_Khan.pdf", "Muhammad Farhan Khan.pdf")
