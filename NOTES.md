@@ -47,7 +47,8 @@
   one or has three or more digits, as a phone number does. Years, dates and the end of the leading
   student's own roll number don't. Other numbers of one or two digits are ignored.
 - A roll number that's all digits and is under 100, is written in pieces, or reads as a year or a
-  date doesn't link a file without some of the name.
+  date doesn't link a file without some of the name. Nor does one that could be a classmate's with
+  something after it, as `CS1 2` could when the roster has both CS1 and CS12.
 - A word beside a roll number that's neither the student's name nor a known word such as "resume"
   counts as a contradiction, unless their whole name is there too.
 - An automatic link isn't a decision, so a new roster can move it or send it to review. An officer

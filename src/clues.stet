@@ -11,7 +11,8 @@ pub data Clues {
   marks: Marks = Marks {},
 }
 
-// A roll number that's on the roster. It's weak if it could as well be a count, a year or a date.
+// A roll number that's on the roster. It's weak if it could as well be a count, a year or a date,
+// or a classmate's roll number and a count.
 pub data RollClue { key: Text, is_weak: Bool }
 
 // What a filename says about which revision it is.
@@ -94,7 +95,7 @@ pub fn read(filename: Str, roster: Roster) -> Clues {
     }
 
     prove pieces[at..][..size] == pieces[at..at + size]
-    clues.add_roll(pieces[at..at + size])
+    clues.add_roll(pieces[at..at + size], roster)
     prove every inside in at..at + size {
       clues.rolls.any(roll => is_written_over(roll.key, pieces, inside))
     }
@@ -169,12 +170,22 @@ fn joined(pieces: [Piece]) -> Text {
   pieces.map(piece => piece.text).join("")
 }
 
-fn Clues.add_roll(edit self, pieces: [Piece]) {
+fn Clues.add_roll(edit self, pieces: [Piece], roster: Roster) {
   key = joined(pieces)
   if @rolls.any(roll => roll.key == key) { return }
   is_small = key.to_u64() is some(number) and number < 100
   is_weak = pieces.all(piece => piece.is_number) and (pieces.size > 1 or is_small or is_date(key))
-  @rolls.push(RollClue { key, is_weak })
+  @rolls.push(RollClue { key, is_weak: is_weak or begins_with_a_roll(pieces, roster) })
+}
+
+// Whether a shorter roll number stands apart at the start, as CS1 does in "CS1 2". That may well be
+// CS1's second file, and not CS12's.
+fn begins_with_a_roll(pieces: [Piece], roster: Roster) -> Bool {
+  for at in 1..pieces.size {
+    if not pieces[at].is_attached and roster.find(joined(pieces[..at])) is not none { return true }
+  }
+
+  false
 }
 
 // Reads pieces that have no roll number of the roster's in them.

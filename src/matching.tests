@@ -182,6 +182,22 @@ test "a count that happens to be a roll number needs the name too" {
   expect outcome("Rahul Sharma (2).pdf", numbered) == "1"
 }
 
+test "a roll number and a count aren't taken for a classmate's longer roll number" {
+  roster = Roster(roster.read_csv("roll,name\nCS1,Rahul Sharma\nCS12,Priya Nair\nCS1A,Amit Kumar"))
+  (filename, expected) = each(
+    ("CS1 2.pdf", "weak_match"),
+    ("CS1_2 resume.pdf", "weak_match"),
+    ("CS1 A.pdf", "weak_match"),
+    ("CS1 2 Rahul Sharma.pdf", "roll_contradicts_name"),
+    ("CS1-A Amit.pdf", "cs1a"),
+    ("CS1A.pdf", "cs1a"),
+    ("CS-12.pdf", "cs12"),
+    ("CS1 3.pdf", "cs1"),
+  )
+
+  expect outcome(filename, roster) == expected
+}
+
 test "a roll number with a classmate's name always goes to review" {
   roster = class()
   for holder in roster.entries {
