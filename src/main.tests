@@ -87,6 +87,14 @@ test "a new password ends the old sessions, and so does removal" with scenarios 
   })
 }
 
+test "logging out ends the session" with scenarios {
+  with_server(() => {
+    recruiter = add_recruiter()
+    expect recruiter.post("/logout", "").status() == 204
+    expect recruiter.get("/colleges").status() == 401
+  })
+}
+
 fn put_roster(officer: TestClient, college: Str, rows: Str) -> Reply {
   officer.put("/colleges/{college}/roster", "roll,name\n{rows}", :text)
 }
@@ -172,6 +180,26 @@ test "a file that's sent again is kept once, and an empty one is refused" with s
   })
 }
 
+test "a filename has at most 255 bytes" with scenarios {
+  with_server(() => {
+    officer = add_class()
+    expect upload(officer, "nitt", "a".repeat(255)).status() == 201
+    expect upload(officer, "nitt", "a".repeat(256)).status() == 400
+  })
+}
+
+test "a file is never sent as a type that a browser would run" with scenarios {
+  filename = each("21CS001.html", "21CS001.svg", "21CS001.pdf.html", "21CS001")
+  with_server(() => {
+    officer = add_class()
+    path = file_path(upload(officer, "nitt", filename, "<script></script>"))
+    _ = link(officer, path, "21CS001")
+    for download in ["{path}/content", "/colleges/nitt/resumes/21CS001"] {
+      expect officer.get(download).header("content-type") == "application/octet-stream"
+    }
+  })
+}
+
 test "a new roster matches every file again" with scenarios {
   with_server(() => {
     officer = add_college("nitt")
@@ -230,6 +258,22 @@ test "an officer's decisions survive new rosters and a restart" with scenarios {
     expect officer.get(linked).text_at("student.roll") == "21CS003"
     expect upload(officer, "nitt", "Rahul Sharma.pdf").text_at("status") == "rejected"
     expect officer.delete("{rejected}/decision").text_at("student.roll") == "21CS001"
+  })
+}
+
+test "of two officers' decisions the later stands, with its own time" with scenarios {
+  with_server(() => {
+    officer = add_class()
+    _ = add_account(log_in("boss"), "olga", "officer", "nitt")
+    path = file_path(upload(officer, "nitt", "Priya.pdf"))
+    wait(24h)
+    expect link(officer, path, "21CS002").text_at("decision.at").starts_with("2027-03-02")
+    wait(24h)
+    _ = reject(log_in("olga"), path)
+
+    file = officer.get(path)
+    expect file.text_at("status") == "rejected" and file.text_at("decision.officer") == "olga"
+    expect file.text_at("decision.at").starts_with("2027-03-03")
   })
 }
 
@@ -363,6 +407,41 @@ test "a recruiter gets one current resume for each student, and no other file" w
       == "21CS003_priya_menon"
     expect recruiter.get("/colleges/nowhere/resumes").status() == 404
     expect add_college("rvce").get("/colleges/nitt/resumes/21CS001").status() == 404
+  })
+}
+
+test "the admin can use a recruiter's routes, and not an officer's" with scenarios {
+  with_server(() => {
+    (officer, admin) = (add_class(), log_in("boss"))
+    path = file_path(upload(officer, "nitt", "Priya Nair.pdf"))
+    expect admin.get("/colleges").int_at("colleges.size") == 1
+    expect admin.get("/colleges/nitt/resumes/21CS002").body == "Priya Nair.pdf"
+    expect admin.get(path).status() == 403 and reject(admin, path).status() == 403
+  })
+}
+
+test "pages of files and of resumes skip nothing and repeat nothing" with scenarios {
+  (route, field, expected) = each(
+    ("files?status=linked&", "filename", "Rahul Sharma.pdf, Priya Menon.pdf"),
+    ("resumes?", "name", "Rahul Sharma, Priya Menon"),
+  )
+
+  with_server(() => {
+    officer = add_class()
+    for name in ["Rahul Sharma.pdf", "Priya.pdf", "Priya Menon.pdf"] {
+      _ = upload(officer, "nitt", name)
+    }
+
+    (list, _) = route.cut('?')
+    var seen = List<Text>(), from = ""
+    for _ in 0..4 {
+      page = officer.get("/colleges/nitt/{route}limit=1&from={from}")
+      for at in 0..page.int_at("{list}.size") { seen.push(page.text_at("{list}.{at}.{field}")) }
+      if page.json_at("next") == "null" { break }
+      from = page.text_at("next")
+    }
+
+    expect seen.join(", ") == expected
   })
 }
 

@@ -26,6 +26,13 @@ test "a bad roster is refused with its line" {
   expect read_csv([0xff]) fails error.Error { status: 400, .. }
 }
 
+test "a roll number has at most 40 bytes, and a name 200 bytes and 12 parts" {
+  (roll, name) = ("1".repeat(40), "a".repeat(200))
+  expect refusal("roll,name\n{roll},{name}\n2,{"a ".repeat(12)}") == "accepted"
+  expect refusal("roll,name\n{roll}1,Om") == "line 2: the roll number is over 40 bytes"
+  expect refusal("roll,name\n1,{name}a") == "line 2: the name is over 200 bytes"
+}
+
 test "a roster has at most 5,000 students" {
   var text = "roll,name\n"
   for roll in 0..5_000 { text.add("{roll},Om\n") }

@@ -4,6 +4,7 @@
     largest.py [FILES]    FILES is 300 unless it's given, and at most 10000.
 """
 import concurrent.futures
+import http.client
 import json
 import os
 import random
@@ -48,6 +49,13 @@ def call(token, method, path, body=None, status=200):
     content = reply.read()
     assert reply.status == status, (method, path, reply.status, content[:200])
     return json.loads(content) if reply.headers.get_content_type() == "application/json" else content
+
+
+def status_of_announced(token, path, size):
+    """Sends no body, since the server closes the connection on one that's too large."""
+    connection = http.client.HTTPConnection(urllib.parse.urlsplit(os.environ["URL"]).netloc, timeout=20)
+    connection.request("POST", path, headers={"Authorization": f"Bearer {token}", "Content-Length": str(size)})
+    return connection.getresponse().status
 
 
 def log_in(name):
@@ -97,6 +105,7 @@ def check(servers):
 
     largest = os.urandom(10 << 20)
     upload("21CS0000.pdf", largest)
+    assert status_of_announced(officer, "/colleges/big/files?name=x.pdf", len(largest) + 1) == 413
 
     # Each of these files holds its real owner's roll number.
     owners = rng.choices(list(names)[1:], k=FILES - 1)
