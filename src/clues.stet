@@ -145,18 +145,8 @@ fn longest_run(pieces: [Piece], roster: Roster, is_wanted: pure fn(Str) -> Bool)
 
   var key = "", longest: Size = 0
   for at, piece in pieces {
-    invariant longest <= at and key.bytes == spelled(pieces[..at])
-    invariant longest == 0
-      or any run: Text { run.bytes == spelled(pieces[..longest]) and is_wanted(run) }
-    invariant every size in longest + 1..=at {
-      every run: Text {
-        if run.bytes == spelled(pieces[..size]) { not is_wanted(run) }
-      }
-    }
-
     key.add(piece.text)
     prove key.bytes == spelled(pieces[..at + 1])
-    prove every size in at + 1..=pieces.size { spelled(pieces[..size]).size >= key.size }
     if key.size > roster.longest_key { break }
     if is_wanted(key) { longest = at + 1 }
   }

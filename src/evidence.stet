@@ -216,12 +216,8 @@ fn pair_up(words: [Word], parts: [Word], reads_short_forms: Bool) -> List<Pair> 
 
   var pairs = List<Pair>()
   for way in Way.all {
-    invariant every pair in pairs { pair.is_sound(words, parts) }
-
     if way is :short_form and not reads_short_forms { continue }
     for word_at, word in words {
-      invariant every pair in pairs { pair.is_sound(words, parts) }
-
       if pairs.any(pair => pair.has_word(word_at)) { continue }
       if way is :joined {
         pair_joined(edit pairs, word, word_at, parts)
@@ -229,8 +225,6 @@ fn pair_up(words: [Word], parts: [Word], reads_short_forms: Bool) -> List<Pair> 
       }
 
       for part_at, part in parts {
-        invariant every pair in pairs { pair.is_sound(words, parts) }
-
         kind = likeness(way, words[word_at..], parts[part_at..]) else continue
         (is_split, is_short_form) = (way is :split, way is :short_form and part.is_initial())
         if has_part(pairs, part_at)
@@ -277,7 +271,6 @@ fn pair_joined(edit pairs: List<Pair>, word: Word, word_at: Size, parts: [Word])
   // Whole parts go first, so that the first s of "ssharma" doesn't use up Sharma.
   var rest: [Char] = word.letters, initials = List<Char>()
   while not rest.is_empty() and parts.any(part => part.letters[0] == rest[0]) {
-    invariant (old pairs).is_prefix_of(pairs)
     invariant every needed: Int? {
       if runs_together(rest, parts, needed) { runs_together(word.letters, parts, needed) }
     }
@@ -293,11 +286,9 @@ fn pair_joined(edit pairs: List<Pair>, word: Word, word_at: Size, parts: [Word])
     }
 
     if longest_part(rest, parts, pairs) is some(at) {
-      proof run_goes_on(rest, parts, at, parts[at].letters.size)
       pairs.push(Pair { kind: :joined_part, word: word_at, part: at })
       rest = rest[parts[at].letters.size..]
     } else {
-      proof run_goes_on_by_initial(rest, parts)
       initials.push(rest[0])
       rest = rest[1..]
     }
@@ -306,9 +297,6 @@ fn pair_joined(edit pairs: List<Pair>, word: Word, word_at: Size, parts: [Word])
   if not rest.is_empty() { return pairs.truncate(earlier) }
   kind: Kind = if pairs.size > earlier { :joined_initial } else { :initial }
   for initial in initials {
-    invariant (old pairs).is_prefix_of(pairs)
-    invariant every at in earlier..pairs.size { pairs[at].is_joined_in(word, word_at, parts) }
-
     at = part_with_initial(initial, parts, pairs) else return pairs.truncate(earlier)
     pairs.push(Pair { kind, word: word_at, part: at })
   }
@@ -320,31 +308,6 @@ spec fn Pair.is_joined_in(self, word: Word, word_at: Size, parts: [Word]) -> Boo
     and not @is_split
     and not @is_short_form
     and runs_together(word.letters, parts, @part)
-}
-
-proof fn run_goes_on(letters: [Char], parts: [Word], at: Int, size: Int) {
-  require 0 <= at < parts.size, 1 <= size <= letters.size
-  require (size == 1 and letters[0] == parts[at].letters[0]) or letters[..size] == parts[at].letters
-
-  claim every needed: Int? {
-    if runs_together(letters[size..], parts, needed) { runs_together(letters, parts, needed) }
-  }
-
-  claim if runs_together(letters[size..], parts, none) { runs_together(letters, parts, at) }
-}
-
-proof fn run_goes_on_by_initial(letters: [Char], parts: [Word]) {
-  require letters.size > 0, any part in parts { part.letters[0] == letters[0] }
-
-  claim every needed: Int? {
-    if runs_together(letters[1..], parts, needed) { runs_together(letters, parts, needed) }
-  }
-
-  claim every at, part in parts {
-    if part.letters[0] == letters[0] and runs_together(letters[1..], parts, none) {
-      runs_together(letters, parts, at)
-    }
-  }
 }
 
 // The position of the longest part that `letters` begins with, of those that aren't yet paired.

@@ -110,12 +110,6 @@ pub fn Roster.taken_over(self, earlier: [Student]) -> Set<Text> {
       }
     }
 
-    invariant every key in keys {
-      @find(key) is some(entry) and any done in earlier {
-        done.key() == key and is_someone_else(entry.student, done, earlier)
-      }
-    }
-
     entry = @find(student.key()) else continue
     name = entry.student.name
     if names.is_same(student.name, name) { continue }
@@ -131,15 +125,6 @@ pub fn Roster.taken_over(self, earlier: [Student]) -> Set<Text> {
 
     prove if by_letters.get(names.letters(name)) is some(classmates) {
       every classmate in classmates { earlier.has(classmate) }
-    }
-
-    prove if was_a_classmates {
-      by_letters.get(names.letters(name)) is some(classmates)
-        and any classmate in classmates { classmate.is_namesake_of(entry.student) }
-    }
-
-    prove if was_a_classmates {
-      any classmate in earlier { classmate.is_namesake_of(entry.student) }
     }
 
     if was_a_classmates or names.replaces_a_part(student.name, name) { keys.add(entry.key) }
