@@ -50,6 +50,10 @@ pub type Roster {
   claim every entry in @entries {
     entry.student.key() returns _ and entry.key == entry.student.key()
   }
+  claim every entry in @entries {
+    words.name_parts(entry.student.name) returns _
+      and entry.parts == words.name_parts(entry.student.name)
+  }
   claim every entry in @entries { entry.key.size <= @longest_key }
 
 pub fn Roster.new(students: [Student]) -> Roster {

@@ -75,7 +75,8 @@ test "a roster update changes no decision" {
 test "a file is never overwritten, or lost to a roster update" {
   renamed = Upload { ..oms_file(), filing: Filing("other.pdf", Roster([])) }
   redated = Upload { ..oms_file(), uploaded_at: Moment.epoch() + 1s }
-  for upload in [renamed, redated] {
+  refilled = Upload { ..oms_file(), content: attachments.fake_file("other") }
+  for upload in [renamed, redated, refilled] {
     expect not is_allowed("olga", state => state.files.put(("nitt", "a"), Private("nitt", upload)))
   }
 
