@@ -52,9 +52,27 @@ pub fn Officer.students(self, state: State) -> List<Student> {
     }
   }
 
-  rows = state.students.all().under(@college()).to_list()
-  students = rows.map(((_, stored)) => copy @open(stored))
-  prove every at, student in students { state.student(@college(), rows[at].0.1) == some(student) }
+  var students = List<Student>()
+  for row in state.students.all().under(@college()) {
+    invariant if state.has_true_keys() {
+      every student in students {
+        student.key() returns _ and state.student(@college(), student.key()) == some(student)
+      }
+    }
+
+    invariant every key: Text {
+      if state.students.row((@college(), key)) is not none
+          and _rest.rows_left().get((@college(), key)) is none {
+        state.student(@college(), key) is some(student) and students.has(student)
+      }
+    }
+
+    stored = row.value()
+    spec own_key = row.key()
+    prove own_key.0 == @college() and state.student(@college(), own_key.1) == stored.read(@reader)
+    students.push(@open(stored))
+  }
+
   students
 }
 
