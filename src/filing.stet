@@ -38,6 +38,9 @@ pub fn Filing.student(self) -> Text? {
     }
   }
 
+  // A clear match isn't left for an officer.
+  claim if @decision is none and @assessment.verdict is :clear(key) { result == some(key) }
+
   match @decision?.ruling {
     some(:link(key, _)) => if @is_student_gone { none } else { key }
     some(:reject) => none
