@@ -1,6 +1,9 @@
 # Notes
 
 ## Open questions about the spec
+- **Whose is `CS1 2.pdf`, if the roster has both CS1 and CS12?** Punctuation doesn't count in a roll
+  number, so it reads as CS12, but it may well be CS1's second file. Here it waits in review, unless
+  it also has some of CS12's name.
 - **What if a classmate who has exactly the chosen name moves into the roll number?** Say that the
   chosen Rahul Kumar was corrected to Rahul Kumar Singh, and another Rahul Kumar then takes his
   number. A classmate's name makes a file wait, but the chosen name ends any wait. Here the chosen
