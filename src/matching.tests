@@ -343,3 +343,15 @@ test "a student who writes another form of a part gets their own file" (
     expect outcome("CS0 {filename}", roster) == "cs0"
   }
 }
+
+fn priyas() -> Roster {
+  Roster(
+    roster.read_csv("roll,name\n21CS001,Priya Nair\n21CS002,Priya Sharma\n21CS003,Priya Verma")
+  )
+}
+
+test "the s of a possessive isn't a classmate's initial" {
+  filename = each("PRIYA'S RESUME.pdf", "Priya'sResume.pdf", "Priya's(final).pdf", "Priya`s CV.pdf")
+  expect outcome(filename, priyas()) == "weak_match"
+  expect outcome("21CS001 {filename}", priyas()) == "21cs001"
+}
