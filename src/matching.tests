@@ -355,3 +355,25 @@ test "the s of a possessive isn't a classmate's initial" {
   expect outcome(filename, priyas()) == "weak_match"
   expect outcome("21CS001 {filename}", priyas()) == "21cs001"
 }
+
+// The scores in a class that has a Priya for every initial, and one called Md. Any stray letter or
+// word in a filename changes them.
+fn priya_scores(filename: Str) -> List<Int> {
+  others = "abcdefghijklmnopqrstuvwxyz".char_list().map(letter => "{letter}") + ["Md", "D'Souza"]
+  roster = Roster(List.filled_by(others.size, at => Student {
+    roll: "21CS{at.zero_pad(3)}",
+    name: "Priya {others[at]}",
+  }))
+
+  score_everyone(clues.read(filename, roster), roster).map(fit => fit.score)
+}
+
+test "a possessive changes nobody's score, however it's written" {
+  name = each("Priya", "Priya D'Souza", "Priya S")
+  apostrophe = each("'", "’", "‘", "`", "´", "ʼ")
+  rest = each("", ".pdf", " CV.pdf", "Resume.pdf", "CV.pdf", "(final).pdf", ", 2027.pdf")
+  filename = "{name}{apostrophe}s{rest}"
+  for written in [filename, filename.upper_ascii(), filename.lower_ascii()] {
+    expect priya_scores(written) == priya_scores(name)
+  }
+}
