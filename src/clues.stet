@@ -49,13 +49,32 @@ fn is_filler(word: Str) -> Bool {
 pub fn pieces_of(filename: Str) -> List<Piece> {
   var text: Text = filename
   for number in 1..=9 { text = text.replace("({number})", " ") }
+  for apostrophe in ["'", "’", "‘", "`", "´", "ʼ"] { text = without_possessives(text, apostrophe) }
+  words.pieces(text)
+}
 
-  // The s of "Priya's resume" isn't an initial.
-  for apostrophe in ["'", "’"] {
-    for next in [" ", "_", "-", "."] { text = text.replace("{apostrophe}s{next}", " ") }
+// The s of "Priya's resume" isn't an initial.
+fn without_possessives(text: Str, apostrophe: Str) -> Text {
+  var kept = ""
+  for at, part in text.split_text(apostrophe) {
+    if at == 0 {
+      kept.add(part)
+    } else if begins_with_lone_s(part) {
+      kept.add(" {part[1..]}")
+    } else {
+      kept.add("{apostrophe}{part}")
+    }
   }
 
-  words.pieces(text)
+  kept
+}
+
+// That's so of "s CV" and "sresume", but not of "Souza", or of a roll number such as "S21".
+fn begins_with_lone_s(text: Str) -> Bool {
+  ['s' | 'S', ..] = text.bytes else return false
+  if text.get(1) is some(next) and next.is_digit() { return false }
+  rest = words.pieces(text)[0].text.trim_prefix("s")
+  rest.is_empty() or is_filler(rest) or glued_fillers.any(filler => rest.starts_with(filler))
 }
 
 pub fn read(filename: Str, roster: Roster) -> Clues {

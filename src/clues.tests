@@ -37,6 +37,7 @@ test "words that aren't names are dropped" {
     == "rahul sharma"
   expect summary("rahulresumefinal_20270105.pdf") == "rahul"
   expect summary("Priya's CV.pdf") == "priya"
+  expect summary("Priya 'S21'.pdf", ["S21"]) == "#s21 priya"
   expect summary("D'souza May.pdf") == "d souza may"  // May is on the roster.
 }
 
