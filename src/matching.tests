@@ -377,3 +377,9 @@ test "a possessive changes nobody's score, however it's written" {
     expect priya_scores(written) == priya_scores(name)
   }
 }
+
+test "the v of a version that's run into another word isn't a classmate's initial" {
+  filename = each("priya_resumev2.pdf", "PRIYA_FINALV2.pdf")
+  expect outcome(filename, priyas()) == "weak_match"
+  expect outcome("21CS001 {filename}", priyas()) == "21cs001"
+}
