@@ -383,3 +383,13 @@ test "the v of a version that's run into another word isn't a classmate's initia
   expect outcome(filename, priyas()) == "weak_match"
   expect outcome("21CS001 {filename}", priyas()) == "21cs001"
 }
+
+test "a version means the same whether or not it's run into the word before it" {
+  word = each("resume", "CV", "Biodata", "FINAL", "Updated", "new", "draft", "old", "resumefinal")
+  version = each("v2", "V3", "v12", "ver4", "Version5", "rev6")
+  (apart, together) = ("Priya_{word}_{version}.pdf", "Priya_{word}{version}.pdf")
+  for written in [together, together.upper_ascii(), together.lower_ascii()] {
+    expect priya_scores(written) == priya_scores("Priya")
+    expect assess(written, priyas()).marks == assess(apart, priyas()).marks
+  }
+}
