@@ -1,4 +1,5 @@
 // Reads a filename as roll numbers, name words and marks of a revision.
+import unicode
 import ./roster { Likeness, Roster }
 import ./words { Piece, Word }
 
@@ -25,6 +26,7 @@ const update_words = word_set("final finalised finalized latest new revised upda
 const draft_words = word_set("draft old rough")
 const version_words = word_set("rev revision ver version")
 const resume_words = word_set("biodata cv resume resme resum resumee reume")
+const numbered_words = update_words.union(draft_words).union(resume_words)  // as in "final2"
 const months = word_set("""
   jan feb mar apr may jun jul aug sep sept oct nov dec
   january february march april june july august september october november december
@@ -50,8 +52,31 @@ pub fn pieces_of(filename: Str) -> List<Piece> {
   var text: Text = filename
   for number in 1..=9 { text = text.replace("({number})", " ") }
   for apostrophe in ["'", "’", "‘", "`", "´", "ʼ"] { text = without_possessives(text, apostrophe) }
-  words.pieces(text)
+  words.pieces(with_versions_apart(text))
 }
+
+// Divides "resumev2" and "FINALv2" before the v, but not "Gaurav2".
+fn with_versions_apart(text: Str) -> Text {
+  lower = text.lower_ascii()
+  var spaced = ""
+  for (at, char) in unicode.char_indices(text) {
+    if begins_with_version(lower[at..])
+        and numbered_words.any(word => lower[..at].ends_with(word)) {
+      spaced.push(' ')
+    }
+
+    spaced.push_char(char)
+  }
+
+  spaced
+}
+
+fn begins_with_version(text: Str) -> Bool {
+  digit_at = text.find_in(ascii_digits) else return false
+  text[..digit_at] == "v" or version_words.has(text[..digit_at])
+}
+
+const ascii_digits = ascii_set("0123456789")
 
 // The s of "Priya's resume" isn't an initial.
 fn without_possessives(text: Str, apostrophe: Str) -> Text {
@@ -233,10 +258,7 @@ fn is_version_mark(pieces: [Piece]) -> Bool {
 
 // Whether a small number after this word is a version, as in "final2".
 fn is_numbered(word: Str) -> Bool {
-  update_words.has(word)
-    or draft_words.has(word)
-    or resume_words.has(word)
-    or glued_fillers.any(filler => word.ends_with(filler))
+  numbered_words.has(word) or glued_fillers.any(filler => word.ends_with(filler))
 }
 
 fn Clues.set_version(edit self, number: Piece) {

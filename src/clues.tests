@@ -43,6 +43,7 @@ test "words that aren't names are dropped" {
 
 test "a v is a version or an initial" {
   expect summary("PriyaV2.pdf") == "priya"
+  expect summary("Gaurav2.pdf") == "gaurav"
   expect summary("Priya V 2.pdf") == "priya v"
   expect summary("PriyaV21CS045.pdf") == "#21cs045 priya v"
 }
