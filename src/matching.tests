@@ -393,3 +393,9 @@ test "a version means the same whether or not it's run into the word before it" 
     expect assess(written, priyas()).marks == assess(apart, priyas()).marks
   }
 }
+
+test "an extension isn't a part of a classmate's name" {
+  expect scored("Farhan Khan.md", ["Farhan Khan", "Mohammed Farhan Khan"]) == "too_close 90 80"
+  expect scored("Priya.pptx", ["Priya Nair", "Priya P"]) == "weak_match 40 40"
+  expect outcome("21CS001.pages") == "21cs001"
+}
