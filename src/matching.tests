@@ -399,3 +399,20 @@ test "an extension isn't a part of a classmate's name" {
   expect scored("Priya.pptx", ["Priya Nair", "Priya P"]) == "weak_match 40 40"
   expect outcome("21CS001.pages") == "21cs001"
 }
+
+test "no usual type of document, picture or archive changes anyone's score" {
+  extensions = """
+    pdf doc docx docm dotx odt ott rtf txt wps pages md tex html htm ppt pptx odp xls xlsx
+    jpg jpeg jfif png heic heif webp gif bmp tif tiff svg zip rar
+    """
+
+  for extension in extensions.words() {
+    for filename in ["Priya.{extension}", "Priya (1).{extension.upper_ascii()}"] {
+      expect priya_scores(filename) == priya_scores("Priya")
+    }
+  }
+
+  // Only an extension is set aside, and not whatever follows a dot.
+  name = each("Priya.S", "Priya.Sharma", "Md.Priya", "Priya Md", "Priya.Md.pdf")
+  expect priya_scores(name) == priya_scores(name.replace(".", " "))
+}
