@@ -47,12 +47,30 @@ fn is_filler(word: Str) -> Bool {
     or other_fillers.has(word)
 }
 
-// The pieces of a filename, without a copy number such as "(2)".
+// The pieces of a filename, without its extension or a copy number such as "(2)".
 pub fn pieces_of(filename: Str) -> List<Piece> {
-  var text: Text = filename
+  var text: Text = without_extensions(filename)
   for number in 1..=9 { text = text.replace("({number})", " ") }
   for apostrophe in ["'", "’", "‘", "`", "´", "ʼ"] { text = without_possessives(text, apostrophe) }
   words.pieces(with_versions_apart(text))
+}
+
+// Only these are taken for extensions, since a name may follow a dot too, as in "R.Sharma".
+const extensions = word_set("""
+  pdf doc docx docm dotx odt ott rtf txt wps pages tex html htm ppt pptx odp xls xlsx
+  jpg jpeg jfif png heic heif webp gif bmp tif tiff svg zip rar
+  """)
+
+// There may be several, as in "Priya.pptx.pdf". But the Md of "Khan.Md.pdf" is a name.
+fn without_extensions(filename: Str) -> Str {
+  var stem = filename
+  loop {
+    (before, after) = stem.cut_last('.')
+    ending = (after else return stem).lower_ascii()
+    is_markdown = ending == "md" and stem.size == filename.size
+    if not (is_markdown or extensions.has(ending)) { return stem }
+    stem = before
+  }
 }
 
 // Divides "resumev2" and "FINALv2" before the v, but not "Gaurav2".

@@ -36,6 +36,7 @@ test "words that aren't names are dropped" {
   expect summary("Copy of Rahul_Sharma B.Tech CSE Resume FINAL v2 (1) 5Jan2027.docx.pdf")
     == "rahul sharma"
   expect summary("rahulresumefinal_20270105.pdf") == "rahul"
+  expect summary("Priya.pptx.pdf") == "priya"
   expect summary("Priya's CV.pdf") == "priya"
   expect summary("Priya 'S21'.pdf", ["S21"]) == "#s21 priya"
   expect summary("D'souza May.pdf") == "d souza may"  // May is on the roster.
