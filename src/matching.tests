@@ -416,3 +416,13 @@ test "no usual type of document, picture or archive changes anyone's score" {
   name = each("Priya.S", "Priya.Sharma", "Md.Priya", "Priya Md", "Priya.Md.pdf")
   expect priya_scores(name) == priya_scores(name.replace(".", " "))
 }
+
+test "a classmate's name isn't read as an initial and the name of the roll number's holder" {
+  (filename, holder, classmate) = each(
+    ("21CS001 Varun.pdf", "Arun Verma", "Varun Nair"),
+    ("21CS001 Varun Kumar.pdf", "Arun V Kumar", "Varun Kumar"),
+    ("21CS001 Priya.pdf", "Riya Prasad", "Priya Menon"),
+  )
+
+  expect scored(filename, [holder, classmate]).starts_with("roll_contradicts_name")
+}
