@@ -426,3 +426,27 @@ test "a classmate's name isn't read as an initial and the name of the roll numbe
 
   expect scored(filename, [holder, classmate]).starts_with("roll_contradicts_name")
 }
+
+// Several of these are another with a letter before or after it, and none is a misspelling.
+type GivenName = arun | varun | tarun | riya | priya | om | omi | ram
+type LaterPart = verma | thomas | prasad | iyer | kumar | v | t | p | i
+type LaterParts = List<LaterPart> where it.size <= 2
+
+test "a roll number is held beside the name of a classmate who has another given name" (
+  holders_rest: LaterParts,
+  classmates_rest: LaterParts,
+  is_whole: Bool,
+) {
+  for own in GivenName.all {
+    for other in GivenName.all {
+      holder = (["{own.name}"] + holders_rest.map(part => "{part.name}")).join(" ")
+      classmate = (["{other.name}"] + classmates_rest.map(part => "{part.name}")).join(" ")
+      written = if is_whole { classmate } else { "{other.name}" }
+      if own != other {
+        expect scored("21CS001 {written}", [holder, classmate]).starts_with("roll_contradicts_name")
+      }
+
+      expect scored("21CS001 {holder}", [holder, classmate]).starts_with("21cs001")
+    }
+  }
+}
