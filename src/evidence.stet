@@ -114,6 +114,15 @@ fn joined_kind(word: Str, clues: Clues) -> Kind {
   }
 }
 
+// Whether a name on the roster was read as an initial and another name, as Varun can be for Arun
+// Verma. That may be right, but it doesn't confirm a roll number.
+pub fn takes_a_name_apart(found: [Finding]) -> Bool {
+  found.any(
+    name => name.kind is :joined_or_name
+      and found.any(it => it.kind is :joined_initial and it.in_filename == name.in_filename)
+  )
+}
+
 // People leave out a part of their name, or add a word to it. A filename that does both more likely
 // names someone else, as "Rahul Verma" and "Priya R Sharma" do beside Rahul Sharma.
 fn clashes(found: [Finding], pairs: [Pair], parts: [Word]) -> Bool {
