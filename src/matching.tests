@@ -450,3 +450,9 @@ test "a roll number is held beside the name of a classmate who has another given
     }
   }
 }
+
+test "a date isn't an unknown roll number" {
+  (roll, date) = each(("1001", "07-01-2027"), ("21BCE1234", "07Jan2027"))
+  expect outcome("Om Puri {date}.pdf", Roster([Student { roll, name: "Om Puri" }]))
+    == roll.lower_ascii()
+}

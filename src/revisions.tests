@@ -37,6 +37,11 @@ expect current_name([("om a", "07T10:00"), ("om b", "07T10:00")]) == "om b"
 expect current_name([("om v2", "07T10:00"), ("om resumev3", "07T10:00")]) == "om resumev3"
 expect current_name([]) is none
 
+test "the day of a date isn't a version" {
+  (december, later) = ("om resume 28-12-2026", each("om resume 5 Jan 2027", "om resume v2"))
+  expect current_name([(december, "07T10:00"), (later, "07T10:01")]) == later
+}
+
 test "the current revision is listed first" {
   revisions = uploaded([("om v2", "07T10:00"), ("om v3", "07T10:01"), ("om v1", "07T10:02")])
   expect current_first(revisions).map(revision => revision.id) == ["001", "000", "002"]
