@@ -456,3 +456,27 @@ test "a date isn't an unknown roll number" {
   expect outcome("Om Puri {date}.pdf", Roster([Student { roll, name: "Om Puri" }]))
     == roll.lower_ascii()
 }
+
+fn usual_dates() -> List<Str> {
+  [
+    "2027", "20270107", "07012027", "07-01-2027", "28.12.2026", "12-28-2026", "2027-01-07",
+    "28-12-26", "7 Jan 2027", "07Jan2027", "15 December",
+  ]
+}
+
+test "a date doesn't change which revision a file is" {
+  stem = each("Om", "Om Resume", "Om final", "Om final v2", "Om resume3", "Om old 4")
+  for date in usual_dates() {
+    expect assess("{stem} {date}.pdf", class()).marks == assess("{stem}.pdf", class()).marks
+  }
+}
+
+test "a date doesn't hold a file, whatever the college's roll numbers look like" {
+  roll = each("21CS001", "45", "1001", "210001", "21000001", "21BCE1234")
+  roster = Roster([Student { roll, name: "Om Puri" }])
+  for date in usual_dates() {
+    for filename in ["Om Puri {date}.pdf", "{date}_Om_Puri.pdf", "{roll} Om Puri CV {date}.pdf"] {
+      expect outcome(filename, roster) == roll.lower_ascii()
+    }
+  }
+}
