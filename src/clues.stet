@@ -249,6 +249,10 @@ fn Clues.add_others(edit self, pieces: [Piece], roster: Roster) {
     if is_version_mark(rest) {
       @set_version(rest[1])
       at += 2
+    } else if begins_with_day_and_month(rest) {
+      at += 1  // The month may be a name too, as May is.
+    } else if begins_with_numeric_date(rest) {
+      at += 3
     } else if stray > 0 {
       @strays.push_unique(joined(rest[..stray]))
       at += stray
@@ -306,6 +310,32 @@ fn stray_size(pieces: [Piece], roster: Roster) -> Size {
   }
 
   if size > 1 or (pieces[0].text.size >= 3 and not is_date(pieces[0].text)) { size } else { 0 }
+}
+
+// That's so of "7 Jan" and "07Jan2027", but not of the 2 in "final2 Jan", or of "21MAR0045".
+fn begins_with_day_and_month(pieces: [Piece]) -> Bool {
+  [day, month, ..] = pieces else return false
+  if pieces.get(2) is some(next) and next.is_attached and next.is_number and next.text.size > 2 {
+    if not is_date(next.text) { return false }
+  }
+
+  day.text.size <= 2
+    and day.text.to_u64() is some(1..=31)
+    and months.has(month.text)
+    and (month.is_attached or not day.is_attached)
+}
+
+// A date in three numbers, such as 2027-01-07, 28.12.2026, 12-28-2026 or 28-12-26.
+fn begins_with_numeric_date(pieces: [Piece]) -> Bool {
+  numbers = pieces.first_items(3).filter_map(piece => piece.text.to_u64())
+  [first, second, third] = numbers else return false
+  is_last_number = pieces.get(3) is not some(Piece { is_number: true, .. })
+  match (pieces[0].text.size, pieces[1].text.size, pieces[2].text.size) {
+    (4, 1 | 2, 1 | 2) => is_day(first, second, third)
+    (1 | 2, 1 | 2, 4) => is_day(third, second, first) or is_day(third, first, second)
+    (1 | 2, 1 | 2, 2) => is_last_number and is_day(2000 + third, second, first)
+    else => false
+  }
 }
 
 // A year, or a whole date with its year first or last.

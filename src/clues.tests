@@ -54,6 +54,8 @@ test "what looks like a roll number, and isn't on the roster, is a stray" {
   expect summary("21CS45 Rahul") == "?21cs45 rahul"
   expect summary("21CS0456 Rahul") == "?21cs0456 rahul"
   expect summary("1RV22ME001Rahul") == "?1rv22me001 rahul"
+  expect summary("21MAR0045 Rahul", ["21BCE0045"]) == "?21mar0045 rahul"
+  expect summary("21-13-45 Rahul", ["210105"]) == "?211345 rahul"
   expect summary("Rahul 045") == "?045 rahul"
   expect summary("Rahul 45") == "rahul"
   expect summary("CS-99 Rahul", ["CS01"]) == "?cs99 rahul"
@@ -76,6 +78,7 @@ expect marks("Rahul 2027.pdf") == Marks {}
 expect marks("final_final_v3 (2)") == Marks { updates: 2, version: 3, copy_number: 2 }
 expect marks("rahulfinal2") == Marks { updates: 1, version: 2 }
 expect marks("Rahul draft version 12") == Marks { is_draft: true, version: 12 }
+expect marks("final2 Jan 2027") == Marks { updates: 1, version: 2 }
 expect marks("PriyaV21CS045") == Marks {}
 
 test "a roll number is found, whatever is on either side of it" (before: Text, after: Text) {
