@@ -35,6 +35,8 @@ expect current_name([("om final", "07T23:59"), ("om", "08T00:00")]) == "om"
 expect current_name([("om", "07T10:00"), ("om old", "09T10:00")]) == "om"
 expect current_name([("om a", "07T10:00"), ("om b", "07T10:00")]) == "om b"
 expect current_name([("om v2", "07T10:00"), ("om resumev3", "07T10:00")]) == "om resumev3"
+expect current_name([("om (9)", "07T10:00"), ("om (10)", "07T10:00")]) == "om (10)"
+expect current_name([("om cv (10)", "07T10:00"), ("om cv v2", "07T10:00")]) == "om cv v2"
 expect current_name([]) is none
 
 test "the day of a date isn't a version" {
