@@ -84,3 +84,10 @@ expect marks("PriyaV21CS045") == Marks {}
 test "a roll number is found, whatever is on either side of it" (before: Text, after: Text) {
   expect summary("{before} 21CS045 {after}").contains("#21cs045")
 }
+
+test "a number in brackets is a copy number, and nothing else" {
+  stem = each("Rahul", "Rahul resume", "Rahul final", "Rahul v3", "Rahul 21CS045", "Rahul cv 12")
+  for number in 1..=99 {
+    expect marks("{stem} ({number}).pdf") == Marks { ..marks(stem), copy_number: number }
+  }
+}
