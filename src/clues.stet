@@ -47,7 +47,8 @@ fn is_filler(word: Str) -> Bool {
     or other_fillers.has(word)
 }
 
-// The pieces of a filename, without its extension or a copy number such as "(2)".
+// The pieces of a filename, without its extension or a copy number such as "(2)". One of two
+// digits is kept, since it may be a roll number.
 pub fn pieces_of(filename: Str) -> List<Piece> {
   var text: Text = without_extensions(filename)
   for number in 1..=9 { text = text.replace("({number})", " ") }
@@ -261,6 +262,10 @@ fn Clues.add_others(edit self, pieces: [Piece], roster: Roster) {
     } else {
       if not rest[0].is_number {
         @add_word(rest[0].text, roster)
+      } else if rest[0].is_bracketed
+          and rest[0].text.to_int() is some(number)
+          and 10 <= number <= 99 {
+        @marks.copy_number = max(@marks.copy_number, number)
       } else if at > 0 and rest[0].text.size <= 2 and is_numbered(pieces[at - 1].text) {
         @set_version(rest[0])
       }

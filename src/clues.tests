@@ -70,6 +70,7 @@ test "a roll number that could be a count or a date is weak" {
   expect summary("21-01-05", rolls) == "~210105"
   expect summary("101 x 210105", rolls) == "#101 #210105 x"
   expect summary("Rahul v2 (2)", rolls) == "rahul"
+  expect summary("Rahul (45)", ["45"]) == "~45 rahul"
 }
 
 fn marks(filename: Str) -> Marks { read(filename, roster_of(["21CS045"])).marks }

@@ -3,8 +3,9 @@ import text_search
 import unicode
 
 // A run of letters or of digits, in lower case and without accents. It's attached if nothing
-// separates it from the piece before, as with the "cs" and the "045" of "21CS045".
-pub data Piece { text: Text, is_number: Bool, is_attached: Bool }
+// separates it from the piece before, as with the "cs" and the "045" of "21CS045". It's bracketed
+// if it's alone in its brackets, as the "12" of "(12)" is.
+pub data Piece { text: Text, is_number: Bool, is_attached: Bool, is_bracketed: Bool = false }
 
 type CharKind = capital | letter | digit | separator
 
@@ -32,11 +33,12 @@ table starts_piece(before: CharKind, here: CharKind, after: CharKind) -> Bool {
 pub fn pieces(text: Str) -> List<Piece> {
   chars = unicode.nfkc(text).char_list()
   kinds = chars.map(char => kind_of(char))
-  var found = List<Piece>()
+  var found = List<Piece>(), follows_bracket = false
   for at, kind in kinds {
     if kind is :separator { continue }
     before = kinds.get(at - 1) else :separator
     if starts_piece(before, kind, kinds.get(at + 1) else :separator) {
+      follows_bracket = chars.get(at - 1) == some('(')
       found.push(Piece {
         text: "",
         is_number: kind is :digit,
@@ -44,7 +46,9 @@ pub fn pieces(text: Str) -> List<Piece> {
       })
     }
 
-    found[found.size - 1].text.push_char(chars[at])
+    edit piece = found[found.size - 1]
+    piece.text.push_char(chars[at])
+    piece.is_bracketed = follows_bracket and chars.get(at + 1) == some(')')
   }
 
   for edit piece in found { piece.text = text_search.fold(piece.text) }
