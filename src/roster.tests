@@ -41,3 +41,8 @@ test "a roster has at most 5,000 students" {
 }
 
 test "any rows are either read or refused" (rows: Text) { _ = refusal("roll,name\n{rows}") }
+
+test "columns that are ignored may share a heading" {
+  text = "Roll No,Name,10th %,Year,12th %,Year\n21CS001,Om,91,2021,88,2023\n"
+  expect read_csv(text) == [Student { roll: "21CS001", name: "Om" }]
+}
