@@ -46,3 +46,20 @@ test "columns that are ignored may share a heading" {
   text = "Roll No,Name,10th %,Year,12th %,Year\n21CS001,Om,91,2021,88,2023\n"
   expect read_csv(text) == [Student { roll: "21CS001", name: "Om" }]
 }
+
+type OtherHeading = year | marks | email | branch
+type OtherHeadings = List<OtherHeading> where it.size <= 8
+
+test "other columns never matter, wherever they are" (before: OtherHeadings, after: OtherHeadings) {
+  (left, right) = (before.map(it => "{it.name},").join(""), after.map(it => ",{it.name}").join(""))
+  expect read_csv("{left}roll,name{right}\n{left}1,Om{right}")
+    == [Student { roll: "1", name: "Om" }]
+}
+
+test "a roster is refused if it's unclear which cell is the roll number or the name" {
+  expect refusal("name,roll,name\nOm,1,Ravi") == "line 1: two columns have the same name"
+  expect refusal("roll,name,roll\n1,Om,2") == "line 1: two columns have the same name"
+  row = each("1,Om", "1,Puri,Om,CS")
+  expect refusal("roll,name,branch\n{row}")
+    == "line 2: a row has a different number of cells than the header"
+}
