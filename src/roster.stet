@@ -180,14 +180,24 @@ pub fn read_csv(bytes: [u8]) -> List<Student> {
 }
 
 fn read_rows(text: Str) -> List<Student> {
-  var rows = csv.named_reader(text, csv.guess_separator(text), max_columns)
-  roll_column = find_column(rows.names, roll_headings)
+  // A named reader would refuse any repeated heading, even of a column that's ignored.
+  var rows = csv.reader(text, csv.guess_separator(text))
+  rows.max_cells = max_columns
+  headings: List<Text> = if rows.next() { copy rows.row } else { [] }
+  roll_column = find_column(headings, roll_headings)
     else fail bad_roster("the first line needs a column called roll")
-  name_column = find_column(rows.names, name_headings)
+  name_column = find_column(headings, name_headings)
     else fail bad_roster("the first line needs a column called name")
+  if [roll_column, name_column].any(at => headings.count(it => it == headings[at]) > 1) {
+    fail csv.ParseError { line: rows.line, kind: :duplicate_column }
+  }
 
   var students = List<Student>(), line_of_key = Map<Text, Int>()
   while rows.next() {
+    if rows.row.size != headings.size {
+      fail csv.ParseError { line: rows.line, kind: :wrong_cell_count }
+    }
+
     // A spreadsheet saves a blank row as ",".
     if rows.row.all(cell => cell.is_blank()) { continue }
     student = Student {
