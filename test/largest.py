@@ -85,13 +85,16 @@ def careless_filename(rng, roll, name):
     return rng.choice(" _-").join(style + [ending]) + ".pdf"
 
 
-def check(servers):
+def add_college():
     admin = log_in("boss")
     call(admin, "POST", "/colleges", {"code": "big", "name": "Big"}, 201)
     for name, role in [("olga", {"role": "officer", "college": "big"}), ("rita", {"role": "recruiter"})]:
         call(admin, "POST", "/accounts", {"name": name, "password": f"{name} password", **role}, 201)
-    officer, recruiter = log_in("olga"), log_in("rita")
+    return log_in("olga"), log_in("rita")
 
+
+def check(servers):
+    officer, recruiter = add_college()
     call(officer, "PUT", "/colleges/big/roster", b"aB" * (5 << 19), 400)  # one heading of 5 MiB
 
     rng = random.Random(1)
@@ -148,10 +151,15 @@ def check(servers):
         assert doubt == (None if moved_up.get(roll) == names[roll] else "student_gone"), (roll, doubt)
 
 
-servers = [start()]
-try:
-    check(servers)
-finally:
-    servers[0].terminate()
-    exit_code = servers[0].wait()
-assert exit_code == 0, "the server didn't stop cleanly"
+def run(check):
+    servers = [start()]
+    try:
+        check(servers)
+    finally:
+        servers[0].terminate()
+        exit_code = servers[0].wait()
+    assert exit_code == 0, "the server didn't stop cleanly"
+
+
+if __name__ == "__main__":
+    run(check)
