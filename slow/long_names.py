@@ -7,11 +7,12 @@ import concurrent.futures
 import os
 import random
 import sys
+import time
 import urllib.parse
 
 sys.dont_write_bytecode = True
 sys.path.insert(0, os.path.join(os.path.dirname(__file__), "..", "test"))
-from largest import FAMILY, GIVEN, STUDENTS, add_college, call, run, timed
+from largest import FAMILY, GIVEN, STUDENTS, add_college, call, log_in, read_all, run, timed
 
 FILES = 10000
 SYLLABLES = "ra ma na ka ki ve nu sri la thi pa du go pal chan dra se kar bo ne ya li ko ta ga".split()
@@ -24,7 +25,7 @@ def long_name(rng):
 
 
 def check(_servers):
-    officer, _ = add_college()
+    officer, recruiter = add_college()
     rng = random.Random(1)
     names = {f"21B81A{number:04}": long_name(rng) for number in range(STUDENTS)}
     owners = list(names) * (FILES // STUDENTS)
@@ -37,9 +38,31 @@ def check(_servers):
         text = "roll,name\n" + "".join(f"{roll},{name}\n" for roll, name in rows)
         return call(officer, "PUT", "/colleges/big/roster", text.encode())
 
+    # Matching takes long, but mustn't keep anyone else from saving.
+    admin = log_in("boss")
     with concurrent.futures.ThreadPoolExecutor(8) as pool:
-        timed("uploads", lambda: list(pool.map(upload, range(FILES))))
-    assert timed("roster", lambda: put_roster(names.items()))["added"] == STUDENTS
+        files = timed("uploads", lambda: list(pool.map(upload, range(FILES))))
+        matching = pool.submit(timed, "roster", lambda: put_roster(names.items()))
+        time.sleep(5)
+        began = time.monotonic()
+        call(admin, "POST", "/colleges", {"code": "other", "name": "Other"}, 201)
+        assert time.monotonic() - began < 5
+        assert matching.result()["added"] == STUDENTS
+
+    # Every other route whose work grows with the names has to answer too.
+    listed = timed("all files", lambda: read_all(officer, "/colleges/big/files", "files"))
+    assert {file["id"]: file["student"]["roll"] for file in listed} \
+        == {file["id"]: roll for file, roll in zip(files, owners)}
+    assert len(timed("all resumes", lambda: read_all(recruiter, "/colleges/big/resumes", "resumes"))) == STUDENTS
+    call(officer, "DELETE", f"/colleges/big/files/{files[-1]['id']}", status=204)
+    assert upload(FILES - 1)["status"] == "linked"
+
+    decided = [f"/colleges/big/files/{file['id']}" for file in files[:500]]
+    for path, roll in zip(decided, owners):
+        call(officer, "PUT", f"{path}/decision", {"action": "link", "roll": roll})
+    corrected = [(roll, f"{name} K") for roll, name in names.items()]
+    assert timed("corrected roster", lambda: put_roster(corrected))["changed"] == STUDENTS
+    assert all(call(officer, "GET", path)["status"] == "linked" for path in decided)
 
 
 run(check)
