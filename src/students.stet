@@ -1,6 +1,7 @@
 // The routes by which an officer keeps their college's roster, and sees who has a resume.
 import error
 import json { Json }
+import tasks
 import server/http { Request, Response, SignedIn }
 import server/private_rows { Private }
 import server/verbs { Verbs }
@@ -15,7 +16,8 @@ import ./uploads { Upload }
 import ./words
 
 pub fn add_routes(edit router: http.Router<Text>) {
-  router.with(http.Options { max_body: 5 << 20, cpu: 60s }, group => {
+  // Matching 10,000 files to 5,000 long names takes over a minute.
+  router.with(http.Options { max_body: 5 << 20, cpu: 60s, time_limit: 10m }, group => {
     group.write("PUT /colleges/:college/roster", put_roster)
   })
 
@@ -41,13 +43,14 @@ fn put_roster(caller: SignedIn<Text>, request: Request, college: Str, body: http
     prepared
   })
 
-  database.write(request, caller, (state, tx) => {
+  // Every college's writers wait for the change, so it gets only a request's usual time.
+  tasks.limit_waits(30s, () => database.write(request, caller, (state, tx) => {
     officer = access.officer(state, tx.user_id, college)
     taken_over = assessor.roster.taken_over(officer.students(state))
     change = replace_students(edit state, officer, assessor.roster)
     rematch_files(edit state, officer, assessor, taken_over)
     http.json_of(200, change)
-  })
+  }))
 }
 
 fn rematch_files(edit state: State, officer: Officer, assessor: Assessor, taken_over: Set<Text>) {
