@@ -1,6 +1,30 @@
 # Notes
 
 ## Open questions about the spec
+- **Should a link wait if a classmate moves in and is respelled in the same roster?** Rahul Kumar
+  leaves, and his classmate Rahul Kumar Singh takes the number as Rahul Kr Singh. That name wasn't on
+  the last roster, so it reads as a correction and gets the file, against rule 7. The file could wait
+  whenever the new name also corrects that of a classmate who has left their own number.
+- **Should it wait if the chosen name is still on the roster, under another number?** Arun Kumar joins
+  and takes Arjun Kumar's number, and Arjun moves down one. Here Arun gets Arjun's file, as a newcomer
+  whose name reads as a correction. Waiting would also hold the file when Priya Nair becomes Priya
+  Suresh Nair because another Priya Nair has joined.
+- **Is a first name and one more letter enough to link?** It is here, even among several Priyas. So
+  `Priya Software Resume` goes to Priya S, `Priya B.E.` to Priya B, `Priya_s Resume` to Priya Sharma and
+  `Priya v.2` to Priya Verma. Likewise `Tarun` goes to Arun Thomas if no Tarun is on the roster. These
+  could all wait, at the cost of more files to review.
+- **Is a first name and a small number enough?** Where roll numbers are 1, 2, 3…, `Priya final 2`,
+  `Priya 7 Jan` and `Priya (12)` go to the Priya who has that number. They could wait instead.
+- **Does a classmate's exact name contradict a roll number, if it also fits the holder?** Not here:
+  `21CS007 Rahul Kumar` goes to 21CS007, Rahul Kumar Singh, though a classmate is just Rahul Kumar.
+- **Is `22CS101` the roll number 101?** It is here, though it may be another batch's or college's.
+- **Is every file with a student's name their resume?** It is here, so `Rahul Sharma marksheet.pdf` or
+  a Mac's `._Rahul Sharma.pdf` can become the current one. They could wait in review.
+- **Should a roster with no students be refused?** It's accepted. One that has lost its line breaks,
+  as with `curl -d`, can read as just a heading, and then empties the college. Sending it again
+  properly brings back every link except those that had followed a correction.
+- **Are officers trusted not to overload the service?** They are here. A roster of thousands of names
+  that are anagrams of each other keeps other colleges' saves waiting for seconds at a time.
 - **Whose is `CS1 2.pdf`, if the roster has both CS1 and CS12?** Punctuation doesn't count in a roll
   number, so it reads as CS12, but it may well be CS1's second file. Here it waits in review, unless
   it also has some of CS12's name.
@@ -32,6 +56,8 @@
 - A roster is CSV in UTF-8 with a heading line. It needs a column called roll (or Roll No, USN or
   Reg No) and one called name (or Student Name or Full Name), and others are ignored. One bad line
   refuses the whole roster, and the reply gives its number. A roster with no students is accepted.
+- A roster's upload waits for every file to be matched, which takes over a minute for a full college
+  with long names. After ten minutes it gets a 503, and the old roster stays.
 - Roll numbers are compared without case or punctuation, have to be unique that way, and need a digit.
 - A roster has at most 5,000 students and 5 MiB. A roll number has at most 40 bytes, and a name 200
   bytes and 12 parts.
@@ -53,7 +79,12 @@
   date doesn't link a file without some of the name. Nor does one that could be a classmate's with
   something after it, as `CS1 2` could when the roster has both CS1 and CS12.
 - A word beside a roll number that's neither the student's name nor a known word such as "resume"
-  counts as a contradiction, unless their whole name is there too.
+  counts as a contradiction, unless their whole name is there too and no classmate's name scores 50.
+  So does a name on the roster that fits them only with an initial, as Varun fits Arun Verma.
+- The s of "Priya's" isn't an initial, and nor is the v of "resumev2". The usual extensions of
+  documents, pictures and archives are set aside, and any other is read as a word.
+- A version or a copy number is at most 99, and the day of a date is neither. Only the 1 of v1.2
+  counts. Two digits that are a roll number on the roster are read as that, even in `(12)`.
 - An automatic link isn't a decision, so a new roster can move it or send it to review. An officer
   can make one last by linking the file themselves.
 - Between two rosters, a part is replaced if each name has one that the other can't account for. One
