@@ -296,6 +296,21 @@ fn standing(file: Reply) -> Text {
   file.text_at(if file.text_at("status") == "review" { "doubt" } else { "student.name" })
 }
 
+test "a file that's linked with a guess waits once a classmate shares the rest" with scenarios {
+  with_server(() => {
+    officer = add_college("nitt")
+    put_names(officer, ["Priya S", "Rahul Nair"])
+    path = file_path(upload(officer, "nitt", "Priya Subramanian.pdf"))
+    expect standing(officer.get(path)) == "Priya S"
+
+    put_names(officer, ["Priya S", "Rahul Nair", "Priya Menon"])
+    held = officer.get(path)
+    expect standing(held) == "weak_match"
+    expect held.text_at("candidates.0.name") == "Priya S"
+      and held.int_at("candidates.0.score") == 65
+  })
+}
+
 test "a link doesn't pass to a classmate when the class closes up" with scenarios {
   (chosen, classmate) = each(
     ("Amit Kumar", "Anil Kumar"),

@@ -480,3 +480,35 @@ test "a date doesn't hold a file, whatever the college's roll numbers look like"
     }
   }
 }
+
+test "a stray word doesn't pick among students who share a name" {
+  (filename, expected) = each(
+    ("Priya Software Resume.pdf", "weak_match 65 0"),
+    ("Priya Subramanian.pdf", "weak_match 65 0"),
+    ("Priya S.pdf", "21cs001 65 10"),
+    ("Priya Subramanian 001.pdf", "21cs001 85 0"),
+    ("21CS001 Priya Subramanian.pdf", "21cs001 165 0"),
+    ("Priya Nair Software Resume.pdf", "21cs002 45 70"),
+  )
+
+  expect scored(filename, ["Priya S", "Priya Nair"]) == expected
+}
+
+test "nor does a second stray word that could take the first one's place" {
+  expect scored("Sai Priya Software Systems.pdf", ["Sai Priya S", "Sai Priya Nair"])
+    == "weak_match 85 20"
+}
+
+test "a small number doesn't pick among students who share a name" {
+  roster = Roster(roster.read_csv("roll,name\n2,Priya Nair\n7,Priya Menon\n12,Rahul Sharma"))
+  (filename, expected) = each(
+    ("Priya final 2.pdf", "weak_match"),
+    ("Priya 7 Jan.pdf", "weak_match"),
+    ("Priya Nair 2.pdf", "2"),
+    ("Priya M 7.pdf", "7"),
+    ("Rahul 12.pdf", "12"),
+    ("Priya Menon 2.pdf", "roll_contradicts_name"),
+  )
+
+  expect outcome(filename, roster) == expected
+}
