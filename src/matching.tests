@@ -512,3 +512,74 @@ test "a small number doesn't pick among students who share a name" {
 
   expect outcome(filename, roster) == expected
 }
+
+// These are nobody's names, and only they begin with the roster's initials.
+type Stray = software | systems | senior | kerala | zoho
+type Strays = List<Stray> where it.size <= 3
+type Initial = s | k
+type Initials = List<Initial> where it.size <= 2
+type LongPart = priya | lakshmi | laxmi | nair
+type LongParts = List<LongPart> where 1 <= it.size <= 3
+type Classmates = List<(LongParts, Initials)> where 1 <= it.size <= 4
+
+// Each student sends the parts that the roster spells out, with stray words and perhaps a number.
+// The guesses are then crossed out of the filename itself.
+test "a file is linked just when its lead doesn't come from a guess" (
+  classmates: Classmates,
+  strays: Strays,
+  has_number: Bool,
+) {
+  names = classmates.map(((parts, _)) => parts.map(part => "{part.name}").join(" "))
+  roster = Roster(List.filled_by(classmates.size, at => Student {
+    roll: "{at + 1}",
+    name: "{names[at]} {classmates[at].1.map(initial => "{initial.name}").join(" ")}",
+  }))
+
+  for sender, name in names {
+    filename = with_strays(name, strays) + if has_number { " {sender + 1}" } else { "" }
+    expected = match choose(score_everyone(clues.read(filename, roster), roster)) {
+      :nobody(doubt) => "{doubt.name}"
+      :student(at) => {
+        initials = classmates[at].1
+        var unguessed: List<Stray> = copy strays
+        for initial in initials {
+          if unguessed.find_where(it => it.name[0] == initial.name[0]) is some(guess_at) {
+            unguessed.remove(guess_at)
+          }
+        }
+
+        unguessable = strays.filter(it => initials.all(initial => it.name[0] != initial.name[0]))
+        is_sure = [unguessed, unguessable].all(rest => {
+          fits = score_everyone(clues.read(with_strays(name, rest), roster), roster)
+          fits.count(rival => rival.score > fits[at].score - 15) == 1
+        })
+
+        if is_sure { "{at + 1}" } else { "weak_match" }
+      }
+    }
+
+    expect outcome(filename, roster) == expected
+  }
+}
+
+fn with_strays(name: Str, strays: [Stray]) -> Text {
+  "{name} {strays.map(stray => "{stray.name}").join(" ")}"
+}
+
+test "students who share a name aren't told apart by stray words or a small number" (
+  shared: LongParts,
+  initials: Initials,
+  others_initials: Initials,
+  strays: Strays,
+) {
+  name = shared.map(part => "{part.name}").join(" ")
+  (own, other) = (initials.map(it => " {it.name}"), others_initials.map(it => " {it.name}"))
+  roster = Roster([
+    Student { roll: "7", name: "{name}{own.join("")} S" },
+    Student { roll: "12", name: "{name}{other.join("")} Menon" },
+  ])
+
+  for number in ["", "7", "7 Jan", "final 12", "(12)", "1 2"] {
+    expect assess("{with_strays(name, strays)} {number}.pdf", roster).verdict is :doubtful(_)
+  }
+}
