@@ -9,12 +9,6 @@
   and takes Arjun Kumar's number, and Arjun moves down one. Here Arun gets Arjun's file, as a newcomer
   whose name reads as a correction. Waiting would also hold the file when Priya Nair becomes Priya
   Suresh Nair because another Priya Nair has joined.
-- **Is a first name and one more letter enough to link?** It is here, even among several Priyas. So
-  `Priya Software Resume` goes to Priya S, `Priya B.E.` to Priya B, `Priya_s Resume` to Priya Sharma and
-  `Priya v.2` to Priya Verma. Likewise `Tarun` goes to Arun Thomas if no Tarun is on the roster. These
-  could all wait, at the cost of more files to review.
-- **Is a first name and a small number enough?** Where roll numbers are 1, 2, 3…, `Priya final 2`,
-  `Priya 7 Jan` and `Priya (12)` go to the Priya who has that number. They could wait instead.
 - **Does a classmate's exact name contradict a roll number, if it also fits the holder?** Not here:
   `21CS007 Rahul Kumar` goes to 21CS007, Rahul Kumar Singh, though a classmate is just Rahul Kumar.
 - **Is `22CS101` the roll number 101?** It is here, though it may be another batch's or college's.
@@ -47,6 +41,7 @@
 6. A file, a roster or a decision that the service has acknowledged is never lost.
 7. A file that an officer gave to one student never passes to a differently named classmate who
    moves into that roll number.
+8. A guess never supplies the lead that links a file automatically.
 
 ## Other rules
 - The service belongs to one firm. Its admin adds the colleges, the recruiters, who see every
@@ -78,6 +73,8 @@
 - A roll number that's all digits and is under 100, is written in pieces, or reads as a year or a
   date doesn't link a file without some of the name. Nor does one that could be a classmate's with
   something after it, as `CS1 2` could when the roster has both CS1 and CS12.
+- A number under 100 is a guess however it's written, so 007, `(12)` and `1 2` are. The end of a
+  longer roll number isn't, however short, so `Priya 7` can go to roll number 17 if nobody has 7.
 - A word beside a roll number that's neither the student's name nor a known word such as "resume"
   counts as a contradiction, unless their whole name is there too and no classmate's name scores 50.
   So does a name on the roster that fits them only with an initial, as Varun fits Arun Verma.

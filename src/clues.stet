@@ -12,9 +12,19 @@ pub data Clues {
   marks: Marks = Marks {},
 }
 
+// Whether these are `whole` with some of its roll numbers and words left out.
+pub spec fn Clues.is_part_of(self, whole: Clues) -> Bool {
+  (every roll in @rolls { whole.rolls.has(roll) })
+    and (every word in @words { whole.words.has(word) })
+    and @strays == whole.strays
+    and @lookalikes == whole.lookalikes
+}
+
 // A roll number that's on the roster. It's weak if it could as well be a count, a year or a date,
 // or a classmate's roll number and a count.
 pub data RollClue { key: Text, is_weak: Bool }
+
+pub fn is_under_100(key: Str) -> Bool { key.to_u64() is some(number) and number < 100 }
 
 // What a filename says about which revision it is.
 // `updates` counts words such as "final", and `copy_number` is the 2 of "resume (2).pdf".
@@ -226,7 +236,7 @@ fn joined(pieces: [Piece]) -> Text {
 fn Clues.add_roll(edit self, pieces: [Piece], roster: Roster) {
   key = joined(pieces)
   if @rolls.any(roll => roll.key == key) { return }
-  is_small = key.to_u64() is some(number) and number < 100
+  is_small = is_under_100(key)
   is_weak = pieces.all(piece => piece.is_number) and (pieces.size > 1 or is_small or is_date(key))
   @rolls.push(RollClue { key, is_weak: is_weak or begins_with_a_roll(pieces, roster) })
 }

@@ -1,6 +1,6 @@
 // Compares a filename's clues with one student. A score is the sum of its findings' points, so what
 // an officer is shown is exactly what was counted.
-import ./clues { Clues }
+import ./clues { Clues, is_under_100 }
 import ./contradiction { contradicts, may_stand_for, runs_together }
 import ./roster { Entry }
 import ./words { Word, short_form_at }
@@ -40,6 +40,9 @@ pub fn findings(clues: Clues, entry: Entry) -> List<Finding> {
       and contradicts(clues.words, entry.parts) {
     result.any(finding => finding.kind is :clash)
   }
+
+  // No word is taken for an initial unless that's known to be a guess.
+  claim every finding in result { finding.kind is not :expanded or has_guess(clues, entry) }
 
   var found = List<Finding>()
   for roll in clues.rolls {
@@ -133,6 +136,24 @@ fn clashes(found: [Finding], pairs: [Pair], parts: [Word]) -> Bool {
   long_pairs = pairs.count(pair => pair.is_spelled_out() and not pair.is_short_form)
   (has_extra and found.any(finding => finding.kind is :missing_part))
     or (has_unconfirmed_word and long_pairs < long_parts)
+}
+
+// Two readings are only guesses: a number under 100 taken for the student's whole roll number, and
+// a longer word taken for an initial of theirs.
+pub fn has_guess(clues: Clues, entry: Entry) -> Bool {
+  (is_under_100(entry.key) and clues.rolls.any(roll => roll.key == entry.key))
+    or best_pairs(clues.words, entry.parts).any(pair => pair.kind is :expanded)
+}
+
+// Leaves out what was guessed for this student. Another word may then be guessed in its place.
+pub fn drop_guesses(edit clues: Clues, entry: Entry) {
+  claim clues.is_part_of(old clues)
+
+  guesses = best_pairs(clues.words, entry.parts).filter(pair => pair.kind is :expanded)
+  if is_under_100(entry.key) { clues.rolls.retain(roll => roll.key != entry.key) }
+  for at in reverse 0..clues.words.size {
+    if guesses.any(guess => guess.word == at) { clues.words.remove(at) }
+  }
 }
 
 // How two spellings of a name compare. A part is replaced if each has one that the other lacks.

@@ -71,6 +71,13 @@ fn judge(found: Clues, roster: Roster) -> Verdict {
     }
   }
 
+  // They'd lead too on a part of the filename in which nothing is guessed for them.
+  claim if result is :clear(key) {
+    any at in 0..roster.entries.size {
+      roster.entries[at].key == key and leads_without_guessing(found, roster, at)
+    }
+  }
+
   // If the filename has a roll number of the roster's, the file goes to that student or to nobody.
   claim if result is :clear(key) {
     every entry in roster.entries {
@@ -92,8 +99,37 @@ fn judge(found: Clues, roster: Roster) -> Verdict {
   }
 
   match choose(score_everyone(found, roster)) {
+    :student(at) if needs_a_guess(found, roster, at) => :doubtful(:weak_match)
     :student(at) => :clear(roster.entries[at].key)
     :nobody(doubt) => :doubtful(doubt)
+  }
+}
+
+// Whether the leader, who's at this position, loses the margin once their guesses are left out.
+fn needs_a_guess(found: Clues, roster: Roster, at: Size) -> Bool {
+  claim if score_everyone(found, roster) returns fits {
+    result or not has_margin(fits, at) or leads_without_guessing(found, roster, at)
+  }
+
+  entry = roster.entries[at]
+  if not evidence.has_guess(found, entry) { return false }
+  var rest = copy found
+  evidence.drop_guesses(edit rest, entry)
+  if has_close_rival(score_everyone(rest, roster), at) { return true }
+
+  // In "Sai Priya Software Systems", Systems would now stand for the S of Sai Priya S.
+  if not evidence.has_guess(rest, entry) { return false }
+  while evidence.has_guess(rest, entry) { evidence.drop_guesses(edit rest, entry) }
+  has_close_rival(score_everyone(rest, roster), at)
+}
+
+spec fn leads_without_guessing(found: Clues, roster: Roster, at: Int) -> Bool {
+  any sure: Clues {
+    sure.is_part_of(found)
+      and evidence.has_guess(sure, roster.entries[at]) returns _
+      and not evidence.has_guess(sure, roster.entries[at])
+      and score_everyone(sure, roster) returns _
+      and has_margin(score_everyone(sure, roster), at)
   }
 }
 
@@ -158,7 +194,7 @@ fn choose(fits: [Fit]) -> Choice {
     }
   }
 
-  // A file that passes all of those isn't left for an officer.
+  // A student who passes all of those is chosen.
   claim every at in 0..fits.size {
     if leads(fits, at) and is_beyond_doubt(fits, at) { result is :student(chosen) and chosen == at }
   }
@@ -179,13 +215,19 @@ fn choose(fits: [Fit]) -> Choice {
   if leader.has_unknown_roll { return :nobody(:unknown_roll) }
   if leader.score <= 0 { return :nobody(:no_match) }
   if leader.score < required_score { return :nobody(:weak_match) }
+  if has_close_rival(fits, leader_at) { return :nobody(:too_close) }
+  :student(leader_at)
+}
+
+fn has_close_rival(fits: [Fit], leader_at: Size) -> Bool {
+  claim result == not has_margin(fits, leader_at)
+
+  leader = fits[leader_at]
   for at, rival in fits {
-    if at != leader_at and rival.score > leader.score - required_margin {
-      return :nobody(:too_close)
-    }
+    if at != leader_at and rival.score > leader.score - required_margin { return true }
   }
 
-  :student(leader_at)
+  false
 }
 
 // Whether the name in the filename is the rival's more than it's the roll number's holder's.
@@ -195,9 +237,10 @@ fn outdoes(rival: Fit, holder: Fit) -> Bool {
       or (holder.has_extra_word and rival.name_score >= required_score))
 }
 
-spec fn leads(fits: [Fit], at: Int) -> Bool {
-  fits[at].score >= 50
-    and every other in 0..fits.size { other == at or fits[at].score - fits[other].score >= 15 }
+spec fn leads(fits: [Fit], at: Int) -> Bool { fits[at].score >= 50 and has_margin(fits, at) }
+
+spec fn has_margin(fits: [Fit], at: Int) -> Bool {
+  every other in 0..fits.size { other == at or fits[at].score - fits[other].score >= 15 }
 }
 
 // The name clashes with this student's, or fits a classmate's better by the margin, or has a word
