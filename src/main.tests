@@ -425,6 +425,40 @@ test "a recruiter gets one current resume for each student, and no other file" w
   })
 }
 
+test "another paper replaces a resume only if an officer links it" with scenarios {
+  with_server(() => {
+    (officer, recruiter) = (add_college("nitt"), add_recruiter())
+    put_names(officer, ["Rahul Sharma", "Priya Nair"])
+    _ = upload(officer, "nitt", "Rahul Sharma.pdf")
+    filenames: List<Str> = [
+      "Rahul Sharma marksheet.pdf",
+      "Rahul_Sharma_Mark_Sheets.pdf",
+      "RahulSharmaCoverLetter.docx",
+      "Rahul Sharma PHOTO.jpg",
+      "._Rahul Sharma Resume.pdf",
+      "~$21CS001.docx",
+    ]
+
+    papers = filenames.map(filename => upload(officer, "nitt", filename))
+    expect recruiter.get("/colleges/nitt/resumes/21CS001").body == "Rahul Sharma.pdf"
+    for paper in papers {
+      expect standing(paper) == "not_a_resume"
+      expect paper.text_at("candidates.0.name") == "Rahul Sharma"
+    }
+
+    expect reject(officer, file_path(papers[3])).text_at("status") == "rejected"
+    expect standing(link(officer, file_path(papers[0]), "21CS001")) == "Rahul Sharma"
+    expect recruiter.get("/colleges/nitt/resumes/21CS001").body == "Rahul Sharma marksheet.pdf"
+    put_names(officer, ["Rahul Sharma", "Priya Nair"])
+    kill()
+    start([])
+    expect recruiter.get("/colleges/nitt/resumes/21CS001").body == "Rahul Sharma marksheet.pdf"
+
+    expect standing(officer.delete("{file_path(papers[0])}/decision")) == "not_a_resume"
+    expect recruiter.get("/colleges/nitt/resumes/21CS001").body == "Rahul Sharma.pdf"
+  })
+}
+
 test "the admin can use a recruiter's routes, and not an officer's" with scenarios {
   with_server(() => {
     (officer, admin) = (add_class(), log_in("boss"))

@@ -583,3 +583,20 @@ test "students who share a name aren't told apart by stray words or a small numb
     expect assess("{with_strays(name, strays)} {number}.pdf", roster).verdict is :doubtful(_)
   }
 }
+
+test "another paper is held only if it would be linked, and keeps its score" {
+  (filename, expected) = each(
+    ("Rahul Sharma marksheet.pdf", "not_a_resume 70 0"),
+    ("._Rahul Sharma.pdf", "not_a_resume 90 0"),
+    ("Rahul Sharma Resume with photo.pdf", "21cs001 50 0"),
+    ("Rahul Sharma Photoshop.pdf", "21cs001 70 0"),
+    ("marksheet.pdf", "no_match 0 0"),
+    ("21CS002 Rahul Sharma marksheet.pdf", "roll_contradicts_name 70 20"),
+  )
+
+  expect scored(filename, ["Rahul Sharma", "Priya Nair"]) == expected
+}
+
+test "another paper is held as that, even if its lead is a guess" {
+  expect scored("Priya Marksheet.pdf", ["Priya M", "Priya Nair"]) == "not_a_resume 65 0"
+}
