@@ -617,7 +617,7 @@ table Person | full_name: Str {
 type Campus = nitt | rvce
 type Seat = Int where 0 <= it <= 2  // a position on the roster, which gives the roll number
 type Class = List<Person> where it.size <= 3
-type Mark = draft | resume | final
+type Mark = draft | resume | final | marksheet
 type Choice = matcher | linked(Seat, Person) | rejected
 data Paper { person: Person, seat: Seat?, mark: Mark }
 data ModelFile { id: Text, content: Text, paper: Paper, day: Int, choice: Choice = :matcher }
@@ -630,6 +630,7 @@ fn ModelCollege.seat_of(self, file: ModelFile) -> Int? {
   match file.choice {
     :rejected => none
     :linked(seat, chosen) => if @class.get(seat) == some(chosen) { seat } else { none }
+    :matcher if file.paper.mark is :marksheet => none
     :matcher => match written {
       some(seat) => if @class.get(seat) == some(person) { seat } else { none }
       none => if @class.count(it => it == person) == 1 { @class.find(person) } else { none }
@@ -721,6 +722,7 @@ test "the server agrees with a plain model of two colleges" (steps: Steps) with 
       :upload(Paper { person: :priya, seat: none, mark: :final }),
       :roster([:priya, :rahul]),
       :upload(Paper { person: :priya, seat: 0, mark: :resume }),
+      :upload(Paper { person: :rahul, seat: 1, mark: :marksheet }),
     ]
 
     all_steps = Campus.all.flat_map(campus => opening.map(step => (campus, step))) + steps
