@@ -12,8 +12,6 @@
 - **Does a classmate's exact name contradict a roll number, if it also fits the holder?** Not here:
   `21CS007 Rahul Kumar` goes to 21CS007, Rahul Kumar Singh, though a classmate is just Rahul Kumar.
 - **Is `22CS101` the roll number 101?** It is here, though it may be another batch's or college's.
-- **Is every file with a student's name their resume?** It is here, so `Rahul Sharma marksheet.pdf` or
-  a Mac's `._Rahul Sharma.pdf` can become the current one. They could wait in review.
 - **Should a roster with no students be refused?** It's accepted. One that has lost its line breaks,
   as with `curl -d`, can read as just a heading, and then empties the college. Sending it again
   properly brings back every link except those that had followed a correction.
@@ -42,6 +40,7 @@
 7. A file that an officer gave to one student never passes to a differently named classmate who
    moves into that roll number.
 8. A guess never supplies the lead that links a file automatically.
+9. A file that README.md's list marks as not a resume reaches a recruiter only by an officer's decision.
 
 ## Other rules
 - The service belongs to one firm. Its admin adds the colleges, the recruiters, who see every
@@ -80,6 +79,9 @@
   So does a name on the roster that fits them only with an initial, as Varun fits Arun Verma.
 - The s of "Priya's" isn't an initial, and nor is the v of "resumev2". The usual extensions of
   documents, pictures and archives are set aside, and any other is read as a word.
+- In the list of other papers, a word ends at punctuation, a digit or a new capital, so `RahulPhoto`
+  has photo and `finalmarksheet` has no marksheet. The CV of a roll number such as 21CV001 isn't the
+  word CV, and nor is C.V., but a student's initials are if they're written as CV.
 - A version or a copy number is at most 99, and the day of a date is neither. Only the 1 of v1.2
   counts. Two digits that are a roll number on the roster are read as that, even in `(12)`.
 - An automatic link isn't a decision, so a new roster can move it or send it to review. An officer

@@ -1,5 +1,6 @@
 // Reads a filename as roll numbers, name words and marks of a revision.
 import unicode
+import ./papers { Paper }
 import ./roster { Likeness, Roster }
 import ./words { Piece, Word }
 
@@ -10,6 +11,12 @@ pub data Clues {
   // the words that are, or nearly are, a part of some student's name
   lookalikes: Map<Text, Likeness> = Map(),
   marks: Marks = Marks {},
+  papers: List<Paper> = [],  // what the filename calls the file
+  is_side_file: Bool = false,
+}
+
+pub fn Clues.is_not_a_resume(self) -> Bool {
+  @is_side_file or (@papers.has(:other) and not @papers.has(:resume))
 }
 
 // Whether these are `whole` with some of its roll numbers and words left out.
@@ -133,6 +140,7 @@ fn begins_with_lone_s(text: Str) -> Bool {
 
 pub fn read(filename: Str, roster: Roster) -> Clues {
   claim every roll in result.rolls { roster.find(roll.key) is not none }
+  claim result.is_side_file == papers.is_side_file(filename)
 
   // No roll number is overlooked, unless it begins inside another that's found.
   claim every at in 0..pieces_of(filename).size {
@@ -141,7 +149,7 @@ pub fn read(filename: Str, roster: Roster) -> Clues {
     }
   }
 
-  var clues = Clues {}
+  var clues = Clues { is_side_file: papers.is_side_file(filename) }
   for number in 1..=9 {
     if filename.contains("({number})") { clues.marks.copy_number = number }
   }
@@ -271,6 +279,7 @@ fn Clues.add_others(edit self, pieces: [Piece], roster: Roster) {
       at += 2
     } else {
       if not rest[0].is_number {
+        @add_paper(rest, roster)
         @add_word(rest[0].text, roster)
       } else if rest[0].is_bracketed
           and rest[0].text.to_int() is some(number)
@@ -383,6 +392,18 @@ fn Clues.add_word(edit self, text: Str, roster: Roster) {
   word = Word(rest)
   if roster.likeness_to_a_name(word) is some(likeness) { @lookalikes[word.text] = likeness }
   @words.push(word)
+}
+
+fn Clues.add_paper(edit self, pieces: [Piece], roster: Roster) {
+  paper = papers.named_first(pieces) else return
+
+  // The CV of "CV001" isn't a word if that's the end of a roll number, such as 21CV001.
+  if pieces is [word, number, ..] and number.is_number and number.is_attached {
+    ending = word.text + number.text
+    if roster.entries.any(entry => entry.key.ends_with(ending)) { return }
+  }
+
+  @papers.push_unique(paper)
 }
 
 fn Clues.add_filler(edit self, word: Str) {

@@ -16,6 +16,7 @@ pub table Doubt         | meaning: Str {
   several_rolls         | "The filename has more than one student's roll number."
   unknown_roll          | "The filename seems to have a roll number that isn't on the roster."
   student_gone          | "The student that an officer chose is no longer on the roster under that roll number."
+  not_a_resume          | "The filename says that this is something other than a resume."
 }
 
 // `clear` holds the student's key.
@@ -26,6 +27,14 @@ pub fn assess(filename: Str, roster: Roster) -> Assessment {
   // So `judge`'s claims hold of this filename and this roster.
   claim result.verdict == judge(clues.read(filename, roster), roster)
   claim if result.verdict is :clear(key) { roster.find(key) is not none }
+
+  // Nobody is named for a file that isn't a resume.
+  claim if result.verdict is :clear(_) {
+    called = clues.read(filename, roster).papers
+    not filename.starts_with("._")
+      and not filename.starts_with("~$")
+      and (called.has(:resume) or not called.has(:other))
+  }
 
   // Wherever the filename has a student's roll number, it's the named student's that's written
   // there, and the words don't contradict their name.
@@ -78,6 +87,8 @@ fn judge(found: Clues, roster: Roster) -> Verdict {
     }
   }
 
+  claim if found.is_not_a_resume() { result is :doubtful(_) }
+
   // If the filename has a roll number of the roster's, the file goes to that student or to nobody.
   claim if result is :clear(key) {
     every entry in roster.entries {
@@ -99,6 +110,7 @@ fn judge(found: Clues, roster: Roster) -> Verdict {
   }
 
   match choose(score_everyone(found, roster)) {
+    :student(_) if found.is_not_a_resume() => :doubtful(:not_a_resume)
     :student(at) if needs_a_guess(found, roster, at) => :doubtful(:weak_match)
     :student(at) => :clear(roster.entries[at].key)
     :nobody(doubt) => :doubtful(doubt)

@@ -1,0 +1,30 @@
+// Tells from a filename's words whether it's a resume or another of a student's papers.
+import ./words { Piece }
+
+// What a Mac or Word leaves beside a document.
+pub fn is_side_file(filename: Str) -> Bool {
+  filename.starts_with("._") or filename.starts_with("~$")
+}
+
+pub type Paper = resume | other
+
+table paper_called(name: Str) -> Paper? {
+  "resume" or "cv" => :resume
+  "transcript" or "certificate" or "photo" or "aadhaar" => :other
+  "mark sheet" or "cover letter" or "offer letter" => :other
+  "marksheet" or "coverletter" or "offerletter" => :other
+  else             => none
+}
+
+// The paper whose name, or its plural, these pieces begin with. Capitals may have divided one word
+// into several pieces, as they do "PHOTOs".
+pub fn named_first(pieces: [Piece]) -> Paper? {
+  var name = ""
+  for at, piece in pieces {
+    if at > 0 and not piece.is_attached { name.push(' ') }
+    name.add(piece.text)
+    if paper_called(name.trim_suffix("s")) is some(paper) { return paper }
+  }
+
+  none
+}
