@@ -26,9 +26,15 @@ test "a link survives a correction to the student's name" {
 
 test "a link survives when a name is completed to tell two students apart" {
   var filing = overruled()
-  rows = "1,Priya Suresh Nair\n3,Priya Nair"
-  filing.take_roster(first_rows, rows)
+  filing.take_roster("{first_rows}\n3,NAIR PRIYA", "1,Priya Suresh Nair\n3,Priya Nair")
   expect filing.student() == "1"
+}
+
+test "a link waits if the name that's replaced turns up under another roll number" {
+  var filing = overruled()
+  moved = each("3,Priya Nair", "2,NAIR PRIYA")
+  filing.take_roster(first_rows, "1,Priya Suresh Nair\n{moved}")
+  expect filing.doubt() == :student_gone
 }
 
 test "a link waits while its student is gone, and comes back with them" {

@@ -334,6 +334,31 @@ test "a link doesn't pass to a classmate when the class closes up" with scenario
   })
 }
 
+test "a link doesn't stay behind when its student moves down for a newcomer" with scenarios {
+  with_server(() => {
+    (officer, recruiter) = (add_college("nitt"), add_recruiter())
+    path = link_scan(officer, ["Arjun Kumar"])
+    put_names(officer, ["Arun Kumar", "Arjun Kumar"])
+    expect standing(officer.get(path)) == "student_gone"
+    expect officer.get(path).text_at("decision.student.name") == "Arjun Kumar"
+    expect recruiter.get("/colleges/nitt/resumes").int_at("resumes.size") == 0
+
+    put_names(officer, ["Arjun Kumar"])
+    expect standing(officer.get(path)) == "Arjun Kumar"
+  })
+}
+
+test "a completed name keeps its link only if its namesake was there already" with scenarios {
+  had_namesake = each(true, false)
+  with_server(() => {
+    officer = add_college("nitt")
+    path = link_scan(officer, List.filled(if had_namesake { 2 } else { 1 }, "Priya Nair"))
+    put_names(officer, ["Priya Suresh Nair", "Priya Nair"])
+    expect standing(officer.get(path))
+      == if had_namesake { "Priya Suresh Nair" } else { "student_gone" }
+  })
+}
+
 test "a link goes on waiting through a restart and a roster, until an officer decides"
     with scenarios {
   with_server(() => {
