@@ -147,6 +147,15 @@ test "however a class is renumbered, a file is with its own student or waits" (
   }
 }
 
+test "a newcomer who pushes a class down never gets a differently named student's file" (
+  class: Class,
+  newcomer: Name,
+) {
+  var filing = given_to_first(class)
+  filing.take_roster(rows_of(class), rows_of([newcomer] + class))
+  expect filing.status() == if is_same(newcomer, class[0]) { :linked } else { :review }
+}
+
 fn Part.is_initial(self) -> Bool { @name.size == 1 }
 
 // Crosses off the parts that are the same, then the misspellings, and then the initials. If both
@@ -177,12 +186,15 @@ fn corrects(a: Name, b: Name) -> Bool {
 // Each changes the chosen roll number's name.
 type Edit = add(Part) | drop_first | set_last(Part) | take_classmates(u8) | undo_all | keep
 
+// In the same update, the name that it had may be given to a new roll number, or to a classmate's.
+type Shift = stay | to_the_end | to_classmates(u8)
+
 test "a link follows corrections of the chosen name, and nothing else" (
   first: Class,
-  edits: List<Edit>,
+  edits: List<(Edit, Shift)>,
 ) {
   var class: List<Name> = copy first, filing = given_to_first(first), is_linked = true
-  for change in edits {
+  for (change, shift) in edits {
     (chosen, before) = (first[0], copy class)
     var name: List<Part> = copy class[0]
     match change {
@@ -194,7 +206,19 @@ test "a link follows corrections of the chosen name, and nothing else" (
       :keep => {}
     }
 
+    match shift {
+      :stay => {}
+      :to_the_end => class.push(before[0])
+      :to_classmates(at) => class[Int(at) % before.size] = before[0].reversed()
+    }
+
     class[0] = name
+    var has_moved = false
+    for at in 1..class.size {
+      had_it = before.get(at) is some(was) and is_same(was, before[0])
+      if is_same(class[at], before[0]) and not had_it { has_moved = true }
+    }
+
     if is_same(name, chosen) {
       is_linked = true
     } else if not is_same(name, before[0]) {
@@ -202,6 +226,7 @@ test "a link follows corrections of the chosen name, and nothing else" (
         and corrects(chosen, name)
         and not replaces_a_part(before[0], name)
         and not before[1..].any(classmate => is_same(classmate, name))
+        and not has_moved
     }
 
     filing.take_roster(rows_of(before), rows_of(class))
