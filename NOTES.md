@@ -1,14 +1,6 @@
 # Notes
 
 ## Open questions about the spec
-- **Should a link wait if a classmate moves in and is respelled in the same roster?** Rahul Kumar
-  leaves, and his classmate Rahul Kumar Singh takes the number as Rahul Kr Singh. That name wasn't on
-  the last roster, so it reads as a correction and gets the file, against rule 7. The file could wait
-  whenever the new name also corrects that of a classmate who has left their own number.
-- **Should it wait if the chosen name is still on the roster, under another number?** Arun Kumar joins
-  and takes Arjun Kumar's number, and Arjun moves down one. Here Arun gets Arjun's file, as a newcomer
-  whose name reads as a correction. Waiting would also hold the file when Priya Nair becomes Priya
-  Suresh Nair because another Priya Nair has joined.
 - **Does a classmate's exact name contradict a roll number, if it also fits the holder?** Not here:
   `21CS007 Rahul Kumar` goes to 21CS007, Rahul Kumar Singh, though a classmate is just Rahul Kumar.
 - **Is `22CS101` the roll number 101?** It is here, though it may be another batch's or college's.
@@ -38,7 +30,9 @@
    that's doubtful or rejected.
 6. A file, a roster or a decision that the service has acknowledged is never lost.
 7. A file that an officer gave to one student never passes to a differently named classmate who
-   moves into that roll number.
+   moves into that roll number, unless that classmate is respelled in the same update, which is
+   README.md's limit. Nor does it pass to anyone differently named as that student's name moves to
+   another roll number.
 8. A guess never supplies the lead that links a file automatically.
 9. A file that README.md's list marks as not a resume reaches a recruiter only by an officer's decision.
 

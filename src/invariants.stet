@@ -84,38 +84,27 @@ spec fn State.passes_no_file_on(self, before: State) -> Bool {
         and filing.student() is not none
         and @student(key.0, roll) is some(holder)
         and (before.file(key)?.filing.is_student_gone == true
-          or before.had_someone_else(key.0, roll, holder)
-          or @has_moved_last_holder(before, key.0, roll, holder)) {
+          or @has_changed_hands(before, key.0, roll)) {
       chosen.is_namesake_of(holder)
     }
   }
 }
 
-// Whether this roll number was held under another name than `holder`'s, and either the two differ
-// by a replaced part, or `holder`'s name was a classmate's.
-spec fn State.had_someone_else(self, college: Text, roll: Text, holder: Student) -> Bool {
-  last_holder = @student(college, roll) else return false
-  not last_holder.is_namesake_of(holder)
-    and (holder.replaces_a_part_of(last_holder) or any other: Text {
-      @student(college, other) is some(classmate) and classmate.is_namesake_of(holder)
-    })
-}
-
-// Whether this roll number was held under another name than `holder`'s, and that name is now under
-// a roll number that didn't have it.
-spec fn State.has_moved_last_holder(
-  self,
-  before: State,
-  college: Text,
-  roll: Text,
-  holder: Student,
-) -> Bool {
+// Whether this roll number's name has changed, and the two differ by a replaced part, or the new
+// one was a classmate's, or the old one is now under a roll number that didn't have it.
+pub spec fn State.has_changed_hands(self, before: State, college: Text, roll: Text) -> Bool {
   last_holder = before.student(college, roll) else return false
-  not last_holder.is_namesake_of(holder) and any other: Text {
-    @student(college, other) is some(moved)
-      and moved.is_namesake_of(last_holder)
-      and not (before.student(college, other) is some(was) and was.is_namesake_of(moved))
-  }
+  holder = @student(college, roll) else return false
+  not last_holder.is_namesake_of(holder)
+    and (holder.replaces_a_part_of(last_holder)
+      or (any other: Text {
+        before.student(college, other) is some(classmate) and classmate.is_namesake_of(holder)
+      })
+      or any other: Text {
+        @student(college, other) is some(moved)
+          and moved.is_namesake_of(last_holder)
+          and not (before.student(college, other) is some(was) and was.is_namesake_of(moved))
+      })
 }
 
 pub proof fn new_state_is_valid() {

@@ -89,11 +89,12 @@ pub fn Roster.find(self, key: Str) -> read Entry? {
 }
 
 // The keys that have passed to someone else since `earlier`, the roster that this one replaces:
-// their name has changed to one that was a classmate's, or has had a part replaced.
+// their name has changed to one that was a classmate's, or has had a part replaced, or the name
+// that they had has moved to another key.
 pub fn Roster.taken_over(self, earlier: [Student]) -> Set<Text> {
   // It has every roll number that has changed hands.
   claim every student in earlier {
-    if @find(student.key()) is some(entry) and is_someone_else(entry.student, student, earlier) {
+    if @find(student.key()) is some(entry) and @is_someone_else(entry.student, student, earlier) {
       result.has(student.key())
     }
   }
@@ -101,47 +102,95 @@ pub fn Roster.taken_over(self, earlier: [Student]) -> Set<Text> {
   // It has no other, so a mere correction leaves a link alone.
   claim every key in result {
     @find(key) is some(entry) and any student in earlier {
-      student.key() == key and is_someone_else(entry.student, student, earlier)
+      student.key() == key and @is_someone_else(entry.student, student, earlier)
     }
   }
 
-  by_letters = earlier.group_by(student => names.letters(student.name))
+  (classmates, arrivals) = (Names(earlier), Names(@arrivals(earlier)))
   var keys = Set<Text>()
   for at, student in earlier {
     invariant every done in earlier[..at] {
-      if @find(done.key()) is some(entry) and is_someone_else(entry.student, done, earlier) {
+      if @find(done.key()) is some(entry) and @is_someone_else(entry.student, done, earlier) {
         keys.has(done.key())
       }
     }
 
     entry = @find(student.key()) else continue
-    name = entry.student.name
-    if names.is_same(student.name, name) { continue }
-    was_a_classmates = by_letters.get(names.letters(name)) is some(classmates)
-      and classmates.any(classmate => names.is_same(classmate.name, name))
-    prove every classmate in earlier {
-      if classmate.is_namesake_of(entry.student) { was_a_classmates }
+    if names.is_same(student.name, entry.student.name) { continue }
+    if classmates.has_namesake_of(entry.student)
+        or arrivals.has_namesake_of(student)
+        or names.replaces_a_part(student.name, entry.student.name) {
+      keys.add(entry.key)
     }
-
-    prove every _, classmates in by_letters {
-      every classmate in classmates { earlier.has(classmate) }
-    }
-
-    prove if by_letters.get(names.letters(name)) is some(classmates) {
-      every classmate in classmates { earlier.has(classmate) }
-    }
-
-    if was_a_classmates or names.replaces_a_part(student.name, name) { keys.add(entry.key) }
   }
 
   keys
 }
 
 // Whether a roll number's `holder` isn't the one who held it on the `earlier` roster.
-pub spec fn is_someone_else(holder: Student, last_holder: Student, earlier: [Student]) -> Bool {
+pub spec fn Roster.is_someone_else(
+  self,
+  holder: Student,
+  last_holder: Student,
+  earlier: [Student],
+) -> Bool {
   not last_holder.is_namesake_of(holder)
     and (holder.replaces_a_part_of(last_holder)
-      or any classmate in earlier { classmate.is_namesake_of(holder) })
+      or (any classmate in earlier { classmate.is_namesake_of(holder) })
+      or any moved in @entries {
+        moved.student.is_namesake_of(last_holder) and has_arrived(moved, earlier)
+      })
+}
+
+// The students whose roll number didn't have their name on the `earlier` roster.
+fn Roster.arrivals(self, earlier: [Student]) -> List<Student> {
+  claim every entry in @entries { result.has(entry.student) or not has_arrived(entry, earlier) }
+  claim every student in result {
+    any entry in @entries { entry.student == student and has_arrived(entry, earlier) }
+  }
+
+  var stayed = Set<Text>()
+  for at, student in earlier {
+    invariant every entry in @entries { stayed.has(entry.key) != has_arrived(entry, earlier[..at]) }
+
+    entry = @find(student.key()) else continue
+    if names.is_same(student.name, entry.student.name) { stayed.add(entry.key) }
+  }
+
+  @entries.filter(entry => not stayed.has(entry.key)).map(entry => entry.student)
+}
+
+spec fn has_arrived(entry: Entry, earlier: [Student]) -> Bool {
+  every student in earlier {
+    student.key() != entry.key or not student.is_namesake_of(entry.student)
+  }
+}
+
+// Students, for looking up by name.
+type Names { students: ProofOnly<List<Student>>, by_letters: Map<List<Char>, List<Student>> }
+  claim every student in @students {
+    names.letters(student.name) returns _
+      and @by_letters.get(names.letters(student.name)) is some(alike)
+      and alike.has(student)
+  }
+  claim every _, alike in @by_letters {
+    every student in alike { @students.has(student) }
+  }
+
+fn Names.new(students: [Student]) -> Names {
+  claim result.students == students
+
+  Names {
+    students: proof_only(students),
+    by_letters: students.group_by(student => names.letters(student.name)),
+  }
+}
+
+fn Names.has_namesake_of(self, other: Student) -> Bool {
+  claim result == any student in @students { student.is_namesake_of(other) }
+
+  @by_letters.get(names.letters(other.name)) is some(alike)
+    and alike.any(student => names.is_same(student.name, other.name))
 }
 
 pub fn Roster.has_name_part(self, word: Str) -> Bool { @name_parts.has(word) }

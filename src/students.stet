@@ -46,11 +46,24 @@ fn put_roster(caller: SignedIn<Text>, request: Request, college: Str, body: http
   // Every college's writers wait for the change, so it gets only a request's usual time.
   tasks.limit_waits(30s, () => database.write(request, caller, (state, tx) => {
     officer = access.officer(state, tx.user_id, college)
-    taken_over = assessor.roster.taken_over(officer.students(state))
+    taken_over = taken_over_rolls(state, officer, assessor.roster)
     change = replace_students(edit state, officer, assessor.roster)
     rematch_files(edit state, officer, assessor, taken_over)
     http.json_of(200, change)
   }))
+}
+
+fn taken_over_rolls(state: State, officer: Officer, roster: Roster) -> Set<Text> {
+  // It has every roll number that will have changed hands once this roster is stored.
+  claim every after: State, roll: Text {
+    if state.has_true_keys()
+        and after.has_roster(officer.college(), roster)
+        and after.has_changed_hands(state, officer.college(), roll) {
+      result.has(roll)
+    }
+  }
+
+  roster.taken_over(officer.students(state))
 }
 
 fn rematch_files(edit state: State, officer: Officer, assessor: Assessor, taken_over: Set<Text>) {
