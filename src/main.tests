@@ -200,6 +200,23 @@ test "a file is never sent as a type that a browser would run" with scenarios {
   })
 }
 
+test "a roster with no students is refused, and every resume stays" with scenarios {
+  text = each("roll,name,email21CS001,Rahul Sharma,r@x.in", "roll,name", "roll,name\n,")
+  with_server(() => {
+    officer = add_college("nitt")
+    _ = put_roster(officer, "nitt", "21CS001,Rahul Sharma")
+    _ = upload(officer, "nitt", "Rahul Sharma.pdf")
+    refused = officer.put("/colleges/nitt/roster", text, :text)
+    expect refused.status() == 400 and refused.text_at("error") == "bad_roster"
+    expect add_recruiter().get("/colleges/nitt/resumes/21CS001").body == "Rahul Sharma.pdf"
+
+    // It's refused as a first roster too, but files can still come before one.
+    other = add_college("rvce")
+    expect other.put("/colleges/rvce/roster", text, :text).status() == 400
+    expect upload(other, "rvce", "Rahul Sharma.pdf").status() == 201
+  })
+}
+
 test "a new roster matches every file again" with scenarios {
   with_server(() => {
     officer = add_college("nitt")
