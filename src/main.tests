@@ -774,8 +774,9 @@ test "the server agrees with a plain model of two colleges" (steps: Steps) with 
       match step {
         :roster(class) => {
           rows = List.filled_by(class.size, at => "{roll_at(at)},{class[at].full_name}")
-          expect put_roster(officer, code, rows.join("\n")).status() == 200
-          college.class = class
+          expect put_roster(officer, code, rows.join("\n")).status()
+            == if class.is_empty() { 400 } else { 200 }
+          if not class.is_empty() { college.class = class }
         }
         :upload(paper) => college.upload(code, officer, paper, day, "file {number}")
         :edit_file(pick, change) => if not college.files.is_empty() {

@@ -224,6 +224,8 @@ const name_headings: List<Text> = ["studentname", "fullname", "name"]
 
 // Fails with a 400 that names the first bad line. No two of the students have the same key.
 pub fn read_csv(bytes: [u8]) -> List<Student> {
+  claim if succeeds { not result.is_empty() }
+
   text = bytes.utf8() else fail bad_roster("the roster must be a CSV file in UTF-8")
   read_rows(text) catch csv.ParseError(e) { fail bad_roster("line {e.line}: {e.kind.message()}") }
 }

@@ -93,6 +93,12 @@ pub State is saved_state.Stored {
 
     tx.guard_rule("a file is linked only to a student on its own college's roster", links_hold)
 
+    keeps_students = students.all_changes(before.students, ((college, _), _, row) => {
+      row is not none or students.count_under(college) > 0
+    })
+
+    tx.guard_rule("a college that has students is never left with none", keeps_students)
+
     keeps_roster = students.all_changes(before.students, (_, _, _) => false)
     keeps_decisions = files.all_changes(before.files, ((college, _), old_row, new_row) => {
       reader = private_rows.read_as(college)

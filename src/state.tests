@@ -2,6 +2,7 @@
 // would notice if a rule were weakened or removed.
 import server/attachments
 import ./filing { Filing }
+import ./matching { Assessor }
 import ./roster { Roster }
 
 fn om() -> Student { Student { roll: "1", name: "Om" } }
@@ -55,7 +56,23 @@ test "a file is linked only to a student on its own college's roster" {
     "otto",
     state => state.files.put(("rvce", "b"), Private("rvce", oms_file())),
   )
-  expect not is_allowed("olga", state => state.students.remove(("nitt", "1")))
+  expect not is_allowed("olga", state => {
+    state.students.put(("nitt", "2"), Private("nitt", om()))
+    state.students.remove(("nitt", "1"))
+  })
+}
+
+test "a college that has students is never left with none" {
+  has_newcomer = each(false, true)
+  allowed = is_allowed("olga", state => {
+    var waiting = oms_file()
+    waiting.filing.rematch(Assessor(Frozen.of(Roster([]))), Set())
+    state.files.put(("nitt", "a"), Private("nitt", waiting))
+    state.students.remove(("nitt", "1"))
+    if has_newcomer { state.students.put(("nitt", "2"), Private("nitt", om())) }
+  })
+
+  expect allowed == has_newcomer
 }
 
 test "a roster update changes no decision" {
