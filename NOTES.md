@@ -4,9 +4,6 @@
 - **Does a classmate's exact name contradict a roll number, if it also fits the holder?** Not here:
   `21CS007 Rahul Kumar` goes to 21CS007, Rahul Kumar Singh, though a classmate is just Rahul Kumar.
 - **Is `22CS101` the roll number 101?** It is here, though it may be another batch's or college's.
-- **Should a roster with no students be refused?** It's accepted. One that has lost its line breaks,
-  as with `curl -d`, can read as just a heading, and then empties the college. Sending it again
-  properly brings back every link except those that had followed a correction.
 - **Are officers trusted not to overload the service?** They are here. A roster of thousands of names
   that are anagrams of each other keeps other colleges' saves waiting for seconds at a time.
 - **Whose is `CS1 2.pdf`, if the roster has both CS1 and CS12?** Punctuation doesn't count in a roll
@@ -43,7 +40,7 @@
   decides, since a folder is uploaded in no useful order.
 - A roster is CSV in UTF-8 with a heading line. It needs a column called roll (or Roll No, USN or
   Reg No) and one called name (or Student Name or Full Name), and others are ignored. One bad line
-  refuses the whole roster, and the reply gives its number. A roster with no students is accepted.
+  refuses the whole roster, and the reply gives its number.
 - A roster's upload waits for every file to be matched, which takes over a minute for a full college
   with long names. After ten minutes it gets a 503, and the old roster stays.
 - Roll numbers are compared without case or punctuation, have to be unique that way, and need a digit.

@@ -1,4 +1,7 @@
-fn roster_of(rows: Str) -> Roster { Roster(roster.read_csv("roll,name\n{rows}")) }
+// No upload gives an empty roster, but a college starts with one, and older data may have one.
+fn roster_of(rows: Str) -> Roster {
+  if rows.is_empty() { Roster([]) } else { Roster(roster.read_csv("roll,name\n{rows}")) }
+}
 
 fn Filing.take_roster(edit self, earlier_rows: Str, rows: Str) {
   roster = roster_of(rows)

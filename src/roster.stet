@@ -227,7 +227,16 @@ pub fn read_csv(bytes: [u8]) -> List<Student> {
   claim if succeeds { not result.is_empty() }
 
   text = bytes.utf8() else fail bad_roster("the roster must be a CSV file in UTF-8")
-  read_rows(text) catch csv.ParseError(e) { fail bad_roster("line {e.line}: {e.kind.message()}") }
+  students = read_rows(text) catch csv.ParseError(e) {
+    fail bad_roster("line {e.line}: {e.kind.message()}")
+  }
+
+  // A file that has lost its line breaks can read as just a heading.
+  if students.is_empty() {
+    fail bad_roster("the roster has no students below its first line")
+  }
+
+  students
 }
 
 fn read_rows(text: Str) -> List<Student> {

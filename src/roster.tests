@@ -12,11 +12,11 @@ test "a spreadsheet's roster is read, whatever else is in it" {
   ]
 
   expect read_csv("USN;Student Name\n1;Om") == [Student { roll: "1", name: "Om" }]
-  expect read_csv("roll,name\n").is_empty()
 }
 
 test "a bad roster is refused with its line" {
   expect refusal("") == "the first line needs a column called roll"
+  expect refusal("roll,name\n") == "the roster has no students below its first line"
   expect refusal("roll,email\n") == "the first line needs a column called name"
   expect refusal("roll,name\n21CS1,A\n21-cs-1,B") == "line 3: the roll number is also on line 2"
   expect refusal("roll,name\nRahul,21CS1") == "line 2: the roll number needs a digit"
