@@ -1,21 +1,7 @@
 # Notes
 
 ## Open questions about the spec
-- **Does a classmate's exact name contradict a roll number, if it also fits the holder?** Not here:
-  `21CS007 Rahul Kumar` goes to 21CS007, Rahul Kumar Singh, though a classmate is just Rahul Kumar.
-- **Is `22CS101` the roll number 101?** It is here, though it may be another batch's or college's.
-- **Are officers trusted not to overload the service?** They are here. A roster of thousands of names
-  that are anagrams of each other keeps other colleges' saves waiting for seconds at a time.
-- **Whose is `CS1 2.pdf`, if the roster has both CS1 and CS12?** Punctuation doesn't count in a roll
-  number, so it reads as CS12, but it may well be CS1's second file. Here it waits in review, unless
-  it also has some of CS12's name.
-- **What if a classmate who has exactly the chosen name moves into the roll number?** Say that the
-  chosen Rahul Kumar was corrected to Rahul Kumar Singh, and another Rahul Kumar then takes his
-  number. A classmate's name makes a file wait, but the chosen name ends any wait. Here the chosen
-  name wins, as it does for any namesake.
-- **Does it count if the part that's replaced was added after the officer chose?** It does here. If
-  the chosen Priya becomes Priya Nair and then Priya Menon, the file waits, though either name alone
-  would be a correction of Priya.
+None.
 
 ## Rules that must always hold
 1. A file is linked automatically only when one student has 50 points and leads every other by 15.
@@ -41,8 +27,8 @@
 - A roster is CSV in UTF-8 with a heading line. It needs a column called roll (or Roll No, USN or
   Reg No) and one called name (or Student Name or Full Name), and others are ignored. One bad line
   refuses the whole roster, and the reply gives its number.
-- A roster's upload waits for every file to be matched, which takes over a minute for a full college
-  with long names. After ten minutes it gets a 503, and the old roster stays.
+- A roster's upload waits for every file to be matched, which takes a minute or two for a full
+  college with long names. After ten minutes it gets a 503, and the old roster stays.
 - Roll numbers are compared without case or punctuation, have to be unique that way, and need a digit.
 - A roster has at most 5,000 students and 5 MiB. A roll number has at most 40 bytes, and a name 200
   bytes and 12 parts.
@@ -61,8 +47,7 @@
   one or has three or more digits, as a phone number does. Years, dates and the end of the leading
   student's own roll number don't. Other numbers of one or two digits are ignored.
 - A roll number that's all digits and is under 100, is written in pieces, or reads as a year or a
-  date doesn't link a file without some of the name. Nor does one that could be a classmate's with
-  something after it, as `CS1 2` could when the roster has both CS1 and CS12.
+  date doesn't link a file without some of the name.
 - A number under 100 is a guess however it's written, so 007, `(12)` and `1 2` are. The end of a
   longer roll number isn't, however short, so `Priya 7` can go to roll number 17 if nobody has 7.
 - A word beside a roll number that's neither the student's name nor a known word such as "resume"
