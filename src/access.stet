@@ -54,12 +54,6 @@ pub fn Officer.students(self, state: State) -> List<Student> {
 
   var students = List<Student>()
   for row in state.students.all().under(@college()) {
-    invariant if state.has_true_keys() {
-      every student in students {
-        student.key() returns _ and state.student(@college(), student.key()) == some(student)
-      }
-    }
-
     invariant every key: Text {
       if state.students.row((@college(), key)) is not none
           and _rest.rows_left().get((@college(), key)) is none {

@@ -158,8 +158,6 @@ pub fn read(filename: Str, roster: Roster) -> Clues {
   pieces = pieces_of(filename)
   var start = 0, at = 0
   while at < pieces.size {
-    invariant 0 <= start <= at <= pieces.size
-    invariant every roll in clues.rolls { roster.find(roll.key) is not none }
     invariant every done in 0..at {
       if has_roll_at(pieces, done, roster) {
         clues.rolls.any(roll => is_written_over(roll.key, pieces, done))
@@ -175,7 +173,6 @@ pub fn read(filename: Str, roster: Roster) -> Clues {
       continue
     }
 
-    prove pieces[at..][..size] == pieces[at..at + size]
     clues.add_roll(pieces[at..at + size], roster)
     prove every inside in at..at + size {
       clues.rolls.any(roll => is_written_over(roll.key, pieces, inside))
