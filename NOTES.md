@@ -1,7 +1,12 @@
 # Notes
 
 ## Open questions about the spec
-None.
+- Does a student "have" an address that's on a classmate's row too? It's taken that they don't, since
+  it belongs to neither. So a link doesn't remember it, it doesn't stop a link from following its
+  student's other address, and gaining one doesn't count as `changed`.
+- A link has followed its student to another roll number, and the next roster has none of its
+  addresses. May it go back to a corrected name under the chosen number? It's taken that it may not,
+  since that could be a classmate (rule 7). As after a wait, only the chosen name gets it.
 
 ## Rules that must always hold
 1. A file is linked automatically only when one student has 50 points and leads every other by 15.
@@ -18,6 +23,14 @@ None.
    another roll number.
 8. A guess never supplies the lead that links a file automatically.
 9. A file that README.md's list marks as not a resume reaches a recruiter only by an officer's decision.
+10. A file sent from a student's address is never linked automatically to anyone else.
+11. A sender never overrides an officer's decision, nor links a file that isn't a resume or whose roll
+    number contradicts its name.
+12. An address counts only in its own college, and the recruiters' routes never show one.
+13. Once a file has a sender, that never changes.
+14. While an address that an officer's link remembers belongs to a student under another roll number,
+    the file is linked to that student or waits. It's linked just if they have the chosen name and
+    nobody else has one of those addresses.
 
 ## Other rules
 - The service belongs to one firm. Its admin adds the colleges, the recruiters, who see every
@@ -25,8 +38,11 @@ None.
 - A later day's upload is a newer revision than an earlier day's "final". Within one day the filename
   decides, since a folder is uploaded in no useful order.
 - A roster is CSV in UTF-8 with a heading line. It needs a column called roll (or Roll No, USN or
-  Reg No) and one called name (or Student Name or Full Name), and others are ignored. One bad line
-  refuses the whole roster, and the reply gives its number.
+  Reg No) and one called name (or Student Name or Full Name). Others are ignored unless they give
+  addresses. One bad line refuses the whole roster, and the reply gives its number.
+- A student counts as `changed` if their `emails` differ, even just in order, or because a classmate's
+  row now has one of them. A cell with two addresses in it gives neither.
+- Any Unicode white space counts as a space in an address, and its 254 bytes are counted in lower case.
 - A roster's upload waits for every file to be matched, which takes a minute or two for a full
   college with long names. After ten minutes it gets a 503, and the old roster stays.
 - Roll numbers are compared without case or punctuation, have to be unique that way, and need a digit.
@@ -35,7 +51,14 @@ None.
 - A file has 1 byte to 10 MiB, and its name at most 255 bytes. A college has at most 10,000 files and
   20 GiB. Any type of file is taken, and files may come before the roster.
 - A file with the same name and content as one that the college has isn't added again. The reply is
-  200 with the earlier file, whose decision and time of upload stay as they were.
+  200 with the earlier file, whose decision and time of upload stay as they were. If it had no sender,
+  it gains this one and is matched again.
+- A number that may be a count is still another student's roll number, so a student's `Resume 2.pdf`
+  waits as `sender_disagrees` if a classmate has the roll number 2.
+- A link remembers only the addresses that its student had then. To give an older link the ones that
+  they have now, an officer links the file again.
+- A student's `waiting` counts the files that they sent, whoever those name, including any that wait
+  as `student_gone`.
 - A typo is a letter that's added, dropped, changed or swapped, and not the first. A name part may
   have one from five letters on, and two from nine.
 - Where Md or Kr could be a short form or two initials, it's whichever leaves less of the two names
@@ -67,7 +90,7 @@ None.
 - Accents don't make two names different, but a space or a number does. Saikrishna for Sai Krishna
   is a correction, and so is Amit Kumar 2 for Amit Kumar 1, unless that was a classmate's name.
 - A stored file is matched again at its college's next roster upload, even if the roster is the
-  same. Until then it keeps its last result.
+  same, or when it gains a sender. Until then it keeps its last result.
 - If two officers decide the same file, the later decision stands. Deleting a file deletes its decision.
 - A student whose only files are doubtful or rejected counts as having none.
 - A recruiter's download is named for the student, and keeps its extension only if that's of a
