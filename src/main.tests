@@ -434,7 +434,7 @@ test "revisions are grouped, and students with none are listed" with scenarios {
     missing = officer.get("/colleges/nitt/students?missing=true")
     expect missing.int_at("students.size") == 2 and not missing.contains("Rahul")
     expect officer.get("/colleges/nitt/students?missing=false").json_at("students")
-      == `[{"roll":"21CS001","name":"Rahul Sharma","revisions":2}]`
+      == `[{"roll":"21CS001","name":"Rahul Sharma","revisions":2,"emails":[]}]`
     expect officer.get("/colleges/nitt/students/21CS099").status() == 404
   })
 }
@@ -563,6 +563,66 @@ test "of revisions that are otherwise alike, the last to come is current" with s
       _ = upload(officer, "nitt", "Rahul Sharma.pdf", "revision {number}")
       expect officer.get("/colleges/nitt/resumes/21CS001").body == "revision {number}"
     }
+  })
+}
+
+const mail_rows = """
+  21CS001,Priya Nair,p1@c.in,priya@g.com
+  21CS002,Priya Nair,P2@C.in,NA
+  21CS003,Rahul Kumar Singh,rks@c.in,home@g.com
+  21CS004,Rahul Kumar,rk@c.in,home@g.com
+  """
+
+// The same students, with no addresses.
+const plain_rows = """
+  21CS001,Priya Nair
+  21CS002,Priya Nair
+  21CS003,Rahul Kumar Singh
+  21CS004,Rahul Kumar
+  """
+
+fn put_mail_roster(officer: TestClient, rows: Str, college: Str = "nitt") -> Reply {
+  text = "Roll No,Name,Email ID,Personal E-mail\n{rows}"
+  reply = officer.put("/colleges/{college}/roster", text, :text)
+  expect reply.status() == 200
+  reply
+}
+
+// Adds the college nitt, with `mail_rows`, and returns its officer.
+fn add_mail_class() -> TestClient {
+  officer = add_college("nitt")
+  _ = put_mail_roster(officer, mail_rows)
+  officer
+}
+
+test "a student is shown with the addresses that belong to them" with scenarios {
+  with_server(() => {
+    officer = add_mail_class()
+    listed = officer.get("/colleges/nitt/students")
+    for at, emails in [`["p1@c.in","priya@g.com"]`, `["p2@c.in"]`, `["rks@c.in"]`, `["rk@c.in"]`] {
+      expect listed.json_at("students.{at}.emails") == emails
+      expect officer.get("/colleges/nitt/students/21CS00{at + 1}").json_at("emails") == emails
+    }
+
+    expect upload(officer, "nitt", "21CS002.pdf").json_at("student")
+      == `{"roll":"21CS002","name":"Priya Nair"}`
+  })
+}
+
+test "a student whose addresses changed counts as changed" with scenarios {
+  (before, after, changed) = each(
+    ("P2@C.in,NA", "p2@c.in,", 0),
+    ("P2@C.in,NA", "p2@c.in,home@g.com", 0),
+    ("P2@C.in,NA", "p2@c.in,nair@g.com", 1),
+    ("P2@C.in,NA", "p2@c.in,priya@g.com", 1),
+    ("rk@c.in,home@g.com", "NA,NA", 2),
+  )
+
+  with_server(() => {
+    officer = add_mail_class()
+    expect put_mail_roster(officer, mail_rows.replace(before, after)).int_at("changed") == changed
+    expect put_roster(officer, "nitt", plain_rows).status() == 200
+    expect officer.get("/colleges/nitt/students/21CS001").json_at("emails") == "[]"
   })
 }
 

@@ -3,6 +3,8 @@ import csv
 import error
 import json { Json }
 import unicode
+import server/store
+import ./addresses { Address }
 import ./names
 import ./words { Word }
 
@@ -13,9 +15,11 @@ const max_name_parts = 12
 const max_columns = 200
 const max_heading_bytes = 200
 
-// Both fields are as the roster spells them.
-pub data Student { roll: Text, name: Text }
-pub Student is Json
+// The roll number and the name are as the roster spells them. `emails` has the addresses that are
+// on this student's row and on no other. A reply that should show them has to list them itself.
+pub data Student { roll: Text, name: Text, emails: List<Address> = [] }
+pub Student is Json { skip emails }
+pub Student is store.Row
 
 pub fn Student.key(self) -> Text { words.roll_key(@roll) }
 
@@ -222,7 +226,7 @@ const roll_headings: List<Text> = [
 
 const name_headings: List<Text> = ["studentname", "fullname", "name"]
 
-// Fails with a 400 that names the first bad line. No two of the students have the same key.
+// Fails with a 400 that names the first bad line. No two students have the same key or address.
 pub fn read_csv(bytes: [u8]) -> List<Student> {
   claim if succeeds { not result.is_empty() }
 
@@ -252,6 +256,7 @@ fn read_rows(text: Str) -> List<Student> {
     fail csv.ParseError { line: rows.line, kind: :duplicate_column }
   }
 
+  mail_columns = find_mail_columns(headings)
   var students = List<Student>(), line_of_key = Map<Text, Int>()
   while rows.next() {
     if rows.row.size != headings.size {
@@ -263,6 +268,7 @@ fn read_rows(text: Str) -> List<Student> {
     student = Student {
       roll: unicode.trim(rows.row[roll_column]),
       name: unicode.trim(rows.row[name_column]),
+      emails: Set.of(mail_columns.filter_map(at => Address.read(rows.row[at]))).keys(),
     }
 
     if fault_of(student) is some(fault) { fail bad_roster("line {rows.line}: {fault}") }
@@ -278,7 +284,27 @@ fn read_rows(text: Str) -> List<Student> {
     students.push(student)
   }
 
+  drop_shared_addresses(edit students)
   students
+}
+
+// An address on two students' rows belongs to neither.
+fn drop_shared_addresses(edit students: [Student]) {
+  var row_counts = Map<Address, Int>()
+  for student in students {
+    for address in student.emails { row_counts.increment(address) }
+  }
+
+  for edit student in students { student.emails.retain(address => row_counts[address] == 1) }
+}
+
+fn find_mail_columns(headings: [Text]) -> List<Size> {
+  var columns = List<Size>()
+  for at, heading in headings {
+    if heading.lower_ascii().contains("mail") { columns.push(at) }
+  }
+
+  columns
 }
 
 fn find_column(headings: [Text], wanted: [Text]) -> Int? {

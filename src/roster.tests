@@ -63,3 +63,38 @@ test "a roster is refused if it's unclear which cell is the roll number or the n
   expect refusal("roll,name,branch\n{row}")
     == "line 2: a row has a different number of cells than the header"
 }
+
+// Each student's addresses, with a space between them.
+fn emails_in(text: Str) -> List<Text> {
+  read_csv(text).map(student => student.emails.map(address => "{address}").join(" "))
+}
+
+test "every column with mail in its heading gives addresses" {
+  heading = each("Email ID", "Personal E-mail", "GMAIL", "mail", "{"long ".repeat(50)}Mail")
+  expect emails_in("{heading},roll,name,contact,{heading}\nZ@c.in,1,Om,x@c.in, a@g.com")
+    == ["z@c.in a@g.com"]
+}
+
+test "a cell that isn't an address is ignored" {
+  cell = each("NA", "", "a@c.in b@c.in", "\"a@c.in,b@c.in\"", "{"a".repeat(253)}@c")
+  expect emails_in("roll,name,mail,mail\n1,Om,{cell},om@c.in") == ["om@c.in"]
+}
+
+type Cell = Int where 0 <= it <= 5
+type Rows = List<[(Cell, Bool); 3]> where 1 <= it.size <= 4
+
+test "a student has the addresses on just their row, in order and once each" (rows: Rows) {
+  var text = "roll,name,mail,mail,mail", expected = List<Text>()
+  for at, row in rows {
+    cells = row.map(((cell, is_capital)) => if is_capital { "A{cell}@C" } else { "a{cell}@c" })
+    text.add("\n{at},Om,{cells.join(",")}")
+    var own = List<Text>()
+    for (cell, _) in row {
+      if rows.count(other => other.any(it => it.0 == cell)) == 1 { own.push_unique("a{cell}@c") }
+    }
+
+    expected.push(own.join(" "))
+  }
+
+  expect emails_in(text) == expected
+}

@@ -6,6 +6,7 @@ import server/http { Request, Response, SignedIn }
 import server/private_rows { Private }
 import server/verbs { Verbs }
 import ./access { Officer }
+import ./addresses { Address }
 import ./clues { Marks }
 import ./matching { Assessor }
 import ./paging
@@ -164,7 +165,7 @@ fn replace_students(edit state: State, officer: Officer, roster: Roster) -> Rost
   change
 }
 
-data StudentSummary { roll: Text, name: Text, revisions: Int }
+data StudentSummary { roll: Text, name: Text, revisions: Int, emails: List<Address> }
 data StudentList { students: List<StudentSummary>, next: Text? }
 StudentList is Json { writes_null = true }
 
@@ -183,8 +184,8 @@ fn list(
     page = rows.page<StudentSummary>(wanted.from, wanted.limit, (key, stored) => {
       count = state.files.count_by(it => it.student, key)
       if wanted.missing is some(is_missing) and is_missing != (count == 0) { return none }
-      Student { roll, name } = officer.open(stored)
-      StudentSummary { roll, name, revisions: count }
+      Student { roll, name, emails } = officer.open(stored)
+      StudentSummary { roll, name, revisions: count, emails }
     })
 
     StudentList { students: page.items, next: page.next }
@@ -192,7 +193,13 @@ fn list(
 }
 
 data RevisionView { id: Text, filename: Text, uploaded_at: Moment, is_current: Bool, marks: Marks }
-data StudentView is Json { roll: Text, name: Text, revisions: List<RevisionView> }
+
+data StudentView is Json {
+  roll: Text,
+  name: Text,
+  revisions: List<RevisionView>,
+  emails: List<Address>,
+}
 
 fn show(caller: SignedIn<Text>, request: Request, college: Str, roll: Str) -> StudentView {
   database.read(request, state => {
@@ -211,6 +218,7 @@ fn show(caller: SignedIn<Text>, request: Request, college: Str, roll: Str) -> St
         is_current: current_id == some(revision.id),
         marks: revision.upload.filing.assessment.marks,
       }),
+      emails: student.emails,
     }
   })
 }
