@@ -85,6 +85,11 @@ pub fn Officer.revisions(self, state: State, student: Str) -> List<Revision> {
   linked_files(state, @reader, student)
 }
 
+// How many of the files that came from a student's addresses are in review.
+pub fn Officer.waiting_count(self, state: State, student: Student) -> Int {
+  student.emails.sum(address => state.files.count_by(it => it.waiting, @key(Str(address))))
+}
+
 // The right to read one college's current resumes, and nothing else of it. The college's own
 // officers and the admin have it too.
 pub check Recruiter { reader: Reader }

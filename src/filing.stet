@@ -1,5 +1,6 @@
 // Where a file stands: what the matcher made of its name, and what an officer decided.
 import server/store
+import ./addresses { Address }
 import ./matching { Assessment, Assessor, Doubt }
 import ./names
 import ./roster { Entry, Roster, Student }
@@ -15,16 +16,22 @@ pub type Filing {
   pub readonly assessment: Assessment,  // against the college's current roster
   pub readonly decision: Decision? = none,
   pub readonly is_student_gone: Bool = false,  // That roster lacks the student that was chosen.
+  pub readonly sender: Address? = none,
 }
 
 pub Filing is store.Row
 pub Filing is Equal
 
-pub fn Filing.new(filename: Str, roster: Roster) -> Filing {
+pub fn Filing.new(filename: Str, roster: Roster, sender: Address? = none) -> Filing {
   claim result.filename == filename and result.assessment.is_of(filename, roster)
-  claim result.decision is none
+  claim result.decision is none and result.sender == sender
 
-  Filing { filename, assessment: matching.assess(filename, roster) }
+  Filing { filename, sender, assessment: matching.assess(filename, roster) }
+}
+
+// The file has been sent again. Its first sender stays.
+pub fn Filing.add_sender(edit self, sender: Address) {
+  if @sender is none { @sender = sender }
 }
 
 // The key of the student that the file is linked to.

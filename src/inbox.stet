@@ -1,6 +1,7 @@
 // The routes by which an officer uploads files and looks through them.
 import error
 import json { Json }
+import unicode
 import server/attachments
 import server/http { Request, Response, SignedIn }
 import server/private_rows { Private }
@@ -8,6 +9,7 @@ import server/rules
 import server/saved_state { Tx }
 import server/verbs { Verbs }
 import ./access { Officer }
+import ./addresses { Address }
 import ./explanation { Candidate }
 import ./filing { Decision, Filing, Status }
 import ./matching { Doubt }
@@ -42,6 +44,7 @@ pub fn add_routes(edit router: http.Router<Text>) {
 pub data FileView {
   id: Text,
   filename: Text,
+  sender: Address?,
   bytes: Int,
   uploaded_at: Moment,
   status: Status,
@@ -62,6 +65,7 @@ pub fn view(id: Str, upload: Upload, roster: Roster) -> FileView {
   FileView {
     id,
     filename: filing.filename,
+    sender: filing.sender,
     bytes: upload.content.blob.size,
     uploaded_at: upload.uploaded_at,
     status: filing.status(),
@@ -84,7 +88,13 @@ fn view_decision(decision: Decision) -> DecisionView {
 }
 
 type Filename = Text where not it.is_blank() and it.size <= 255, "must be 1 to 255 bytes"
-data NewFile is http.Query { name: Filename }
+data NewFile is http.Query { name: Filename, sender: Text = "" }
+
+fn read_sender(text: Str) -> Address? {
+  if unicode.trim(text).is_empty() { return none }
+  Address.read(text)
+    else fail error.bad_request("the sender must be one email address", code: "bad_sender")
+}
 
 fn receive(
   caller: SignedIn<Text>,
@@ -93,6 +103,7 @@ fn receive(
   college: Str,
   new: NewFile,
 ) {
+  sender = read_sender(new.sender)
   attachments.receive(
     request,
     rules.caller(caller),
@@ -103,7 +114,7 @@ fn receive(
     (state, tx) => access.officer(state, tx.user_id, college).college(),
     (state, tx, content) => {
       officer = access.officer(state, tx.user_id, college)
-      add_file(edit state, edit tx, officer, new.name, content)
+      add_file(edit state, edit tx, officer, new.name, sender, content)
     },
   )
 }
@@ -114,6 +125,7 @@ fn add_file(
   edit tx: Tx,
   officer: Officer,
   filename: Str,
+  sender: Address?,
   content: attachments.File,
 ) -> Response {
   if content.blob.size == 0 {
@@ -125,7 +137,13 @@ fn add_file(
   // Sending a whole folder again adds only what's new, and undoes no decision.
   same_file = (officer.college(), content.sha256, filename)
   if state.files.find(it => it.content, same_file) is some(((_, id), stored)) {
-    return http.json_of(200, view(id, officer.open(stored), roster))
+    var earlier = copy officer.open(stored)
+    if sender is some(address) { earlier.filing.add_sender(address) }
+    if earlier != officer.open(stored) {
+      state.files.put(officer.key(id), Private(officer.college(), earlier))
+    }
+
+    return http.json_of(200, view(id, earlier, roster))
   }
 
   if state.files.count_under(officer.college()) >= max_files_per_college {
@@ -136,7 +154,7 @@ fn add_file(
   }
 
   id = tx.new_id()
-  upload = Upload { filing: Filing(filename, roster), content, uploaded_at: tx.now }
+  upload = Upload { filing: Filing(filename, roster, sender), content, uploaded_at: tx.now }
   state.files.insert(officer.key(id), Private(officer.college(), upload))
   http.json_of(201, view(id, upload, roster))
 }

@@ -434,7 +434,7 @@ test "revisions are grouped, and students with none are listed" with scenarios {
     missing = officer.get("/colleges/nitt/students?missing=true")
     expect missing.int_at("students.size") == 2 and not missing.contains("Rahul")
     expect officer.get("/colleges/nitt/students?missing=false").json_at("students")
-      == `[{"roll":"21CS001","name":"Rahul Sharma","revisions":2,"emails":[]}]`
+      == `[{"roll":"21CS001","name":"Rahul Sharma","revisions":2,"emails":[],"waiting":0}]`
     expect officer.get("/colleges/nitt/students/21CS099").status() == 404
   })
 }
@@ -623,6 +623,78 @@ test "a student whose addresses changed counts as changed" with scenarios {
     expect put_mail_roster(officer, mail_rows.replace(before, after)).int_at("changed") == changed
     expect put_roster(officer, "nitt", plain_rows).status() == 200
     expect officer.get("/colleges/nitt/students/21CS001").json_at("emails") == "[]"
+  })
+}
+
+// Unless it's given, a file's content is its name.
+fn send(
+  officer: TestClient,
+  filename: Str,
+  sender: Str,
+  content: Str? = none,
+  college: Str = "nitt",
+) -> Reply {
+  query = "name={filename.percent_encode()}&sender={sender.percent_encode()}"
+  officer.call_with_bytes("POST", "/colleges/{college}/files?{query}", content else filename)
+}
+
+test "a sender has to be an address or blank" with scenarios {
+  with_server(() => {
+    officer = add_mail_class()
+    for sender in ["priya", "a@b@c.in", "a b@c.in", "{"a".repeat(253)}@c"] {
+      refused = send(officer, "Resume.pdf", sender)
+      expect refused.status() == 400 and refused.text_at("error") == "bad_sender"
+    }
+
+    expect officer.get("/colleges/nitt/files").int_at("files.size") == 0
+    for blank in ["", " ", "\u{a0}"] {
+      sent = send(officer, "Resume.pdf", blank, "from {blank}")
+      expect sent.status() == 201 and not sent.contains("sender")
+    }
+
+    expect send(officer, "Resume.pdf", " PRIYA+cv@g.com ").text_at("sender") == "priya+cv@g.com"
+  })
+}
+
+test "of two senders of one file at once, one stays, and both are told which" with scenarios {
+  was_there = each(false, true)
+  with_server(() => {
+    officer = add_mail_class()
+    if was_there { _ = upload(officer, "nitt", "Resume.pdf") }
+    replies = simulate(
+      only: [],
+      () => tasks.map_index(2, at => send(officer, "Resume.pdf", "p{at + 1}@c.in")),
+    )
+
+    kept = officer.get(file_path(replies[0]))
+    expect kept.text_at("sender") is "p1@c.in" | "p2@c.in"
+    for reply in replies { expect reply.body == kept.body }
+  })
+}
+
+fn waiting_of(officer: TestClient, roll: Str) -> Int {
+  officer.get("/colleges/nitt/students/{roll}").int_at("waiting")
+}
+
+test "a student's waiting files are those in review from any of their addresses" with scenarios {
+  with_server(() => {
+    (officer, other) = (add_mail_class(), add_college("rvce"))
+    _ = send(other, "._Resume.pdf", "p1@c.in", college: "rvce")
+    senders: List<Str> = ["p1@c.in", "p1@c.in", "priya@g.com", "priya@g.com", "home@g.com"]
+    paths = List.filled_by(5, at => file_path(send(officer, "._Resume.pdf", senders[at], "{at}")))
+    expect officer.get("/colleges/nitt/students").int_at("students.0.waiting") == 4
+    expect waiting_of(officer, "21CS003") == 0
+
+    _ = link(officer, paths[0], "21CS004")
+    _ = reject(officer, paths[1])
+    _ = officer.delete(paths[2])
+    expect waiting_of(officer, "21CS001") == 1
+
+    // The first file's student leaves, and home@g.com is now just one student's.
+    _ = put_mail_roster(officer, mail_rows.lines()[..3].join("\n"))
+    kill()
+    start([])
+    expect waiting_of(officer, "21CS001") == 2 and waiting_of(officer, "21CS003") == 1
   })
 }
 

@@ -42,6 +42,7 @@ pub data FileIndexes {
   // the college, and the key of the student that it's linked to
   student: store.Index<(Text, Text)>,
   content: store.Index<(Text, Text, Text)>,  // the college, the hash and the filename
+  waiting: store.Index<(Text, Text)>,  // the college and the sender, of a file that's in review
 }
 
 pub FileIndexes is store.Indexes<(Text, Text), Private<Upload>> {
@@ -49,6 +50,9 @@ pub FileIndexes is store.Indexes<(Text, Text), Private<Upload>> {
     upload = stored.read_for_index(@student)
     if upload.filing.student() is some(student) { @student.add((key.0, student)) }
     @content.add_unique((key.0, upload.content.sha256, upload.filing.filename))
+    if upload.filing.sender is some(sender) and upload.filing.status() is :review {
+      @waiting.add((key.0, Text(sender)))
+    }
   }
 }
 
@@ -121,6 +125,15 @@ pub State is saved_state.Stored {
     kept_files =
       tx.keeps_rule("a file is never overwritten, or lost to a roster update", keeps_files)
     proved require kept_files
+
+    keeps_senders = files.all_changes(before.files, ((college, _), old_row, new_row) => {
+      reader = private_rows.read_as(college)
+      first = old_row?.read(reader)?.filing.sender
+      first is none or new_row is none or new_row?.read(reader)?.filing.sender == first
+    })
+
+    kept_senders = tx.keeps_rule("a file's first sender stays", keeps_senders)
+    proved require kept_senders
 
     // These would take too long to check at each change, so they're only proved.
     if not tx.skips_proof {

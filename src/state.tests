@@ -1,6 +1,7 @@
 // These tests break each rule in `State.rules` on purpose. The routes never do, so nothing else
 // would notice if a rule were weakened or removed.
 import server/attachments
+import ./addresses { Address }
 import ./filing { Filing }
 import ./matching { Assessor }
 import ./roster { Roster }
@@ -8,9 +9,9 @@ import ./roster { Roster }
 fn om() -> Student { Student { roll: "1", name: "Om" } }
 
 // A file that an officer has linked to Om.
-fn oms_file() -> Upload {
+fn oms_file(sender: Str = "om@c.in") -> Upload {
   roster = Roster([om()])
-  var filing = Filing("cv.pdf", roster)
+  var filing = Filing("cv.pdf", roster, Address.read(sender))
   filing.link(roster.entries[0], "olga", Moment.epoch())
   Upload { filing, content: attachments.fake_file(), uploaded_at: Moment.epoch() }
 }
@@ -90,7 +91,11 @@ test "a roster update changes no decision" {
 }
 
 test "a file is never overwritten, or lost to a roster update" {
-  renamed = Upload { ..oms_file(), filing: Filing("other.pdf", Roster([])) }
+  renamed = Upload {
+    ..oms_file(),
+    filing: Filing("other.pdf", Roster([]), Address.read("om@c.in")),
+  }
+
   redated = Upload { ..oms_file(), uploaded_at: Moment.epoch() + 1s }
   refilled = Upload { ..oms_file(), content: attachments.fake_file("other") }
   for upload in [renamed, redated, refilled] {
@@ -105,4 +110,16 @@ test "a file is never overwritten, or lost to a roster update" {
   })
 
   expect allowed == not changes_roster
+}
+
+test "a file's first sender stays" {
+  sender = each("om@c.in", "anu@c.in", "")
+  expect is_allowed("olga", state => {
+    state.files.put(("nitt", "a"), Private("nitt", oms_file(sender)))
+  }) == (sender == "om@c.in")
+
+  expect is_allowed("olga", state => {
+    filing = Filing("scan.pdf", Roster([]), Address.read(sender))
+    state.files.put(("nitt", "undecided"), Private("nitt", Upload { ..oms_file(), filing }))
+  })
 }

@@ -104,7 +104,8 @@ spec fn is_rematched(
   upload = after else return false
   if not upload.is_same_file(old_upload) { return false }
   (was, now) = (old_upload.filing, upload.filing)
-  if now.decision != was.decision or not now.assessment.is_of(now.filename, roster) { return false }
+  if now.decision != was.decision or now.sender != was.sender { return false }
+  if not now.assessment.is_of(now.filename, roster) { return false }
   some(:link(key, chosen)) = now.decision?.ruling else return true
   holder = roster.find(key)?.student
   needs_chosen_name = now.student() is not none and (was.is_student_gone or taken_over.has(key))
@@ -165,7 +166,7 @@ fn replace_students(edit state: State, officer: Officer, roster: Roster) -> Rost
   change
 }
 
-data StudentSummary { roll: Text, name: Text, revisions: Int, emails: List<Address> }
+data StudentSummary { roll: Text, name: Text, revisions: Int, emails: List<Address>, waiting: Int }
 data StudentList { students: List<StudentSummary>, next: Text? }
 StudentList is Json { writes_null = true }
 
@@ -184,8 +185,14 @@ fn list(
     page = rows.page<StudentSummary>(wanted.from, wanted.limit, (key, stored) => {
       count = state.files.count_by(it => it.student, key)
       if wanted.missing is some(is_missing) and is_missing != (count == 0) { return none }
-      Student { roll, name, emails } = officer.open(stored)
-      StudentSummary { roll, name, revisions: count, emails }
+      student = officer.open(stored)
+      StudentSummary {
+        roll: student.roll,
+        name: student.name,
+        revisions: count,
+        emails: student.emails,
+        waiting: officer.waiting_count(state, student),
+      }
     })
 
     StudentList { students: page.items, next: page.next }
@@ -199,6 +206,7 @@ data StudentView is Json {
   name: Text,
   revisions: List<RevisionView>,
   emails: List<Address>,
+  waiting: Int,
 }
 
 fn show(caller: SignedIn<Text>, request: Request, college: Str, roll: Str) -> StudentView {
@@ -219,6 +227,7 @@ fn show(caller: SignedIn<Text>, request: Request, college: Str, roll: Str) -> St
         marks: revision.upload.filing.assessment.marks,
       }),
       emails: student.emails,
+      waiting: officer.waiting_count(state, student),
     }
   })
 }
