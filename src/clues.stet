@@ -1,5 +1,6 @@
 // Reads a filename as roll numbers, name words and marks of a revision.
 import unicode
+import ./addresses { Address }
 import ./papers { Paper }
 import ./roster { Likeness, Roster }
 import ./words { Piece, Word }
@@ -13,7 +14,17 @@ pub data Clues {
   marks: Marks = Marks {},
   papers: List<Paper> = [],  // what the filename calls the file
   is_side_file: Bool = false,
+  sender: SenderClue? = none,  // `read` leaves this out, since it isn't in the filename.
 }
+
+// The address that a file came from, and the key of the student that it belongs to.
+pub data SenderClue { address: Address, key: Text }
+
+pub fn Clues.with_sender(take self, address: Address, key: Str) -> Clues {
+  Clues { ..self, sender: SenderClue { address, key } }
+}
+
+pub fn Clues.is_from(self, key: Str) -> Bool { @sender is some(sender) and sender.key == key }
 
 pub fn Clues.is_not_a_resume(self) -> Bool {
   @is_side_file or (@papers.has(:other) and not @papers.has(:resume))
@@ -25,6 +36,7 @@ pub spec fn Clues.is_part_of(self, whole: Clues) -> Bool {
     and (every word in @words { whole.words.has(word) })
     and @strays == whole.strays
     and @lookalikes == whole.lookalikes
+    and @sender == whole.sender
 }
 
 // A roll number that's on the roster. It's weak if it could as well be a count, a year or a date,

@@ -6,6 +6,7 @@ import ./roster { Entry }
 import ./words { Word, short_form_at }
 
 pub table Kind    | points: Int | meaning: Str {
+  sender          | 100         | "The file came from the student's address."
   roll            | 100         | "The filename has the student's roll number."
   weak_roll       | 40          | "This is the student's roll number, but could be a count or a date."
   roll_ending     | 20          | "This is the end of the student's roll number."
@@ -27,16 +28,16 @@ pub table Kind    | points: Int | meaning: Str {
 }
 
 pub fn Kind.name_points(self) -> Int {
-  if self is :roll | :weak_roll | :roll_ending { 0 } else { @points }
+  if self is :sender | :roll | :weak_roll | :roll_ending { 0 } else { @points }
 }
 
 // Either text is empty if the finding is about the other alone.
 pub data Finding { kind: Kind, in_filename: Str = "", in_roster: Str = "" }
 
-// Empty if the filename has nothing in common with the student.
+// Empty if the filename has nothing in common with the student, and they didn't send it.
 pub fn findings(clues: Clues, entry: Entry) -> List<Finding> {
-  // Beside the student's roll number, a name that contradicts theirs is always a clash.
-  claim if clues.rolls.any(roll => roll.key == entry.key)
+  // Beside the student's roll number or address, a name that contradicts theirs is always a clash.
+  claim if (clues.rolls.any(roll => roll.key == entry.key) or clues.is_from(entry.key))
       and contradicts(clues.words, entry.parts) {
     result.any(finding => finding.kind is :clash)
   }
@@ -45,6 +46,10 @@ pub fn findings(clues: Clues, entry: Entry) -> List<Finding> {
   claim every finding in result { finding.kind is not :expanded or has_guess(clues, entry) }
 
   var found = List<Finding>()
+  if clues.sender is some(sender) and sender.key == entry.key {
+    found.push(Finding { kind: :sender, in_roster: Str(sender.address) })
+  }
+
   for roll in clues.rolls {
     kind: Kind = if roll.is_weak { :weak_roll } else { :roll }
     if roll.key == entry.key {

@@ -1,5 +1,6 @@
 // Tells an officer which students a filename may mean, and why.
 import json { Json }
+import ./addresses { Address }
 import ./clues
 import ./evidence
 import ./matching
@@ -18,17 +19,21 @@ pub data Evidence {
   note: Text,
 }
 
-// The likeliest students, best first. A student whose roll number is in the filename is never
-// crowded out by those who only have the name.
-pub fn candidates(filename: Str, roster: Roster) -> List<Candidate> {
-  found = clues.read(filename, roster)
+// The likeliest students, best first. A student whose roll number is in the filename, or who sent
+// the file, is never crowded out by those who only have the name.
+pub fn candidates(filename: Str, roster: Roster, sender: Address? = none) -> List<Candidate> {
+  var found = clues.read(filename, roster)
+  if sender is some(address) and roster.owner_of(address) is some(owner) {
+    found = found.with_sender(address, owner.key)
+  }
+
   fits = matching.score_everyone(found, roster)
   var likely = List<Size>()
   for at, fit in fits {
-    if fit.has_roll or fit.score > 0 { likely.push(at) }
+    if fit.has_roll or fit.is_sender or fit.score > 0 { likely.push(at) }
   }
 
-  likely.sort_by(at => (not fits[at].has_roll, -fits[at].score))
+  likely.sort_by(at => (not (fits[at].has_roll or fits[at].is_sender), -fits[at].score))
   likely.truncate(max_candidates)
   likely.sort_by(at => -fits[at].score)
   likely.map(at => {

@@ -23,15 +23,17 @@ pub Filing is store.Row
 pub Filing is Equal
 
 pub fn Filing.new(filename: Str, roster: Roster, sender: Address? = none) -> Filing {
-  claim result.filename == filename and result.assessment.is_of(filename, roster)
+  claim result.filename == filename and result.assessment.is_of(filename, roster, sender)
   claim result.decision is none and result.sender == sender
 
-  Filing { filename, sender, assessment: matching.assess(filename, roster) }
+  Filing { filename, sender, assessment: matching.assess(filename, roster, sender) }
 }
 
 // The file has been sent again. Its first sender stays.
-pub fn Filing.add_sender(edit self, sender: Address) {
-  if @sender is none { @sender = sender }
+pub fn Filing.add_sender(edit self, sender: Address, roster: Roster) {
+  if @sender is not none { return }
+  @sender = sender
+  @assessment = matching.assess(@filename, roster, sender)
 }
 
 // The key of the student that the file is linked to.
@@ -106,8 +108,9 @@ pub fn Filing.withdraw_decision(edit self) {
 
 // `taken_over` is what the assessor's roster gave for the one that it replaces.
 pub fn Filing.rematch(edit self, assessor: Assessor, taken_over: Set<Text>) {
-  // The verdict is of this file's name and the new roster.
-  claim @filename == old @filename and @assessment.is_of(@filename, assessor.roster)
+  // The verdict is of this file's name and sender, and the new roster.
+  claim @filename == old @filename and @sender == old @sender
+  claim @assessment.is_of(@filename, assessor.roster, @sender)
 
   // No roster changes a decision.
   claim @decision == old @decision
@@ -133,7 +136,7 @@ pub fn Filing.rematch(edit self, assessor: Assessor, taken_over: Set<Text>) {
     }
   }
 
-  @assessment = assessor.assess(@filename)
+  @assessment = assessor.assess(@filename, @sender)
   was_waiting = @is_student_gone
   @is_student_gone = @decision?.ruling is some(:link(key, student))
     and not (assessor.roster.find(key) is some(entry)

@@ -75,7 +75,7 @@ pub fn view(id: Str, upload: Upload, roster: Roster) -> FileView {
     doubt,
     note: doubt.map(it => "{it.meaning}"),
     decision: filing.decision.map(decision => view_decision(decision)),
-    candidates: explanation.candidates(filing.filename, roster),
+    candidates: explanation.candidates(filing.filename, roster, filing.sender),
   }
 }
 
@@ -138,7 +138,7 @@ fn add_file(
   same_file = (officer.college(), content.sha256, filename)
   if state.files.find(it => it.content, same_file) is some(((_, id), stored)) {
     var earlier = copy officer.open(stored)
-    if sender is some(address) { earlier.filing.add_sender(address) }
+    if sender is some(address) { earlier.filing.add_sender(address, roster) }
     if earlier != officer.open(stored) {
       state.files.put(officer.key(id), Private(officer.college(), earlier))
     }

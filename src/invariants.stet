@@ -46,12 +46,13 @@ pub spec fn State.changes_only_students_of(self, before: State, college: Text) -
   }
 }
 
-// Each file's verdict is of its own name and its own college's current roster.
+// Each file's verdict is of its own name and sender, and its own college's current roster.
 pub spec fn State.has_current_verdicts(self) -> Bool {
   every key: (Text, Text) {
     if @file(key)?.filing is some(filing) {
       any roster: Roster {
-        @has_roster(key.0, roster) and filing.assessment.is_of(filing.filename, roster)
+        @has_roster(key.0, roster)
+          and filing.assessment.is_of(filing.filename, roster, filing.sender)
       }
     }
   }

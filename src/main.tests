@@ -698,6 +698,142 @@ test "a student's waiting files are those in review from any of their addresses"
   })
 }
 
+// The roll number that a file is linked to, or why it's in review.
+fn place(file: Reply) -> Text {
+  file.text_at(if file.text_at("status") == "review" { "doubt" } else { "student.roll" })
+}
+
+test "a file goes to its sender, and no recruiter's route shows an address" with scenarios {
+  with_server(() => {
+    officer = add_mail_class()
+    files: List<(Str, Str, Str, Int)> = [
+      ("My Resume.pdf", "p2@c.in", "21CS002", 100),
+      ("Priya.pdf", "p2@c.in", "21CS002", 140),
+      ("Priya Nair.pdf", "p2@c.in", "21CS002", 190),
+      ("21CS002.pdf", "p2@c.in", "21CS002", 200),
+      ("Resume.pdf", "PRIYA@g.com", "21CS001", 100),
+      ("Rahul Kumar.pdf", "rks@c.in", "21CS003", 180),
+      ("Rahul Kumar Singh Infosys.pdf", "rks@c.in", "21CS003", 210),
+    ]
+
+    for (filename, sender, roll, score) in files {
+      sent = send(officer, filename, sender)
+      expect place(sent) == roll and sent.text_at("sender") == sender.lower_ascii()
+      expect sent.text_at("candidates.0.roll") == roll
+        and sent.int_at("candidates.0.score") == score
+      expect sent.text_at("candidates.0.evidence.0.kind") == "sender"
+      if score is 180 | 190 { expect sent.int_at("candidates.1.score") == 90 }
+    }
+
+    for asker in [add_recruiter(), log_in("boss"), officer] {
+      for path in ["", "?limit=1", "/21CS001", "/21CS002", "/21CS003", "/21CS004"] {
+        reply = asker.get("/colleges/nitt/resumes{path}")
+        expect reply.status() == if path == "/21CS004" { 404 } else { 200 }
+        expect not reply.contains("@") and not reply.contains("%40")
+      }
+    }
+  })
+}
+
+test "a file that doesn't agree with its sender waits, and counts against them" with scenarios {
+  with_server(() => {
+    officer = add_mail_class()
+    files: List<(Str, Str)> = [
+      ("Rahul Kumar Singh.pdf", "sender_disagrees"),
+      ("21CS001 Priya Nair.pdf", "sender_disagrees"),
+      ("Amit Verma.pdf", "sender_disagrees"),
+      ("Priya Infosys.pdf", "sender_disagrees"),
+      ("21CS002 Rahul Kumar.pdf", "roll_contradicts_name"),
+      ("21CS001 21CS002.pdf", "several_rolls"),
+      ("Resume 22CS777.pdf", "unknown_roll"),
+      ("._Resume.pdf", "not_a_resume"),
+    ]
+
+    sent = files.map(((filename, _)) => send(officer, filename, "p2@c.in"))
+    for at, (_, doubt) in files { expect place(sent[at]) == doubt }
+    missing = officer.get("/colleges/nitt/students?missing=true")
+    expect missing.int_at("students.size") == 4
+    for at, waiting in [0, 8, 0, 0] { expect missing.int_at("students.{at}.waiting") == waiting }
+    for at, emails in [`["p1@c.in","priya@g.com"]`, `["p2@c.in"]`, `["rks@c.in"]`] {
+      expect missing.json_at("students.{at}.emails") == emails
+    }
+
+    _ = link(officer, file_path(sent[0]), "21CS003")
+    expect add_recruiter().get("/colleges/nitt/resumes/21CS003").body == "Rahul Kumar Singh.pdf"
+    expect waiting_of(officer, "21CS002") == 7
+  })
+}
+
+test "the filename decides if the sender is no student of this college" with scenarios {
+  with_server(() => {
+    (officer, other) = (add_mail_class(), add_college("rvce"))
+    expect place(send(officer, "Resume.pdf", "home@g.com")) == "no_match"
+    forwarded = send(officer, "Rahul Kumar Singh.pdf", "office@c.in")
+    expect place(forwarded) == "21CS003" and forwarded.int_at("candidates.0.score") == 130
+
+    _ = put_roster(other, "rvce", "21CS002,Priya Nair")
+    expect place(send(other, "Resume.pdf", "p2@c.in", college: "rvce")) == "no_match"
+  })
+}
+
+test "a file that's sent again gains a sender once, and keeps its decision" with scenarios {
+  with_server(() => {
+    officer = add_mail_class()
+    first = upload(officer, "nitt", "Resume.pdf")
+    expect place(first) == "no_match"
+    wait(24h)
+    for sender in ["p2@c.in", "p1@c.in", ""] {
+      again = send(officer, "Resume.pdf", sender)
+      expect again.status() == 200 and file_path(again) == file_path(first)
+      expect again.text_at("uploaded_at") == first.text_at("uploaded_at")
+      expect again.text_at("sender") == "p2@c.in" and place(again) == "21CS002"
+    }
+
+    _ = reject(officer, file_path(upload(officer, "nitt", "CV.pdf")))
+    expect send(officer, "CV.pdf", "p2@c.in").text_at("status") == "rejected"
+    _ = link(officer, file_path(upload(officer, "nitt", "My CV.pdf")), "21CS004")
+    expect place(send(officer, "My CV.pdf", "p2@c.in")) == "21CS004"
+
+    power_loss()
+    start([])
+    expect officer.get("/colleges/nitt/resumes/21CS002").body == "Resume.pdf"
+  })
+}
+
+// The same students and addresses, with the roll numbers R1 to R4.
+fn renumbered_rows() -> Text { mail_rows.replace("21CS00", "R") }
+
+test "a sender is looked up again in each roster" with scenarios {
+  with_server(() => {
+    officer = add_college("nitt")
+    _ = put_roster(officer, "nitt", plain_rows)
+    path = file_path(send(officer, "Resume.pdf", "p2@c.in"))
+    expect place(officer.get(path)) == "no_match"
+    expect put_mail_roster(officer, mail_rows).int_at("changed") == 4
+    expect place(officer.get(path)) == "21CS002"
+
+    kill()
+    start([])
+    _ = put_mail_roster(officer, renumbered_rows())
+    expect place(officer.get(path)) == "R2"
+    _ = put_roster(officer, "nitt", plain_rows)
+    expect place(officer.get(path)) == "no_match"
+  })
+}
+
+test "a sender isn't lost to a roster update that's under way" with scenarios {
+  with_server(() => {
+    officer = add_mail_class()
+    path = file_path(upload(officer, "nitt", "Resume.pdf"))
+    _ = simulate(only: [], () => tasks.map_index(2, task => match task {
+      0 => put_mail_roster(officer, renumbered_rows())
+      else => send(officer, "Resume.pdf", "p2@c.in")
+    }))
+
+    expect place(officer.get(path)) == "R2"
+  })
+}
+
 // A roster update matches files before its change begins, so this tries every order of that with an
 // upload and a decision.
 test "an upload and a decision aren't lost to a roster update that's under way" with scenarios {

@@ -1,4 +1,6 @@
-// Decides whether a filename names one student clearly enough to be linked with no officer's help.
+// Decides whether a filename and its sender point to one student clearly enough to be linked with
+// no officer's help.
+import ./addresses { Address }
 import ./clues { Clues, Marks }
 import ./contradiction { contradicts }
 import ./evidence { Finding }
@@ -17,16 +19,30 @@ pub table Doubt         | meaning: Str {
   unknown_roll          | "The filename seems to have a roll number that isn't on the roster."
   student_gone          | "The student that an officer chose is no longer on the roster under that roll number."
   not_a_resume          | "The filename says that this is something other than a resume."
+  sender_disagrees      | "The file came from a student's address, but its name doesn't agree with that student."
 }
 
 // `clear` holds the student's key.
 pub type Verdict = clear(Text) | doubtful(Doubt)
 pub data Assessment { verdict: Verdict, marks: Marks }
 
-pub fn assess(filename: Str, roster: Roster) -> Assessment {
-  // So `judge`'s claims hold of this filename and this roster.
-  claim result.verdict == judge(clues.read(filename, roster), roster)
+pub fn assess(filename: Str, roster: Roster, sender: Address? = none) -> Assessment {
+  // So `judge`'s or `judge_sent`'s claims hold of this file and this roster.
+  claim result.verdict
+    == if sender is some(address) and roster.owner_of(address) is some(owner) {
+      judge_sent(clues.read(filename, roster), roster, address, owner)
+    } else {
+      judge(clues.read(filename, roster), roster)
+    }
+
   claim if result.verdict is :clear(key) { roster.find(key) is not none }
+
+  // A file from a student's address goes to them or to nobody.
+  claim if result.verdict is :clear(key) and sender is some(address) {
+    every entry in roster.entries {
+      if entry.student.emails.has(address) { entry.key == key }
+    }
+  }
 
   // Nobody is named for a file that isn't a resume.
   claim if result.verdict is :clear(_) {
@@ -48,28 +64,47 @@ pub fn assess(filename: Str, roster: Roster) -> Assessment {
   }
 
   found = clues.read(filename, roster)
-  Assessment { verdict: judge(found, roster), marks: found.marks }
+  verdict = if sender is some(address) and roster.owner_of(address) is some(owner) {
+    judge_sent(found, roster, address, owner)
+  } else {
+    judge(found, roster)
+  }
+
+  Assessment { verdict, marks: found.marks }
 }
 
-// Whether this is what the matcher makes of the filename.
-pub spec fn Assessment.is_of(self, filename: Str, roster: Roster) -> Bool {
-  assess(filename, roster) returns _ and assess(filename, roster) == self
+// Whether this is what the matcher makes of the filename and the sender.
+pub spec fn Assessment.is_of(self, filename: Str, roster: Roster, sender: Address?) -> Bool {
+  assess(filename, roster, sender) returns _ and assess(filename, roster, sender) == self
 }
 
-// Assesses filenames against one roster, and can do so ahead of time.
-pub type Assessor { pub readonly roster: Frozen<Roster>, prepared: Map<Text, Assessment> = Map() }
-  claim every filename, assessment in @prepared { assessment.is_of(filename, @roster) }
+// Assesses files against one roster, and can do so ahead of time.
+pub type Assessor {
+  pub readonly roster: Frozen<Roster>,
+  prepared: Map<(Text, Address?), Assessment> = Map(),  // by filename and sender
+}
+  claim every file, assessment in @prepared { assessment.is_of(file.0, @roster, file.1) }
 
 pub fn Assessor.new(take roster: Frozen<Roster>) -> Assessor { Assessor { roster } }
 
-pub fn Assessor.prepare(edit self, filename: Str) {
-  if not @prepared.has(filename) { @prepared[filename] = assess(filename, @roster) }
+pub fn Assessor.prepare(edit self, filename: Str, sender: Address?) {
+  file: (Text, Address?) = (filename, sender)
+  if not @prepared.has(file) { @prepared[file] = assess(filename, @roster, sender) }
 }
 
-pub fn Assessor.assess(self, filename: Str) -> Assessment {
-  claim result.is_of(filename, @roster)
+pub fn Assessor.assess(self, filename: Str, sender: Address?) -> Assessment {
+  claim result.is_of(filename, @roster, sender)
 
-  @prepared.get(filename) else assess(filename, @roster)
+  @prepared.get((filename, sender)) else assess(filename, @roster, sender)
+}
+
+// `found` is of the filename alone, and the file came from this address of `owner`'s.
+fn judge_sent(found: Clues, roster: Roster, address: Address, owner: Entry) -> Verdict {
+  alone = judge(found, roster)
+  if alone is :doubtful(:several_rolls | :roll_contradicts_name) { return alone }
+  if alone is :clear(key) and key == owner.key { return alone }
+  if found.rolls.any(roll => roll.key != owner.key) { return :doubtful(:sender_disagrees) }
+  judge(found.with_sender(address, owner.key), roster)
 }
 
 fn judge(found: Clues, roster: Roster) -> Verdict {
@@ -148,8 +183,9 @@ spec fn leads_without_guessing(found: Clues, roster: Roster, at: Int) -> Bool {
 // How well a filename fits one student.
 pub data Fit {
   score: Int,
-  name_score: Int,  // the score without its points for roll numbers
-  has_roll: Bool,   // Their roll number is in the filename.
+  name_score: Int,  // the score without its points for roll numbers or the sender
+  is_sender: Bool,
+  has_roll: Bool,  // Their roll number is in the filename.
   // So is something like a roll number that's nobody's, nor the end of theirs.
   has_unknown_roll: Bool,
   has_extra_word: Bool,
@@ -176,6 +212,7 @@ fn fit_of(found: Clues, entry: Entry) -> Fit {
   Fit {
     score: findings.sum(finding => finding.kind.points),
     name_score: findings.sum(finding => finding.kind.name_points()),
+    is_sender: found.is_from(entry.key),
     has_roll: found.rolls.any(roll => roll.key == entry.key),
     has_unknown_roll: found.strays.any(stray => not entry.key.ends_with(stray)),
     has_extra_word: findings.any(finding => finding.kind is :extra_word),
@@ -217,10 +254,12 @@ fn choose(fits: [Fit]) -> Choice {
       return :nobody(:several_rolls)
     }
 
-    holder = fits[holder_at]
-    if holder_at != leader_at or holder.name_clashes or fits.any(rival => outdoes(rival, holder)) {
-      return :nobody(:roll_contradicts_name)
-    }
+    if is_disputed(fits, holder_at, leader_at) { return :nobody(:roll_contradicts_name) }
+  }
+
+  if fits.find_where(fit => fit.is_sender) is some(sender_at)
+      and is_disputed(fits, sender_at, leader_at) {
+    return :nobody(:sender_disagrees)
   }
 
   leader = fits[leader_at]
@@ -242,11 +281,23 @@ fn has_close_rival(fits: [Fit], leader_at: Size) -> Bool {
   false
 }
 
-// Whether the name in the filename is the rival's more than it's the roll number's holder's.
+// Whether the words go against the student that a roll number or an address points to.
+fn is_disputed(fits: [Fit], holder_at: Size, leader_at: Size) -> Bool {
+  claim result == (holder_at != leader_at or is_contradicted(fits, holder_at))
+
+  holder = fits[holder_at]
+  if holder_at != leader_at or holder.name_clashes { return true }
+  for at, rival in fits {
+    if at != holder_at and outdoes(rival, holder) { return true }
+  }
+
+  false
+}
+
+// Whether the name in the filename is the rival's more than it's the holder's.
 fn outdoes(rival: Fit, holder: Fit) -> Bool {
-  not rival.has_roll
-    and (rival.name_score >= holder.name_score + required_margin
-      or (holder.has_extra_word and rival.name_score >= required_score))
+  rival.name_score >= holder.name_score + required_margin
+    or (holder.has_extra_word and rival.name_score >= required_score)
 }
 
 spec fn leads(fits: [Fit], at: Int) -> Bool { fits[at].score >= 50 and has_margin(fits, at) }
@@ -267,6 +318,8 @@ spec fn is_contradicted(fits: [Fit], at: Int) -> Bool {
 
 spec fn is_beyond_doubt(fits: [Fit], at: Int) -> Bool {
   not fits[at].has_unknown_roll and every other in 0..fits.size {
-    if fits[other].has_roll { other == at and not is_contradicted(fits, at) }
+    if fits[other].has_roll or fits[other].is_sender {
+      other == at and not is_contradicted(fits, at)
+    }
   }
 }

@@ -21,8 +21,8 @@ fn class() -> Roster {
 }
 
 // The student's key, or the doubt's name.
-fn outcome(filename: Str, roster: Roster = class()) -> Text {
-  match assess(filename, roster).verdict {
+fn outcome(filename: Str, roster: Roster = class(), sender: Str = "") -> Text {
+  match assess(filename, roster, Address.read(sender)).verdict {
     :clear(key) => key
     :doubtful(doubt) => "{doubt.name}"
   }
@@ -284,10 +284,12 @@ test "the roster's order doesn't matter" (names: List<Name>, name: Name, roll: u
 }
 
 test "an assessor gives the same answer whether or not it was prepared" {
-  var assessor = Assessor(Frozen.of(class()))
-  assessor.prepare("Priya Nair v2.pdf")
+  roster = Roster(roster.read_csv("roll,name,mail\n1,Priya Nair,p@c\n2,Rahul Sharma,r@c"))
+  var assessor = Assessor(Frozen.of(roster))
+  assessor.prepare("Priya Nair v2.pdf", Address.read(each("", "r@c")))
+  sender = Address.read(each("", "p@c", "r@c"))
   filename = each("Priya Nair v2.pdf", "priya nair V2.pdf", "Rahul Sharma.pdf")
-  expect assessor.assess(filename) == assess(filename, class())
+  expect assessor.assess(filename, sender) == assess(filename, roster, sender)
 }
 
 test "any filename can be assessed" (filename: Text) { _ = outcome(filename) }
@@ -691,4 +693,74 @@ test "the CV of a roll number doesn't make another paper a resume" {
   roster = Roster([Student { roll, name: "Rahul Sharma" }])
   expect outcome("{written} Rahul Sharma marksheet.pdf", roster) == "not_a_resume"
   expect outcome("{written} Rahul Sharma CV photo.pdf", roster) == roster.entries[0].key
+}
+
+// The student at position 0 has the address 0@c, and so on.
+fn with_addresses(students: [Student]) -> Roster {
+  Roster(List.filled_by(students.size, at => Student {
+    ..students[at],
+    emails: [Address.read("{at}@c") else panic("that's an address")],
+  }))
+}
+
+test "a sender is no guess, and settles what a guess couldn't" {
+  roster =
+    with_addresses([Student { roll: "2", name: "Priya S" }, Student { roll: "7", name: "Priya N" }])
+  filename = each("Priya Software Resume.pdf", "Resume 2.pdf", "Priya final 2.pdf")
+  expect outcome(filename, roster) == "weak_match"
+  expect outcome(filename, roster, "0@c") == "2"
+  expect outcome(filename, roster, "1@c") == "sender_disagrees"
+}
+
+test "a sender links no other paper, and no file with the end of a classmate's roll number" {
+  (filename, doubt) = each(
+    ("Rahul Sharma marksheet.pdf", "not_a_resume"),
+    ("~$Resume.docx", "not_a_resume"),
+    ("marksheet.pdf", "sender_disagrees"),
+    ("Resume 002.pdf", "unknown_roll"),
+  )
+
+  roster = with_addresses(class().entries.map(entry => entry.student))
+  expect outcome(filename, roster, "0@c") == doubt
+}
+
+table Extra | text: Str {
+  nothing   | ""
+  first     | "21CS000"
+  second    | "21CS001"
+  ending    | "001"
+  stranger  | "22CS777"
+  company   | "Infosys"
+  photo     | "photo"
+}
+
+type ShortClass = List<Name> where 1 <= it.size <= 4
+type Words = List<NamePart> where it.size <= 3
+
+// This never gives the matcher a sender to work out what's expected. It writes the sender's roll
+// number in the filename, which is worth the same 100 points.
+test "a sender counts as README.md's four steps say" (
+  names: ShortClass,
+  others: Words,
+  extras: [Extra; 2],
+  is_side_file: Bool,
+) {
+  roster = with_addresses(students_named(names))
+  for written in names.map(name => spelled(name)) + [spelled(others)] {
+    stem = "{if is_side_file { "._" } else { "" }}{written} {extras[0].text} {extras[1].text}"
+    alone = outcome("{stem}.pdf", roster)
+    expect outcome("{stem}.pdf", roster, "office@c") == alone
+    for at, sender in roster.entries {
+      beside = outcome("{stem} {sender.student.roll}.pdf", roster)
+      expected = if alone is "several_rolls" | "roll_contradicts_name" or alone == sender.key {
+        alone
+      } else if beside is "several_rolls" | "roll_contradicts_name" {
+        "sender_disagrees"
+      } else {
+        beside
+      }
+
+      expect outcome("{stem}.pdf", roster, "{at}@c") == expected
+    }
+  }
 }

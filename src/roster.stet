@@ -45,6 +45,7 @@ pub data Entry { student: Student, key: Text, parts: List<Word> }
 pub type Roster {
   pub readonly entries: List<Entry> = [],
   positions: Map<Text, Size> = Map(),   // by key
+  owners: Map<Address, Size> = Map(),   // each address's student's position
   name_parts: Map<Text, Word> = Map(),  // by their text
   roll_shapes: Set<Text> = Set(),
   pub readonly longest_key: Size = 0,
@@ -59,6 +60,12 @@ pub type Roster {
       and entry.parts == words.name_parts(entry.student.name)
   }
   claim every entry in @entries { entry.key.size <= @longest_key }
+  claim every address, at in @owners {
+    at < @entries.size and @entries[at].student.emails.has(address)
+  }
+  claim every at, entry in @entries {
+    every address in entry.student.emails { @owners.get(address) == some(at) }
+  }
 
 pub fn Roster.new(students: [Student]) -> Roster {
   claim result.entries.size == students.size
@@ -69,6 +76,11 @@ pub fn Roster.new(students: [Student]) -> Roster {
     entry = Entry { student, key: student.key(), parts: words.name_parts(student.name) }
     if roster.positions.has(entry.key) { panic("a roster's roll numbers are unique") }
     roster.positions[entry.key] = position
+    for address in student.emails {
+      if roster.owners.has(address) { panic("an address belongs to one student") }
+      roster.owners[address] = position
+    }
+
     for at, part in entry.parts {
       roster.name_parts[part.text] = part
       if words.short_form_at(entry.parts[at..]) is some(form) {
@@ -90,6 +102,17 @@ pub fn Roster.find(self, key: Str) -> read Entry? {
   claim every entry in @entries { entry.key != key or result == some(entry) }
 
   @entries[try @positions.get(key)]
+}
+
+// The student that an address belongs to.
+pub fn Roster.owner_of(self, address: Address) -> read Entry? {
+  claim never panics
+  claim if result is some(owner) { owner.student.emails.has(address) and @entries.has(owner) }
+  claim every entry in @entries {
+    not entry.student.emails.has(address) or result == some(entry)
+  }
+
+  @entries[try @owners.get(address)]
 }
 
 // The keys that have passed to someone else since `earlier`, the roster that this one replaces:

@@ -33,12 +33,13 @@ fn put_roster(caller: SignedIn<Text>, request: Request, college: Str, body: http
   new_roster = request.compute(() => Frozen.of(Roster(roster.read_csv(body.bytes))))
 
   // Matching every file takes too long for a change, which other writers wait for. An assessment
-  // depends only on the filename and the new roster, so it can't go out of date meanwhile.
+  // is kept under the filename and the sender that it's of, so it can't go out of date meanwhile.
   assessor = database.read(request, state => {
     officer = access.officer(state, caller.id, college)
     var prepared = Assessor(new_roster)
     for row in state.files.all().under(officer.college()) {
-      prepared.prepare(officer.open(row.value()).filing.filename)
+      filing = officer.open(row.value()).filing
+      prepared.prepare(filing.filename, filing.sender)
     }
 
     prepared
@@ -105,7 +106,7 @@ spec fn is_rematched(
   if not upload.is_same_file(old_upload) { return false }
   (was, now) = (old_upload.filing, upload.filing)
   if now.decision != was.decision or now.sender != was.sender { return false }
-  if not now.assessment.is_of(now.filename, roster) { return false }
+  if not now.assessment.is_of(now.filename, roster, now.sender) { return false }
   some(:link(key, chosen)) = now.decision?.ruling else return true
   holder = roster.find(key)?.student
   needs_chosen_name = now.student() is not none and (was.is_student_gone or taken_over.has(key))
