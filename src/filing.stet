@@ -5,7 +5,7 @@ import ./matching { Assessment, Assessor, Doubt }
 import ./names
 import ./roster { Entry, Roster, Student }
 
-// `student` is as the roster had them when the officer chose them.
+// `student` is as the roster had them, with their addresses, when the officer chose them.
 pub type Ruling = link(key: Text, student: Student) | reject
 
 // `officer` is a name, since the decision outlasts their account.
@@ -15,7 +15,9 @@ pub type Filing {
   pub readonly filename: Text,
   pub readonly assessment: Assessment,  // against the college's current roster
   pub readonly decision: Decision? = none,
-  pub readonly is_student_gone: Bool = false,  // That roster lacks the student that was chosen.
+  // That roster doesn't have the student that was chosen under the roll number that was.
+  pub readonly is_student_gone: Bool = false,
+  pub readonly moved_to: Text? = none,  // the key that their addresses then found them under
   pub readonly sender: Address? = none,
 }
 
@@ -42,7 +44,8 @@ pub fn Filing.student(self) -> Text? {
   // match.
   claim if result is some(key) {
     match @decision {
-      some(decision) => decision.ruling is :link(chosen, _) and chosen == key
+      some(decision) =>
+        decision.ruling is :link(chosen, _) and (chosen == key or @moved_to == some(key))
       none => @assessment.verdict is :clear(matched) and matched == key
     }
   }
@@ -51,7 +54,7 @@ pub fn Filing.student(self) -> Text? {
   claim if @decision is none and @assessment.verdict is :clear(key) { result == some(key) }
 
   match @decision?.ruling {
-    some(:link(key, _)) => if @is_student_gone { none } else { key }
+    some(:link(key, _)) => if @is_student_gone { @moved_to } else { key }
     some(:reject) => none
     none => if @assessment.verdict is :clear(key) { key } else { none }
   }
@@ -80,7 +83,7 @@ pub fn Filing.status(self) -> Status {
 
 // Why the file is in review, if it is.
 pub fn Filing.doubt(self) -> Doubt? {
-  if @is_student_gone { return :student_gone }
+  if @is_student_gone and @moved_to is none { return :student_gone }
   if @decision is none and @assessment.verdict is :doubtful(doubt) { doubt } else { none }
 }
 
@@ -91,19 +94,19 @@ pub fn Filing.link(edit self, entry: Entry, officer: Str, at: Moment) {
     and student == entry.student
 
   @decision = Decision { ruling: :link(entry.key, entry.student), officer, at }
-  @is_student_gone = false
+  (@is_student_gone, @moved_to) = (false, none)
 }
 
 pub fn Filing.reject(edit self, officer: Str, at: Moment) {
   claim @student() is none and @status() is :rejected
 
   @decision = Decision { ruling: :reject, officer, at }
-  @is_student_gone = false
+  (@is_student_gone, @moved_to) = (false, none)
 }
 
 pub fn Filing.withdraw_decision(edit self) {
   @decision = none
-  @is_student_gone = false
+  (@is_student_gone, @moved_to) = (false, none)
 }
 
 // `taken_over` is what the assessor's roster gave for the one that it replaces.
@@ -137,10 +140,19 @@ pub fn Filing.rematch(edit self, assessor: Assessor, taken_over: Set<Text>) {
   }
 
   @assessment = assessor.assess(@filename, @sender)
-  was_waiting = @is_student_gone
-  @is_student_gone = @decision?.ruling is some(:link(key, student))
-    and not (assessor.roster.find(key) is some(entry)
-      and is_same_person(student, entry.student, not was_waiting and not taken_over.has(key)))
+  some(:link(key, chosen)) = @decision?.ruling else return
+  roster = assessor.roster
+  owners = chosen.emails.filter_map(address => roster.owner_of(address))
+  if owners.first_where(owner => owner.key != key) is some(moved) {
+    is_found =
+      owners.all(owner => owner.key == moved.key) and names.is_same(chosen.name, moved.student.name)
+    (@is_student_gone, @moved_to) = (true, if is_found { moved.key } else { none })
+  } else {
+    may_be_corrected = not @is_student_gone and not taken_over.has(key)
+    is_in_place =
+      roster.find(key) is some(entry) and is_same_person(chosen, entry.student, may_be_corrected)
+    (@is_student_gone, @moved_to) = (not is_in_place, none)
+  }
 }
 
 // A roster may correct a name, but it may also renumber its students, and then a file that followed

@@ -236,3 +236,81 @@ test "a link follows corrections of the chosen name, and nothing else" (
     expect filing.status() == if is_linked { :linked } else { :review }
   }
 }
+
+// Each row has a roll number, a name and two cells for addresses.
+fn mail_roster(rows: Str) -> Roster { Roster(roster.read_csv("roll,name,mail,mail\n{rows}")) }
+
+// Where a file that an officer gave to the first roster's first student ends up.
+fn place_after(rosters: [Str]) -> Text {
+  var last = mail_roster(rosters[0]), filing = Filing("scan.pdf", last)
+  filing.link(last.entries[0], "olga", Moment.epoch())
+  decision = copy filing.decision
+  for rows in rosters[1..] {
+    next = mail_roster(rows)
+    taken_over = next.taken_over(last.entries.map(entry => entry.student))
+    filing.rematch(Assessor(Frozen.of(next)), taken_over)
+    last = next
+  }
+
+  expect filing.decision == decision
+  expect filing.doubt() == if filing.student() is none { :student_gone } else { none }
+  filing.student() else "waits"
+}
+
+test "a link follows its addresses only to the one student who has them and the chosen name" {
+  (rows, expected) = each(
+    ("2,NAIR PRIYA,b@c,", "2"),
+    ("1,Priya Nair,,\n2,Priya Nair,a@c,b@c", "2"),
+    ("2,Priya Nair,a@c,b@c\n3,Zoya Khan,b@c,", "2"),  // b@c is now nobody's.
+    ("2,Priya K Nair,a@c,b@c", "waits"),
+    ("1,Priya Nair,,\n2,Zoya Khan,a@c,", "waits"),
+    ("2,Priya Nair,a@c,\n3,Priya Nair,b@c,", "waits"),
+    ("1,Priya Nair,a@c,\n2,Priya Nair,b@c,", "waits"),
+    ("1,Priya K Nair,a@c,b@c", "1"),
+    ("1,Priya Menon,a@c,b@c", "waits"),
+    ("1,Priya Nair,new@c,", "1"),
+  )
+
+  expect place_after(["1,Priya Nair,a@c,b@c", rows]) == expected
+}
+
+test "a link doesn't remember an address that was shared, or that came later" {
+  moved = "1,Priya Nair,,\n2,Priya Nair,a@c,"
+  expect place_after(["1,Priya Nair,a@c,\n2,Priya Nair,a@c,", moved]) == "1"
+  expect place_after(["1,Priya Nair,,", "1,Priya Nair,a@c,", moved]) == "1"
+}
+
+test "a link that has moved doesn't go back to a classmate whose name reads as a correction" {
+  expect place_after([
+    "1,Priya Nair,a@c,",
+    "1,Priya K Nair,,\n2,Priya Nair,a@c,",
+    "1,Priya K Nair,,\n2,Priya Nair,,",
+  ]) == "waits"
+}
+
+type Leaver = stays | leaves
+
+test "however a class with addresses is renumbered, a link is with its very own student" (
+  class: Class,
+  updates: List<(u8, Leaver)>,
+) {
+  var rosters = List<Text>(), expected = "1"
+  opening: List<(u8, Leaver)> = [(0, :stays)]
+  for (turn, leaver) in opening + updates {
+    var rows = List<Text>()
+    for at, name in class {
+      roll = "{(at + Int(turn)) % class.size + 1}"
+      spelled = name.map(part => "{part.name}").join(" ")
+      if at == 0 {
+        expected = if leaver is :stays { roll } else { "waits" }
+      }
+
+      // If the first student leaves, a stranger takes their place and their address.
+      rows.push("{roll},{if at == 0 and leaver is :leaves { "Zoya" } else { spelled }},{at}@c,")
+    }
+
+    rosters.push(rows.join("\n"))
+  }
+
+  expect place_after(rosters.map(rows => rows[..])) == expected
+}

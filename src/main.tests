@@ -821,6 +821,48 @@ test "a sender is looked up again in each roster" with scenarios {
   })
 }
 
+test "an officer's link follows its student's address to a new roll number" with scenarios {
+  with_server(() => {
+    (officer, recruiter) = (add_mail_class(), add_recruiter())
+    path = file_path(upload(officer, "nitt", "scan.pdf"))
+    decision = link(officer, path, "21CS002").json_at("decision")
+    _ = put_mail_roster(officer, renumbered_rows())
+    expect place(officer.get(path)) == "R2"
+    kill()
+    start([])
+    expect place(officer.get(path)) == "R2" and officer.get(path).json_at("decision") == decision
+    expect officer.get(path).text_at("decision.student.roll") == "21CS002"
+    resume = recruiter.get("/colleges/nitt/resumes/R2")
+    expect resume.header("content-disposition").contains("R2_priya_nair.pdf")
+
+    swapped = mail_rows
+      .replace("1,Priya Nair,p1", "2,Priya Nair,p1")
+      .replace("2,Priya Nair,P2", "1,Priya Nair,P2")
+    _ = put_mail_roster(officer, swapped)
+    expect place(officer.get(path)) == "21CS001"
+    expect officer.get("/colleges/nitt/students?missing=true").text_at("students.0.roll")
+      == "21CS002"
+    _ = put_mail_roster(officer, mail_rows)
+    expect place(officer.get(path)) == "21CS002"
+  })
+}
+
+test "an officer's link waits while its addresses are split, or are a stranger's" with scenarios {
+  with_server(() => {
+    officer = add_mail_class()
+    path = file_path(upload(officer, "nitt", "scan.pdf"))
+    _ = link(officer, path, "21CS001")
+    split = mail_rows.replace(",priya@g.com", ",").replace(",NA", ",priya@g.com")
+    for rows in [split, mail_rows.replace("21CS001,Priya Nair", "21CS009,Priya Menon")] {
+      _ = put_mail_roster(officer, rows)
+      expect place(officer.get(path)) == "student_gone"
+    }
+
+    _ = put_roster(officer, "nitt", plain_rows)
+    expect place(officer.get(path)) == "21CS001"
+  })
+}
+
 test "a sender isn't lost to a roster update that's under way" with scenarios {
   with_server(() => {
     officer = add_mail_class()
