@@ -968,24 +968,46 @@ table Person | full_name: Str {
 
 type Campus = nitt | rvce
 type Seat = Int where 0 <= it <= 2  // a position on the roster, which gives the roll number
-type Class = List<Person> where it.size <= 3
+type Mailbox = red | green | blue   // Both colleges use the same addresses too.
+data Row { person: Person, mailbox: Mailbox? = none }
+type Class = List<Row> where it.size <= 3
 type Mark = draft | resume | final | marksheet
-type Choice = matcher | linked(Seat, Person) | rejected
-data Paper { person: Person, seat: Seat?, mark: Mark }
+type Choice = matcher | linked(Seat, Person, Mailbox?) | rejected
+data Paper { person: Person, seat: Seat?, mark: Mark, sender: Mailbox? = none }
 data ModelFile { id: Text, content: Text, paper: Paper, day: Int, choice: Choice = :matcher }
-data ModelCollege { class: List<Person> = [], files: List<ModelFile> = [] }
+data ModelCollege { class: List<Row> = [], files: List<ModelFile> = [] }
 
 fn roll_at(seat: Int) -> Text { "21CS00{seat + 1}" }
 
+fn address_of(mailbox: Mailbox?) -> Text { mailbox.map(it => "{it.name}@c.in") else "" }
+
+fn ModelCollege.owner(self, mailbox: Mailbox?) -> Int? {
+  if mailbox is none or @class.count(row => row.mailbox == mailbox) != 1 { return none }
+  @class.find_where(row => row.mailbox == mailbox)
+}
+
+fn ModelCollege.own_mailbox(self, seat: Int) -> Mailbox? {
+  if @owner(@class[seat].mailbox) == some(seat) { @class[seat].mailbox } else { none }
+}
+
+fn ModelCollege.seat_if(self, seat: Int, person: Person) -> Int? {
+  if @class.get(seat)?.person == some(person) { seat } else { none }
+}
+
 fn ModelCollege.seat_of(self, file: ModelFile) -> Int? {
-  Paper { person, seat: written, .. } = file.paper
+  Paper { person, seat: written, sender, .. } = file.paper
   match file.choice {
     :rejected => none
-    :linked(seat, chosen) => if @class.get(seat) == some(chosen) { seat } else { none }
+    :linked(seat, chosen, mailbox) => @seat_if(@owner(mailbox) else seat, chosen)
     :matcher if file.paper.mark is :marksheet => none
-    :matcher => match written {
-      some(seat) => if @class.get(seat) == some(person) { seat } else { none }
-      none => if @class.count(it => it == person) == 1 { @class.find(person) } else { none }
+    :matcher => match (written, @owner(sender)) {
+      (some(seat), some(own)) => if seat == own { @seat_if(seat, person) } else { none }
+      (some(seat), none) => @seat_if(seat, person)
+      (none, some(own)) => @seat_if(own, person)
+      (none, none) => {
+        people = @class.map(row => row.person)
+        if people.count(it => it == person) == 1 { people.find(person) } else { none }
+      }
     }
   }
 }
@@ -1018,14 +1040,26 @@ fn ModelCollege.expect_shown(self, code: Str, officer: TestClient, recruiter: Te
   }
 
   expect recruiter.get("/colleges/{code}/resumes").int_at("resumes.size") == with_resume
-  expect officer.get("/colleges/{code}/students?missing=true").int_at("students.size")
-    == @class.size - with_resume
+  missing = officer.get("/colleges/{code}/students?missing=true")
+  expect missing.int_at("students.size") == @class.size - with_resume
+  for at, seat in List.filled_by(@class.size, seat => seat).filter(it => @current(it) is none) {
+    emails = @own_mailbox(seat).map(it => "\"{address_of(it)}\"") else ""
+    expect missing.json_at("students.{at}.emails") == "[{emails}]"
+    expect missing.int_at("students.{at}.waiting") == @files.count(file => {
+      is_in_review = @seat_of(file) is none and file.choice is not :rejected
+      is_in_review and @owner(file.paper.sender) == some(seat)
+    })
+  }
 }
 
 // A u8 picks one of the college's files.
-type FileEdit = link(Seat) | reject | withdraw | delete
+type FileEdit = link(Seat) | reject | withdraw | delete | send_again(Mailbox?)
 type Step = roster(Class) | upload(Paper) | edit_file(u8, FileEdit) | next_day | crash
 type Steps = List<(Campus, Step)> where it.size <= 16
+
+fn Paper.filename(self) -> Text {
+  "{@seat.map(seat => roll_at(seat)) else ""} {@person.full_name} {@mark.name}.pdf"
+}
 
 fn ModelCollege.upload(
   edit self,
@@ -1035,8 +1069,7 @@ fn ModelCollege.upload(
   day: Int,
   content: Str,
 ) {
-  roll = paper.seat.map(seat => roll_at(seat)) else ""
-  sent = upload(officer, code, "{roll} {paper.person.full_name} {paper.mark.name}.pdf", content)
+  sent = send(officer, paper.filename(), address_of(paper.sender), content, code)
   @files.push(ModelFile { id: sent.text_at("id"), content, paper, day })
 }
 
@@ -1046,7 +1079,9 @@ fn ModelCollege.edit_file(edit self, code: Str, officer: TestClient, at: Int, ch
     :link(seat) => {
       expect link(officer, path, roll_at(seat)).status()
         == if seat < @class.size { 200 } else { 422 }
-      if @class.get(seat) is some(person) { @files[at].choice = :linked(seat, person) }
+      if seat < @class.size {
+        @files[at].choice = :linked(seat, @class[seat].person, @own_mailbox(seat))
+      }
     }
     :reject => {
       expect reject(officer, path).status() == 200
@@ -1060,6 +1095,12 @@ fn ModelCollege.edit_file(edit self, code: Str, officer: TestClient, at: Int, ch
       expect officer.delete(path).status() == 204
       @files.remove(at)
     }
+    :send_again(sender) => {
+      edit file = @files[at]
+      again = send(officer, file.paper.filename(), address_of(sender), file.content, code)
+      expect again.status() == 200
+      if file.paper.sender is none { file.paper.sender = sender }
+    }
   }
 }
 
@@ -1072,8 +1113,8 @@ test "the server agrees with a plain model of two colleges" (steps: Steps) with 
     // So that even a short list of steps has files to act on.
     opening: List<Step> = [
       :upload(Paper { person: :priya, seat: none, mark: :final }),
-      :roster([:priya, :rahul]),
-      :upload(Paper { person: :priya, seat: 0, mark: :resume }),
+      :roster([Row { person: :priya, mailbox: :red }, Row { person: :rahul }]),
+      :upload(Paper { person: :priya, seat: 0, mark: :resume, sender: :red }),
       :upload(Paper { person: :rahul, seat: 1, mark: :marksheet }),
     ]
 
@@ -1083,8 +1124,12 @@ test "the server agrees with a plain model of two colleges" (steps: Steps) with 
       edit college = colleges[Int(campus)]
       match step {
         :roster(class) => {
-          rows = List.filled_by(class.size, at => "{roll_at(at)},{class[at].full_name}")
-          expect put_roster(officer, code, rows.join("\n")).status()
+          rows = List.filled_by(class.size, at => {
+            "{roll_at(at)},{class[at].person.full_name},{address_of(class[at].mailbox)}\n"
+          })
+
+          expect officer.put("/colleges/{code}/roster", "roll,name,mail\n{rows.join("")}", :text)
+              .status()
             == if class.is_empty() { 400 } else { 200 }
           if not class.is_empty() { college.class = class }
         }
@@ -1156,6 +1201,21 @@ test "an officer can't tell what another college has" with scenarios {
 
     // It has the same name and content as the other college's.
     _ = upload(outsider, "rvce", "Rahul Sharma.pdf")
+  })
+}
+
+test "a recruiter can't tell what anyone's address is" with scenarios {
+  set_time_limit(5m)
+  two_worlds.run(with_server, except: ["DELETE /accounts/:id"], scene: worlds => {
+    (officer, recruiter) = (add_college("nitt"), add_recruiter())
+    _ = put_roster(officer, "nitt", plain_rows)
+    _ = upload(officer, "nitt", "21CS002.pdf")
+    _ = worlds.secretly(owner: officer, outsiders: [recruiter], () => {
+      _ = put_mail_roster(officer, mail_rows)
+      send(officer, "21CS002.pdf", "p2@c.in")
+    })
+
+    worlds.also_get(["/colleges/nitt/resumes?limit=1", "/colleges/nitt/resumes/21CS002"])
   })
 }
 
