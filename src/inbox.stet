@@ -88,12 +88,18 @@ fn view_decision(decision: Decision) -> DecisionView {
 }
 
 type Filename = Text where not it.is_blank() and it.size <= 255, "must be 1 to 255 bytes"
-data NewFile is http.Query { name: Filename, sender: Text = "" }
+data NewFile is http.Query { name: Filename }
+data SentBy is http.Query { sender: Text = "" }
 
-fn read_sender(text: Str) -> Address? {
-  if unicode.trim(text).is_empty() { return none }
-  Address.read(text)
-    else fail error.bad_request("the sender must be one email address", code: "bad_sender")
+// It's read late so that one that's repeated, or isn't UTF-8, gets the same code.
+fn read_sender(sent_by: http.Later<SentBy>) -> Address? {
+  given = sent_by.read() catch error.Error { status: 400, .. } { fail bad_sender() }
+  if unicode.trim(given.sender).is_empty() { return none }
+  Address.read(given.sender) else fail bad_sender()
+}
+
+fn bad_sender() -> error.Error {
+  error.bad_request("the sender must be one email address", code: "bad_sender")
 }
 
 fn receive(
@@ -102,8 +108,9 @@ fn receive(
   request: Request,
   college: Str,
   new: NewFile,
+  sent_by: http.Later<SentBy>,
 ) {
-  sender = read_sender(new.sender)
+  sender = read_sender(sent_by)
   attachments.receive(
     request,
     rules.caller(caller),

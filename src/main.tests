@@ -646,6 +646,11 @@ test "a sender has to be an address or blank" with scenarios {
       expect refused.status() == 400 and refused.text_at("error") == "bad_sender"
     }
 
+    for query in ["sender=%FF@c.in", "sender=p1@c.in&sender=p2@c.in"] {
+      refused = officer.call_with_bytes("POST", "/colleges/nitt/files?name=cv.pdf&{query}", "cv")
+      expect refused.status() == 400 and refused.text_at("error") == "bad_sender"
+    }
+
     expect officer.get("/colleges/nitt/files").int_at("files.size") == 0
     for blank in ["", " ", "\u{a0}"] {
       sent = send(officer, "Resume.pdf", blank, "from {blank}")
