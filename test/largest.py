@@ -103,8 +103,9 @@ def check(servers):
     roster = "roll,name\n" + "".join(f"{roll},{name}\n" for roll, name in names.items())
     timed("first roster", lambda: call(officer, "PUT", "/colleges/big/roster", roster.encode()))
 
-    def upload(filename, content, status=201):
-        return call(officer, "POST", "/colleges/big/files?name=" + urllib.parse.quote(filename), content, status)
+    def upload(filename, content, status=201, sender=""):
+        query = urllib.parse.urlencode({"name": filename, "sender": sender})
+        return call(officer, "POST", f"/colleges/big/files?{query}", content, status)
 
     largest = os.urandom(10 << 20)
     upload("21CS0000.pdf", largest)
@@ -149,6 +150,34 @@ def check(servers):
     for roll, reply in confirmed:
         doubt = call(officer, "GET", f"/colleges/big/files/{reply['id']}").get("doubt")
         assert doubt == (None if moved_up.get(roll) == names[roll] else "student_gone"), (roll, doubt)
+
+    # The roster gains addresses, and each file is sent again by its owner.
+    mailed = "roll,name,email,other email\n" + "".join(
+        f"{roll},{name},{roll[2:]}@c.in,{roll[2:]}@g.com\n" for roll, name in names.items())
+    timed("roster with addresses", lambda: call(officer, "PUT", "/colleges/big/roster", mailed.encode()))
+    with concurrent.futures.ThreadPoolExecutor(8) as pool:
+        sent = timed("senders", lambda: list(pool.map(
+            lambda file, roll: upload(*file, 200, f"{roll[2:]}@g.com"), files, owners)))
+    held = sum(reply["status"] == "review" for reply in sent)
+    print(f"{len(sent) - held} linked with senders")
+    assert len(sent) - held > len(linked)
+    assert sum(student["waiting"] for student in read_all(officer, "/colleges/big/students", "students")) == held
+
+    # The links are confirmed again, so that they know the addresses, and every roll number changes.
+    for roll, reply in confirmed:
+        call(officer, "PUT", f"/colleges/big/files/{reply['id']}/decision", {"action": "link", "roll": roll})
+    timed("renumbered", lambda: call(officer, "PUT", "/colleges/big/roster", mailed.replace("21CS", "22CS").encode()))
+    now = {file["id"]: file.get("student") for file in read_all(officer, "/colleges/big/files", "files")}
+    assert all(now[reply["id"]] for _, reply in confirmed)
+    for roll, reply in zip(owners, sent):
+        assert reply["status"] == "review" or reply["student"]["roll"] == roll, reply
+        assert not now[reply["id"]] or now[reply["id"]]["roll"] == roll.replace("21CS", "22CS"), reply
+
+    # A roster that's nearly all addresses is taken too.
+    crowded = "roll,name" + ",mail" * 100 + "\n" + "".join(
+        f"{roll},{name}," + ",".join(f"{roll[4:]}@{at}" for at in range(100)) + "\n" for roll, name in names.items())
+    timed("500,000 addresses", lambda: call(officer, "PUT", "/colleges/big/roster", crowded.encode()))
+    assert len(call(officer, "GET", "/colleges/big/students/21CS0000")["emails"]) == 100
 
 
 def run(check):
