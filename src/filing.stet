@@ -20,6 +20,9 @@ pub type Filing {
   pub readonly moved_to: Text? = none,  // the key that their addresses then found them under
   pub readonly sender: Address? = none,
 }
+  claim if @moved_to is some(key) {
+    @is_student_gone and @decision?.ruling is some(:link(chosen, _)) and chosen != key
+  }
 
 pub Filing is store.Row
 pub Filing is Equal
@@ -33,6 +36,17 @@ pub fn Filing.new(filename: Str, roster: Roster, sender: Address? = none) -> Fil
 
 // The file has been sent again. Its first sender stays.
 pub fn Filing.add_sender(edit self, sender: Address, roster: Roster) {
+  claim @filename == old @filename and @sender == some((old @sender) else sender)
+  claim if old @sender is none {
+    @assessment.is_of(@filename, roster, @sender)
+  } else {
+    self == old self
+  }
+
+  // A sender never overrides an officer.
+  claim @decision == old @decision and @is_student_gone == old @is_student_gone
+  claim if @decision is not none { @student() == (old self).student() }
+
   if @sender is not none { return }
   @sender = sender
   @assessment = matching.assess(@filename, roster, sender)
@@ -60,13 +74,21 @@ pub fn Filing.student(self) -> Text? {
   }
 }
 
-// Whether a file that an officer gave to `chosen` stands as it should, now that `holder` has that
-// roll number. It's linked if that's the very name, and only if it's that name or a correction of
-// it.
-pub spec fn Filing.suits(self, chosen: Student, holder: Student?) -> Bool {
-  student = holder else return @student() is none
-  if @student() is none { return student.name != chosen.name }
-  chosen.is_namesake_of(student) or student.corrects(chosen)
+// Whether a file that an officer gave to `chosen`, under `key`, stands as it should on `roster`. If
+// an address of theirs is under another key, it's linked just to a student who they're traced to.
+// Otherwise it's linked if the key has the very name, and only if it has that name or a correction.
+pub spec fn Filing.suits(self, key: Text, chosen: Student, roster: Roster) -> Bool {
+  linked = @student()
+  if roster.has_elsewhere(chosen, key) {
+    return match linked {
+      some(new_key) => roster.find(new_key) is some(entry) and roster.traces_to(chosen, entry)
+      none => every entry in roster.entries { not roster.traces_to(chosen, entry) }
+    }
+  }
+
+  student = roster.find(key)?.student else return linked is none
+  if linked is none { return student.name != chosen.name }
+  linked == some(key) and (chosen.is_namesake_of(student) or student.corrects(chosen))
 }
 
 pub type Status = linked | review | rejected
@@ -92,6 +114,9 @@ pub fn Filing.link(edit self, entry: Entry, officer: Str, at: Moment) {
   claim @decision?.ruling is some(:link(key, student))
     and key == entry.key
     and student == entry.student
+  claim every roster: Roster {
+    if roster.entries.has(entry) { @suits(entry.key, entry.student, roster) }
+  }
 
   @decision = Decision { ruling: :link(entry.key, entry.student), officer, at }
   (@is_student_gone, @moved_to) = (false, none)
@@ -119,19 +144,20 @@ pub fn Filing.rematch(edit self, assessor: Assessor, taken_over: Set<Text>) {
   claim @decision == old @decision
 
   // A file stays with the student that an officer chose for as long as the roster has them.
-  claim if @decision?.ruling is some(:link(key, student)) {
-    @suits(student, assessor.roster.find(key)?.student)
-  }
+  claim if @decision?.ruling is some(:link(key, student)) { @suits(key, student, assessor.roster) }
 
-  // If it was waiting, or its roll number has been taken over, only the chosen name can have it.
-  claim if @decision?.ruling is some(:link(key, student)) and @student() is not none {
+  // If it was waiting or had moved, or its roll number has been taken over, only the chosen name
+  // can have it.
+  claim if @decision?.ruling is some(:link(key, student)) and @student() is some(linked) {
     if old @is_student_gone or taken_over.has(key) {
-      assessor.roster.find(key) is some(entry) and student.is_namesake_of(entry.student)
+      assessor.roster.find(linked) is some(entry) and student.is_namesake_of(entry.student)
     }
   }
 
-  // The chosen name always has it, however it's written, and otherwise so does a correction.
+  // Unless an address says otherwise, the chosen name has it, however it's written, and so does a
+  // correction.
   claim if @decision?.ruling is some(:link(key, student))
+      and not assessor.roster.has_elsewhere(student, key)
       and assessor.roster.find(key)?.student is some(holder) {
     may_be_corrected = not (old @is_student_gone or taken_over.has(key))
     if student.is_namesake_of(holder) or (may_be_corrected and holder.corrects(student)) {

@@ -147,6 +147,16 @@ fn add_file(
     var earlier = copy officer.open(stored)
     if sender is some(address) { earlier.filing.add_sender(address, roster) }
     if earlier != officer.open(stored) {
+      prove state.file(officer.key(id)) == some(officer.open(stored))
+      prove if state.has_true_keys()
+          and state.has_current_links()
+          and earlier.filing.decision?.ruling is some(:link(roll, chosen)) {
+        any current: Roster {
+          state.has_roster(officer.college(), current)
+            and earlier.filing.suits(roll, chosen, current)
+        }
+      }
+
       state.files.put(officer.key(id), Private(officer.college(), earlier))
     }
 

@@ -59,10 +59,12 @@ pub spec fn State.has_current_verdicts(self) -> Bool {
 }
 
 // Each file that an officer linked stands as its college's current roster has it stand.
-spec fn State.has_current_links(self) -> Bool {
+pub spec fn State.has_current_links(self) -> Bool {
   every key: (Text, Text) {
     if @file(key)?.filing is some(filing) and filing.decision?.ruling is some(:link(roll, chosen)) {
-      filing.suits(chosen, @student(key.0, roll))
+      any roster: Roster {
+        @has_roster(key.0, roster) and filing.suits(roll, chosen, roster)
+      }
     }
   }
 }
@@ -76,13 +78,41 @@ pub proof fn files_stay_in_their_college(state: State, key: (Text, Text)) {
   }
 }
 
-// Rule 7. If an officer's link was waiting, or its roll number has changed hands since `before`,
-// then nobody has the file now but a student with the chosen name.
+// Rule 10. A file that no officer has decided is with the student who sent it, or with nobody.
+pub proof fn files_go_only_to_their_sender(state: State, key: (Text, Text), roll: Text) {
+  require state.has_current_verdicts()
+
+  claim if state.file(key)?.filing is some(filing)
+      and filing.decision is none
+      and filing.sender is some(address)
+      and state.student(key.0, roll) is some(student)
+      and student.emails.has(address) {
+    filing.student() is none or filing.student() == some(roll)
+  }
+}
+
+// Rule 7, for a link that has left its roll number. It's with a student who has the chosen name and
+// one of the chosen student's addresses.
+pub proof fn links_move_only_with_their_student(state: State, key: (Text, Text)) {
+  require state.has_current_links()
+
+  claim if state.file(key)?.filing is some(filing)
+      and filing.decision?.ruling is some(:link(roll, chosen))
+      and filing.student() is some(linked)
+      and linked != roll {
+    state.student(key.0, linked) is some(holder)
+      and chosen.is_namesake_of(holder)
+      and holder.has_an_address_of(chosen)
+  }
+}
+
+// Rule 7. If an officer's link was waiting or had moved, or its roll number has changed hands since
+// `before`, then it's under that number now only for a student with the chosen name.
 spec fn State.passes_no_file_on(self, before: State) -> Bool {
   every key: (Text, Text) {
     if @file(key)?.filing is some(filing)
         and filing.decision?.ruling is some(:link(roll, chosen))
-        and filing.student() is not none
+        and not filing.is_student_gone
         and @student(key.0, roll) is some(holder)
         and (before.file(key)?.filing.is_student_gone == true
           or @has_changed_hands(before, key.0, roll)) {

@@ -100,6 +100,29 @@ pub fn Assessor.assess(self, filename: Str, sender: Address?) -> Assessment {
 
 // `found` is of the filename alone, and the file came from this address of `owner`'s.
 fn judge_sent(found: Clues, roster: Roster, address: Address, owner: Entry) -> Verdict {
+  proved require roster.entries.has(owner)
+
+  // The file goes to its sender or to nobody, and one that the filename gives them stays theirs.
+  claim if result is :clear(key) { key == owner.key }
+  claim if judge(found, roster) is :clear(key) and key == owner.key {
+    result == judge(found, roster)
+  }
+
+  // `judge` has linked it, with the sender's points or without, so its claims hold of it.
+  claim if result is :clear(_) and result != judge(found, roster) {
+    result == judge(found.with_sender(address, owner.key), roster)
+  }
+
+  // A sender doesn't make up for roll numbers that disagree with each other or with the name.
+  claim if judge(found, roster) is :doubtful(:several_rolls | :roll_contradicts_name) {
+    result == judge(found, roster)
+  }
+
+  // Unless the filename alone links it, it isn't linked if its words can't be read as their name.
+  claim if judge(found, roster) is :doubtful(_) and contradicts(found.words, owner.parts) {
+    result is :doubtful(_)
+  }
+
   alone = judge(found, roster)
   if alone is :doubtful(:several_rolls | :roll_contradicts_name) { return alone }
   if alone is :clear(key) and key == owner.key { return alone }
@@ -131,7 +154,19 @@ fn judge(found: Clues, roster: Roster) -> Verdict {
     }
   }
 
-  // Nor does it go to that student if the name contradicts the roll number.
+  // If a student sent the file, it goes to them or to nobody, and not if the name contradicts them.
+  claim if result is :clear(key) {
+    fits = score_everyone(found, roster)
+    every at, entry in roster.entries {
+      if found.is_from(entry.key) {
+        entry.key == key
+          and not is_contradicted(fits, at)
+          and not contradicts(found.words, entry.parts)
+      }
+    }
+  }
+
+  // Nor does it go to a roll number's student if the name contradicts the roll number.
   claim every at in 0..roster.entries.size {
     fits = score_everyone(found, roster)
     if fits[at].has_roll and is_contradicted(fits, at) { result is :doubtful(_) }
@@ -196,10 +231,13 @@ pub data Fit {
 pub fn score_everyone(found: Clues, roster: Roster) -> List<Fit> {
   claim result.size == roster.entries.size and every at, entry in roster.entries {
     result[at].has_roll == found.rolls.any(roll => roll.key == entry.key)
+      and result[at].is_sender == found.is_from(entry.key)
   }
 
   claim every at, entry in roster.entries {
-    if result[at].has_roll and contradicts(found.words, entry.parts) { result[at].name_clashes }
+    if (result[at].has_roll or result[at].is_sender) and contradicts(found.words, entry.parts) {
+      result[at].name_clashes
+    }
   }
 
   var fits = List<Fit>()
@@ -241,6 +279,12 @@ fn choose(fits: [Fit]) -> Choice {
     not fits[at].has_unknown_roll and every other in 0..fits.size {
       if fits[other].has_roll { other == at }
     }
+  }
+
+  // Nor does a student's file go to another, or to them if the name goes against them. Just one
+  // student can have sent it.
+  claim if result is :student(at) and fits.find_where(fit => fit.is_sender) is some(sender_at) {
+    sender_at == at and not is_contradicted(fits, at)
   }
 
   // A student who passes all of those is chosen.

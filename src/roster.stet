@@ -38,6 +38,10 @@ pub spec fn Student.replaces_a_part_of(self, earlier: Student) -> Bool {
     and names.replaces_a_part(earlier.name, @name)
 }
 
+pub spec fn Student.has_an_address_of(self, other: Student) -> Bool {
+  any address in other.emails { @emails.has(address) }
+}
+
 // A student, with what filenames are compared to.
 pub data Entry { student: Student, key: Text, parts: List<Word> }
 
@@ -76,11 +80,7 @@ pub fn Roster.new(students: [Student]) -> Roster {
     entry = Entry { student, key: student.key(), parts: words.name_parts(student.name) }
     if roster.positions.has(entry.key) { panic("a roster's roll numbers are unique") }
     roster.positions[entry.key] = position
-    for address in student.emails {
-      if roster.owners.has(address) { panic("an address belongs to one student") }
-      roster.owners[address] = position
-    }
-
+    add_owner(edit roster.owners, student.emails, position)
     for at, part in entry.parts {
       roster.name_parts[part.text] = part
       if words.short_form_at(entry.parts[at..]) is some(form) {
@@ -94,6 +94,19 @@ pub fn Roster.new(students: [Student]) -> Roster {
   }
 
   roster
+}
+
+fn add_owner(edit owners: Map<Address, Size>, emails: [Address], position: Size) {
+  claim every address in emails { not (old owners).has(address) }
+  claim every address: Address {
+    owners.get(address)
+      == if emails.has(address) { some(position) } else { (old owners).get(address) }
+  }
+
+  for address in emails {
+    if owners.has(address) { panic("an address belongs to one student") }
+    owners[address] = position
+  }
 }
 
 pub fn Roster.find(self, key: Str) -> read Entry? {
@@ -113,6 +126,18 @@ pub fn Roster.owner_of(self, address: Address) -> read Entry? {
   }
 
   @entries[try @owners.get(address)]
+}
+
+// Whether an address of `chosen`'s belongs to a student who has some other key than this.
+pub spec fn Roster.has_elsewhere(self, chosen: Student, key: Text) -> Bool {
+  any entry in @entries { entry.key != key and entry.student.has_an_address_of(chosen) }
+}
+
+// Whether `found` has `chosen`'s name, and is the only one with any of their addresses.
+pub spec fn Roster.traces_to(self, chosen: Student, found: Entry) -> Bool {
+  chosen.is_namesake_of(found.student) and every entry in @entries {
+    entry.student.has_an_address_of(chosen) == (entry.key == found.key)
+  }
 }
 
 // The keys that have passed to someone else since `earlier`, the roster that this one replaces:
