@@ -147,6 +147,7 @@ fn add_file(
     var earlier = copy officer.open(stored)
     if sender is some(address) { earlier.filing.add_sender(address, roster) }
     if earlier != officer.open(stored) {
+      // The sender leaves an officer's link as it was, so the link still suits the roster.
       prove state.file(officer.key(id)) == some(officer.open(stored))
       prove if state.has_true_keys()
           and state.has_current_links()
