@@ -737,6 +737,23 @@ table Extra | text: Str {
 type ShortClass = List<Name> where 1 <= it.size <= 4
 type Words = List<NamePart> where it.size <= 3
 
+// A roll number that's written twice scores once, but the sender's 100 points come on top of it.
+fn outcome_with_roll_doubled(filename: Str, roster: Roster) -> Text {
+  found = clues.read(filename, roster)
+  match judge(Clues { ..found, rolls: found.rolls + found.rolls }, roster) {
+    :clear(key) => key
+    :doubtful(doubt) => "{doubt.name}"
+  }
+}
+
+test "a sender's points come on top of their roll number's" {
+  roster = with_addresses([Student { roll: "21CS000", name: "K" }])
+  (word, expected) = each(("photo", "not_a_resume"), ("Infosys", "21cs000"))
+  filename = "rahul rahul kumar {word} 21CS000.pdf"
+  expect outcome(filename, roster) == "weak_match"
+  expect outcome(filename, roster, "0@c") == expected
+}
+
 // This never gives the matcher a sender to work out what's expected. It writes the sender's roll
 // number in the filename, which is worth the same 100 points.
 test "a sender counts as README.md's four steps say" (
@@ -756,6 +773,8 @@ test "a sender counts as README.md's four steps say" (
         alone
       } else if beside is "several_rolls" | "roll_contradicts_name" {
         "sender_disagrees"
+      } else if stem.contains(sender.student.roll) {
+        outcome_with_roll_doubled("{stem}.pdf", roster)
       } else {
         beside
       }
