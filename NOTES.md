@@ -1,22 +1,19 @@
 # Notes
 
 ## Open questions about the spec
-- Does a student "have" an address that's on a classmate's row too? It's taken that they don't, since
-  it belongs to neither. So a link doesn't remember it, it doesn't stop a link from following its
-  student's other address, and gaining one doesn't count as `changed`.
-- A link has followed its student to another roll number, and the next roster has none of its
-  addresses. May it go back to a corrected name under the chosen number? It's taken that it may not,
-  since that could be a classmate (rule 7). As after a wait, only the chosen name gets it.
+- Is a listed word set aside if it's a part of a name on the roster? It's taken that it isn't, as
+  "campus" wouldn't be, and even if it has just two letters, as Om has. Otherwise listing Nair would
+  link `21CS002 Priya Nair.pdf` to Priya Menon (rule 2).
 
 ## Rules that must always hold
 1. A file is linked automatically only when one student has 50 points and leads every other by 15.
 2. A file whose roll number contradicts its name is never linked automatically. It goes to review.
-3. No roster changes an officer's decision. Only an officer's next decision does.
+3. No roster or list of ignored words changes an officer's decision. Only an officer's next decision does.
 4. A file never matches a student of another college, and an officer never sees or changes another
    college's roster or files.
 5. A recruiter gets one resume for each student who has any: the current one, and never a file
    that's doubtful or rejected.
-6. A file, a roster or a decision that the service has acknowledged is never lost.
+6. A file, a roster, a list of ignored words or a decision that the service has acknowledged is never lost.
 7. A file that an officer gave to one student never passes to a differently named classmate who
    moves into that roll number, unless that classmate is respelled in the same update, which is
    README.md's limit. Nor does it pass to anyone differently named as that student's name moves to
@@ -31,6 +28,8 @@
 14. While an address that an officer's link remembers belongs to a student under another roll number,
     the file is linked to that student or waits. It's linked just if they have the chosen name and
     nobody else has one of those addresses.
+15. A college's list of ignored words affects only its own files, and only its officers see or change it.
+16. A college whose list is empty gets the answers that it would if there were no lists, and as quickly.
 
 ## Other rules
 - The service belongs to one firm. Its admin adds the colleges, the recruiters, who see every
@@ -42,9 +41,16 @@
   addresses. One bad line refuses the whole roster, and the reply gives its number.
 - A student counts as `changed` if their `emails` differ, even just in order, or because a classmate's
   row now has one of them. A cell with two addresses in it gives neither.
+- A student doesn't "have" an address that's on a classmate's row too. So a link doesn't remember it,
+  it doesn't stop a link from following its student's other address, and gaining one isn't a change.
 - Any Unicode white space counts as a space in an address, and its 254 bytes are counted in lower case.
-- A roster's upload waits for every file to be matched, which takes a minute or two for a full
-  college with long names. After ten minutes it gets a 503, and the old roster stays.
+- Saving a roster or a list of ignored words waits for every file to be matched, which takes a minute
+  or two for a full college with long names. If the other of the two changes meanwhile, the matching
+  starts over. After ten minutes it gets a 503, and the old roster or list stays.
+- A list's 200 words are counted as they're sent, with any repeats. JSON that isn't just a `words` list
+  of texts gets `bad_words` too. The body has at most 5 MiB, and a list may come before the roster.
+- A listed word changes nothing in how a filename is divided, so `priya'sinfosys` has the word
+  sinfosys. It's set aside before "cv" or "final" is looked for inside it, so Cvent can be listed.
 - Roll numbers are compared without case or punctuation, have to be unique that way, and need a digit.
 - A roster has at most 5,000 students and 5 MiB. A roll number has at most 40 bytes, and a name 200
   bytes and 12 parts.
@@ -89,8 +95,8 @@
   correction may mix misspellings, initials and added parts, and a misspelled part counts as shared.
 - Accents don't make two names different, but a space or a number does. Saikrishna for Sai Krishna
   is a correction, and so is Amit Kumar 2 for Amit Kumar 1, unless that was a classmate's name.
-- A stored file is matched again at its college's next roster upload, even if the roster is the
-  same, or when it gains a sender. Until then it keeps its last result.
+- A stored file is matched again when its college next saves a roster or a list, even if that's the
+  same as before, or when it gains a sender. Until then it keeps its last result.
 - If two officers decide the same file, the later decision stands. Deleting a file deletes its decision.
 - A student whose only files are doubtful or rejected counts as having none.
 - A recruiter's download is named for the student, and keeps its extension only if that's of a
