@@ -393,6 +393,9 @@ fn Clues.add_word(edit self, text: Str, roster: Roster) {
     // A student may be called May, but a student with the initials CV doesn't own every "cv".
     if rest.size >= 3 and roster.has_name_part(rest) { break }
     if is_filler(rest) { return @add_filler(rest) }
+
+    // Om is a name.
+    if roster.ignored_words.has(rest) and not roster.has_name_part(rest) { return }
     filler = glued_fillers.first_where(it => rest.starts_with(it) or rest.ends_with(it)) else break
     @add_filler(filler)
     rest = rest.strip_prefix(filler) else rest.trim_suffix(filler)

@@ -1,4 +1,5 @@
 import ./roster { Student }
+import ./word_list { WordList }
 
 fn class() -> Roster {
   Roster(roster.read_csv("""
@@ -782,4 +783,80 @@ test "a sender counts as README.md's four steps say" (
       expect outcome("{stem}.pdf", roster, "{at}@c") == expected
     }
   }
+}
+
+fn ignoring(words: [Text], roster: Roster = class()) -> Roster {
+  listed = WordList.read(words) else panic("those words can be listed")
+  Roster(roster.entries.map(entry => entry.student), listed)
+}
+
+test "only a whole listed word is set aside" {
+  (written, expected) = each(
+    ("Infosys", "21cs002"),
+    ("INFOSYS2", "21cs002"),
+    ("PriyaInfosys", "21cs002"),
+    ("infosysresume", "21cs002"),
+    ("Cvent", "21cs002"),
+    ("Infosystems", "roll_contradicts_name"),
+    ("Infosis", "roll_contradicts_name"),
+    ("priyainfosys", "roll_contradicts_name"),
+    ("InfoSys", "roll_contradicts_name"),
+  )
+
+  expect outcome("21CS002 {written}.pdf") == "roll_contradicts_name"
+  expect outcome("21CS002 {written}.pdf", ignoring(["infosys", "cvent"])) == expected
+}
+
+// A # stands for the word that's set aside.
+table Fragment | text: Str {
+  word         | "#"
+  space        | " "
+  name         | "Priya"
+  surname      | "nair"
+  initial      | "N"
+  roll         | "21CS002"
+  ending       | "003"
+  count        | "2"
+  version      | "v2"
+  resume       | "resume"
+  final        | "FINAL"
+  photo        | "Photo"
+}
+
+type Fragments = List<Fragment> where it.size <= 8
+
+// The two differ only in the middle, since "CAMPUSresume" is divided before its S.
+test "a listed word is read just as campus is" (fragments: Fragments) {
+  pattern = fragments.map(fragment => fragment.text).join("") + ".pdf"
+  roster = ignoring(["cactus"])
+  for (listed, known) in [("cactus", "campus"), ("Cactus", "Campus"), ("CACTUS", "CAMPUS")] {
+    found = clues.read(pattern.replace("#", listed), roster)
+    expected = clues.read(pattern.replace("#", known), class())
+    expect left_over(found).replace("cact", "camp") == left_over(expected)
+    expect found.rolls == expected.rolls
+    expect found.marks == expected.marks and found.papers == expected.papers
+  }
+}
+
+fn left_over(found: Clues) -> Text {
+  (found.strays + found.words.map(word => word.text)).join(" ")
+}
+
+test "listing a part of a student's name doesn't hide a contradiction" {
+  roster = Roster(roster.read_csv("roll,name\nCS1,Priya Nair\nCS2,Priya Menon\nCS3,Om\nCS4,Md Ali"))
+  word = each("Nair", "Om", "Md")
+  expect outcome("CS2 Priya {word}.pdf", ignoring([word], roster)) == "roll_contradicts_name"
+}
+
+test "listing another paper doesn't make it a resume" {
+  roster = ignoring(other_papers().flat_map(paper => clues.pieces_of(paper).map(it => it.text)))
+  for paper in other_papers() {
+    expect outcome("21CS001 {paper}.pdf", roster) == "not_a_resume"
+  }
+}
+
+test "a listed word still counts in a roll number, and as the mark of a revision" {
+  filename = each("21 CS 001", "21ME001 Rahul Sharma", "Rahul Sharma draft", "21CS001 final ver2")
+  expect assess(filename, ignoring(["cs", "me", "draft", "final", "ver"]))
+    == assess(filename, class())
 }

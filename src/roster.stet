@@ -6,6 +6,7 @@ import unicode
 import server/store
 import ./addresses { Address }
 import ./names
+import ./word_list { WordList }
 import ./words { Word }
 
 pub const max_students = 5_000
@@ -45,9 +46,10 @@ pub spec fn Student.has_an_address_of(self, other: Student) -> Bool {
 // A student, with what filenames are compared to.
 pub data Entry { student: Student, key: Text, parts: List<Word> }
 
-// One college's students, prepared for matching.
+// One college's students, prepared for matching, and the words that it sets aside.
 pub type Roster {
   pub readonly entries: List<Entry> = [],
+  pub readonly ignored_words: WordList,
   positions: Map<Text, Size> = Map(),   // by key
   owners: Map<Address, Size> = Map(),   // each address's student's position
   name_parts: Map<Text, Word> = Map(),  // by their text
@@ -71,11 +73,11 @@ pub type Roster {
     every address in entry.student.emails { @owners.get(address) == some(at) }
   }
 
-pub fn Roster.new(students: [Student]) -> Roster {
+pub fn Roster.new(students: [Student], take ignored_words: WordList = WordList.empty()) -> Roster {
   claim result.entries.size == students.size
   claim every at, student in students { result.entries[at].student == student }
 
-  var roster = Roster {}
+  var roster = Roster { ignored_words }
   for position, student in students {
     entry = Entry { student, key: student.key(), parts: words.name_parts(student.name) }
     if roster.positions.has(entry.key) { panic("a roster's roll numbers are unique") }
