@@ -8,17 +8,15 @@ import server/verbs { Verbs }
 import ./access { Officer }
 import ./addresses { Address }
 import ./clues { Marks }
-import ./matching { Assessor }
 import ./paging
+import ./rematching
 import ./revisions
 import ./roster { Entry, Roster, Student }
 import ./state { database, State }
-import ./uploads { Upload }
 import ./words
 
 pub fn add_routes(edit router: http.Router<Text>) {
-  // Matching 10,000 files to 5,000 long names takes over a minute.
-  router.with(http.Options { max_body: 5 << 20, cpu: 60s, time_limit: 10m }, group => {
+  router.with(rematching.route_limits(), group => {
     group.write("PUT /colleges/:college/roster", put_roster)
   })
 
@@ -31,18 +29,8 @@ data RosterChange is Json { students: Int, added: Int, removed: Int, changed: In
 fn put_roster(caller: SignedIn<Text>, request: Request, college: Str, body: http.Body) -> Response {
   _ = access.officer(database.state(), caller.id, college)  // A stranger's file isn't parsed.
   new_roster = request.compute(() => Frozen.of(Roster(roster.read_csv(body.bytes))))
-
-  // Matching every file takes too long for a change, which other writers wait for. An assessment
-  // is kept under the filename and the sender that it's of, so it can't go out of date meanwhile.
   assessor = database.read(request, state => {
-    officer = access.officer(state, caller.id, college)
-    var prepared = Assessor(new_roster)
-    for row in state.files.all().under(officer.college()) {
-      filing = officer.open(row.value()).filing
-      prepared.prepare(filing.filename, filing.sender)
-    }
-
-    prepared
+    rematching.prepare(state, access.officer(state, caller.id, college), new_roster)
   })
 
   // Every college's writers wait for the change, so it gets only a request's usual time.
@@ -50,7 +38,7 @@ fn put_roster(caller: SignedIn<Text>, request: Request, college: Str, body: http
     officer = access.officer(state, tx.user_id, college)
     taken_over = taken_over_rolls(state, officer, assessor.roster)
     change = replace_students(edit state, officer, assessor.roster)
-    rematch_files(edit state, officer, assessor, taken_over)
+    rematching.rematch_files(edit state, officer, assessor, taken_over)
     http.json_of(200, change)
   }))
 }
@@ -66,52 +54,6 @@ fn taken_over_rolls(state: State, officer: Officer, roster: Roster) -> Set<Text>
   }
 
   roster.taken_over(officer.students(state))
-}
-
-fn rematch_files(edit state: State, officer: Officer, assessor: Assessor, taken_over: Set<Text>) {
-  claim every key: (Text, Text) {
-    if key.0 == officer.college() and (old state).files.row(key) is not none {
-      is_rematched((old state).file(key), state.file(key), assessor.roster, taken_over)
-    } else {
-      identical(state.files.row(key), (old state).files.row(key))
-    }
-  }
-
-  rows = state.files.all().under(officer.college()).to_list()
-  for at, (key, stored) in rows {
-    invariant every (done, _) in rows[..at] {
-      is_rematched((old state).file(done), state.file(done), assessor.roster, taken_over)
-    }
-
-    invariant every other: (Text, Text) {
-      rows[..at].any(done => done.0 == other)
-        or identical(state.files.row(other), (old state).files.row(other))
-    }
-
-    var upload = copy officer.open(stored)
-    upload.filing.rematch(assessor, taken_over)
-    if upload != officer.open(stored) { state.files.put(key, Private(officer.college(), upload)) }
-  }
-}
-
-// What `Filing.rematch` claims, of a stored file.
-spec fn is_rematched(
-  before: Upload?,
-  after: Upload?,
-  roster: Roster,
-  taken_over: Set<Text>,
-) -> Bool {
-  old_upload = before else return false
-  upload = after else return false
-  if not upload.is_same_file(old_upload) { return false }
-  (was, now) = (old_upload.filing, upload.filing)
-  if now.decision != was.decision or now.sender != was.sender { return false }
-  if not now.assessment.is_of(now.filename, roster, now.sender) { return false }
-  some(:link(key, chosen)) = now.decision?.ruling else return true
-  holder = roster.find(key)?.student
-  needs_chosen_name = not now.is_student_gone and (was.is_student_gone or taken_over.has(key))
-  now.suits(key, chosen, roster)
-    and (not needs_chosen_name or (holder is some(student) and chosen.is_namesake_of(student)))
 }
 
 fn replace_students(edit state: State, officer: Officer, roster: Roster) -> RosterChange {
