@@ -7,6 +7,7 @@ import ./revisions { Revision }
 import ./roster { Roster, Student }
 import ./state { admin_role, State }
 import ./uploads { Upload }
+import ./word_list { WordList }
 
 // An officer knows only their own college. Recruiters and the admin know them all.
 pub fn sees_college(state: State, caller: SignedIn<Text>, college: Str) -> Bool {
@@ -70,10 +71,14 @@ pub fn Officer.students(self, state: State) -> List<Student> {
   students
 }
 
+pub fn Officer.ignored_words(self, state: State) -> WordList {
+  @open(state.ignored_words.get(@college()) else return WordList.empty())
+}
+
 pub fn Officer.roster(self, state: State) -> Roster {
   claim if state.has_true_keys() { state.has_roster(@college(), result) }
 
-  Roster(@students(state))
+  Roster(@students(state), @ignored_words(state))
 }
 
 pub fn Officer.file(self, state: State, id: Str) -> Upload {

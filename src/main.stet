@@ -13,6 +13,7 @@ import ./access
 import ./accounts
 import ./colleges
 import ./decisions
+import ./ignored_words
 import ./inbox
 import ./resumes
 import ./state { admin_role, database }
@@ -26,6 +27,7 @@ fn add_routes(edit router: http.Router<Text>) {
   accounts.add_routes(edit router)
   colleges.add_routes(edit router)
   students.add_routes(edit router)
+  ignored_words.add_routes(edit router)
   inbox.add_routes(edit router)
   decisions.add_routes(edit router)
   resumes.add_routes(edit router)

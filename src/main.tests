@@ -868,6 +868,124 @@ test "an officer's link waits while its addresses are split, or are a stranger's
   })
 }
 
+const word_rows = """
+  21CS001,Priya Nair,p1@c.in
+  21CS002,Priya Menon,
+  21CS003,Rahul Kumar,
+  21CS004,Rahul Kumar Singh,
+  """
+
+fn put_word_roster(officer: TestClient, college: Str = "nitt") {
+  text = "Roll No,Name,Email ID\n{word_rows}"
+  expect officer.put("/colleges/{college}/roster", text, :text).status() == 200
+}
+
+// Adds a college, with `word_rows`, and returns its officer.
+fn add_word_class(college: Str = "nitt") -> TestClient {
+  officer = add_college(college)
+  put_word_roster(officer, college)
+  officer
+}
+
+const words_path = "/colleges/nitt/ignored-words"
+const sent_words: List<Text> = ["NITT", "Infosys", "scan", "nitt", "Software"]
+const shown_words = `{"words":["infosys","nitt","scan","software"]}`
+const no_words = `{"words":[]}`
+
+fn put_words(officer: TestClient, words: [Text]) -> Reply {
+  officer.put(words_path, json.object().put("words", words).finish())
+}
+
+fn save_list(officer: TestClient) {
+  saved = put_words(officer, sent_words)
+  expect saved.status() == 200 and saved.body == shown_words
+}
+
+test "a list links the files that its words held, until it's cleared" with scenarios {
+  with_server(() => {
+    (officer, recruiter) = (add_word_class(), add_recruiter())
+    expect officer.get(words_path).body == no_words
+    held = [
+      upload(officer, "nitt", "21CS001 Priya Infosys.pdf"),
+      send(officer, "Priya NITT.pdf", "p1@c.in"),
+      send(officer, "scan.pdf", "p1@c.in"),
+    ]
+
+    expect held.map(file => place(file))
+      == ["roll_contradicts_name", "sender_disagrees", "sender_disagrees"]
+
+    save_list(officer)
+    shown = officer.get(words_path)
+    expect shown.status() == 200 and shown.body == shown_words
+    for at, score in [140, 140, 100] {
+      file = officer.get(file_path(held[at]))
+      expect place(file) == "21CS001" and file.int_at("candidates.0.score") == score
+      expect not file.contains("extra_word")
+    }
+
+    expect waiting_of(officer, "21CS001") == 0
+    expect recruiter.get("/colleges/nitt/resumes/21CS001").body == "scan.pdf"
+
+    expect put_words(officer, []).body == no_words
+    for file in held { expect officer.get(file_path(file)).body == file.body }
+    missing = officer.get("/colleges/nitt/students?missing=true")
+    expect missing.text_at("students.0.roll") == "21CS001"
+      and missing.int_at("students.0.waiting") == 2
+  })
+}
+
+test "a later upload has the listed words set aside, and no others" with scenarios {
+  with_server(() => {
+    officer = add_word_class()
+    save_list(officer)
+    for (filename, score) in [("PriyaMenonNITT.pdf", 90), ("21CS002-INFOSYS-v2.pdf", 100)] {
+      file = upload(officer, "nitt", filename)
+      expect place(file) == "21CS002" and file.int_at("candidates.0.score") == score
+    }
+
+    for (filename, doubt) in [
+      ("21CS002 Infosystems.pdf", "roll_contradicts_name"),
+      ("21CS002 Wipro.pdf", "roll_contradicts_name"),
+      ("Priya NITT.pdf", "weak_match"),
+      ("Infosys.pdf", "no_match"),
+    ] {
+      expect place(upload(officer, "nitt", filename)) == doubt
+    }
+  })
+}
+
+test "a list undoes a link whose lead came from one of its words" with scenarios {
+  with_server(() => {
+    officer = add_word_class()
+    before = upload(officer, "nitt", "Rahul Kumar Software.pdf")
+    expect place(before) == "21CS003"
+    expect before.int_at("candidates.0.score") == 70 and before.int_at("candidates.1.score") == 40
+
+    save_list(officer)
+    after = officer.get(file_path(before))
+    expect place(after) == "too_close"
+    expect after.int_at("candidates.0.score") == 90 and after.int_at("candidates.1.score") == 80
+    expect after.json_at("candidates")
+      == upload(officer, "nitt", "Rahul Kumar.pdf").json_at("candidates")
+  })
+}
+
+test "a list survives a restart, and a later roster uses it" with scenarios {
+  has_roster = each(true, false)
+  with_server(() => {
+    officer = if has_roster { add_word_class() } else { add_college("nitt") }
+    save_list(officer)
+    file = upload(officer, "nitt", "21CS002 Infosys.pdf")
+    expect place(file) == if has_roster { "21CS002" } else { "no_match" }
+
+    power_loss()
+    start([])
+    put_word_roster(officer)
+    expect place(officer.get(file_path(file))) == "21CS002"
+    expect officer.get(words_path).body == shown_words
+  })
+}
+
 test "a sender isn't lost to a roster update that's under way" with scenarios {
   with_server(() => {
     officer = add_mail_class()

@@ -1,6 +1,8 @@
 // Matches all of a college's files again.
-import server/http
+import error
+import server/http { Response }
 import server/private_rows { Private }
+import server/saved_state { Tx }
 import ./access { Officer }
 import ./matching { Assessor }
 import ./roster { Roster }
@@ -14,14 +16,28 @@ pub fn route_limits() -> http.Options {
 
 // Matching every file takes too long for a change, which other writers wait for, so it's done in a
 // read beforehand. A file that comes or gains a sender meanwhile is matched in the change.
-pub fn prepare(state: State, officer: Officer, take roster: Frozen<Roster>) -> Assessor {
-  var assessor = Assessor(roster)
+pub fn prepare(state: State, officer: Officer, take roster: Roster) -> Assessor {
+  var assessor = Assessor(Frozen.of(roster))
   for row in state.files.all().under(officer.college()) {
     filing = officer.open(row.value()).filing
     assessor.prepare(filing.filename, filing.sender)
   }
 
   assessor
+}
+
+// A new roster is prepared with the stored list of words, and a new list with the stored students.
+// If those have been replaced meanwhile, the change fails with this.
+pub fn out_of_date(edit tx: Tx) -> error.Error {
+  tx.rollback()  // so that the request may write again
+  error.conflict(code: "out_of_date")
+}
+
+// Starts over each time that `attempt` is out of date, for as long as the route's time lasts.
+pub fn retry(attempt: fn() -> Response fails error.Error) -> Response {
+  loop {
+    return attempt() catch error.Error { code: "out_of_date", .. } { continue }
+  }
 }
 
 pub fn rematch_files(

@@ -6,6 +6,7 @@ import server/saved_state { Tx }
 import server/store
 import ./roster { Roster, Student }
 import ./uploads { Upload }
+import ./word_list { WordList }
 
 // A college's short name in paths, such as "nit-trichy".
 pub type CollegeCode = Text
@@ -34,6 +35,9 @@ pub type State {
   // By college and id, which is in the order of upload.
   pub files: store.Table<(Text, Text), Private<Upload>, store.InMemory, FileIndexes> =
     store.Table(),
+
+  // By college. One that has never saved a list has no row.
+  pub ignored_words: store.Table<Text, Private<WordList>> = store.Table(),
 }
 
 pub State is store.Tables
@@ -64,7 +68,7 @@ pub State is saved_state.Stored {
 
   fn rules(before: State, after: State, edit tx: Tx) {
     // A new table won't compile until it's listed here.
-    State { roles, colleges, students, files } = after
+    State { roles, colleges, students, files, ignored_words } = after
 
     by_admin = colleges.all_changes(before.colleges, (_, _, _) => tx.role >= admin_role)
       and roles.all_changes(before.roles, (_, _, _) => tx.role >= admin_role)
@@ -85,6 +89,13 @@ pub State is saved_state.Stored {
     )
     proved require kept_officers_only
 
+    own_words = ignored_words.all_changes(before.ignored_words, (college, _, row) => {
+      may_save(before.roles.get(tx.user_id), college, row?.owner)
+    })
+
+    kept_own_words = tx.keeps_rule("only a college's officers change its ignored words", own_words)
+    proved require kept_own_words
+
     // A link can be broken by saving a file or by removing a student.
     links_hold = files.all_changes(before.files, ((college, _), _, row) => {
       row is not some(stored)
@@ -103,7 +114,9 @@ pub State is saved_state.Stored {
 
     tx.guard_rule("a college that has students is never left with none", keeps_students)
 
+    // A new list of ignored words counts as a roster update.
     keeps_roster = students.all_changes(before.students, (_, _, _) => false)
+      and ignored_words.all_changes(before.ignored_words, (_, _, _) => false)
     keeps_decisions = files.all_changes(before.files, ((college, _), old_row, new_row) => {
       reader = private_rows.read_as(college)
       old_row?.read(reader)?.filing.decision == new_row?.read(reader)?.filing.decision

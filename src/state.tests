@@ -123,3 +123,26 @@ test "a file's first sender stays" {
     state.files.put(("nitt", "undecided"), Private("nitt", Upload { ..oms_file(), filing }))
   })
 }
+
+test "only a college's officers change its ignored words" {
+  user = each("olga", "otto", "rita", "boss", "")
+  owner = each("nitt", "rvce")
+  expect is_allowed(
+    user,
+    state => state.ignored_words.put("nitt", Private(owner, WordList.empty())),
+  ) == (user == "olga" and owner == "nitt")
+}
+
+test "a list of ignored words changes no decision, and removes no file" {
+  var undecided = oms_file()
+  undecided.filing.withdraw_decision()
+  removes_file = each(false, true)
+  expect not is_allowed("olga", state => {
+    state.ignored_words.put("nitt", Private("nitt", WordList.empty()))
+    if removes_file {
+      state.files.remove(("nitt", "undecided"))
+    } else {
+      state.files.put(("nitt", "a"), Private("nitt", undecided))
+    }
+  })
+}

@@ -28,14 +28,28 @@ data RosterChange is Json { students: Int, added: Int, removed: Int, changed: In
 
 fn put_roster(caller: SignedIn<Text>, request: Request, college: Str, body: http.Body) -> Response {
   _ = access.officer(database.state(), caller.id, college)  // A stranger's file isn't parsed.
-  new_roster = request.compute(() => Frozen.of(Roster(roster.read_csv(body.bytes))))
+  students = request.compute(() => Frozen.of(roster.read_csv(body.bytes)))
+  rematching.retry(() => save_roster(caller, request, college, students))
+}
+
+fn save_roster(
+  caller: SignedIn<Text>,
+  request: Request,
+  college: Str,
+  students: [Student],
+) -> Response {
   assessor = database.read(request, state => {
-    rematching.prepare(state, access.officer(state, caller.id, college), new_roster)
+    officer = access.officer(state, caller.id, college)
+    rematching.prepare(state, officer, Roster(students, officer.ignored_words(state)))
   })
 
   // Every college's writers wait for the change, so it gets only a request's usual time.
   tasks.limit_waits(30s, () => database.write(request, caller, (state, tx) => {
     officer = access.officer(state, tx.user_id, college)
+    if officer.ignored_words(state) != assessor.roster.ignored_words {
+      fail rematching.out_of_date(edit tx)
+    }
+
     taken_over = taken_over_rolls(state, officer, assessor.roster)
     change = replace_students(edit state, officer, assessor.roster)
     rematching.rematch_files(edit state, officer, assessor, taken_over)
