@@ -986,6 +986,118 @@ test "a list survives a restart, and a later roster uses it" with scenarios {
   })
 }
 
+test "a list leaves an officer's decisions alone" with scenarios {
+  with_server(() => {
+    officer = add_word_class()
+    rejected = file_path(upload(officer, "nitt", "21CS002 Infosys.pdf"))
+    linked = file_path(upload(officer, "nitt", "21CS001 NITT.pdf"))
+    _ = reject(officer, rejected)
+    _ = link(officer, linked, "21CS003")
+    save_list(officer)
+    expect officer.get(rejected).text_at("status") == "rejected"
+    expect place(officer.get(linked)) == "21CS003"
+  })
+}
+
+test "a list leaves an officer's link where the last roster put it" with scenarios {
+  (rows, expected) = each(
+    ("21CS001,Priya K Nair,,", "21CS001"),
+    ("21CS001,Priya K Nair,,\n21CS009,Priya Nair,,", "student_gone"),
+    ("21CS009,Priya Nair,p1@c.in,", "21CS009"),
+  )
+
+  with_server(() => {
+    officer = add_word_class()
+    path = file_path(upload(officer, "nitt", "scan.pdf"))
+    _ = link(officer, path, "21CS001")
+    _ = put_mail_roster(officer, rows)
+    expect place(officer.get(path)) == expected
+    save_list(officer)
+    expect place(officer.get(path)) == expected
+  })
+}
+
+// Different words of 40 letters.
+fn long_words(count: Size) -> List<Text> {
+  List.filled_by(count, at => at.to_radix(2, 40).replace("0", "a").replace("1", "b"))
+}
+
+test "a bad list is refused, and changes nothing" with scenarios {
+  with_server(() => {
+    officer = add_word_class()
+    save_list(officer)
+    bad_words: List<Text> = ["a", "Tata Steel", "3M", "", "a".repeat(41)]
+    bad_bodies: List<Str> = [`{}`, `{"words":null}`, `{"words":"nitt"}`, `{"words":[3]}`, `[`]
+    refusals = bad_words.map(word => put_words(officer, ["Wipro", word]))
+      + [201, 2000].map(count => put_words(officer, long_words(count)))
+      + bad_bodies.map(body => officer.put(words_path, body))
+    for refused in refusals {
+      expect refused.status() == 400 and refused.text_at("error") == "bad_words"
+    }
+
+    expect officer.get(words_path).body == shown_words
+    expect put_words(officer, long_words(200)).int_at("words.size") == 200
+  })
+}
+
+test "a list is its own college's, and only its officers see or change it" with scenarios {
+  with_server(() => {
+    (officer, other) = (add_word_class(), add_word_class("rvce"))
+    earlier = upload(other, "rvce", "21CS001 Infosys.pdf")
+    save_list(officer)
+    expect other.get("/colleges/rvce/ignored-words").body == no_words
+    expect other.get("/colleges/rvce/files/{earlier.text_at("id")}").body == earlier.body
+    expect place(upload(other, "rvce", "21CS002 Infosys.pdf")) == "roll_contradicts_name"
+
+    for (outsider, status) in [
+      (other, 404),
+      (add_recruiter(), 403),
+      (log_in("boss"), 403),
+      (anonymous(), 401),
+    ] {
+      expect outsider.get(words_path).status() == status
+      expect put_words(outsider, ["Wipro"]).status() == status
+      expect put_words(outsider, ["3M"]).status() == status
+    }
+
+    expect officer.get(words_path).body == shown_words
+  })
+}
+
+test "a list, a roster and a file that are sent at once all count" with scenarios {
+  set_time_limit(120s)
+  list_task = each(0, 1)  // so that each of the two has to start over for the other
+  with_server(() => {
+    officer = add_word_class()
+    earlier = upload(officer, "nitt", "R2 Infosys.pdf")
+    replies = simulate(only: [], () => tasks.map_index(3, task => {
+      // One that starts over mustn't be taken for a repeat of itself.
+      client = officer.with_header("idempotency-key", "request-number-{task}")
+      match task {
+        2 => upload(client, "nitt", "R2 NITT.pdf")
+        _ if task == list_task => put_words(client, sent_words)
+        else => put_roster(client, "nitt", "R2,Priya Menon")
+      }
+    }))
+
+    expect replies.map(reply => reply.status()) == [200, 200, 201]
+    expect officer.get(words_path).body == shown_words
+    for file in [earlier, replies[2]] { expect place(officer.get(file_path(file))) == "R2" }
+  })
+}
+
+test "whatever fails, an acknowledged list is kept, and is all or nothing" with scenarios {
+  set_time_limit(120s)
+  with_server(() => {
+    officer = add_word_class()
+    path = file_path(upload(officer, "nitt", "21CS002 Infosys.pdf"))
+    saved = simulate(() => put_words(officer, sent_words))
+    is_kept = officer.get(words_path).body == shown_words
+    if saved.end is :status(200) { expect is_kept }
+    expect place(officer.get(path)) == if is_kept { "21CS002" } else { "roll_contradicts_name" }
+  })
+}
+
 test "a sender isn't lost to a roster update that's under way" with scenarios {
   with_server(() => {
     officer = add_mail_class()
@@ -1282,6 +1394,7 @@ fn set_up_customer(name: Str) -> Customer {
   (officer, admin) = (add_college(name), log_in("boss"))
   spare_id = add_account(admin, "{name}_spare", "officer", name).text_at("id")
   _ = put_roster(officer, name, "21CS001,{name} Sharma\n21CS002,{name} Nair")
+  _ = officer.put("/colleges/{name}/ignored-words", `{"words":["Infosys"]}`)
   _ = upload(officer, name, "21CS001 {name}.pdf")
   doubtful = upload(officer, name, "{name}.pdf").text_at("id")
   _ = link(officer, "/colleges/{name}/files/{doubtful}", "21CS002")
@@ -1319,15 +1432,17 @@ test "an officer can't tell what another college has" with scenarios {
     _ = worlds.secretly(owner: officer, outsiders: [outsider, anonymous()], () => {
       _ = put_roster(officer, "nitt", "{class_rows}\n21CS004,Rahul Sharma")
       _ = link(officer, held, "21CS002")
+      save_list(officer)
       upload(officer, "nitt", "Rahul Sharma.pdf")
     })
 
     // It has the same name and content as the other college's.
     _ = upload(outsider, "rvce", "Rahul Sharma.pdf")
+    _ = upload(outsider, "rvce", "21CS002 Infosys.pdf")
   })
 }
 
-test "a recruiter can't tell what anyone's address is" with scenarios {
+test "a recruiter can't tell what anyone's address is, or which words are listed" with scenarios {
   set_time_limit(5m)
   two_worlds.run(with_server, except: ["DELETE /accounts/:id"], scene: worlds => {
     (officer, recruiter) = (add_college("nitt"), add_recruiter())
@@ -1335,6 +1450,7 @@ test "a recruiter can't tell what anyone's address is" with scenarios {
     _ = upload(officer, "nitt", "21CS002.pdf")
     _ = worlds.secretly(owner: officer, outsiders: [recruiter], () => {
       _ = put_mail_roster(officer, mail_rows)
+      save_list(officer)
       send(officer, "21CS002.pdf", "p2@c.in")
     })
 
