@@ -892,8 +892,8 @@ const sent_words: List<Text> = ["NITT", "Infosys", "scan", "nitt", "Software"]
 const shown_words = `{"words":["infosys","nitt","scan","software"]}`
 const no_words = `{"words":[]}`
 
-fn put_words(officer: TestClient, words: [Text]) -> Reply {
-  officer.put(words_path, json.object().put("words", words).finish())
+fn put_words(officer: TestClient, words: [Text], college: Str = "nitt") -> Reply {
+  officer.put("/colleges/{college}/ignored-words", json.object().put("words", words).finish())
 }
 
 fn save_list(officer: TestClient) {
@@ -1208,9 +1208,12 @@ data Row { person: Person, mailbox: Mailbox? = none }
 type Class = List<Row> where it.size <= 3
 type Mark = draft | resume | final | marksheet
 type Choice = matcher | linked(Seat, Person, Mailbox?) | rejected
-data Paper { person: Person, seat: Seat?, mark: Mark, sender: Mailbox? = none }
+type Firm = infosys | wipro
+
+// A firm is written in place of the person's last name.
+data Paper { person: Person, seat: Seat?, mark: Mark, sender: Mailbox? = none, firm: Firm? = none }
 data ModelFile { id: Text, content: Text, paper: Paper, day: Int, choice: Choice = :matcher }
-data ModelCollege { class: List<Row> = [], files: List<ModelFile> = [] }
+data ModelCollege { class: List<Row> = [], files: List<ModelFile> = [], ignored: List<Firm> = [] }
 
 fn roll_at(seat: Int) -> Text { "21CS00{seat + 1}" }
 
@@ -1230,15 +1233,17 @@ fn ModelCollege.seat_if(self, seat: Int, person: Person) -> Int? {
 }
 
 fn ModelCollege.seat_of(self, file: ModelFile) -> Int? {
-  Paper { person, seat: written, sender, .. } = file.paper
+  Paper { person, seat: written, sender, firm, .. } = file.paper
   match file.choice {
     :rejected => none
     :linked(seat, chosen, mailbox) => @seat_if(@owner(mailbox) else seat, chosen)
     :matcher if file.paper.mark is :marksheet => none
+    :matcher if firm is some(word) and not @ignored.has(word) => none
     :matcher => match (written, @owner(sender)) {
       (some(seat), some(own)) => if seat == own { @seat_if(seat, person) } else { none }
       (some(seat), none) => @seat_if(seat, person)
       (none, some(own)) => @seat_if(own, person)
+      (none, none) if firm is not none => none  // A first name alone is too little.
       (none, none) => {
         people = @class.map(row => row.person)
         if people.count(it => it == person) == 1 { people.find(person) } else { none }
@@ -1289,11 +1294,21 @@ fn ModelCollege.expect_shown(self, code: Str, officer: TestClient, recruiter: Te
 
 // A u8 picks one of the college's files.
 type FileEdit = link(Seat) | reject | withdraw | delete | send_again(Mailbox?)
-type Step = roster(Class) | upload(Paper) | edit_file(u8, FileEdit) | next_day | crash
+type Firms = List<Firm> where it.size <= 2
+
+type Step =
+  | roster(Class)
+  | ignore(Firms)
+  | upload(Paper)
+  | edit_file(u8, FileEdit)
+  | next_day
+  | crash
+
 type Steps = List<(Campus, Step)> where it.size <= 16
 
 fn Paper.filename(self) -> Text {
-  "{@seat.map(seat => roll_at(seat)) else ""} {@person.full_name} {@mark.name}.pdf"
+  name = if @firm is some(firm) { "{@person.name} {firm.name}" } else { "{@person.full_name}" }
+  "{@seat.map(seat => roll_at(seat)) else ""} {name} {@mark.name}.pdf"
 }
 
 fn ModelCollege.upload(
@@ -1351,6 +1366,7 @@ test "the server agrees with a plain model of two colleges" (steps: Steps) with 
       :roster([Row { person: :priya, mailbox: :red }, Row { person: :rahul }]),
       :upload(Paper { person: :priya, seat: 0, mark: :resume, sender: :red }),
       :upload(Paper { person: :rahul, seat: 1, mark: :marksheet }),
+      :upload(Paper { person: :rahul, seat: 1, mark: :resume, firm: :infosys }),
     ]
 
     all_steps = Campus.all.flat_map(campus => opening.map(step => (campus, step))) + steps
@@ -1367,6 +1383,12 @@ test "the server agrees with a plain model of two colleges" (steps: Steps) with 
               .status()
             == if class.is_empty() { 400 } else { 200 }
           if not class.is_empty() { college.class = class }
+        }
+        :ignore(firms) => {
+          // Listing a name or a mark makes no difference.
+          words = firms.map(firm => "{firm.name}") + ["priya", "nair", "draft", "marksheet"]
+          expect put_words(officer, words, code).status() == 200
+          college.ignored = firms
         }
         :upload(paper) => college.upload(code, officer, paper, day, "file {number}")
         :edit_file(pick, change) => if not college.files.is_empty() {
@@ -1394,7 +1416,7 @@ fn set_up_customer(name: Str) -> Customer {
   (officer, admin) = (add_college(name), log_in("boss"))
   spare_id = add_account(admin, "{name}_spare", "officer", name).text_at("id")
   _ = put_roster(officer, name, "21CS001,{name} Sharma\n21CS002,{name} Nair")
-  _ = officer.put("/colleges/{name}/ignored-words", `{"words":["Infosys"]}`)
+  _ = put_words(officer, sent_words, name)
   _ = upload(officer, name, "21CS001 {name}.pdf")
   doubtful = upload(officer, name, "{name}.pdf").text_at("id")
   _ = link(officer, "/colleges/{name}/files/{doubtful}", "21CS002")
