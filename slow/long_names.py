@@ -12,7 +12,7 @@ import urllib.parse
 
 sys.dont_write_bytecode = True
 sys.path.insert(0, os.path.join(os.path.dirname(__file__), "..", "test"))
-from largest import FAMILY, GIVEN, STUDENTS, add_college, call, log_in, read_all, run, timed
+from largest import FAMILY, GIVEN, LONGEST_WORDS, STUDENTS, add_college, call, log_in, read_all, run, timed
 
 FILES = 10000
 SYLLABLES = "ra ma na ka ki ve nu sri la thi pa du go pal chan dra se kar bo ne ya li ko ta ga".split()
@@ -68,6 +68,15 @@ def check(_servers):
     corrected = [(roll, f"{name} K") for roll, name in names.items()]
     assert timed("corrected roster", lambda: put_roster(corrected))["changed"] == STUDENTS
     assert all(call(officer, "GET", path)["status"] == "linked" for path in decided)
+
+    # A list and a roster are sent at once, so one of them has to match every file twice.
+    words = {"words": ["Software", "Engineer"] + LONGEST_WORDS[2:]}
+    with concurrent.futures.ThreadPoolExecutor(2) as pool:
+        saves = [pool.submit(timed, "list", lambda: call(officer, "PUT", "/colleges/big/ignored-words", words)),
+                 pool.submit(timed, "roster beside it", lambda: put_roster(names.items()))]
+        assert len(saves[0].result()["words"]) == 200 and saves[1].result()["changed"] == STUDENTS
+    for file in read_all(officer, "/colleges/big/files", "files"):
+        assert file["status"] == "linked" and file["student"]["roll"] == file["filename"].split()[0], file
 
 
 run(check)

@@ -27,6 +27,7 @@ FAMILY = """Agarwal Banerjee Bhat Chatterjee Chauhan Das Desai Deshpande Fernand
     Nair Pandey Patel Patil Pillai Rao Reddy Saxena Shah Sharma Shetty Singh Subramanian Thomas
     Tiwari Varma Verma Yadav""".split()
 FORMS = {"Mohammed": ["Mohammed", "Md", "Mohd", "Muhammad"], "Kumar": ["Kumar", "Kr"]}
+LONGEST_WORDS = [f"{number:040b}".replace("0", "a").replace("1", "b") for number in range(200)]
 
 
 def start():
@@ -178,6 +179,15 @@ def check(servers):
         f"{roll},{name}," + ",".join(f"{roll[4:]}@{at}" for at in range(100)) + "\n" for roll, name in names.items())
     timed("500,000 addresses", lambda: call(officer, "PUT", "/colleges/big/roster", crowded.encode()))
     assert len(call(officer, "GET", "/colleges/big/students/21CS0000")["emails"]) == 100
+
+    # So is the longest list of words beside it, which links a file that one of them held.
+    call(officer, "DELETE", f"/colleges/big/files/{sent[0]['id']}", status=204)
+    wordy = upload(f"21CS0001 {LONGEST_WORDS[-1]}.pdf", b"x")
+    assert wordy["status"] == "review"
+    timed("longest list", lambda: call(officer, "PUT", "/colleges/big/ignored-words", {"words": LONGEST_WORDS}))
+    assert call(officer, "GET", f"/colleges/big/files/{wordy['id']}")["student"]["roll"] == "21CS0001"
+    refusal = call(officer, "PUT", "/colleges/big/ignored-words", {"words": ["ab"] * 870000}, 400)
+    assert refusal["error"] == "bad_words"
 
 
 def run(check):
