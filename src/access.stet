@@ -72,13 +72,23 @@ pub fn Officer.students(self, state: State) -> List<Student> {
 }
 
 pub fn Officer.ignored_words(self, state: State) -> WordList {
+  claim state.has_list(@college(), result)
+
   @open(state.ignored_words.get(@college()) else return WordList.empty())
 }
 
 pub fn Officer.roster(self, state: State) -> Roster {
   claim if state.has_true_keys() { state.has_roster(@college(), result) }
+  claim state.has_list(@college(), result.ignored_words)
 
   Roster(@students(state), @ignored_words(state))
+}
+
+// Whether the college's stored students are just this roster's.
+pub fn Officer.has_students_of(self, state: State, roster: Roster) -> Bool {
+  claim if result and state.has_true_keys() { state.has_roster(@college(), roster) }
+
+  @students(state) == roster.entries.map(entry => entry.student)
 }
 
 pub fn Officer.file(self, state: State, id: Str) -> Upload {

@@ -153,6 +153,7 @@ fn begins_with_lone_s(text: Str) -> Bool {
 pub fn read(filename: Str, roster: Roster) -> Clues {
   claim every roll in result.rolls { roster.find(roll.key) is not none }
   claim result.is_side_file == papers.is_side_file(filename)
+  claim heeds_list(result.words, roster)
 
   // No roll number is overlooked, unless it begins inside another that's found.
   claim every at in 0..pieces_of(filename).size {
@@ -170,6 +171,7 @@ pub fn read(filename: Str, roster: Roster) -> Clues {
   pieces = pieces_of(filename)
   var start = 0, at = 0
   while at < pieces.size {
+    invariant heeds_list(clues.words, roster)
     invariant every done in 0..at {
       if has_roll_at(pieces, done, roster) {
         clues.rolls.any(roll => is_written_over(roll.key, pieces, done))
@@ -197,6 +199,13 @@ pub fn read(filename: Str, roster: Roster) -> Clues {
 
   clues.add_others(pieces[start..], roster)
   clues
+}
+
+// None of these words is on the college's list, unless it's a part of a student's name.
+pub spec fn heeds_list(found: [Word], roster: Roster) -> Bool {
+  every word in found {
+    if roster.ignored_words.has(word.text) { roster.has_name_part(word.text) }
+  }
 }
 
 // Whether a student's roll number is written from this piece on. The 2 of "v2" isn't one.
@@ -270,6 +279,8 @@ fn begins_with_a_roll(pieces: [Piece], roster: Roster) -> Bool {
 
 // Reads pieces that have no roll number of the roster's in them.
 fn Clues.add_others(edit self, pieces: [Piece], roster: Roster) {
+  claim if heeds_list(old @words, roster) { heeds_list(@words, roster) }
+
   var at = 0
   while at < pieces.size {
     rest = pieces[at..]
@@ -388,6 +399,8 @@ fn is_day(year: u64, month: u64, day: u64) -> Bool {
 const glued_fillers: List<Text> = ["resume", "final", "updated", "latest", "cv"]
 
 fn Clues.add_word(edit self, text: Str, roster: Roster) {
+  claim if heeds_list(old @words, roster) { heeds_list(@words, roster) }
+
   var rest = text
   loop {
     // A student may be called May, but a student with the initials CV doesn't own every "cv".

@@ -55,6 +55,12 @@ fn settle(
       none => upload.filing.withdraw_decision()
     }
 
+    // A new link is to the very student who's stored under its roll number.
+    prove if state.has_true_keys() and upload.filing.decision?.ruling is some(:link(roll, chosen)) {
+      state.student(officer.college(), roll) == some(chosen)
+        and upload.filing.suits(roll, chosen, roster)
+    }
+
     state.files.put(officer.key(id), Private(officer.college(), upload))
     http.json_of(200, inbox.view(id, upload, roster))
   })

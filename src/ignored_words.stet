@@ -5,10 +5,10 @@ import tasks
 import server/http { Request, Response, SignedIn }
 import server/private_rows { Private }
 import server/verbs { Verbs }
-import ./access
+import ./access { Officer }
 import ./rematching
 import ./roster { Roster }
-import ./state { database }
+import ./state { database, State }
 import ./word_list { WordList }
 
 pub fn add_routes(edit router: http.Router<Text>) {
@@ -59,14 +59,23 @@ fn save_words(
   tasks.limit_waits(30s, () => database.write(request, caller, (state, tx) => {
     officer = access.officer(state, tx.user_id, college)
     roster = assessor.roster
-    if officer.students(state) != roster.entries.map(entry => entry.student) {
-      fail rematching.out_of_date(edit tx)
-    }
+    if not officer.has_students_of(state, roster) { fail rematching.out_of_date(edit tx) }
 
-    state.ignored_words.put(officer.college(), Private(officer.college(), roster.ignored_words))
+    replace_list(edit state, officer, roster.ignored_words)
     rematching.rematch_files(edit state, officer, assessor, taken_over: Set())
     http.json_of(200, roster.ignored_words)
   }))
+}
+
+fn replace_list(edit state: State, officer: Officer, listed: WordList) {
+  claim state.has_list(officer.college(), listed)
+  claim every other: Text, its_list: WordList {
+    if other != officer.college() and (old state).has_list(other, its_list) {
+      state.has_list(other, its_list)
+    }
+  }
+
+  state.ignored_words.put(officer.college(), Private(officer.college(), listed))
 }
 
 fn show(caller: SignedIn<Text>, request: Request, college: Str) -> WordList {

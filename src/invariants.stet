@@ -2,6 +2,7 @@
 part of state
 
 type Students = store.Table<(Text, Text), Private<Student>>
+type WordLists = store.Table<Text, Private<WordList>>
 
 // A proof's texts have no limit on their size, but a table's keys do.
 spec fn student_in(students: Students, college: Text, key: Text) -> Student? {
@@ -37,6 +38,17 @@ spec fn is_roster_in(students: Students, college: Text, roster: Roster) -> Bool 
   }
 }
 
+// `listed` is the college's list of ignored words, which is empty until one is saved.
+pub spec fn State.has_list(self, college: Text, listed: WordList) -> Bool {
+  is_list_in(@ignored_words, college, listed)
+}
+
+spec fn is_list_in(lists: WordLists, college: Text, listed: WordList) -> Bool {
+  if college.size > Size.max_items() { return false }
+  stored = lists.row(college) else return listed == WordList.empty()
+  stored.read(private_rows.read_as(college)) == some(listed)
+}
+
 // A student's row differs only if it's under this college, and is gone or belongs to it.
 pub spec fn State.changes_only_students_of(self, before: State, college: Text) -> Bool {
   every other: Text, key: Text {
@@ -46,12 +58,13 @@ pub spec fn State.changes_only_students_of(self, before: State, college: Text) -
   }
 }
 
-// Each file's verdict is of its own name and sender, and its own college's current roster.
+// Each file's verdict is of its own name and sender, and its own college's current roster and list.
 pub spec fn State.has_current_verdicts(self) -> Bool {
   every key: (Text, Text) {
     if @file(key)?.filing is some(filing) {
       any roster: Roster {
         @has_roster(key.0, roster)
+          and @has_list(key.0, roster.ignored_words)
           and filing.assessment.is_of(filing.filename, roster, filing.sender)
       }
     }

@@ -74,7 +74,7 @@ pub type Roster {
   }
 
 pub fn Roster.new(students: [Student], take ignored_words: WordList = WordList.empty()) -> Roster {
-  claim result.entries.size == students.size
+  claim result.entries.size == students.size and result.ignored_words == ignored_words
   claim every at, student in students { result.entries[at].student == student }
 
   var roster = Roster { ignored_words }
