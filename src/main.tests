@@ -1213,7 +1213,12 @@ type Firm = infosys | wipro
 // A firm is written in place of the person's last name.
 data Paper { person: Person, seat: Seat?, mark: Mark, sender: Mailbox? = none, firm: Firm? = none }
 data ModelFile { id: Text, content: Text, paper: Paper, day: Int, choice: Choice = :matcher }
-data ModelCollege { class: List<Row> = [], files: List<ModelFile> = [], ignored: List<Firm> = [] }
+
+data ModelCollege {
+  class: List<Row> = [],
+  files: List<ModelFile> = [],
+  ignored: List<Firm>? = none,
+}
 
 fn roll_at(seat: Int) -> Text { "21CS00{seat + 1}" }
 
@@ -1232,17 +1237,25 @@ fn ModelCollege.seat_if(self, seat: Int, person: Person) -> Int? {
   if @class.get(seat)?.person == some(person) { seat } else { none }
 }
 
+// The seat, unless this name contradicts it. Every list that's saved has Priya's name, which is set
+// aside while the class has nobody called that.
+fn ModelCollege.seat_beside(self, seat: Int, person: Person) -> Int? {
+  is_set_aside =
+    person is :priya and @ignored is not none and @class.all(row => row.person != person)
+  if is_set_aside and seat < @class.size { seat } else { @seat_if(seat, person) }
+}
+
 fn ModelCollege.seat_of(self, file: ModelFile) -> Int? {
   Paper { person, seat: written, sender, firm, .. } = file.paper
   match file.choice {
     :rejected => none
     :linked(seat, chosen, mailbox) => @seat_if(@owner(mailbox) else seat, chosen)
     :matcher if file.paper.mark is :marksheet => none
-    :matcher if firm is some(word) and not @ignored.has(word) => none
+    :matcher if firm is some(word) and @ignored?.has(word) != true => none
     :matcher => match (written, @owner(sender)) {
-      (some(seat), some(own)) => if seat == own { @seat_if(seat, person) } else { none }
-      (some(seat), none) => @seat_if(seat, person)
-      (none, some(own)) => @seat_if(own, person)
+      (some(seat), some(own)) => if seat == own { @seat_beside(seat, person) } else { none }
+      (some(seat), none) => @seat_beside(seat, person)
+      (none, some(own)) => @seat_beside(own, person)
       (none, none) if firm is not none => none  // A first name alone is too little.
       (none, none) => {
         people = @class.map(row => row.person)
@@ -1385,7 +1398,7 @@ test "the server agrees with a plain model of two colleges" (steps: Steps) with 
           if not class.is_empty() { college.class = class }
         }
         :ignore(firms) => {
-          // Listing a name or a mark makes no difference.
+          // Listing a mark, or the name of someone in the class, makes no difference.
           words = firms.map(firm => "{firm.name}") + ["priya", "nair", "draft", "marksheet"]
           expect put_words(officer, words, code).status() == 200
           college.ignored = firms

@@ -848,6 +848,11 @@ test "listing a part of a student's name doesn't hide a contradiction" {
   expect outcome("CS2 Priya {word}.pdf", ignoring([word], roster)) == "roll_contradicts_name"
 }
 
+test "a listed name is set aside once nobody on the roster has it" {
+  roster = ignoring(["Priya", "Nair"], Roster([Student { roll: "CS1", name: "Rahul Sharma" }]))
+  expect outcome("CS1 Priya Nair.pdf", roster) == "cs1"
+}
+
 test "listing another paper doesn't make it a resume" {
   roster = ignoring(other_papers().flat_map(paper => clues.pieces_of(paper).map(it => it.text)))
   for paper in other_papers() {
