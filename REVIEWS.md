@@ -81,3 +81,101 @@ README.md or NOTES.md allows each of these. I saw each, and each can give a recr
 - Rosters with a BOM, other separators, bad quotes, blank lines or UTF-16. Hindi, Tamil and accented
   names. Filenames with control characters or of 255 bytes. Bad lists, and listed words that are names,
   marks or papers. Saving a list between rosters that move an officer's link.
+
+## 2027-01-07, of 9a5be82
+
+A second review of the same code, which looked where the one above didn't. I ran the built server, and
+found six more bugs. Each case starts with no files and an empty list, and its files come on one day with
+no sender. Unless roll numbers are given, the students are 21CS001, 21CS002 and so on, in order.
+
+### Bugs, worst first
+
+**1. A student's own name, with only its dots or capitals changed, goes to a classmate.**
+- Input: the roster `KVSN Raju` and `K Venkata Raju`. Upload `K Venkata Raju Resume.pdf`, and then
+  `K.V.S.N. Raju Resume.pdf`.
+- Right: the second is linked to KVSN Raju, or waits. It's his name letter for letter, and it's linked to
+  him if the roster has the dots. `K.V.S. Raju.pdf` is linked to a KVS Raju.
+- Seen: it's linked to K Venkata Raju, 60 against 35, and **the recruiter downloads it in place of his own
+  resume.** KVSN Raju's own roll number or address only makes it wait, as a contradiction.
+- Likewise, each of these goes to the second student. The last two differ from the roster only in capitals.
+
+  | File | Its student | Linked to | Points |
+  |-|-|-|-|
+  | `A.S.R. Murthy.pdf` | ASR Murthy | Suresh Ram Murthy | 70 against 45 |
+  | `RajKumar S Resume.pdf` | Rajkumar S | Raj Kumar Singh | 105 against 65 |
+  | `SivaRamaKrishna Reddy.pdf` | Sivaramakrishna Reddy | Rama Krishna Reddy | 110, and he isn't a candidate |
+
+**2. A roster that was given up on overwrites the next one, after that one was acknowledged.**
+- Input: 2,000 files called `ROLL NAME Software Engineer Resume.pdf`, for students with five-part names
+  like slow/long_names.py's. Send a roster of 5,000 with `curl -m 2`, which gives up, as an officer would
+  who saw that it was the wrong file. Then send the right one, with 300 of those students and
+  `99X1,Late Joiner`, and link a file to 99X1.
+- Right: the second roster stays. It was sent after the first caller had gone, and it's the only one that
+  got a 200. NOTES.md's rule 6 says that an acknowledged roster is never lost.
+- Seen: the second gets 200 in 0.5 s, and the link is made. About 4 s later **the first roster replaces it,
+  and nobody is told.** 99X1 gets 404, and the file waits as `student_gone`. It takes a first roster that's
+  slower to match than the second, and NOTES.md gives a full college's a minute or two.
+
+**3. A roster's Mr and Ms count as the student's initials, so a contradiction is linked.**
+- Input: the roster `Ms. Priya Nair`, `Ms. Priya Menon`, `Mr. Amit Sharma` and `Mr. Rahul Sharma`. Upload
+  `21CS001 Priya M.pdf` and `21CS003 R Sharma.pdf`.
+- Right: both wait as `roll_contradicts_name`, as they do without the titles. SPEC.md says that such a file
+  always goes to review.
+- Seen: they're linked to Priya Nair and Amit Sharma with 155 points, and the recruiter downloads them as
+  theirs. `R Sharma.pdf` alone is linked to Mr. Amit Sharma if he's the only Sharma.
+- Also: an officer links a file to `Ms. Priya Nair`, and the next roster has `Priya Menon` under that number.
+  README.md says that it waits, but it's now Priya Menon's. So it is from `Priya Menon` to `Ms. Priya Nair`,
+  and from `Mr. Amit Sharma` to `Rahul Sharma`.
+
+**4. Initials that begin with CV lose those letters, so a contradiction is linked.**
+- Input: the roster `CVR Murthy` and `Ramesh Murthy`. Upload `Ramesh Murthy.pdf`, and then
+  `21CS002 CVR Murthy.pdf`, which has one student's exact name and the other's roll number.
+- Right: it waits as `roll_contradicts_name`, as `21CS002 C.V.R. Murthy.pdf` does, and as the same case
+  does with KVR.
+- Seen: it's linked to Ramesh Murthy, 165 against 55, and replaces his resume. Even in `CVR Murthy.pdf`,
+  Ramesh is the first candidate. And `Priya CVR.pdf` goes to Priya Reddy beside Priya Nair.
+
+**5. A year of passing counts as a version.** This is akin to the last review's bug 2.
+- Input: the roster `Rahul Sharma`. Upload `Rahul Sharma Resume'27.pdf` and `Rahul Sharma Resume v2.pdf`.
+- Right: v2 is current, since the other has no version. `Resume 2026-27` is read as having none.
+- Seen: the first is version 27, and the recruiter gets it. `Resume 26-27` is version 26, and
+  `Resume 4th year` is version 4.
+
+**6. A date after CV holds a clear file, if the roll numbers begin with two letters.**
+- Input: the roster `CS2101,Anil Rao`. Upload `Anil Rao CV 28-12-2026.pdf`.
+- Right: it's linked, as `Anil Rao Resume 28-12-2026.pdf` is. NOTES.md says that a date doesn't hold a file.
+- Seen: it waits as `unknown_roll`. So does `… CV 28 Dec.pdf` if he's CS01, and `… CV 5-12-2026.pdf` if
+  he's CS001.
+
+### For the owner to decide
+
+README.md or NOTES.md allows each of these. I saw each, and each can give a recruiter the wrong file.
+
+- **A date or a count is read as a roll number, and picks the student.** With roll numbers 120 and 121,
+  both Priyas, `Priya Resume 12-1-2027.pdf` goes to 121. Anyone's `CV 02 Jan.pdf` goes to roll number CV02,
+  `CV 2.pdf` to CV2 and `Resume v2.pdf` to V2, each with the full 100 points.
+- **A mentor's address can be a student's.** With a `Mentor Email` column, a mentor who has just one
+  student on the roster counts as that student, so any `Resume.pdf` that they send is linked to them.
+- **A namesake's number, or initials such as CS, contradict nothing.** `21CS001 Amit Kumar 2.pdf` goes to
+  21CS001, Amit Kumar 1, beside an Amit Kumar 2. `21CS002 Priya CS.pdf` goes to 21CS002, Priya Menon,
+  beside a Priya CS.
+- **A role, a title or a repeated name is read as initials.** Beside a Rahul Sharma, `Rahul DS Resume.pdf`
+  goes to Rahul Dev Singh, and `Mr Rahul.pdf` to Rahul Mohan Rao. `Krishna V. Resume - Krishna V.`, named
+  as some upload forms do, goes to Venkata Krishna KVS beside Krishna V.
+- **Two initials can swap and pass for a correction.** An officer's link to Ravi Kumar S stays when his
+  number goes to a Suresh Kumar R.
+- **An upgrade doesn't match files again.** A marksheet that the build of 1caeb45 linked is still the
+  recruiter's download, until the college next saves a roster or a list.
+
+### Tried, with nothing found
+
+- Data from the builds of 1caeb45, 27f3e01 and 368d4e0, after a kill. Every file, decision and download
+  was as before, and senders, lists and rosters then worked on it.
+- 21,108 files with students' own names, in six styles, for 30 drawn classes with South Indian names and
+  initials. The only wrong links were 12 that had the name twice. No style divided a name as bug 1's do.
+- Five colleges' largest rosters at once, beside another's uploads. The longest filenames against 5,000
+  long names. A page of 1,000 resumes, and uploads straight after 1,000 deletions. A page of files can
+  end early, at 118 of 200, but it has a `next`.
+- A download's caching and range headers. One idempotency key for two files. Huge, blank and
+  undecodable roll numbers, ids and cursors. Roll numbers that begin or end with a classmate's, and their
+  endings. Filenames with two students or a folder in them, and Hindi names a vowel sign apart.
