@@ -681,6 +681,12 @@ test "a Mac's or Word's own file is held, even if it's called a resume" {
   expect outcome_for_rahul(prefix[..1], rest) == "21cs001"
 }
 
+test "a Mac's or Word's own file is held inside a folder too" {
+  expect outcome("__MACOSX/._Rahul Sharma.pdf") == "not_a_resume"
+  expect outcome(`inbox\~$Rahul Sharma.docx`) == "not_a_resume"
+  expect outcome("inbox/Rahul Sharma.pdf") == "21cs001"
+}
+
 // That's the usual code for civil engineering.
 test "the CV of a roll number doesn't make another paper a resume" {
   (roll, written) = each(
