@@ -4,6 +4,7 @@ import ./addresses { Address }
 import ./clues { Clues, Marks }
 import ./contradiction { contradicts }
 import ./evidence { Finding }
+import ./papers
 import ./roster { Entry, Roster }
 
 // A student needs this score, and this lead over every other student.
@@ -47,8 +48,7 @@ pub fn assess(filename: Str, roster: Roster, sender: Address? = none) -> Assessm
   // Nobody is named for a file that isn't a resume.
   claim if result.verdict is :clear(_) {
     called = clues.read(filename, roster).papers
-    not filename.starts_with("._")
-      and not filename.starts_with("~$")
+    not papers.is_marked_as_side_file(filename.bytes)
       and (called.has(:resume) or not called.has(:other))
   }
 

@@ -3,7 +3,19 @@ import ./words { Piece }
 
 // What a Mac or Word leaves beside a document.
 pub fn is_side_file(filename: Str) -> Bool {
+  claim result == is_marked_as_side_file(filename.bytes)
+
   filename.starts_with("._") or filename.starts_with("~$")
+}
+
+// `._` or `~$` is at the start, or straight after the last slash or backslash.
+pub spec fn is_marked_as_side_file(name: [u8]) -> Bool {
+  any at in 0..name.size - 1 {
+    (name[at], name[at + 1]) is ('.', '_') | ('~', '$')
+      and (at == 0
+        or (name[at - 1] is '/' | '\\'
+          and every later in at..name.size { name[later] is not '/' | '\\' }))
+  }
 }
 
 pub type Paper = resume | other
