@@ -5,8 +5,12 @@ import ./words { Piece }
 pub fn is_side_file(filename: Str) -> Bool {
   claim result == is_marked_as_side_file(filename.bytes)
 
-  filename.starts_with("._") or filename.starts_with("~$")
+  slash_at = filename.bytes.find_last_where(byte => byte is '/' | '\\')
+  begins_with_mark(filename.bytes)
+    or (slash_at is some(at) and begins_with_mark(filename.bytes[at + 1..]))
 }
+
+fn begins_with_mark(name: [u8]) -> Bool { name is ['.', '_', ..] | ['~', '$', ..] }
 
 // `._` or `~$` is at the start, or straight after the last slash or backslash.
 pub spec fn is_marked_as_side_file(name: [u8]) -> Bool {
