@@ -82,6 +82,15 @@ expect marks("Rahul draft version 12") == Marks { is_draft: true, version: 12 }
 expect marks("final2 Jan 2027") == Marks { updates: 1, version: 2 }
 expect marks("PriyaV21CS045") == Marks {}
 
+fn version(words: Str) -> Int { marks("Rahul Sharma {words}.pdf").version }
+
+test version {
+  "final version 28-12-2026" => 0
+  "Resume 2"                 => 2
+  "Resume 2 28-12-2026"      => 2
+  "Resume v2 Dec 2026"       => 2
+}
+
 test "a roll number is found, whatever is on either side of it" (before: Text, after: Text) {
   expect summary("{before} 21CS045 {after}").contains("#21cs045")
 }

@@ -550,6 +550,27 @@ test "a resume that's sent on a later day replaces an old final one" with scenar
   })
 }
 
+test "the day of a date doesn't outrank a version" with scenarios {
+  with_server(() => {
+    officer = add_class()
+    dated: List<Str> = [
+      "Resume 28th Dec 2026",
+      "Resume 5th Jan 2027",
+      "Resume 28-12",
+      "Resume 28-12-26 10.30",
+      "Resume28 Dec",
+      "rev 28 Dec",
+    ]
+
+    _ = upload(officer, "nitt", "Rahul Sharma Resume v2.pdf")
+    for words in dated { _ = upload(officer, "nitt", "Rahul Sharma {words}.pdf") }
+    expect add_recruiter().get("/colleges/nitt/resumes/21CS001").body
+      == "Rahul Sharma Resume v2.pdf"
+    rahul = officer.get("/colleges/nitt/students/21CS001")
+    for at in 1..=dated.size { expect rahul.int_at("revisions.{at}.marks.version") == 0 }
+  })
+}
+
 // What's proved of this is about ids. Twenty of them take a hex counter past its first digit.
 test "of revisions that are otherwise alike, the last to come is current" with scenarios {
   with_server(() => {
