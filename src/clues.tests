@@ -101,3 +101,37 @@ test "a number in brackets is a copy number, and nothing else" {
     expect marks("{stem} ({number}).pdf") == Marks { ..marks(stem), copy_number: number }
   }
 }
+
+test "a number is a version just if it's written as in v2, or no more of a date follows it" {
+  word = each("v", "Resume ", "Resume", "CV_", "final-", "rahulfinal", "old ", "rev ", "Version")
+  date_ends: List<Str> = [
+    "st",
+    "nd",
+    "RD",
+    "th",
+    "th Dec",
+    " th Dec",
+    "th year",
+    " Dec",
+    "Dec",
+    "-DEC-26",
+    "_january",
+    " May",
+    "-12",
+    "-1-27",
+    "-12-2026",
+    "-12-26 10.30",
+    "\u{2011}12",
+  ]
+
+  others: List<Str> = [
+    "", " 2027", " 28-12-2026", " - 2027", "-Rahul", " Mayank", " S T", "Thomas", ".5",
+  ]
+  for number in 1..=31 {
+    for rest in date_ends {
+      expect version("{word}{number}{rest}") == if word == "v" { number } else { 0 }
+    }
+
+    for rest in others { expect version("{word}{number}{rest}") == number }
+  }
+}
