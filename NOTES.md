@@ -89,6 +89,9 @@
   word CV, and nor is C.V., but a student's initials are if they're written as CV.
 - A version or a copy number is at most 99, and the day of a date is neither. Only the 1 of v1.2
   counts. Two digits that are a roll number on the roster are read as that, even in `(12)`.
+- Unless it's written as in `v2`, a number is no version if it's followed by st, nd, rd or th, by a
+  month's name, or by a hyphen and a digit with no space between. So `ver2 Dec` has none. Other numbers
+  still can be, so `Resume'27` is version 27, and `Resume 28.12` is version 28.
 - An automatic link isn't a decision, so a new roster can move it or send it to review. An officer
   can make one last by linking the file themselves.
 - Between two rosters, a part is replaced if each name has one that the other can't account for. One

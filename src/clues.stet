@@ -56,6 +56,7 @@ const draft_words = word_set("draft old rough")
 const version_words = word_set("rev revision ver version")
 const resume_words = word_set("biodata cv resume resme resum resumee reume")
 const numbered_words = update_words.union(draft_words).union(resume_words)  // as in "final2"
+const ordinal_endings = word_set("st nd rd th")
 const months = word_set("""
   jan feb mar apr may jun jul aug sep sept oct nov dec
   january february march april june july august september october november december
@@ -286,7 +287,7 @@ fn Clues.add_others(edit self, pieces: [Piece], roster: Roster) {
     rest = pieces[at..]
     stray = stray_size(rest, roster)
     if is_version_mark(rest) {
-      @set_version(rest[1])
+      if rest[0].text == "v" or not may_begin_a_date(rest[1..]) { @set_version(rest[1]) }
       at += 2
     } else if begins_with_day_and_month(rest) {
       at += 1  // The month may be a name too, as May is.
@@ -306,7 +307,7 @@ fn Clues.add_others(edit self, pieces: [Piece], roster: Roster) {
           and 10 <= number <= 99 {
         @marks.copy_number = max(@marks.copy_number, number)
       } else if at > 0 and rest[0].text.size <= 2 and is_numbered(pieces[at - 1].text) {
-        @set_version(rest[0])
+        if not may_begin_a_date(rest) { @set_version(rest[0]) }
       }
 
       at += 1
@@ -325,6 +326,12 @@ fn is_version_mark(pieces: [Piece]) -> Bool {
 // Whether a small number after this word is a version, as in "final2".
 fn is_numbered(word: Str) -> Bool {
   numbered_words.has(word) or glued_fillers.any(filler => word.ends_with(filler))
+}
+
+// The first piece is a number, as in "28th", "28 Dec" or "28-12".
+fn may_begin_a_date(pieces: [Piece]) -> Bool {
+  pieces[0].is_hyphened_to_number
+    or (pieces.get(1) is some(next) and (ordinal_endings.has(next.text) or months.has(next.text)))
 }
 
 fn Clues.set_version(edit self, number: Piece) {

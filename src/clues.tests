@@ -79,7 +79,7 @@ expect marks("Rahul 2027.pdf") == Marks {}
 expect marks("final_final_v3 (2)") == Marks { updates: 2, version: 3, copy_number: 2 }
 expect marks("rahulfinal2") == Marks { updates: 1, version: 2 }
 expect marks("Rahul draft version 12") == Marks { is_draft: true, version: 12 }
-expect marks("final2 Jan 2027") == Marks { updates: 1, version: 2 }
+expect marks("final2 Jan 2027") == Marks { updates: 1 }
 expect marks("PriyaV21CS045") == Marks {}
 
 fn version(words: Str) -> Int { marks("Rahul Sharma {words}.pdf").version }

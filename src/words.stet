@@ -5,7 +5,13 @@ import unicode
 // A run of letters or of digits, in lower case and without accents. It's attached if nothing
 // separates it from the piece before, as with the "cs" and the "045" of "21CS045". It's bracketed
 // if it's alone in its brackets, as the "12" of "(12)" is.
-pub data Piece { text: Text, is_number: Bool, is_attached: Bool, is_bracketed: Bool = false }
+pub data Piece {
+  text: Text,
+  is_number: Bool,
+  is_attached: Bool,
+  is_bracketed: Bool = false,
+  is_hyphened_to_number: Bool = false,  // as the "28" of "28-12" is
+}
 
 type CharKind = capital | letter | digit | separator
 
@@ -49,6 +55,8 @@ pub fn pieces(text: Str) -> List<Piece> {
     edit piece = found[found.size - 1]
     piece.text.push_char(chars[at])
     piece.is_bracketed = follows_bracket and chars.get(at + 1) == some(')')
+    piece.is_hyphened_to_number =
+      chars.get(at + 1) is some('-' | '\u{2010}') and kinds.get(at + 2) is some(:digit)
   }
 
   for edit piece in found { piece.text = text_search.fold(piece.text) }
