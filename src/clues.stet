@@ -4,6 +4,7 @@ import ./addresses { Address }
 import ./papers { Paper }
 import ./roster { Likeness, Roster }
 import ./words { Piece, Word }
+import ./fillers
 
 pub data Clues {
   rolls: List<RollClue> = [],
@@ -49,34 +50,6 @@ pub fn is_under_100(key: Str) -> Bool { key.to_u64() is some(number) and number 
 // `updates` counts words such as "final", and `copy_number` is the 2 of "resume (2).pdf".
 pub data Marks { is_draft: Bool = false, updates: Int = 0, version: Int = 0, copy_number: Int = 0 }
 
-fn word_set(text: Str) -> Set<Text> { Set.of(text.words().map(word => "{word}")) }
-
-const update_words = word_set("final finalised finalized latest new revised update updated")
-const draft_words = word_set("draft old rough")
-const version_words = word_set("rev revision ver version")
-const resume_words = word_set("biodata cv resume resme resum resumee reume")
-const numbered_words = update_words.union(draft_words).union(resume_words)  // as in "final2"
-const ordinal_endings = word_set("st nd rd th")
-const months = word_set("""
-  jan feb mar apr may jun jul aug sep sept oct nov dec
-  january february march april june july august september october november december
-  """)
-
-const other_fillers = word_set("""
-  pdf doc docx odt rtf txt jpg jpeg png compressed converted copy edited curriculum vitae profile
-  my of for the roll no reg usn campus placement placements fresher batch
-  btech mtech tech mba mca bca cs cse it ece eee mech civil
-  """)
-
-fn is_filler(word: Str) -> Bool {
-  update_words.has(word)
-    or draft_words.has(word)
-    or version_words.has(word)
-    or resume_words.has(word)
-    or months.has(word)
-    or other_fillers.has(word)
-}
-
 // The pieces of a filename, without its extension or a copy number such as "(2)". One of two
 // digits is kept, since it may be a roll number.
 pub fn pieces_of(filename: Str) -> List<Piece> {
@@ -87,7 +60,7 @@ pub fn pieces_of(filename: Str) -> List<Piece> {
 }
 
 // Only these are taken for extensions, since a name may follow a dot too, as in "R.Sharma".
-const extensions = word_set("""
+const extensions = fillers.word_set("""
   pdf doc docx docm dotx odt ott rtf txt wps pages tex html htm ppt pptx odp xls xlsx
   jpg jpeg jfif png heic heif webp gif bmp tif tiff svg zip rar
   """)
@@ -110,7 +83,7 @@ fn with_versions_apart(text: Str) -> Text {
   var spaced = ""
   for (at, char) in unicode.char_indices(text) {
     if begins_with_version(lower[at..])
-        and numbered_words.any(word => lower[..at].ends_with(word)) {
+        and fillers.numbered_words.any(word => lower[..at].ends_with(word)) {
       spaced.push(' ')
     }
 
@@ -122,7 +95,7 @@ fn with_versions_apart(text: Str) -> Text {
 
 fn begins_with_version(text: Str) -> Bool {
   digit_at = text.find_in(ascii_digits) else return false
-  text[..digit_at] == "v" or version_words.has(text[..digit_at])
+  text[..digit_at] == "v" or fillers.version_words.has(text[..digit_at])
 }
 
 const ascii_digits = ascii_set("0123456789")
@@ -148,7 +121,9 @@ fn begins_with_lone_s(text: Str) -> Bool {
   ['s' | 'S', ..] = text.bytes else return false
   if text.get(1) is some(next) and next.is_digit() { return false }
   rest = words.pieces(text)[0].text.trim_prefix("s")
-  rest.is_empty() or is_filler(rest) or glued_fillers.any(filler => rest.starts_with(filler))
+  rest.is_empty()
+    or fillers.is_filler(rest)
+    or fillers.glued.any(filler => rest.starts_with(filler))
 }
 
 pub fn read(filename: Str, roster: Roster) -> Clues {
@@ -320,18 +295,19 @@ fn is_version_mark(pieces: [Piece]) -> Bool {
   [word, number, ..] = pieces else return false
   number.is_number
     and number.text.size <= 2
-    and (version_words.has(word.text) or (word.text == "v" and number.is_attached))
+    and (fillers.version_words.has(word.text) or (word.text == "v" and number.is_attached))
 }
 
 // Whether a small number after this word is a version, as in "final2".
 fn is_numbered(word: Str) -> Bool {
-  numbered_words.has(word) or glued_fillers.any(filler => word.ends_with(filler))
+  fillers.numbered_words.has(word) or fillers.glued.any(filler => word.ends_with(filler))
 }
 
 // The first piece is a number, as in "28th", "28 Dec" or "28-12".
 fn may_begin_a_date(pieces: [Piece]) -> Bool {
   pieces[0].is_hyphened_to_number
-    or (pieces.get(1) is some(next) and (ordinal_endings.has(next.text) or months.has(next.text)))
+    or (pieces.get(1) is some(next)
+      and (fillers.ordinal_endings.has(next.text) or fillers.months.has(next.text)))
 }
 
 fn Clues.set_version(edit self, number: Piece) {
@@ -355,7 +331,7 @@ fn stray_size(pieces: [Piece], roster: Roster) -> Size {
       and letters.is_attached
       and digits.is_attached
       and digits.is_number
-      and not months.has(letters.text)
+      and not fillers.months.has(letters.text)
       and not is_version_mark(pieces[size..]) {
     size += 2
   }
@@ -372,7 +348,7 @@ fn begins_with_day_and_month(pieces: [Piece]) -> Bool {
 
   day.text.size <= 2
     and day.text.to_u64() is some(1..=31)
-    and months.has(month.text)
+    and fillers.months.has(month.text)
     and (month.is_attached or not day.is_attached)
 }
 
@@ -402,9 +378,6 @@ fn is_day(year: u64, month: u64, day: u64) -> Bool {
   2000 <= year <= 2099 and 1 <= month <= 12 and 1 <= day <= 31
 }
 
-// These are also found at either end of a word, as in "rahulresumefinal".
-const glued_fillers: List<Text> = ["resume", "final", "updated", "latest", "cv"]
-
 fn Clues.add_word(edit self, text: Str, roster: Roster) {
   claim if heeds_list(old @words, roster) { heeds_list(@words, roster) }
 
@@ -412,11 +385,11 @@ fn Clues.add_word(edit self, text: Str, roster: Roster) {
   loop {
     // A student may be called May, but a student with the initials CV doesn't own every "cv".
     if rest.size >= 3 and roster.has_name_part(rest) { break }
-    if is_filler(rest) { return @add_filler(rest) }
+    if fillers.is_filler(rest) { return @add_filler(rest) }
 
     // Om is a name.
     if roster.ignored_words.has(rest) and not roster.has_name_part(rest) { return }
-    filler = glued_fillers.first_where(it => rest.starts_with(it) or rest.ends_with(it)) else break
+    filler = fillers.glued.first_where(it => rest.starts_with(it) or rest.ends_with(it)) else break
     @add_filler(filler)
     rest = rest.strip_prefix(filler) else rest.trim_suffix(filler)
   }
@@ -439,6 +412,6 @@ fn Clues.add_paper(edit self, pieces: [Piece], roster: Roster) {
 }
 
 fn Clues.add_filler(edit self, word: Str) {
-  if update_words.has(word) { @marks.updates += 1 }
-  if draft_words.has(word) { @marks.is_draft = true }
+  if fillers.update_words.has(word) { @marks.updates += 1 }
+  if fillers.draft_words.has(word) { @marks.is_draft = true }
 }
