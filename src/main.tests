@@ -571,6 +571,39 @@ test "the day of a date doesn't outrank a version" with scenarios {
   })
 }
 
+test "a word that's set aside neither picks a Priya nor hides a draft" with scenarios {
+  with_server(() => {
+    officer = add_college("nitt")
+    put_names(officer, ["Priya Nair", "Priya Verma", "Priya Sharma", "Priya Thomas", "Priya N D"])
+    unclear: List<Str> = [
+      "Priya CVfinal",
+      "PriyaCVfinal",
+      "Priya_CVupdated",
+      "Priya Resumes",
+      "Priya ITresume",
+      "Priya Resume 2nd Jan",
+    ]
+
+    for stem in unclear {
+      expect standing(upload(officer, "nitt", "{stem}.pdf")) == "weak_match"
+    }
+
+    for words in ["CV", "CVdraft", "CVold", "OLDresume"] {
+      _ = upload(officer, "nitt", "Priya Verma {words}.pdf")
+    }
+
+    verma = officer.get("/colleges/nitt/students/21CS002")
+    for at in 1..=3 {
+      expect verma.json_at("revisions.{at}.marks.is_draft") == "true"
+    }
+
+    expect add_recruiter().get("/colleges/nitt/resumes/21CS002").body == "Priya Verma CV.pdf"
+
+    initialed = upload(officer, "nitt", "PriyaVfinal.pdf")
+    expect standing(initialed) == "Priya Verma" and initialed.int_at("candidates.0.score") == 65
+  })
+}
+
 // What's proved of this is about ids. Twenty of them take a hex counter past its first digit.
 test "of revisions that are otherwise alike, the last to come is current" with scenarios {
   with_server(() => {
