@@ -359,15 +359,17 @@ test "the s of a possessive isn't a classmate's initial" {
   expect outcome("21CS001 {filename}", priyas()) == "21cs001"
 }
 
-// The scores in a class that has a Priya for every initial, and one called Md. Any stray letter or
-// word in a filename changes them.
-fn priya_scores(filename: Str) -> List<Int> {
+// A class that has a Priya for every initial, and one called Md.
+fn every_priya() -> Roster {
   others = "abcdefghijklmnopqrstuvwxyz".char_list().map(letter => "{letter}") + ["Md", "D'Souza"]
-  roster = Roster(List.filled_by(others.size, at => Student {
+  Roster(List.filled_by(others.size, at => Student {
     roll: "21CS{at.zero_pad(3)}",
     name: "Priya {others[at]}",
   }))
+}
 
+// Any stray letter or word in a filename changes these.
+fn priya_scores(filename: Str, roster: Roster = every_priya()) -> List<Int> {
   score_everyone(clues.read(filename, roster), roster).map(fit => fit.score)
 }
 
@@ -394,6 +396,76 @@ test "a version means the same whether or not it's run into the word before it" 
   for written in [together, together.upper_ascii(), together.lower_ascii()] {
     expect priya_scores(written) == priya_scores("Priya")
     expect assess(written, priyas()).marks == assess(apart, priyas()).marks
+  }
+}
+
+fn in_each_case(word: Str) -> List<Text> {
+  [word, word.upper_ascii(), word[..1].upper_ascii() + word[1..]]
+}
+
+fn built_in_words() -> List<Text> {
+  words = "cv cvs resume resumes final updated new draft old my it cse btech copy pdf dec"
+  words.words().list().flat_map(word => in_each_case(word))
+}
+
+test "built-in words mean the same joined as apart, whatever their capitals" (picks: [u8; 2]) {
+  (roster, words) = (every_priya(), built_in_words())
+  for name in ["Priya", "Priya V"] {
+    scores = priya_scores(name, roster)
+    for first in words.filter(word => not word.equals_no_case_ascii("dec"))
+        + ["B.Tech", "2nd", "28TH"] {
+      for size in 0..=2 {
+        items = [first] + picks[..size].map(pick => words[Int(pick) % words.size])
+        (apart, together) = ("{name} {items.join(" ")}.pdf", "{name} {items.join("")}.pdf")
+        expect (together, priya_scores(together, roster)) == (together, scores)
+        expect clues.read(together, roster).marks == clues.read(apart, roster).marks
+      }
+    }
+  }
+}
+
+test "a built-in word in capitals keeps its last letter, whatever it's run into" {
+  word = each("CV", "IT", "OLD", "RESUME", "MYCV")
+  for filename in ["{word}priya", "Priya{word}v2", "Priya{word}infosys", "Priya's{word}final"] {
+    expect priya_scores(filename, ignoring(["infosys"], every_priya())) == priya_scores("Priya")
+  }
+}
+
+test "an initial beside a built-in word is still read" {
+  (filename, plain) = each(
+    ("PRIYACVfinal", "Priya"),
+    ("PRIYA'SCVfinal", "Priya"),
+    ("PRIYAVfinal", "Priya V"),
+    ("Priya NCVfinal", "Priya N"),
+    ("Priya Sresume", "Priya S"),
+    ("PriyaResumeS", "Priya S"),
+    ("Priya CSharma", "Priya C Sharma"),
+    ("Priya 2 ND", "Priya ND"),
+    ("Priya 21CS002nd", "Priya 21CS002 ND"),
+  )
+
+  expect priya_scores(filename) == priya_scores(plain)
+}
+
+test "a name isn't taken for built-in words" {
+  expect scored(each("RaviTresume", "RAVITresume"), ["Ravi Thomas"]) == "21cs001 65"
+  expect scored("CVarun", ["Varun Chopra", "Arun"]).starts_with("21cs001 65")
+  expect outcome("21CS001 {each("Marjan", "Janit")}.pdf") == "roll_contradicts_name"
+}
+
+test "the ending of a day is no initials, even if the day is a roll number" {
+  (day, ending) = each((1, "st"), (2, "nd"), (23, "rd"), (28, "th"))
+  roster = Roster([
+    Student { roll: each("{day}", "CS1"), name: "Priya {ending.upper_ascii()}" },
+    Student { roll: "CS2", name: "Priya Menon" },
+  ])
+
+  for written in in_each_case(ending) {
+    for rest in ["", " Jan", "Jan", "jan", "JAN2027", "draft"] {
+      expect outcome("Priya Resume {day}{written}{rest}.pdf", roster) == "weak_match"
+    }
+
+    expect outcome("Priya CS2{written}.pdf", roster) == "roll_contradicts_name"
   }
 }
 
