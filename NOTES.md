@@ -49,8 +49,9 @@
   starts over. After ten minutes it gets a 503, and the old roster or list stays.
 - A list's 200 words are counted as they're sent, with any repeats. JSON that isn't just a `words` list
   of texts gets `bad_words` too. The body has at most 5 MiB, and a list may come before the roster.
-- A listed word changes nothing in how a filename is divided, so `priya'sinfosys` has the word
+- A listed word isn't looked for inside another, so `priya'sinfosys` has the word
   sinfosys. It's set aside before "cv" or "final" is looked for inside it, so Cvent can be listed.
+  Unlike a built-in word, it isn't found in `NITTresume` or `nittinfosys`.
 - Roll numbers are compared without case or punctuation, have to be unique that way, and need a digit.
 - A roster has at most 5,000 students and 5 MiB. A roll number has at most 40 bytes, and a name 200
   bytes and 12 parts.
@@ -84,6 +85,12 @@
   So does a name on the roster that fits them only with an initial, as Varun fits Arun Verma.
 - The s of "Priya's" isn't an initial, and nor is the v of "resumev2". The usual extensions of
   documents, pictures and archives are set aside, and any other is read as a word.
+- A built-in word in capitals keeps its last letter before another, or before a listed word, a version
+  or a name on the roster. So `CVpriya` is CV and Priya, but `CVerma` is C and Verma. In one case
+  throughout, only resume, cv, final, updated and latest are found beside a name, so `priyaitresume` has
+  the word priyait, and `resumespriya` has spriya.
+- CVR or CVS is initials if a student has just those initials in a row. Otherwise its CV is set aside,
+  so `Priya CVR` can go to Priya Reddy.
 - In the list of other papers, a word ends at punctuation, a digit or a new capital, so `RahulPhoto`
   has photo and `finalmarksheet` has no marksheet. The CV of a roll number such as 21CV001 isn't the
   word CV, and nor is C.V., but a student's initials are if they're written as CV.

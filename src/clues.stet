@@ -1,4 +1,5 @@
 // Reads a filename as roll numbers, name words and marks of a revision.
+import text_search
 import unicode
 import ./addresses { Address }
 import ./papers { Paper }
@@ -56,7 +57,7 @@ pub fn pieces_of(filename: Str) -> List<Piece> {
   var text: Text = without_extensions(filename)
   for number in 1..=9 { text = text.replace("({number})", " ") }
   for apostrophe in ["'", "’", "‘", "`", "´", "ʼ"] { text = without_possessives(text, apostrophe) }
-  words.pieces(with_versions_apart(text))
+  words.pieces(with_words_apart(text))
 }
 
 // Only these are taken for extensions, since a name may follow a dot too, as in "R.Sharma".
@@ -77,13 +78,15 @@ fn without_extensions(filename: Str) -> Str {
   }
 }
 
-// Divides "resumev2" and "FINALv2" before the v, but not "Gaurav2".
-fn with_versions_apart(text: Str) -> Text {
+// Divides "resumev2" and "FINALv2" before the v, but not "Gaurav2". Divides "2ndjan" after the
+// ending, but not "2thomas".
+fn with_words_apart(text: Str) -> Text {
   lower = text.lower_ascii()
   var spaced = ""
   for (at, char) in unicode.char_indices(text) {
-    if begins_with_version(lower[at..])
-        and fillers.numbered_words.any(word => lower[..at].ends_with(word)) {
+    (before, after) = (lower[..at], lower[at..])
+    if (begins_with_version(after) and fillers.numbered_words.any(word => before.ends_with(word)))
+        or (ends_with_ordinal(before) and begins_with_fillers(after)) {
       spaced.push(' ')
     }
 
@@ -99,6 +102,16 @@ fn begins_with_version(text: Str) -> Bool {
 }
 
 const ascii_digits = ascii_set("0123456789")
+const small_letters = ascii_set_where(byte => byte is 'a'..='z')
+
+fn ends_with_ordinal(text: Str) -> Bool {
+  text.get(text.size - 3) is some('0'..='9') and fillers.ordinal_endings.has(text.last_bytes(2))
+}
+
+fn begins_with_fillers(text: Str) -> Bool {
+  fillers.glued.any(filler => text.starts_with(filler))
+    or fillers.is_only_fillers(text[..text.skip(0, small_letters)])
+}
 
 // The s of "Priya's resume" isn't an initial.
 fn without_possessives(text: Str, apostrophe: Str) -> Text {
@@ -121,9 +134,7 @@ fn begins_with_lone_s(text: Str) -> Bool {
   ['s' | 'S', ..] = text.bytes else return false
   if text.get(1) is some(next) and next.is_digit() { return false }
   rest = words.pieces(text)[0].text.trim_prefix("s")
-  rest.is_empty()
-    or fillers.is_filler(rest)
-    or fillers.glued.any(filler => rest.starts_with(filler))
+  rest.is_empty() or fillers.is_filler(rest) or begins_with_fillers(text_search.fold(text[1..]))
 }
 
 pub fn read(filename: Str, roster: Roster) -> Clues {
@@ -168,9 +179,11 @@ pub fn read(filename: Str, roster: Roster) -> Clues {
       clues.rolls.any(roll => is_written_over(roll.key, pieces, inside))
     }
 
-    clues.add_others(pieces[start..at], roster)
+    if start < at { clues.add_others(pieces[start..at], roster) }
+
+    // The 2 of "2nd" may be a roll number, but the nd isn't initials.
+    start = if size == 1 and begins_with_ordinal(pieces[at..]) { at + 2 } else { at + size }
     at += size
-    start = at
   }
 
   clues.add_others(pieces[start..], roster)
@@ -254,14 +267,17 @@ fn begins_with_a_roll(pieces: [Piece], roster: Roster) -> Bool {
 }
 
 // Reads pieces that have no roll number of the roster's in them.
-fn Clues.add_others(edit self, pieces: [Piece], roster: Roster) {
+fn Clues.add_others(edit self, written: [Piece], roster: Roster) {
   claim if heeds_list(old @words, roster) { heeds_list(@words, roster) }
 
+  pieces = with_capitals_returned(written, roster)
   var at = 0
   while at < pieces.size {
     rest = pieces[at..]
     stray = stray_size(rest, roster)
-    if is_version_mark(rest) {
+    if at > 0 and begins_with_ordinal(pieces[at - 1..]) {
+      at += 1
+    } else if is_version_mark(rest) {
       if rest[0].text == "v" or not may_begin_a_date(rest[1..]) { @set_version(rest[1]) }
       at += 2
     } else if begins_with_day_and_month(rest) {
@@ -271,8 +287,9 @@ fn Clues.add_others(edit self, pieces: [Piece], roster: Roster) {
     } else if stray > 0 {
       @strays.push_unique(joined(rest[..stray]))
       at += stray
-    } else if rest is [first, second, ..] and first.text is "b" | "m" and second.text == "tech" {
-      at += 2
+    } else if before_degree(rest) is some(word) {
+      if not word.is_empty() { @add_word(word, roster) }
+      at += 1
     } else {
       if not rest[0].is_number {
         @add_paper(rest, roster)
@@ -288,6 +305,79 @@ fn Clues.add_others(edit self, pieces: [Piece], roster: Roster) {
       at += 1
     }
   }
+}
+
+// "CVfinal" is divided as "RSharma" is, into C and Vfinal. This gives a built-in word in capitals
+// its last letter back, and the s of "CVs" too.
+fn with_capitals_returned(written: [Piece], roster: Roster) -> List<Piece> {
+  var pieces = copy written
+  for at in 1..pieces.size {
+    if not pieces[at].follows_capital or not pieces[at].text.is_ascii() { continue }
+    (capitals, word) = (copy pieces[at - 1].text, copy pieces[at].text)
+    if is_name(capitals, roster) or is_name(word, roster) or fillers.is_filler(word) { continue }
+    for size in 1..=if word.get(1) == some('s') { 2 } else { 1 } {
+      (head, tail) = (capitals + word[..size], Piece { ..pieces[at], text: word[size..] })
+      if fillers.ends_with_a_filler(head) and stands_alone(tail, word, pieces[at + 1..], roster) {
+        pieces[at - 1].text = head
+        pieces[at] = tail
+        break
+      }
+    }
+  }
+
+  pieces.retain(piece => not piece.text.is_empty())
+  pieces
+}
+
+// Whether `tail` means something without the start of its `word`. That's so of the priya of
+// "CVpriya", but not of the erma of "CVerma".
+fn stands_alone(tail: Piece, word: Str, later: [Piece], roster: Roster) -> Bool {
+  tail.text.is_empty()
+    or begins_with_fillers(tail.text)
+    or begins_with_listed_word(tail.text, roster)
+    or (later is [next, ..] and is_version_mark([tail, next]))
+    or (begins_with_a_name(tail.text, roster) and not begins_with_a_name(word, roster))
+}
+
+// Only built-in words may follow it.
+fn begins_with_listed_word(text: Str, roster: Roster) -> Bool {
+  for (at, _) in unicode.char_indices(text) {
+    if roster.ignored_words.has(text[..at]) and fillers.is_only_fillers(text[at..]) { return true }
+  }
+
+  roster.ignored_words.has(text)
+}
+
+// A student may be called May, but a student with the initials CV doesn't own every "cv".
+fn is_name(text: Str, roster: Roster) -> Bool { text.size >= 3 and roster.has_name_part(text) }
+
+fn begins_with_a_name(text: Str, roster: Roster) -> Bool {
+  for size in 1..text.size {
+    if is_name(text.first_bytes(size), roster) { return true }
+  }
+
+  roster.likeness_to_a_name(Word(text)) is not none
+}
+
+// If the first piece ends with the B of B.Tech or the M of M.Tech, the built-in words before that.
+fn before_degree(pieces: [Piece]) -> Str? {
+  [first, second, ..] = pieces else return none
+  if not (second.text.starts_with("tech") and fillers.is_only_fillers(second.text)) { return none }
+  before = try (first.text.strip_suffix("b") else first.text.strip_suffix("m"))
+  if before.is_empty() or fillers.is_only_fillers(before) { before } else { none }
+}
+
+// That's so of "2nd" and "28 th Dec", but the ND of "2 ND" and "002ND" is initials.
+fn begins_with_ordinal(pieces: [Piece]) -> Bool {
+  [number, ending, ..] = pieces else return false
+  number.is_number
+    and number.text.size <= 2
+    and fillers.ordinal_endings.has(ending.text)
+    and (ending.is_attached or (pieces.get(2) is some(next) and begins_with_month(next.text)))
+}
+
+fn begins_with_month(word: Str) -> Bool {
+  fillers.joined_in(word) is some(found) and fillers.months.has(found[0])
 }
 
 // A v that stands apart from its number, as in "Priya V 12", is an initial.
@@ -307,7 +397,7 @@ fn is_numbered(word: Str) -> Bool {
 fn may_begin_a_date(pieces: [Piece]) -> Bool {
   pieces[0].is_hyphened_to_number
     or (pieces.get(1) is some(next)
-      and (fillers.ordinal_endings.has(next.text) or fillers.months.has(next.text)))
+      and (fillers.ordinal_endings.has(next.text) or begins_with_month(next.text)))
 }
 
 fn Clues.set_version(edit self, number: Piece) {
@@ -383,12 +473,18 @@ fn Clues.add_word(edit self, text: Str, roster: Roster) {
 
   var rest = text
   loop {
-    // A student may be called May, but a student with the initials CV doesn't own every "cv".
-    if rest.size >= 3 and roster.has_name_part(rest) { break }
+    if is_name(rest, roster) { break }
     if fillers.is_filler(rest) { return @add_filler(rest) }
 
     // Om is a name.
     if roster.ignored_words.has(rest) and not roster.has_name_part(rest) { return }
+    if roster.has_initials(rest) { break }  // CVS may be no plural.
+    if fillers.joined_in(rest) is some(found) and not hides_a_name(found, roster) {
+      for filler in found { @add_filler(filler) }
+      return
+    }
+
+    if fillers.ends_with_a_plural(rest) { rest = rest.trim_suffix("s") }
     filler = fillers.glued.first_where(it => rest.starts_with(it) or rest.ends_with(it)) else break
     @add_filler(filler)
     rest = rest.strip_prefix(filler) else rest.trim_suffix(filler)
@@ -397,6 +493,15 @@ fn Clues.add_word(edit self, text: Str, roster: Roster) {
   word = Word(rest)
   if roster.likeness_to_a_name(word) is some(likeness) { @lookalikes[word.text] = likeness }
   @words.push(word)
+}
+
+fn hides_a_name(found: [Text], roster: Roster) -> Bool {
+  for at in 1..found.size {
+    pair = found[at - 1] + found[at]
+    if is_name(pair, roster) or fillers.lookalike_names.has(pair) { return true }
+  }
+
+  found.any(word => is_name(word, roster))
 }
 
 fn Clues.add_paper(edit self, pieces: [Piece], roster: Roster) {

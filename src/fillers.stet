@@ -19,14 +19,49 @@ const other_fillers = word_set("""
   btech mtech tech mba mca bca cs cse it ece eee mech civil
   """)
 
-pub fn is_filler(word: Str) -> Bool {
-  update_words.has(word)
-    or draft_words.has(word)
-    or version_words.has(word)
-    or resume_words.has(word)
-    or months.has(word)
-    or other_fillers.has(word)
-}
+const all_fillers = numbered_words.union(version_words).union(months).union(other_fillers)
+
+pub fn is_filler(word: Str) -> Bool { all_fillers.has(word) }
 
 // These are also found at either end of a word, as in "rahulresumefinal".
 pub const glued: List<Text> = ["resume", "final", "updated", "latest", "cv"]
+
+// As in "resumes" and "priyacvs".
+pub fn ends_with_a_plural(text: Str) -> Bool {
+  text.strip_suffix("s") is some(stem) and glued.any(word => stem.ends_with(word))
+}
+
+pub fn ends_with_a_filler(text: Str) -> Bool {
+  ends_with_a_plural(text) or all_fillers.any(word => text.ends_with(word))
+}
+
+// The built-in words that `text` is made of, if it has nothing else, as "mycvfinal" and "resumes"
+// don't. A plural is given as its singular.
+pub fn joined_in(text: Str) -> List<Text>? {
+  if text.is_empty() or not text.is_ascii() { return none }
+
+  // By each position from which the rest is all such words, the first of them and where it ends.
+  var steps = Map<Int, (Text, Int)>()
+  for end in reverse 1..=text.size {
+    if end < text.size and not steps.has(end) { continue }
+    for word in all_fillers {
+      is_plural = text[end - 1] == 's' and glued.has(word)
+      stem = text[..if is_plural { end - 1 } else { end }]
+      if stem.strip_suffix(word) is some(before) { steps[before.size] = (word, end) }
+    }
+  }
+
+  var found = List<Text>(), at = 0
+  while at < text.size {
+    (word, end) = try steps.get(at)
+    found.push(word)
+    at = end
+  }
+
+  found
+}
+
+// Names that would otherwise read as two built-in words.
+pub const lookalike_names = word_set("janit janmay junit marit marjan marjun nomar novit revit")
+
+pub fn is_only_fillers(text: Str) -> Bool { joined_in(text) is not none }

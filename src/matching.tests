@@ -412,8 +412,7 @@ test "built-in words mean the same joined as apart, whatever their capitals" (pi
   (roster, words) = (every_priya(), built_in_words())
   for name in ["Priya", "Priya V"] {
     scores = priya_scores(name, roster)
-    for first in words.filter(word => not word.equals_no_case_ascii("dec"))
-        + ["B.Tech", "2nd", "28TH"] {
+    for first in words + ["B.Tech", "2nd", "28TH"] {
       for size in 0..=2 {
         items = [first] + picks[..size].map(pick => words[Int(pick) % words.size])
         (apart, together) = ("{name} {items.join(" ")}.pdf", "{name} {items.join("")}.pdf")
@@ -450,6 +449,10 @@ test "an initial beside a built-in word is still read" {
 test "a name isn't taken for built-in words" {
   expect scored(each("RaviTresume", "RAVITresume"), ["Ravi Thomas"]) == "21cs001 65"
   expect scored("CVarun", ["Varun Chopra", "Arun"]).starts_with("21cs001 65")
+  expect scored("maycv Thomas", ["May Thomas"]) == "21cs001 90"
+  expect scored("Rao CVS", [each("CVS Rao", "C.V.S. Rao")]) == "21cs001 95"
+  expect scored("21CS002 CVR Murthy", ["CVR Murthy", "Ramesh Murthy"])
+    .starts_with("roll_contradicts")
   expect outcome("21CS001 {each("Marjan", "Janit")}.pdf") == "roll_contradicts_name"
 }
 
@@ -903,11 +906,20 @@ table Fragment | text: Str {
 
 type Fragments = List<Fragment> where it.size <= 8
 
-// The two differ only in the middle, since "CAMPUSresume" is divided before its S.
+// The two differ only in the middle, since a capital at either end may go to the next word.
 test "a listed word is read just as campus is" (fragments: Fragments) {
   pattern = fragments.map(fragment => fragment.text).join("") + ".pdf"
   roster = ignoring(["cactus"])
   for (listed, known) in [("cactus", "campus"), ("Cactus", "Campus"), ("CACTUS", "CAMPUS")] {
+    // Only a built-in word is found inside "campuscampus" or "CAMPUSresume".
+    is_joined = match listed {
+      "cactus" => pattern.replace("resume", "").contains("##")
+      "Cactus" => false
+      else => pattern.replace("FINAL", "").contains("##")
+        or ["#r", "#n", "#v"].any(join => pattern.contains(join))
+    }
+
+    if is_joined { continue }
     found = clues.read(pattern.replace("#", listed), roster)
     expected = clues.read(pattern.replace("#", known), class())
     expect left_over(found).replace("cact", "camp") == left_over(expected)

@@ -53,6 +53,7 @@ pub type Roster {
   positions: Map<Text, Size> = Map(),   // by key
   owners: Map<Address, Size> = Map(),   // each address's student's position
   name_parts: Map<Text, Word> = Map(),  // by their text
+  initials: Set<Text> = Set(),
   roll_shapes: Set<Text> = Set(),
   pub readonly longest_key: Size = 0,
 }
@@ -90,12 +91,20 @@ pub fn Roster.new(students: [Student], take ignored_words: WordList = WordList.e
       }
     }
 
+    roster.initials.extend(runs_of_initials(entry.parts))
     roster.roll_shapes.add(shape_of(entry.key))
     roster.longest_key = max(roster.longest_key, entry.key.size)
     roster.entries.push(entry)
   }
 
   roster
+}
+
+fn runs_of_initials(parts: [Word]) -> List<Text> {
+  parts
+    .split_where(part => not part.is_initial())
+    .filter(run => run.size > 1)
+    .map(run => run.map(initial => initial.text).join(""))
 }
 
 fn add_owner(edit owners: Map<Address, Size>, emails: [Address], position: Size) {
@@ -248,6 +257,9 @@ fn Names.has_namesake_of(self, other: Student) -> Bool {
 }
 
 pub fn Roster.has_name_part(self, word: Str) -> Bool { @name_parts.has(word) }
+
+// Whether a student has just these initials in a row, as C.V.R. Murthy has "cvr".
+pub fn Roster.has_initials(self, word: Str) -> Bool { @initials.has(word) }
 
 pub type Likeness = exact | misspelled
 

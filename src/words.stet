@@ -11,6 +11,7 @@ pub data Piece {
   is_attached: Bool,
   is_bracketed: Bool = false,
   is_hyphened_to_number: Bool = false,  // as the "28" of "28-12" is
+  follows_capital: Bool = false,        // as the "sharma" of "RKSharma" does
 }
 
 type CharKind = capital | letter | digit | separator
@@ -49,6 +50,7 @@ pub fn pieces(text: Str) -> List<Piece> {
         text: "",
         is_number: kind is :digit,
         is_attached: before is not :separator,
+        follows_capital: before is :capital and kind is :capital,
       })
     }
 
