@@ -175,6 +175,11 @@ test "a short form doesn't take a letter that another part accounts for" {
   expect scored("Rahul Kumar", ["Rahul Kr", "Rahul K Umar"]) == "too_close 75 75"
 }
 
+test "two words that happen to join into a part don't cost its student points" {
+  filename = each("A_Subramanian.pdf", "Subramanian_A.pdf")
+  expect scored(filename, ["Arjun Subramanian Kumari", "Arjun Subramaniana"]) == "too_close 55 50"
+}
+
 test "a count that happens to be a roll number needs the name too" {
   numbered = Roster(roster.read_csv("roll,name\n1,Rahul Sharma\n2,Priya Nair"))
   expect outcome("resume 2.pdf", numbered) == "weak_match"
