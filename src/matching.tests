@@ -180,6 +180,39 @@ test "two words that happen to join into a part don't cost its student points" {
   expect scored(filename, ["Arjun Subramanian Kumari", "Arjun Subramaniana"]) == "too_close 55 50"
 }
 
+table Joining  | first: Str    | second: Str {
+  subramaniana | "subramanian" | "a"
+  venkateshk   | "venkatesh"   | "k"
+  saikrishna   | "sai"         | "krishna"
+  karun        | "k"           | "arun"
+  priyaks      | "priya"       | "ks"
+}
+
+type Joinings = List<Joining> where 1 <= it.size <= 3
+type Single = arun | kumar | sai | krishnan | priya | s | a
+type Singles = List<Single> where it.size <= 3
+
+// Zoya is nobody's name. It comes between each two words or after them, so only the joins differ.
+test "two words that join into a part never score less than they do apart" (
+  joinings: Joinings,
+  others: Singles,
+  also_written: Singles,
+) {
+  name = (joinings.map(it => it.name) + others.map(it => it.name)).join(" ")
+  roster = Roster([Student { roll: "CS1", name }])
+  scores = List.filled_by(1 << joinings.size, apart => {
+    var filename = also_written.map(it => it.name).join(" ")
+    for at, joining in joinings {
+      (between, after) = if (apart >> at) & 1 == 1 { ("zoya", "") } else { ("", "zoya") }
+      filename.add(" {joining.first} {between} {joining.second} {after}")
+    }
+
+    score_everyone(clues.read(filename, roster), roster)[0].score
+  })
+
+  expect scores.max() == scores[0]
+}
+
 test "a count that happens to be a roll number needs the name too" {
   numbered = Roster(roster.read_csv("roll,name\n1,Rahul Sharma\n2,Priya Nair"))
   expect outcome("resume 2.pdf", numbered) == "weak_match"
