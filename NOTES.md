@@ -68,6 +68,9 @@
   as `student_gone`.
 - A typo is a letter that's added, dropped, changed or swapped, and not the first. A name part may
   have one from five letters on, and two from nine.
+- Two words that join into a name part, as "Sai Krishna" does, are read apart for a student who scores
+  more that way. If over four parts of one name are split, they're settled four at a time, and never
+  score less than with all of them apart.
 - Where Md or Kr could be a short form or two initials, it's whichever leaves less of the two names
   unexplained, and a short form if that's a tie. A roster's MD or KR stands for two of a filename's
   words, one of them a longer form, only if the rest of the name is there too.

@@ -45,6 +45,20 @@ pub fn findings(clues: Clues, entry: Entry) -> List<Finding> {
   // No word is taken for an initial unless that's known to be a guess.
   claim every finding in result { finding.kind is not :expanded or has_guess(clues, entry) }
 
+  findings_of(scored_pairs(clues, entry), clues, entry)
+}
+
+fn findings_of(pairs: [Pair], clues: Clues, entry: Entry) -> List<Finding> {
+  claim if (clues.rolls.any(roll => roll.key == entry.key) or clues.is_from(entry.key))
+      and contradicts(clues.words, entry.parts)
+      and every pair in pairs { pair.is_sound(clues.words, entry.parts) } {
+    result.any(finding => finding.kind is :clash)
+  }
+
+  claim every finding in result {
+    finding.kind is not :expanded or pairs.any(pair => pair.kind is :expanded)
+  }
+
   var found = List<Finding>()
   if clues.sender is some(sender) and sender.key == entry.key {
     found.push(Finding { kind: :sender, in_roster: Str(sender.address) })
@@ -61,7 +75,6 @@ pub fn findings(clues: Clues, entry: Entry) -> List<Finding> {
     found.push(Finding { kind: :roll_ending, in_filename: ending, in_roster: entry.student.roll })
   }
 
-  pairs = best_pairs(clues.words, entry.parts)
   if clues.words.is_empty() or (found.is_empty() and pairs.is_empty()) { return found }
 
   is_anchored = pairs.any(pair => pair.is_spelled_out())
@@ -147,14 +160,14 @@ fn clashes(found: [Finding], pairs: [Pair], parts: [Word]) -> Bool {
 // a longer word taken for an initial of theirs.
 pub fn has_guess(clues: Clues, entry: Entry) -> Bool {
   (is_under_100(entry.key) and clues.rolls.any(roll => roll.key == entry.key))
-    or best_pairs(clues.words, entry.parts).any(pair => pair.kind is :expanded)
+    or scored_pairs(clues, entry).any(pair => pair.kind is :expanded)
 }
 
 // Leaves out what was guessed for this student. Another word may then be guessed in its place.
 pub fn drop_guesses(edit clues: Clues, entry: Entry) {
   claim clues.is_part_of(old clues)
 
-  guesses = best_pairs(clues.words, entry.parts).filter(pair => pair.kind is :expanded)
+  guesses = scored_pairs(clues, entry).filter(pair => pair.kind is :expanded)
   if is_under_100(entry.key) { clues.rolls.retain(roll => roll.key != entry.key) }
   for at in reverse 0..clues.words.size {
     if guesses.any(guess => guess.word == at) { clues.words.remove(at) }
@@ -219,17 +232,59 @@ fn extra_word_count(pairs: [Pair], words: [Word]) -> Int {
   count
 }
 
+// Two words that join into a part are read apart if that scores more, as "Subramanian A" does for
+// Arjun Subramaniana.
+fn scored_pairs(clues: Clues, entry: Entry) -> List<Pair> {
+  claim every pair in result { pair.is_sound(clues.words, entry.parts) }
+
+  joined = best_pairs(clues.words, entry.parts)
+  if not joined.any(pair => pair.is_split) { return joined }
+  best_pairs(clues.words, entry.parts, better_unsplit(clues, entry))
+}
+
+// Each split doubles the mixes to try, so a name with more has them settled this many at a time.
+const splits_at_once = 4
+
+// The positions of the parts whose two words score more apart.
+fn better_unsplit(clues: Clues, entry: Entry) -> List<Size> {
+  var splits = List<Size>()
+  for part in 0..entry.parts.size {
+    for word in 0..clues.words.size {
+      if likeness(:split, clues.words[word..], entry.parts[part..]) is not none {
+        splits.push_unique(part)
+      }
+    }
+  }
+
+  var best = copy splits
+  for group in splits.chunks(splits_at_once) {
+    var mixes: List<List<Size>> = [best]
+    for part in group { mixes += mixes.map(mix => mix.filter(it => it != part)) }
+    best = highest_scoring(mixes, clues, entry)
+  }
+
+  highest_scoring([List<Size>(), best], clues, entry)
+}
+
+// Of those that tie, it's the first.
+fn highest_scoring(mixes: [List<Size>], clues: Clues, entry: Entry) -> List<Size> {
+  mixes.max_by(unsplit => {
+    pairs = best_pairs(clues.words, entry.parts, unsplit)
+    findings_of(pairs, clues, entry).sum(finding => finding.kind.points)
+  }) else panic("there's always a mix")
+}
+
 // Md and Kr are short for Mohammed and Kumar, or else two initials, whichever leaves less of the
-// two names unexplained.
-fn best_pairs(words: [Word], parts: [Word]) -> List<Pair> {
+// two names unexplained. No two words are joined into a part whose position is in `unsplit`.
+fn best_pairs(words: [Word], parts: [Word], unsplit: [Size] = []) -> List<Pair> {
   claim every pair in result { pair.is_sound(words, parts) }
 
-  as_initials = pair_up(words, parts, reads_short_forms: false)
+  as_initials = pair_up(words, parts, unsplit, reads_short_forms: false)
   if not words.any(word => parts.any(part => word.differs_by_short_form(part))) {
     return as_initials
   }
 
-  as_forms = pair_up(words, parts, reads_short_forms: true)
+  as_forms = pair_up(words, parts, unsplit, reads_short_forms: true)
 
   // Words stand for a roster's MD or KR only if the rest of the name is there too. Otherwise
   // "Rahul Kumar Singh" would have both initials of Amit Kr Singh.
@@ -246,7 +301,7 @@ fn unpaired(pairs: [Pair], words: [Word], parts: [Word]) -> Int {
 type Way = exact | split | misspelled | short_form | joined | by_initial
 
 // Pairs words with parts in any order. No part is used twice.
-fn pair_up(words: [Word], parts: [Word], reads_short_forms: Bool) -> List<Pair> {
+fn pair_up(words: [Word], parts: [Word], unsplit: [Size], reads_short_forms: Bool) -> List<Pair> {
   claim every pair in result { pair.is_sound(words, parts) }
 
   var pairs = List<Pair>()
@@ -263,6 +318,7 @@ fn pair_up(words: [Word], parts: [Word], reads_short_forms: Bool) -> List<Pair> 
         kind = likeness(way, words[word_at..], parts[part_at..]) else continue
         (is_split, is_short_form) = (way is :split, way is :short_form and part.is_initial())
         if has_part(pairs, part_at)
+            or (is_split and unsplit.has(part_at))
             or (is_split and pairs.any(pair => pair.has_word(word_at + 1))) {
           continue
         }

@@ -213,6 +213,14 @@ test "two words that join into a part never score less than they do apart" (
   expect scores.max() == scores[0]
 }
 
+test "in the longest name, each split part is read the way that scores more" {
+  name = "Saikrishna Subramaniana Arun ".repeat(4)
+  expect scored(
+    "Subramanian Arun Sai Krishna Subramanian A ".repeat(2) + "Sai Krishna ".repeat(2),
+    [name],
+  ) == "21cs001 {4 * 40 + 4 * 25 + 2 * 40 + 2 * 15 + 10}"
+}
+
 test "a count that happens to be a roll number needs the name too" {
   numbered = Roster(roster.read_csv("roll,name\n1,Rahul Sharma\n2,Priya Nair"))
   expect outcome("resume 2.pdf", numbered) == "weak_match"
