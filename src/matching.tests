@@ -94,10 +94,13 @@ test "a joined name that can be divided in two ways goes to review" {
   expect outcome("saikrishna rao.pdf", other) == "too_close"
 }
 
+fn enrolled(names: [Str]) -> List<Student> {
+  List.filled_by(names.size, at => Student { roll: "21CS00{at + 1}", name: names[at] })
+}
+
 // The outcome, and each student's score, with these students numbered from 21CS001.
 fn scored(filename: Str, names: [Str]) -> Text {
-  roster =
-    Roster(List.filled_by(names.size, at => Student { roll: "21CS00{at + 1}", name: names[at] }))
+  roster = Roster(enrolled(names))
   scores = score_everyone(clues.read(filename, roster), roster).map(fit => "{fit.score}")
   "{outcome(filename, roster)} {scores.join(" ")}"
 }
@@ -1000,4 +1003,22 @@ test "a listed word still counts in a roll number, and as the mark of a revision
   filename = each("21 CS 001", "21ME001 Rahul Sharma", "Rahul Sharma draft", "21CS001 final ver2")
   expect assess(filename, ignoring(["cs", "me", "draft", "final", "ver"]))
     == assess(filename, class())
+}
+
+test "a listed word that may be a classmate's name still contradicts" {
+  names: List<Str> = [
+    "Priya Nair", "Amritha Nair", "Md Khan", "Salim Khan", "Sai Krishna Nair", "Priya RV",
+  ]
+  roster =
+    ignoring(["Amrita", "Mohammed", "Saikrishna", "RV", "Infosys"], with_addresses(enrolled(names)))
+  filename = each(
+    "21CS001 Amrita Nair",
+    "21CS004 Mohammed Khan",
+    "21CS001 Saikrishna Nair",
+    "21CS001 Priya RV",
+  )
+  expect outcome("{filename}.pdf", roster) == "roll_contradicts_name"
+  expect outcome("Amrita Nair.pdf", roster, "0@c") == "sender_disagrees"
+  expect outcome("21CS001 Priya Infosys.pdf", roster) == "21cs001"
+  expect score_everyone(clues.read("21CS001 Priya Infosys.pdf", roster), roster)[0].score == 140
 }
