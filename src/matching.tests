@@ -1022,3 +1022,42 @@ test "a listed word that may be a classmate's name still contradicts" {
   expect outcome("21CS001 Priya Infosys.pdf", roster) == "21cs001"
   expect score_everyone(clues.read("21CS001 Priya Infosys.pdf", roster), roster)[0].score == 140
 }
+
+table Spelling | other: Str {
+  amritha      | "amrita"
+  pooja        | "puja"
+  krishna      | "krishan"
+  md           | "muhammad"
+  mohammed     | "md"
+  kumar        | "kr"
+  sai          | "sai"
+  rv           | "rv"
+}
+
+type Spellings = List<Spelling> where 1 <= it.size <= 3
+
+test "listing any way of writing a classmate's name changes nothing that's read" (
+  parts: Spellings,
+) {
+  name = parts.map(part => "{part.name}") + ["nair"]
+  roster = Roster(enrolled(["Priya Menon", name.join(" ")]))
+  var ways = name + parts.map(part => "{part.other}")
+  for at, part in name {
+    for other in name[at + 1..].filter(it => it.size > 2 or part.size > 2) {
+      ways += [part + other, other + part]
+    }
+  }
+
+  for word in ways {
+    for filename in ["21CS001 {word}.pdf", "Priya {word.upper_ascii()}", "{word}resume"] {
+      expect clues.read(filename, ignoring([word], roster)).words.map(it => it.text)
+        == clues.read(filename, roster).words.map(it => it.text)
+    }
+  }
+}
+
+test "other initials are set aside if they're listed, and so are two students' parts" {
+  word = each("RV", "SKN", "Snair", "Sainairkrishna", "Saisai", "Priyanair")
+  roster = ignoring([word], Roster(enrolled(["Om Puri", "Priya R V", "Sai Krishna Nair"])))
+  expect outcome("21CS001 {word}.pdf", roster) == "21cs001"
+}
