@@ -1,9 +1,8 @@
 # Notes
 
 ## Open questions about the spec
-- Is a listed word set aside if it's a part of a name on the roster? It's taken that it isn't, as
-  "campus" wouldn't be, and even if it has just two letters, as Om has. Otherwise listing Nair would
-  link `21CS002 Priya Nair.pdf` to Priya Menon (rule 2).
+- Which "two of a name's parts run together" keep a listed word? It's taken to be any two of its words,
+  in either order, unless both are initials.
 
 ## Rules that must always hold
 1. A file is linked automatically only when one student has 50 points and leads every other by 15.

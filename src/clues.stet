@@ -190,10 +190,12 @@ pub fn read(filename: Str, roster: Roster) -> Clues {
   clues
 }
 
-// None of these words is on the college's list, unless it's a part of a student's name.
+// None of these words is on the college's list, unless it may be some of a student's name.
 pub spec fn heeds_list(found: [Word], roster: Roster) -> Bool {
   every word in found {
-    if roster.ignored_words.has(word.text) { roster.has_name_part(word.text) }
+    if roster.ignored_words.has(word.text) {
+      roster.may_be_a_name(word.text) returns _ and roster.may_be_a_name(word.text)
+    }
   }
 }
 
@@ -475,9 +477,7 @@ fn Clues.add_word(edit self, text: Str, roster: Roster) {
   loop {
     if is_name(rest, roster) { break }
     if fillers.is_filler(rest) { return @add_filler(rest) }
-
-    // Om is a name.
-    if roster.ignored_words.has(rest) and not roster.has_name_part(rest) { return }
+    if roster.ignored_words.has(rest) and not roster.may_be_a_name(rest) { return }
     if roster.has_initials(rest) { break }  // CVS may be no plural.
     if fillers.joined_in(rest) is some(found) and not hides_a_name(found, roster) {
       for filler in found { @add_filler(filler) }

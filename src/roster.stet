@@ -43,8 +43,8 @@ pub spec fn Student.has_an_address_of(self, other: Student) -> Bool {
   any address in other.emails { @emails.has(address) }
 }
 
-// A student, with what filenames are compared to.
-pub data Entry { student: Student, key: Text, parts: List<Word> }
+// A student, with what filenames are compared to. Priya RV is two `written` words, and three parts.
+pub data Entry { student: Student, key: Text, written: List<Text>, parts: List<Word> }
 
 // One college's students, prepared for matching, and the words that it sets aside.
 pub type Roster {
@@ -53,6 +53,7 @@ pub type Roster {
   positions: Map<Text, Size> = Map(),   // by key
   owners: Map<Address, Size> = Map(),   // each address's student's position
   name_parts: Map<Text, Word> = Map(),  // by their text
+  name_words: Set<Text> = Set(),
   initials: Set<Text> = Set(),
   roll_shapes: Set<Text> = Set(),
   pub readonly longest_key: Size = 0,
@@ -80,7 +81,9 @@ pub fn Roster.new(students: [Student], take ignored_words: WordList = WordList.e
 
   var roster = Roster { ignored_words }
   for position, student in students {
-    entry = Entry { student, key: student.key(), parts: words.name_parts(student.name) }
+    written = words.name_words(student.name)
+    roster.name_words.extend(written)
+    entry = Entry { student, key: student.key(), parts: words.parts_of(written), written }
     if roster.positions.has(entry.key) { panic("a roster's roll numbers are unique") }
     roster.positions[entry.key] = position
     add_owner(edit roster.owners, student.emails, position)
@@ -267,6 +270,29 @@ pub type Likeness = exact | misspelled
 pub fn Roster.likeness_to_a_name(self, word: Word) -> Likeness? {
   if @has_name_part(word.text) { return :exact }
   if @name_parts.any((_, part) => word.is_misspelling_of(part)) { :misspelled } else { none }
+}
+
+// Whether `word` is a way of writing some of a student's name, so that listing it mustn't hide it.
+pub fn Roster.may_be_a_name(self, word: Str) -> Bool {
+  @name_words.has(word) or @likeness_to_a_name(Word(word)) is not none or @joins_two_parts(word)
+}
+
+// Initials alone don't count.
+fn Roster.joins_two_parts(self, word: Str) -> Bool {
+  for (at, _) in unicode.char_indices(word) {
+    halves: List<Text> = [word[..at], word[at..]]
+    if halves.all(half => @name_words.has(half))
+        and not halves.all(half => words.is_initials(half))
+        and @entries.any(entry => entry.has_words(halves)) {
+      return true
+    }
+  }
+
+  false
+}
+
+fn Entry.has_words(self, wanted: [Text]) -> Bool {
+  wanted.all(word => @written.count(it => it == word) >= wanted.count(it => it == word))
 }
 
 // Whether `key` has its letters and digits where some student's roll number does.

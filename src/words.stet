@@ -133,21 +133,37 @@ fn sound_of(text: Str) -> Text {
   sound
 }
 
-// The parts of a person's name. A short part with no vowel, as in "Priya KS", is initials.
-pub fn name_parts(name: Str) -> List<Word> {
-  var parts = List<Word>()
+// The words of a person's name, as it's written.
+pub fn name_words(name: Str) -> List<Text> {
+  var found = List<Text>()
   for piece in pieces(name) {
-    if piece.is_number { continue }
-    if piece.text.size <= 3 and piece.text.bytes.all(byte => consonants.has(byte)) {
+    if not piece.is_number { found.push(piece.text) }
+  }
+
+  found
+}
+
+pub fn name_parts(name: Str) -> List<Word> { parts_of(name_words(name)) }
+
+// Each initial is a part of its own.
+pub fn parts_of(written: [Text]) -> List<Word> {
+  var parts = List<Word>()
+  for word in written {
+    if is_initials(word) {
       first = parts.size
-      for letter in piece.text.chars { parts.push(Word("{letter}")) }
-      parts[first].family = family_of(piece.text)
+      for letter in word.chars { parts.push(Word("{letter}")) }
+      parts[first].family = family_of(word)
     } else {
-      parts.push(Word(piece.text))
+      parts.push(Word(word))
     }
   }
 
   parts
+}
+
+// That's so of one letter, and of a short word with no vowel, as in "Priya KS".
+pub fn is_initials(word: Str) -> Bool {
+  word.char_count() == 1 or (word.size <= 3 and word.bytes.all(byte => consonants.has(byte)))
 }
 
 const consonants = ascii_set("bcdfghjklmnpqrstvwxz")
