@@ -1061,3 +1061,34 @@ test "other initials are set aside if they're listed, and so are two students' p
   roster = ignoring([word], Roster(enrolled(["Om Puri", "Priya R V", "Sai Krishna Nair"])))
   expect outcome("21CS001 {word}.pdf", roster) == "21cs001"
 }
+
+test "a student's own name is theirs with other dots or capitals" {
+  (own, classmate, filename) = each(
+    ("KVSN Raju", "K Venkata Raju", "K.V.S.N. Raju Resume.pdf"),
+    ("ASR Murthy", "Suresh Ram Murthy", "A.S.R. Murthy.pdf"),
+    ("Sivaramakrishna Reddy", "Rama Krishna Reddy", "SivaRamaKrishna Reddy.pdf"),
+  )
+
+  roster = Roster(enrolled([own, classmate]))
+  expect outcome(filename, roster) == "21cs001"
+  expect outcome("21CS001 {filename}", roster) == "21cs001"
+  expect outcome("21CS002 {filename}", roster) == "roll_contradicts_name"
+}
+
+test "a name in other capitals is as close to a classmate's as the roster's is" {
+  roster = Roster(enrolled([
+    "Rajkumar S",
+    "Raj Kumar Singh",
+    "Sivaramakrishna Reddy",
+    "Rama Krishna Reddy",
+  ]))
+  (filename, expected) = each(
+    ("RajKumar S Resume.pdf", "too_close"),
+    ("Rajkumar S Resume.pdf", "too_close"),
+    ("21CS001 RajKumar S Resume.pdf", "21cs001"),
+    ("RajKumar Singh.pdf", "21cs002"),
+    ("RamaKrishna Reddy.pdf", "21cs004"),
+  )
+
+  expect outcome(filename, roster) == expected
+}
