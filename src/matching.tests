@@ -1,3 +1,4 @@
+import ./fillers
 import ./roster { Student }
 import ./word_list { WordList }
 
@@ -1091,4 +1092,82 @@ test "a name in other capitals is as close to a classmate's as the roster's is" 
   )
 
   expect outcome(filename, roster) == expected
+}
+
+// Several of these are others run together, or can be read as their initials.
+type Syllables =
+  | raj
+  | kumar
+  | rajkumar
+  | k
+  | v
+  | s
+  | kvs
+  | kvsr
+  | cvr
+  | md
+  | mohammed
+  | khan
+  | singh
+
+type WholeName = List<Syllables> where 1 <= it.size <= 3
+type WholeNames = List<WholeName> where 2 <= it.size <= 5
+
+fn WholeName.spaced(self) -> Text { @map(part => "{part.name}").join(" ") }
+
+// Each bit of `cuts` says whether a letter begins a word.
+fn divided(name: Str, cuts: u32, gap: Str) -> Text {
+  letters = name.replace(" ", "")
+  var text = ""
+  for at in 0..letters.size {
+    letter = letters[at..at + 1]
+    text.add(if at > 0 and (cuts >> at) & 1 == 1 { gap + letter.upper_ascii() } else { "{letter}" })
+  }
+
+  text
+}
+
+test "however a whole name is divided, it's matched as the roster has it, and to no classmate" (
+  class: WholeNames,
+  cuts: u32,
+  gap: Gap?,
+) {
+  names = class.map(name => name.spaced())
+  roster = Roster(enrolled(names.map(name => name[..])))
+  for name in names {
+    owners = roster.entries.filter(it => it.student.name.replace(" ", "") == name.replace(" ", ""))
+    divided_name = divided(name, cuts, gap?.text else "")
+    filename = "{divided_name} Resume v2.pdf"
+    if assess(filename, roster).verdict is :clear(key) {
+      expect owners.any(owner => owner.key == key)
+    }
+
+    // Dividing a name may leave a word that's set aside, such as the Mar of "KuMar".
+    if owners.size == 1
+        and not clues.pieces_of(divided_name).any(it => fillers.is_filler(it.text)) {
+      for roll in ["", "21CS001", "21CS002"] {
+        expect score_everyone(clues.read("{roll} {filename}", roster), roster)
+          == score_everyone(clues.read("{roll} {name}", roster), roster)
+      }
+    }
+  }
+}
+
+test "a whole name waits if a classmate outscores its student" {
+  (filename, own, classmate) = each(
+    ("Md K Resume.pdf", "Md K", "Mohammed Khan"),
+    ("Md K S.pdf", "Md K S", "Mohammed Sai Kumar"),
+    ("cvsnraju.pdf", "CVSN Raju", "S N Raju"),
+    ("Rajkumar CS.pdf", "Rajkumar CS", "Raj Kumar"),
+    ("Sai Krishna Nair.pdf", "Saikrishna Nair", "Krishna Nair"),
+  )
+
+  students = [Student { roll: "1", name: own }, Student { roll: "2", name: classmate }]
+  roster = ignoring(["Sai"], Roster(students))
+  expect outcome(filename, roster) == "weak_match"
+  expect outcome("2 {filename}", roster) == "weak_match"  // That roll number is only a guess.
+}
+
+test "initials that the roster writes as a built-in word aren't lost" {
+  expect scored("C.V. Raman.pdf", ["CV Raman", "Raman"]) == "21cs001 80 30"
 }
