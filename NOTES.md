@@ -29,6 +29,8 @@
     nobody else has one of those addresses.
 15. A college's list of ignored words affects only its own files, and only its officers see or change it.
 16. A college whose list is empty gets the answers that it would if there were no lists, and as quickly.
+17. With no roll number or sender, a file that spells just one student's whole name is never linked
+    automatically to a classmate.
 
 ## Other rules
 - The service belongs to one firm. Its admin adds the colleges, the recruiters, who see every
@@ -67,6 +69,8 @@
   as `student_gone`.
 - A typo is a letter that's added, dropped, changed or swapped, and not the first. A name part may
   have one from five letters on, and two from nine.
+- For rule 17, a number under 100 or the end of a roll number is no roll number. A name that's spelled
+  with a word that's set aside, as Rajkumar CS is, isn't matched as that, but goes to no classmate either.
 - Two words that join into a name part, as "Sai Krishna" does, are read apart for a student who scores
   more that way. If over four parts of one name are split, they're settled four at a time, and never
   score less than with all of them apart.

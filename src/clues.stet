@@ -2,10 +2,10 @@
 import text_search
 import unicode
 import ./addresses { Address }
+import ./fillers
 import ./papers { Paper }
 import ./roster { Likeness, Roster }
 import ./words { Piece, Word }
-import ./fillers
 
 pub data Clues {
   rolls: List<RollClue> = [],
@@ -13,6 +13,8 @@ pub data Clues {
   words: List<Word> = [],   // whatever may be part of a name
   // the words that are, or nearly are, a part of some student's name
   lookalikes: Map<Text, Likeness> = Map(),
+  all_words: List<Text> = [],    // with those that are set aside
+  whole_names: List<Text> = [],  // the letters of each student's name that the filename spells
   marks: Marks = Marks {},
   papers: List<Paper> = [],  // what the filename calls the file
   is_side_file: Bool = false,
@@ -187,14 +189,50 @@ pub fn read(filename: Str, roster: Roster) -> Clues {
   }
 
   clues.add_others(pieces[start..], roster)
+  clues.respell(roster)
   clues
+}
+
+// If the words spell just one student's whole name, they're divided as the roster divides it.
+fn Clues.respell(edit self, roster: Roster) {
+  claim if heeds_list(old @words, roster) { heeds_list(@words, roster) }
+
+  @whole_names = names_spelled_with_others(@words, @all_words, roster)
+  letters = letters_of(@words)
+  if roster.has_whole_name(letters) { @whole_names.push_unique(letters) }
+  named = roster.only_one_called(letters) else return
+  @words.clear()
+  for word in named.written { @keep_word(word, roster) }
+}
+
+fn letters_of(found: [Word]) -> Text { found.map(word => word.text).join("") }
+
+// A name may need a word that's set aside, as Rajkumar CS does. These are the names that a run of
+// `all_words` spells, and that have each of the `kept` ones in them.
+fn names_spelled_with_others(kept: [Word], all_words: [Text], roster: Roster) -> List<Text> {
+  var names = List<Text>()
+  for from in 0..all_words.size {
+    var letters = ""
+    for word in all_words[from..] {
+      letters.add(word)
+      if letters.size > roster.longest_name { break }
+      if roster.has_whole_name(letters)
+          and letters.size > kept.sum(it => it.text.size)
+          and kept.all(it => letters.contains(it.text)) {
+        names.push_unique(letters)
+      }
+    }
+  }
+
+  names
 }
 
 // None of these words is on the college's list, unless it may be some of a student's name.
 pub spec fn heeds_list(found: [Word], roster: Roster) -> Bool {
   every word in found {
     if roster.ignored_words.has(word.text) {
-      roster.may_be_a_name(word.text) returns _ and roster.may_be_a_name(word.text)
+      (any entry in roster.entries { entry.written.has(word.text) })
+        or (roster.may_be_a_name(word.text) returns _ and roster.may_be_a_name(word.text))
     }
   }
 }
@@ -317,6 +355,7 @@ fn with_capitals_returned(written: [Piece], roster: Roster) -> List<Piece> {
     if not pieces[at].follows_capital or not pieces[at].text.is_ascii() { continue }
     (capitals, word) = (copy pieces[at - 1].text, copy pieces[at].text)
     if is_name(capitals, roster) or is_name(word, roster) or fillers.is_filler(word) { continue }
+    if roster.has_whole_name(capitals + word) { continue }  // as in "CVraman"
     for size in 1..=if word.get(1) == some('s') { 2 } else { 1 } {
       (head, tail) = (capitals + word[..size], Piece { ..pieces[at], text: word[size..] })
       if fillers.ends_with_a_filler(head) and stands_alone(tail, word, pieces[at + 1..], roster) {
@@ -358,7 +397,7 @@ fn begins_with_a_name(text: Str, roster: Roster) -> Bool {
     if is_name(text.first_bytes(size), roster) { return true }
   }
 
-  roster.likeness_to_a_name(Word(text)) is not none
+  text.size >= 3 and roster.likeness_to_a_name(Word(text)) is not none
 }
 
 // If the first piece ends with the B of B.Tech or the M of M.Tech, the built-in words before that.
@@ -473,6 +512,7 @@ fn is_day(year: u64, month: u64, day: u64) -> Bool {
 fn Clues.add_word(edit self, text: Str, roster: Roster) {
   claim if heeds_list(old @words, roster) { heeds_list(@words, roster) }
 
+  @all_words.push(text)
   var rest = text
   loop {
     if is_name(rest, roster) { break }
@@ -490,7 +530,11 @@ fn Clues.add_word(edit self, text: Str, roster: Roster) {
     rest = rest.strip_prefix(filler) else rest.trim_suffix(filler)
   }
 
-  word = Word(rest)
+  @keep_word(rest, roster)
+}
+
+fn Clues.keep_word(edit self, text: Str, roster: Roster) {
+  word = Word(text)
   if roster.likeness_to_a_name(word) is some(likeness) { @lookalikes[word.text] = likeness }
   @words.push(word)
 }

@@ -147,6 +147,11 @@ fn judge(found: Clues, roster: Roster) -> Verdict {
 
   claim if found.is_not_a_resume() { result is :doubtful(_) }
 
+  // With no roll number or sender, a student's whole name never goes to someone called otherwise.
+  claim if result is :clear(key) and found.rolls.is_empty() and found.sender is none {
+    every name in found.whole_names { roster.find(key) is some(entry) and entry.letters() == name }
+  }
+
   // If the filename has a roll number of the roster's, the file goes to that student or to nobody.
   claim if result is :clear(key) {
     every entry in roster.entries {
@@ -181,10 +186,19 @@ fn judge(found: Clues, roster: Roster) -> Verdict {
 
   match choose(score_everyone(found, roster)) {
     :student(_) if found.is_not_a_resume() => :doubtful(:not_a_resume)
+    :student(at) if spells_another_name(found, roster.entries[at]) => :doubtful(:weak_match)
     :student(at) if needs_a_guess(found, roster, at) => :doubtful(:weak_match)
     :student(at) => :clear(roster.entries[at].key)
     :nobody(doubt) => :doubtful(doubt)
   }
+}
+
+// A classmate can outscore a student's own name, as Mohammed Khan does Md K's. Only a sender, or a
+// roll number that's no guess, makes up for that.
+fn spells_another_name(found: Clues, leader: Entry) -> Bool {
+  found.sender is none
+    and found.rolls.all(roll => clues.is_under_100(roll.key))
+    and found.whole_names.any(name => name != leader.letters())
 }
 
 // Whether the leader, who's at this position, loses the margin once their guesses are left out.

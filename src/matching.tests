@@ -1,4 +1,3 @@
-import ./fillers
 import ./roster { Student }
 import ./word_list { WordList }
 
@@ -87,12 +86,15 @@ test "a joined name that can be divided in two ways goes to review" {
   expect outcome("priya.pdf", Roster(roster.read_csv("roll,name\n1,P Riya\n2,Priya")))
     == "too_close"
 
-  // These are one student's joined name, and a misspelling of another's.
+  // This is one student's joined name, and a misspelling of another's.
   other = Roster(
     roster.read_csv("roll,name\n1,Priya R\n2,Riya Rahil P\n3,Sai Krishna Rao\n4,Saikrishnan Rao")
   )
-  expect outcome("priyar.pdf", other) == "weak_match"
-  expect outcome("saikrishna rao.pdf", other) == "too_close"
+  expect outcome("rao saikrishna.pdf", other) == "too_close"
+
+  // A whole name in order is divided as the roster has it.
+  expect outcome("priyar.pdf", other) == "too_close"
+  expect outcome("saikrishna rao.pdf", other) == "3"
 }
 
 fn enrolled(names: [Str]) -> List<Student> {
@@ -114,7 +116,7 @@ test "each kind of evidence is worth its points" {
     7,Priya R
     8,Sai Ram
     9,Om Puri
-    10,Ompuria
+    10,Purioma
     11,Sairam
     """))
 
@@ -126,7 +128,7 @@ test "each kind of evidence is worth its points" {
     ("Shrama", 0, 25),
     ("rsharma", 0, 55 + 10),
     ("sairam", 2, 40 + 10),
-    ("ompuri", 3, 25 + 10),
+    ("puriom", 3, 25 + 10),
     ("R Sharma", 0, 15 + 40 + 10),
     ("Priya Rao", 1, 40 + 15 + 10),
     ("R S", 0, 5 + 5),
@@ -152,7 +154,8 @@ test "Md and Mohd are forms of Mohammed" {
 test "Kr is a form of Kumar, and can still be two initials" {
   expect scored("Omkar Kr Patil.pdf", ["Omkar Patel", "Omkar Kumar Patil"]) == "21cs002 55 115"
   expect scored("Priya KR.pdf", ["Priya K R"]) == "21cs001 80"
-  expect scored("Priya KR.pdf", ["Priya K R", "Priya Kumar"]) == "too_close 80 75"
+  expect scored("KR Priya.pdf", ["Priya K R", "Priya Kumar"]) == "too_close 80 75"
+  expect scored("Priya KR.pdf", ["Priya K R", "Priya Kumar"]) == "21cs001 80 55"  // her whole name
 }
 
 test "MD and KR are initials for a student who has those initials" {
@@ -176,7 +179,7 @@ test "a short form doesn't take a letter that another part accounts for" {
   expect scored("R Kumar Sharma", ["Rahul Kr Sharma"]) == "21cs001 90"
   expect scored("Kr sharmarahul", ["Rahul Kumar Sharma"]) == "21cs001 90"
   expect scored("Rahul Kumar Singh", ["Amit Kr Singh"]) == "weak_match 25"
-  expect scored("Rahul Kumar", ["Rahul Kr", "Rahul K Umar"]) == "too_close 75 75"
+  expect scored("Kumar Rahul", ["Rahul Kr", "Rahul K Umar"]) == "too_close 75 75"
 }
 
 test "two words that happen to join into a part don't cost its student points" {
@@ -1142,9 +1145,9 @@ test "however a whole name is divided, it's matched as the roster has it, and to
       expect owners.any(owner => owner.key == key)
     }
 
-    // Dividing a name may leave a word that's set aside, such as the Mar of "KuMar".
-    if owners.size == 1
-        and not clues.pieces_of(divided_name).any(it => fillers.is_filler(it.text)) {
+    // Dividing a name may leave a word that's set aside, as in "KuMar" and "cvrraj".
+    kept = clues.read(filename, roster).words.map(word => word.text).join("")
+    if owners.size == 1 and kept == name.replace(" ", "") {
       for roll in ["", "21CS001", "21CS002"] {
         expect score_everyone(clues.read("{roll} {filename}", roster), roster)
           == score_everyone(clues.read("{roll} {name}", roster), roster)
@@ -1169,5 +1172,5 @@ test "a whole name waits if a classmate outscores its student" {
 }
 
 test "initials that the roster writes as a built-in word aren't lost" {
-  expect scored("C.V. Raman.pdf", ["CV Raman", "Raman"]) == "21cs001 80 30"
+  expect scored(each("C.V. Raman.pdf", "CVraman.pdf"), ["CV Raman", "Raman"]) == "21cs001 80 30"
 }

@@ -46,17 +46,21 @@ pub spec fn Student.has_an_address_of(self, other: Student) -> Bool {
 // A student, with what filenames are compared to. Priya RV is two `written` words, and three parts.
 pub data Entry { student: Student, key: Text, written: List<Text>, parts: List<Word> }
 
+pub fn Entry.letters(self) -> Text { @written.join("") }
+
 // One college's students, prepared for matching, and the words that it sets aside.
 pub type Roster {
   pub readonly entries: List<Entry> = [],
   pub readonly ignored_words: WordList,
-  positions: Map<Text, Size> = Map(),   // by key
-  owners: Map<Address, Size> = Map(),   // each address's student's position
-  name_parts: Map<Text, Word> = Map(),  // by their text
+  positions: Map<Text, Size> = Map(),          // by key
+  owners: Map<Address, Size> = Map(),          // each address's student's position
+  name_parts: Map<Text, Word> = Map(),         // by their text
+  whole_names: Map<Text, List<Size>> = Map(),  // the positions of those who have these letters
   name_words: Set<Text> = Set(),
   initials: Set<Text> = Set(),
   roll_shapes: Set<Text> = Set(),
   pub readonly longest_key: Size = 0,
+  pub readonly longest_name: Size = 0,
 }
   claim every key, at in @positions { at < @entries.size and @entries[at].key == key }
   claim every at, entry in @entries { @positions.get(entry.key) == some(at) }
@@ -94,6 +98,9 @@ pub fn Roster.new(students: [Student], take ignored_words: WordList = WordList.e
       }
     }
 
+    letters = entry.letters()
+    roster.longest_name = max(roster.longest_name, letters.size)
+    roster.whole_names.get_or_insert(letters, []).push(position)
     roster.initials.extend(runs_of_initials(entry.parts))
     roster.roll_shapes.add(shape_of(entry.key))
     roster.longest_key = max(roster.longest_key, entry.key.size)
@@ -261,8 +268,20 @@ fn Names.has_namesake_of(self, other: Student) -> Bool {
 
 pub fn Roster.has_name_part(self, word: Str) -> Bool { @name_parts.has(word) }
 
-// Whether a student has just these initials in a row, as C.V.R. Murthy has "cvr".
-pub fn Roster.has_initials(self, word: Str) -> Bool { @initials.has(word) }
+pub fn Roster.has_whole_name(self, letters: Str) -> Bool { @whole_names.has(letters) }
+
+// The student whose whole name has these letters in this order, unless a classmate's does too.
+pub fn Roster.only_one_called(self, letters: Str) -> read Entry? {
+  claim if result is some(found) { @entries.has(found) }
+
+  [at] = try @whole_names.get(letters) else return none
+  @entries[at]
+}
+
+// Whether a student has just these initials in a row or in one word, as C.V.R. Murthy has "cvr".
+pub fn Roster.has_initials(self, word: Str) -> Bool {
+  @initials.has(word) or (words.is_initials(word) and @name_words.has(word))
+}
 
 pub type Likeness = exact | misspelled
 
