@@ -604,6 +604,59 @@ test "a word that's set aside neither picks a Priya nor hides a draft" with scen
   })
 }
 
+fn titled_names() -> List<Str> {
+  [
+    "Ms. Priya Nair",
+    "Ms Priya Menon",
+    "MR. AMIT SHARMA",
+    "Mr. Rahul Sharma",
+    "Mr. Rahul Mohan Rao",
+    "MS Dhoni",
+  ]
+}
+
+test "a title is shown, but isn't initials" with scenarios {
+  with_server(() => {
+    officer = add_college("nitt")
+    put_names(officer, titled_names())
+    for (filename, doubt) in [
+      ("21CS001 Priya M.pdf", "roll_contradicts_name"),
+      ("21CS003 R Sharma.pdf", "roll_contradicts_name"),
+      ("Mr Rahul.pdf", "weak_match"),
+    ] {
+      expect place(upload(officer, "nitt", filename)) == doubt
+    }
+
+    for (filename, name, score) in [
+      ("Priya Nair.pdf", "Ms. Priya Nair", 90),
+      ("21CS001 Ms Priya.pdf", "Ms. Priya Nair", 140),
+      ("R Sharma.pdf", "Mr. Rahul Sharma", 65),
+      ("M S Dhoni.pdf", "MS Dhoni", 80),
+      ("Ms Dhoni.pdf", "MS Dhoni", 80),
+    ] {
+      file = upload(officer, "nitt", filename)
+      expect standing(file) == name and file.int_at("candidates.0.score") == score
+    }
+
+    expect officer.get("/colleges/nitt/resumes").text_at("resumes.0.filename")
+      == "21CS001_priya_nair.pdf"
+  })
+}
+
+test "a link stays when a title comes or goes, and a title doesn't pass it on" with scenarios {
+  with_server(() => {
+    officer = add_college("nitt")
+    path = link_scan(officer, titled_names())
+    for name in ["Priya Nair", "Ms. Priya Nair"] {
+      put_names(officer, [name] + titled_names()[1..])
+      expect standing(officer.get(path)) == name
+    }
+
+    put_names(officer, ["Priya Menon"])
+    expect standing(officer.get(path)) == "student_gone"
+  })
+}
+
 // What's proved of this is about ids. Twenty of them take a hex counter past its first digit.
 test "of revisions that are otherwise alike, the last to come is current" with scenarios {
   with_server(() => {
