@@ -98,3 +98,12 @@ test "a student has the addresses on just their row, in order and once each" (ro
 
   expect emails_in(text) == expected
 }
+
+test "a title doesn't count toward a name's limits" {
+  title = each("Mr ", "Mrs. ", "MISS.")
+  for name in ["a".repeat(200), "a".repeat(201), "a ".repeat(12), "a ".repeat(13)] {
+    expect refusal("roll,name\n1,{title}{name}") == refusal("roll,name\n1,{name}")
+  }
+
+  expect refusal("roll,name\n1,{title.repeat(100)}Om") == "line 2: the name is over 200 bytes"
+}
