@@ -1,6 +1,8 @@
 # Notes
 
 ## Open questions about the spec
+- Who gets `Ms Priya.pdf` if the roster has both M S Priya and Ms. Priya? It's taken that the title helps
+  spell the first, so it's linked to her.
 - Which "two of a name's parts run together" keep a listed word? It's taken to be any two of its words,
   in either order, unless both are initials.
 
@@ -31,6 +33,8 @@
 16. A college whose list is empty gets the answers that it would if there were no lists, and as quickly.
 17. With no roll number or sender, a file that spells just one student's whole name is never linked
     automatically to a classmate.
+18. Apart from the names shown and the count of `changed`, a roster with titles gets the answers that it
+    would without them.
 
 ## Other rules
 - The service belongs to one firm. Its admin adds the colleges, the recruiters, who see every
@@ -69,6 +73,9 @@
   as `student_gone`.
 - A typo is a letter that's added, dropped, changed or swapped, and not the first. A name part may
   have one from five letters on, and two from nine.
+- A title is before a name if any word that isn't set aside comes later, so "Nair, Ms. Priya" has one
+  and `Priya Ms Resume` doesn't. It's left out of a download's name and of a name's 12 parts. One at the
+  start, with its dot and a space, isn't counted in the 200 bytes either.
 - For rule 17, a number under 100 or the end of a roll number is no roll number. A name that's spelled
   with a word that's set aside, as Rajkumar CS is, isn't matched as that, but goes to no classmate either.
 - Two words that join into a name part, as "Sai Krishna" does, are read apart for a student who scores

@@ -15,6 +15,7 @@ pub data Clues {
   lookalikes: Map<Text, Likeness> = Map(),
   all_words: List<Text> = [],    // with those that are set aside
   whole_names: List<Text> = [],  // the letters of each student's name that the filename spells
+  titles: List<Size> = [],       // the positions of the `words` that may yet be set aside as titles
   marks: Marks = Marks {},
   papers: List<Paper> = [],  // what the filename calls the file
   is_side_file: Bool = false,
@@ -189,8 +190,20 @@ pub fn read(filename: Str, roster: Roster) -> Clues {
   }
 
   clues.add_others(pieces[start..], roster)
+  clues.set_titles_aside(roster)
   clues.respell(roster)
   clues
+}
+
+// A title stays if it helps spell a name, as in "Ms Dhoni" for MS Dhoni, or if no word follows it.
+fn Clues.set_titles_aside(edit self, roster: Roster) {
+  claim if heeds_list(old @words, roster) { heeds_list(@words, roster) }
+
+  for removed, position in replace(edit @titles, []) {
+    at = position - removed
+    if at == @words.size - 1 or roster.has_whole_name(letters_of(@words)) { break }
+    @words.remove(at)
+  }
 }
 
 // If the words spell just one student's whole name, they're divided as the roster divides it.
@@ -333,7 +346,9 @@ fn Clues.add_others(edit self, written: [Piece], roster: Roster) {
     } else {
       if not rest[0].is_number {
         @add_paper(rest, roster)
+        position = @words.size
         @add_word(rest[0].text, roster)
+        if rest[0].may_be_title and @words.size > position { @titles.push(position) }
       } else if rest[0].is_bracketed
           and rest[0].text.to_int() is some(number)
           and 10 <= number <= 99 {

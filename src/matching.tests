@@ -1224,7 +1224,7 @@ test "a roster with titles gets the answers that it would without them" (
 }
 
 test "a filename's title changes nobody's score" {
-  title = each("Mr ", "Ms_", "Mrs", "Miss-", "MR.", "ms. ", "mRs.", "MISS.", "Ms Resume ")
+  title = each("Mr ", "Ms_", "Mrs", "Miss-", "MR.", "ms. ", "mRs.", "MRs. ", "MISS.", "Ms Resume ")
   for filename in ["#Priya.pdf", "CV #Priya S", "21CS001#Priya", "D'Souza, #Priya"] {
     expect priya_scores(filename.replace("#", title)) == priya_scores(filename.replace("#", ""))
   }

@@ -1,4 +1,4 @@
-// Compares the names that two rosters give, without their case, punctuation or order.
+// Compares the names that two rosters give, without their titles, case, punctuation or order.
 import unicode
 import ./evidence
 import ./words { Word }
@@ -20,7 +20,9 @@ fn sorted_parts(name: Str) -> List<Text> {
 
 // Names that are the same have the same letters, so these can be used to look one up.
 pub fn letters(name: Str) -> List<Char> {
-  words.pieces(name).flat_map(piece => piece.text.char_list()).sorted()
+  var untitled = words.pieces(name)
+  words.drop_titles(edit untitled)
+  untitled.flat_map(piece => piece.text.char_list()).sorted()
 }
 
 // Whether they differ only by misspellings, by initials, and by parts that one of them lacks, and
@@ -64,7 +66,12 @@ fn spaced_alike(a: Str, b: Str) -> (Text, Text) {
 type Group = List<Text>
 
 fn groups_of(name: Str) -> List<Group> {
-  unicode.words(name).map(group => words.pieces(group).map(piece => piece.text))
+  var groups = unicode.words(name).map(group => words.pieces(group))
+  if groups.find_last_where(group => group.any(piece => not piece.is_number)) is some(last) {
+    for at in 0..=last { words.drop_titles(edit groups[at], has_more: at < last) }
+  }
+
+  groups.map(group => group.map(piece => piece.text))
 }
 
 fn spaced_like(groups: [Group], others: [Group]) -> Text {

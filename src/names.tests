@@ -21,6 +21,9 @@ test change {
   "Anita D'Souza", "DSOUZA ANITA"          => "same"
   "Ian McDonald", "IAN MCDONALD"           => "same"
   "Sai-Krishna Rao", "Rao Krishna Sai"     => "same"
+  "Ms. Priya Nair", "Nair, Miss Priya"     => "same"
+  "Priya Ms", "Priya M.S."                 => "same"
+  "MS Dhoni", "Ms Dhoni"                   => "corrected"
   "Priya Nair", "Priyaa Nair"              => "corrected"
   "Pooja", "Puja"                          => "corrected"
   "Priya Nair", "Priya"                    => "corrected"
@@ -49,8 +52,11 @@ test change {
   "Priya N", "P Nair"                      => "only initials"
 }
 
-test "any name is the same in other capitals and in another order" (parts: List<Text>) {
+test "any name without a title is the same in other capitals and in another order" (
+  parts: List<Text>,
+) {
   name = parts.join(" ")
+  if words.pieces(name).any(piece => piece.may_be_title) { return }
   expect change(name, parts.reversed().join(" ")) == "same"
   if name.is_ascii() { expect change(name, name.upper_ascii()) == "same" }
 }

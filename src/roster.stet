@@ -427,7 +427,9 @@ fn find_column(headings: [Text], wanted: [Text]) -> Int? {
 
 fn fault_of(student: Student) -> error.Sentence? {
   if student.roll.size > max_roll_bytes { return "the roll number is over {max_roll_bytes} bytes" }
-  if student.name.size > max_name_bytes { return "the name is over {max_name_bytes} bytes" }
+  if words.after_first_title(student.name).size > max_name_bytes {
+    return "the name is over {max_name_bytes} bytes"
+  }
 
   // Without a digit, a roll number couldn't be told from a name in a filename.
   if not words.pieces(student.roll).any(piece => piece.is_number) {

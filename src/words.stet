@@ -12,6 +12,7 @@ pub data Piece {
   is_bracketed: Bool = false,
   is_hyphened_to_number: Bool = false,  // as the "28" of "28-12" is
   follows_capital: Bool = false,        // as the "sharma" of "RKSharma" does
+  may_be_title: Bool = false,           // It is one if a name comes after it.
 }
 
 type CharKind = capital | letter | digit | separator
@@ -40,17 +41,19 @@ table starts_piece(before: CharKind, here: CharKind, after: CharKind) -> Bool {
 pub fn pieces(text: Str) -> List<Piece> {
   chars = unicode.nfkc(text).char_list()
   kinds = chars.map(char => kind_of(char))
-  var found = List<Piece>(), follows_bracket = false
+  var found = List<Piece>(), follows_bracket = false, title_end = 0
   for at, kind in kinds {
     if kind is :separator { continue }
     before = kinds.get(at - 1) else :separator
-    if starts_piece(before, kind, kinds.get(at + 1) else :separator) {
+    if at >= title_end and starts_piece(before, kind, kinds.get(at + 1) else :separator) {
+      if dotted_title_size(chars[at..]) is some(size) { title_end = at + size }
       follows_bracket = chars.get(at - 1) == some('(')
       found.push(Piece {
         text: "",
         is_number: kind is :digit,
         is_attached: before is not :separator,
         follows_capital: before is :capital and kind is :capital,
+        may_be_title: at < title_end,
       })
     }
 
@@ -61,9 +64,39 @@ pub fn pieces(text: Str) -> List<Piece> {
       chars.get(at + 1) is some('-' | '\u{2010}') and kinds.get(at + 2) is some(:digit)
   }
 
-  for edit piece in found { piece.text = text_search.fold(piece.text) }
+  for edit piece in found {
+    if titles.has(piece.text) { piece.may_be_title = true }
+    piece.text = text_search.fold(piece.text)
+  }
+
   found.retain(piece => not piece.text.is_empty())  // A lone accent folds to nothing.
   found
+}
+
+const titles: List<Text> = ["Mr", "Ms", "Mrs", "Miss"]
+
+// The size of the title that these begin with, in any case, if a dot follows it.
+fn dotted_title_size(chars: [Char]) -> Size? {
+  ['m' | 'M', ..] = chars else return none
+  size = try chars.first_items(5).find('.')
+  word = chars[..size].map(char => "{char}").join("")
+  if titles.any(title => word.equals_no_case_ascii(title)) { size } else { none }
+}
+
+// Leaves out each title that's before a word. `has_more` says that a word comes after these pieces.
+pub fn drop_titles(edit name: List<Piece>, has_more: Bool = false) {
+  last_word = name.find_last_where(piece => not piece.is_number) else return
+  for at in reverse 0..=last_word {
+    if name[at].may_be_title and (at < last_word or has_more) { name.remove(at) }
+  }
+}
+
+// What's left of a name after a title at its very start, with that title's dot and one space.
+pub fn after_first_title(name: Str) -> Str {
+  start = name.first_bytes(5)
+  [first, ..] = pieces(start) else return name
+  if not (first.may_be_title and start.lower_ascii().starts_with(first.text)) { return name }
+  name[first.text.size..].trim_prefix(".").trim_prefix(" ")
 }
 
 // What identifies a roll number, so that "21/CS/045" and "21cs045" are the same one.
@@ -133,10 +166,11 @@ fn sound_of(text: Str) -> Text {
   sound
 }
 
-// The words of a person's name, as it's written.
+// The words of a person's name, as it's divided, and without a title.
 pub fn name_words(name: Str) -> List<Text> {
-  var found = List<Text>()
-  for piece in pieces(name) {
+  var untitled = pieces(name), found = List<Text>()
+  drop_titles(edit untitled)
+  for piece in take untitled {
     if not piece.is_number { found.push(piece.text) }
   }
 
