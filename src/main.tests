@@ -3,7 +3,9 @@ import json
 import tasks
 import server/access_test { Customer }
 import server/request_search
-import server/scenarios { Reply, TestClient, anonymous, as_user, kill, power_loss, start, wait }
+import server/scenarios {
+  Reply, TestClient, anonymous, as_user, kill, power_loss, set_disk_fault, start, wait,
+}
 import server/two_worlds
 
 const admin_settings: List<Text> = ["ADMIN_NAME=boss", "ADMIN_PASSWORD=boss password"]
@@ -1248,6 +1250,28 @@ test "of two rosters that are sent at once, the later is compared with the earli
     expect statuses == [200, 200]
     has_closed_up = officer.get("/colleges/nitt/students").int_at("students.size") == 1
     expect standing(officer.get(path)) == if has_closed_up { "student_gone" } else { "Arjun Kumar" }
+  })
+}
+
+// A list that's slow to save makes the first roster start over, so the second overtakes it.
+test "a roster that's overtaken by a later one is refused" with scenarios {
+  is_same_as_stored = each(false, true)
+  with_server(() => {
+    officer = add_class()
+    set_disk_fault(:slow(1s))
+    replies = tasks.map_index(3, task => {
+      wait([0ms, 100ms, 110ms][task])
+      match task {
+        0 => put_words(officer, sent_words)
+        1 => put_roster(officer, "nitt", "1,Om")
+        else =>
+          put_roster(officer, "nitt", if is_same_as_stored { class_rows } else { "2,Rahul Sharma" })
+      }
+    })
+
+    expect officer.get("/colleges/nitt/students").text_at("students.0.name") == "Rahul Sharma"
+    expect replies.map(reply => reply.status()) == [200, 409, 200]
+    expect replies[1].text_at("error") == "superseded"
   })
 }
 
