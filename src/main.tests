@@ -1253,7 +1253,7 @@ test "of two rosters that are sent at once, the later is compared with the earli
   })
 }
 
-// A list that's slow to save makes the first roster start over, so the second overtakes it.
+// A list that's slow to save makes the first roster start over, and the second overtakes it.
 test "a roster that's overtaken by a later one is refused" with scenarios {
   is_same_as_stored = each(false, true)
   with_server(() => {
@@ -1272,6 +1272,44 @@ test "a roster that's overtaken by a later one is refused" with scenarios {
     expect officer.get("/colleges/nitt/students").text_at("students.0.name") == "Rahul Sharma"
     expect replies.map(reply => reply.status()) == [200, 409, 200]
     expect replies[1].text_at("error") == "superseded"
+  })
+}
+
+data Replacement { campus: Campus, is_list: Bool, is_bad: Bool }
+type Replacements = List<Replacement> where 3 <= it.size <= 6
+
+test "of rosters or lists that are under way together, the last good one stays" (sent: Replacements)
+    with scenarios {
+  set_time_limit(120s)
+  with_server(() => {
+    officers = Campus.all.map(campus => add_word_class(campus.name))
+    marks = long_words(sent.size)
+    set_disk_fault(:slow(1s), optional: true)
+    replies = tasks.map_index(sent.size, at => {
+      wait(50ms * at)
+      Replacement { campus, is_list, is_bad } = sent[at]
+      (officer, mark) = (officers[Int(campus)], if is_bad { "" } else { marks[at] })
+      if is_list {
+        put_words(officer, [mark], campus.name)
+      } else {
+        put_roster(officer, campus.name, "1,{mark}")
+      }
+    })
+
+    set_disk_fault(:ok)
+    for at, replacement in sent {
+      Replacement { campus, is_list, is_bad } = replacement
+      if is_bad {
+        expect replies[at].status() == 400
+      } else if sent[at + 1..].has(replacement) {
+        expect replies[at].status() == 200
+          or (replies[at].status() == 409 and replies[at].text_at("error") == "superseded")
+      } else {
+        route = if is_list { "ignored-words" } else { "students" }
+        expect replies[at].status() == 200
+        expect officers[Int(campus)].get("/colleges/{campus.name}/{route}").contains(marks[at])
+      }
+    }
   })
 }
 
