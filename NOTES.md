@@ -35,6 +35,7 @@
     automatically to a classmate.
 18. Apart from the names shown and the count of `changed`, a roster with titles gets the answers that it
     would without them.
+19. An acknowledged roster or list is never replaced by one that had wholly arrived before it was sent.
 
 ## Other rules
 - The service belongs to one firm. Its admin adds the colleges, the recruiters, who see every
@@ -52,6 +53,8 @@
 - Saving a roster or a list of ignored words waits for every file to be matched, which takes a minute
   or two for a full college with long names. If the other of the two changes meanwhile, the matching
   starts over. After ten minutes it gets a 503, and the old roster or list stays.
+- Two rosters, or two lists, that are sent at once count in the order that the service finished reading
+  them, so the first may get `superseded`. It's told so only once its matching is done.
 - A list's 200 words are counted as they're sent, with any repeats. JSON that isn't just a `words` list
   of texts gets `bad_words` too. The body has at most 5 MiB, and a list may come before the roster.
 - A listed word isn't looked for inside another, so `priya'sinfosys` has the word

@@ -9,6 +9,7 @@ import ./access { Officer }
 import ./rematching
 import ./roster { Roster }
 import ./state { database, State }
+import ./turns { Turn, Turns }
 import ./word_list { WordList }
 
 pub fn add_routes(edit router: http.Router<Text>) {
@@ -39,9 +40,10 @@ fn put_words(
   college: Str,
   body: http.Later<SentWords>,
 ) -> Response {
+  turn = Turns.next()
   _ = access.officer(database.state(), caller.id, college)  // A stranger's words aren't read.
   listed = read_words(body)
-  rematching.retry(() => save_words(caller, request, college, listed))
+  rematching.retry(() => save_words(caller, request, college, listed, turn))
 }
 
 fn save_words(
@@ -49,6 +51,7 @@ fn save_words(
   request: Request,
   college: Str,
   listed: WordList,
+  turn: Turn,
 ) -> Response {
   assessor = database.read(request, state => {
     officer = access.officer(state, caller.id, college)
@@ -58,6 +61,7 @@ fn save_words(
   // Every college's writers wait for the change, so it gets only a request's usual time.
   tasks.limit_waits(30s, () => database.write(request, caller, (state, tx) => {
     officer = access.officer(state, tx.user_id, college)
+    turns.record(edit state.saved_turns, officer.college(), :ignored_words, turn)
     roster = assessor.roster
     if not officer.has_students_of(state, roster) { fail rematching.out_of_date(edit tx) }
 

@@ -18,6 +18,7 @@ import ./inbox
 import ./resumes
 import ./state { admin_role, database }
 import ./students
+import ./turns { Turns }
 import ./uploads { max_bytes_per_college }
 
 // A college's rows can only be read for one of its officers, for a recruiter, or by the rules.
@@ -54,7 +55,7 @@ fn main() {
     files: attachments.Options { max_bytes_per_owner: max_bytes_per_college },
   }
 
-  with saved_state.Store = database.open(options) {
+  with saved_state.Store = database.open(options), Turns = turns.Counter.new() {
     members.add_admin_from_env("ADMIN_NAME", "ADMIN_PASSWORD", database, role: admin_role)
     cores.each(config.core_count(port), _ => {
       http.serve(

@@ -1247,9 +1247,12 @@ test "of two rosters that are sent at once, the later is compared with the earli
       only: [],
       () => tasks.map_index(2, at => put_roster(officer, "nitt", rosters[at]).status()),
     )
-    expect statuses == [200, 200]
     has_closed_up = officer.get("/colleges/nitt/students").int_at("students.size") == 1
-    expect standing(officer.get(path)) == if has_closed_up { "student_gone" } else { "Arjun Kumar" }
+    expect statuses == [200, 200] or statuses == if has_closed_up { [409, 200] } else { [200, 409] }
+
+    // If the roster with both was never saved, Arun Kumar is just a correction.
+    closed_up = if statuses[0] == 409 { "Arun Kumar" } else { "student_gone" }
+    expect standing(officer.get(path)) == if has_closed_up { closed_up } else { "Arjun Kumar" }
   })
 }
 

@@ -5,6 +5,7 @@ import server/private_rows { Private }
 import server/saved_state { Tx }
 import server/store
 import ./roster { Roster, Student }
+import ./turns
 import ./uploads { Upload }
 import ./word_list { WordList }
 
@@ -38,6 +39,7 @@ pub type State {
 
   // By college. One that has never saved a list has no row.
   pub ignored_words: store.Table<Text, Private<WordList>> = store.Table(),
+  pub saved_turns: turns.Saved = store.Table(),
 }
 
 pub State is store.Tables
@@ -68,7 +70,7 @@ pub State is saved_state.Stored {
 
   fn rules(before: State, after: State, edit tx: Tx) {
     // A new table won't compile until it's listed here.
-    State { roles, colleges, students, files, ignored_words } = after
+    State { roles, colleges, students, files, ignored_words, saved_turns } = after
 
     by_admin = colleges.all_changes(before.colleges, (_, _, _) => tx.role >= admin_role)
       and roles.all_changes(before.roles, (_, _, _) => tx.role >= admin_role)
@@ -113,6 +115,15 @@ pub State is saved_state.Stored {
     })
 
     tx.guard_rule("a college that has students is never left with none", keeps_students)
+
+    is_in_turn = students.all_changes(before.students, ((college, _), _, _) => {
+      turns.has_advanced(before.saved_turns, saved_turns, college, :roster)
+    })
+      and ignored_words.all_changes(before.ignored_words, (college, _, _) => {
+        turns.has_advanced(before.saved_turns, saved_turns, college, :ignored_words)
+      })
+
+    tx.guard_rule("a roster or a list is replaced only by a later one", is_in_turn)
 
     // A new list of ignored words counts as a roster update.
     keeps_roster = students.all_changes(before.students, (_, _, _) => false)

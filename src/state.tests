@@ -16,8 +16,12 @@ fn oms_file(sender: Str = "om@c.in") -> Upload {
   Upload { filing, content: attachments.fake_file(), uploaded_at: Moment.epoch() }
 }
 
+fn set_turns(edit state: State, turn: turns.Turn) {
+  for subject in turns.Subject.all { state.saved_turns.put(("nitt", subject.name), turn) }
+}
+
 // Whether the rules let this user make this edit. Olga's college has Om, his file and one that
-// nobody has decided, and Otto's has nothing.
+// nobody has decided, and Otto's has nothing. Unless the edit says otherwise, it's in turn.
 fn is_allowed(user_id: Str, make_edit: fn(edit State)) -> Bool {
   var before = State {}
   before.roles.put("olga", :officer("nitt"))
@@ -31,7 +35,9 @@ fn is_allowed(user_id: Str, make_edit: fn(edit State)) -> Bool {
   }))
 
   role = if user_id == "boss" { admin_role } else { 0 }
+  set_turns(edit before, 1)
   var after = copy before, tx = saved_state.fake_tx(user_id, Moment.epoch(), role)
+  set_turns(edit after, 2)
   make_edit(edit after)
   saved_state.run_rules(before, after, edit tx)
   tx.broken_rule is none
@@ -145,4 +151,17 @@ test "a list of ignored words changes no decision, and removes no file" {
       state.files.put(("nitt", "a"), Private("nitt", undecided))
     }
   })
+}
+
+test "a roster or a list is replaced only by a later one" {
+  (subject, turn) = (each(turns.Subject.all), each(0..=2))
+  allowed = is_allowed("olga", state => {
+    state.saved_turns.put(("nitt", subject.name), turn)
+    match subject {
+      :roster => state.students.put(("nitt", "2"), Private("nitt", om()))
+      :ignored_words => state.ignored_words.put("nitt", Private("nitt", WordList.empty()))
+    }
+  })
+
+  expect allowed == (turn == 2)
 }

@@ -13,6 +13,7 @@ import ./rematching
 import ./revisions
 import ./roster { Entry, Roster, Student }
 import ./state { database, State }
+import ./turns { Turn, Turns }
 import ./words
 
 pub fn add_routes(edit router: http.Router<Text>) {
@@ -27,9 +28,10 @@ pub fn add_routes(edit router: http.Router<Text>) {
 data RosterChange is Json { students: Int, added: Int, removed: Int, changed: Int }
 
 fn put_roster(caller: SignedIn<Text>, request: Request, college: Str, body: http.Body) -> Response {
+  turn = Turns.next()
   _ = access.officer(database.state(), caller.id, college)  // A stranger's file isn't parsed.
   students = request.compute(() => Frozen.of(roster.read_csv(body.bytes)))
-  rematching.retry(() => save_roster(caller, request, college, students))
+  rematching.retry(() => save_roster(caller, request, college, students, turn))
 }
 
 fn save_roster(
@@ -37,6 +39,7 @@ fn save_roster(
   request: Request,
   college: Str,
   students: [Student],
+  turn: Turn,
 ) -> Response {
   assessor = database.read(request, state => {
     officer = access.officer(state, caller.id, college)
@@ -46,6 +49,7 @@ fn save_roster(
   // Every college's writers wait for the change, so it gets only a request's usual time.
   tasks.limit_waits(30s, () => database.write(request, caller, (state, tx) => {
     officer = access.officer(state, tx.user_id, college)
+    turns.record(edit state.saved_turns, officer.college(), :roster, turn)
     if officer.ignored_words(state) != assessor.roster.ignored_words {
       fail rematching.out_of_date(edit tx)
     }
