@@ -60,6 +60,10 @@ def check(_servers):
     resumes = timed("all resumes", lambda: read_all(recruiter, "/colleges/big/resumes", "resumes"))
     assert [resume["roll"] for resume in resumes] == sorted({file["student"]["roll"] for file in linked})
     call(officer, "DELETE", f"/colleges/big/files/{files[-1]['id']}", status=204)
+    # This splits two parts of every name, so each student is scored in several ways.
+    halves = urllib.parse.quote(("s ri na ga ven kata s ai sat ya ra o " * 7)[:255])
+    split = timed("split parts", lambda: call(officer, "POST", f"/colleges/big/files?name={halves}", b"x", 201))
+    call(officer, "DELETE", f"/colleges/big/files/{split['id']}", status=204)
     upload(FILES - 1)
 
     decided = [f"/colleges/big/files/{file['id']}" for file in files[:500]]

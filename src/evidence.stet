@@ -239,39 +239,40 @@ fn scored_pairs(clues: Clues, entry: Entry) -> List<Pair> {
 
   joined = best_pairs(clues.words, entry.parts)
   if not joined.any(pair => pair.is_split) { return joined }
-  best_pairs(clues.words, entry.parts, better_unsplit(clues, entry))
+  (unsplit, score) = best_unsplit(clues, entry)
+  if score <= score_of(joined, clues, entry) { return joined }
+  best_pairs(clues.words, entry.parts, unsplit)
 }
 
 // Each split doubles the mixes to try, so a name with more has them settled this many at a time.
 const splits_at_once = 4
 
-// The positions of the parts whose two words score more apart.
-fn better_unsplit(clues: Clues, entry: Entry) -> List<Size> {
+// The best way of reading one or more split parts as two words: their positions, and its score.
+fn best_unsplit(clues: Clues, entry: Entry) -> (List<Size>, Int) {
   var splits = List<Size>()
-  for part in 0..entry.parts.size {
-    for word in 0..clues.words.size {
-      if likeness(:split, clues.words[word..], entry.parts[part..]) is not none {
-        splits.push_unique(part)
-      }
+  for at, part in entry.parts {
+    for word_at in 0..clues.words.size {
+      if begins_with_split(clues.words[word_at..], part) { splits.push_unique(at) }
     }
   }
 
   var best = copy splits
+  var best_score = score_of(best_pairs(clues.words, entry.parts, best), clues, entry)
   for group in splits.chunks(splits_at_once) {
     var mixes: List<List<Size>> = [best]
     for part in group { mixes += mixes.map(mix => mix.filter(it => it != part)) }
-    best = highest_scoring(mixes, clues, entry)
+    for mix in mixes[1..] {
+      if mix.is_empty() { continue }
+      score = score_of(best_pairs(clues.words, entry.parts, mix), clues, entry)
+      if score > best_score { (best, best_score) = (mix, score) }
+    }
   }
 
-  highest_scoring([List<Size>(), best], clues, entry)
+  (best, best_score)
 }
 
-// Of those that tie, it's the first.
-fn highest_scoring(mixes: [List<Size>], clues: Clues, entry: Entry) -> List<Size> {
-  mixes.max_by(unsplit => {
-    pairs = best_pairs(clues.words, entry.parts, unsplit)
-    findings_of(pairs, clues, entry).sum(finding => finding.kind.points)
-  }) else panic("there's always a mix")
+fn score_of(pairs: [Pair], clues: Clues, entry: Entry) -> Int {
+  findings_of(pairs, clues, entry).sum(finding => finding.kind.points)
 }
 
 // Md and Kr are short for Mohammed and Kumar, or else two initials, whichever leaves less of the
@@ -338,8 +339,7 @@ fn likeness(way: Way, words: [Word], parts: [Word]) -> Kind? {
   part = parts[0]
   match way {
     :exact if word.text == part.text and not part.is_initial() => :name_part
-    :split if words is [_, next, ..] and part.text.strip_prefix(word.text) == some(next.text[..]) =>
-      :name_part
+    :split if begins_with_split(words, part) => :name_part
     :misspelled if word.is_misspelling_of(part) and not word.is_short_form() => :misspelled_part
     :short_form if word.differs_by_short_form(part) => {
       if part.is_initial() and short_form_at(parts) is none { none } else { :misspelled_part }
@@ -349,6 +349,13 @@ fn likeness(way: Way, words: [Word], parts: [Word]) -> Kind? {
     }
     else => none
   }
+}
+
+fn begins_with_split(words: [Word], part: Word) -> Bool {
+  words is [first, second, ..]
+    and first.text.size + second.text.size == part.text.size
+    and part.text.starts_with(first.text)
+    and part.text.ends_with(second.text)
 }
 
 // Pairs a word that's all made of parts and their initials, such as "rahulsharma" or "rksharma".
