@@ -3,6 +3,8 @@
 ## Open questions about the spec
 - Who gets `Ms Priya.pdf` if the roster has both M S Priya and Ms. Priya? It's taken that the title helps
   spell the first, so it's linked to her.
+- Is `Priya KR.pdf` Priya K R's, beside a Priya Kumar? It's taken that it is, since it spells her whole
+  name, though Kr is a form of Kumar. `KR Priya.pdf` waits.
 - Which "two of a name's parts run together" keep a listed word? It's taken to be any two of its words,
   in either order, unless both are initials.
 
@@ -104,7 +106,8 @@
 - A built-in word in capitals keeps its last letter before another, or before a listed word, a version
   or a name on the roster. So `CVpriya` is CV and Priya, but `CVerma` is C and Verma. In one case
   throughout, only resume, cv, final, updated and latest are found beside a name, so `priyaitresume` has
-  the word priyait, and `resumespriya` has spriya.
+  the word priyait, and `resumespriya` has spriya. A few names such as Marjan and Janit, and any on the
+  roster, aren't read as built-in words joined.
 - CVR or CVS is initials if a student has just those initials in a row. Otherwise its CV is set aside,
   so `Priya CVR` can go to Priya Reddy.
 - In the list of other papers, a word ends at punctuation, a digit or a new capital, so `RahulPhoto`
