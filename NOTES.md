@@ -5,6 +5,8 @@
   spell the first, so it's linked to her.
 - Is `Priya KR.pdf` Priya K R's, beside a Priya Kumar? It's taken that it is, since it spells her whole
   name, though Kr is a form of Kumar. `KR Priya.pdf` waits.
+- Is `Varun.pdf` V Arun's, beside a Varun Nair? It spells only V Arun's whole name, so it's linked to him.
+  With either one's roll number it waits, since it may be the other's name (rule 2).
 - Which "two of a name's parts run together" keep a listed word? It's taken to be any two of its words,
   in either order, unless both are initials.
 

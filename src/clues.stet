@@ -16,6 +16,7 @@ pub data Clues {
   all_words: List<Text> = [],    // with those that are set aside
   whole_names: List<Text> = [],  // the letters of each student's name that the filename spells
   titles: List<Size> = [],       // the positions of the `words` that may yet be set aside as titles
+  divides_a_name: Bool = false,  // A classmate's Varun has been respelled as V Arun.
   marks: Marks = Marks {},
   papers: List<Paper> = [],  // what the filename calls the file
   is_side_file: Bool = false,
@@ -214,8 +215,22 @@ fn Clues.respell(edit self, roster: Roster) {
   letters = letters_of(@words)
   if roster.has_whole_name(letters) { @whole_names.push_unique(letters) }
   named = roster.only_one_called(letters) else return
+  @divides_a_name =
+    @words.any(word => is_name(word.text, roster) and joins_initials(word.text, named.written))
   @words.clear()
   for word in named.written { @keep_word(word, roster) }
+}
+
+// Whether `word` is several of a name's words in a row, with initials among them.
+fn joins_initials(word: Str, written: [Text]) -> Bool {
+  for from in 0..written.size {
+    for to in from + 2..=written.size {
+      run = written[from..to]
+      if run.join("") == word and run.any(it => words.is_initials(it)) { return true }
+    }
+  }
+
+  false
 }
 
 fn letters_of(found: [Word]) -> Text { found.map(word => word.text).join("") }

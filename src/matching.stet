@@ -269,7 +269,8 @@ fn fit_of(found: Clues, entry: Entry) -> Fit {
     has_unknown_roll: found.strays.any(stray => not entry.key.ends_with(stray)),
     has_extra_word: findings.any(finding => finding.kind is :extra_word),
     name_clashes: findings.any(finding => finding.kind is :clash)
-      or evidence.takes_a_name_apart(findings),
+      or evidence.takes_a_name_apart(findings)
+      or found.divides_a_name,
   }
 }
 

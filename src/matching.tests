@@ -559,6 +559,12 @@ test "a classmate's name isn't read as an initial and the name of the roll numbe
   expect scored(filename, [holder, classmate]).starts_with("roll_contradicts_name")
 }
 
+test "a classmate's name contradicts a roll number even if it spells the holder's with an initial" {
+  (word, holder) = each(("Varun", "V Arun"), ("Amita", "Amit A"), ("Omi", "Om I"))
+  expect scored("21CS001 {word}.pdf", [holder, "{word} Nair"]) == "roll_contradicts_name 165 40"
+  expect scored("21CS001 {word}.pdf", [holder, "Zoya Khan"]) == "21cs001 165 0"
+}
+
 // Several of these are another with a letter before or after it, and none is a misspelling.
 type GivenName = arun | varun | tarun | riya | priya | om | omi | ram
 type LaterPart = verma | thomas | prasad | iyer | kumar | v | t | p | i
