@@ -20,9 +20,7 @@ fn sorted_parts(name: Str) -> List<Text> {
 
 // Names that are the same have the same letters, so these can be used to look one up.
 pub fn letters(name: Str) -> List<Char> {
-  var untitled = words.pieces(name)
-  words.drop_titles(edit untitled)
-  untitled.flat_map(piece => piece.text.char_list()).sorted()
+  words.without_titles(words.pieces(name)).flat_map(piece => piece.text.char_list()).sorted()
 }
 
 // Whether they differ only by misspellings, by initials, and by parts that one of them lacks, and
@@ -66,12 +64,12 @@ fn spaced_alike(a: Str, b: Str) -> (Text, Text) {
 type Group = List<Text>
 
 fn groups_of(name: Str) -> List<Group> {
-  var groups = unicode.words(name).map(group => words.pieces(group))
-  if groups.find_last_where(group => group.any(piece => not piece.is_number)) is some(last) {
-    for at in 0..=last { words.drop_titles(edit groups[at], has_more: at < last) }
-  }
-
-  groups.map(group => group.map(piece => piece.text))
+  groups = unicode.words(name).map(group => words.pieces(group))
+  last = groups.find_last_where(group => group.any(piece => not piece.is_number))
+  List.filled_by(groups.size, at => {
+    has_more = last is some(end) and at < end
+    words.without_titles(groups[at], has_more).map(piece => piece.text)
+  })
 }
 
 fn spaced_like(groups: [Group], others: [Group]) -> Text {

@@ -253,10 +253,11 @@ type Names { students: ProofOnly<List<Student>>, by_letters: Map<List<Char>, Lis
 fn Names.new(students: [Student]) -> Names {
   claim result.students == students
 
-  Names {
-    students: proof_only(students),
-    by_letters: students.group_by(student => names.letters(student.name)),
-  }
+  by_letters = students.group_by(student => names.letters(student.name))
+
+  // Without this step, the proof needs a long search.
+  prove every student in students { names.letters(student.name) returns _ }
+  Names { students: proof_only(students), by_letters }
 }
 
 fn Names.has_namesake_of(self, other: Student) -> Bool {

@@ -84,11 +84,11 @@ fn dotted_title_size(chars: [Char]) -> Size? {
 }
 
 // Leaves out each title that's before a word. `has_more` says that a word comes after these pieces.
-pub fn drop_titles(edit name: List<Piece>, has_more: Bool = false) {
-  last_word = name.find_last_where(piece => not piece.is_number) else return
-  for at in reverse 0..=last_word {
-    if name[at].may_be_title and (at < last_word or has_more) { name.remove(at) }
-  }
+pub fn without_titles(take name: List<Piece>, has_more: Bool = false) -> List<Piece> {
+  if not name.any(piece => piece.may_be_title) { return name }
+  last_word = name.find_last_where(piece => not piece.is_number) else return name
+  end = if has_more { name.size } else { last_word }
+  name[..end].filter(piece => not piece.may_be_title) + name[end..]
 }
 
 // What's left of a name after a title at its very start, with that title's dot and one space.
@@ -168,9 +168,8 @@ fn sound_of(text: Str) -> Text {
 
 // The words of a person's name, as it's divided, and without a title.
 pub fn name_words(name: Str) -> List<Text> {
-  var untitled = pieces(name), found = List<Text>()
-  drop_titles(edit untitled)
-  for piece in take untitled {
+  var found = List<Text>()
+  for piece in without_titles(pieces(name)) {
     if not piece.is_number { found.push(piece.text) }
   }
 
