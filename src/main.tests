@@ -849,6 +849,50 @@ test "a file goes to its sender, and no recruiter's route shows an address" with
   })
 }
 
+test "Deepak's resume doesn't replace Deepa K's, and his roll number or address links it"
+    with scenarios {
+  with_server(() => {
+    officer = add_college("nitt")
+    _ = put_mail_roster(officer, "21CS001,Deepa K,dk@c.in,\n21CS002,Deepak Sharma,ds@c.in,")
+    expect place(upload(officer, "nitt", "Deepa K Resume.pdf")) == "21CS001"
+    held = upload(officer, "nitt", "Deepak Resume.pdf")
+    expect place(held) == "weak_match"
+    expect held.text_at("candidates.0.roll") == "21CS002"
+      and held.int_at("candidates.0.score") == 40
+    expect held.text_at("candidates.1.roll") == "21CS001"
+      and held.int_at("candidates.1.score") == 25
+    expect add_recruiter().get("/colleges/nitt/resumes/21CS001").body == "Deepa K Resume.pdf"
+
+    for file in [
+      upload(officer, "nitt", "21CS002 Deepak.pdf"),
+      send(officer, "Deepak.pdf", "ds@c.in"),
+    ] {
+      expect place(file) == "21CS002" and file.int_at("candidates.0.score") == 140
+    }
+
+    expect place(upload(officer, "nitt", "21CS001 Deepak.pdf")) == "roll_contradicts_name"
+    expect place(send(officer, "Deepak CV.pdf", "dk@c.in")) == "sender_disagrees"
+  })
+}
+
+test "a file waits once a classmate who has its words joins, unless an officer linked it"
+    with scenarios {
+  with_server(() => {
+    officer = add_college("nitt")
+    put_names(officer, ["Deepa K"])
+    (first, second) =
+      (upload(officer, "nitt", "Deepak Resume.pdf"), upload(officer, "nitt", "Deepak CV.pdf"))
+    for file in [first, second] {
+      expect place(file) == "21CS001" and file.int_at("candidates.0.score") == 65
+    }
+
+    _ = link(officer, file_path(second), "21CS001")
+    put_names(officer, ["Deepa K", "Deepak Sharma"])
+    expect place(officer.get(file_path(first))) == "weak_match"
+    expect place(officer.get(file_path(second))) == "21CS001"
+  })
+}
+
 test "a file that doesn't agree with its sender waits, and counts against them" with scenarios {
   with_server(() => {
     officer = add_mail_class()

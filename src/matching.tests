@@ -1245,3 +1245,56 @@ test "a title that helps spell a name is kept" {
   filename = each("Ms Dhoni", "MS.Dhoni CV", "Mr. MS. Dhoni", "Mr M.S. Dhoni")
   expect scored(filename, ["Mr. MS Dhoni", "Dhoni"]) == "21cs001 80 30"
 }
+
+test "a filename whose words are all a classmate's is scored as it's written" {
+  (filename, first, second, expected) = each(
+    ("Deepak Resume.pdf", "Deepa K", "Deepak Sharma", "weak_match 25 40"),
+    ("DeepaK.pdf", "Deepa K", "Deepak Sharma", "21cs001 65 40"),
+    ("Arun A.pdf", "Aruna", "Arun Anand", "weak_match 50 65"),
+    ("21CS001 Arun A.pdf", "Aruna", "Arun Anand", "roll_contradicts_name 150 65"),
+    ("21CS002 Arun A.pdf", "Aruna", "Arun Anand", "21cs002 50 165"),
+    ("Aruna.pdf", "Aruna", "Arun Anand", "21cs001 50 25"),
+    ("Vijaya Kumar.pdf", "Vijay A Kumar", "Vijaya Kumar Reddy", "weak_match 65 80"),
+    (
+      "21CS001 Vijaya Kumar.pdf",
+      "Vijay A Kumar",
+      "Vijaya Kumar Reddy",
+      "roll_contradicts_name 165 80",
+    ),
+    ("21CS002 Vijaya Kumar.pdf", "Vijay A Kumar", "Vijaya Kumar Reddy", "21cs002 65 180"),
+    ("Priya Kr.pdf", "Priya K R", "Priya Kumar", "too_close 80 75"),
+    ("21CS002 Priya Kr.pdf", "Priya K R", "Priya Kumar", "21cs002 80 175"),
+    ("21CS001 Priya KR.pdf", "Priya K R", "Priya Kumar", "21cs001 180 75"),
+    ("Priya K R.pdf", "Priya K R", "Priya Kumar", "21cs001 80 55"),
+    ("RajKumar S Resume.pdf", "Rajkumar S", "Raj Kumar Singh", "weak_match 65 105"),
+    (
+      "21CS001 RajKumar S Resume.pdf",
+      "Rajkumar S",
+      "Raj Kumar Singh",
+      "roll_contradicts_name 165 105",
+    ),
+  )
+
+  expect scored(filename, [first, second]) == expected
+}
+
+test "a given name isn't divided into a classmate's name and initial" {
+  roster =
+    Roster(enrolled(["Praveen A", "Praveena M", "Krishna N", "P Krishnan", "V Arun", "Varun Nair"]))
+  (given, at, doubt) =
+    each(("Praveena", 1, "weak_match"), ("Krishnan", 3, "weak_match"), ("Varun", 5, "too_close"))
+  expect outcome("{given} Resume.pdf", roster) == doubt
+
+  numbered = "21CS00{at + 1} {given} Resume.pdf"
+  expect outcome(numbered, roster) == "21cs00{at + 1}"
+  expect score_everyone(clues.read(numbered, roster), roster)[at].score == 140
+}
+
+expect scored("Varun Resume.pdf", ["V Arun", "Varun Nair"]) == "too_close 50 40"
+
+test "a whole name is still divided as the roster has it if no classmate has all of its words" {
+  expect scored("aruns.pdf", ["Arun S", "Arun K"]) == "21cs001 65 10"
+  expect scored("Deepak Resume.pdf", ["Deepa K", "Dipak Sharma"]).starts_with("21cs001 65 ")
+  expect scored("21CS001 Varun Kumar.pdf", ["V Arun Kumar", "Varun Nair"])
+    .starts_with("roll_contradicts_name")
+}
