@@ -1298,3 +1298,82 @@ test "a whole name is still divided as the roster has it if no classmate has all
   expect scored("21CS001 Varun Kumar.pdf", ["V Arun Kumar", "Varun Nair"])
     .starts_with("roll_contradicts_name")
 }
+
+// The classmate's name is the given name, cut in two at any letter.
+test "a given name never goes to a classmate, and its student's roll number or address links it" {
+  given = each("Deepak", "Praveena", "Krishnan", "Varun", "Amita", "Omi", "Saikrishna")
+  rest = each("Sharma", "M", "Kumar Reddy")
+  for cut in 1..given.size {
+    roster = with_addresses(enrolled(["{given[..cut]} {given[cut..]}", "{given} {rest}"]))
+    expect outcome("{given} Resume.pdf", roster) is "weak_match" | "too_close"
+    expect outcome("21CS002 {given}.pdf", roster) == "21cs002"
+    expect outcome("{given}.pdf", roster, "1@c") == "21cs002"
+  }
+}
+
+// If everyone has a namesake, no filename spells just one student's name, so none is divided.
+fn read_as_written(filename: Str, roster: Roster) -> Clues {
+  students = roster.entries.map(entry => entry.student)
+  namesakes = students.map(it => Student { roll: it.roll.replace("CS", "EE"), name: it.name })
+  clues.read(filename, Roster(students + namesakes))
+}
+
+table OwnPart | other_form: Str {
+  deepak      | "deepak"
+  kumar       | "kr"
+  kr          | "kumar"
+  md          | "mohammed"
+  mohd        | "muhammad"
+  mohammed    | "md"
+  ram         | "ram"
+  ks          | "ks"
+  k           | "k"
+  r           | "r"
+  a           | "a"
+}
+
+type Style = whole | other_form | initial | joined_initial | left_out
+
+// Each part of a name, how a filename writes it, and where.
+type StyledName = List<(OwnPart, Style, u8)> where 1 <= it.size <= 4
+
+fn StyledName.on_roster(self) -> Text { @map(((part, _, _)) => "{part.name}").join(" ") }
+
+fn StyledName.in_filename(self) -> Text {
+  var found = List<Text>(), initials = ""
+  for (part, style, _) in @sorted_by(((_, _, place)) => place) {
+    if style is :whole | :other_form | :initial and not initials.is_empty() {
+      found.push(replace(edit initials, ""))
+    }
+
+    match style {
+      :whole => found.push(part.name)
+      :other_form => found.push(part.other_form)
+      :initial => found.push(part.name[..1])
+      :joined_initial => initials.add(part.name[..1])
+      :left_out => {}
+    }
+  }
+
+  (found + [initials]).join(" ")
+}
+
+// The first student's whole name is the filename's letters, divided in any way.
+test "however a student writes their name, it isn't divided into a classmate's" (
+  name: StyledName,
+  cuts: u32,
+) {
+  written = name.in_filename()
+  if written.is_blank() { return }
+  roster = with_addresses(enrolled([divided(written, cuts, " "), name.on_roster()]))
+  for roll in ["", "21CS001", "21CS002"] {
+    filename = "{roll} {written} Resume.pdf"
+    plain = read_as_written(filename, roster)
+    expect score_everyone(clues.read(filename, roster), roster) == score_everyone(plain, roster)
+    expect assess(filename, roster).verdict == judge(plain, roster)
+    for owner in roster.entries {
+      address = owner.student.emails[0]
+      expect assess(filename, roster, address).verdict == judge_sent(plain, roster, address, owner)
+    }
+  }
+}
