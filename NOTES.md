@@ -1,14 +1,11 @@
 # Notes
 
 ## Open questions about the spec
-- Who gets `Ms Priya.pdf` if the roster has both M S Priya and Ms. Priya? It's taken that the title helps
-  spell the first, so it's linked to her.
-- Is `Priya KR.pdf` Priya K R's, beside a Priya Kumar? It's taken that it is, since it spells her whole
-  name, though Kr is a form of Kumar. `KR Priya.pdf` waits.
-- Is `Varun.pdf` V Arun's, beside a Varun Nair? It spells only V Arun's whole name, so it's linked to him.
-  With either one's roll number it waits, since it may be the other's name (rule 2).
-- Which "two of a name's parts run together" keep a listed word? It's taken to be any two of its words,
-  in either order, unless both are initials.
+- Does rule 20 also cover the usual scoring of a split or joined word? It's taken that it doesn't, since
+  the usual rules apply to a filename as it's written. So `21CS001 Arun A.pdf` goes to 21CS001, Aruna,
+  beside Arun Anand Kumar, whose 55 points don't lead her 50 by 15.
+- Is a number under 100 "the student's own roll number" in rule 20? It's taken that it's still a guess, as
+  for rule 17. So `2 Deepak.pdf` waits beside Deepa K, even if Deepak Sharma's roll number is 2.
 
 ## Rules that must always hold
 1. A file is linked automatically only when one student has 50 points and leads every other by 15.
@@ -40,6 +37,8 @@
 18. Apart from the names shown and the count of `changed`, a roster with titles gets the answers that it
     would without them.
 19. An acknowledged roster or list is never replaced by one that had wholly arrived before it was sent.
+20. A file whose words, as written, are all one student's never goes to a classmate by being divided as
+    the roster has a whole name. Nor does that hold it back beside the student's own roll number or address.
 
 ## Other rules
 - The service belongs to one firm. Its admin adds the colleges, the recruiters, who see every
@@ -64,6 +63,8 @@
 - A listed word isn't looked for inside another, so `priya'sinfosys` has the word
   sinfosys. It's set aside before "cv" or "final" is looked for inside it, so Cvent can be listed.
   Unlike a built-in word, it isn't found in `NITTresume` or `nittinfosys`.
+- The "two of one name's parts run together" that keep a listed word are any two of its words, in either
+  order, unless both are initials.
 - Roll numbers are compared without case or punctuation, have to be unique that way, and need a digit.
 - A roster has at most 5,000 students and 5 MiB. A roll number has at most 40 bytes, and a name 200
   bytes and 12 parts.
@@ -83,6 +84,8 @@
 - A title is before a name if any word that isn't set aside comes later, so "Nair, Ms. Priya" has one
   and `Priya Ms Resume` doesn't. It's left out of a download's name and of a name's 12 parts. One at the
   start, with its dot and a space, isn't counted in the 200 bytes either.
+- A title that helps spell a whole name is one of the filename's words, so `Ms Priya.pdf` goes to
+  M S Priya even beside Ms. Priya.
 - For rule 17, a number under 100 or the end of a roll number is no roll number. A name that's spelled
   with a word that's set aside, as Rajkumar CS is, isn't matched as that, but goes to no classmate either.
 - Two words that join into a name part, as "Sai Krishna" does, are read apart for a student who scores

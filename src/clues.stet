@@ -16,7 +16,7 @@ pub data Clues {
   all_words: List<Text> = [],    // with those that are set aside
   whole_names: List<Text> = [],  // the letters of each student's name that the filename spells
   titles: List<Size> = [],       // the positions of the `words` that may yet be set aside as titles
-  divides_a_name: Bool = false,  // A classmate's Varun has been respelled as V Arun.
+  divides_a_name: Bool = false,  // A classmate's Varun has been respelled in V Arun Kumar.
   marks: Marks = Marks {},
   papers: List<Paper> = [],  // what the filename calls the file
   is_side_file: Bool = false,
@@ -207,7 +207,8 @@ fn Clues.set_titles_aside(edit self, roster: Roster) {
   }
 }
 
-// If the words spell just one student's whole name, they're divided as the roster divides it.
+// If the words spell just one student's whole name, they're divided as the roster divides it,
+// unless they're all a classmate's as they stand. Deepak isn't Deepa K if there's a Deepak Sharma.
 fn Clues.respell(edit self, roster: Roster) {
   claim if heeds_list(old @words, roster) { heeds_list(@words, roster) }
 
@@ -215,6 +216,8 @@ fn Clues.respell(edit self, roster: Roster) {
   letters = letters_of(@words)
   if roster.has_whole_name(letters) { @whole_names.push_unique(letters) }
   named = roster.only_one_called(letters) else return
+  if @words.map(word => word.text) == named.written { return }
+  if roster.entries.any(it => it.key != named.key and words.are_all_of(@words, it.parts)) { return }
   @divides_a_name =
     @words.any(word => is_name(word.text, roster) and joins_initials(word.text, named.written))
   @words.clear()

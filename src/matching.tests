@@ -1,6 +1,7 @@
 import ./names as name_changes
 import ./roster { Student }
 import ./word_list { WordList }
+import ./words { Word }
 
 fn class() -> Roster {
   Roster(roster.read_csv("""
@@ -156,7 +157,7 @@ test "Kr is a form of Kumar, and can still be two initials" {
   expect scored("Omkar Kr Patil.pdf", ["Omkar Patel", "Omkar Kumar Patil"]) == "21cs002 55 115"
   expect scored("Priya KR.pdf", ["Priya K R"]) == "21cs001 80"
   expect scored("KR Priya.pdf", ["Priya K R", "Priya Kumar"]) == "too_close 80 75"
-  expect scored("Priya KR.pdf", ["Priya K R", "Priya Kumar"]) == "21cs001 80 55"  // her whole name
+  expect scored("Priya KR.pdf", ["Priya K R", "Priya Kumar"]) == "too_close 80 75"
 }
 
 test "MD and KR are initials for a student who has those initials" {
@@ -560,8 +561,9 @@ test "a classmate's name isn't read as an initial and the name of the roll numbe
 }
 
 test "a classmate's name contradicts a roll number even if it spells the holder's with an initial" {
-  (word, holder) = each(("Varun", "V Arun"), ("Amita", "Amit A"), ("Omi", "Om I"))
-  expect scored("21CS001 {word}.pdf", [holder, "{word} Nair"]) == "roll_contradicts_name 165 40"
+  (word, holder, score) =
+    each(("Varun", "V Arun", 150), ("Amita", "Amit A", 125), ("Omi", "Om I", 150))
+  expect scored("21CS001 {word}.pdf", [holder, "{word} Nair"]) == "roll_contradicts_name {score} 40"
   expect scored("21CS001 {word}.pdf", [holder, "Zoya Khan"]) == "21cs001 165 0"
 }
 
@@ -1086,7 +1088,7 @@ test "a student's own name is theirs with other dots or capitals" {
   expect outcome("21CS002 {filename}", roster) == "roll_contradicts_name"
 }
 
-test "a name in other capitals is as close to a classmate's as the roster's is" {
+test "a name in other capitals is its student's, unless its words are then a classmate's" {
   roster = Roster(enrolled([
     "Rajkumar S",
     "Raj Kumar Singh",
@@ -1094,9 +1096,10 @@ test "a name in other capitals is as close to a classmate's as the roster's is" 
     "Rama Krishna Reddy",
   ]))
   (filename, expected) = each(
-    ("RajKumar S Resume.pdf", "too_close"),
+    ("RajKumar S Resume.pdf", "weak_match"),
     ("Rajkumar S Resume.pdf", "too_close"),
-    ("21CS001 RajKumar S Resume.pdf", "21cs001"),
+    ("21CS001 RajKumar S Resume.pdf", "roll_contradicts_name"),
+    ("21CS001 Rajkumar S Resume.pdf", "21cs001"),
     ("RajKumar Singh.pdf", "21cs002"),
     ("RamaKrishna Reddy.pdf", "21cs004"),
   )
@@ -1137,7 +1140,30 @@ fn divided(name: Str, cuts: u32, gap: Str) -> Text {
   text
 }
 
-test "however a whole name is divided, it's matched as the roster has it, and to no classmate" (
+// README.md's rule for words that are all one name's, which tries every way of pairing them.
+fn has_every_word(name: [Text], found: [Text]) -> Bool {
+  [word, ..] = found else return true
+  for at, part in name {
+    others = name[..at] + name[at + 1..]
+    is_run = part.size > 1 and words.is_initials(part)
+    is_used = word == part
+      or pairs_of_forms().any(((a, b)) => a.lower_ascii() == word and b.lower_ascii() == part)
+      or (word == part[..1] and not is_run)
+    if is_used and has_every_word(others, found[1..]) { return true }
+    if is_run
+        and word.size == 1
+        and part.contains(word)
+        and has_every_word(others + one_by_one(part), found) {
+      return true
+    }
+  }
+
+  word.size > 1 and has_every_word(name, one_by_one(word) + found[1..])
+}
+
+fn one_by_one(word: Str) -> List<Text> { word.char_list().map(letter => "{letter}") }
+
+test "however a whole name is divided, it's matched as README.md says, and to no classmate" (
   class: WholeNames,
   cuts: u32,
   gap: Gap?,
@@ -1153,28 +1179,37 @@ test "however a whole name is divided, it's matched as the roster has it, and to
     }
 
     // Dividing a name may leave a word that's set aside, as in "KuMar" and "cvrraj".
-    kept = clues.read(filename, roster).words.map(word => word.text).join("")
-    if owners.size == 1 and kept == name.replace(" ", "") {
+    kept = read_as_written(filename, roster).words.map(word => word.text)
+    if owners is [owner] and kept.join("") == name.replace(" ", "") {
+      is_a_classmates =
+        roster.entries.any(it => it.key != owner.key and has_every_word(it.written, kept))
       for roll in ["", "21CS001", "21CS002"] {
+        expected = if is_a_classmates {
+          read_as_written("{roll} {filename}", roster)
+        } else {
+          clues.read("{roll} {name}", roster)
+        }
+
         expect score_everyone(clues.read("{roll} {filename}", roster), roster)
-          == score_everyone(clues.read("{roll} {name}", roster), roster)
+          == score_everyone(expected, roster)
       }
     }
   }
 }
 
 test "a whole name waits if a classmate outscores its student" {
-  (filename, own, classmate) = each(
-    ("Md K Resume.pdf", "Md K", "Mohammed Khan"),
-    ("Md K S.pdf", "Md K S", "Mohammed Sai Kumar"),
-    ("cvsnraju.pdf", "CVSN Raju", "S N Raju"),
-    ("Rajkumar CS.pdf", "Rajkumar CS", "Raj Kumar"),
-    ("Sai Krishna Nair.pdf", "Saikrishna Nair", "Krishna Nair"),
+  (filename, own, classmate, doubt) = each(
+    ("Md K Resume.pdf", "Md K", "Mohammed Khan", "weak_match"),
+    ("Md K S.pdf", "Md K S", "Mohammed Sai Kumar", "weak_match"),
+    ("cvsnraju.pdf", "CVSN Raju", "S N Raju", "weak_match"),
+    ("Rajkumar CS.pdf", "Rajkumar CS", "Raj Kumar", "too_close"),
+    ("Raj Kumar CS.pdf", "Rajkumar CS", "Raj Kumar", "weak_match"),
+    ("Sai Krishna Nair.pdf", "Saikrishna Nair", "Krishna Nair", "weak_match"),
   )
 
   students = [Student { roll: "1", name: own }, Student { roll: "2", name: classmate }]
   roster = ignoring(["Sai"], Roster(students))
-  expect outcome(filename, roster) == "weak_match"
+  expect outcome(filename, roster) == doubt
   expect outcome("2 {filename}", roster) == "weak_match"  // That roll number is only a guess.
 }
 
@@ -1374,6 +1409,24 @@ test "however a student writes their name, it isn't divided into a classmate's" 
     for owner in roster.entries {
       address = owner.student.emails[0]
       expect assess(filename, roster, address).verdict == judge_sent(plain, roster, address, owner)
+    }
+  }
+}
+
+type OwnParts = List<OwnPart> where 1 <= it.size <= 4
+
+// The extra word may be a repeat, a misspelling, parts run together or someone else's.
+test "words are all a name's just when some way of pairing them uses no part twice" (
+  name: StyledName,
+  other: OwnParts,
+) {
+  written = words.name_words(name.in_filename())
+  expect words.are_all_of(written.map(it => Word(it)), words.name_parts(name.on_roster()))
+  for parts in [words.name_words(name.on_roster()), other.map(it => "{it.name}")] {
+    for extra in [""] + written + OwnPart.all.map(it => "{it.name}") + ["dipak", "ramk"] {
+      found = words.name_words("{extra} {name.in_filename()}")
+      expect words.are_all_of(found.map(it => Word(it)), words.parts_of(parts))
+        == has_every_word(parts, found)
     }
   }
 }

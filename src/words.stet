@@ -147,6 +147,34 @@ pub fn short_form_at(parts: [Word]) -> Str? {
   if text.strip_prefix(first.text) == some(second.text[..]) { text } else { none }
 }
 
+// Whether each word is one of a name's `parts`, another form of one, or initials of some, with no
+// part used twice. A misspelling doesn't count.
+pub fn are_all_of(found: [Word], parts: [Word]) -> Bool {
+  // Most names are ruled out here, with nothing copied.
+  if not found.all(word => parts.any(part => part.letters[0] == word.letters[0])) { return false }
+
+  // Md and Kr choose last, since they can be initials instead.
+  var unused = copy parts, initials = List<Char>()
+  for word in found.sorted_by(it => it.is_short_form()) {
+    if unused.find_where(part => word.is_form_of(part)) is some(at) {
+      unused.remove(at)
+    } else if unused.find_where(part => word.differs_by_short_form(part)) is some(at) {
+      unused.remove_range(at, at + 2)  // the two initials of a roster's Md or Kr
+    } else {
+      initials.extend(word.letters)
+    }
+  }
+
+  initials.all(
+    letter => initials.count(it => it == letter) <= unused.count(it => it.letters[0] == letter)
+  )
+}
+
+// Whether `part` is spelled out, and this word is that part in any of its forms.
+fn Word.is_form_of(self, part: Word) -> Bool {
+  not part.is_initial() and (@text == part.text or (@family is not none and @family == part.family))
+}
+
 // Indian names have several usual spellings in Latin letters, such as Pooja and Puja.
 const same_sounds: List<(Text, Text)> = [
   ("ksh", "x"),
