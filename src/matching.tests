@@ -1430,3 +1430,21 @@ test "words are all a name's just when some way of pairing them uses no part twi
     }
   }
 }
+
+test "grouping a student's initials as the roster does neither holds their file nor gives it away" {
+  (written, own, classmate) = each(
+    ("ASR Murthy", "A S R Murthy", "ASR Reddy"),
+    ("Priya K R", "Priya KR", "Priya Kumar"),
+    ("M.D. Khan", "Md Khan", "Mohammed Khan"),
+    ("M D K", "Md K", "Mohammed Khan"),
+  )
+
+  roster = with_addresses(enrolled([own, classmate]))
+  expect outcome("21CS001 {written}.pdf", roster) == "21cs001"
+  expect outcome("{written}.pdf", roster, "0@c") == "21cs001"
+  expect outcome("21CS002 {written}.pdf", roster) == "roll_contradicts_name"
+  expect outcome("{written}.pdf", roster, "1@c") == "sender_disagrees"
+}
+
+// No classmate has all of these words, so they're still scored as the roster has them.
+expect scored("Priya K R.pdf", ["Priya KR", "Priya Kumar"]) == "too_close 80 75"
