@@ -1448,3 +1448,42 @@ test "grouping a student's initials as the roster does neither holds their file 
 
 // No classmate has all of these words, so they're still scored as the roster has them.
 expect scored("Priya K R.pdf", ["Priya KR", "Priya Kumar"]) == "too_close 80 75"
+
+// Initials, and the name of a classmate who may score more if they're grouped another way.
+table Letters | lookalike: Str {
+  kr          | "kumar"
+  md          | "mohammed"
+  k           | "khan"
+  ks          | "kumar sharma"
+  asr         | "asr"
+  om          | "om"
+}
+
+type OwnLetters = List<Letters> where 1 <= it.size <= 2
+
+test "however a student groups their initials, the roster's grouping does them no harm" (
+  initials: OwnLetters,
+  roster_cuts: u32,
+  filename_cuts: u32,
+) {
+  letters = initials.map(it => it.name).join("")
+  for (given, classmates_given) in [("Priya", "Priya"), ("Priya", "Zoya"), ("", "")] {
+    classmate = "{classmates_given} {initials.map(it => it.lookalike).join(" ")}"
+    roster = with_addresses(enrolled(["{given} {divided(letters, roster_cuts, " ")}", classmate]))
+    written = "{given} {divided(letters, filename_cuts, " ")}"
+    plain = read_as_written(written, roster)
+    if not has_every_word(roster.entries[0].written, plain.words.map(it => it.text)) { continue }
+    for at, holder in roster.entries {
+      (numbered, address) = ("{holder.student.roll} {written}", holder.student.emails[0])
+      for (verdict, as_written) in [
+        (assess(numbered, roster).verdict, judge(read_as_written(numbered, roster), roster)),
+        (assess(written, roster, address).verdict, judge_sent(plain, roster, address, holder)),
+      ] {
+        // The student keeps each link that they'd have, and the classmate gains none.
+        if (if at == 0 { as_written } else { verdict }) is :clear(_) {
+          expect verdict == as_written
+        }
+      }
+    }
+  }
+}
