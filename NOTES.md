@@ -88,6 +88,9 @@
   M S Priya even beside Ms. Priya.
 - For rule 17, a number under 100 or the end of a roll number is no roll number. A name that's spelled
   with a word that's set aside, as Rajkumar CS is, isn't matched as that, but goes to no classmate either.
+- A whole name whose initials are just grouped another way, as `Priya K R` is for Priya KR, scores as the
+  roster has it. But by rule 20 it contradicts a classmate's roll number or address, unless its words are
+  all a classmate's too. A name that's only such initials, as `M D K` is for Md K, scores as it's written.
 - Two words that join into a name part, as "Sai Krishna" does, are read apart for a student who scores
   more that way. If over four parts of one name are split, they're settled four at a time, and never
   score less than with all of them apart.

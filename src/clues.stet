@@ -17,6 +17,7 @@ pub data Clues {
   whole_names: List<Text> = [],  // the letters of each student's name that the filename spells
   titles: List<Size> = [],       // the positions of the `words` that may yet be set aside as titles
   divides_a_name: Bool = false,  // A classmate's Varun has been respelled in V Arun Kumar.
+  regrouped_for: Text? = none,   // the key of Priya KR, if her "Priya K R" has been respelled
   marks: Marks = Marks {},
   papers: List<Paper> = [],  // what the filename calls the file
   is_side_file: Bool = false,
@@ -31,6 +32,11 @@ pub fn Clues.with_sender(take self, address: Address, key: Str) -> Clues {
 }
 
 pub fn Clues.is_from(self, key: Str) -> Bool { @sender is some(sender) and sender.key == key }
+
+// Whether the words went against this student before they were respelled.
+pub fn Clues.clashed_as_written(self, key: Str) -> Bool {
+  @divides_a_name or (@regrouped_for is some(own) and own != key)
+}
 
 pub fn Clues.is_not_a_resume(self) -> Bool {
   @is_side_file or (@papers.has(:other) and not @papers.has(:resume))
@@ -218,8 +224,16 @@ fn Clues.respell(edit self, roster: Roster) {
   named = roster.only_one_called(letters) else return
   if @words.map(word => word.text) == named.written { return }
   if roster.entries.any(it => it.key != named.key and words.are_all_of(@words, it.parts)) { return }
-  @divides_a_name =
-    @words.any(word => is_name(word.text, roster) and joins_initials(word.text, named.written))
+  if words.are_all_of(@words, named.parts) {
+    // Only initials are grouped another way. Alone they score so little that a classmate could then
+    // outdo them, as Mohammed Khan would if M D K became Md K.
+    if named.parts.all(part => part.is_initial()) { return }
+    @regrouped_for = named.key
+  } else {
+    @divides_a_name =
+      @words.any(word => is_name(word.text, roster) and joins_initials(word.text, named.written))
+  }
+
   @words.clear()
   for word in named.written { @keep_word(word, roster) }
 }

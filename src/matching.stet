@@ -270,7 +270,7 @@ fn fit_of(found: Clues, entry: Entry) -> Fit {
     has_extra_word: findings.any(finding => finding.kind is :extra_word),
     name_clashes: findings.any(finding => finding.kind is :clash)
       or evidence.takes_a_name_apart(findings)
-      or found.divides_a_name,
+      or found.clashed_as_written(entry.key),
   }
 }
 

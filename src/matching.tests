@@ -1183,9 +1183,12 @@ test "however a whole name is divided, it's matched as README.md says, and to no
     if owners is [owner] and kept.join("") == name.replace(" ", "") {
       is_a_classmates =
         roster.entries.any(it => it.key != owner.key and has_every_word(it.written, kept))
+      is_regrouped = kept != owner.written and has_every_word(owner.written, kept)
       for roll in ["", "21CS001", "21CS002"] {
-        expected = if is_a_classmates {
+        expected = if is_a_classmates or (is_regrouped and owner.parts.all(it => it.is_initial())) {
           read_as_written("{roll} {filename}", roster)
+        } else if is_regrouped {
+          Clues { ..clues.read("{roll} {name}", roster), regrouped_for: owner.key }
         } else {
           clues.read("{roll} {name}", roster)
         }
