@@ -1140,15 +1140,16 @@ fn divided(name: Str, cuts: u32, gap: Str) -> Text {
   text
 }
 
+const other_forms = Set.of(pairs_of_forms().map(((a, b)) => "{a} {b}".lower_ascii()))
+
 // README.md's rule for words that are all one name's, which tries every way of pairing them.
 fn has_every_word(name: [Text], found: [Text]) -> Bool {
   [word, ..] = found else return true
   for at, part in name {
+    if name[..at].has(part) { continue }
     others = name[..at] + name[at + 1..]
     is_run = part.size > 1 and words.is_initials(part)
-    is_used = word == part
-      or pairs_of_forms().any(((a, b)) => a.lower_ascii() == word and b.lower_ascii() == part)
-      or (word == part[..1] and not is_run)
+    is_used = word == part or other_forms.has("{word} {part}") or (word == part[..1] and not is_run)
     if is_used and has_every_word(others, found[1..]) { return true }
     if is_run
         and word.size == 1
