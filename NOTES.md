@@ -3,7 +3,8 @@
 ## Open questions about the spec
 - Does rule 20 also cover the usual scoring of a split or joined word? It's taken that it doesn't, since
   the usual rules apply to a filename as it's written. So `21CS001 Arun A.pdf` goes to 21CS001, Aruna,
-  beside Arun Anand Kumar, whose 55 points don't lead her 50 by 15.
+  beside Arun Anand Kumar, whose 55 points don't lead her 50 by 15. And `Varun Kr.pdf` goes to V Arun K R
+  beside Varun Kumar Nair, 80 against 65.
 - Is a number under 100 "the student's own roll number" in rule 20? It's taken that it's still a guess, as
   for rule 17. So `2 Deepak.pdf` waits beside Deepa K, even if Deepak Sharma's roll number is 2.
 
