@@ -1,45 +1,35 @@
 # Notes
 
-## Open questions about the spec
-- Does rule 20 also cover the usual scoring of a split or joined word? It's taken that it doesn't, since
-  the usual rules apply to a filename as it's written. So `21CS001 Arun A.pdf` goes to 21CS001, Aruna,
-  beside Arun Anand Kumar, whose 55 points don't lead her 50 by 15. And `Varun Kr.pdf` goes to V Arun K R
-  beside Varun Kumar Nair, 80 against 65.
-- Is a number under 100 "the student's own roll number" in rule 20? It's taken that it's still a guess, as
-  for rule 17. So `2 Deepak.pdf` waits beside Deepa K, even if Deepak Sharma's roll number is 2.
-
 ## Rules that must always hold
 1. A file is linked automatically only when one student has 50 points and leads every other by 15.
-2. A file whose roll number contradicts its name is never linked automatically. It goes to review.
-3. No roster or list of ignored words changes an officer's decision. Only an officer's next decision does.
-4. A file never matches a student of another college, and an officer never sees or changes another
-   college's roster or files.
-5. A recruiter gets one resume for each student who has any: the current one, and never a file
-   that's doubtful or rejected.
-6. A file, a roster, a list of ignored words or a decision that the service has acknowledged is never lost.
-7. A file that an officer gave to one student never passes to a differently named classmate who
-   moves into that roll number, unless that classmate is respelled in the same update, which is
-   README.md's limit. Nor does it pass to anyone differently named as that student's name moves to
-   another roll number.
-8. A guess never supplies the lead that links a file automatically.
-9. A file that README.md's list marks as not a resume reaches a recruiter only by an officer's decision.
+   A guess never supplies that lead.
+2. A file whose roll number contradicts its name is never linked automatically, whoever sent it. It goes
+   to review.
+3. No roster or list of ignored words changes an officer's decision, and no sender overrides it. Only an
+   officer's next decision does.
+4. Colleges are kept apart. A file never matches a student of another college, and an address or a list
+   of ignored words counts only in its own college. An officer never sees or changes another college's
+   roster or files, and only a college's own officers see or change its list.
+5. A recruiter gets one resume for each student who has any: the current one, and never a file that's
+   doubtful or rejected. The recruiters' routes never show an address.
+6. A file, a roster, a list of ignored words or a decision that the service has acknowledged is never
+   lost. Nor is such a roster or list replaced by one that had wholly arrived before it was sent.
+7. A file that an officer gave to one student never passes to a differently named classmate who moves
+   into that roll number, unless that classmate is respelled in the same update, which is README.md's
+   limit. Nor does it pass to anyone differently named as that student's name moves to another roll
+   number. While an address that the link remembers belongs to a student under another roll number, the
+   file is linked to that student if they have the chosen name and nobody else has one of those
+   addresses, and otherwise it waits.
+8. A file that README.md's list marks as not a resume reaches a recruiter only by an officer's decision,
+   whoever sent it.
+9. Once a file has a sender, that never changes.
 10. A file sent from a student's address is never linked automatically to anyone else.
-11. A sender never overrides an officer's decision, nor links a file that isn't a resume or whose roll
-    number contradicts its name.
-12. An address counts only in its own college, and the recruiters' routes never show one.
-13. Once a file has a sender, that never changes.
-14. While an address that an officer's link remembers belongs to a student under another roll number,
-    the file is linked to that student or waits. It's linked just if they have the chosen name and
-    nobody else has one of those addresses.
-15. A college's list of ignored words affects only its own files, and only its officers see or change it.
-16. A college whose list is empty gets the answers that it would if there were no lists, and as quickly.
-17. With no roll number or sender, a file that spells just one student's whole name is never linked
-    automatically to a classmate.
-18. Apart from the names shown and the count of `changed`, a roster with titles gets the answers that it
+11. With no roll number or sender, a file that spells just one student's whole name is never linked
+    automatically to a classmate. A file whose words, as written, are all one student's never goes to a
+    classmate by being divided as the roster has a whole name. Nor does that dividing hold it back beside
+    the student's own roll number or address.
+12. Apart from the names shown and the count of `changed`, a roster with titles gets the answers that it
     would without them.
-19. An acknowledged roster or list is never replaced by one that had wholly arrived before it was sent.
-20. A file whose words, as written, are all one student's never goes to a classmate by being divided as
-    the roster has a whole name. Nor does that hold it back beside the student's own roll number or address.
 
 ## Other rules
 - The service belongs to one firm. Its admin adds the colleges, the recruiters, who see every
@@ -87,10 +77,10 @@
   start, with its dot and a space, isn't counted in the 200 bytes either.
 - A title that helps spell a whole name is one of the filename's words, so `Ms Priya.pdf` goes to
   M S Priya even beside Ms. Priya.
-- For rule 17, a number under 100 or the end of a roll number is no roll number. A name that's spelled
+- For rule 11, a number under 100 or the end of a roll number is no roll number. A name that's spelled
   with a word that's set aside, as Rajkumar CS is, isn't matched as that, but goes to no classmate either.
 - A whole name whose initials are just grouped another way, as `Priya K R` is for Priya KR, scores as the
-  roster has it. But by rule 20 it contradicts a classmate's roll number or address, unless its words are
+  roster has it. But by rule 11 it contradicts a classmate's roll number or address, unless its words are
   all a classmate's too. A name that's only such initials, as `M D K` is for Md K, scores as it's written.
 - Two words that join into a name part, as "Sai Krishna" does, are read apart for a student who scores
   more that way. If over four parts of one name are split, they're settled four at a time, and never
