@@ -97,17 +97,25 @@ test "logging out ends the session" with scenarios {
   })
 }
 
-fn put_roster(officer: TestClient, college: Str, rows: Str) -> Reply {
-  officer.put("/colleges/{college}/roster", "roll,name\n{rows}", :text)
+const headings: List<Text> = ["Roll No", "Name", "Email ID", "Personal E-mail"]
+
+// Each row has a roll number, a name and up to two cells for addresses.
+fn put_roster(officer: TestClient, rows: Str, college: Str = "nitt") -> Reply {
+  heading = headings[..rows.lines()[0].split(',').count()].join(",")
+  officer.put("/colleges/{college}/roster", "{heading}\n{rows}", :text)
+}
+
+fn save_roster(officer: TestClient, rows: Str, college: Str = "nitt") {
+  expect put_roster(officer, rows, college).status() == 200
 }
 
 test "a new roster replaces the last, and a bad one changes nothing" with scenarios {
   with_server(() => {
     officer = add_college("nitt")
-    expect put_roster(officer, "nitt", "1,Om\n2,Anu\n3,Ravi").int_at("added") == 3
-    changed = put_roster(officer, "nitt", "1,Om\n2,Anu K\n4,Zoya")
+    expect put_roster(officer, "1,Om\n2,Anu\n3,Ravi").int_at("added") == 3
+    changed = put_roster(officer, "1,Om\n2,Anu K\n4,Zoya")
     expect changed.body == `{"students":3,"added":1,"removed":1,"changed":1}`
-    refused = put_roster(officer, "nitt", "5,Dev\n5,Ira")
+    refused = put_roster(officer, "5,Dev\n5,Ira")
     expect refused.status() == 400
     expect refused.text_at("message") == "line 3: the roll number is also on line 2"
 
@@ -126,24 +134,31 @@ test "only a college's officers see or change its roster" with scenarios {
       (add_recruiter(), 403),
       (log_in("boss"), 403),
     ] {
-      expect put_roster(other, "nitt", "1,Om").status() == status
+      expect put_roster(other, "1,Om").status() == status
       expect other.get("/colleges/nitt/students").status() == status
     }
   })
 }
 
 // Unless it's given, a file's content is its name.
-fn upload(officer: TestClient, college: Str, filename: Str, content: Str? = none) -> Reply {
-  path = "/colleges/{college}/files?name={filename.percent_encode()}"
-  officer.call_with_bytes("POST", path, content else filename)
+fn upload(
+  officer: TestClient,
+  filename: Str,
+  sender: Str? = none,
+  content: Str? = none,
+  college: Str = "nitt",
+) -> Reply {
+  var query = "name={filename.percent_encode()}"
+  if sender is some(text) { query.add("&sender={text.percent_encode()}") }
+  officer.call_with_bytes("POST", "/colleges/{college}/files?{query}", content else filename)
 }
 
 const class_rows = "21CS001,Rahul Sharma\n21CS002,Priya Nair\n21CS003,Priya Menon"
 
-// Adds the college nitt, with that roster, and returns its officer.
-fn add_class() -> TestClient {
-  officer = add_college("nitt")
-  expect put_roster(officer, "nitt", class_rows).status() == 200
+// Adds a college with this roster, and returns its officer.
+fn add_class(rows: Str = class_rows, college: Str = "nitt") -> TestClient {
+  officer = add_college(college)
+  save_roster(officer, rows, college)
   officer
 }
 
@@ -152,9 +167,9 @@ fn file_path(reply: Reply) -> Text { "/colleges/nitt/files/{reply.text_at("id")}
 test "a clear file is linked, and a doubtful one is held with its evidence" with scenarios {
   with_server(() => {
     officer = add_class()
-    clear = upload(officer, "nitt", "sharma_rahul FINAL.pdf")
+    clear = upload(officer, "sharma_rahul FINAL.pdf")
     expect clear.status() == 201 and clear.text_at("student.roll") == "21CS001"
-    held = upload(officer, "nitt", "21CS001 Priya Nair.pdf")
+    held = upload(officer, "21CS001 Priya Nair.pdf")
 
     review = officer.get("/colleges/nitt/files?status=review")
     expect review.int_at("files.size") == 1
@@ -173,11 +188,11 @@ test "a clear file is linked, and a doubtful one is held with its evidence" with
 test "a file that's sent again is kept once, and an empty one is refused" with scenarios {
   with_server(() => {
     officer = add_class()
-    (first, again) = (upload(officer, "nitt", "cv.pdf"), upload(officer, "nitt", "cv.pdf"))
+    (first, again) = (upload(officer, "cv.pdf"), upload(officer, "cv.pdf"))
     expect again.status() == 200 and again.text_at("id") == first.text_at("id")
-    expect upload(officer, "nitt", "cv.pdf", "someone else's").status() == 201
-    expect upload(officer, "nitt", "cv.pdf", "").status() == 400
-    expect upload(officer, "nitt", " ").status() == 400
+    expect upload(officer, "cv.pdf", content: "someone else's").status() == 201
+    expect upload(officer, "cv.pdf", content: "").status() == 400
+    expect upload(officer, " ").status() == 400
     expect officer.get("/colleges/nitt/files").int_at("files.size") == 2
   })
 }
@@ -185,8 +200,8 @@ test "a file that's sent again is kept once, and an empty one is refused" with s
 test "a filename has at most 255 bytes" with scenarios {
   with_server(() => {
     officer = add_class()
-    expect upload(officer, "nitt", "a".repeat(255)).status() == 201
-    expect upload(officer, "nitt", "a".repeat(256)).status() == 400
+    expect upload(officer, "a".repeat(255)).status() == 201
+    expect upload(officer, "a".repeat(256)).status() == 400
   })
 }
 
@@ -194,7 +209,7 @@ test "a file is never sent as a type that a browser would run" with scenarios {
   filename = each("21CS001.html", "21CS001.svg", "21CS001.pdf.html", "21CS001")
   with_server(() => {
     officer = add_class()
-    path = file_path(upload(officer, "nitt", filename, "<script></script>"))
+    path = file_path(upload(officer, filename, content: "<script></script>"))
     _ = link(officer, path, "21CS001")
     for download in ["{path}/content", "/colleges/nitt/resumes/21CS001"] {
       expect officer.get(download).header("content-type") == "application/octet-stream"
@@ -206,8 +221,8 @@ test "a roster with no students is refused, and every resume stays" with scenari
   text = each("roll,name,email21CS001,Rahul Sharma,r@x.in", "roll,name", "roll,name\n,")
   with_server(() => {
     officer = add_college("nitt")
-    _ = put_roster(officer, "nitt", "21CS001,Rahul Sharma")
-    _ = upload(officer, "nitt", "Rahul Sharma.pdf")
+    save_roster(officer, "21CS001,Rahul Sharma")
+    _ = upload(officer, "Rahul Sharma.pdf")
     refused = officer.put("/colleges/nitt/roster", text, :text)
     expect refused.status() == 400 and refused.text_at("error") == "bad_roster"
     expect add_recruiter().get("/colleges/nitt/resumes/21CS001").body == "Rahul Sharma.pdf"
@@ -215,20 +230,20 @@ test "a roster with no students is refused, and every resume stays" with scenari
     // It's refused as a first roster too, but files can still come before one.
     other = add_college("rvce")
     expect other.put("/colleges/rvce/roster", text, :text).status() == 400
-    expect upload(other, "rvce", "Rahul Sharma.pdf").status() == 201
+    expect upload(other, "Rahul Sharma.pdf", college: "rvce").status() == 201
   })
 }
 
 test "a new roster matches every file again" with scenarios {
   with_server(() => {
     officer = add_college("nitt")
-    path = file_path(upload(officer, "nitt", "Rahul Sharma.pdf"))
+    path = file_path(upload(officer, "Rahul Sharma.pdf"))
     expect officer.get(path).text_at("doubt") == "no_match"
-    _ = put_roster(officer, "nitt", class_rows)
+    save_roster(officer, class_rows)
     expect officer.get(path).text_at("student.roll") == "21CS001"
-    _ = put_roster(officer, "nitt", "{class_rows}\n21CS004,Rahul Sharma")
+    save_roster(officer, "{class_rows}\n21CS004,Rahul Sharma")
     expect officer.get(path).text_at("doubt") == "too_close"
-    _ = put_roster(officer, "nitt", "21CS004,Rahul Sharma")
+    save_roster(officer, "21CS004,Rahul Sharma")
     expect officer.get(path).text_at("student.roll") == "21CS004"
   })
 }
@@ -236,12 +251,12 @@ test "a new roster matches every file again" with scenarios {
 test "a file never matches another college's student" with scenarios {
   with_server(() => {
     (officer, other) = (add_class(), add_college("rvce"))
-    _ = put_roster(other, "rvce", "1RV21CS001,Zoya Khan")
-    theirs = upload(other, "rvce", "21CS001 Rahul Sharma.pdf")
+    save_roster(other, "1RV21CS001,Zoya Khan", "rvce")
+    theirs = upload(other, "21CS001 Rahul Sharma.pdf", college: "rvce")
     expect theirs.text_at("status") == "review" and theirs.int_at("candidates.size") == 0
-    expect upload(other, "nitt", "Rahul Sharma.pdf").status() == 404
+    expect upload(other, "Rahul Sharma.pdf").status() == 404
 
-    _ = put_roster(officer, "nitt", class_rows)
+    save_roster(officer, class_rows)
     expect officer.get("/colleges/nitt/files").int_at("files.size") == 0
     expect officer.get(file_path(theirs)).status() == 404
     expect other.get("/colleges/rvce/files?status=review").int_at("files.size") == 1
@@ -259,23 +274,23 @@ fn reject(officer: TestClient, path: Str) -> Reply {
 test "an officer's decisions survive new rosters and a restart" with scenarios {
   with_server(() => {
     officer = add_class()
-    linked = file_path(upload(officer, "nitt", "Priya.pdf"))
-    rejected = file_path(upload(officer, "nitt", "Rahul Sharma.pdf"))
+    linked = file_path(upload(officer, "Priya.pdf"))
+    rejected = file_path(upload(officer, "Rahul Sharma.pdf"))
     expect link(officer, linked, "21CS099").status() == 422
     expect link(officer, linked, "21-cs-003").text_at("student.name") == "Priya Menon"
     expect reject(officer, rejected).text_at("decision.officer") == "nitt_officer"
 
     // The matcher would now give the first file to the only Priya that's left.
-    _ = put_roster(officer, "nitt", "21CS001,Rahul Sharma\n21CS004,Priya")
+    save_roster(officer, "21CS001,Rahul Sharma\n21CS004,Priya")
     waiting = officer.get(linked)
     expect waiting.text_at("status") == "review" and waiting.text_at("doubt") == "student_gone"
     expect waiting.text_at("decision.student.roll") == "21CS003"
 
     kill()
     start([])
-    _ = put_roster(officer, "nitt", class_rows)
+    save_roster(officer, class_rows)
     expect officer.get(linked).text_at("student.roll") == "21CS003"
-    expect upload(officer, "nitt", "Rahul Sharma.pdf").text_at("status") == "rejected"
+    expect upload(officer, "Rahul Sharma.pdf").text_at("status") == "rejected"
     expect officer.delete("{rejected}/decision").text_at("student.roll") == "21CS001"
   })
 }
@@ -284,7 +299,7 @@ test "of two officers' decisions the later stands, with its own time" with scena
   with_server(() => {
     officer = add_class()
     _ = add_account(log_in("boss"), "olga", "officer", "nitt")
-    path = file_path(upload(officer, "nitt", "Priya.pdf"))
+    path = file_path(upload(officer, "Priya.pdf"))
     wait(24h)
     expect link(officer, path, "21CS002").text_at("decision.at").starts_with("2027-03-02")
     wait(24h)
@@ -299,32 +314,27 @@ test "of two officers' decisions the later stands, with its own time" with scena
 // Numbers the students from 21CS001, in this order.
 fn put_names(officer: TestClient, names: [Str]) {
   rows = List.filled_by(names.size, at => "21CS{(at + 1).zero_pad(3)},{names[at]}")
-  expect put_roster(officer, "nitt", rows.join("\n")).status() == 200
+  save_roster(officer, rows.join("\n"))
 }
 
 // Uploads this roster and scan.pdf, links the file to the first student, and returns its path.
 fn link_scan(officer: TestClient, names: [Str]) -> Text {
   put_names(officer, names)
-  path = file_path(upload(officer, "nitt", "scan.pdf"))
+  path = file_path(upload(officer, "scan.pdf"))
   expect link(officer, path, "21CS001").text_at("student.name") == names[0]
   path
-}
-
-// The name of the student that a file is linked to, or why it's in review.
-fn standing(file: Reply) -> Text {
-  file.text_at(if file.text_at("status") == "review" { "doubt" } else { "student.name" })
 }
 
 test "a file that's linked with a guess waits once a classmate shares the rest" with scenarios {
   with_server(() => {
     officer = add_college("nitt")
     put_names(officer, ["Priya S", "Rahul Nair"])
-    path = file_path(upload(officer, "nitt", "Priya Subramanian.pdf"))
-    expect standing(officer.get(path)) == "Priya S"
+    path = file_path(upload(officer, "Priya Subramanian.pdf"))
+    expect place(officer.get(path), by: :name) == "Priya S"
 
     put_names(officer, ["Priya S", "Rahul Nair", "Priya Menon"])
     held = officer.get(path)
-    expect standing(held) == "weak_match"
+    expect place(held, by: :name) == "weak_match"
     expect held.text_at("candidates.0.name") == "Priya S"
       and held.int_at("candidates.0.score") == 65
   })
@@ -341,7 +351,7 @@ test "a link doesn't pass to a classmate when the class closes up" with scenario
     (officer, recruiter) = (add_college("nitt"), add_recruiter())
     path = link_scan(officer, [chosen, classmate])
     put_names(officer, [classmate])
-    expect standing(officer.get(path)) == "student_gone"
+    expect place(officer.get(path), by: :name) == "student_gone"
     expect officer.get(path).text_at("decision.student.name") == chosen
     expect recruiter.get("/colleges/nitt/resumes").int_at("resumes.size") == 0
     expect recruiter.get("/colleges/nitt/resumes/21CS001").status() == 404
@@ -349,7 +359,7 @@ test "a link doesn't pass to a classmate when the class closes up" with scenario
     expect missing.text_at("students.0.name") == classmate
 
     put_names(officer, [chosen, classmate])
-    expect standing(officer.get(path)) == chosen
+    expect place(officer.get(path), by: :name) == chosen
   })
 }
 
@@ -358,12 +368,12 @@ test "a link doesn't stay behind when its student moves down for a newcomer" wit
     (officer, recruiter) = (add_college("nitt"), add_recruiter())
     path = link_scan(officer, ["Arjun Kumar"])
     put_names(officer, ["Arun Kumar", "Arjun Kumar"])
-    expect standing(officer.get(path)) == "student_gone"
+    expect place(officer.get(path), by: :name) == "student_gone"
     expect officer.get(path).text_at("decision.student.name") == "Arjun Kumar"
     expect recruiter.get("/colleges/nitt/resumes").int_at("resumes.size") == 0
 
     put_names(officer, ["Arjun Kumar"])
-    expect standing(officer.get(path)) == "Arjun Kumar"
+    expect place(officer.get(path), by: :name) == "Arjun Kumar"
   })
 }
 
@@ -373,7 +383,7 @@ test "a completed name keeps its link only if its namesake was there already" wi
     officer = add_college("nitt")
     path = link_scan(officer, List.filled(if had_namesake { 2 } else { 1 }, "Priya Nair"))
     put_names(officer, ["Priya Suresh Nair", "Priya Nair"])
-    expect standing(officer.get(path))
+    expect place(officer.get(path), by: :name)
       == if had_namesake { "Priya Suresh Nair" } else { "student_gone" }
   })
 }
@@ -386,10 +396,10 @@ test "a link goes on waiting through a restart and a roster, until an officer de
     put_names(officer, ["Arun Kumar"])
     kill()
     start([])
-    expect standing(officer.get(path)) == "student_gone"
+    expect place(officer.get(path), by: :name) == "student_gone"
     put_names(officer, ["Arun Kumar"])
-    expect standing(officer.get(path)) == "student_gone"
-    expect standing(link(officer, path, "21CS001")) == "Arun Kumar"
+    expect place(officer.get(path), by: :name) == "student_gone"
+    expect place(link(officer, path, "21CS001"), by: :name) == "Arun Kumar"
   })
 }
 
@@ -399,15 +409,16 @@ test "a link follows a corrected name, and not one with a part replaced" with sc
     officer = add_college("nitt")
     path = link_scan(officer, ["Priya Nair"])
     put_names(officer, [name])
-    expect standing(officer.get(path)) == if name == "Priya Menon" { "student_gone" } else { name }
+    expect place(officer.get(path), by: :name)
+      == if name == "Priya Menon" { "student_gone" } else { name }
   })
 }
 
 test "a file can't be given to another college's student, or by its officer" with scenarios {
   with_server(() => {
     (officer, other) = (add_class(), add_college("rvce"))
-    _ = put_roster(other, "rvce", "1RV21CS001,Zoya Khan")
-    path = file_path(upload(officer, "nitt", "Zoya Khan.pdf"))
+    save_roster(other, "1RV21CS001,Zoya Khan", "rvce")
+    path = file_path(upload(officer, "Zoya Khan.pdf"))
     expect link(officer, path, "1RV21CS001").status() == 422
     expect link(other, path, "1RV21CS001").status() == 404
     expect link(other, path.replace("nitt", "rvce"), "1RV21CS001").status() == 404
@@ -418,10 +429,8 @@ test "a file can't be given to another college's student, or by its officer" wit
 test "revisions are grouped, and students with none are listed" with scenarios {
   with_server(() => {
     officer = add_class()
-    final = file_path(upload(officer, "nitt", "Rahul Sharma final.pdf"))
-    for filename in ["21CS001 v2.pdf", "RSharma.pdf", "Priya.pdf"] {
-      _ = upload(officer, "nitt", filename)
-    }
+    final = file_path(upload(officer, "Rahul Sharma final.pdf"))
+    for filename in ["21CS001 v2.pdf", "RSharma.pdf", "Priya.pdf"] { _ = upload(officer, filename) }
 
     rahul = officer.get("/colleges/nitt/students/21CS001")
     expect rahul.int_at("revisions.size") == 3
@@ -444,9 +453,9 @@ test "revisions are grouped, and students with none are listed" with scenarios {
 test "a recruiter gets one current resume for each student, and no other file" with scenarios {
   with_server(() => {
     (officer, recruiter) = (add_class(), add_recruiter())
-    _ = upload(officer, "nitt", "Rahul Sharma v2.PDF")
-    older = file_path(upload(officer, "nitt", "21CS001 v1.docx"))
-    doubtful = file_path(upload(officer, "nitt", "21CS002 Priya Menon.exe"))
+    _ = upload(officer, "Rahul Sharma v2.PDF")
+    older = file_path(upload(officer, "21CS001 v1.docx"))
+    doubtful = file_path(upload(officer, "21CS002 Priya Menon.exe"))
 
     listed = recruiter.get("/colleges/nitt/resumes")
     expect listed.int_at("resumes.size") == 1
@@ -473,7 +482,7 @@ test "another paper replaces a resume only if an officer links it" with scenario
   with_server(() => {
     (officer, recruiter) = (add_college("nitt"), add_recruiter())
     put_names(officer, ["Rahul Sharma", "Priya Nair"])
-    _ = upload(officer, "nitt", "Rahul Sharma.pdf")
+    _ = upload(officer, "Rahul Sharma.pdf")
     filenames: List<Str> = [
       "Rahul Sharma marksheet.pdf",
       "Rahul_Sharma_Mark_Sheets.pdf",
@@ -483,22 +492,22 @@ test "another paper replaces a resume only if an officer links it" with scenario
       "~$21CS001.docx",
     ]
 
-    papers = filenames.map(filename => upload(officer, "nitt", filename))
+    papers = filenames.map(filename => upload(officer, filename))
     expect recruiter.get("/colleges/nitt/resumes/21CS001").body == "Rahul Sharma.pdf"
     for paper in papers {
-      expect standing(paper) == "not_a_resume"
+      expect place(paper, by: :name) == "not_a_resume"
       expect paper.text_at("candidates.0.name") == "Rahul Sharma"
     }
 
     expect reject(officer, file_path(papers[3])).text_at("status") == "rejected"
-    expect standing(link(officer, file_path(papers[0]), "21CS001")) == "Rahul Sharma"
+    expect place(link(officer, file_path(papers[0]), "21CS001"), by: :name) == "Rahul Sharma"
     expect recruiter.get("/colleges/nitt/resumes/21CS001").body == "Rahul Sharma marksheet.pdf"
     put_names(officer, ["Rahul Sharma", "Priya Nair"])
     kill()
     start([])
     expect recruiter.get("/colleges/nitt/resumes/21CS001").body == "Rahul Sharma marksheet.pdf"
 
-    expect standing(officer.delete("{file_path(papers[0])}/decision")) == "not_a_resume"
+    expect place(officer.delete("{file_path(papers[0])}/decision"), by: :name) == "not_a_resume"
     expect recruiter.get("/colleges/nitt/resumes/21CS001").body == "Rahul Sharma.pdf"
   })
 }
@@ -506,7 +515,7 @@ test "another paper replaces a resume only if an officer links it" with scenario
 test "the admin can use a recruiter's routes, and not an officer's" with scenarios {
   with_server(() => {
     (officer, admin) = (add_class(), log_in("boss"))
-    path = file_path(upload(officer, "nitt", "Priya Nair.pdf"))
+    path = file_path(upload(officer, "Priya Nair.pdf"))
     expect admin.get("/colleges").int_at("colleges.size") == 1
     expect admin.get("/colleges/nitt/resumes/21CS002").body == "Priya Nair.pdf"
     expect admin.get(path).status() == 403 and reject(admin, path).status() == 403
@@ -521,9 +530,7 @@ test "pages of files and of resumes skip nothing and repeat nothing" with scenar
 
   with_server(() => {
     officer = add_class()
-    for name in ["Rahul Sharma.pdf", "Priya.pdf", "Priya Menon.pdf"] {
-      _ = upload(officer, "nitt", name)
-    }
+    for name in ["Rahul Sharma.pdf", "Priya.pdf", "Priya Menon.pdf"] { _ = upload(officer, name) }
 
     (list, _) = route.cut('?')
     var seen = List<Text>(), from = ""
@@ -541,13 +548,13 @@ test "pages of files and of resumes skip nothing and repeat nothing" with scenar
 test "a resume that's sent on a later day replaces an old final one" with scenarios {
   with_server(() => {
     officer = add_class()
-    _ = upload(officer, "nitt", "Rahul Sharma final.pdf")
+    _ = upload(officer, "Rahul Sharma final.pdf")
     wait(24h)
-    _ = upload(officer, "nitt", "Rahul Sharma.pdf")
+    _ = upload(officer, "Rahul Sharma.pdf")
 
     // Sending the old file again doesn't make it new.
     wait(24h)
-    _ = upload(officer, "nitt", "Rahul Sharma final.pdf")
+    _ = upload(officer, "Rahul Sharma final.pdf")
     expect add_recruiter().get("/colleges/nitt/resumes/21CS001").body == "Rahul Sharma.pdf"
   })
 }
@@ -564,8 +571,8 @@ test "the day of a date doesn't outrank a version" with scenarios {
       "rev 28 Dec",
     ]
 
-    _ = upload(officer, "nitt", "Rahul Sharma Resume v2.pdf")
-    for words in dated { _ = upload(officer, "nitt", "Rahul Sharma {words}.pdf") }
+    _ = upload(officer, "Rahul Sharma Resume v2.pdf")
+    for words in dated { _ = upload(officer, "Rahul Sharma {words}.pdf") }
     expect add_recruiter().get("/colleges/nitt/resumes/21CS001").body
       == "Rahul Sharma Resume v2.pdf"
     rahul = officer.get("/colleges/nitt/students/21CS001")
@@ -587,11 +594,11 @@ test "a word that's set aside neither picks a Priya nor hides a draft" with scen
     ]
 
     for stem in unclear {
-      expect standing(upload(officer, "nitt", "{stem}.pdf")) == "weak_match"
+      expect place(upload(officer, "{stem}.pdf"), by: :name) == "weak_match"
     }
 
     for words in ["CV", "CVdraft", "CVold", "OLDresume"] {
-      _ = upload(officer, "nitt", "Priya Verma {words}.pdf")
+      _ = upload(officer, "Priya Verma {words}.pdf")
     }
 
     verma = officer.get("/colleges/nitt/students/21CS002")
@@ -601,8 +608,9 @@ test "a word that's set aside neither picks a Priya nor hides a draft" with scen
 
     expect add_recruiter().get("/colleges/nitt/resumes/21CS002").body == "Priya Verma CV.pdf"
 
-    initialed = upload(officer, "nitt", "PriyaVfinal.pdf")
-    expect standing(initialed) == "Priya Verma" and initialed.int_at("candidates.0.score") == 65
+    initialed = upload(officer, "PriyaVfinal.pdf")
+    expect place(initialed, by: :name) == "Priya Verma"
+      and initialed.int_at("candidates.0.score") == 65
   })
 }
 
@@ -626,7 +634,7 @@ test "a title is shown, but isn't initials" with scenarios {
       ("21CS003 R Sharma.pdf", "roll_contradicts_name"),
       ("Mr Rahul.pdf", "weak_match"),
     ] {
-      expect place(upload(officer, "nitt", filename)) == doubt
+      expect place(upload(officer, filename)) == doubt
     }
 
     for (filename, name, score) in [
@@ -636,8 +644,8 @@ test "a title is shown, but isn't initials" with scenarios {
       ("M S Dhoni.pdf", "MS Dhoni", 80),
       ("Ms Dhoni.pdf", "MS Dhoni", 80),
     ] {
-      file = upload(officer, "nitt", filename)
-      expect standing(file) == name and file.int_at("candidates.0.score") == score
+      file = upload(officer, filename)
+      expect place(file, by: :name) == name and file.int_at("candidates.0.score") == score
     }
 
     expect officer.get("/colleges/nitt/resumes").text_at("resumes.0.filename")
@@ -651,11 +659,11 @@ test "a link stays when a title comes or goes, and a title doesn't pass it on" w
     path = link_scan(officer, titled_names())
     for name in ["Priya Nair", "Ms. Priya Nair"] {
       put_names(officer, [name] + titled_names()[1..])
-      expect standing(officer.get(path)) == name
+      expect place(officer.get(path), by: :name) == name
     }
 
     put_names(officer, ["Priya Menon"])
-    expect standing(officer.get(path)) == "student_gone"
+    expect place(officer.get(path), by: :name) == "student_gone"
   })
 }
 
@@ -669,7 +677,7 @@ test "of revisions that are otherwise alike, the last to come is current" with s
         start([])
       }
 
-      _ = upload(officer, "nitt", "Rahul Sharma.pdf", "revision {number}")
+      _ = upload(officer, "Rahul Sharma.pdf", content: "revision {number}")
       expect officer.get("/colleges/nitt/resumes/21CS001").body == "revision {number}"
     }
   })
@@ -690,30 +698,16 @@ const plain_rows = """
   21CS004,Rahul Kumar
   """
 
-fn put_mail_roster(officer: TestClient, rows: Str, college: Str = "nitt") -> Reply {
-  text = "Roll No,Name,Email ID,Personal E-mail\n{rows}"
-  reply = officer.put("/colleges/{college}/roster", text, :text)
-  expect reply.status() == 200
-  reply
-}
-
-// Adds the college nitt, with `mail_rows`, and returns its officer.
-fn add_mail_class() -> TestClient {
-  officer = add_college("nitt")
-  _ = put_mail_roster(officer, mail_rows)
-  officer
-}
-
 test "a student is shown with the addresses that belong to them" with scenarios {
   with_server(() => {
-    officer = add_mail_class()
+    officer = add_class(mail_rows)
     listed = officer.get("/colleges/nitt/students")
     for at, emails in [`["p1@c.in","priya@g.com"]`, `["p2@c.in"]`, `["rks@c.in"]`, `["rk@c.in"]`] {
       expect listed.json_at("students.{at}.emails") == emails
       expect officer.get("/colleges/nitt/students/21CS00{at + 1}").json_at("emails") == emails
     }
 
-    expect upload(officer, "nitt", "21CS002.pdf").json_at("student")
+    expect upload(officer, "21CS002.pdf").json_at("student")
       == `{"roll":"21CS002","name":"Priya Nair"}`
   })
 }
@@ -728,30 +722,18 @@ test "a student whose addresses changed counts as changed" with scenarios {
   )
 
   with_server(() => {
-    officer = add_mail_class()
-    expect put_mail_roster(officer, mail_rows.replace(before, after)).int_at("changed") == changed
-    expect put_roster(officer, "nitt", plain_rows).status() == 200
+    officer = add_class(mail_rows)
+    expect put_roster(officer, mail_rows.replace(before, after)).int_at("changed") == changed
+    save_roster(officer, plain_rows)
     expect officer.get("/colleges/nitt/students/21CS001").json_at("emails") == "[]"
   })
 }
 
-// Unless it's given, a file's content is its name.
-fn send(
-  officer: TestClient,
-  filename: Str,
-  sender: Str,
-  content: Str? = none,
-  college: Str = "nitt",
-) -> Reply {
-  query = "name={filename.percent_encode()}&sender={sender.percent_encode()}"
-  officer.call_with_bytes("POST", "/colleges/{college}/files?{query}", content else filename)
-}
-
 test "a sender has to be an address or blank" with scenarios {
   with_server(() => {
-    officer = add_mail_class()
+    officer = add_class(mail_rows)
     for sender in ["priya", "a@b@c.in", "a b@c.in", "{"a".repeat(253)}@c"] {
-      refused = send(officer, "Resume.pdf", sender)
+      refused = upload(officer, "Resume.pdf", sender)
       expect refused.status() == 400 and refused.text_at("error") == "bad_sender"
     }
 
@@ -762,22 +744,22 @@ test "a sender has to be an address or blank" with scenarios {
 
     expect officer.get("/colleges/nitt/files").int_at("files.size") == 0
     for blank in ["", " ", "\u{a0}"] {
-      sent = send(officer, "Resume.pdf", blank, "from {blank}")
+      sent = upload(officer, "Resume.pdf", blank, "from {blank}")
       expect sent.status() == 201 and not sent.contains("sender")
     }
 
-    expect send(officer, "Resume.pdf", " PRIYA+cv@g.com ").text_at("sender") == "priya+cv@g.com"
+    expect upload(officer, "Resume.pdf", " PRIYA+cv@g.com ").text_at("sender") == "priya+cv@g.com"
   })
 }
 
 test "of two senders of one file at once, one stays, and both are told which" with scenarios {
   was_there = each(false, true)
   with_server(() => {
-    officer = add_mail_class()
-    if was_there { _ = upload(officer, "nitt", "Resume.pdf") }
+    officer = add_class(mail_rows)
+    if was_there { _ = upload(officer, "Resume.pdf") }
     replies = simulate(
       only: [],
-      () => tasks.map_index(2, at => send(officer, "Resume.pdf", "p{at + 1}@c.in")),
+      () => tasks.map_index(2, at => upload(officer, "Resume.pdf", "p{at + 1}@c.in")),
     )
 
     kept = officer.get(file_path(replies[0]))
@@ -792,10 +774,10 @@ fn waiting_of(officer: TestClient, roll: Str) -> Int {
 
 test "a student's waiting files are those in review from any of their addresses" with scenarios {
   with_server(() => {
-    (officer, other) = (add_mail_class(), add_college("rvce"))
-    _ = send(other, "._Resume.pdf", "p1@c.in", college: "rvce")
+    (officer, other) = (add_class(mail_rows), add_college("rvce"))
+    _ = upload(other, "._Resume.pdf", "p1@c.in", college: "rvce")
     senders: List<Str> = ["p1@c.in", "p1@c.in", "priya@g.com", "priya@g.com", "home@g.com"]
-    paths = List.filled_by(5, at => file_path(send(officer, "._Resume.pdf", senders[at], "{at}")))
+    paths = List.filled_by(5, at => file_path(upload(officer, "._Resume.pdf", senders[at], "{at}")))
     expect officer.get("/colleges/nitt/students").int_at("students.0.waiting") == 4
     expect waiting_of(officer, "21CS003") == 0
 
@@ -805,21 +787,23 @@ test "a student's waiting files are those in review from any of their addresses"
     expect waiting_of(officer, "21CS001") == 1
 
     // The first file's student leaves, and home@g.com is now just one student's.
-    _ = put_mail_roster(officer, mail_rows.lines()[..3].join("\n"))
+    save_roster(officer, mail_rows.lines()[..3].join("\n"))
     kill()
     start([])
     expect waiting_of(officer, "21CS001") == 2 and waiting_of(officer, "21CS003") == 1
   })
 }
 
-// The roll number that a file is linked to, or why it's in review.
-fn place(file: Reply) -> Text {
-  file.text_at(if file.text_at("status") == "review" { "doubt" } else { "student.roll" })
+type StudentField = roll | name
+
+// The student that a file is linked to, or why it's in review.
+fn place(file: Reply, by: StudentField = :roll) -> Text {
+  file.text_at(if file.text_at("status") == "review" { "doubt" } else { "student.{by}" })
 }
 
 test "a file goes to its sender, and no recruiter's route shows an address" with scenarios {
   with_server(() => {
-    officer = add_mail_class()
+    officer = add_class(mail_rows)
     files: List<(Str, Str, Str, Int)> = [
       ("My Resume.pdf", "p2@c.in", "21CS002", 100),
       ("Priya.pdf", "p2@c.in", "21CS002", 140),
@@ -831,7 +815,7 @@ test "a file goes to its sender, and no recruiter's route shows an address" with
     ]
 
     for (filename, sender, roll, score) in files {
-      sent = send(officer, filename, sender)
+      sent = upload(officer, filename, sender)
       expect place(sent) == roll and sent.text_at("sender") == sender.lower_ascii()
       expect sent.text_at("candidates.0.roll") == roll
         and sent.int_at("candidates.0.score") == score
@@ -853,9 +837,9 @@ test "Deepak's resume doesn't replace Deepa K's, and his roll number or address 
     with scenarios {
   with_server(() => {
     officer = add_college("nitt")
-    _ = put_mail_roster(officer, "21CS001,Deepa K,dk@c.in,\n21CS002,Deepak Sharma,ds@c.in,")
-    expect place(upload(officer, "nitt", "Deepa K Resume.pdf")) == "21CS001"
-    held = upload(officer, "nitt", "Deepak Resume.pdf")
+    save_roster(officer, "21CS001,Deepa K,dk@c.in,\n21CS002,Deepak Sharma,ds@c.in,")
+    expect place(upload(officer, "Deepa K Resume.pdf")) == "21CS001"
+    held = upload(officer, "Deepak Resume.pdf")
     expect place(held) == "weak_match"
     expect held.text_at("candidates.0.roll") == "21CS002"
       and held.int_at("candidates.0.score") == 40
@@ -863,15 +847,12 @@ test "Deepak's resume doesn't replace Deepa K's, and his roll number or address 
       and held.int_at("candidates.1.score") == 25
     expect add_recruiter().get("/colleges/nitt/resumes/21CS001").body == "Deepa K Resume.pdf"
 
-    for file in [
-      upload(officer, "nitt", "21CS002 Deepak.pdf"),
-      send(officer, "Deepak.pdf", "ds@c.in"),
-    ] {
+    for file in [upload(officer, "21CS002 Deepak.pdf"), upload(officer, "Deepak.pdf", "ds@c.in")] {
       expect place(file) == "21CS002" and file.int_at("candidates.0.score") == 140
     }
 
-    expect place(upload(officer, "nitt", "21CS001 Deepak.pdf")) == "roll_contradicts_name"
-    expect place(send(officer, "Deepak CV.pdf", "dk@c.in")) == "sender_disagrees"
+    expect place(upload(officer, "21CS001 Deepak.pdf")) == "roll_contradicts_name"
+    expect place(upload(officer, "Deepak CV.pdf", "dk@c.in")) == "sender_disagrees"
   })
 }
 
@@ -880,8 +861,7 @@ test "a file waits once a classmate who has its words joins, unless an officer l
   with_server(() => {
     officer = add_college("nitt")
     put_names(officer, ["Deepa K"])
-    (first, second) =
-      (upload(officer, "nitt", "Deepak Resume.pdf"), upload(officer, "nitt", "Deepak CV.pdf"))
+    (first, second) = (upload(officer, "Deepak Resume.pdf"), upload(officer, "Deepak CV.pdf"))
     for file in [first, second] {
       expect place(file) == "21CS001" and file.int_at("candidates.0.score") == 65
     }
@@ -895,7 +875,7 @@ test "a file waits once a classmate who has its words joins, unless an officer l
 
 test "a file that doesn't agree with its sender waits, and counts against them" with scenarios {
   with_server(() => {
-    officer = add_mail_class()
+    officer = add_class(mail_rows)
     files: List<(Str, Str)> = [
       ("Rahul Kumar Singh.pdf", "sender_disagrees"),
       ("21CS001 Priya Nair.pdf", "sender_disagrees"),
@@ -907,7 +887,7 @@ test "a file that doesn't agree with its sender waits, and counts against them" 
       ("._Resume.pdf", "not_a_resume"),
     ]
 
-    sent = files.map(((filename, _)) => send(officer, filename, "p2@c.in"))
+    sent = files.map(((filename, _)) => upload(officer, filename, "p2@c.in"))
     for at, (_, doubt) in files { expect place(sent[at]) == doubt }
     missing = officer.get("/colleges/nitt/students?missing=true")
     expect missing.int_at("students.size") == 4
@@ -924,33 +904,33 @@ test "a file that doesn't agree with its sender waits, and counts against them" 
 
 test "the filename decides if the sender is no student of this college" with scenarios {
   with_server(() => {
-    (officer, other) = (add_mail_class(), add_college("rvce"))
-    expect place(send(officer, "Resume.pdf", "home@g.com")) == "no_match"
-    forwarded = send(officer, "Rahul Kumar Singh.pdf", "office@c.in")
+    (officer, other) = (add_class(mail_rows), add_college("rvce"))
+    expect place(upload(officer, "Resume.pdf", "home@g.com")) == "no_match"
+    forwarded = upload(officer, "Rahul Kumar Singh.pdf", "office@c.in")
     expect place(forwarded) == "21CS003" and forwarded.int_at("candidates.0.score") == 130
 
-    _ = put_roster(other, "rvce", "21CS002,Priya Nair")
-    expect place(send(other, "Resume.pdf", "p2@c.in", college: "rvce")) == "no_match"
+    save_roster(other, "21CS002,Priya Nair", "rvce")
+    expect place(upload(other, "Resume.pdf", "p2@c.in", college: "rvce")) == "no_match"
   })
 }
 
 test "a file that's sent again gains a sender once, and keeps its decision" with scenarios {
   with_server(() => {
-    officer = add_mail_class()
-    first = upload(officer, "nitt", "Resume.pdf")
+    officer = add_class(mail_rows)
+    first = upload(officer, "Resume.pdf")
     expect place(first) == "no_match"
     wait(24h)
     for sender in ["p2@c.in", "p1@c.in", ""] {
-      again = send(officer, "Resume.pdf", sender)
+      again = upload(officer, "Resume.pdf", sender)
       expect again.status() == 200 and file_path(again) == file_path(first)
       expect again.text_at("uploaded_at") == first.text_at("uploaded_at")
       expect again.text_at("sender") == "p2@c.in" and place(again) == "21CS002"
     }
 
-    _ = reject(officer, file_path(upload(officer, "nitt", "CV.pdf")))
-    expect send(officer, "CV.pdf", "p2@c.in").text_at("status") == "rejected"
-    _ = link(officer, file_path(upload(officer, "nitt", "My CV.pdf")), "21CS004")
-    expect place(send(officer, "My CV.pdf", "p2@c.in")) == "21CS004"
+    _ = reject(officer, file_path(upload(officer, "CV.pdf")))
+    expect upload(officer, "CV.pdf", "p2@c.in").text_at("status") == "rejected"
+    _ = link(officer, file_path(upload(officer, "My CV.pdf")), "21CS004")
+    expect place(upload(officer, "My CV.pdf", "p2@c.in")) == "21CS004"
 
     power_loss()
     start([])
@@ -964,27 +944,27 @@ fn renumbered_rows() -> Text { mail_rows.replace("21CS00", "R") }
 test "a sender is looked up again in each roster" with scenarios {
   with_server(() => {
     officer = add_college("nitt")
-    _ = put_roster(officer, "nitt", plain_rows)
-    path = file_path(send(officer, "Resume.pdf", "p2@c.in"))
+    save_roster(officer, plain_rows)
+    path = file_path(upload(officer, "Resume.pdf", "p2@c.in"))
     expect place(officer.get(path)) == "no_match"
-    expect put_mail_roster(officer, mail_rows).int_at("changed") == 4
+    expect put_roster(officer, mail_rows).int_at("changed") == 4
     expect place(officer.get(path)) == "21CS002"
 
     kill()
     start([])
-    _ = put_mail_roster(officer, renumbered_rows())
+    save_roster(officer, renumbered_rows())
     expect place(officer.get(path)) == "R2"
-    _ = put_roster(officer, "nitt", plain_rows)
+    save_roster(officer, plain_rows)
     expect place(officer.get(path)) == "no_match"
   })
 }
 
 test "an officer's link follows its student's address to a new roll number" with scenarios {
   with_server(() => {
-    (officer, recruiter) = (add_mail_class(), add_recruiter())
-    path = file_path(upload(officer, "nitt", "scan.pdf"))
+    (officer, recruiter) = (add_class(mail_rows), add_recruiter())
+    path = file_path(upload(officer, "scan.pdf"))
     decision = link(officer, path, "21CS002").json_at("decision")
-    _ = put_mail_roster(officer, renumbered_rows())
+    save_roster(officer, renumbered_rows())
     expect place(officer.get(path)) == "R2"
     kill()
     start([])
@@ -996,27 +976,27 @@ test "an officer's link follows its student's address to a new roll number" with
     swapped = mail_rows
       .replace("1,Priya Nair,p1", "2,Priya Nair,p1")
       .replace("2,Priya Nair,P2", "1,Priya Nair,P2")
-    _ = put_mail_roster(officer, swapped)
+    save_roster(officer, swapped)
     expect place(officer.get(path)) == "21CS001"
     expect officer.get("/colleges/nitt/students?missing=true").text_at("students.0.roll")
       == "21CS002"
-    _ = put_mail_roster(officer, mail_rows)
+    save_roster(officer, mail_rows)
     expect place(officer.get(path)) == "21CS002"
   })
 }
 
 test "an officer's link waits while its addresses are split, or are a stranger's" with scenarios {
   with_server(() => {
-    officer = add_mail_class()
-    path = file_path(upload(officer, "nitt", "scan.pdf"))
+    officer = add_class(mail_rows)
+    path = file_path(upload(officer, "scan.pdf"))
     _ = link(officer, path, "21CS001")
     split = mail_rows.replace(",priya@g.com", ",").replace(",NA", ",priya@g.com")
     for rows in [split, mail_rows.replace("21CS001,Priya Nair", "21CS009,Priya Menon")] {
-      _ = put_mail_roster(officer, rows)
+      save_roster(officer, rows)
       expect place(officer.get(path)) == "student_gone"
     }
 
-    _ = put_roster(officer, "nitt", plain_rows)
+    save_roster(officer, plain_rows)
     expect place(officer.get(path)) == "21CS001"
   })
 }
@@ -1027,18 +1007,6 @@ const word_rows = """
   21CS003,Rahul Kumar,
   21CS004,Rahul Kumar Singh,
   """
-
-fn put_word_roster(officer: TestClient, college: Str = "nitt") {
-  text = "Roll No,Name,Email ID\n{word_rows}"
-  expect officer.put("/colleges/{college}/roster", text, :text).status() == 200
-}
-
-// Adds a college, with `word_rows`, and returns its officer.
-fn add_word_class(college: Str = "nitt") -> TestClient {
-  officer = add_college(college)
-  put_word_roster(officer, college)
-  officer
-}
 
 const words_path = "/colleges/nitt/ignored-words"
 const sent_words: List<Text> = ["NITT", "Infosys", "scan", "nitt", "Software"]
@@ -1056,12 +1024,12 @@ fn save_list(officer: TestClient) {
 
 test "a list links the files that its words held, until it's cleared" with scenarios {
   with_server(() => {
-    (officer, recruiter) = (add_word_class(), add_recruiter())
+    (officer, recruiter) = (add_class(word_rows), add_recruiter())
     expect officer.get(words_path).body == no_words
     held = [
-      upload(officer, "nitt", "21CS001 Priya Infosys.pdf"),
-      send(officer, "Priya NITT.pdf", "p1@c.in"),
-      send(officer, "scan.pdf", "p1@c.in"),
+      upload(officer, "21CS001 Priya Infosys.pdf"),
+      upload(officer, "Priya NITT.pdf", "p1@c.in"),
+      upload(officer, "scan.pdf", "p1@c.in"),
     ]
 
     expect held.map(file => place(file))
@@ -1089,10 +1057,10 @@ test "a list links the files that its words held, until it's cleared" with scena
 
 test "a later upload has the listed words set aside, and no others" with scenarios {
   with_server(() => {
-    officer = add_word_class()
+    officer = add_class(word_rows)
     save_list(officer)
     for (filename, score) in [("PriyaMenonNITT.pdf", 90), ("21CS002-INFOSYS-v2.pdf", 100)] {
-      file = upload(officer, "nitt", filename)
+      file = upload(officer, filename)
       expect place(file) == "21CS002" and file.int_at("candidates.0.score") == score
     }
 
@@ -1102,15 +1070,15 @@ test "a later upload has the listed words set aside, and no others" with scenari
       ("Priya NITT.pdf", "weak_match"),
       ("Infosys.pdf", "no_match"),
     ] {
-      expect place(upload(officer, "nitt", filename)) == doubt
+      expect place(upload(officer, filename)) == doubt
     }
   })
 }
 
 test "a list undoes a link whose lead came from one of its words" with scenarios {
   with_server(() => {
-    officer = add_word_class()
-    before = upload(officer, "nitt", "Rahul Kumar Software.pdf")
+    officer = add_class(word_rows)
+    before = upload(officer, "Rahul Kumar Software.pdf")
     expect place(before) == "21CS003"
     expect before.int_at("candidates.0.score") == 70 and before.int_at("candidates.1.score") == 40
 
@@ -1118,22 +1086,21 @@ test "a list undoes a link whose lead came from one of its words" with scenarios
     after = officer.get(file_path(before))
     expect place(after) == "too_close"
     expect after.int_at("candidates.0.score") == 90 and after.int_at("candidates.1.score") == 80
-    expect after.json_at("candidates")
-      == upload(officer, "nitt", "Rahul Kumar.pdf").json_at("candidates")
+    expect after.json_at("candidates") == upload(officer, "Rahul Kumar.pdf").json_at("candidates")
   })
 }
 
 test "a list survives a restart, and a later roster uses it" with scenarios {
   has_roster = each(true, false)
   with_server(() => {
-    officer = if has_roster { add_word_class() } else { add_college("nitt") }
+    officer = if has_roster { add_class(word_rows) } else { add_college("nitt") }
     save_list(officer)
-    file = upload(officer, "nitt", "21CS002 Infosys.pdf")
+    file = upload(officer, "21CS002 Infosys.pdf")
     expect place(file) == if has_roster { "21CS002" } else { "no_match" }
 
     power_loss()
     start([])
-    put_word_roster(officer)
+    save_roster(officer, word_rows)
     expect place(officer.get(file_path(file))) == "21CS002"
     expect officer.get(words_path).body == shown_words
   })
@@ -1141,9 +1108,9 @@ test "a list survives a restart, and a later roster uses it" with scenarios {
 
 test "a list leaves an officer's decisions alone" with scenarios {
   with_server(() => {
-    officer = add_word_class()
-    rejected = file_path(upload(officer, "nitt", "21CS002 Infosys.pdf"))
-    linked = file_path(upload(officer, "nitt", "21CS001 NITT.pdf"))
+    officer = add_class(word_rows)
+    rejected = file_path(upload(officer, "21CS002 Infosys.pdf"))
+    linked = file_path(upload(officer, "21CS001 NITT.pdf"))
     _ = reject(officer, rejected)
     _ = link(officer, linked, "21CS003")
     save_list(officer)
@@ -1160,10 +1127,10 @@ test "a list leaves an officer's link where the last roster put it" with scenari
   )
 
   with_server(() => {
-    officer = add_word_class()
-    path = file_path(upload(officer, "nitt", "scan.pdf"))
+    officer = add_class(word_rows)
+    path = file_path(upload(officer, "scan.pdf"))
     _ = link(officer, path, "21CS001")
-    _ = put_mail_roster(officer, rows)
+    save_roster(officer, rows)
     expect place(officer.get(path)) == expected
     save_list(officer)
     expect place(officer.get(path)) == expected
@@ -1177,7 +1144,7 @@ fn long_words(count: Size) -> List<Text> {
 
 test "a bad list is refused, and changes nothing" with scenarios {
   with_server(() => {
-    officer = add_word_class()
+    officer = add_class(word_rows)
     save_list(officer)
     bad_words: List<Text> = ["a", "Tata Steel", "3M", "", "a".repeat(41)]
     bad_bodies: List<Str> = [`{}`, `{"words":null}`, `{"words":"nitt"}`, `{"words":[3]}`, `[`]
@@ -1195,12 +1162,12 @@ test "a bad list is refused, and changes nothing" with scenarios {
 
 test "a list is its own college's, and only its officers see or change it" with scenarios {
   with_server(() => {
-    (officer, other) = (add_word_class(), add_word_class("rvce"))
-    earlier = upload(other, "rvce", "21CS001 Infosys.pdf")
+    (officer, other) = (add_class(word_rows), add_class(word_rows, "rvce"))
+    earlier = upload(other, "21CS001 Infosys.pdf", college: "rvce")
     save_list(officer)
     expect other.get("/colleges/rvce/ignored-words").body == no_words
     expect other.get("/colleges/rvce/files/{earlier.text_at("id")}").body == earlier.body
-    expect place(upload(other, "rvce", "21CS002 Infosys.pdf")) == "roll_contradicts_name"
+    expect place(upload(other, "21CS002 Infosys.pdf", college: "rvce")) == "roll_contradicts_name"
 
     for (outsider, status) in [
       (other, 404),
@@ -1221,15 +1188,15 @@ test "a list, a roster and a file that are sent at once all count" with scenario
   set_time_limit(120s)
   list_task = each(0, 1)  // so that each of the two has to start over for the other
   with_server(() => {
-    officer = add_word_class()
-    earlier = upload(officer, "nitt", "R2 Infosys.pdf")
+    officer = add_class(word_rows)
+    earlier = upload(officer, "R2 Infosys.pdf")
     replies = simulate(only: [], () => tasks.map_index(3, task => {
       // One that starts over mustn't be taken for a repeat of itself.
       client = officer.with_header("idempotency-key", "request-number-{task}")
       match task {
-        2 => upload(client, "nitt", "R2 NITT.pdf")
+        2 => upload(client, "R2 NITT.pdf")
         _ if task == list_task => put_words(client, sent_words)
-        else => put_roster(client, "nitt", "R2,Priya Menon")
+        else => put_roster(client, "R2,Priya Menon")
       }
     }))
 
@@ -1242,8 +1209,8 @@ test "a list, a roster and a file that are sent at once all count" with scenario
 test "whatever fails, an acknowledged list is kept, and is all or nothing" with scenarios {
   set_time_limit(120s)
   with_server(() => {
-    officer = add_word_class()
-    path = file_path(upload(officer, "nitt", "21CS002 Infosys.pdf"))
+    officer = add_class(word_rows)
+    path = file_path(upload(officer, "21CS002 Infosys.pdf"))
     saved = simulate(() => put_words(officer, sent_words))
     is_kept = officer.get(words_path).body == shown_words
     if saved.end is :status(200) { expect is_kept }
@@ -1253,14 +1220,14 @@ test "whatever fails, an acknowledged list is kept, and is all or nothing" with 
 
 test "a sender isn't lost to a roster update that's under way" with scenarios {
   with_server(() => {
-    officer = add_mail_class()
-    path = file_path(upload(officer, "nitt", "Resume.pdf"))
-    _ = simulate(only: [], () => tasks.map_index(2, task => match task {
-      0 => put_mail_roster(officer, renumbered_rows())
-      else => send(officer, "Resume.pdf", "p2@c.in")
+    officer = add_class(mail_rows)
+    path = file_path(upload(officer, "Resume.pdf"))
+    replies = simulate(only: [], () => tasks.map_index(2, task => match task {
+      0 => put_roster(officer, renumbered_rows())
+      else => upload(officer, "Resume.pdf", "p2@c.in")
     }))
 
-    expect place(officer.get(path)) == "R2"
+    expect replies[0].status() == 200 and place(officer.get(path)) == "R2"
   })
 }
 
@@ -1269,10 +1236,10 @@ test "a sender isn't lost to a roster update that's under way" with scenarios {
 test "an upload and a decision aren't lost to a roster update that's under way" with scenarios {
   with_server(() => {
     officer = add_class()
-    earlier = file_path(upload(officer, "nitt", "Priya.pdf"))
+    earlier = file_path(upload(officer, "Priya.pdf"))
     replies = simulate(only: [], () => tasks.map_index(3, task => match task {
-      0 => put_roster(officer, "nitt", "21CS003,Priya Menon\n21CS004,Rahul Sharma\n21CS005,Priya")
-      1 => upload(officer, "nitt", "Rahul Sharma.pdf")
+      0 => put_roster(officer, "21CS003,Priya Menon\n21CS004,Rahul Sharma\n21CS005,Priya")
+      1 => upload(officer, "Rahul Sharma.pdf")
       else => link(officer, earlier, "21CS003")
     }))
 
@@ -1287,16 +1254,15 @@ test "of two rosters that are sent at once, the later is compared with the earli
     officer = add_college("nitt")
     path = link_scan(officer, ["Arjun Kumar"])
     rosters: List<Str> = ["21CS001,Arjun Kumar\n21CS002,Arun Kumar", "21CS001,Arun Kumar"]
-    statuses = simulate(
-      only: [],
-      () => tasks.map_index(2, at => put_roster(officer, "nitt", rosters[at]).status()),
-    )
+    statuses =
+      simulate(only: [], () => tasks.map_index(2, at => put_roster(officer, rosters[at]).status()))
     has_closed_up = officer.get("/colleges/nitt/students").int_at("students.size") == 1
     expect statuses == [200, 200] or statuses == if has_closed_up { [409, 200] } else { [200, 409] }
 
     // If the roster with both was never saved, Arun Kumar is just a correction.
     closed_up = if statuses[0] == 409 { "Arun Kumar" } else { "student_gone" }
-    expect standing(officer.get(path)) == if has_closed_up { closed_up } else { "Arjun Kumar" }
+    expect place(officer.get(path), by: :name)
+      == if has_closed_up { closed_up } else { "Arjun Kumar" }
   })
 }
 
@@ -1310,9 +1276,8 @@ test "a roster that's overtaken by a later one is refused" with scenarios {
       wait([0ms, 100ms, 110ms][task])
       match task {
         0 => put_words(officer, sent_words)
-        1 => put_roster(officer, "nitt", "1,Om")
-        else =>
-          put_roster(officer, "nitt", if is_same_as_stored { class_rows } else { "2,Rahul Sharma" })
+        1 => put_roster(officer, "1,Om")
+        else => put_roster(officer, if is_same_as_stored { class_rows } else { "2,Rahul Sharma" })
       }
     })
 
@@ -1329,7 +1294,7 @@ test "of rosters or lists that are under way together, the last good one stays" 
     with scenarios {
   set_time_limit(120s)
   with_server(() => {
-    officers = Campus.all.map(campus => add_word_class(campus.name))
+    officers = Campus.all.map(campus => add_class(word_rows, campus.name))
     marks = long_words(sent.size)
     set_disk_fault(:slow(1s), optional: true)
     replies = tasks.map_index(sent.size, at => {
@@ -1339,7 +1304,7 @@ test "of rosters or lists that are under way together, the last good one stays" 
       if is_list {
         put_words(officer, [mark], campus.name)
       } else {
-        put_roster(officer, campus.name, "1,{mark}")
+        put_roster(officer, "1,{mark}", campus.name)
       }
     })
 
@@ -1363,8 +1328,7 @@ test "of rosters or lists that are under way together, the last good one stays" 
 test "when two officers send the same file at once, it's kept once" with scenarios {
   with_server(() => {
     officer = add_class()
-    statuses =
-      simulate(only: [], () => tasks.map_index(2, _ => upload(officer, "nitt", "cv.pdf").status()))
+    statuses = simulate(only: [], () => tasks.map_index(2, _ => upload(officer, "cv.pdf").status()))
     expect statuses.sorted() == [200, 201]
     expect officer.get("/colleges/nitt/files").int_at("files.size") == 1
   })
@@ -1377,12 +1341,12 @@ test "whatever fails, an acknowledged file is kept, and a retry doesn't add it t
   set_time_limit(120s)
   with_server(() => {
     officer = add_class()
-    sent = simulate(() => upload(officer, "nitt", "Priya Nair.pdf"))
+    sent = simulate(() => upload(officer, "Priya Nair.pdf"))
     if sent.end is :status(201) {
       expect officer.get("/colleges/nitt/resumes/21CS002").status() == 200
     }
 
-    _ = upload(officer, "nitt", "Priya Nair.pdf")
+    _ = upload(officer, "Priya Nair.pdf")
     expect officer.get("/colleges/nitt/students/21CS002").int_at("revisions.size") == 1
     expect officer.get("/colleges/nitt/resumes/21CS002").body == "Priya Nair.pdf"
   })
@@ -1393,11 +1357,11 @@ test "whatever fails, an acknowledged decision is kept, and a roster is all or n
   set_time_limit(120s)
   with_server(() => {
     officer = add_class()
-    priya = file_path(upload(officer, "nitt", "Priya.pdf"))
-    rahul = file_path(upload(officer, "nitt", "R Sharma.pdf"))
+    priya = file_path(upload(officer, "Priya.pdf"))
+    rahul = file_path(upload(officer, "R Sharma.pdf"))
     renumbered = class_rows.replace("21CS001", "21CS009")
     (decided, updated) =
-      simulate(() => (link(officer, priya, "21CS003"), put_roster(officer, "nitt", renumbered)))
+      simulate(() => (link(officer, priya, "21CS003"), put_roster(officer, renumbered)))
 
     if decided.end is :status(200) {
       expect officer.get(priya).text_at("student.roll") == "21CS003"
@@ -1548,7 +1512,7 @@ fn ModelCollege.upload(
   day: Int,
   content: Str,
 ) {
-  sent = send(officer, paper.filename(), address_of(paper.sender), content, code)
+  sent = upload(officer, paper.filename(), address_of(paper.sender), content, code)
   @files.push(ModelFile { id: sent.text_at("id"), content, paper, day })
 }
 
@@ -1576,7 +1540,7 @@ fn ModelCollege.edit_file(edit self, code: Str, officer: TestClient, at: Int, ch
     }
     :send_again(sender) => {
       edit file = @files[at]
-      again = send(officer, file.paper.filename(), address_of(sender), file.content, code)
+      again = upload(officer, file.paper.filename(), address_of(sender), file.content, code)
       expect again.status() == 200
       if file.paper.sender is none { file.paper.sender = sender }
     }
@@ -1644,10 +1608,10 @@ test "the server agrees with a plain model of two colleges" (steps: Steps) with 
 fn set_up_customer(name: Str) -> Customer {
   (officer, admin) = (add_college(name), log_in("boss"))
   spare_id = add_account(admin, "{name}_spare", "officer", name).text_at("id")
-  _ = put_roster(officer, name, "21CS001,{name} Sharma\n21CS002,{name} Nair")
+  save_roster(officer, "21CS001,{name} Sharma\n21CS002,{name} Nair", name)
   _ = put_words(officer, sent_words, name)
-  _ = upload(officer, name, "21CS001 {name}.pdf")
-  doubtful = upload(officer, name, "{name}.pdf").text_at("id")
+  _ = upload(officer, "21CS001 {name}.pdf", college: name)
+  doubtful = upload(officer, "{name}.pdf", college: name).text_at("id")
   _ = link(officer, "/colleges/{name}/files/{doubtful}", "21CS002")
   Customer {
     people: [officer],
@@ -1678,18 +1642,18 @@ test "an officer can't tell what another college has" with scenarios {
   set_time_limit(5m)
   two_worlds.run(with_server, except: ["DELETE /accounts/:id"], scene: worlds => {
     (officer, outsider) = (add_class(), add_college("rvce"))
-    held = file_path(upload(officer, "nitt", "Priya.pdf"))
-    _ = put_roster(outsider, "rvce", class_rows)
+    held = file_path(upload(officer, "Priya.pdf"))
+    save_roster(outsider, class_rows, "rvce")
     _ = worlds.secretly(owner: officer, outsiders: [outsider, anonymous()], () => {
-      _ = put_roster(officer, "nitt", "{class_rows}\n21CS004,Rahul Sharma")
+      save_roster(officer, "{class_rows}\n21CS004,Rahul Sharma")
       _ = link(officer, held, "21CS002")
       save_list(officer)
-      upload(officer, "nitt", "Rahul Sharma.pdf")
+      upload(officer, "Rahul Sharma.pdf")
     })
 
     // It has the same name and content as the other college's.
-    _ = upload(outsider, "rvce", "Rahul Sharma.pdf")
-    _ = upload(outsider, "rvce", "21CS002 Infosys.pdf")
+    _ = upload(outsider, "Rahul Sharma.pdf", college: "rvce")
+    _ = upload(outsider, "21CS002 Infosys.pdf", college: "rvce")
   })
 }
 
@@ -1697,12 +1661,12 @@ test "a recruiter can't tell what anyone's address is, or which words are listed
   set_time_limit(5m)
   two_worlds.run(with_server, except: ["DELETE /accounts/:id"], scene: worlds => {
     (officer, recruiter) = (add_college("nitt"), add_recruiter())
-    _ = put_roster(officer, "nitt", plain_rows)
-    _ = upload(officer, "nitt", "21CS002.pdf")
+    save_roster(officer, plain_rows)
+    _ = upload(officer, "21CS002.pdf")
     _ = worlds.secretly(owner: officer, outsiders: [recruiter], () => {
-      _ = put_mail_roster(officer, mail_rows)
+      save_roster(officer, mail_rows)
       save_list(officer)
-      send(officer, "21CS002.pdf", "p2@c.in")
+      upload(officer, "21CS002.pdf", "p2@c.in")
     })
 
     worlds.also_get(["/colleges/nitt/resumes?limit=1", "/colleges/nitt/resumes/21CS002"])
@@ -1713,11 +1677,11 @@ test "a recruiter can't tell that there's a doubtful, rejected or older file" wi
   set_time_limit(5m)
   two_worlds.run(with_server, except: ["DELETE /accounts/:id"], scene: worlds => {
     (officer, recruiter) = (add_class(), add_recruiter())
-    _ = upload(officer, "nitt", "Rahul Sharma v2.pdf")
+    _ = upload(officer, "Rahul Sharma v2.pdf")
     _ = worlds.secretly(owner: officer, outsiders: [recruiter], () => {
-      _ = upload(officer, "nitt", "Rahul Sharma v1.pdf")
-      _ = reject(officer, file_path(upload(officer, "nitt", "Priya Nair.pdf")))
-      upload(officer, "nitt", "21CS001 Priya Nair final.pdf")
+      _ = upload(officer, "Rahul Sharma v1.pdf")
+      _ = reject(officer, file_path(upload(officer, "Priya Nair.pdf")))
+      upload(officer, "21CS001 Priya Nair final.pdf")
     })
 
     worlds.also_get(["/colleges/nitt/resumes?limit=1", "/colleges/nitt/resumes/21CS002"])
