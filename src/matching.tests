@@ -99,12 +99,16 @@ test "a joined name that can be divided in two ways goes to review" {
   expect outcome("saikrishna rao.pdf", other) == "3"
 }
 
-fn enrolled(names: [Str]) -> List<Student> {
-  List.filled_by(names.size, at => Student { roll: "21CS00{at + 1}", name: names[at] })
+// Numbers the students from 21CS001, in this order.
+fn enrolled(names: [Text]) -> List<Student> {
+  List.filled_by(names.size, at => Student { roll: "21CS{(at + 1).zero_pad(3)}", name: names[at] })
 }
 
+// Drawn words, as they'd be written.
+fn spaced<T: Shown>(parts: [T]) -> Text { parts.map(part => "{part}").join(" ") }
+
 // The outcome, and each student's score, with these students numbered from 21CS001.
-fn scored(filename: Str, names: [Str]) -> Text {
+fn scored(filename: Str, names: [Text]) -> Text {
   roster = Roster(enrolled(names))
   scores = score_everyone(clues.read(filename, roster), roster).map(fit => "{fit.score}")
   "{outcome(filename, roster)} {scores.join(" ")}"
@@ -144,7 +148,7 @@ test "each kind of evidence is worth its points" {
 }
 
 test "Md and Mohd are forms of Mohammed" {
-  khans: List<Str> = ["Farhan Khan", "Mohammed Farhan Khan"]
+  khans: List<Text> = ["Farhan Khan", "Mohammed Farhan Khan"]
   filename = each("Md Farhan Khan.pdf", "Mohd_Farhan_Khan.pdf", "Muhammad Farhan Khan.pdf")
   expect scored(filename, khans) == "21cs002 70 115"
   expect scored("Farhan Khan.pdf", khans) == "too_close 90 80"
@@ -210,7 +214,7 @@ test "two words that join into a part never score less than they do apart" (
   name = (joinings.map(it => it.name) + others.map(it => it.name)).join(" ")
   roster = Roster([Student { roll: "CS1", name }])
   scores = List.filled_by(1 << joinings.size, apart => {
-    var filename = also_written.map(it => it.name).join(" ")
+    var filename = spaced(also_written)
     for at, joining in joinings {
       (between, after) = if (apart >> at) & 1 == 1 { ("zoya", "") } else { ("", "zoya") }
       filename.add(" {joining.first} {between} {joining.second} {after}")
@@ -270,17 +274,8 @@ test "a roll number with a classmate's name always goes to review" {
 type NamePart = rahul | rahil | kumar | kumari | sharma | priya | riya | p | r | k
 type Name = List<NamePart> where 1 <= it.size <= 3
 
-fn spelled(name: [NamePart]) -> Text { name.map(part => "{part.name}").join(" ") }
-
-fn students_named(names: [Name]) -> List<Student> {
-  List.filled_by(names.size, at => Student {
-    roll: "21CS{at.zero_pad(3)}",
-    name: spelled(names[at]),
-  })
-}
-
 test "a student's own name and roll number never lead to a classmate" (names: List<Name>) {
-  students = students_named(names)
+  students = enrolled(names.map(it => spaced(it)))
   roster = Roster(students)
   for student in students {
     for filename in [student.name, student.name.replace(" ", ""), "{student.roll} {student.name}"] {
@@ -309,8 +304,6 @@ table Noise | text: Str {
   degree    | "B.Tech"
 }
 
-fn written(name: [PlainPart]) -> List<Text> { name.map(part => "{part.name}") }
-
 // The proofs begin at the words that were read from a filename, and this begins at the filename.
 test "a roll number is held if a part of the name is replaced, whatever is around them" (
   holder: PlainName,
@@ -320,13 +313,13 @@ test "a roll number is held if a part of the name is replaced, whatever is aroun
   gap: Gap,
   is_in_capitals: Bool,
 ) {
-  var items = written(named)
+  var items = named.map(part => "{part}")
   for (word, at) in noise { items.insert(Int(at) % (items.size + 1), word.text) }
   items.insert(Int(roll_at) % (items.size + 1), "21cs001")
   filename = items.join(gap.text) + ".pdf"
 
   // With no classmate to fit the name better, only the clash can hold the file.
-  roster = Roster([Student { roll: "21CS001", name: written(holder).join(" ") }])
+  roster = Roster([Student { roll: "21CS001", name: spaced(holder) }])
   has_extra = named.any(part => named.count(it => it == part) > holder.count(it => it == part))
   lacks_part = holder.any(part => holder.count(it => it == part) > named.count(it => it == part))
   expect outcome(if is_in_capitals { filename.upper_ascii() } else { filename }, roster)
@@ -334,8 +327,9 @@ test "a roll number is held if a part of the name is replaced, whatever is aroun
 }
 
 test "the roster's order doesn't matter" (names: List<Name>, name: Name, roll: u8?) {
-  students = students_named(names)
-  filename = spelled(name) + if roll is some(number) { " 21CS00{number % 10}" } else { "" }
+  students = enrolled(names.map(it => spaced(it)))
+  filename = spaced(name)
+    + if roll is some(number) { " 21CS{(Int(number) % 10 + 1).zero_pad(3)}" } else { "" }
   expect outcome(filename, Roster(students)) == outcome(filename, Roster(students.reversed()))
 }
 
@@ -417,10 +411,7 @@ test "the s of a possessive isn't a classmate's initial" {
 // A class that has a Priya for every initial, and one called Md.
 fn every_priya() -> Roster {
   others = "abcdefghijklmnopqrstuvwxyz".char_list().map(letter => "{letter}") + ["Md", "D'Souza"]
-  Roster(List.filled_by(others.size, at => Student {
-    roll: "21CS{at.zero_pad(3)}",
-    name: "Priya {others[at]}",
-  }))
+  Roster(enrolled(others.map(other => "Priya {other}")))
 }
 
 // Any stray letter or word in a filename changes these.
@@ -669,10 +660,10 @@ test "a file is linked just when its lead doesn't come from a guess" (
   strays: Strays,
   has_number: Bool,
 ) {
-  names = classmates.map(((parts, _)) => parts.map(part => "{part.name}").join(" "))
+  names = classmates.map(((parts, _)) => spaced(parts))
   roster = Roster(List.filled_by(classmates.size, at => Student {
     roll: "{at + 1}",
-    name: "{names[at]} {classmates[at].1.map(initial => "{initial.name}").join(" ")}",
+    name: "{names[at]} {spaced(classmates[at].1)}",
   }))
 
   for sender, name in names {
@@ -702,9 +693,7 @@ test "a file is linked just when its lead doesn't come from a guess" (
   }
 }
 
-fn with_strays(name: Str, strays: [Stray]) -> Text {
-  "{name} {strays.map(stray => "{stray.name}").join(" ")}"
-}
+fn with_strays(name: Str, strays: [Stray]) -> Text { "{name} {spaced(strays)}" }
 
 test "students who share a name aren't told apart by stray words or a small number" (
   shared: LongParts,
@@ -712,7 +701,7 @@ test "students who share a name aren't told apart by stray words or a small numb
   others_initials: Initials,
   strays: Strays,
 ) {
-  name = shared.map(part => "{part.name}").join(" ")
+  name = spaced(shared)
   (own, other) = (initials.map(it => " {it.name}"), others_initials.map(it => " {it.name}"))
   roster = Roster([
     Student { roll: "7", name: "{name}{own.join("")} S" },
@@ -870,9 +859,9 @@ test "a sender links no other paper, and no file with the end of a classmate's r
 
 table Extra | text: Str {
   nothing   | ""
-  first     | "21CS000"
-  second    | "21CS001"
-  ending    | "001"
+  first     | "21CS001"
+  second    | "21CS002"
+  ending    | "002"
   stranger  | "22CS777"
   company   | "Infosys"
   photo     | "photo"
@@ -906,8 +895,8 @@ test "a sender counts as README.md's four steps say" (
   extras: [Extra; 2],
   is_side_file: Bool,
 ) {
-  roster = with_addresses(students_named(names))
-  for written in names.map(name => spelled(name)) + [spelled(others)] {
+  roster = with_addresses(enrolled(names.map(it => spaced(it))))
+  for written in names.map(name => spaced(name)) + [spaced(others)] {
     stem = "{if is_side_file { "._" } else { "" }}{written} {extras[0].text} {extras[1].text}"
     alone = outcome("{stem}.pdf", roster)
     expect outcome("{stem}.pdf", roster, "office@c") == alone
@@ -1019,7 +1008,7 @@ test "a listed word still counts in a roll number, and as the mark of a revision
 }
 
 test "a listed word that may be a classmate's name still contradicts" {
-  names: List<Str> = [
+  names: List<Text> = [
     "Priya Nair", "Amritha Nair", "Md Khan", "Salim Khan", "Sai Krishna Nair", "Priya RV",
   ]
   roster =
@@ -1126,8 +1115,6 @@ type Syllables =
 type WholeName = List<Syllables> where 1 <= it.size <= 3
 type WholeNames = List<WholeName> where 2 <= it.size <= 5
 
-fn WholeName.spaced(self) -> Text { @map(part => "{part.name}").join(" ") }
-
 // Each bit of `cuts` says whether a letter begins a word.
 fn divided(name: Str, cuts: u32, gap: Str) -> Text {
   letters = name.replace(" ", "")
@@ -1169,8 +1156,8 @@ test "however a whole name is divided, it's matched as README.md says, and to no
   cuts: u32,
   gap: Gap?,
 ) {
-  names = class.map(name => name.spaced())
-  roster = Roster(enrolled(names.map(name => name[..])))
+  names = class.map(name => spaced(name))
+  roster = Roster(enrolled(names))
   for name in names {
     owners = roster.entries.filter(it => it.student.name.replace(" ", "") == name.replace(" ", ""))
     divided_name = divided(name, cuts, gap?.text else "")
@@ -1234,14 +1221,14 @@ table Title | text: Str {
 type TitledNames = List<(Title, WholeName)> where 1 <= it.size <= 4
 
 fn with_title(title: Title, name: WholeName) -> Text {
-  spaced = name.spaced()
-  "{title.text}{spaced[..1].upper_ascii()}{spaced[1..]}"
+  text = spaced(name)
+  "{title.text}{text[..1].upper_ascii()}{text[1..]}"
 }
 
 fn titled_students(class: TitledNames, keeps_titles: Bool) -> List<Student> {
   names =
     class.map(((title, name)) => with_title(if keeps_titles { title } else { :untitled }, name))
-  enrolled(names.map(name => name[..]))
+  enrolled(names)
 }
 
 test "a roster with titles gets the answers that it would without them" (
