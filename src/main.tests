@@ -1,30 +1,30 @@
-// These tests run the real server on a simulated network, disk and clock.
+// What the scenes in src/scenes share. They run the real server on a simulated network, disk and
+// clock.
 import json
 import tasks
-import server/access_test { Customer }
-import server/request_search
 import server/scenarios {
   Reply, TestClient, anonymous, as_user, kill, power_loss, set_disk_fault, start, wait,
 }
-import server/two_worlds
 
 const admin_settings: List<Text> = ["ADMIN_NAME=boss", "ADMIN_PASSWORD=boss password"]
 
-fn with_server(scene: fn()) { scenarios.run(main, settings: admin_settings, scene) }
+pub fn with_server(scene: fn()) { scenarios.run(main, settings: admin_settings, scene) }
 
-fn log_in(name: Str) -> TestClient {
+// Accounts and colleges.
+
+pub fn log_in(name: Str) -> TestClient {
   as_user(name)
     .with_login(anonymous().post("/login", "name={name}&password={name}+password", :form))
 }
 
-fn add_account(admin: TestClient, name: Str, role: Str, college: Str? = none) -> Reply {
+pub fn add_account(admin: TestClient, name: Str, role: Str, college: Str? = none) -> Reply {
   var body = json.object().put("name", name).put("password", "{name} password").put("role", role)
   if college is some(code) { body = body.put("college", code) }
   admin.post("/accounts", body.finish())
 }
 
 // Adds a college, and returns its officer.
-fn add_college(code: Str) -> TestClient {
+pub fn add_college(code: Str) -> TestClient {
   admin = log_in("boss")
   college = json.object().put("code", code).put("name", "{code} college").finish()
   expect admin.post("/colleges", college).status() == 201
@@ -32,82 +32,132 @@ fn add_college(code: Str) -> TestClient {
   log_in("{code}_officer")
 }
 
-fn add_recruiter() -> TestClient {
+pub fn add_recruiter() -> TestClient {
   expect add_account(log_in("boss"), "rita", "recruiter").status() == 201
   log_in("rita")
 }
 
-test "the admin adds a college once, and it survives a crash" with scenarios {
-  with_server(() => {
-    (admin, college) = (log_in("boss"), `{"code":"nitt","name":"NIT Trichy"}`)
-    expect anonymous().post("/colleges", college).status() == 401
-    expect admin.post("/colleges", `{"code":"a/b","name":"NIT Trichy"}`).status() == 400
-    expect admin.post("/colleges", college).status() == 201
+type Campus = nitt | rvce
 
-    kill()
-    start([])
-    expect admin.post("/colleges", college).status() == 409
-  })
-}
+// Rosters.
 
-test "an officer is shown their own college, and a recruiter is shown all" with scenarios {
-  with_server(() => {
-    (officer, _) = (add_college("nitt"), add_college("rvce"))
-    expect officer.get("/colleges").json_at("colleges") == `[{"code":"nitt","name":"nitt college"}]`
-    expect add_recruiter().get("/colleges").int_at("colleges.size") == 2
-  })
-}
+pub const class_rows = "21CS001,Rahul Sharma\n21CS002,Priya Nair\n21CS003,Priya Menon"
 
-test "only the admin makes accounts, and an officer's needs a college" with scenarios {
-  with_server(() => {
-    for other in [add_college("nitt"), add_recruiter()] {
-      expect add_account(other, "eve", "recruiter").status() == 403
-      expect other.get("/accounts").status() == 403
-    }
+pub const mail_rows = """
+  21CS001,Priya Nair,p1@c.in,priya@g.com
+  21CS002,Priya Nair,P2@C.in,NA
+  21CS003,Rahul Kumar Singh,rks@c.in,home@g.com
+  21CS004,Rahul Kumar,rk@c.in,home@g.com
+  """
 
-    admin = log_in("boss")
-    expect add_account(admin, "eve", "officer").status() == 400
-    expect add_account(admin, "eve", "officer", "nowhere").status() == 400
-    expect add_account(admin, "eve", "recruiter", "nitt").status() == 400
-    expect add_account(admin, "rita", "recruiter").status() == 409
-    expect admin.get("/accounts").int_at("accounts.size") == 2
-  })
-}
+// The same students, with no addresses.
+pub const plain_rows = """
+  21CS001,Priya Nair
+  21CS002,Priya Nair
+  21CS003,Rahul Kumar Singh
+  21CS004,Rahul Kumar
+  """
 
-test "a new password ends the old sessions, and so does removal" with scenarios {
-  with_server(() => {
-    (before, admin) = (add_recruiter(), log_in("boss"))
-    changed =
-      before.post("/password", `{"old_password":"rita password","new_password":"rita's own"}`)
-    after = as_user("rita").with_login(changed)
-    expect before.get("/colleges").status() == 401 and after.get("/colleges").status() == 200
+// The same students and addresses, with the roll numbers R1 to R4.
+fn renumbered_rows() -> Text { mail_rows.replace("21CS00", "R") }
 
-    id = admin.get("/accounts").text_at("accounts.0.id")
-    expect admin.delete("/accounts/{id}").status() == 204
-    expect after.get("/colleges").status() == 401
-    expect admin.delete("/accounts/{id}").status() == 404
-  })
-}
-
-test "logging out ends the session" with scenarios {
-  with_server(() => {
-    recruiter = add_recruiter()
-    expect recruiter.post("/logout", "").status() == 204
-    expect recruiter.get("/colleges").status() == 401
-  })
-}
+const word_rows = """
+  21CS001,Priya Nair,p1@c.in
+  21CS002,Priya Menon,
+  21CS003,Rahul Kumar,
+  21CS004,Rahul Kumar Singh,
+  """
 
 const headings: List<Text> = ["Roll No", "Name", "Email ID", "Personal E-mail"]
 
 // Each row has a roll number, a name and up to two cells for addresses.
-fn put_roster(officer: TestClient, rows: Str, college: Str = "nitt") -> Reply {
+pub fn put_roster(officer: TestClient, rows: Str, college: Str = "nitt") -> Reply {
   heading = headings[..rows.lines()[0].split(',').count()].join(",")
   officer.put("/colleges/{college}/roster", "{heading}\n{rows}", :text)
 }
 
-fn save_roster(officer: TestClient, rows: Str, college: Str = "nitt") {
+pub fn save_roster(officer: TestClient, rows: Str, college: Str = "nitt") {
   expect put_roster(officer, rows, college).status() == 200
 }
+
+// Adds a college with this roster, and returns its officer.
+pub fn add_class(rows: Str = class_rows, college: Str = "nitt") -> TestClient {
+  officer = add_college(college)
+  save_roster(officer, rows, college)
+  officer
+}
+
+// Numbers the students from 21CS001, in this order.
+fn put_names(officer: TestClient, names: [Str]) {
+  rows = List.filled_by(names.size, at => "21CS{(at + 1).zero_pad(3)},{names[at]}")
+  save_roster(officer, rows.join("\n"))
+}
+
+// Files and decisions.
+
+// Unless it's given, a file's content is its name.
+pub fn upload(
+  officer: TestClient,
+  filename: Str,
+  sender: Str? = none,
+  content: Str? = none,
+  college: Str = "nitt",
+) -> Reply {
+  var query = "name={filename.percent_encode()}"
+  if sender is some(text) { query.add("&sender={text.percent_encode()}") }
+  officer.call_with_bytes("POST", "/colleges/{college}/files?{query}", content else filename)
+}
+
+pub fn file_path(reply: Reply) -> Text { "/colleges/nitt/files/{reply.text_at("id")}" }
+
+pub type StudentField = roll | name
+
+// The student that a file is linked to, or why it's in review.
+fn place(file: Reply, by: StudentField = :roll) -> Text {
+  file.text_at(if file.text_at("status") == "review" { "doubt" } else { "student.{by}" })
+}
+
+fn waiting_of(officer: TestClient, roll: Str) -> Int {
+  officer.get("/colleges/nitt/students/{roll}").int_at("waiting")
+}
+
+pub fn link(officer: TestClient, path: Str, roll: Str) -> Reply {
+  officer.put("{path}/decision", json.object().put("action", "link").put("roll", roll).finish())
+}
+
+pub fn reject(officer: TestClient, path: Str) -> Reply {
+  officer.put("{path}/decision", `{"action":"reject"}`)
+}
+
+// Uploads this roster and scan.pdf, links the file to the first student, and returns its path.
+fn link_scan(officer: TestClient, names: [Str]) -> Text {
+  put_names(officer, names)
+  path = file_path(upload(officer, "scan.pdf"))
+  expect link(officer, path, "21CS001").text_at("student.name") == names[0]
+  path
+}
+
+// Lists of ignored words.
+
+const words_path = "/colleges/nitt/ignored-words"
+pub const sent_words: List<Text> = ["NITT", "Infosys", "scan", "nitt", "Software"]
+const shown_words = `{"words":["infosys","nitt","scan","software"]}`
+
+pub fn put_words(officer: TestClient, words: [Text], college: Str = "nitt") -> Reply {
+  officer.put("/colleges/{college}/ignored-words", json.object().put("words", words).finish())
+}
+
+pub fn save_list(officer: TestClient) {
+  saved = put_words(officer, sent_words)
+  expect saved.status() == 200 and saved.body == shown_words
+}
+
+// Different words of 40 letters.
+fn long_words(count: Size) -> List<Text> {
+  List.filled_by(count, at => at.to_radix(2, 40).replace("0", "a").replace("1", "b"))
+}
+
+// Scenes.
 
 test "a new roster replaces the last, and a bad one changes nothing" with scenarios {
   with_server(() => {
@@ -125,44 +175,6 @@ test "a new roster replaces the last, and a bad one changes nothing" with scenar
     expect rest.int_at("students.size") == 1 and rest.text_at("students.0.name") == "Zoya"
   })
 }
-
-test "only a college's officers see or change its roster" with scenarios {
-  with_server(() => {
-    _ = add_college("nitt")
-    for (other, status) in [
-      (add_college("rvce"), 404),
-      (add_recruiter(), 403),
-      (log_in("boss"), 403),
-    ] {
-      expect put_roster(other, "1,Om").status() == status
-      expect other.get("/colleges/nitt/students").status() == status
-    }
-  })
-}
-
-// Unless it's given, a file's content is its name.
-fn upload(
-  officer: TestClient,
-  filename: Str,
-  sender: Str? = none,
-  content: Str? = none,
-  college: Str = "nitt",
-) -> Reply {
-  var query = "name={filename.percent_encode()}"
-  if sender is some(text) { query.add("&sender={text.percent_encode()}") }
-  officer.call_with_bytes("POST", "/colleges/{college}/files?{query}", content else filename)
-}
-
-const class_rows = "21CS001,Rahul Sharma\n21CS002,Priya Nair\n21CS003,Priya Menon"
-
-// Adds a college with this roster, and returns its officer.
-fn add_class(rows: Str = class_rows, college: Str = "nitt") -> TestClient {
-  officer = add_college(college)
-  save_roster(officer, rows, college)
-  officer
-}
-
-fn file_path(reply: Reply) -> Text { "/colleges/nitt/files/{reply.text_at("id")}" }
 
 test "a clear file is linked, and a doubtful one is held with its evidence" with scenarios {
   with_server(() => {
@@ -248,29 +260,6 @@ test "a new roster matches every file again" with scenarios {
   })
 }
 
-test "a file never matches another college's student" with scenarios {
-  with_server(() => {
-    (officer, other) = (add_class(), add_college("rvce"))
-    save_roster(other, "1RV21CS001,Zoya Khan", "rvce")
-    theirs = upload(other, "21CS001 Rahul Sharma.pdf", college: "rvce")
-    expect theirs.text_at("status") == "review" and theirs.int_at("candidates.size") == 0
-    expect upload(other, "Rahul Sharma.pdf").status() == 404
-
-    save_roster(officer, class_rows)
-    expect officer.get("/colleges/nitt/files").int_at("files.size") == 0
-    expect officer.get(file_path(theirs)).status() == 404
-    expect other.get("/colleges/rvce/files?status=review").int_at("files.size") == 1
-  })
-}
-
-fn link(officer: TestClient, path: Str, roll: Str) -> Reply {
-  officer.put("{path}/decision", json.object().put("action", "link").put("roll", roll).finish())
-}
-
-fn reject(officer: TestClient, path: Str) -> Reply {
-  officer.put("{path}/decision", `{"action":"reject"}`)
-}
-
 test "an officer's decisions survive new rosters and a restart" with scenarios {
   with_server(() => {
     officer = add_class()
@@ -309,20 +298,6 @@ test "of two officers' decisions the later stands, with its own time" with scena
     expect file.text_at("status") == "rejected" and file.text_at("decision.officer") == "olga"
     expect file.text_at("decision.at").starts_with("2027-03-03")
   })
-}
-
-// Numbers the students from 21CS001, in this order.
-fn put_names(officer: TestClient, names: [Str]) {
-  rows = List.filled_by(names.size, at => "21CS{(at + 1).zero_pad(3)},{names[at]}")
-  save_roster(officer, rows.join("\n"))
-}
-
-// Uploads this roster and scan.pdf, links the file to the first student, and returns its path.
-fn link_scan(officer: TestClient, names: [Str]) -> Text {
-  put_names(officer, names)
-  path = file_path(upload(officer, "scan.pdf"))
-  expect link(officer, path, "21CS001").text_at("student.name") == names[0]
-  path
 }
 
 test "a file that's linked with a guess waits once a classmate shares the rest" with scenarios {
@@ -414,18 +389,6 @@ test "a link follows a corrected name, and not one with a part replaced" with sc
   })
 }
 
-test "a file can't be given to another college's student, or by its officer" with scenarios {
-  with_server(() => {
-    (officer, other) = (add_class(), add_college("rvce"))
-    save_roster(other, "1RV21CS001,Zoya Khan", "rvce")
-    path = file_path(upload(officer, "Zoya Khan.pdf"))
-    expect link(officer, path, "1RV21CS001").status() == 422
-    expect link(other, path, "1RV21CS001").status() == 404
-    expect link(other, path.replace("nitt", "rvce"), "1RV21CS001").status() == 404
-    expect link(add_recruiter(), path, "21CS001").status() == 403
-  })
-}
-
 test "revisions are grouped, and students with none are listed" with scenarios {
   with_server(() => {
     officer = add_class()
@@ -509,16 +472,6 @@ test "another paper replaces a resume only if an officer links it" with scenario
 
     expect place(officer.delete("{file_path(papers[0])}/decision"), by: :name) == "not_a_resume"
     expect recruiter.get("/colleges/nitt/resumes/21CS001").body == "Rahul Sharma.pdf"
-  })
-}
-
-test "the admin can use a recruiter's routes, and not an officer's" with scenarios {
-  with_server(() => {
-    (officer, admin) = (add_class(), log_in("boss"))
-    path = file_path(upload(officer, "Priya Nair.pdf"))
-    expect admin.get("/colleges").int_at("colleges.size") == 1
-    expect admin.get("/colleges/nitt/resumes/21CS002").body == "Priya Nair.pdf"
-    expect admin.get(path).status() == 403 and reject(admin, path).status() == 403
   })
 }
 
@@ -683,21 +636,6 @@ test "of revisions that are otherwise alike, the last to come is current" with s
   })
 }
 
-const mail_rows = """
-  21CS001,Priya Nair,p1@c.in,priya@g.com
-  21CS002,Priya Nair,P2@C.in,NA
-  21CS003,Rahul Kumar Singh,rks@c.in,home@g.com
-  21CS004,Rahul Kumar,rk@c.in,home@g.com
-  """
-
-// The same students, with no addresses.
-const plain_rows = """
-  21CS001,Priya Nair
-  21CS002,Priya Nair
-  21CS003,Rahul Kumar Singh
-  21CS004,Rahul Kumar
-  """
-
 test "a student is shown with the addresses that belong to them" with scenarios {
   with_server(() => {
     officer = add_class(mail_rows)
@@ -768,10 +706,6 @@ test "of two senders of one file at once, one stays, and both are told which" wi
   })
 }
 
-fn waiting_of(officer: TestClient, roll: Str) -> Int {
-  officer.get("/colleges/nitt/students/{roll}").int_at("waiting")
-}
-
 test "a student's waiting files are those in review from any of their addresses" with scenarios {
   with_server(() => {
     (officer, other) = (add_class(mail_rows), add_college("rvce"))
@@ -792,13 +726,6 @@ test "a student's waiting files are those in review from any of their addresses"
     start([])
     expect waiting_of(officer, "21CS001") == 2 and waiting_of(officer, "21CS003") == 1
   })
-}
-
-type StudentField = roll | name
-
-// The student that a file is linked to, or why it's in review.
-fn place(file: Reply, by: StudentField = :roll) -> Text {
-  file.text_at(if file.text_at("status") == "review" { "doubt" } else { "student.{by}" })
 }
 
 test "a file goes to its sender, and no recruiter's route shows an address" with scenarios {
@@ -938,9 +865,6 @@ test "a file that's sent again gains a sender once, and keeps its decision" with
   })
 }
 
-// The same students and addresses, with the roll numbers R1 to R4.
-fn renumbered_rows() -> Text { mail_rows.replace("21CS00", "R") }
-
 test "a sender is looked up again in each roster" with scenarios {
   with_server(() => {
     officer = add_college("nitt")
@@ -1001,26 +925,7 @@ test "an officer's link waits while its addresses are split, or are a stranger's
   })
 }
 
-const word_rows = """
-  21CS001,Priya Nair,p1@c.in
-  21CS002,Priya Menon,
-  21CS003,Rahul Kumar,
-  21CS004,Rahul Kumar Singh,
-  """
-
-const words_path = "/colleges/nitt/ignored-words"
-const sent_words: List<Text> = ["NITT", "Infosys", "scan", "nitt", "Software"]
-const shown_words = `{"words":["infosys","nitt","scan","software"]}`
 const no_words = `{"words":[]}`
-
-fn put_words(officer: TestClient, words: [Text], college: Str = "nitt") -> Reply {
-  officer.put("/colleges/{college}/ignored-words", json.object().put("words", words).finish())
-}
-
-fn save_list(officer: TestClient) {
-  saved = put_words(officer, sent_words)
-  expect saved.status() == 200 and saved.body == shown_words
-}
 
 test "a list links the files that its words held, until it's cleared" with scenarios {
   with_server(() => {
@@ -1135,11 +1040,6 @@ test "a list leaves an officer's link where the last roster put it" with scenari
     save_list(officer)
     expect place(officer.get(path)) == expected
   })
-}
-
-// Different words of 40 letters.
-fn long_words(count: Size) -> List<Text> {
-  List.filled_by(count, at => at.to_radix(2, 40).replace("0", "a").replace("1", "b"))
 }
 
 test "a bad list is refused, and changes nothing" with scenarios {
@@ -1381,7 +1281,6 @@ table Person | full_name: Str {
   zoya       | "Zoya Khan"
 }
 
-type Campus = nitt | rvce
 type Seat = Int where 0 <= it <= 2  // a position on the roster, which gives the roll number
 type Mailbox = red | green | blue   // Both colleges use the same addresses too.
 data Row { person: Person, mailbox: Mailbox? = none }
@@ -1601,89 +1500,5 @@ test "the server agrees with a plain model of two colleges" (steps: Steps) with 
         colleges[at].expect_shown(shown.name, officers[at], recruiter)
       }
     }
-  })
-}
-
-// A customer is a college. The next two tests find each route by themselves.
-fn set_up_customer(name: Str) -> Customer {
-  (officer, admin) = (add_college(name), log_in("boss"))
-  spare_id = add_account(admin, "{name}_spare", "officer", name).text_at("id")
-  save_roster(officer, "21CS001,{name} Sharma\n21CS002,{name} Nair", name)
-  _ = put_words(officer, sent_words, name)
-  _ = upload(officer, "21CS001 {name}.pdf", college: name)
-  doubtful = upload(officer, "{name}.pdf", college: name).text_at("id")
-  _ = link(officer, "/colleges/{name}/files/{doubtful}", "21CS002")
-  Customer {
-    people: [officer],
-    staff: [admin],
-    staff_only: ["POST /colleges", "/accounts/*"],
-    leavers: [(log_in("{name}_spare"), admin.new_request("DELETE", "/accounts/{spare_id}", ""))],
-  }
-}
-
-test "each route keeps colleges apart" with scenarios {
-  set_time_limit(5m)
-
-  // A filename isn't an id. An officer who sends one that another college has used sees it again in
-  // their own files, because they sent it.
-  access_test.run(with_server, set_up_customer, [
-    :shared_input("POST /colleges/:college/files", "name"),
-  ])
-}
-
-test "no sequence of requests breaks a rule" (seed: request_search.Seed) with scenarios {
-  set_time_limit(5m)
-  request_search.run(with_server, seed, set_up_customer)
-}
-
-// The next two tests compare all that an outsider is sent, with a secret and without it. Only the
-// admin can remove an account, and that route reads no college's rows.
-test "an officer can't tell what another college has" with scenarios {
-  set_time_limit(5m)
-  two_worlds.run(with_server, except: ["DELETE /accounts/:id"], scene: worlds => {
-    (officer, outsider) = (add_class(), add_college("rvce"))
-    held = file_path(upload(officer, "Priya.pdf"))
-    save_roster(outsider, class_rows, "rvce")
-    _ = worlds.secretly(owner: officer, outsiders: [outsider, anonymous()], () => {
-      save_roster(officer, "{class_rows}\n21CS004,Rahul Sharma")
-      _ = link(officer, held, "21CS002")
-      save_list(officer)
-      upload(officer, "Rahul Sharma.pdf")
-    })
-
-    // It has the same name and content as the other college's.
-    _ = upload(outsider, "Rahul Sharma.pdf", college: "rvce")
-    _ = upload(outsider, "21CS002 Infosys.pdf", college: "rvce")
-  })
-}
-
-test "a recruiter can't tell what anyone's address is, or which words are listed" with scenarios {
-  set_time_limit(5m)
-  two_worlds.run(with_server, except: ["DELETE /accounts/:id"], scene: worlds => {
-    (officer, recruiter) = (add_college("nitt"), add_recruiter())
-    save_roster(officer, plain_rows)
-    _ = upload(officer, "21CS002.pdf")
-    _ = worlds.secretly(owner: officer, outsiders: [recruiter], () => {
-      save_roster(officer, mail_rows)
-      save_list(officer)
-      upload(officer, "21CS002.pdf", "p2@c.in")
-    })
-
-    worlds.also_get(["/colleges/nitt/resumes?limit=1", "/colleges/nitt/resumes/21CS002"])
-  })
-}
-
-test "a recruiter can't tell that there's a doubtful, rejected or older file" with scenarios {
-  set_time_limit(5m)
-  two_worlds.run(with_server, except: ["DELETE /accounts/:id"], scene: worlds => {
-    (officer, recruiter) = (add_class(), add_recruiter())
-    _ = upload(officer, "Rahul Sharma v2.pdf")
-    _ = worlds.secretly(owner: officer, outsiders: [recruiter], () => {
-      _ = upload(officer, "Rahul Sharma v1.pdf")
-      _ = reject(officer, file_path(upload(officer, "Priya Nair.pdf")))
-      upload(officer, "21CS001 Priya Nair final.pdf")
-    })
-
-    worlds.also_get(["/colleges/nitt/resumes?limit=1", "/colleges/nitt/resumes/21CS002"])
   })
 }
