@@ -59,7 +59,7 @@ pub const plain_rows = """
   """
 
 // The same students and addresses, with the roll numbers R1 to R4.
-fn renumbered_rows() -> Text { mail_rows.replace("21CS00", "R") }
+pub fn renumbered_rows() -> Text { mail_rows.replace("21CS00", "R") }
 
 const word_rows = """
   21CS001,Priya Nair,p1@c.in
@@ -88,7 +88,7 @@ pub fn add_class(rows: Str = class_rows, college: Str = "nitt") -> TestClient {
 }
 
 // Numbers the students from 21CS001, in this order.
-fn put_names(officer: TestClient, names: [Str]) {
+pub fn put_names(officer: TestClient, names: [Str]) {
   rows = List.filled_by(names.size, at => "21CS{(at + 1).zero_pad(3)},{names[at]}")
   save_roster(officer, rows.join("\n"))
 }
@@ -113,7 +113,7 @@ pub fn file_path(reply: Reply) -> Text { "/colleges/nitt/files/{reply.text_at("i
 pub type StudentField = roll | name
 
 // The student that a file is linked to, or why it's in review.
-fn place(file: Reply, by: StudentField = :roll) -> Text {
+pub fn place(file: Reply, by: StudentField = :roll) -> Text {
   file.text_at(if file.text_at("status") == "review" { "doubt" } else { "student.{by}" })
 }
 
@@ -130,7 +130,7 @@ pub fn reject(officer: TestClient, path: Str) -> Reply {
 }
 
 // Uploads this roster and scan.pdf, links the file to the first student, and returns its path.
-fn link_scan(officer: TestClient, names: [Str]) -> Text {
+pub fn link_scan(officer: TestClient, names: [Str]) -> Text {
   put_names(officer, names)
   path = file_path(upload(officer, "scan.pdf"))
   expect link(officer, path, "21CS001").text_at("student.name") == names[0]
@@ -158,236 +158,6 @@ fn long_words(count: Size) -> List<Text> {
 }
 
 // Scenes.
-
-test "a new roster replaces the last, and a bad one changes nothing" with scenarios {
-  with_server(() => {
-    officer = add_college("nitt")
-    expect put_roster(officer, "1,Om\n2,Anu\n3,Ravi").int_at("added") == 3
-    changed = put_roster(officer, "1,Om\n2,Anu K\n4,Zoya")
-    expect changed.body == `{"students":3,"added":1,"removed":1,"changed":1}`
-    refused = put_roster(officer, "5,Dev\n5,Ira")
-    expect refused.status() == 400
-    expect refused.text_at("message") == "line 3: the roll number is also on line 2"
-
-    first = officer.get("/colleges/nitt/students?limit=2")
-    expect first.text_at("students.1.name") == "Anu K"
-    rest = officer.get("/colleges/nitt/students?from={first.text_at("next")}")
-    expect rest.int_at("students.size") == 1 and rest.text_at("students.0.name") == "Zoya"
-  })
-}
-
-test "a clear file is linked, and a doubtful one is held with its evidence" with scenarios {
-  with_server(() => {
-    officer = add_class()
-    clear = upload(officer, "sharma_rahul FINAL.pdf")
-    expect clear.status() == 201 and clear.text_at("student.roll") == "21CS001"
-    held = upload(officer, "21CS001 Priya Nair.pdf")
-
-    review = officer.get("/colleges/nitt/files?status=review")
-    expect review.int_at("files.size") == 1
-    expect review.text_at("files.0.doubt") == "roll_contradicts_name"
-    expect review.text_at("files.0.candidates.0.name") == "Priya Nair"
-    expect review.text_at("files.0.candidates.1.evidence.0.kind") == "roll"
-
-    content = officer.get("{file_path(held)}/content")
-    expect content.body == "21CS001 Priya Nair.pdf"
-      and content.header("content-type") == "application/pdf"
-    expect officer.delete(file_path(held)).status() == 204
-    expect officer.get(file_path(held)).status() == 404
-  })
-}
-
-test "a file that's sent again is kept once, and an empty one is refused" with scenarios {
-  with_server(() => {
-    officer = add_class()
-    (first, again) = (upload(officer, "cv.pdf"), upload(officer, "cv.pdf"))
-    expect again.status() == 200 and again.text_at("id") == first.text_at("id")
-    expect upload(officer, "cv.pdf", content: "someone else's").status() == 201
-    expect upload(officer, "cv.pdf", content: "").status() == 400
-    expect upload(officer, " ").status() == 400
-    expect officer.get("/colleges/nitt/files").int_at("files.size") == 2
-  })
-}
-
-test "a filename has at most 255 bytes" with scenarios {
-  with_server(() => {
-    officer = add_class()
-    expect upload(officer, "a".repeat(255)).status() == 201
-    expect upload(officer, "a".repeat(256)).status() == 400
-  })
-}
-
-test "a file is never sent as a type that a browser would run" with scenarios {
-  filename = each("21CS001.html", "21CS001.svg", "21CS001.pdf.html", "21CS001")
-  with_server(() => {
-    officer = add_class()
-    path = file_path(upload(officer, filename, content: "<script></script>"))
-    _ = link(officer, path, "21CS001")
-    for download in ["{path}/content", "/colleges/nitt/resumes/21CS001"] {
-      expect officer.get(download).header("content-type") == "application/octet-stream"
-    }
-  })
-}
-
-test "a roster with no students is refused, and every resume stays" with scenarios {
-  text = each("roll,name,email21CS001,Rahul Sharma,r@x.in", "roll,name", "roll,name\n,")
-  with_server(() => {
-    officer = add_college("nitt")
-    save_roster(officer, "21CS001,Rahul Sharma")
-    _ = upload(officer, "Rahul Sharma.pdf")
-    refused = officer.put("/colleges/nitt/roster", text, :text)
-    expect refused.status() == 400 and refused.text_at("error") == "bad_roster"
-    expect add_recruiter().get("/colleges/nitt/resumes/21CS001").body == "Rahul Sharma.pdf"
-
-    // It's refused as a first roster too, but files can still come before one.
-    other = add_college("rvce")
-    expect other.put("/colleges/rvce/roster", text, :text).status() == 400
-    expect upload(other, "Rahul Sharma.pdf", college: "rvce").status() == 201
-  })
-}
-
-test "a new roster matches every file again" with scenarios {
-  with_server(() => {
-    officer = add_college("nitt")
-    path = file_path(upload(officer, "Rahul Sharma.pdf"))
-    expect officer.get(path).text_at("doubt") == "no_match"
-    save_roster(officer, class_rows)
-    expect officer.get(path).text_at("student.roll") == "21CS001"
-    save_roster(officer, "{class_rows}\n21CS004,Rahul Sharma")
-    expect officer.get(path).text_at("doubt") == "too_close"
-    save_roster(officer, "21CS004,Rahul Sharma")
-    expect officer.get(path).text_at("student.roll") == "21CS004"
-  })
-}
-
-test "an officer's decisions survive new rosters and a restart" with scenarios {
-  with_server(() => {
-    officer = add_class()
-    linked = file_path(upload(officer, "Priya.pdf"))
-    rejected = file_path(upload(officer, "Rahul Sharma.pdf"))
-    expect link(officer, linked, "21CS099").status() == 422
-    expect link(officer, linked, "21-cs-003").text_at("student.name") == "Priya Menon"
-    expect reject(officer, rejected).text_at("decision.officer") == "nitt_officer"
-
-    // The matcher would now give the first file to the only Priya that's left.
-    save_roster(officer, "21CS001,Rahul Sharma\n21CS004,Priya")
-    waiting = officer.get(linked)
-    expect waiting.text_at("status") == "review" and waiting.text_at("doubt") == "student_gone"
-    expect waiting.text_at("decision.student.roll") == "21CS003"
-
-    kill()
-    start([])
-    save_roster(officer, class_rows)
-    expect officer.get(linked).text_at("student.roll") == "21CS003"
-    expect upload(officer, "Rahul Sharma.pdf").text_at("status") == "rejected"
-    expect officer.delete("{rejected}/decision").text_at("student.roll") == "21CS001"
-  })
-}
-
-test "of two officers' decisions the later stands, with its own time" with scenarios {
-  with_server(() => {
-    officer = add_class()
-    _ = add_account(log_in("boss"), "olga", "officer", "nitt")
-    path = file_path(upload(officer, "Priya.pdf"))
-    wait(24h)
-    expect link(officer, path, "21CS002").text_at("decision.at").starts_with("2027-03-02")
-    wait(24h)
-    _ = reject(log_in("olga"), path)
-
-    file = officer.get(path)
-    expect file.text_at("status") == "rejected" and file.text_at("decision.officer") == "olga"
-    expect file.text_at("decision.at").starts_with("2027-03-03")
-  })
-}
-
-test "a file that's linked with a guess waits once a classmate shares the rest" with scenarios {
-  with_server(() => {
-    officer = add_college("nitt")
-    put_names(officer, ["Priya S", "Rahul Nair"])
-    path = file_path(upload(officer, "Priya Subramanian.pdf"))
-    expect place(officer.get(path), by: :name) == "Priya S"
-
-    put_names(officer, ["Priya S", "Rahul Nair", "Priya Menon"])
-    held = officer.get(path)
-    expect place(held, by: :name) == "weak_match"
-    expect held.text_at("candidates.0.name") == "Priya S"
-      and held.int_at("candidates.0.score") == 65
-  })
-}
-
-test "a link doesn't pass to a classmate when the class closes up" with scenarios {
-  (chosen, classmate) = each(
-    ("Amit Kumar", "Anil Kumar"),
-    ("Arjun Kumar", "Arun Kumar"),
-    ("Rahul Kumar", "Rahul Kumar Singh"),
-  )
-
-  with_server(() => {
-    (officer, recruiter) = (add_college("nitt"), add_recruiter())
-    path = link_scan(officer, [chosen, classmate])
-    put_names(officer, [classmate])
-    expect place(officer.get(path), by: :name) == "student_gone"
-    expect officer.get(path).text_at("decision.student.name") == chosen
-    expect recruiter.get("/colleges/nitt/resumes").int_at("resumes.size") == 0
-    expect recruiter.get("/colleges/nitt/resumes/21CS001").status() == 404
-    missing = officer.get("/colleges/nitt/students?missing=true")
-    expect missing.text_at("students.0.name") == classmate
-
-    put_names(officer, [chosen, classmate])
-    expect place(officer.get(path), by: :name) == chosen
-  })
-}
-
-test "a link doesn't stay behind when its student moves down for a newcomer" with scenarios {
-  with_server(() => {
-    (officer, recruiter) = (add_college("nitt"), add_recruiter())
-    path = link_scan(officer, ["Arjun Kumar"])
-    put_names(officer, ["Arun Kumar", "Arjun Kumar"])
-    expect place(officer.get(path), by: :name) == "student_gone"
-    expect officer.get(path).text_at("decision.student.name") == "Arjun Kumar"
-    expect recruiter.get("/colleges/nitt/resumes").int_at("resumes.size") == 0
-
-    put_names(officer, ["Arjun Kumar"])
-    expect place(officer.get(path), by: :name) == "Arjun Kumar"
-  })
-}
-
-test "a completed name keeps its link only if its namesake was there already" with scenarios {
-  had_namesake = each(true, false)
-  with_server(() => {
-    officer = add_college("nitt")
-    path = link_scan(officer, List.filled(if had_namesake { 2 } else { 1 }, "Priya Nair"))
-    put_names(officer, ["Priya Suresh Nair", "Priya Nair"])
-    expect place(officer.get(path), by: :name)
-      == if had_namesake { "Priya Suresh Nair" } else { "student_gone" }
-  })
-}
-
-test "a link goes on waiting through a restart and a roster, until an officer decides"
-    with scenarios {
-  with_server(() => {
-    officer = add_college("nitt")
-    path = link_scan(officer, ["Arjun Kumar", "Arun Kumar"])
-    put_names(officer, ["Arun Kumar"])
-    kill()
-    start([])
-    expect place(officer.get(path), by: :name) == "student_gone"
-    put_names(officer, ["Arun Kumar"])
-    expect place(officer.get(path), by: :name) == "student_gone"
-    expect place(link(officer, path, "21CS001"), by: :name) == "Arun Kumar"
-  })
-}
-
-test "a link follows a corrected name, and not one with a part replaced" with scenarios {
-  name = each("NAIR PRIYA", "Priyaa Nair", "Priya N", "Priya K Nair", "Priya Menon")
-  with_server(() => {
-    officer = add_college("nitt")
-    path = link_scan(officer, ["Priya Nair"])
-    put_names(officer, [name])
-    expect place(officer.get(path), by: :name)
-      == if name == "Priya Menon" { "student_gone" } else { name }
-  })
-}
 
 test "revisions are grouped, and students with none are listed" with scenarios {
   with_server(() => {
@@ -472,29 +242,6 @@ test "another paper replaces a resume only if an officer links it" with scenario
 
     expect place(officer.delete("{file_path(papers[0])}/decision"), by: :name) == "not_a_resume"
     expect recruiter.get("/colleges/nitt/resumes/21CS001").body == "Rahul Sharma.pdf"
-  })
-}
-
-test "pages of files and of resumes skip nothing and repeat nothing" with scenarios {
-  (route, field, expected) = each(
-    ("files?status=linked&", "filename", "Rahul Sharma.pdf, Priya Menon.pdf"),
-    ("resumes?", "name", "Rahul Sharma, Priya Menon"),
-  )
-
-  with_server(() => {
-    officer = add_class()
-    for name in ["Rahul Sharma.pdf", "Priya.pdf", "Priya Menon.pdf"] { _ = upload(officer, name) }
-
-    (list, _) = route.cut('?')
-    var seen = List<Text>(), from = ""
-    for _ in 0..4 {
-      page = officer.get("/colleges/nitt/{route}limit=1&from={from}")
-      for at in 0..page.int_at("{list}.size") { seen.push(page.text_at("{list}.{at}.{field}")) }
-      if page.json_at("next") == "null" { break }
-      from = page.text_at("next")
-    }
-
-    expect seen.join(", ") == expected
   })
 }
 
@@ -633,37 +380,6 @@ test "of revisions that are otherwise alike, the last to come is current" with s
       _ = upload(officer, "Rahul Sharma.pdf", content: "revision {number}")
       expect officer.get("/colleges/nitt/resumes/21CS001").body == "revision {number}"
     }
-  })
-}
-
-test "a student is shown with the addresses that belong to them" with scenarios {
-  with_server(() => {
-    officer = add_class(mail_rows)
-    listed = officer.get("/colleges/nitt/students")
-    for at, emails in [`["p1@c.in","priya@g.com"]`, `["p2@c.in"]`, `["rks@c.in"]`, `["rk@c.in"]`] {
-      expect listed.json_at("students.{at}.emails") == emails
-      expect officer.get("/colleges/nitt/students/21CS00{at + 1}").json_at("emails") == emails
-    }
-
-    expect upload(officer, "21CS002.pdf").json_at("student")
-      == `{"roll":"21CS002","name":"Priya Nair"}`
-  })
-}
-
-test "a student whose addresses changed counts as changed" with scenarios {
-  (before, after, changed) = each(
-    ("P2@C.in,NA", "p2@c.in,", 0),
-    ("P2@C.in,NA", "p2@c.in,home@g.com", 0),
-    ("P2@C.in,NA", "p2@c.in,nair@g.com", 1),
-    ("P2@C.in,NA", "p2@c.in,priya@g.com", 1),
-    ("rk@c.in,home@g.com", "NA,NA", 2),
-  )
-
-  with_server(() => {
-    officer = add_class(mail_rows)
-    expect put_roster(officer, mail_rows.replace(before, after)).int_at("changed") == changed
-    save_roster(officer, plain_rows)
-    expect officer.get("/colleges/nitt/students/21CS001").json_at("emails") == "[]"
   })
 }
 
@@ -880,48 +596,6 @@ test "a sender is looked up again in each roster" with scenarios {
     expect place(officer.get(path)) == "R2"
     save_roster(officer, plain_rows)
     expect place(officer.get(path)) == "no_match"
-  })
-}
-
-test "an officer's link follows its student's address to a new roll number" with scenarios {
-  with_server(() => {
-    (officer, recruiter) = (add_class(mail_rows), add_recruiter())
-    path = file_path(upload(officer, "scan.pdf"))
-    decision = link(officer, path, "21CS002").json_at("decision")
-    save_roster(officer, renumbered_rows())
-    expect place(officer.get(path)) == "R2"
-    kill()
-    start([])
-    expect place(officer.get(path)) == "R2" and officer.get(path).json_at("decision") == decision
-    expect officer.get(path).text_at("decision.student.roll") == "21CS002"
-    resume = recruiter.get("/colleges/nitt/resumes/R2")
-    expect resume.header("content-disposition").contains("R2_priya_nair.pdf")
-
-    swapped = mail_rows
-      .replace("1,Priya Nair,p1", "2,Priya Nair,p1")
-      .replace("2,Priya Nair,P2", "1,Priya Nair,P2")
-    save_roster(officer, swapped)
-    expect place(officer.get(path)) == "21CS001"
-    expect officer.get("/colleges/nitt/students?missing=true").text_at("students.0.roll")
-      == "21CS002"
-    save_roster(officer, mail_rows)
-    expect place(officer.get(path)) == "21CS002"
-  })
-}
-
-test "an officer's link waits while its addresses are split, or are a stranger's" with scenarios {
-  with_server(() => {
-    officer = add_class(mail_rows)
-    path = file_path(upload(officer, "scan.pdf"))
-    _ = link(officer, path, "21CS001")
-    split = mail_rows.replace(",priya@g.com", ",").replace(",NA", ",priya@g.com")
-    for rows in [split, mail_rows.replace("21CS001,Priya Nair", "21CS009,Priya Menon")] {
-      save_roster(officer, rows)
-      expect place(officer.get(path)) == "student_gone"
-    }
-
-    save_roster(officer, plain_rows)
-    expect place(officer.get(path)) == "21CS001"
   })
 }
 
