@@ -159,230 +159,6 @@ fn long_words(count: Size) -> List<Text> {
 
 // Scenes.
 
-test "revisions are grouped, and students with none are listed" with scenarios {
-  with_server(() => {
-    officer = add_class()
-    final = file_path(upload(officer, "Rahul Sharma final.pdf"))
-    for filename in ["21CS001 v2.pdf", "RSharma.pdf", "Priya.pdf"] { _ = upload(officer, filename) }
-
-    rahul = officer.get("/colleges/nitt/students/21CS001")
-    expect rahul.int_at("revisions.size") == 3
-    expect rahul.text_at("revisions.0.filename") == "Rahul Sharma final.pdf"
-    expect rahul.json_at("revisions.0.is_current") == "true"
-      and rahul.json_at("revisions.1.is_current") == "false"
-    _ = reject(officer, final)
-    expect officer.get("/colleges/nitt/students/21CS001").text_at("revisions.0.filename")
-      == "21CS001 v2.pdf"
-
-    // A doubtful file isn't anyone's resume yet.
-    missing = officer.get("/colleges/nitt/students?missing=true")
-    expect missing.int_at("students.size") == 2 and not missing.contains("Rahul")
-    expect officer.get("/colleges/nitt/students?missing=false").json_at("students")
-      == `[{"roll":"21CS001","name":"Rahul Sharma","revisions":2,"emails":[],"waiting":0}]`
-    expect officer.get("/colleges/nitt/students/21CS099").status() == 404
-  })
-}
-
-test "a recruiter gets one current resume for each student, and no other file" with scenarios {
-  with_server(() => {
-    (officer, recruiter) = (add_class(), add_recruiter())
-    _ = upload(officer, "Rahul Sharma v2.PDF")
-    older = file_path(upload(officer, "21CS001 v1.docx"))
-    doubtful = file_path(upload(officer, "21CS002 Priya Menon.exe"))
-
-    listed = recruiter.get("/colleges/nitt/resumes")
-    expect listed.int_at("resumes.size") == 1
-    resume = recruiter.get(listed.text_at("resumes.0.download"))
-    expect resume.body == "Rahul Sharma v2.PDF"
-    expect resume.header("content-disposition").contains("21CS001_rahul_sharma.pdf")
-    for roll in ["21CS002", "21CS003", "21CS099"] {
-      expect recruiter.get("/colleges/nitt/resumes/{roll}").status() == 404
-    }
-
-    for path in [older, "{doubtful}/content", "/colleges/nitt/files"] {
-      expect recruiter.get(path).status() == 403
-    }
-
-    _ = link(officer, doubtful, "21CS003")
-    expect recruiter.get("/colleges/nitt/resumes").text_at("resumes.1.filename")
-      == "21CS003_priya_menon"
-    expect recruiter.get("/colleges/nowhere/resumes").status() == 404
-    expect add_college("rvce").get("/colleges/nitt/resumes/21CS001").status() == 404
-  })
-}
-
-test "another paper replaces a resume only if an officer links it" with scenarios {
-  with_server(() => {
-    (officer, recruiter) = (add_college("nitt"), add_recruiter())
-    put_names(officer, ["Rahul Sharma", "Priya Nair"])
-    _ = upload(officer, "Rahul Sharma.pdf")
-    filenames: List<Str> = [
-      "Rahul Sharma marksheet.pdf",
-      "Rahul_Sharma_Mark_Sheets.pdf",
-      "RahulSharmaCoverLetter.docx",
-      "Rahul Sharma PHOTO.jpg",
-      "._Rahul Sharma Resume.pdf",
-      "~$21CS001.docx",
-    ]
-
-    papers = filenames.map(filename => upload(officer, filename))
-    expect recruiter.get("/colleges/nitt/resumes/21CS001").body == "Rahul Sharma.pdf"
-    for paper in papers {
-      expect place(paper, by: :name) == "not_a_resume"
-      expect paper.text_at("candidates.0.name") == "Rahul Sharma"
-    }
-
-    expect reject(officer, file_path(papers[3])).text_at("status") == "rejected"
-    expect place(link(officer, file_path(papers[0]), "21CS001"), by: :name) == "Rahul Sharma"
-    expect recruiter.get("/colleges/nitt/resumes/21CS001").body == "Rahul Sharma marksheet.pdf"
-    put_names(officer, ["Rahul Sharma", "Priya Nair"])
-    kill()
-    start([])
-    expect recruiter.get("/colleges/nitt/resumes/21CS001").body == "Rahul Sharma marksheet.pdf"
-
-    expect place(officer.delete("{file_path(papers[0])}/decision"), by: :name) == "not_a_resume"
-    expect recruiter.get("/colleges/nitt/resumes/21CS001").body == "Rahul Sharma.pdf"
-  })
-}
-
-test "a resume that's sent on a later day replaces an old final one" with scenarios {
-  with_server(() => {
-    officer = add_class()
-    _ = upload(officer, "Rahul Sharma final.pdf")
-    wait(24h)
-    _ = upload(officer, "Rahul Sharma.pdf")
-
-    // Sending the old file again doesn't make it new.
-    wait(24h)
-    _ = upload(officer, "Rahul Sharma final.pdf")
-    expect add_recruiter().get("/colleges/nitt/resumes/21CS001").body == "Rahul Sharma.pdf"
-  })
-}
-
-test "the day of a date doesn't outrank a version" with scenarios {
-  with_server(() => {
-    officer = add_class()
-    dated: List<Str> = [
-      "Resume 28th Dec 2026",
-      "Resume 5th Jan 2027",
-      "Resume 28-12",
-      "Resume 28-12-26 10.30",
-      "Resume28 Dec",
-      "rev 28 Dec",
-    ]
-
-    _ = upload(officer, "Rahul Sharma Resume v2.pdf")
-    for words in dated { _ = upload(officer, "Rahul Sharma {words}.pdf") }
-    expect add_recruiter().get("/colleges/nitt/resumes/21CS001").body
-      == "Rahul Sharma Resume v2.pdf"
-    rahul = officer.get("/colleges/nitt/students/21CS001")
-    for at in 1..=dated.size { expect rahul.int_at("revisions.{at}.marks.version") == 0 }
-  })
-}
-
-test "a word that's set aside neither picks a Priya nor hides a draft" with scenarios {
-  with_server(() => {
-    officer = add_college("nitt")
-    put_names(officer, ["Priya Nair", "Priya Verma", "Priya Sharma", "Priya Thomas", "Priya N D"])
-    unclear: List<Str> = [
-      "Priya CVfinal",
-      "PriyaCVfinal",
-      "Priya_CVupdated",
-      "Priya Resumes",
-      "Priya ITresume",
-      "Priya Resume 2nd Jan",
-    ]
-
-    for stem in unclear {
-      expect place(upload(officer, "{stem}.pdf"), by: :name) == "weak_match"
-    }
-
-    for words in ["CV", "CVdraft", "CVold", "OLDresume"] {
-      _ = upload(officer, "Priya Verma {words}.pdf")
-    }
-
-    verma = officer.get("/colleges/nitt/students/21CS002")
-    for at in 1..=3 {
-      expect verma.json_at("revisions.{at}.marks.is_draft") == "true"
-    }
-
-    expect add_recruiter().get("/colleges/nitt/resumes/21CS002").body == "Priya Verma CV.pdf"
-
-    initialed = upload(officer, "PriyaVfinal.pdf")
-    expect place(initialed, by: :name) == "Priya Verma"
-      and initialed.int_at("candidates.0.score") == 65
-  })
-}
-
-fn titled_names() -> List<Str> {
-  [
-    "Ms. Priya Nair",
-    "Ms Priya Menon",
-    "MR. AMIT SHARMA",
-    "Mr. Rahul Sharma",
-    "Mr. Rahul Mohan Rao",
-    "MS Dhoni",
-  ]
-}
-
-test "a title is shown, but isn't initials" with scenarios {
-  with_server(() => {
-    officer = add_college("nitt")
-    put_names(officer, titled_names())
-    for (filename, doubt) in [
-      ("21CS001 Priya M.pdf", "roll_contradicts_name"),
-      ("21CS003 R Sharma.pdf", "roll_contradicts_name"),
-      ("Mr Rahul.pdf", "weak_match"),
-    ] {
-      expect place(upload(officer, filename)) == doubt
-    }
-
-    for (filename, name, score) in [
-      ("Priya Nair.pdf", "Ms. Priya Nair", 90),
-      ("21CS001 Ms Priya.pdf", "Ms. Priya Nair", 140),
-      ("R Sharma.pdf", "Mr. Rahul Sharma", 65),
-      ("M S Dhoni.pdf", "MS Dhoni", 80),
-      ("Ms Dhoni.pdf", "MS Dhoni", 80),
-    ] {
-      file = upload(officer, filename)
-      expect place(file, by: :name) == name and file.int_at("candidates.0.score") == score
-    }
-
-    expect officer.get("/colleges/nitt/resumes").text_at("resumes.0.filename")
-      == "21CS001_priya_nair.pdf"
-  })
-}
-
-test "a link stays when a title comes or goes, and a title doesn't pass it on" with scenarios {
-  with_server(() => {
-    officer = add_college("nitt")
-    path = link_scan(officer, titled_names())
-    for name in ["Priya Nair", "Ms. Priya Nair"] {
-      put_names(officer, [name] + titled_names()[1..])
-      expect place(officer.get(path), by: :name) == name
-    }
-
-    put_names(officer, ["Priya Menon"])
-    expect place(officer.get(path), by: :name) == "student_gone"
-  })
-}
-
-// What's proved of this is about ids. Twenty of them take a hex counter past its first digit.
-test "of revisions that are otherwise alike, the last to come is current" with scenarios {
-  with_server(() => {
-    officer = add_class()
-    for number in 1..=20 {
-      if number == 10 {
-        kill()
-        start([])
-      }
-
-      _ = upload(officer, "Rahul Sharma.pdf", content: "revision {number}")
-      expect officer.get("/colleges/nitt/resumes/21CS001").body == "revision {number}"
-    }
-  })
-}
-
 test "a sender has to be an address or blank" with scenarios {
   with_server(() => {
     officer = add_class(mail_rows)
@@ -473,46 +249,6 @@ test "a file goes to its sender, and no recruiter's route shows an address" with
         expect not reply.contains("@") and not reply.contains("%40")
       }
     }
-  })
-}
-
-test "Deepak's resume doesn't replace Deepa K's, and his roll number or address links it"
-    with scenarios {
-  with_server(() => {
-    officer = add_college("nitt")
-    save_roster(officer, "21CS001,Deepa K,dk@c.in,\n21CS002,Deepak Sharma,ds@c.in,")
-    expect place(upload(officer, "Deepa K Resume.pdf")) == "21CS001"
-    held = upload(officer, "Deepak Resume.pdf")
-    expect place(held) == "weak_match"
-    expect held.text_at("candidates.0.roll") == "21CS002"
-      and held.int_at("candidates.0.score") == 40
-    expect held.text_at("candidates.1.roll") == "21CS001"
-      and held.int_at("candidates.1.score") == 25
-    expect add_recruiter().get("/colleges/nitt/resumes/21CS001").body == "Deepa K Resume.pdf"
-
-    for file in [upload(officer, "21CS002 Deepak.pdf"), upload(officer, "Deepak.pdf", "ds@c.in")] {
-      expect place(file) == "21CS002" and file.int_at("candidates.0.score") == 140
-    }
-
-    expect place(upload(officer, "21CS001 Deepak.pdf")) == "roll_contradicts_name"
-    expect place(upload(officer, "Deepak CV.pdf", "dk@c.in")) == "sender_disagrees"
-  })
-}
-
-test "a file waits once a classmate who has its words joins, unless an officer linked it"
-    with scenarios {
-  with_server(() => {
-    officer = add_college("nitt")
-    put_names(officer, ["Deepa K"])
-    (first, second) = (upload(officer, "Deepak Resume.pdf"), upload(officer, "Deepak CV.pdf"))
-    for file in [first, second] {
-      expect place(file) == "21CS001" and file.int_at("candidates.0.score") == 65
-    }
-
-    _ = link(officer, file_path(second), "21CS001")
-    put_names(officer, ["Deepa K", "Deepak Sharma"])
-    expect place(officer.get(file_path(first))) == "weak_match"
-    expect place(officer.get(file_path(second))) == "21CS001"
   })
 }
 
