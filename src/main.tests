@@ -3,7 +3,7 @@
 import json
 import tasks
 import server/scenarios {
-  Reply, TestClient, anonymous, as_user, kill, power_loss, set_disk_fault, start, wait,
+  Reply, TestClient, anonymous, as_user, power_loss, set_disk_fault, start, wait,
 }
 
 const admin_settings: List<Text> = ["ADMIN_NAME=boss", "ADMIN_PASSWORD=boss password"]
@@ -61,7 +61,7 @@ pub const plain_rows = """
 // The same students and addresses, with the roll numbers R1 to R4.
 pub fn renumbered_rows() -> Text { mail_rows.replace("21CS00", "R") }
 
-const word_rows = """
+pub const word_rows = """
   21CS001,Priya Nair,p1@c.in
   21CS002,Priya Menon,
   21CS003,Rahul Kumar,
@@ -117,7 +117,7 @@ pub fn place(file: Reply, by: StudentField = :roll) -> Text {
   file.text_at(if file.text_at("status") == "review" { "doubt" } else { "student.{by}" })
 }
 
-fn waiting_of(officer: TestClient, roll: Str) -> Int {
+pub fn waiting_of(officer: TestClient, roll: Str) -> Int {
   officer.get("/colleges/nitt/students/{roll}").int_at("waiting")
 }
 
@@ -139,9 +139,9 @@ pub fn link_scan(officer: TestClient, names: [Str]) -> Text {
 
 // Lists of ignored words.
 
-const words_path = "/colleges/nitt/ignored-words"
+pub const words_path = "/colleges/nitt/ignored-words"
 pub const sent_words: List<Text> = ["NITT", "Infosys", "scan", "nitt", "Software"]
-const shown_words = `{"words":["infosys","nitt","scan","software"]}`
+pub const shown_words = `{"words":["infosys","nitt","scan","software"]}`
 
 pub fn put_words(officer: TestClient, words: [Text], college: Str = "nitt") -> Reply {
   officer.put("/colleges/{college}/ignored-words", json.object().put("words", words).finish())
@@ -153,34 +153,11 @@ pub fn save_list(officer: TestClient) {
 }
 
 // Different words of 40 letters.
-fn long_words(count: Size) -> List<Text> {
+pub fn long_words(count: Size) -> List<Text> {
   List.filled_by(count, at => at.to_radix(2, 40).replace("0", "a").replace("1", "b"))
 }
 
 // Scenes.
-
-test "a sender has to be an address or blank" with scenarios {
-  with_server(() => {
-    officer = add_class(mail_rows)
-    for sender in ["priya", "a@b@c.in", "a b@c.in", "{"a".repeat(253)}@c"] {
-      refused = upload(officer, "Resume.pdf", sender)
-      expect refused.status() == 400 and refused.text_at("error") == "bad_sender"
-    }
-
-    for query in ["sender=%FF@c.in", "sender=p1@c.in&sender=p2@c.in"] {
-      refused = officer.call_with_bytes("POST", "/colleges/nitt/files?name=cv.pdf&{query}", "cv")
-      expect refused.status() == 400 and refused.text_at("error") == "bad_sender"
-    }
-
-    expect officer.get("/colleges/nitt/files").int_at("files.size") == 0
-    for blank in ["", " ", "\u{a0}"] {
-      sent = upload(officer, "Resume.pdf", blank, "from {blank}")
-      expect sent.status() == 201 and not sent.contains("sender")
-    }
-
-    expect upload(officer, "Resume.pdf", " PRIYA+cv@g.com ").text_at("sender") == "priya+cv@g.com"
-  })
-}
 
 test "of two senders of one file at once, one stays, and both are told which" with scenarios {
   was_there = each(false, true)
@@ -195,302 +172,6 @@ test "of two senders of one file at once, one stays, and both are told which" wi
     kept = officer.get(file_path(replies[0]))
     expect kept.text_at("sender") is "p1@c.in" | "p2@c.in"
     for reply in replies { expect reply.body == kept.body }
-  })
-}
-
-test "a student's waiting files are those in review from any of their addresses" with scenarios {
-  with_server(() => {
-    (officer, other) = (add_class(mail_rows), add_college("rvce"))
-    _ = upload(other, "._Resume.pdf", "p1@c.in", college: "rvce")
-    senders: List<Str> = ["p1@c.in", "p1@c.in", "priya@g.com", "priya@g.com", "home@g.com"]
-    paths = List.filled_by(5, at => file_path(upload(officer, "._Resume.pdf", senders[at], "{at}")))
-    expect officer.get("/colleges/nitt/students").int_at("students.0.waiting") == 4
-    expect waiting_of(officer, "21CS003") == 0
-
-    _ = link(officer, paths[0], "21CS004")
-    _ = reject(officer, paths[1])
-    _ = officer.delete(paths[2])
-    expect waiting_of(officer, "21CS001") == 1
-
-    // The first file's student leaves, and home@g.com is now just one student's.
-    save_roster(officer, mail_rows.lines()[..3].join("\n"))
-    kill()
-    start([])
-    expect waiting_of(officer, "21CS001") == 2 and waiting_of(officer, "21CS003") == 1
-  })
-}
-
-test "a file goes to its sender, and no recruiter's route shows an address" with scenarios {
-  with_server(() => {
-    officer = add_class(mail_rows)
-    files: List<(Str, Str, Str, Int)> = [
-      ("My Resume.pdf", "p2@c.in", "21CS002", 100),
-      ("Priya.pdf", "p2@c.in", "21CS002", 140),
-      ("Priya Nair.pdf", "p2@c.in", "21CS002", 190),
-      ("21CS002.pdf", "p2@c.in", "21CS002", 200),
-      ("Resume.pdf", "PRIYA@g.com", "21CS001", 100),
-      ("Rahul Kumar.pdf", "rks@c.in", "21CS003", 180),
-      ("Rahul Kumar Singh Infosys.pdf", "rks@c.in", "21CS003", 210),
-    ]
-
-    for (filename, sender, roll, score) in files {
-      sent = upload(officer, filename, sender)
-      expect place(sent) == roll and sent.text_at("sender") == sender.lower_ascii()
-      expect sent.text_at("candidates.0.roll") == roll
-        and sent.int_at("candidates.0.score") == score
-      expect sent.text_at("candidates.0.evidence.0.kind") == "sender"
-      if score is 180 | 190 { expect sent.int_at("candidates.1.score") == 90 }
-    }
-
-    for asker in [add_recruiter(), log_in("boss"), officer] {
-      for path in ["", "?limit=1", "/21CS001", "/21CS002", "/21CS003", "/21CS004"] {
-        reply = asker.get("/colleges/nitt/resumes{path}")
-        expect reply.status() == if path == "/21CS004" { 404 } else { 200 }
-        expect not reply.contains("@") and not reply.contains("%40")
-      }
-    }
-  })
-}
-
-test "a file that doesn't agree with its sender waits, and counts against them" with scenarios {
-  with_server(() => {
-    officer = add_class(mail_rows)
-    files: List<(Str, Str)> = [
-      ("Rahul Kumar Singh.pdf", "sender_disagrees"),
-      ("21CS001 Priya Nair.pdf", "sender_disagrees"),
-      ("Amit Verma.pdf", "sender_disagrees"),
-      ("Priya Infosys.pdf", "sender_disagrees"),
-      ("21CS002 Rahul Kumar.pdf", "roll_contradicts_name"),
-      ("21CS001 21CS002.pdf", "several_rolls"),
-      ("Resume 22CS777.pdf", "unknown_roll"),
-      ("._Resume.pdf", "not_a_resume"),
-    ]
-
-    sent = files.map(((filename, _)) => upload(officer, filename, "p2@c.in"))
-    for at, (_, doubt) in files { expect place(sent[at]) == doubt }
-    missing = officer.get("/colleges/nitt/students?missing=true")
-    expect missing.int_at("students.size") == 4
-    for at, waiting in [0, 8, 0, 0] { expect missing.int_at("students.{at}.waiting") == waiting }
-    for at, emails in [`["p1@c.in","priya@g.com"]`, `["p2@c.in"]`, `["rks@c.in"]`] {
-      expect missing.json_at("students.{at}.emails") == emails
-    }
-
-    _ = link(officer, file_path(sent[0]), "21CS003")
-    expect add_recruiter().get("/colleges/nitt/resumes/21CS003").body == "Rahul Kumar Singh.pdf"
-    expect waiting_of(officer, "21CS002") == 7
-  })
-}
-
-test "the filename decides if the sender is no student of this college" with scenarios {
-  with_server(() => {
-    (officer, other) = (add_class(mail_rows), add_college("rvce"))
-    expect place(upload(officer, "Resume.pdf", "home@g.com")) == "no_match"
-    forwarded = upload(officer, "Rahul Kumar Singh.pdf", "office@c.in")
-    expect place(forwarded) == "21CS003" and forwarded.int_at("candidates.0.score") == 130
-
-    save_roster(other, "21CS002,Priya Nair", "rvce")
-    expect place(upload(other, "Resume.pdf", "p2@c.in", college: "rvce")) == "no_match"
-  })
-}
-
-test "a file that's sent again gains a sender once, and keeps its decision" with scenarios {
-  with_server(() => {
-    officer = add_class(mail_rows)
-    first = upload(officer, "Resume.pdf")
-    expect place(first) == "no_match"
-    wait(24h)
-    for sender in ["p2@c.in", "p1@c.in", ""] {
-      again = upload(officer, "Resume.pdf", sender)
-      expect again.status() == 200 and file_path(again) == file_path(first)
-      expect again.text_at("uploaded_at") == first.text_at("uploaded_at")
-      expect again.text_at("sender") == "p2@c.in" and place(again) == "21CS002"
-    }
-
-    _ = reject(officer, file_path(upload(officer, "CV.pdf")))
-    expect upload(officer, "CV.pdf", "p2@c.in").text_at("status") == "rejected"
-    _ = link(officer, file_path(upload(officer, "My CV.pdf")), "21CS004")
-    expect place(upload(officer, "My CV.pdf", "p2@c.in")) == "21CS004"
-
-    power_loss()
-    start([])
-    expect officer.get("/colleges/nitt/resumes/21CS002").body == "Resume.pdf"
-  })
-}
-
-test "a sender is looked up again in each roster" with scenarios {
-  with_server(() => {
-    officer = add_college("nitt")
-    save_roster(officer, plain_rows)
-    path = file_path(upload(officer, "Resume.pdf", "p2@c.in"))
-    expect place(officer.get(path)) == "no_match"
-    expect put_roster(officer, mail_rows).int_at("changed") == 4
-    expect place(officer.get(path)) == "21CS002"
-
-    kill()
-    start([])
-    save_roster(officer, renumbered_rows())
-    expect place(officer.get(path)) == "R2"
-    save_roster(officer, plain_rows)
-    expect place(officer.get(path)) == "no_match"
-  })
-}
-
-const no_words = `{"words":[]}`
-
-test "a list links the files that its words held, until it's cleared" with scenarios {
-  with_server(() => {
-    (officer, recruiter) = (add_class(word_rows), add_recruiter())
-    expect officer.get(words_path).body == no_words
-    held = [
-      upload(officer, "21CS001 Priya Infosys.pdf"),
-      upload(officer, "Priya NITT.pdf", "p1@c.in"),
-      upload(officer, "scan.pdf", "p1@c.in"),
-    ]
-
-    expect held.map(file => place(file))
-      == ["roll_contradicts_name", "sender_disagrees", "sender_disagrees"]
-
-    save_list(officer)
-    shown = officer.get(words_path)
-    expect shown.status() == 200 and shown.body == shown_words
-    for at, score in [140, 140, 100] {
-      file = officer.get(file_path(held[at]))
-      expect place(file) == "21CS001" and file.int_at("candidates.0.score") == score
-      expect not file.contains("extra_word")
-    }
-
-    expect waiting_of(officer, "21CS001") == 0
-    expect recruiter.get("/colleges/nitt/resumes/21CS001").body == "scan.pdf"
-
-    expect put_words(officer, []).body == no_words
-    for file in held { expect officer.get(file_path(file)).body == file.body }
-    missing = officer.get("/colleges/nitt/students?missing=true")
-    expect missing.text_at("students.0.roll") == "21CS001"
-      and missing.int_at("students.0.waiting") == 2
-  })
-}
-
-test "a later upload has the listed words set aside, and no others" with scenarios {
-  with_server(() => {
-    officer = add_class(word_rows)
-    save_list(officer)
-    for (filename, score) in [("PriyaMenonNITT.pdf", 90), ("21CS002-INFOSYS-v2.pdf", 100)] {
-      file = upload(officer, filename)
-      expect place(file) == "21CS002" and file.int_at("candidates.0.score") == score
-    }
-
-    for (filename, doubt) in [
-      ("21CS002 Infosystems.pdf", "roll_contradicts_name"),
-      ("21CS002 Wipro.pdf", "roll_contradicts_name"),
-      ("Priya NITT.pdf", "weak_match"),
-      ("Infosys.pdf", "no_match"),
-    ] {
-      expect place(upload(officer, filename)) == doubt
-    }
-  })
-}
-
-test "a list undoes a link whose lead came from one of its words" with scenarios {
-  with_server(() => {
-    officer = add_class(word_rows)
-    before = upload(officer, "Rahul Kumar Software.pdf")
-    expect place(before) == "21CS003"
-    expect before.int_at("candidates.0.score") == 70 and before.int_at("candidates.1.score") == 40
-
-    save_list(officer)
-    after = officer.get(file_path(before))
-    expect place(after) == "too_close"
-    expect after.int_at("candidates.0.score") == 90 and after.int_at("candidates.1.score") == 80
-    expect after.json_at("candidates") == upload(officer, "Rahul Kumar.pdf").json_at("candidates")
-  })
-}
-
-test "a list survives a restart, and a later roster uses it" with scenarios {
-  has_roster = each(true, false)
-  with_server(() => {
-    officer = if has_roster { add_class(word_rows) } else { add_college("nitt") }
-    save_list(officer)
-    file = upload(officer, "21CS002 Infosys.pdf")
-    expect place(file) == if has_roster { "21CS002" } else { "no_match" }
-
-    power_loss()
-    start([])
-    save_roster(officer, word_rows)
-    expect place(officer.get(file_path(file))) == "21CS002"
-    expect officer.get(words_path).body == shown_words
-  })
-}
-
-test "a list leaves an officer's decisions alone" with scenarios {
-  with_server(() => {
-    officer = add_class(word_rows)
-    rejected = file_path(upload(officer, "21CS002 Infosys.pdf"))
-    linked = file_path(upload(officer, "21CS001 NITT.pdf"))
-    _ = reject(officer, rejected)
-    _ = link(officer, linked, "21CS003")
-    save_list(officer)
-    expect officer.get(rejected).text_at("status") == "rejected"
-    expect place(officer.get(linked)) == "21CS003"
-  })
-}
-
-test "a list leaves an officer's link where the last roster put it" with scenarios {
-  (rows, expected) = each(
-    ("21CS001,Priya K Nair,,", "21CS001"),
-    ("21CS001,Priya K Nair,,\n21CS009,Priya Nair,,", "student_gone"),
-    ("21CS009,Priya Nair,p1@c.in,", "21CS009"),
-  )
-
-  with_server(() => {
-    officer = add_class(word_rows)
-    path = file_path(upload(officer, "scan.pdf"))
-    _ = link(officer, path, "21CS001")
-    save_roster(officer, rows)
-    expect place(officer.get(path)) == expected
-    save_list(officer)
-    expect place(officer.get(path)) == expected
-  })
-}
-
-test "a bad list is refused, and changes nothing" with scenarios {
-  with_server(() => {
-    officer = add_class(word_rows)
-    save_list(officer)
-    bad_words: List<Text> = ["a", "Tata Steel", "3M", "", "a".repeat(41)]
-    bad_bodies: List<Str> = [`{}`, `{"words":null}`, `{"words":"nitt"}`, `{"words":[3]}`, `[`]
-    refusals = bad_words.map(word => put_words(officer, ["Wipro", word]))
-      + [201, 2000].map(count => put_words(officer, long_words(count)))
-      + bad_bodies.map(body => officer.put(words_path, body))
-    for refused in refusals {
-      expect refused.status() == 400 and refused.text_at("error") == "bad_words"
-    }
-
-    expect officer.get(words_path).body == shown_words
-    expect put_words(officer, long_words(200)).int_at("words.size") == 200
-  })
-}
-
-test "a list is its own college's, and only its officers see or change it" with scenarios {
-  with_server(() => {
-    (officer, other) = (add_class(word_rows), add_class(word_rows, "rvce"))
-    earlier = upload(other, "21CS001 Infosys.pdf", college: "rvce")
-    save_list(officer)
-    expect other.get("/colleges/rvce/ignored-words").body == no_words
-    expect other.get("/colleges/rvce/files/{earlier.text_at("id")}").body == earlier.body
-    expect place(upload(other, "21CS002 Infosys.pdf", college: "rvce")) == "roll_contradicts_name"
-
-    for (outsider, status) in [
-      (other, 404),
-      (add_recruiter(), 403),
-      (log_in("boss"), 403),
-      (anonymous(), 401),
-    ] {
-      expect outsider.get(words_path).status() == status
-      expect put_words(outsider, ["Wipro"]).status() == status
-      expect put_words(outsider, ["3M"]).status() == status
-    }
-
-    expect officer.get(words_path).body == shown_words
   })
 }
 
