@@ -1,35 +1,11 @@
+// How a verdict is reached. src/matcher has the tests of each thing that's read in a filename.
+import ./matcher/helpers {
+  Gap, Name, NamePart, WholeName, class, enrolled, every_priya, ignoring, in_each_case,
+  other_papers, outcome, pairs_of_forms, priya_scores, priyas, scored, spaced, with_addresses,
+}
 import ./names as name_changes
 import ./roster { Student }
-import ./word_list { WordList }
 import ./words { Word }
-
-fn class() -> Roster {
-  Roster(roster.read_csv("""
-    roll,name
-    21CS001,Rahul Sharma
-    21CS002,Priya Nair
-    21CS003,Priya Menon
-    21CS004,Amit Kumar
-    21CS005,Amit Kumar
-    21CS006,K. S. Lakshmi
-    21CS007,Venkata Saikrishna Reddy
-    21CS008,Ramesh
-    21CS009,Pooja Kumari
-    21CS010,Anjali Deshpande
-    21CS011,Anjali Desai
-    21CS012,Rahul Varma
-    21CS013,Rahul Verma
-    21CS014,अनन्या गुप्ता
-    """))
-}
-
-// The student's key, or the doubt's name.
-fn outcome(filename: Str, roster: Roster = class(), sender: Str = "") -> Text {
-  match assess(filename, roster, Address.read(sender)).verdict {
-    :clear(key) => key
-    :doubtful(doubt) => "{doubt.name}"
-  }
-}
 
 test "careless filenames are linked" {
   (filename, key) = each(
@@ -82,38 +58,6 @@ test "doubtful filenames aren't" {
 
 expect outcome("Rahul Sharma.pdf", Roster([])) == "no_match"
 
-test "a joined name that can be divided in two ways goes to review" {
-  iyers = Roster(roster.read_csv("roll,name\n1,Priya Iyer\n2,Riya Prasad Iyer"))
-  expect outcome("priyaiyer CV.pdf", iyers) == "too_close"
-  expect outcome("priya.pdf", Roster(roster.read_csv("roll,name\n1,P Riya\n2,Priya")))
-    == "too_close"
-
-  // This is one student's joined name, and a misspelling of another's.
-  other = Roster(
-    roster.read_csv("roll,name\n1,Priya R\n2,Riya Rahil P\n3,Sai Krishna Rao\n4,Saikrishnan Rao")
-  )
-  expect outcome("rao saikrishna.pdf", other) == "too_close"
-
-  // A whole name in order is divided as the roster has it.
-  expect outcome("priyar.pdf", other) == "too_close"
-  expect outcome("saikrishna rao.pdf", other) == "3"
-}
-
-// Numbers the students from 21CS001, in this order.
-fn enrolled(names: [Text]) -> List<Student> {
-  List.filled_by(names.size, at => Student { roll: "21CS{(at + 1).zero_pad(3)}", name: names[at] })
-}
-
-// Drawn words, as they'd be written.
-fn spaced<T: Shown>(parts: [T]) -> Text { parts.map(part => "{part}").join(" ") }
-
-// The outcome, and each student's score, with these students numbered from 21CS001.
-fn scored(filename: Str, names: [Text]) -> Text {
-  roster = Roster(enrolled(names))
-  scores = score_everyone(clues.read(filename, roster), roster).map(fit => "{fit.score}")
-  "{outcome(filename, roster)} {scores.join(" ")}"
-}
-
 // The margin is proved of whatever the points are, so these are worked out by hand from README.md.
 test "each kind of evidence is worth its points" {
   roster = Roster(roster.read_csv("""
@@ -147,185 +91,6 @@ test "each kind of evidence is worth its points" {
   expect score_everyone(clues.read(filename, roster), roster)[at].score == points
 }
 
-test "Md and Mohd are forms of Mohammed" {
-  khans: List<Text> = ["Farhan Khan", "Mohammed Farhan Khan"]
-  filename = each("Md Farhan Khan.pdf", "Mohd_Farhan_Khan.pdf", "Muhammad Farhan Khan.pdf")
-  expect scored(filename, khans) == "21cs002 70 115"
-  expect scored("Farhan Khan.pdf", khans) == "too_close 90 80"
-  expect scored("21CS002 Md Farhan Khan.pdf", khans) == "21cs002 70 215"
-  expect scored("21CS001 Md Farhan Khan.pdf", khans) == "roll_contradicts_name 170 115"
-  expect scored("Mohammed Farhan Khan.pdf", ["Farhan Khan", "Mohd Farhan Khan"]) == "21cs002 70 115"
-}
-
-test "Kr is a form of Kumar, and can still be two initials" {
-  expect scored("Omkar Kr Patil.pdf", ["Omkar Patel", "Omkar Kumar Patil"]) == "21cs002 55 115"
-  expect scored("Priya KR.pdf", ["Priya K R"]) == "21cs001 80"
-  expect scored("KR Priya.pdf", ["Priya K R", "Priya Kumar"]) == "too_close 80 75"
-  expect scored("Priya KR.pdf", ["Priya K R", "Priya Kumar"]) == "too_close 80 75"
-}
-
-test "MD and KR are initials for a student who has those initials" {
-  (filename, name, score) = each(
-    ("Priya KR", "Priya KR", 80),
-    ("Priya K R", "Priya KR", 80),
-    ("Priya KR", "Priya Kumar Reddy", 80),
-    ("Priya KR", "Priya Kumar Reddy Nair", 70),
-    ("Md Farhan Khan", "MD FARHAN KHAN", 120),
-    ("Md Khan", "Mohammed Danish Khan", 80),
-    ("Mohammed Danish Khan", "MD Khan", 80),
-    ("Priya Kumar", "Priya K R", 55),  // Initials that are written apart aren't a short form.
-    ("Priya K R", "Priya Kumar", 55),
-  )
-
-  expect scored(filename, [name]) == "21cs001 {score}"
-}
-
-test "a short form doesn't take a letter that another part accounts for" {
-  expect scored("R Kr Sharma", ["Rahul Kumar Sharma"]) == "21cs001 90"
-  expect scored("R Kumar Sharma", ["Rahul Kr Sharma"]) == "21cs001 90"
-  expect scored("Kr sharmarahul", ["Rahul Kumar Sharma"]) == "21cs001 90"
-  expect scored("Rahul Kumar Singh", ["Amit Kr Singh"]) == "weak_match 25"
-  expect scored("Kumar Rahul", ["Rahul Kr", "Rahul K Umar"]) == "too_close 75 75"
-}
-
-test "two words that happen to join into a part don't cost its student points" {
-  filename = each("A_Subramanian.pdf", "Subramanian_A.pdf")
-  expect scored(filename, ["Arjun Subramanian Kumari", "Arjun Subramaniana"]) == "too_close 55 50"
-}
-
-table Joining  | first: Str    | second: Str {
-  subramaniana | "subramanian" | "a"
-  venkateshk   | "venkatesh"   | "k"
-  saikrishna   | "sai"         | "krishna"
-  karun        | "k"           | "arun"
-  priyaks      | "priya"       | "ks"
-}
-
-type Joinings = List<Joining> where 1 <= it.size <= 3
-type Single = arun | kumar | sai | krishnan | priya | s | a
-type Singles = List<Single> where it.size <= 3
-
-// Zoya is nobody's name. It comes between each two words or after them, so only the joins differ.
-test "two words that join into a part never score less than they do apart" (
-  joinings: Joinings,
-  others: Singles,
-  also_written: Singles,
-) {
-  name = (joinings.map(it => it.name) + others.map(it => it.name)).join(" ")
-  roster = Roster([Student { roll: "CS1", name }])
-  scores = List.filled_by(1 << joinings.size, apart => {
-    var filename = spaced(also_written)
-    for at, joining in joinings {
-      (between, after) = if (apart >> at) & 1 == 1 { ("zoya", "") } else { ("", "zoya") }
-      filename.add(" {joining.first} {between} {joining.second} {after}")
-    }
-
-    score_everyone(clues.read(filename, roster), roster)[0].score
-  })
-
-  expect scores.max() == scores[0]
-}
-
-test "in the longest name, each split part is read the way that scores more" {
-  name = "Saikrishna Subramaniana Arun ".repeat(4)
-  expect scored(
-    "Subramanian Arun Sai Krishna Subramanian A ".repeat(2) + "Sai Krishna ".repeat(2),
-    [name],
-  ) == "21cs001 {4 * 40 + 4 * 25 + 2 * 40 + 2 * 15 + 10}"
-}
-
-test "a count that happens to be a roll number needs the name too" {
-  numbered = Roster(roster.read_csv("roll,name\n1,Rahul Sharma\n2,Priya Nair"))
-  expect outcome("resume 2.pdf", numbered) == "weak_match"
-  expect outcome("Priya 2.pdf", numbered) == "2"
-  expect outcome("Rahul Sharma 2.pdf", numbered) == "roll_contradicts_name"
-  expect outcome("Rahul Sharma (2).pdf", numbered) == "1"
-}
-
-test "a roll number and a count aren't taken for a classmate's longer roll number" {
-  roster = Roster(roster.read_csv("roll,name\nCS1,Rahul Sharma\nCS12,Priya Nair\nCS1A,Amit Kumar"))
-  (filename, expected) = each(
-    ("CS1 2.pdf", "weak_match"),
-    ("CS1_2 resume.pdf", "weak_match"),
-    ("CS1 A.pdf", "weak_match"),
-    ("CS1 2 Rahul Sharma.pdf", "roll_contradicts_name"),
-    ("CS1-A Amit.pdf", "cs1a"),
-    ("CS1A.pdf", "cs1a"),
-    ("CS-12.pdf", "cs12"),
-    ("CS1 3.pdf", "cs1"),
-  )
-
-  expect outcome(filename, roster) == expected
-}
-
-test "a roll number with a classmate's name always goes to review" {
-  roster = class()
-  for holder in roster.entries {
-    for named in roster.entries {
-      (roll, name) = (holder.student.roll, named.student.name)
-      expected = if name == holder.student.name { holder.key } else { "roll_contradicts_name" }
-      expect outcome("{roll}_{name}.pdf", roster) == expected
-      expect outcome("final {name.upper_ascii()} {roll} v2.pdf", roster) == expected
-    }
-  }
-}
-
-// With so few names, classmates often share one, or differ by a letter or an initial.
-type NamePart = rahul | rahil | kumar | kumari | sharma | priya | riya | p | r | k
-type Name = List<NamePart> where 1 <= it.size <= 3
-
-test "a student's own name and roll number never lead to a classmate" (names: List<Name>) {
-  students = enrolled(names.map(it => spaced(it)))
-  roster = Roster(students)
-  for student in students {
-    for filename in [student.name, student.name.replace(" ", ""), "{student.roll} {student.name}"] {
-      if assess(filename, roster).verdict is :clear(key) { expect key == student.key() }
-    }
-  }
-}
-
-// No two of these are alike, though some begin alike, or as "Jun", "ver" and "new" do.
-type PlainPart = amit | anil | sharma | sanjay | zoya | junaid | vera | newton
-type PlainName = List<PlainPart> where 1 <= it.size <= 3
-
-table Gap | text: Str {
-  space   | " "
-  line    | "_"
-  dash    | " - "
-  dot     | "."
-}
-
-table Noise | text: Str {
-  resume    | "Resume"
-  final     | "FINAL"
-  version   | "v2"
-  copied    | "(1)"
-  year      | "2027"
-  degree    | "B.Tech"
-}
-
-// The proofs begin at the words that were read from a filename, and this begins at the filename.
-test "a roll number is held if a part of the name is replaced, whatever is around them" (
-  holder: PlainName,
-  named: PlainName,
-  noise: List<(Noise, u8)>,
-  roll_at: u8,
-  gap: Gap,
-  is_in_capitals: Bool,
-) {
-  var items = named.map(part => "{part}")
-  for (word, at) in noise { items.insert(Int(at) % (items.size + 1), word.text) }
-  items.insert(Int(roll_at) % (items.size + 1), "21cs001")
-  filename = items.join(gap.text) + ".pdf"
-
-  // With no classmate to fit the name better, only the clash can hold the file.
-  roster = Roster([Student { roll: "21CS001", name: spaced(holder) }])
-  has_extra = named.any(part => named.count(it => it == part) > holder.count(it => it == part))
-  lacks_part = holder.any(part => holder.count(it => it == part) > named.count(it => it == part))
-  expect outcome(if is_in_capitals { filename.upper_ascii() } else { filename }, roster)
-    == if has_extra and lacks_part { "roll_contradicts_name" } else { "21cs001" }
-}
-
 test "the roster's order doesn't matter" (names: List<Name>, name: Name, roll: u8?) {
   students = enrolled(names.map(it => spaced(it)))
   filename = spaced(name)
@@ -344,79 +109,10 @@ test "an assessor gives the same answer whether or not it was prepared" {
 
 test "any filename can be assessed" (filename: Text) { _ = outcome(filename) }
 
-const forms_of_mohammed = "Md Mohd Mohamed Mohammad Mohammed Muhammad Muhammed"
-
-// Every pair of different forms of one name part.
-fn pairs_of_forms() -> List<(Str, Str)> {
-  var pairs = List<(Str, Str)>()
-  for forms in [forms_of_mohammed, "Kr Kumar"] {
-    for a in forms.words() {
-      for b in forms.words() {
-        if a != b { pairs.push((a, b)) }
-      }
-    }
-  }
-
-  pairs
-}
-
-// Some of these begin as Md and Kr do, or as their second letters.
-type OtherPart = farhan | manoj | danish | khan | rahul | reddy
-type OtherParts = List<OtherPart> where 1 <= it.size <= 3
-
-fn with_part(parts: [OtherPart], extra: Str, at: u8) -> Text {
-  var texts = parts.map(part => "{part.name}")
-  texts.insert(Int(at) % (parts.size + 1), extra)
-  texts.join(" ")
-}
-
-test "a student who writes another form of a part gets their own file" (
-  parts: OtherParts,
-  classmates: List<OtherParts>,
-  roster_at: u8,
-  filename_at: u8,
-) {
-  for (in_roster, in_filename) in pairs_of_forms() {
-    // One classmate has the same name without that part.
-    names = [with_part(parts, in_roster, roster_at)]
-      + ([parts] + classmates).map(name => with_part(name, "", 0))
-    roster = Roster(List.filled_by(names.size, at => Student { roll: "CS{at}", name: names[at] }))
-    filename = with_part(parts, in_filename, filename_at)
-    found = clues.read(filename, roster)
-
-    expect score_everyone(found, roster)[0].score == 40 * parts.size + 25 + 10
-    expect evidence.findings(found, roster.entries[0]).has(Finding {
-      kind: :misspelled_part,
-      in_filename: in_filename.lower_ascii(),
-      in_roster: in_roster.lower_ascii(),
-    })
-
-    expect outcome(filename, roster) is "cs0" | "too_close"
-    expect outcome("CS0 {filename}", roster) == "cs0"
-  }
-}
-
-fn priyas() -> Roster {
-  Roster(
-    roster.read_csv("roll,name\n21CS001,Priya Nair\n21CS002,Priya Sharma\n21CS003,Priya Verma")
-  )
-}
-
 test "the s of a possessive isn't a classmate's initial" {
   filename = each("PRIYA'S RESUME.pdf", "Priya'sResume.pdf", "Priya's(final).pdf", "Priya`s CV.pdf")
   expect outcome(filename, priyas()) == "weak_match"
   expect outcome("21CS001 {filename}", priyas()) == "21cs001"
-}
-
-// A class that has a Priya for every initial, and one called Md.
-fn every_priya() -> Roster {
-  others = "abcdefghijklmnopqrstuvwxyz".char_list().map(letter => "{letter}") + ["Md", "D'Souza"]
-  Roster(enrolled(others.map(other => "Priya {other}")))
-}
-
-// Any stray letter or word in a filename changes these.
-fn priya_scores(filename: Str, roster: Roster = every_priya()) -> List<Int> {
-  score_everyone(clues.read(filename, roster), roster).map(fit => fit.score)
 }
 
 test "a possessive changes nobody's score, however it's written" {
@@ -443,10 +139,6 @@ test "a version means the same whether or not it's run into the word before it" 
     expect priya_scores(written) == priya_scores("Priya")
     expect assess(written, priyas()).marks == assess(apart, priyas()).marks
   }
-}
-
-fn in_each_case(word: Str) -> List<Text> {
-  [word, word.upper_ascii(), word[..1].upper_ascii() + word[1..]]
 }
 
 fn built_in_words() -> List<Text> {
@@ -539,47 +231,6 @@ test "no usual type of document, picture or archive changes anyone's score" {
   // Only an extension is set aside, and not whatever follows a dot.
   name = each("Priya.S", "Priya.Sharma", "Md.Priya", "Priya Md", "Priya.Md.pdf")
   expect priya_scores(name) == priya_scores(name.replace(".", " "))
-}
-
-test "a classmate's name isn't read as an initial and the name of the roll number's holder" {
-  (filename, holder, classmate) = each(
-    ("21CS001 Varun.pdf", "Arun Verma", "Varun Nair"),
-    ("21CS001 Varun Kumar.pdf", "Arun V Kumar", "Varun Kumar"),
-    ("21CS001 Priya.pdf", "Riya Prasad", "Priya Menon"),
-  )
-
-  expect scored(filename, [holder, classmate]).starts_with("roll_contradicts_name")
-}
-
-test "a classmate's name contradicts a roll number even if it spells the holder's with an initial" {
-  (word, holder, score) =
-    each(("Varun", "V Arun", 150), ("Amita", "Amit A", 125), ("Omi", "Om I", 150))
-  expect scored("21CS001 {word}.pdf", [holder, "{word} Nair"]) == "roll_contradicts_name {score} 40"
-  expect scored("21CS001 {word}.pdf", [holder, "Zoya Khan"]) == "21cs001 165 0"
-}
-
-// Several of these are another with a letter before or after it, and none is a misspelling.
-type GivenName = arun | varun | tarun | riya | priya | om | omi | ram
-type LaterPart = verma | thomas | prasad | iyer | kumar | v | t | p | i
-type LaterParts = List<LaterPart> where it.size <= 2
-
-test "a roll number is held beside the name of a classmate who has another given name" (
-  holders_rest: LaterParts,
-  classmates_rest: LaterParts,
-  is_whole: Bool,
-) {
-  for own in GivenName.all {
-    for other in GivenName.all {
-      holder = (["{own.name}"] + holders_rest.map(part => "{part.name}")).join(" ")
-      classmate = (["{other.name}"] + classmates_rest.map(part => "{part.name}")).join(" ")
-      written = if is_whole { classmate } else { "{other.name}" }
-      if own != other {
-        expect scored("21CS001 {written}", [holder, classmate]).starts_with("roll_contradicts_name")
-      }
-
-      expect scored("21CS001 {holder}", [holder, classmate]).starts_with("21cs001")
-    }
-  }
 }
 
 test "a date isn't an unknown roll number" {
@@ -730,16 +381,6 @@ test "another paper is held as that, even if its lead is a guess" {
   expect scored("Priya Marksheet.pdf", ["Priya M", "Priya Nair"]) == "not_a_resume 65 0"
 }
 
-// README.md's list, singular and plural, with each way of dividing a two-word name.
-fn other_papers() -> List<Text> {
-  var papers: List<Text> = ["transcript", "certificate", "photo", "aadhaar"]
-  for divider in ["", " ", "_", "-", ".", " - "] {
-    papers.append(["mark{divider}sheet", "cover{divider}letter", "offer{divider}letter"])
-  }
-
-  papers + papers.map(paper => "{paper}s")
-}
-
 // Each bit of `capitals` is for one letter.
 fn in_any_case(text: Str, capitals: u16) -> Text {
   List
@@ -828,14 +469,6 @@ test "the CV of a roll number doesn't make another paper a resume" {
   expect outcome("{written} Rahul Sharma CV photo.pdf", roster) == roster.entries[0].key
 }
 
-// The student at position 0 has the address 0@c, and so on.
-fn with_addresses(students: [Student]) -> Roster {
-  Roster(List.filled_by(students.size, at => Student {
-    ..students[at],
-    emails: [Address.read("{at}@c") else panic("that's an address")],
-  }))
-}
-
 test "a sender is no guess, and settles what a guess couldn't" {
   roster =
     with_addresses([Student { roll: "2", name: "Priya S" }, Student { roll: "7", name: "Priya N" }])
@@ -915,11 +548,6 @@ test "a sender counts as README.md's four steps say" (
       expect outcome("{stem}.pdf", roster, "{at}@c") == expected
     }
   }
-}
-
-fn ignoring(words: [Text], roster: Roster = class()) -> Roster {
-  listed = WordList.read(words) else panic("those words can be listed")
-  Roster(roster.entries.map(entry => entry.student), listed)
 }
 
 test "only a whole listed word is set aside" {
@@ -1096,23 +724,6 @@ test "a name in other capitals is its student's, unless its words are then a cla
   expect outcome(filename, roster) == expected
 }
 
-// Several of these are others run together, or can be read as their initials.
-type Syllables =
-  | raj
-  | kumar
-  | rajkumar
-  | k
-  | v
-  | s
-  | kvs
-  | kvsr
-  | cvr
-  | md
-  | mohammed
-  | khan
-  | singh
-
-type WholeName = List<Syllables> where 1 <= it.size <= 3
 type WholeNames = List<WholeName> where 2 <= it.size <= 5
 
 // Each bit of `cuts` says whether a letter begins a word.
