@@ -1,7 +1,7 @@
 // How a verdict is reached. src/matcher has the tests of each thing that's read in a filename.
 import ./matcher/helpers {
-  Gap, Name, NamePart, WholeName, class, enrolled, every_priya, ignoring, in_each_case,
-  other_papers, outcome, pairs_of_forms, priya_scores, priyas, scored, spaced, with_addresses,
+  Gap, Name, NamePart, WholeName, class, enrolled, ignoring, other_papers, outcome, pairs_of_forms,
+  priya_scores, scored, spaced, with_addresses,
 }
 import ./names as name_changes
 import ./roster { Student }
@@ -109,160 +109,6 @@ test "an assessor gives the same answer whether or not it was prepared" {
 
 test "any filename can be assessed" (filename: Text) { _ = outcome(filename) }
 
-test "the s of a possessive isn't a classmate's initial" {
-  filename = each("PRIYA'S RESUME.pdf", "Priya'sResume.pdf", "Priya's(final).pdf", "Priya`s CV.pdf")
-  expect outcome(filename, priyas()) == "weak_match"
-  expect outcome("21CS001 {filename}", priyas()) == "21cs001"
-}
-
-test "a possessive changes nobody's score, however it's written" {
-  name = each("Priya", "Priya D'Souza", "Priya S")
-  apostrophe = each("'", "’", "‘", "`", "´", "ʼ")
-  rest = each("", ".pdf", " CV.pdf", "Resume.pdf", "CV.pdf", "(final).pdf", ", 2027.pdf")
-  filename = "{name}{apostrophe}s{rest}"
-  for written in [filename, filename.upper_ascii(), filename.lower_ascii()] {
-    expect priya_scores(written) == priya_scores(name)
-  }
-}
-
-test "the v of a version that's run into another word isn't a classmate's initial" {
-  filename = each("priya_resumev2.pdf", "PRIYA_FINALV2.pdf")
-  expect outcome(filename, priyas()) == "weak_match"
-  expect outcome("21CS001 {filename}", priyas()) == "21cs001"
-}
-
-test "a version means the same whether or not it's run into the word before it" {
-  word = each("resume", "CV", "Biodata", "FINAL", "Updated", "new", "draft", "old", "resumefinal")
-  version = each("v2", "V3", "v12", "ver4", "Version5", "rev6")
-  (apart, together) = ("Priya_{word}_{version}.pdf", "Priya_{word}{version}.pdf")
-  for written in [together, together.upper_ascii(), together.lower_ascii()] {
-    expect priya_scores(written) == priya_scores("Priya")
-    expect assess(written, priyas()).marks == assess(apart, priyas()).marks
-  }
-}
-
-fn built_in_words() -> List<Text> {
-  words = "cv cvs resume resumes final updated new draft old my it cse btech copy pdf dec"
-  words.words().list().flat_map(word => in_each_case(word))
-}
-
-test "built-in words mean the same joined as apart, whatever their capitals" (picks: [u8; 2]) {
-  (roster, words) = (every_priya(), built_in_words())
-  for name in ["Priya", "Priya V"] {
-    scores = priya_scores(name, roster)
-    for first in words + ["B.Tech", "2nd", "28TH"] {
-      for size in 0..=2 {
-        items = [first] + picks[..size].map(pick => words[Int(pick) % words.size])
-        (apart, together) = ("{name} {items.join(" ")}.pdf", "{name} {items.join("")}.pdf")
-        expect (together, priya_scores(together, roster)) == (together, scores)
-        expect clues.read(together, roster).marks == clues.read(apart, roster).marks
-      }
-    }
-  }
-}
-
-test "a built-in word in capitals keeps its last letter, whatever it's run into" {
-  word = each("CV", "IT", "OLD", "RESUME", "MYCV")
-  for filename in ["{word}priya", "Priya{word}v2", "Priya{word}infosys", "Priya's{word}final"] {
-    expect priya_scores(filename, ignoring(["infosys"], every_priya())) == priya_scores("Priya")
-  }
-}
-
-test "an initial beside a built-in word is still read" {
-  (filename, plain) = each(
-    ("PRIYACVfinal", "Priya"),
-    ("PRIYA'SCVfinal", "Priya"),
-    ("PRIYAVfinal", "Priya V"),
-    ("Priya NCVfinal", "Priya N"),
-    ("Priya Sresume", "Priya S"),
-    ("PriyaResumeS", "Priya S"),
-    ("Priya CSharma", "Priya C Sharma"),
-    ("Priya 2 ND", "Priya ND"),
-    ("Priya 21CS002nd", "Priya 21CS002 ND"),
-  )
-
-  expect priya_scores(filename) == priya_scores(plain)
-}
-
-test "a name isn't taken for built-in words" {
-  expect scored(each("RaviTresume", "RAVITresume"), ["Ravi Thomas"]) == "21cs001 65"
-  expect scored("CVarun", ["Varun Chopra", "Arun"]).starts_with("21cs001 65")
-  expect scored("maycv Thomas", ["May Thomas"]) == "21cs001 90"
-  expect scored("Rao CVS", [each("CVS Rao", "C.V.S. Rao")]) == "21cs001 95"
-  expect scored("21CS002 CVR Murthy", ["CVR Murthy", "Ramesh Murthy"])
-    .starts_with("roll_contradicts")
-  expect outcome("21CS001 {each("Marjan", "Janit")}.pdf") == "roll_contradicts_name"
-}
-
-test "the ending of a day is no initials, even if the day is a roll number" {
-  (day, ending) = each((1, "st"), (2, "nd"), (23, "rd"), (28, "th"))
-  roster = Roster([
-    Student { roll: each("{day}", "CS1"), name: "Priya {ending.upper_ascii()}" },
-    Student { roll: "CS2", name: "Priya Menon" },
-  ])
-
-  for written in in_each_case(ending) {
-    for rest in ["", " Jan", "Jan", "jan", "JAN2027", "draft"] {
-      expect outcome("Priya Resume {day}{written}{rest}.pdf", roster) == "weak_match"
-    }
-
-    expect outcome("Priya CS2{written}.pdf", roster) == "roll_contradicts_name"
-  }
-}
-
-test "an extension isn't a part of a classmate's name" {
-  expect scored("Farhan Khan.md", ["Farhan Khan", "Mohammed Farhan Khan"]) == "too_close 90 80"
-  expect scored("Priya.pptx", ["Priya Nair", "Priya P"]) == "weak_match 40 40"
-  expect outcome("21CS001.pages") == "21cs001"
-}
-
-test "no usual type of document, picture or archive changes anyone's score" {
-  extensions = """
-    pdf doc docx docm dotx odt ott rtf txt wps pages md tex html htm ppt pptx odp xls xlsx
-    jpg jpeg jfif png heic heif webp gif bmp tif tiff svg zip rar
-    """
-
-  for extension in extensions.words() {
-    for filename in ["Priya.{extension}", "Priya (1).{extension.upper_ascii()}"] {
-      expect priya_scores(filename) == priya_scores("Priya")
-    }
-  }
-
-  // Only an extension is set aside, and not whatever follows a dot.
-  name = each("Priya.S", "Priya.Sharma", "Md.Priya", "Priya Md", "Priya.Md.pdf")
-  expect priya_scores(name) == priya_scores(name.replace(".", " "))
-}
-
-test "a date isn't an unknown roll number" {
-  (roll, date) = each(("1001", "07-01-2027"), ("21BCE1234", "07Jan2027"))
-  expect outcome("Om Puri {date}.pdf", Roster([Student { roll, name: "Om Puri" }]))
-    == roll.lower_ascii()
-}
-
-fn usual_dates() -> List<Str> {
-  [
-    "2027", "20270107", "07012027", "07-01-2027", "28.12.2026", "12-28-2026", "2027-01-07",
-    "28-12-26", "7 Jan 2027", "07Jan2027", "15 December",
-  ]
-}
-
-test "a date doesn't change which revision a file is" {
-  stem = each("Om", "Om Resume", "Om final", "Om final v2", "Om resume3", "Om old 4")
-  for date in usual_dates() {
-    expect assess("{stem} {date}.pdf", class()).marks == assess("{stem}.pdf", class()).marks
-  }
-}
-
-test "a date doesn't hold a file, whatever the college's roll numbers look like" {
-  roll = each("21CS001", "45", "1001", "210001", "21000001", "21BCE1234")
-  roster = Roster([Student { roll, name: "Om Puri" }])
-  for date in usual_dates() {
-    for filename in ["Om Puri {date}.pdf", "{date}_Om_Puri.pdf", "{roll} Om Puri CV {date}.pdf"] {
-      expect outcome(filename, roster) == roll.lower_ascii()
-    }
-  }
-}
-
 test "a stray word doesn't pick among students who share a name" {
   (filename, expected) = each(
     ("Priya Software Resume.pdf", "weak_match 65 0"),
@@ -362,111 +208,6 @@ test "students who share a name aren't told apart by stray words or a small numb
   for number in ["", "7", "7 Jan", "final 12", "(12)", "1 2"] {
     expect assess("{with_strays(name, strays)} {number}.pdf", roster).verdict is :doubtful(_)
   }
-}
-
-test "another paper is held only if it would be linked, and keeps its score" {
-  (filename, expected) = each(
-    ("Rahul Sharma marksheet.pdf", "not_a_resume 70 0"),
-    ("._Rahul Sharma.pdf", "not_a_resume 90 0"),
-    ("Rahul Sharma Resume with photo.pdf", "21cs001 50 0"),
-    ("Rahul Sharma Photoshop.pdf", "21cs001 70 0"),
-    ("marksheet.pdf", "no_match 0 0"),
-    ("21CS002 Rahul Sharma marksheet.pdf", "roll_contradicts_name 70 20"),
-  )
-
-  expect scored(filename, ["Rahul Sharma", "Priya Nair"]) == expected
-}
-
-test "another paper is held as that, even if its lead is a guess" {
-  expect scored("Priya Marksheet.pdf", ["Priya M", "Priya Nair"]) == "not_a_resume 65 0"
-}
-
-// Each bit of `capitals` is for one letter.
-fn in_any_case(text: Str, capitals: u16) -> Text {
-  List
-    .filled_by(text.size, at => {
-      letter = text[at..at + 1]
-      if (capitals >> at) & 1 == 1 { letter.upper_ascii() } else { "{letter}" }
-    })
-    .join("")
-}
-
-// With the roll number and the whole name, the file is Rahul's whatever else it says.
-fn outcome_for_rahul(before: Str, after: Str, roll: Str = "21CS001") -> Text {
-  outcome("{before}{roll} Rahul Kumar Sharma{after}.pdf", Roster([
-    Student { roll, name: "Rahul Kumar Sharma" },
-  ]))
-}
-
-test "a listed paper is held however it's written, unless it's also called a resume" (
-  capitals: u16,
-  gap: Gap,
-) {
-  for paper in other_papers() {
-    for written in [in_any_case(paper, capitals), paper.upper_ascii(), paper] {
-      for rest in ["", "2", " (1)", " biodata", " C V", " resumed", " opencv"] {
-        expect outcome_for_rahul("", "{gap.text}{written}{rest}") == "not_a_resume"
-      }
-
-      expect outcome_for_rahul(written, "") == "not_a_resume"
-    }
-
-    for resume in ["resume", "resumes", "cv", "cvs"] {
-      written = in_any_case(resume, capitals)
-      expect outcome_for_rahul("{written}{gap.text}", " {paper}") == "21cs001"
-      expect outcome_for_rahul("{paper}{gap.text}", " {written}2") == "21cs001"
-    }
-  }
-}
-
-test "a word that's only a part of a listed paper, or has one inside it, holds nothing" {
-  word = each(
-    "Photoshop",
-    "photography",
-    "telephoto",
-    "Transcription",
-    "certified",
-    "mark",
-    "sheet",
-    "cover",
-    "offer",
-    "letter",
-    "discover letter",
-    "cover lettering",
-    "sheet mark",
-    "pho to",
-    "Résumé photo",
-  )
-
-  expect outcome_for_rahul("", " {word}") == "21cs001"
-}
-
-test "a Mac's or Word's own file is held, even if it's called a resume" {
-  (prefix, rest) = (each("._", "~$"), each("", " Resume", " CV final"))
-  expect outcome_for_rahul(prefix, rest) == "not_a_resume"
-  expect outcome_for_rahul("new{prefix}", rest) == "21cs001"
-  expect outcome_for_rahul(prefix[..1], rest) == "21cs001"
-}
-
-test "a Mac's or Word's own file is held inside a folder too" {
-  expect outcome("__MACOSX/._Rahul Sharma.pdf") == "not_a_resume"
-  expect outcome(`inbox\~$Rahul Sharma.docx`) == "not_a_resume"
-  expect outcome("inbox/Rahul Sharma.pdf") == "21cs001"
-}
-
-// That's the usual code for civil engineering.
-test "the CV of a roll number doesn't make another paper a resume" {
-  (roll, written) = each(
-    ("1RV21CV001", "1RV21CV001"),
-    ("1RV21CV001", "21CV001"),
-    ("1RV21CV001", "CV001"),
-    ("21/CV/001", "21_CV_001"),
-    ("CV12", "CV 12"),
-  )
-
-  roster = Roster([Student { roll, name: "Rahul Sharma" }])
-  expect outcome("{written} Rahul Sharma marksheet.pdf", roster) == "not_a_resume"
-  expect outcome("{written} Rahul Sharma CV photo.pdf", roster) == roster.entries[0].key
 }
 
 test "a sender is no guess, and settles what a guess couldn't" {
