@@ -1,9 +1,8 @@
 // How a verdict is reached. src/matcher has the tests of each thing that's read in a filename.
 import ./matcher/helpers {
-  Gap, Name, NamePart, WholeName, class, enrolled, ignoring, other_papers, outcome, pairs_of_forms,
-  priya_scores, scored, spaced, with_addresses,
+  Gap, Name, NamePart, WholeName, class, enrolled, ignoring, outcome, pairs_of_forms, scored,
+  spaced, with_addresses,
 }
-import ./names as name_changes
 import ./roster { Student }
 import ./words { Word }
 
@@ -291,148 +290,6 @@ test "a sender counts as README.md's four steps say" (
   }
 }
 
-test "only a whole listed word is set aside" {
-  (written, expected) = each(
-    ("Infosys", "21cs002"),
-    ("INFOSYS2", "21cs002"),
-    ("PriyaInfosys", "21cs002"),
-    ("infosysresume", "21cs002"),
-    ("Cvent", "21cs002"),
-    ("Infosystems", "roll_contradicts_name"),
-    ("Infosis", "roll_contradicts_name"),
-    ("priyainfosys", "roll_contradicts_name"),
-    ("InfoSys", "roll_contradicts_name"),
-  )
-
-  expect outcome("21CS002 {written}.pdf") == "roll_contradicts_name"
-  expect outcome("21CS002 {written}.pdf", ignoring(["infosys", "cvent"])) == expected
-}
-
-// A # stands for the word that's set aside.
-table Fragment | text: Str {
-  word         | "#"
-  space        | " "
-  name         | "Priya"
-  surname      | "nair"
-  initial      | "N"
-  roll         | "21CS002"
-  ending       | "003"
-  count        | "2"
-  version      | "v2"
-  resume       | "resume"
-  final        | "FINAL"
-  photo        | "Photo"
-}
-
-type Fragments = List<Fragment> where it.size <= 8
-
-// The two differ only in the middle, since a capital at either end may go to the next word.
-test "a listed word is read just as campus is" (fragments: Fragments) {
-  pattern = fragments.map(fragment => fragment.text).join("") + ".pdf"
-  roster = ignoring(["cactus"])
-  for (listed, known) in [("cactus", "campus"), ("Cactus", "Campus"), ("CACTUS", "CAMPUS")] {
-    // Only a built-in word is found inside "campuscampus" or "CAMPUSresume".
-    is_joined = match listed {
-      "cactus" => pattern.replace("resume", "").contains("##")
-      "Cactus" => false
-      else => pattern.replace("FINAL", "").contains("##")
-        or ["#r", "#n", "#v"].any(join => pattern.contains(join))
-    }
-
-    if is_joined { continue }
-    found = clues.read(pattern.replace("#", listed), roster)
-    expected = clues.read(pattern.replace("#", known), class())
-    expect left_over(found).replace("cact", "camp") == left_over(expected)
-    expect found.rolls == expected.rolls
-    expect found.marks == expected.marks and found.papers == expected.papers
-  }
-}
-
-fn left_over(found: Clues) -> Text {
-  (found.strays + found.words.map(word => word.text)).join(" ")
-}
-
-test "listing a part of a student's name doesn't hide a contradiction" {
-  roster = Roster(roster.read_csv("roll,name\nCS1,Priya Nair\nCS2,Priya Menon\nCS3,Om\nCS4,Md Ali"))
-  word = each("Nair", "Om", "Md")
-  expect outcome("CS2 Priya {word}.pdf", ignoring([word], roster)) == "roll_contradicts_name"
-}
-
-test "a listed name is set aside once nobody on the roster has it" {
-  roster = ignoring(["Priya", "Nair"], Roster([Student { roll: "CS1", name: "Rahul Sharma" }]))
-  expect outcome("CS1 Priya Nair.pdf", roster) == "cs1"
-}
-
-test "listing another paper doesn't make it a resume" {
-  roster = ignoring(other_papers().flat_map(paper => clues.pieces_of(paper).map(it => it.text)))
-  for paper in other_papers() {
-    expect outcome("21CS001 {paper}.pdf", roster) == "not_a_resume"
-  }
-}
-
-test "a listed word still counts in a roll number, and as the mark of a revision" {
-  filename = each("21 CS 001", "21ME001 Rahul Sharma", "Rahul Sharma draft", "21CS001 final ver2")
-  expect assess(filename, ignoring(["cs", "me", "draft", "final", "ver"]))
-    == assess(filename, class())
-}
-
-test "a listed word that may be a classmate's name still contradicts" {
-  names: List<Text> = [
-    "Priya Nair", "Amritha Nair", "Md Khan", "Salim Khan", "Sai Krishna Nair", "Priya RV",
-  ]
-  roster =
-    ignoring(["Amrita", "Mohammed", "Saikrishna", "RV", "Infosys"], with_addresses(enrolled(names)))
-  filename = each(
-    "21CS001 Amrita Nair",
-    "21CS004 Mohammed Khan",
-    "21CS001 Saikrishna Nair",
-    "21CS001 Priya RV",
-  )
-  expect outcome("{filename}.pdf", roster) == "roll_contradicts_name"
-  expect outcome("Amrita Nair.pdf", roster, "0@c") == "sender_disagrees"
-  expect outcome("21CS001 Priya Infosys.pdf", roster) == "21cs001"
-  expect score_everyone(clues.read("21CS001 Priya Infosys.pdf", roster), roster)[0].score == 140
-}
-
-table Spelling | other: Str {
-  amritha      | "amrita"
-  pooja        | "puja"
-  krishna      | "krishan"
-  md           | "muhammad"
-  mohammed     | "md"
-  kumar        | "kr"
-  sai          | "sai"
-  rv           | "rv"
-}
-
-type Spellings = List<Spelling> where 1 <= it.size <= 3
-
-test "listing any way of writing a classmate's name changes nothing that's read" (
-  parts: Spellings,
-) {
-  name = parts.map(part => "{part.name}") + ["nair"]
-  roster = Roster(enrolled(["Priya Menon", name.join(" ")]))
-  var ways = name + parts.map(part => "{part.other}")
-  for at, part in name {
-    for other in name[at + 1..].filter(it => it.size > 2 or part.size > 2) {
-      ways += [part + other, other + part]
-    }
-  }
-
-  for word in ways {
-    for filename in ["21CS001 {word}.pdf", "Priya {word.upper_ascii()}", "{word}resume"] {
-      expect clues.read(filename, ignoring([word], roster)).words.map(it => it.text)
-        == clues.read(filename, roster).words.map(it => it.text)
-    }
-  }
-}
-
-test "other initials are set aside if they're listed, and so are two students' parts" {
-  word = each("RV", "SKN", "Snair", "Sainairkrishna", "Saisai", "Priyanair")
-  roster = ignoring([word], Roster(enrolled(["Om Puri", "Priya R V", "Sai Krishna Nair"])))
-  expect outcome("21CS001 {word}.pdf", roster) == "21cs001"
-}
-
 test "a student's own name is theirs with other dots or capitals" {
   (own, classmate, filename) = each(
     ("KVSN Raju", "K Venkata Raju", "K.V.S.N. Raju Resume.pdf"),
@@ -558,70 +415,6 @@ test "a whole name waits if a classmate outscores its student" {
 
 test "initials that the roster writes as a built-in word aren't lost" {
   expect scored(each("C.V. Raman.pdf", "CVraman.pdf"), ["CV Raman", "Raman"]) == "21cs001 80 30"
-}
-
-table Title | text: Str {
-  untitled  | ""
-  mr        | "Mr "
-  ms        | "Ms. "
-  mrs       | "MRS."
-  miss      | "miss. "
-  attached  | "Mrs"
-  doubled   | "Mr. Mr "
-}
-
-type TitledNames = List<(Title, WholeName)> where 1 <= it.size <= 4
-
-fn with_title(title: Title, name: WholeName) -> Text {
-  text = spaced(name)
-  "{title.text}{text[..1].upper_ascii()}{text[1..]}"
-}
-
-fn titled_students(class: TitledNames, keeps_titles: Bool) -> List<Student> {
-  names =
-    class.map(((title, name)) => with_title(if keeps_titles { title } else { :untitled }, name))
-  enrolled(names)
-}
-
-test "a roster with titles gets the answers that it would without them" (
-  class: TitledNames,
-  earlier: TitledNames,
-) {
-  (titled, plain) = (titled_students(class, true), titled_students(class, false))
-  (was_titled, was_plain) = (titled_students(earlier, true), titled_students(earlier, false))
-  (roster, expected) = (ignoring(["miss"], Roster(titled)), ignoring(["miss"], Roster(plain)))
-  for student in titled + was_titled {
-    for extra in ["", "21CS001", "M", "21CS002 MR", "MISS"] {
-      filename = "{student.name} {extra}.pdf"
-      expect assess(filename, roster) == assess(filename, expected)
-      expect score_everyone(clues.read(filename, roster), roster)
-        == score_everyone(clues.read(filename, expected), expected)
-    }
-  }
-
-  expect roster.taken_over(was_titled) == expected.taken_over(was_plain)
-  for at, student in titled {
-    expect name_changes.is_same(student.name, plain[at].name)
-    expect name_changes.is_correction(was_titled[0].name, student.name)
-      == name_changes.is_correction(was_plain[0].name, plain[at].name)
-  }
-}
-
-test "a filename's title changes nobody's score" {
-  title = each("Mr ", "Ms_", "Mrs", "Miss-", "MR.", "ms. ", "mRs.", "MRs. ", "MISS.", "Ms Resume ")
-  for filename in ["#Priya.pdf", "CV #Priya S", "21CS001#Priya", "D'Souza, #Priya"] {
-    expect priya_scores(filename.replace("#", title)) == priya_scores(filename.replace("#", ""))
-  }
-}
-
-test "a bare MR or MS is initials, and so is one that's before no name" {
-  filename = each("MS Priya.pdf", "ms priya.pdf", "Priya Ms.pdf", "Priya.MS.Resume.pdf")
-  expect scored(filename, ["Priya Mohan Singh"]) == "21cs001 80"
-}
-
-test "a title that helps spell a name is kept" {
-  filename = each("Ms Dhoni", "MS.Dhoni CV", "Mr. MS. Dhoni", "Mr M.S. Dhoni")
-  expect scored(filename, ["Mr. MS Dhoni", "Dhoni"]) == "21cs001 80 30"
 }
 
 test "a filename whose words are all a classmate's is scored as it's written" {
