@@ -84,6 +84,16 @@ test "an initial beside a built-in word is still read" {
   expect priya_scores(filename) == priya_scores(plain)
 }
 
+test "a letter that's no part of a built-in word or a version is an initial" {
+  (filename, expected) = each(
+    ("Priya B.E..pdf", "21cs001 55 0 0 0"),
+    ("Priya v.2.pdf", "21cs002 10 65 10 0"),
+    ("Priya CVR.pdf", "21cs003 10 10 65 -35"),
+  )
+
+  expect scored(filename, ["Priya B", "Priya Verma", "Priya Reddy", "Rahul Sharma"]) == expected
+}
+
 test "a name isn't taken for built-in words" {
   expect scored(each("RaviTresume", "RAVITresume"), ["Ravi Thomas"]) == "21cs001 65"
   expect scored("CVarun", ["Varun Chopra", "Arun"]).starts_with("21cs001 65")

@@ -1,7 +1,7 @@
 // Dates and versions, which are neither initials nor roll numbers.
 import ../matching { assess }
 import ../roster { Roster, Student }
-import ./helpers { class, in_each_case, outcome, priya_scores, priyas }
+import ./helpers { class, in_each_case, outcome, priya_scores, priyas, scores }
 
 test "a date isn't an unknown roll number" {
   (roll, date) = each(("1001", "07-01-2027"), ("21BCE1234", "07Jan2027"))
@@ -24,6 +24,12 @@ test "a date doesn't hold a file, whatever the college's roll numbers look like"
       expect outcome(filename, roster) == roll.lower_ascii()
     }
   }
+}
+
+test "a day after CV holds a file if the two are shaped like a roll number" {
+  roster = Roster([Student { roll: "CS2101", name: "Anil Rao" }])
+  filename = "Anil Rao CV 28-12-2026.pdf"
+  expect outcome(filename, roster) == "unknown_roll" and scores(filename, roster) == [90]
 }
 
 test "a date doesn't change which revision a file is" {

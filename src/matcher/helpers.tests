@@ -67,16 +67,20 @@ pub fn outcome(filename: Str, roster: Roster = class(), sender: Str = "") -> Tex
   }
 }
 
+// In the roster's order.
+pub fn scores(filename: Str, roster: Roster) -> List<Int> {
+  score_everyone(clues.read(filename, roster), roster).map(fit => fit.score)
+}
+
 // The outcome, and each student's score, with these students numbered from 21CS001.
 pub fn scored(filename: Str, names: [Text]) -> Text {
   roster = Roster(enrolled(names))
-  scores = score_everyone(clues.read(filename, roster), roster).map(fit => "{fit.score}")
-  "{outcome(filename, roster)} {scores.join(" ")}"
+  "{outcome(filename, roster)} {spaced(scores(filename, roster))}"
 }
 
 // Any stray letter or word in a filename changes these.
 pub fn priya_scores(filename: Str, roster: Roster = every_priya()) -> List<Int> {
-  score_everyone(clues.read(filename, roster), roster).map(fit => fit.score)
+  scores(filename, roster)
 }
 
 // Ways of writing words.

@@ -79,6 +79,11 @@ test "a word that's only a part of a listed paper, or has one inside it, holds n
   expect outcome_for_rahul("", " {word}") == "21cs001"
 }
 
+test "a paper that isn't listed is linked as a resume" {
+  names: List<Text> = ["Priya B", "Priya Verma", "Priya Reddy", "Rahul Sharma"]
+  expect scored("Rahul Sharma passport.pdf", names) == "21cs004 0 0 0 70"
+}
+
 test "a Mac's or Word's own file is held, even if it's called a resume" {
   (prefix, rest) = (each("._", "~$"), each("", " Resume", " CV final"))
   expect outcome_for_rahul(prefix, rest) == "not_a_resume"

@@ -1,7 +1,7 @@
 // Roll numbers, and the names that contradict them.
 import ../matching { assess }
 import ../roster { Roster, Student }
-import ./helpers { Gap, Name, class, enrolled, outcome, scored, spaced }
+import ./helpers { Gap, Name, class, enrolled, outcome, scored, scores, spaced }
 
 test "a count that happens to be a roll number needs the name too" {
   numbered = Roster(roster.read_csv("roll,name\n1,Rahul Sharma\n2,Priya Nair"))
@@ -25,6 +25,11 @@ test "a roll number and a count aren't taken for a classmate's longer roll numbe
   )
 
   expect outcome(filename, roster) == expected
+}
+
+test "a roll number is read inside a longer one that isn't on the roster" {
+  roster = Roster([Student { roll: "101", name: "Om Puri" }])
+  expect outcome("22CS101.pdf", roster) == "101" and scores("22CS101.pdf", roster) == [100]
 }
 
 test "a roll number with a classmate's name always goes to review" {

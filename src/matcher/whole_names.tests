@@ -4,7 +4,8 @@ import ../matching { assess, score_everyone, verdict_on }
 import ../roster { Roster, Student }
 import ../words { Word }
 import ./helpers {
-  Gap, WholeName, enrolled, ignoring, outcome, pairs_of_forms, scored, spaced, with_addresses,
+  Gap, WholeName, enrolled, ignoring, outcome, pairs_of_forms, scored, scores, spaced,
+  with_addresses,
 }
 
 // They're divided as the roster has the name.
@@ -126,6 +127,18 @@ test "a given name never goes to a classmate, and its student's roll number or a
     expect outcome("21CS002 {given}.pdf", roster) == "21cs002"
     expect outcome("{given}.pdf", roster, "1@c") == "21cs002"
   }
+}
+
+test "the usual scoring still reads a classmate's words as split or joined" {
+  expect scored("21CS001 Arun A.pdf", ["Aruna", "Arun Anand Kumar"]) == "21cs001 150 55"
+  expect scored("Varun Kr.pdf", ["V Arun K R", "Varun Kumar Nair"]) == "21cs001 80 65"
+}
+
+test "a roll number under 100 is still a guess beside a classmate's whole name" {
+  roster =
+    Roster([Student { roll: "1", name: "Deepa K" }, Student { roll: "2", name: "Deepak Sharma" }])
+  expect outcome("2 Deepak.pdf", roster) == "weak_match"
+  expect scores("2 Deepak.pdf", roster) == [25, 80]
 }
 
 // The student's own initials may be grouped another way.

@@ -9,6 +9,10 @@ import ../main {
   with_server,
 }
 
+test "anyone can ask whether the server is up" with scenarios {
+  with_server(() => { expect anonymous().get("/healthz").status() == 200 })
+}
+
 test "only a college's officers see or change its roster" with scenarios {
   with_server(() => {
     _ = add_college("nitt")

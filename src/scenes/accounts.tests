@@ -1,6 +1,9 @@
 // Colleges, accounts and sessions.
 import server/scenarios { anonymous, as_user, kill, start }
-import ../main { add_account, add_college, add_recruiter, log_in, with_server }
+import ../main {
+  add_account, add_class, add_college, add_recruiter, file_path, link, log_in, place, upload,
+  with_server,
+}
 
 test "the admin adds a college once, and it survives a crash" with scenarios {
   with_server(() => {
@@ -51,6 +54,22 @@ test "a new password ends the old sessions, and so does removal" with scenarios 
     expect admin.delete("/accounts/{id}").status() == 204
     expect after.get("/colleges").status() == 401
     expect admin.delete("/accounts/{id}").status() == 404
+  })
+}
+
+test "a removed officer's decisions stay, and their name can be used again" with scenarios {
+  with_server(() => {
+    (other, admin) = (add_class("21CS001,Rahul Sharma"), log_in("boss"))
+    id = add_account(admin, "olga", "officer", "nitt").text_at("id")
+    olga = log_in("olga")
+    path = file_path(upload(olga, "scan.pdf"))
+    expect link(olga, path, "21CS001").status() == 200
+
+    expect admin.delete("/accounts/{id}").status() == 204
+    expect olga.get(path).status() == 401
+    file = other.get(path)
+    expect place(file) == "21CS001" and file.text_at("decision.officer") == "olga"
+    expect add_account(admin, "olga", "officer", "nitt").status() == 201
   })
 }
 

@@ -1,6 +1,6 @@
 // Uploading, listing and downloading files.
 import server/scenarios
-import ../main { add_class, file_path, link, upload, with_server }
+import ../main { add_class, file_path, link, place, reject, upload, with_server }
 
 test "a clear file is linked, and a doubtful one is held with its evidence" with scenarios {
   with_server(() => {
@@ -32,6 +32,19 @@ test "a file that's sent again is kept once, and an empty one is refused" with s
     expect upload(officer, "cv.pdf", content: "").status() == 400
     expect upload(officer, " ").status() == 400
     expect officer.get("/colleges/nitt/files").int_at("files.size") == 2
+  })
+}
+
+test "a file that's deleted and sent again is new, and has no decision" with scenarios {
+  with_server(() => {
+    officer = add_class("21CS001,Rahul Sharma")
+    path = file_path(upload(officer, "Rahul Sharma.pdf"))
+    expect reject(officer, path).text_at("decision.action") == "reject"
+    expect officer.delete(path).status() == 204
+
+    again = upload(officer, "Rahul Sharma.pdf")
+    expect again.status() == 201 and file_path(again) != path
+    expect not again.contains("decision") and place(again) == "21CS001"
   })
 }
 

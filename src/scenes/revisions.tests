@@ -92,6 +92,20 @@ test "the day of a date doesn't outrank a version" with scenarios {
   })
 }
 
+test "a year after an apostrophe does outrank a version" with scenarios {
+  with_server(() => {
+    officer = add_class("21CS001,Rahul Sharma")
+    for words in ["Resume'27", "Resume v2"] { _ = upload(officer, "Rahul Sharma {words}.pdf") }
+    rahul = officer.get("/colleges/nitt/students/21CS001")
+    for at, version in [27, 2] {
+      expect rahul.int_at("revisions.{at}.marks.version") == version
+    }
+
+    expect add_recruiter().get("/colleges/nitt/resumes/21CS001").body
+      == "Rahul Sharma Resume'27.pdf"
+  })
+}
+
 // What's proved of this is about ids. Twenty of them take a hex counter past its first digit.
 test "of revisions that are otherwise alike, the last to come is current" with scenarios {
   with_server(() => {
