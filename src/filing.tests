@@ -1,6 +1,8 @@
+import ./roster_csv
+
 // No upload gives an empty roster, but a college starts with one, and older data may have one.
 fn roster_of(rows: Str) -> Roster {
-  if rows.is_empty() { Roster([]) } else { Roster(roster.read_csv("roll,name\n{rows}")) }
+  if rows.is_empty() { Roster([]) } else { Roster(roster_csv.read("roll,name\n{rows}")) }
 }
 
 fn Filing.take_roster(edit self, earlier_rows: Str, rows: Str) {
@@ -238,7 +240,7 @@ test "a link follows corrections of the chosen name, and nothing else" (
 }
 
 // Each row has a roll number, a name and two cells for addresses.
-fn mail_roster(rows: Str) -> Roster { Roster(roster.read_csv("roll,name,mail,mail\n{rows}")) }
+fn mail_roster(rows: Str) -> Roster { Roster(roster_csv.read("roll,name,mail,mail\n{rows}")) }
 
 // Where a file that an officer gave to the first roster's first student ends up.
 fn place_after(rosters: [Str]) -> Text {

@@ -3,6 +3,7 @@ import ./matcher/helpers {
   Name, NamePart, class, enrolled, outcome, scored, spaced, with_addresses,
 }
 import ./roster { Student }
+import ./roster_csv
 
 // For tests that need the verdict on clues that they've read in another way.
 pub fn verdict_on(found: Clues, roster: Roster, sender: Address? = none) -> Verdict {
@@ -65,7 +66,7 @@ expect outcome("Rahul Sharma.pdf", Roster([])) == "no_match"
 
 // The margin is proved of whatever the points are, so these are worked out by hand from README.md.
 test "each kind of evidence is worth its points" {
-  roster = Roster(roster.read_csv("""
+  roster = Roster(roster_csv.read("""
     roll,name
     21CS001,Rahul Sharma
     7,Priya R
@@ -104,7 +105,7 @@ test "the roster's order doesn't matter" (names: List<Name>, name: Name, roll: u
 }
 
 test "an assessor gives the same answer whether or not it was prepared" {
-  roster = Roster(roster.read_csv("roll,name,mail\n1,Priya Nair,p@c\n2,Rahul Sharma,r@c"))
+  roster = Roster(roster_csv.read("roll,name,mail\n1,Priya Nair,p@c\n2,Rahul Sharma,r@c"))
   var assessor = Assessor(Frozen.of(roster))
   assessor.prepare("Priya Nair v2.pdf", Address.read(each("", "r@c")))
   sender = Address.read(each("", "p@c", "r@c"))
@@ -135,7 +136,7 @@ test "nor does a second stray word that could take the first one's place" {
 }
 
 test "a small number doesn't pick among students who share a name" {
-  roster = Roster(roster.read_csv("roll,name\n2,Priya Nair\n7,Priya Menon\n12,Rahul Sharma"))
+  roster = Roster(roster_csv.read("roll,name\n2,Priya Nair\n7,Priya Menon\n12,Rahul Sharma"))
   (filename, expected) = each(
     ("Priya final 2.pdf", "weak_match"),
     ("Priya 7 Jan.pdf", "weak_match"),

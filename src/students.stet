@@ -15,6 +15,7 @@ import ./roster { Entry, Roster, Student }
 import ./state { database, State }
 import ./turns { Turn, Turns }
 import ./words
+import ./roster_csv
 
 pub fn add_routes(edit router: http.Router<Text>) {
   router.with(rematching.route_limits(), group => {
@@ -30,7 +31,7 @@ data RosterChange is Json { students: Int, added: Int, removed: Int, changed: In
 fn put_roster(caller: SignedIn<Text>, request: Request, college: Str, body: http.Body) -> Response {
   turn = Turns.next()
   _ = access.officer(database.state(), caller.id, college)  // A stranger's file isn't parsed.
-  students = request.compute(() => Frozen.of(roster.read_csv(body.bytes)))
+  students = request.compute(() => Frozen.of(roster_csv.read(body.bytes)))
   rematching.retry(() => save_roster(caller, request, college, students, turn))
 }
 

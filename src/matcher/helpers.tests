@@ -3,12 +3,13 @@ import ../addresses { Address }
 import ../clues
 import ../matching { assess, score_everyone }
 import ../roster { Roster, Student }
+import ../roster_csv
 import ../word_list { WordList }
 
 // Rosters.
 
 pub fn class() -> Roster {
-  Roster(roster.read_csv("""
+  Roster(roster_csv.read("""
     roll,name
     21CS001,Rahul Sharma
     21CS002,Priya Nair
@@ -29,7 +30,7 @@ pub fn class() -> Roster {
 
 pub fn priyas() -> Roster {
   Roster(
-    roster.read_csv("roll,name\n21CS001,Priya Nair\n21CS002,Priya Sharma\n21CS003,Priya Verma")
+    roster_csv.read("roll,name\n21CS001,Priya Nair\n21CS002,Priya Sharma\n21CS003,Priya Verma")
   )
 }
 

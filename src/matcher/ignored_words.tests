@@ -2,6 +2,7 @@
 import ../clues { Clues }
 import ../matching { assess, score_everyone }
 import ../roster { Roster, Student }
+import ../roster_csv
 import ./helpers { class, enrolled, ignoring, other_papers, outcome, with_addresses }
 
 test "only a whole listed word is set aside" {
@@ -66,7 +67,7 @@ fn left_over(found: Clues) -> Text {
 }
 
 test "listing a part of a student's name doesn't hide a contradiction" {
-  roster = Roster(roster.read_csv("roll,name\nCS1,Priya Nair\nCS2,Priya Menon\nCS3,Om\nCS4,Md Ali"))
+  roster = Roster(roster_csv.read("roll,name\nCS1,Priya Nair\nCS2,Priya Menon\nCS3,Om\nCS4,Md Ali"))
   word = each("Nair", "Om", "Md")
   expect outcome("CS2 Priya {word}.pdf", ignoring([word], roster)) == "roll_contradicts_name"
 }

@@ -2,17 +2,18 @@
 import ../clues
 import ../matching { score_everyone }
 import ../roster { Roster, Student }
+import ../roster_csv
 import ./helpers { outcome, scored, spaced }
 
 test "a joined name that can be divided in two ways goes to review" {
-  iyers = Roster(roster.read_csv("roll,name\n1,Priya Iyer\n2,Riya Prasad Iyer"))
+  iyers = Roster(roster_csv.read("roll,name\n1,Priya Iyer\n2,Riya Prasad Iyer"))
   expect outcome("priyaiyer CV.pdf", iyers) == "too_close"
-  expect outcome("priya.pdf", Roster(roster.read_csv("roll,name\n1,P Riya\n2,Priya")))
+  expect outcome("priya.pdf", Roster(roster_csv.read("roll,name\n1,P Riya\n2,Priya")))
     == "too_close"
 
   // This is one student's joined name, and a misspelling of another's.
   other = Roster(
-    roster.read_csv("roll,name\n1,Priya R\n2,Riya Rahil P\n3,Sai Krishna Rao\n4,Saikrishnan Rao")
+    roster_csv.read("roll,name\n1,Priya R\n2,Riya Rahil P\n3,Sai Krishna Rao\n4,Saikrishnan Rao")
   )
   expect outcome("rao saikrishna.pdf", other) == "too_close"
 

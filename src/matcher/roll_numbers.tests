@@ -1,10 +1,11 @@
 // Roll numbers, and the names that contradict them.
 import ../matching { assess }
 import ../roster { Roster, Student }
+import ../roster_csv
 import ./helpers { Gap, Name, class, enrolled, outcome, scored, scores, spaced }
 
 test "a count that happens to be a roll number needs the name too" {
-  numbered = Roster(roster.read_csv("roll,name\n1,Rahul Sharma\n2,Priya Nair"))
+  numbered = Roster(roster_csv.read("roll,name\n1,Rahul Sharma\n2,Priya Nair"))
   expect outcome("resume 2.pdf", numbered) == "weak_match"
   expect outcome("Priya 2.pdf", numbered) == "2"
   expect outcome("Rahul Sharma 2.pdf", numbered) == "roll_contradicts_name"
@@ -12,7 +13,7 @@ test "a count that happens to be a roll number needs the name too" {
 }
 
 test "a roll number and a count aren't taken for a classmate's longer roll number" {
-  roster = Roster(roster.read_csv("roll,name\nCS1,Rahul Sharma\nCS12,Priya Nair\nCS1A,Amit Kumar"))
+  roster = Roster(roster_csv.read("roll,name\nCS1,Rahul Sharma\nCS12,Priya Nair\nCS1A,Amit Kumar"))
   (filename, expected) = each(
     ("CS1 2.pdf", "weak_match"),
     ("CS1_2 resume.pdf", "weak_match"),

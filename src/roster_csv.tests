@@ -1,17 +1,17 @@
 fn refusal(text: Str) -> Text {
-  _ = read_csv(text) catch e { return e.public_message() }
+  _ = read(text) catch e { return e.public_message() }
   "accepted"
 }
 
 test "a spreadsheet's roster is read, whatever else is in it" {
   text =
     "\u{feff}S.No,Name,Roll No.\r\n1,\"Sharma, Rahul\", 21/CS/045 \r\n,,\r\n2,Priya S,21CS046\r\n"
-  expect read_csv(text) == [
+  expect read(text) == [
     Student { roll: "21/CS/045", name: "Sharma, Rahul" },
     Student { roll: "21CS046", name: "Priya S" },
   ]
 
-  expect read_csv("USN;Student Name\n1;Om") == [Student { roll: "1", name: "Om" }]
+  expect read("USN;Student Name\n1;Om") == [Student { roll: "1", name: "Om" }]
 }
 
 test "a bad roster is refused with its line" {
@@ -23,7 +23,7 @@ test "a bad roster is refused with its line" {
   expect refusal("roll,name\n1, ") == "line 2: the name needs a letter"
   expect refusal("roll,name\n1,{"a ".repeat(13)}") == "line 2: the name has over 12 parts"
   expect refusal("roll,name\n1,\"Om") == "line 2: a quote isn't closed"
-  expect read_csv([0xff]) fails error.Error { status: 400, .. }
+  expect read([0xff]) fails error.Error { status: 400, .. }
 }
 
 test "a roll number has at most 40 bytes, and a name 200 bytes and 12 parts" {
@@ -36,7 +36,7 @@ test "a roll number has at most 40 bytes, and a name 200 bytes and 12 parts" {
 test "a roster has at most 5,000 students" {
   var text = "roll,name\n"
   for roll in 0..5_000 { text.add("{roll},Om\n") }
-  expect read_csv(text).size == 5_000
+  expect read(text).size == 5_000
   expect refusal("{text}5000,Om") == "a roster can have at most 5000 students"
 }
 
@@ -44,7 +44,7 @@ test "any rows are either read or refused" (rows: Text) { _ = refusal("roll,name
 
 test "columns that are ignored may share a heading" {
   text = "Roll No,Name,10th %,Year,12th %,Year\n21CS001,Om,91,2021,88,2023\n"
-  expect read_csv(text) == [Student { roll: "21CS001", name: "Om" }]
+  expect read(text) == [Student { roll: "21CS001", name: "Om" }]
 }
 
 type OtherHeading = year | marks | email | branch
@@ -52,8 +52,7 @@ type OtherHeadings = List<OtherHeading> where it.size <= 8
 
 test "other columns never matter, wherever they are" (before: OtherHeadings, after: OtherHeadings) {
   (left, right) = (before.map(it => "{it.name},").join(""), after.map(it => ",{it.name}").join(""))
-  expect read_csv("{left}roll,name{right}\n{left}1,Om{right}")
-    == [Student { roll: "1", name: "Om" }]
+  expect read("{left}roll,name{right}\n{left}1,Om{right}") == [Student { roll: "1", name: "Om" }]
 }
 
 test "a roster is refused if it's unclear which cell is the roll number or the name" {
@@ -66,7 +65,7 @@ test "a roster is refused if it's unclear which cell is the roll number or the n
 
 // Each student's addresses, with a space between them.
 fn emails_in(text: Str) -> List<Text> {
-  read_csv(text).map(student => student.emails.map(address => "{address}").join(" "))
+  read(text).map(student => student.emails.map(address => "{address}").join(" "))
 }
 
 test "every column with mail in its heading gives addresses" {
