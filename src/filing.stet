@@ -134,7 +134,7 @@ pub fn Filing.withdraw_decision(edit self) {
   (@is_student_gone, @moved_to) = (false, none)
 }
 
-// `taken_over` is what the assessor's roster gave for the one that it replaces.
+// `taken_over` has the keys that changed hands between the last roster and the assessor's.
 pub fn Filing.rematch(edit self, assessor: Assessor, taken_over: Set<Text>) {
   // The verdict is of this file's name and sender, and the new roster.
   claim @filename == old @filename and @sender == old @sender

@@ -1,3 +1,4 @@
+import ./roster_changes
 import ./roster_csv
 
 // No upload gives an empty roster, but a college starts with one, and older data may have one.
@@ -7,7 +8,8 @@ fn roster_of(rows: Str) -> Roster {
 
 fn Filing.take_roster(edit self, earlier_rows: Str, rows: Str) {
   roster = roster_of(rows)
-  taken_over = roster.taken_over(roster_of(earlier_rows).entries.map(entry => entry.student))
+  taken_over =
+    roster_changes.taken_over(roster, roster_of(earlier_rows).entries.map(entry => entry.student))
   @rematch(Assessor(Frozen.of(roster)), taken_over)
 }
 
@@ -249,7 +251,7 @@ fn place_after(rosters: [Str]) -> Text {
   decision = copy filing.decision
   for rows in rosters[1..] {
     next = mail_roster(rows)
-    taken_over = next.taken_over(last.entries.map(entry => entry.student))
+    taken_over = roster_changes.taken_over(next, last.entries.map(entry => entry.student))
     filing.rematch(Assessor(Frozen.of(next)), taken_over)
     last = next
   }

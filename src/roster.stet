@@ -45,11 +45,20 @@ pub type Roster {
   pub readonly ignored_words: WordList,
   positions: Map<Text, Size> = Map(),          // by key
   owners: Map<Address, Size> = Map(),          // each address's student's position
-  name_parts: Map<Text, Word> = Map(),         // by their text
   whole_names: Map<Text, List<Size>> = Map(),  // the positions of those who have these letters
+
+  // The words of the names, divided as the roster writes them. Priya RV gives priya and rv, and
+  // Priya R V gives priya, r and v.
   name_words: Set<Text> = Set(),
+
+  // The parts that are scored, by their text. Each initial is a part, so both of those names give
+  // priya, r and v. An Md or a Kr is here both whole and as its two initials.
+  name_parts: Map<Text, Word> = Map(),
+
+  // Each run of two or more initials, joined, so both of those names give just rv.
   initials: Set<Text> = Set(),
-  roll_shapes: Set<Text> = Set(),
+
+  roll_shapes: Set<Text> = Set(),  // such as 99aa999, for 21CS001
   pub readonly longest_key: Size = 0,
   pub readonly longest_name: Size = 0,
 }
@@ -140,124 +149,6 @@ pub fn Roster.owner_of(self, address: Address) -> read Entry? {
   @entries[try @owners.get(address)]
 }
 
-// Whether an address of `chosen`'s belongs to a student who has some other key than this.
-pub spec fn Roster.has_elsewhere(self, chosen: Student, key: Text) -> Bool {
-  any entry in @entries { entry.key != key and entry.student.has_an_address_of(chosen) }
-}
-
-// Whether `found` has `chosen`'s name, and is the only one with any of their addresses.
-pub spec fn Roster.traces_to(self, chosen: Student, found: Entry) -> Bool {
-  chosen.is_namesake_of(found.student) and every entry in @entries {
-    entry.student.has_an_address_of(chosen) == (entry.key == found.key)
-  }
-}
-
-// The keys that have passed to someone else since `earlier`, the roster that this one replaces:
-// their name has changed to one that was a classmate's, or has had a part replaced, or the name
-// that they had has moved to another key.
-pub fn Roster.taken_over(self, earlier: [Student]) -> Set<Text> {
-  // It has every roll number that has changed hands.
-  claim every student in earlier {
-    if @find(student.key()) is some(entry) and @is_someone_else(entry.student, student, earlier) {
-      result.has(student.key())
-    }
-  }
-
-  // It has no other, so a mere correction leaves a link alone.
-  claim every key in result {
-    @find(key) is some(entry) and any student in earlier {
-      student.key() == key and @is_someone_else(entry.student, student, earlier)
-    }
-  }
-
-  (classmates, arrivals) = (Names(earlier), Names(@arrivals(earlier)))
-  var keys = Set<Text>()
-  for at, student in earlier {
-    invariant every done in earlier[..at] {
-      if @find(done.key()) is some(entry) and @is_someone_else(entry.student, done, earlier) {
-        keys.has(done.key())
-      }
-    }
-
-    entry = @find(student.key()) else continue
-    if names.is_same(student.name, entry.student.name) { continue }
-    if classmates.has_namesake_of(entry.student)
-        or arrivals.has_namesake_of(student)
-        or names.replaces_a_part(student.name, entry.student.name) {
-      keys.add(entry.key)
-    }
-  }
-
-  keys
-}
-
-// Whether a roll number's `holder` isn't the one who held it on the `earlier` roster.
-pub spec fn Roster.is_someone_else(
-  self,
-  holder: Student,
-  last_holder: Student,
-  earlier: [Student],
-) -> Bool {
-  not last_holder.is_namesake_of(holder)
-    and (holder.replaces_a_part_of(last_holder)
-      or (any classmate in earlier { classmate.is_namesake_of(holder) })
-      or any moved in @entries {
-        moved.student.is_namesake_of(last_holder) and has_arrived(moved, earlier)
-      })
-}
-
-// The students whose roll number didn't have their name on the `earlier` roster.
-fn Roster.arrivals(self, earlier: [Student]) -> List<Student> {
-  claim every entry in @entries { result.has(entry.student) or not has_arrived(entry, earlier) }
-  claim every student in result {
-    any entry in @entries { entry.student == student and has_arrived(entry, earlier) }
-  }
-
-  var stayed = Set<Text>()
-  for at, student in earlier {
-    invariant every entry in @entries { stayed.has(entry.key) != has_arrived(entry, earlier[..at]) }
-
-    entry = @find(student.key()) else continue
-    if names.is_same(student.name, entry.student.name) { stayed.add(entry.key) }
-  }
-
-  @entries.filter(entry => not stayed.has(entry.key)).map(entry => entry.student)
-}
-
-spec fn has_arrived(entry: Entry, earlier: [Student]) -> Bool {
-  every student in earlier {
-    student.key() != entry.key or not student.is_namesake_of(entry.student)
-  }
-}
-
-// Students, for looking up by name.
-type Names { students: ProofOnly<List<Student>>, by_letters: Map<List<Char>, List<Student>> }
-  claim every student in @students {
-    names.letters(student.name) returns _
-      and @by_letters.get(names.letters(student.name)) is some(alike)
-      and alike.has(student)
-  }
-  claim every _, alike in @by_letters {
-    every student in alike { @students.has(student) }
-  }
-
-fn Names.new(students: [Student]) -> Names {
-  claim result.students == students
-
-  by_letters = students.group_by(student => names.letters(student.name))
-
-  // Without this step, the proof needs a long search.
-  prove every student in students { names.letters(student.name) returns _ }
-  Names { students: proof_only(students), by_letters }
-}
-
-fn Names.has_namesake_of(self, other: Student) -> Bool {
-  claim result == any student in @students { student.is_namesake_of(other) }
-
-  @by_letters.get(names.letters(other.name)) is some(alike)
-    and alike.any(student => names.is_same(student.name, other.name))
-}
-
 pub fn Roster.has_name_part(self, word: Str) -> Bool { @name_parts.has(word) }
 
 pub fn Roster.has_whole_name(self, letters: Str) -> Bool { @whole_names.has(letters) }
@@ -316,4 +207,16 @@ fn shape_of(key: Str) -> Text {
   }
 
   shape
+}
+
+// Whether an address of `chosen`'s belongs to a student who has some other key than this.
+pub spec fn Roster.has_elsewhere(self, chosen: Student, key: Text) -> Bool {
+  any entry in @entries { entry.key != key and entry.student.has_an_address_of(chosen) }
+}
+
+// Whether `found` has `chosen`'s name, and is the only one with any of their addresses.
+pub spec fn Roster.traces_to(self, chosen: Student, found: Entry) -> Bool {
+  chosen.is_namesake_of(found.student) and every entry in @entries {
+    entry.student.has_an_address_of(chosen) == (entry.key == found.key)
+  }
 }

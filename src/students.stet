@@ -15,6 +15,7 @@ import ./roster { Entry, Roster, Student }
 import ./state { database, State }
 import ./turns { Turn, Turns }
 import ./words
+import ./roster_changes
 import ./roster_csv
 
 pub fn add_routes(edit router: http.Router<Text>) {
@@ -72,7 +73,7 @@ fn taken_over_rolls(state: State, officer: Officer, roster: Roster) -> Set<Text>
     }
   }
 
-  roster.taken_over(officer.students(state))
+  roster_changes.taken_over(roster, officer.students(state))
 }
 
 fn replace_students(edit state: State, officer: Officer, roster: Roster) -> RosterChange {

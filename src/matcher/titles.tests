@@ -3,6 +3,7 @@ import ../clues
 import ../matching { assess, score_everyone }
 import ../names as name_changes
 import ../roster { Roster, Student }
+import ../roster_changes { taken_over }
 import ./helpers { WholeName, enrolled, ignoring, priya_scores, scored, spaced }
 
 table Title | text: Str {
@@ -44,7 +45,7 @@ test "a roster with titles gets the answers that it would without them" (
     }
   }
 
-  expect roster.taken_over(was_titled) == expected.taken_over(was_plain)
+  expect taken_over(roster, was_titled) == taken_over(expected, was_plain)
   for at, student in titled {
     expect name_changes.is_same(student.name, plain[at].name)
     expect name_changes.is_correction(was_titled[0].name, student.name)
