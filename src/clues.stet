@@ -2,10 +2,12 @@
 import text_search
 import unicode
 import ./addresses { Address }
+import ./dates
 import ./fillers
 import ./papers { Paper }
 import ./roster { Likeness, Roster }
 import ./words { Piece, Word }
+import ./marks { Marks, is_version_mark }
 
 pub data Clues {
   rolls: List<RollClue> = [],
@@ -57,15 +59,9 @@ pub data RollClue { key: Text, is_weak: Bool }
 
 pub fn is_under_100(key: Str) -> Bool { key.to_u64() is some(number) and number < 100 }
 
-// What a filename says about which revision it is.
-// `updates` counts words such as "final", and `copy_number` is the 2 of "resume (2).pdf".
-pub data Marks { is_draft: Bool = false, updates: Int = 0, version: Int = 0, copy_number: Int = 0 }
-
-// The pieces of a filename, without its extension or a copy number such as "(2)". One of two
-// digits is kept, since it may be a roll number.
+// The pieces of a filename, without its extension, its possessives or a short copy number.
 pub fn pieces_of(filename: Str) -> List<Piece> {
-  var text: Text = without_extensions(filename)
-  for number in 1..=9 { text = text.replace("({number})", " ") }
+  var text = marks.without_short_copy_numbers(without_extensions(filename))
   for apostrophe in ["'", "’", "‘", "`", "´", "ʼ"] { text = without_possessives(text, apostrophe) }
   words.pieces(with_words_apart(text))
 }
@@ -160,9 +156,7 @@ pub fn read(filename: Str, roster: Roster) -> Clues {
   }
 
   var clues = Clues { is_side_file: papers.is_side_file(filename) }
-  for number in 1..=9 {
-    if filename.contains("({number})") { clues.marks.copy_number = number }
-  }
+  clues.marks.copy_number = marks.short_copy_number(filename)
 
   // Roll numbers go first, so that nothing else can take a piece of one.
   pieces = pieces_of(filename)
@@ -192,7 +186,7 @@ pub fn read(filename: Str, roster: Roster) -> Clues {
     if start < at { clues.add_others(pieces[start..at], roster) }
 
     // The 2 of "2nd" may be a roll number, but the nd isn't initials.
-    start = if size == 1 and begins_with_ordinal(pieces[at..]) { at + 2 } else { at + size }
+    start = if size == 1 and dates.begins_with_ordinal(pieces[at..]) { at + 2 } else { at + size }
     at += size
   }
 
@@ -337,7 +331,8 @@ fn Clues.add_roll(edit self, pieces: [Piece], roster: Roster) {
   key = joined(pieces)
   if @rolls.any(roll => roll.key == key) { return }
   is_small = is_under_100(key)
-  is_weak = pieces.all(piece => piece.is_number) and (pieces.size > 1 or is_small or is_date(key))
+  is_weak =
+    pieces.all(piece => piece.is_number) and (pieces.size > 1 or is_small or dates.is_date(key))
   @rolls.push(RollClue { key, is_weak: is_weak or begins_with_a_roll(pieces, roster) })
 }
 
@@ -357,41 +352,44 @@ fn Clues.add_others(edit self, written: [Piece], roster: Roster) {
 
   pieces = with_capitals_returned(written, roster)
   var at = 0
-  while at < pieces.size {
-    rest = pieces[at..]
-    stray = stray_size(rest, roster)
-    if at > 0 and begins_with_ordinal(pieces[at - 1..]) {
-      at += 1
-    } else if is_version_mark(rest) {
-      if rest[0].text == "v" or not may_begin_a_date(rest[1..]) { @set_version(rest[1]) }
-      at += 2
-    } else if begins_with_day_and_month(rest) {
-      at += 1  // The month may be a name too, as May is.
-    } else if begins_with_numeric_date(rest) {
-      at += 3
-    } else if stray > 0 {
-      @strays.push_unique(joined(rest[..stray]))
-      at += stray
-    } else if before_degree(rest) is some(word) {
-      if not word.is_empty() { @add_word(word, roster) }
-      at += 1
-    } else {
-      if not rest[0].is_number {
-        @add_paper(rest, roster)
-        position = @words.size
-        @add_word(rest[0].text, roster)
-        if rest[0].may_be_title and @words.size > position { @titles.push(position) }
-      } else if rest[0].is_bracketed
-          and rest[0].text.to_int() is some(number)
-          and 10 <= number <= 99 {
-        @marks.copy_number = max(@marks.copy_number, number)
-      } else if at > 0 and rest[0].text.size <= 2 and is_numbered(pieces[at - 1].text) {
-        if not may_begin_a_date(rest) { @set_version(rest[0]) }
-      }
+  while at < pieces.size { at += @add_next(pieces, at, roster) }
+}
 
-      at += 1
-    }
+// Reads whatever begins at this position, and returns how many pieces it took.
+fn Clues.add_next(edit self, pieces: [Piece], at: Size, roster: Roster) -> Size {
+  claim if heeds_list(old @words, roster) { heeds_list(@words, roster) }
+
+  // Dates and versions go first, since "07Jan2027" or "ver2" may have a roll number's shape.
+  if dates.size_at(pieces, at) is some(size) { return size }
+  rest = pieces[at..]
+  if is_version_mark(rest) {
+    @marks.add_version_mark(rest)
+    return 2
   }
+
+  // An unknown roll number goes next, or the "ME" of "22ME001" would be read as a name.
+  if stray_size(rest, roster) is some(size) {
+    @strays.push_unique(joined(rest[..size]))
+    return size
+  }
+
+  if rest[0].is_number { @marks.add_number(pieces, at) } else { @add_letters(rest, roster) }
+  1
+}
+
+// Reads the first piece, which isn't a number.
+fn Clues.add_letters(edit self, pieces: [Piece], roster: Roster) {
+  claim if heeds_list(old @words, roster) { heeds_list(@words, roster) }
+
+  if before_degree(pieces) is some(word) {
+    if not word.is_empty() { @add_word(word, roster) }
+    return
+  }
+
+  @add_paper(pieces, roster)
+  position = @words.size
+  @add_word(pieces[0].text, roster)
+  if pieces[0].may_be_title and @words.size > position { @titles.push(position) }
 }
 
 // "CVfinal" is divided as "RSharma" is, into C and Vfinal. This gives a built-in word in capitals
@@ -455,55 +453,19 @@ fn before_degree(pieces: [Piece]) -> Str? {
   if before.is_empty() or fillers.is_only_fillers(before) { before } else { none }
 }
 
-// That's so of "2nd" and "28 th Dec", but the ND of "2 ND" and "002ND" is initials.
-fn begins_with_ordinal(pieces: [Piece]) -> Bool {
-  [number, ending, ..] = pieces else return false
-  number.is_number
-    and number.text.size <= 2
-    and fillers.ordinal_endings.has(ending.text)
-    and (ending.is_attached or (pieces.get(2) is some(next) and begins_with_month(next.text)))
-}
-
-fn begins_with_month(word: Str) -> Bool {
-  fillers.joined_in(word) is some(found) and fillers.months.has(found[0])
-}
-
-// A v that stands apart from its number, as in "Priya V 12", is an initial.
-fn is_version_mark(pieces: [Piece]) -> Bool {
-  [word, number, ..] = pieces else return false
-  number.is_number
-    and number.text.size <= 2
-    and (fillers.version_words.has(word.text) or (word.text == "v" and number.is_attached))
-}
-
-// Whether a small number after this word is a version, as in "final2".
-fn is_numbered(word: Str) -> Bool {
-  fillers.numbered_words.has(word) or fillers.glued.any(filler => word.ends_with(filler))
-}
-
-// The first piece is a number, as in "28th", "28 Dec" or "28-12".
-fn may_begin_a_date(pieces: [Piece]) -> Bool {
-  pieces[0].is_hyphened_to_number
-    or (pieces.get(1) is some(next)
-      and (fillers.ordinal_endings.has(next.text) or begins_with_month(next.text)))
-}
-
-fn Clues.set_version(edit self, number: Piece) {
-  version = number.text.to_int() else panic("a version is one or two digits")
-  @marks.version = max(@marks.version, version)
-}
-
-// How many pieces from the start look like a roll number, or 0 if none do.
-fn stray_size(pieces: [Piece], roster: Roster) -> Size {
+// How many pieces from the start look like a roll number, if any do.
+fn stray_size(pieces: [Piece], roster: Roster) -> Size? {
   shaped = longest_run(pieces, roster, key => roster.has_roll_shaped_like(key))
   if shaped > 0 {
     last = pieces[shaped - 1]
-    is_dated = is_date(last.text) and (shaped == 1 or not last.is_attached)  // as in "CV 2027"
+
+    // as in "CV 2027"
+    is_dated = dates.is_date(last.text) and (shaped == 1 or not last.is_attached)
     if not is_dated { return shaped }
   }
 
   // A mistyped roll number, or another college's, has some other shape, such as "21CS45".
-  if not pieces[0].is_number { return 0 }
+  if not pieces[0].is_number { return none }
   var size: Size = 1
   while pieces[size..] is [letters, digits, ..]
       and letters.is_attached
@@ -514,46 +476,11 @@ fn stray_size(pieces: [Piece], roster: Roster) -> Size {
     size += 2
   }
 
-  if size > 1 or (pieces[0].text.size >= 3 and not is_date(pieces[0].text)) { size } else { 0 }
-}
-
-// That's so of "7 Jan" and "07Jan2027", but not of the 2 in "final2 Jan", or of "21MAR0045".
-fn begins_with_day_and_month(pieces: [Piece]) -> Bool {
-  [day, month, ..] = pieces else return false
-  if pieces.get(2) is some(next) and next.is_attached and next.is_number and next.text.size > 2 {
-    if not is_date(next.text) { return false }
+  if size > 1 or (pieces[0].text.size >= 3 and not dates.is_date(pieces[0].text)) {
+    size
+  } else {
+    none
   }
-
-  day.text.size <= 2
-    and day.text.to_u64() is some(1..=31)
-    and fillers.months.has(month.text)
-    and (month.is_attached or not day.is_attached)
-}
-
-// A date in three numbers, such as 2027-01-07, 28.12.2026, 12-28-2026 or 28-12-26.
-fn begins_with_numeric_date(pieces: [Piece]) -> Bool {
-  numbers = pieces.first_items(3).filter_map(piece => piece.text.to_u64())
-  [first, second, third] = numbers else return false
-  is_last_number = pieces.get(3) is not some(Piece { is_number: true, .. })
-  match (pieces[0].text.size, pieces[1].text.size, pieces[2].text.size) {
-    (4, 1 | 2, 1 | 2) => is_day(first, second, third)
-    (1 | 2, 1 | 2, 4) => is_day(third, second, first) or is_day(third, first, second)
-    (1 | 2, 1 | 2, 2) => is_last_number and is_day(2000 + third, second, first)
-    else => false
-  }
-}
-
-// A year, or a whole date with its year first or last.
-fn is_date(text: Str) -> Bool {
-  number = text.to_u64() else return false
-  if text.size == 4 { return 2000 <= number <= 2099 }
-  text.size == 8
-    and (is_day(number / 10_000, number / 100 % 100, number % 100)
-      or is_day(number % 10_000, number / 10_000 % 100, number / 1_000_000))
-}
-
-fn is_day(year: u64, month: u64, day: u64) -> Bool {
-  2000 <= year <= 2099 and 1 <= month <= 12 and 1 <= day <= 31
 }
 
 fn Clues.add_word(edit self, text: Str, roster: Roster) {
@@ -563,17 +490,17 @@ fn Clues.add_word(edit self, text: Str, roster: Roster) {
   var rest = text
   loop {
     if is_name(rest, roster) { break }
-    if fillers.is_filler(rest) { return @add_filler(rest) }
+    if fillers.is_filler(rest) { return @marks.add_filler(rest) }
     if roster.ignored_words.has(rest) and not roster.may_be_a_name(rest) { return }
     if roster.has_initials(rest) { break }  // CVS may be no plural.
     if fillers.joined_in(rest) is some(found) and not hides_a_name(found, roster) {
-      for filler in found { @add_filler(filler) }
+      for filler in found { @marks.add_filler(filler) }
       return
     }
 
     if fillers.ends_with_a_plural(rest) { rest = rest.trim_suffix("s") }
     filler = fillers.glued.first_where(it => rest.starts_with(it) or rest.ends_with(it)) else break
-    @add_filler(filler)
+    @marks.add_filler(filler)
     rest = rest.strip_prefix(filler) else rest.trim_suffix(filler)
   }
 
@@ -605,9 +532,4 @@ fn Clues.add_paper(edit self, pieces: [Piece], roster: Roster) {
   }
 
   @papers.push_unique(paper)
-}
-
-fn Clues.add_filler(edit self, word: Str) {
-  if fillers.update_words.has(word) { @marks.updates += 1 }
-  if fillers.draft_words.has(word) { @marks.is_draft = true }
 }

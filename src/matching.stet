@@ -1,9 +1,10 @@
 // Decides whether a filename and its sender point to one student clearly enough to be linked with
 // no officer's help.
 import ./addresses { Address }
-import ./clues { Clues, Marks }
+import ./clues { Clues }
 import ./contradiction { contradicts }
 import ./evidence { Finding }
+import ./marks { Marks }
 import ./papers
 import ./roster { Entry, Roster }
 

@@ -7,7 +7,7 @@ import server/private_rows { Private }
 import server/verbs { Verbs }
 import ./access { Officer }
 import ./addresses { Address }
-import ./clues { Marks }
+import ./marks { Marks }
 import ./paging
 import ./rematching
 import ./revisions
