@@ -65,3 +65,10 @@ pub fn joined_in(text: Str) -> List<Text>? {
 pub const lookalike_names = word_set("janit janmay junit marit marjan marjun nomar novit revit")
 
 pub fn is_only_fillers(text: Str) -> Bool { joined_in(text) is not none }
+
+const small_letters = ascii_set_where(byte => byte is 'a'..='z')
+
+pub fn begins_with_fillers(text: Str) -> Bool {
+  glued.any(filler => text.starts_with(filler))
+    or is_only_fillers(text[..text.skip(0, small_letters)])
+}

@@ -4,6 +4,7 @@ import ./addresses { Address }
 import ./clues { Clues }
 import ./contradiction { contradicts }
 import ./evidence { Finding }
+import ./filenames { pieces_of }
 import ./marks { Marks }
 import ./papers
 import ./roster { Entry, Roster }
@@ -56,9 +57,9 @@ pub fn assess(filename: Str, roster: Roster, sender: Address? = none) -> Assessm
   // Wherever the filename has a student's roll number, it's the named student's that's written
   // there, and the words don't contradict their name.
   claim if result.verdict is :clear(key) and roster.find(key) is some(named) {
-    every at in 0..clues.pieces_of(filename).size {
-      if clues.has_roll_at(clues.pieces_of(filename), at, roster) {
-        clues.is_written_over(key, clues.pieces_of(filename), at)
+    every at in 0..pieces_of(filename).size {
+      if clues.has_roll_at(pieces_of(filename), at, roster) {
+        clues.is_written_over(key, pieces_of(filename), at)
           and not contradicts(clues.read(filename, roster).words, named.parts)
       }
     }

@@ -1,6 +1,7 @@
 // The words on a college's own list.
 import ../clues { Clues }
 import ../matching { assess, score_everyone }
+import ../filenames { pieces_of }
 import ../roster { Roster, Student }
 import ../roster_csv
 import ./helpers { class, enrolled, ignoring, other_papers, outcome, with_addresses }
@@ -78,7 +79,7 @@ test "a listed name is set aside once nobody on the roster has it" {
 }
 
 test "listing another paper doesn't make it a resume" {
-  roster = ignoring(other_papers().flat_map(paper => clues.pieces_of(paper).map(it => it.text)))
+  roster = ignoring(other_papers().flat_map(paper => pieces_of(paper).map(it => it.text)))
   for paper in other_papers() {
     expect outcome("21CS001 {paper}.pdf", roster) == "not_a_resume"
   }
