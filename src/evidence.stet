@@ -1,7 +1,8 @@
 // Compares a filename's clues with one student. A score is the sum of its findings' points, so what
 // an officer is shown is exactly what was counted.
-import ./clues { Clues, is_under_100 }
+import ./clues { Clues }
 import ./contradiction { contradicts, may_stand_for, runs_together }
+import ./roll_numbers { is_under_100 }
 import ./roster { Entry }
 import ./words { Word, short_form_at }
 

@@ -7,6 +7,7 @@ import ./evidence { Finding }
 import ./filenames { pieces_of }
 import ./marks { Marks }
 import ./papers
+import ./roll_numbers { has_roll_at, is_under_100, is_written_over }
 import ./roster { Entry, Roster }
 
 // A student needs this score, and this lead over every other student.
@@ -58,8 +59,8 @@ pub fn assess(filename: Str, roster: Roster, sender: Address? = none) -> Assessm
   // there, and the words don't contradict their name.
   claim if result.verdict is :clear(key) and roster.find(key) is some(named) {
     every at in 0..pieces_of(filename).size {
-      if clues.has_roll_at(pieces_of(filename), at, roster) {
-        clues.is_written_over(key, pieces_of(filename), at)
+      if has_roll_at(pieces_of(filename), at, roster) {
+        is_written_over(key, pieces_of(filename), at)
           and not contradicts(clues.read(filename, roster).words, named.parts)
       }
     }
@@ -199,7 +200,7 @@ fn judge(found: Clues, roster: Roster) -> Verdict {
 // roll number that's no guess, makes up for that.
 fn spells_another_name(found: Clues, leader: Entry) -> Bool {
   found.sender is none
-    and found.rolls.all(roll => clues.is_under_100(roll.key))
+    and found.rolls.all(roll => is_under_100(roll.key))
     and found.whole_names.any(name => name != leader.letters())
 }
 
