@@ -1,12 +1,11 @@
 // Reads a filename as roll numbers, name words and marks of a revision.
-import unicode
 import ./addresses { Address }
 import ./dates
 import ./filenames { pieces_of }
-import ./fillers
 import ./papers { Paper }
 import ./roll_numbers { RollClue, has_roll_at, is_written_over }
 import ./roster { Likeness, Roster }
+import ./sifting { heeds_list }
 import ./words { Piece, Word }
 import ./marks { Marks, is_version_mark }
 
@@ -108,11 +107,11 @@ fn Clues.respell(edit self, roster: Roster) {
     @regrouped_for = named.key
   } else {
     @divides_a_name =
-      @words.any(word => is_name(word.text, roster) and joins_initials(word.text, named.written))
+      @words.any(word => roster.is_name(word.text) and joins_initials(word.text, named.written))
   }
 
   @words.clear()
-  for word in named.written { @keep_word(word, roster) }
+  for word in named.written { @keep_word(Word(word), roster) }
 }
 
 // Whether `word` is several of a name's words in a row, with initials among them.
@@ -149,21 +148,11 @@ fn names_spelled_with_others(kept: [Word], all_words: [Text], roster: Roster) ->
   names
 }
 
-// None of these words is on the college's list, unless it may be some of a student's name.
-pub spec fn heeds_list(found: [Word], roster: Roster) -> Bool {
-  every word in found {
-    if roster.ignored_words.has(word.text) {
-      (any entry in roster.entries { entry.written.has(word.text) })
-        or (roster.may_be_a_name(word.text) returns _ and roster.may_be_a_name(word.text))
-    }
-  }
-}
-
 // Reads pieces that have no roll number of the roster's in them.
 fn Clues.add_others(edit self, written: [Piece], roster: Roster) {
   claim if heeds_list(old @words, roster) { heeds_list(@words, roster) }
 
-  pieces = with_capitals_returned(written, roster)
+  pieces = sifting.with_capitals_returned(written, roster)
   var at = 0
   while at < pieces.size { at += @add_next(pieces, at, roster) }
 }
@@ -194,7 +183,7 @@ fn Clues.add_next(edit self, pieces: [Piece], at: Size, roster: Roster) -> Size 
 fn Clues.add_letters(edit self, pieces: [Piece], roster: Roster) {
   claim if heeds_list(old @words, roster) { heeds_list(@words, roster) }
 
-  if before_degree(pieces) is some(word) {
+  if sifting.before_degree(pieces) is some(word) {
     if not word.is_empty() { @add_word(word, roster) }
     return
   }
@@ -205,104 +194,18 @@ fn Clues.add_letters(edit self, pieces: [Piece], roster: Roster) {
   if pieces[0].may_be_title and @words.size > position { @titles.push(position) }
 }
 
-// "CVfinal" is divided as "RSharma" is, into C and Vfinal. This gives a built-in word in capitals
-// its last letter back, and the s of "CVs" too.
-fn with_capitals_returned(written: [Piece], roster: Roster) -> List<Piece> {
-  var pieces = copy written
-  for at in 1..pieces.size {
-    if not pieces[at].follows_capital or not pieces[at].text.is_ascii() { continue }
-    (capitals, word) = (copy pieces[at - 1].text, copy pieces[at].text)
-    if is_name(capitals, roster) or is_name(word, roster) or fillers.is_filler(word) { continue }
-    if roster.has_whole_name(capitals + word) { continue }  // as in "CVraman"
-    for size in 1..=if word.get(1) == some('s') { 2 } else { 1 } {
-      (head, tail) = (capitals + word[..size], Piece { ..pieces[at], text: word[size..] })
-      if fillers.ends_with_a_filler(head) and stands_alone(tail, word, pieces[at + 1..], roster) {
-        pieces[at - 1].text = head
-        pieces[at] = tail
-        break
-      }
-    }
-  }
-
-  pieces.retain(piece => not piece.text.is_empty())
-  pieces
-}
-
-// Whether `tail` means something without the start of its `word`. That's so of the priya of
-// "CVpriya", but not of the erma of "CVerma".
-fn stands_alone(tail: Piece, word: Str, later: [Piece], roster: Roster) -> Bool {
-  tail.text.is_empty()
-    or fillers.begins_with_fillers(tail.text)
-    or begins_with_listed_word(tail.text, roster)
-    or (later is [next, ..] and is_version_mark([tail, next]))
-    or (begins_with_a_name(tail.text, roster) and not begins_with_a_name(word, roster))
-}
-
-// Only built-in words may follow it.
-fn begins_with_listed_word(text: Str, roster: Roster) -> Bool {
-  for (at, _) in unicode.char_indices(text) {
-    if roster.ignored_words.has(text[..at]) and fillers.is_only_fillers(text[at..]) { return true }
-  }
-
-  roster.ignored_words.has(text)
-}
-
-// A student may be called May, but a student with the initials CV doesn't own every "cv".
-fn is_name(text: Str, roster: Roster) -> Bool { text.size >= 3 and roster.has_name_part(text) }
-
-fn begins_with_a_name(text: Str, roster: Roster) -> Bool {
-  for size in 1..text.size {
-    if is_name(text.first_bytes(size), roster) { return true }
-  }
-
-  text.size >= 3 and roster.likeness_to_a_name(Word(text)) is not none
-}
-
-// If the first piece ends with the B of B.Tech or the M of M.Tech, the built-in words before that.
-fn before_degree(pieces: [Piece]) -> Str? {
-  [first, second, ..] = pieces else return none
-  if not (second.text.starts_with("tech") and fillers.is_only_fillers(second.text)) { return none }
-  before = try (first.text.strip_suffix("b") else first.text.strip_suffix("m"))
-  if before.is_empty() or fillers.is_only_fillers(before) { before } else { none }
-}
-
 fn Clues.add_word(edit self, text: Str, roster: Roster) {
   claim if heeds_list(old @words, roster) { heeds_list(@words, roster) }
 
   @all_words.push(text)
-  var rest = text
-  loop {
-    if is_name(rest, roster) { break }
-    if fillers.is_filler(rest) { return @marks.add_filler(rest) }
-    if roster.ignored_words.has(rest) and not roster.may_be_a_name(rest) { return }
-    if roster.has_initials(rest) { break }  // CVS may be no plural.
-    if fillers.joined_in(rest) is some(found) and not hides_a_name(found, roster) {
-      for filler in found { @marks.add_filler(filler) }
-      return
-    }
-
-    if fillers.ends_with_a_plural(rest) { rest = rest.trim_suffix("s") }
-    filler = fillers.glued.first_where(it => rest.starts_with(it) or rest.ends_with(it)) else break
-    @marks.add_filler(filler)
-    rest = rest.strip_prefix(filler) else rest.trim_suffix(filler)
-  }
-
-  @keep_word(rest, roster)
+  sifted = sifting.sift(text, roster)
+  for filler in sifted.built_in { @marks.add_filler(filler) }
+  if sifted.kept is some(word) { @keep_word(word, roster) }
 }
 
-fn Clues.keep_word(edit self, text: Str, roster: Roster) {
-  word = Word(text)
+fn Clues.keep_word(edit self, take word: Word, roster: Roster) {
   if roster.likeness_to_a_name(word) is some(likeness) { @lookalikes[word.text] = likeness }
   @words.push(word)
-}
-
-fn hides_a_name(found: [Text], roster: Roster) -> Bool {
-  for at in 1..found.size {
-    pair = found[at - 1] + found[at]
-    if is_name(pair, roster) or fillers.lookalike_names.has(pair) { return true }
-  }
-
-  found.any(word => is_name(word, roster))
 }
 
 fn Clues.add_paper(edit self, pieces: [Piece], roster: Roster) {

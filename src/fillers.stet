@@ -26,8 +26,15 @@ pub fn is_filler(word: Str) -> Bool { all_fillers.has(word) }
 // These are also found at either end of a word, as in "rahulresumefinal".
 pub const glued: List<Text> = ["resume", "final", "updated", "latest", "cv"]
 
+// The first of those that's at either end of `text`, and what's left without it or a plural's s.
+pub fn cut_glued(text: Str) -> (Text, Str)? {
+  singular = if ends_with_a_plural(text) { text.trim_suffix("s") } else { text }
+  filler = try glued.first_where(it => singular.starts_with(it) or singular.ends_with(it))
+  (filler, singular.strip_prefix(filler) else singular.trim_suffix(filler))
+}
+
 // As in "resumes" and "priyacvs".
-pub fn ends_with_a_plural(text: Str) -> Bool {
+fn ends_with_a_plural(text: Str) -> Bool {
   text.strip_suffix("s") is some(stem) and glued.any(word => stem.ends_with(word))
 }
 

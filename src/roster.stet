@@ -149,7 +149,8 @@ pub fn Roster.owner_of(self, address: Address) -> read Entry? {
   @entries[try @owners.get(address)]
 }
 
-pub fn Roster.has_name_part(self, word: Str) -> Bool { @name_parts.has(word) }
+// A student may be called May, but a student with the initials CV doesn't own every "cv".
+pub fn Roster.is_name(self, word: Str) -> Bool { word.size >= 3 and @name_parts.has(word) }
 
 pub fn Roster.has_whole_name(self, letters: Str) -> Bool { @whole_names.has(letters) }
 
@@ -170,7 +171,7 @@ pub type Likeness = exact | misspelled
 
 // How close `word` comes to a part of any student's name.
 pub fn Roster.likeness_to_a_name(self, word: Word) -> Likeness? {
-  if @has_name_part(word.text) { return :exact }
+  if @name_parts.has(word.text) { return :exact }
   if @name_parts.any((_, part) => word.is_misspelling_of(part)) { :misspelled } else { none }
 }
 
