@@ -136,9 +136,17 @@ fn joined_kind(word: Str, clues: Clues) -> Kind {
   }
 }
 
+// Whether the words go against this student, whose findings these are, so that their roll number or
+// address can't link the file. Only the first of these ways also costs points.
+pub fn goes_against(found: [Finding], clues: Clues, entry: Entry) -> Bool {
+  found.any(finding => finding.kind is :clash)
+    or takes_a_name_apart(found)
+    or clues.clash_as_written.is_with(entry.key)
+}
+
 // Whether a name on the roster was read as an initial and another name, as Varun can be for Arun
 // Verma. That may be right, but it doesn't confirm a roll number.
-pub fn takes_a_name_apart(found: [Finding]) -> Bool {
+fn takes_a_name_apart(found: [Finding]) -> Bool {
   found.any(
     name => name.kind is :joined_or_name
       and found.any(it => it.kind is :joined_initial and it.in_filename == name.in_filename)

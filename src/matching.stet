@@ -7,8 +7,9 @@ import ./evidence { Finding }
 import ./filenames { pieces_of }
 import ./marks { Marks }
 import ./papers
-import ./roll_numbers { has_roll_at, is_under_100, is_written_over }
+import ./roll_numbers { has_roll_at, is_written_over }
 import ./roster { Entry, Roster }
+import ./whole_names { spells_another_name }
 
 // A student needs this score, and this lead over every other student.
 pub const required_score = 50
@@ -196,14 +197,6 @@ fn judge(found: Clues, roster: Roster) -> Verdict {
   }
 }
 
-// A classmate can outscore a student's own name, as Mohammed Khan does Md K's. Only a sender, or a
-// roll number that's no guess, makes up for that.
-fn spells_another_name(found: Clues, leader: Entry) -> Bool {
-  found.sender is none
-    and found.rolls.all(roll => is_under_100(roll.key))
-    and found.whole_names.any(name => name != leader.letters())
-}
-
 // Whether the leader, who's at this position, loses the margin once their guesses are left out.
 fn needs_a_guess(found: Clues, roster: Roster, at: Size) -> Bool {
   claim if score_everyone(found, roster) returns fits {
@@ -271,9 +264,7 @@ fn fit_of(found: Clues, entry: Entry) -> Fit {
     has_roll: found.rolls.any(roll => roll.key == entry.key),
     has_unknown_roll: found.strays.any(stray => not entry.key.ends_with(stray)),
     has_extra_word: findings.any(finding => finding.kind is :extra_word),
-    name_clashes: findings.any(finding => finding.kind is :clash)
-      or evidence.takes_a_name_apart(findings)
-      or found.clashed_as_written(entry.key),
+    name_clashes: evidence.goes_against(findings, found, entry),
   }
 }
 

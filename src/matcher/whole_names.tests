@@ -233,7 +233,7 @@ test "however a whole name is divided, it's matched as README.md says, and to no
         expected = if is_a_classmates or (is_regrouped and owner.parts.all(it => it.is_initial())) {
           read_as_written("{roll} {filename}", roster)
         } else if is_regrouped {
-          Clues { ..clues.read("{roll} {name}", roster), regrouped_for: owner.key }
+          Clues { ..clues.read("{roll} {name}", roster), clash_as_written: :all_but(owner.key) }
         } else {
           clues.read("{roll} {name}", roster)
         }
