@@ -27,9 +27,13 @@ pub data Clues {
 // The address that a file came from, and the key of the student that it belongs to.
 pub data SenderClue { address: Address, key: Text }
 
-pub fn Clues.with_sender(take self, address: Address, key: Str) -> Clues {
-  Clues { ..self, sender: SenderClue { address, key } }
+// None if there's no sender, or it's no student's address.
+pub fn SenderClue.find(sender: Address?, roster: Roster) -> SenderClue? {
+  address = try sender
+  SenderClue { address, key: (try roster.owner_of(address)).key }
 }
+
+pub fn Clues.with_sender(take self, take sender: SenderClue?) -> Clues { Clues { ..self, sender } }
 
 pub fn Clues.is_from(self, key: Str) -> Bool { @sender is some(sender) and sender.key == key }
 

@@ -1,7 +1,7 @@
 // Tells an officer which students a filename may mean, and why.
 import json { Json }
 import ./addresses { Address }
-import ./clues
+import ./clues { SenderClue }
 import ./evidence
 import ./matching
 import ./roster { Roster }
@@ -22,11 +22,7 @@ pub data Evidence {
 // The likeliest students, best first. A student whose roll number is in the filename, or who sent
 // the file, is never crowded out by those who only have the name.
 pub fn candidates(filename: Str, roster: Roster, sender: Address? = none) -> List<Candidate> {
-  var found = clues.read(filename, roster)
-  if sender is some(address) and roster.owner_of(address) is some(owner) {
-    found = found.with_sender(address, owner.key)
-  }
-
+  found = clues.read(filename, roster).with_sender(SenderClue.find(sender, roster))
   fits = matching.score_everyone(found, roster)
   var likely = List<Size>()
   for at, fit in fits {

@@ -1,7 +1,7 @@
 // Decides whether a filename and its sender point to one student clearly enough to be linked with
 // no officer's help.
 import ./addresses { Address }
-import ./clues { Clues }
+import ./clues { Clues, SenderClue }
 import ./contradiction { contradicts }
 import ./evidence { Finding }
 import ./filenames { pieces_of }
@@ -35,7 +35,7 @@ pub fn assess(filename: Str, roster: Roster, sender: Address? = none) -> Assessm
   // So `judge`'s or `judge_sent`'s claims hold of this file and this roster.
   claim result.verdict
     == if sender is some(address) and roster.owner_of(address) is some(owner) {
-      judge_sent(clues.read(filename, roster), roster, address, owner)
+      judge_sent(clues.read(filename, roster), roster, SenderClue { address, key: owner.key })
     } else {
       judge(clues.read(filename, roster), roster)
     }
@@ -68,8 +68,8 @@ pub fn assess(filename: Str, roster: Roster, sender: Address? = none) -> Assessm
   }
 
   found = clues.read(filename, roster)
-  verdict = if sender is some(address) and roster.owner_of(address) is some(owner) {
-    judge_sent(found, roster, address, owner)
+  verdict = if SenderClue.find(sender, roster) is some(owner) {
+    judge_sent(found, roster, owner)
   } else {
     judge(found, roster)
   }
@@ -102,9 +102,9 @@ pub fn Assessor.assess(self, filename: Str, sender: Address?) -> Assessment {
   @prepared.get((filename, sender)) else assess(filename, @roster, sender)
 }
 
-// `found` is of the filename alone, and the file came from this address of `owner`'s.
-fn judge_sent(found: Clues, roster: Roster, address: Address, owner: Entry) -> Verdict {
-  proved require roster.entries.has(owner)
+// `found` is of the filename alone, and the file came from an address of `owner`'s.
+fn judge_sent(found: Clues, roster: Roster, owner: SenderClue) -> Verdict {
+  proved require roster.find(owner.key) is not none
 
   // The file goes to its sender or to nobody, and one that the filename gives them stays theirs.
   claim if result is :clear(key) { key == owner.key }
@@ -114,7 +114,7 @@ fn judge_sent(found: Clues, roster: Roster, address: Address, owner: Entry) -> V
 
   // `judge` has linked it, with the sender's points or without, so its claims hold of it.
   claim if result is :clear(_) and result != judge(found, roster) {
-    result == judge(found.with_sender(address, owner.key), roster)
+    result == judge(found.with_sender(owner), roster)
   }
 
   // A sender doesn't make up for roll numbers that disagree with each other or with the name.
@@ -123,7 +123,9 @@ fn judge_sent(found: Clues, roster: Roster, address: Address, owner: Entry) -> V
   }
 
   // Unless the filename alone links it, it isn't linked if its words can't be read as their name.
-  claim if judge(found, roster) is :doubtful(_) and contradicts(found.words, owner.parts) {
+  claim if judge(found, roster) is :doubtful(_)
+      and roster.find(owner.key) is some(entry)
+      and contradicts(found.words, entry.parts) {
     result is :doubtful(_)
   }
 
@@ -131,7 +133,7 @@ fn judge_sent(found: Clues, roster: Roster, address: Address, owner: Entry) -> V
   if alone is :doubtful(:several_rolls | :roll_contradicts_name) { return alone }
   if alone is :clear(key) and key == owner.key { return alone }
   if found.rolls.any(roll => roll.key != owner.key) { return :doubtful(:sender_disagrees) }
-  judge(found.with_sender(address, owner.key), roster)
+  judge(found.with_sender(owner), roster)
 }
 
 fn judge(found: Clues, roster: Roster) -> Verdict {

@@ -8,7 +8,8 @@ import ./roster_csv
 // For tests that need the verdict on clues that they've read in another way.
 pub fn verdict_on(found: Clues, roster: Roster, sender: Address? = none) -> Verdict {
   address = sender else return judge(found, roster)
-  judge_sent(found, roster, address, roster.owner_of(address) else panic("a student sent it"))
+  owner = roster.owner_of(address) else panic("a student sent it")
+  judge_sent(found, roster, SenderClue { address, key: owner.key })
 }
 
 // Scores and the margin.
