@@ -15,16 +15,18 @@ pub type Filing {
   pub readonly filename: Text,
   pub readonly assessment: Assessment,  // against the college's current roster
   pub readonly decision: Decision? = none,
-  // That roster doesn't have the student that was chosen under the roll number that was.
-  pub readonly is_student_gone: Bool = false,
+  // That roster doesn't have the chosen student under the chosen roll number. The file then waits,
+  // unless it has followed them to `moved_to`.
+  pub readonly has_left_chosen_roll: Bool = false,
   pub readonly moved_to: Text? = none,  // the key that their addresses then found them under
   pub readonly sender: Address? = none,
 }
   claim if @moved_to is some(key) {
-    @is_student_gone and @decision?.ruling is some(:link(chosen, _)) and chosen != key
+    @has_left_chosen_roll and @decision?.ruling is some(:link(chosen, _)) and chosen != key
   }
 
-pub Filing is store.Row
+// Stored rows keep the name that this field first had.
+pub Filing is store.Row { has_left_chosen_roll as "is_student_gone" }
 pub Filing is Equal
 
 pub fn Filing.new(filename: Str, roster: Roster, sender: Address? = none) -> Filing {
@@ -44,7 +46,7 @@ pub fn Filing.add_sender(edit self, sender: Address, roster: Roster) {
   }
 
   // A sender never overrides an officer.
-  claim @decision == old @decision and @is_student_gone == old @is_student_gone
+  claim @decision == old @decision and @has_left_chosen_roll == old @has_left_chosen_roll
   claim if @decision is not none { @student() == (old self).student() }
 
   if @sender is not none { return }
@@ -68,7 +70,7 @@ pub fn Filing.student(self) -> Text? {
   claim if @decision is none and @assessment.verdict is :clear(key) { result == some(key) }
 
   match @decision?.ruling {
-    some(:link(key, _)) => if @is_student_gone { @moved_to } else { key }
+    some(:link(key, _)) => if @has_left_chosen_roll { @moved_to } else { key }
     some(:reject) => none
     none => if @assessment.verdict is :clear(key) { key } else { none }
   }
@@ -105,7 +107,7 @@ pub fn Filing.status(self) -> Status {
 
 // Why the file is in review, if it is.
 pub fn Filing.doubt(self) -> Doubt? {
-  if @is_student_gone and @moved_to is none { return :student_gone }
+  if @has_left_chosen_roll and @moved_to is none { return :student_gone }
   if @decision is none and @assessment.verdict is :doubtful(doubt) { doubt } else { none }
 }
 
@@ -119,19 +121,19 @@ pub fn Filing.link(edit self, entry: Entry, officer: Str, at: Moment) {
   }
 
   @decision = Decision { ruling: :link(entry.key, entry.student), officer, at }
-  (@is_student_gone, @moved_to) = (false, none)
+  (@has_left_chosen_roll, @moved_to) = (false, none)
 }
 
 pub fn Filing.reject(edit self, officer: Str, at: Moment) {
   claim @student() is none and @status() is :rejected
 
   @decision = Decision { ruling: :reject, officer, at }
-  (@is_student_gone, @moved_to) = (false, none)
+  (@has_left_chosen_roll, @moved_to) = (false, none)
 }
 
 pub fn Filing.withdraw_decision(edit self) {
   @decision = none
-  (@is_student_gone, @moved_to) = (false, none)
+  (@has_left_chosen_roll, @moved_to) = (false, none)
 }
 
 // `taken_over` has the keys that changed hands between the last roster and the assessor's.
@@ -149,7 +151,7 @@ pub fn Filing.rematch(edit self, assessor: Assessor, taken_over: Set<Text>) {
   // If it was waiting or had moved, or its roll number has been taken over, only the chosen name
   // can have it.
   claim if @decision?.ruling is some(:link(key, student)) and @student() is some(linked) {
-    if old @is_student_gone or taken_over.has(key) {
+    if old @has_left_chosen_roll or taken_over.has(key) {
       assessor.roster.find(linked) is some(entry) and student.is_namesake_of(entry.student)
     }
   }
@@ -159,7 +161,7 @@ pub fn Filing.rematch(edit self, assessor: Assessor, taken_over: Set<Text>) {
   claim if @decision?.ruling is some(:link(key, student))
       and not assessor.roster.has_elsewhere(student, key)
       and assessor.roster.find(key)?.student is some(holder) {
-    may_be_corrected = not (old @is_student_gone or taken_over.has(key))
+    may_be_corrected = not (old @has_left_chosen_roll or taken_over.has(key))
     if student.is_namesake_of(holder) or (may_be_corrected and holder.corrects(student)) {
       @student() == some(key)
     }
@@ -172,12 +174,12 @@ pub fn Filing.rematch(edit self, assessor: Assessor, taken_over: Set<Text>) {
   if owners.first_where(owner => owner.key != key) is some(moved) {
     is_found =
       owners.all(owner => owner.key == moved.key) and names.is_same(chosen.name, moved.student.name)
-    (@is_student_gone, @moved_to) = (true, if is_found { moved.key } else { none })
+    (@has_left_chosen_roll, @moved_to) = (true, if is_found { moved.key } else { none })
   } else {
-    may_be_corrected = not @is_student_gone and not taken_over.has(key)
+    may_be_corrected = not @has_left_chosen_roll and not taken_over.has(key)
     is_in_place =
       roster.find(key) is some(entry) and is_same_person(chosen, entry.student, may_be_corrected)
-    (@is_student_gone, @moved_to) = (not is_in_place, none)
+    (@has_left_chosen_roll, @moved_to) = (not is_in_place, none)
   }
 }
 

@@ -125,9 +125,9 @@ spec fn State.passes_no_file_on(self, before: State) -> Bool {
   every key: (Text, Text) {
     if @file(key)?.filing is some(filing)
         and filing.decision?.ruling is some(:link(roll, chosen))
-        and not filing.is_student_gone
+        and not filing.has_left_chosen_roll
         and @student(key.0, roll) is some(holder)
-        and (before.file(key)?.filing.is_student_gone == true
+        and (before.file(key)?.filing.has_left_chosen_roll == true
           or @has_changed_hands(before, key.0, roll)) {
       chosen.is_namesake_of(holder)
     }

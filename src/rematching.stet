@@ -86,7 +86,8 @@ spec fn is_rematched(
   if not now.assessment.is_of(now.filename, roster, now.sender) { return false }
   some(:link(key, chosen)) = now.decision?.ruling else return true
   holder = roster.find(key)?.student
-  needs_chosen_name = not now.is_student_gone and (was.is_student_gone or taken_over.has(key))
+  needs_chosen_name =
+    not now.has_left_chosen_roll and (was.has_left_chosen_roll or taken_over.has(key))
   now.suits(key, chosen, roster)
     and (not needs_chosen_name or (holder is some(student) and chosen.is_namesake_of(student)))
 }
