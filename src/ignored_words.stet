@@ -1,15 +1,14 @@
 // The routes by which an officer keeps the words that are set aside in their college's filenames.
 import error
 import json { Json }
-import tasks
 import server/http { Request, Response, SignedIn }
 import server/private_rows { Private }
 import server/verbs { Verbs }
 import ./access { Officer }
-import ./rematching
+import ./rematching { Replacement, Stored }
 import ./roster { Roster }
 import ./state { database, State }
-import ./turns { Turn, Turns }
+import ./turns { Subject, Turns }
 import ./word_list { WordList }
 
 pub fn add_routes(edit router: http.Router<Text>) {
@@ -43,32 +42,26 @@ fn put_words(
   turn = Turns.next()
   _ = access.officer(database.state(), caller.id, college)  // A stranger's words aren't read.
   listed = read_words(body)
-  rematching.retry(() => save_words(caller, request, college, listed, turn))
+  rematching.save(caller, request, college, NewList { listed }, turn)
 }
 
-fn save_words(
-  caller: SignedIn<Text>,
-  request: Request,
-  college: Str,
-  listed: WordList,
-  turn: Turn,
-) -> Response {
-  assessor = database.read(request, state => {
-    officer = access.officer(state, caller.id, college)
-    rematching.prepare(state, officer, Roster(officer.students(state), listed))
-  })
+data NewList { listed: WordList }
 
-  // Every college's writers wait for the change, so it gets only a request's usual time.
-  tasks.limit_waits(30s, () => database.write(request, caller, (state, tx) => {
-    officer = access.officer(state, tx.user_id, college)
-    turns.record(edit state.saved_turns, officer.college(), :ignored_words, turn)
-    roster = assessor.roster
-    if not officer.has_students_of(state, roster) { fail rematching.out_of_date(edit tx) }
+NewList is Replacement {
+  fn subject(self) -> Subject { :ignored_words }
 
+  fn roster(self, state: State, officer: Officer) -> Roster {
+    Roster(officer.students(state), @listed)
+  }
+
+  fn is_out_of_date(self, state: State, officer: Officer, roster: Roster) -> Bool {
+    not officer.has_students_of(state, roster)
+  }
+
+  fn store(self, edit state: State, officer: Officer, roster: Roster) -> Stored {
     replace_list(edit state, officer, roster.ignored_words)
-    rematching.rematch_files(edit state, officer, assessor, taken_over: Set())
-    http.json_of(200, roster.ignored_words)
-  }))
+    Stored { reply: http.json_of(200, roster.ignored_words), taken_over: Set() }
+  }
 }
 
 fn replace_list(edit state: State, officer: Officer, listed: WordList) {

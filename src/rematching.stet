@@ -1,12 +1,13 @@
-// Matches all of a college's files again.
+// Saves a college's new roster or list of words, and matches all of its files again.
 import error
-import server/http { Response }
+import tasks
+import server/http { Request, Response, SignedIn }
 import server/private_rows { Private }
-import server/saved_state { Tx }
 import ./access { Officer }
 import ./matching { Assessor }
 import ./roster { Roster }
-import ./state { State }
+import ./state { database, State }
+import ./turns { Subject, Turn }
 import ./uploads { Upload }
 
 // Matching 10,000 files to 5,000 long names takes over a minute.
@@ -14,9 +15,71 @@ pub fn route_limits() -> http.Options {
   http.Options { max_body: 5 << 20, cpu: 60s, time_limit: 10m }
 }
 
+// Files are matched against a college's students and its list of words. This is a new one of
+// either.
+pub trait Replacement {
+  subject(self) -> Subject
+
+  // This, together with the other of the two as it's stored.
+  roster(self, state: State, officer: Officer) -> Roster
+
+  // Whether that other one has been replaced since `roster` was made.
+  is_out_of_date(self, state: State, officer: Officer, roster: Roster) -> Bool
+
+  // Stores its own part of `roster`.
+  store(self, edit state: State, officer: Officer, roster: Roster) -> Stored
+}
+
+// `taken_over` has the roll numbers that changed hands.
+pub data Stored { reply: Response, taken_over: Set<Text> }
+
+// Starts over each time that it's out of date, for as long as the route's time lasts.
+pub fn save(
+  caller: SignedIn<Text>,
+  request: Request,
+  college: Str,
+  new: any Replacement,
+  turn: Turn,
+) -> Response {
+  loop {
+    return try_to_save(
+      caller, request, college, new, turn,
+    ) catch error.Error { code: "out_of_date", .. } {
+      continue
+    }
+  }
+}
+
+fn try_to_save(
+  caller: SignedIn<Text>,
+  request: Request,
+  college: Str,
+  new: any Replacement,
+  turn: Turn,
+) -> Response {
+  assessor = database.read(request, state => {
+    officer = access.officer(state, caller.id, college)
+    prepare(state, officer, new.roster(state, officer))
+  })
+
+  // Every college's writers wait for the change, so it gets only a request's usual time.
+  tasks.limit_waits(30s, () => database.write(request, caller, (state, tx) => {
+    officer = access.officer(state, tx.user_id, college)
+    turns.record(edit state.saved_turns, officer.college(), new.subject(), turn)
+    if new.is_out_of_date(state, officer, assessor.roster) {
+      tx.rollback()  // so that the request may write again
+      fail error.conflict(code: "out_of_date")
+    }
+
+    stored = new.store(edit state, officer, assessor.roster)
+    rematch_files(edit state, officer, assessor, stored.taken_over)
+    stored.reply
+  }))
+}
+
 // Matching every file takes too long for a change, which other writers wait for, so it's done in a
 // read beforehand. A file that comes or gains a sender meanwhile is matched in the change.
-pub fn prepare(state: State, officer: Officer, take roster: Roster) -> Assessor {
+fn prepare(state: State, officer: Officer, take roster: Roster) -> Assessor {
   var assessor = Assessor(Frozen.of(roster))
   for row in state.files.all().under(officer.college()) {
     filing = officer.open(row.value()).filing
@@ -26,26 +89,7 @@ pub fn prepare(state: State, officer: Officer, take roster: Roster) -> Assessor 
   assessor
 }
 
-// A new roster is prepared with the stored list of words, and a new list with the stored students.
-// If those have been replaced meanwhile, the change fails with this.
-pub fn out_of_date(edit tx: Tx) -> error.Error {
-  tx.rollback()  // so that the request may write again
-  error.conflict(code: "out_of_date")
-}
-
-// Starts over each time that `attempt` is out of date, for as long as the route's time lasts.
-pub fn retry(attempt: fn() -> Response fails error.Error) -> Response {
-  loop {
-    return attempt() catch error.Error { code: "out_of_date", .. } { continue }
-  }
-}
-
-pub fn rematch_files(
-  edit state: State,
-  officer: Officer,
-  assessor: Assessor,
-  taken_over: Set<Text>,
-) {
+fn rematch_files(edit state: State, officer: Officer, assessor: Assessor, taken_over: Set<Text>) {
   claim every key: (Text, Text) {
     if key.0 == officer.college() and (old state).files.row(key) is not none {
       is_rematched((old state).file(key), state.file(key), assessor.roster, taken_over)

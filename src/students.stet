@@ -1,7 +1,6 @@
 // The routes by which an officer keeps their college's roster, and sees who has a resume.
 import error
 import json { Json }
-import tasks
 import server/http { Request, Response, SignedIn }
 import server/private_rows { Private }
 import server/verbs { Verbs }
@@ -9,11 +8,11 @@ import ./access { Officer }
 import ./addresses { Address }
 import ./marks { Marks }
 import ./paging
-import ./rematching
+import ./rematching { Replacement, Stored }
 import ./revisions
 import ./roster { Entry, Roster, Student }
 import ./state { database, State }
-import ./turns { Turn, Turns }
+import ./turns { Subject, Turns }
 import ./words
 import ./roster_changes
 import ./roster_csv
@@ -33,34 +32,26 @@ fn put_roster(caller: SignedIn<Text>, request: Request, college: Str, body: http
   turn = Turns.next()
   _ = access.officer(database.state(), caller.id, college)  // A stranger's file isn't parsed.
   students = request.compute(() => Frozen.of(roster_csv.read(body.bytes)))
-  rematching.retry(() => save_roster(caller, request, college, students, turn))
+  rematching.save(caller, request, college, NewRoster { students }, turn)
 }
 
-fn save_roster(
-  caller: SignedIn<Text>,
-  request: Request,
-  college: Str,
-  students: [Student],
-  turn: Turn,
-) -> Response {
-  assessor = database.read(request, state => {
-    officer = access.officer(state, caller.id, college)
-    rematching.prepare(state, officer, Roster(students, officer.ignored_words(state)))
-  })
+data NewRoster { students: Frozen<List<Student>> }
 
-  // Every college's writers wait for the change, so it gets only a request's usual time.
-  tasks.limit_waits(30s, () => database.write(request, caller, (state, tx) => {
-    officer = access.officer(state, tx.user_id, college)
-    turns.record(edit state.saved_turns, officer.college(), :roster, turn)
-    if officer.ignored_words(state) != assessor.roster.ignored_words {
-      fail rematching.out_of_date(edit tx)
-    }
+NewRoster is Replacement {
+  fn subject(self) -> Subject { :roster }
 
-    taken_over = taken_over_rolls(state, officer, assessor.roster)
-    change = replace_students(edit state, officer, assessor.roster)
-    rematching.rematch_files(edit state, officer, assessor, taken_over)
-    http.json_of(200, change)
-  }))
+  fn roster(self, state: State, officer: Officer) -> Roster {
+    Roster(@students, officer.ignored_words(state))
+  }
+
+  fn is_out_of_date(self, state: State, officer: Officer, roster: Roster) -> Bool {
+    officer.ignored_words(state) != roster.ignored_words
+  }
+
+  fn store(self, edit state: State, officer: Officer, roster: Roster) -> Stored {
+    taken_over = taken_over_rolls(state, officer, roster)
+    Stored { reply: http.json_of(200, replace_students(edit state, officer, roster)), taken_over }
+  }
 }
 
 fn taken_over_rolls(state: State, officer: Officer, roster: Roster) -> Set<Text> {
