@@ -12,7 +12,7 @@ import urllib.parse
 
 sys.dont_write_bytecode = True
 sys.path.insert(0, os.path.join(os.path.dirname(__file__), "..", "test"))
-from largest import FAMILY, GIVEN, LONGEST_WORDS, STUDENTS, add_college, call, log_in, read_all, run, timed
+from harness import FAMILY, GIVEN, LONGEST_WORDS, STUDENTS, add_college, call, log_in, read_all, run, timed
 
 FILES = 10000
 SYLLABLES = "ra ma na ka ki ve nu sri la thi pa du go pal chan dra se kar bo ne ya li ko ta ga".split()

@@ -10,7 +10,7 @@ import time
 import urllib.parse
 
 sys.dont_write_bytecode = True
-from largest import FAMILY, GIVEN, STUDENTS, add_college, call, read_all, run, start
+from harness import FAMILY, GIVEN, STUDENTS, add_college, call, read_all, run, start
 
 ROSTER = "/colleges/big/roster"
 

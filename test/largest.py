@@ -5,51 +5,16 @@
 """
 import concurrent.futures
 import http.client
-import json
 import os
 import random
-import subprocess
 import sys
-import time
-import urllib.error
 import urllib.parse
-import urllib.request
 
-STUDENTS = 5000
-FILES = int(sys.argv[1]) if len(sys.argv) > 1 else 300
-GIVEN = """Aarav Abhishek Aditi Aditya Akash Amit Ananya Anjali Arjun Arun Deepak Deepika Divya
-    Farhan Gaurav Harish Ishaan Karthik Kavya Kiran Lakshmi Manoj Meera Mohammed Naveen Neha Nikhil
-    Pooja Pranav Priya Rahul Rajesh Ramesh Riya Rohan Rohit Sachin Sandeep Sanjay Shreya Siddharth
-    Sneha Suresh Swathi Tarun Varun Venkatesh Vignesh Vikram Zoya""".split()
+sys.dont_write_bytecode = True
+from harness import FAMILY, GIVEN, LONGEST_WORDS, STUDENTS, add_college, call, read_all, run, start, timed
+
 MIDDLE = ["", "", "", "Kumar", "Kumari", "Sai", "K", "S", "R", "Prasad", "Devi", "Chandra"]
-FAMILY = """Agarwal Banerjee Bhat Chatterjee Chauhan Das Desai Deshpande Fernandes Ghosh Gowda Gupta
-    Hegde Iyer Jain Joshi Kapoor Khan Krishnan Kulkarni Malhotra Mehta Menon Mishra Mukherjee Naidu
-    Nair Pandey Patel Patil Pillai Rao Reddy Saxena Shah Sharma Shetty Singh Subramanian Thomas
-    Tiwari Varma Verma Yadav""".split()
 FORMS = {"Mohammed": ["Mohammed", "Md", "Mohd", "Muhammad"], "Kumar": ["Kumar", "Kr"]}
-LONGEST_WORDS = [f"{number:040b}".replace("0", "a").replace("1", "b") for number in range(200)]
-
-
-def start():
-    settings = dict(os.environ, ADMIN_NAME="boss", ADMIN_PASSWORD="boss password")
-    server = subprocess.Popen([os.environ["PROGRAM"]], env=settings, stdout=subprocess.PIPE,
-                              stderr=open("server.log", "a"))
-    assert server.stdout.readline(), "the server didn't start"
-    return server
-
-
-def call(token, method, path, body=None, status=200):
-    headers = {"Authorization": f"Bearer {token}"} if token else {}
-    if isinstance(body, dict):
-        body, headers["Content-Type"] = json.dumps(body).encode(), "application/json"
-    request = urllib.request.Request(os.environ["URL"] + path, body, headers, method=method)
-    try:
-        reply = urllib.request.build_opener(urllib.request.ProxyHandler({})).open(request)
-    except urllib.error.HTTPError as refusal:
-        reply = refusal
-    content = reply.read()
-    assert reply.status == status, (method, path, reply.status, content[:200])
-    return json.loads(content) if reply.headers.get_content_type() == "application/json" else content
 
 
 def status_of_announced(token, path, size):
@@ -57,25 +22,6 @@ def status_of_announced(token, path, size):
     connection = http.client.HTTPConnection(urllib.parse.urlsplit(os.environ["URL"]).netloc, timeout=20)
     connection.request("POST", path, headers={"Authorization": f"Bearer {token}", "Content-Length": str(size)})
     return connection.getresponse().status
-
-
-def log_in(name):
-    return call(None, "POST", "/login", {"name": name, "password": f"{name} password"})["token"]
-
-
-def read_all(token, path, field):
-    items, cursor = [], ""
-    while cursor is not None:
-        page = call(token, "GET", f"{path}?limit=1000&from={cursor}")
-        items, cursor = items + page[field], page["next"]
-    return items
-
-
-def timed(what, work):
-    began = time.monotonic()
-    result = work()
-    print(f"{what}: {time.monotonic() - began:.2f} s", flush=True)
-    return result
 
 
 def careless_filename(rng, roll, name):
@@ -86,15 +32,7 @@ def careless_filename(rng, roll, name):
     return rng.choice(" _-").join(style + [ending]) + ".pdf"
 
 
-def add_college():
-    admin = log_in("boss")
-    call(admin, "POST", "/colleges", {"code": "big", "name": "Big"}, 201)
-    for name, role in [("olga", {"role": "officer", "college": "big"}), ("rita", {"role": "recruiter"})]:
-        call(admin, "POST", "/accounts", {"name": name, "password": f"{name} password", **role}, 201)
-    return log_in("olga"), log_in("rita")
-
-
-def check(servers):
+def check(servers, file_count):
     officer, recruiter = add_college()
     call(officer, "PUT", "/colleges/big/roster", b"aB" * (5 << 19), 400)  # one heading of 5 MiB
 
@@ -113,17 +51,17 @@ def check(servers):
     assert status_of_announced(officer, "/colleges/big/files?name=x.pdf", len(largest) + 1) == 413
 
     # Each of these files holds its real owner's roll number.
-    owners = rng.choices(list(names)[1:], k=FILES - 1)
+    owners = rng.choices(list(names)[1:], k=file_count - 1)
     files = [(careless_filename(rng, roll, names[roll]), f"{roll} {at}".encode()) for at, roll in enumerate(owners)]
     with concurrent.futures.ThreadPoolExecutor(8) as pool:
-        replies = timed(f"{FILES} uploads", lambda: list(pool.map(lambda file: upload(*file), files)))
+        replies = timed(f"{file_count} uploads", lambda: list(pool.map(lambda file: upload(*file), files)))
     linked = [(roll, reply) for roll, reply in zip(owners, replies) if reply["status"] == "linked"]
     wrong = [(reply["filename"], names[roll], reply["student"]) for roll, reply in linked
              if reply["student"]["roll"] != roll]
     print(f"{len(linked)} linked, {len(wrong)} of them wrongly")
     assert not wrong, wrong[:10]
-    assert len(linked) > FILES // 2
-    if FILES == 10000:
+    assert len(linked) > file_count // 2
+    if file_count == 10000:
         upload("one too many.pdf", b"x", 409)
 
     # Every roll number changes, and then changes back, so each linked file is saved again.
@@ -133,7 +71,7 @@ def check(servers):
     servers[0].kill()
     servers[0].wait()
     servers[0] = timed("restart", start)
-    assert len(timed("all files", lambda: read_all(officer, "/colleges/big/files", "files"))) == FILES
+    assert len(timed("all files", lambda: read_all(officer, "/colleges/big/files", "files"))) == file_count
     assert len(timed("all students", lambda: read_all(officer, "/colleges/big/students", "students"))) == STUDENTS
     resumes = timed("all resumes", lambda: read_all(recruiter, "/colleges/big/resumes", "resumes"))
     assert [resume["roll"] for resume in resumes] == sorted({"21CS0000"} | {roll for roll, _ in linked})
@@ -190,15 +128,6 @@ def check(servers):
     assert refusal["error"] == "bad_words"
 
 
-def run(check):
-    servers = [start()]
-    try:
-        check(servers)
-    finally:
-        servers[0].terminate()
-        exit_code = servers[0].wait()
-    assert exit_code == 0, "the server didn't stop cleanly"
-
-
 if __name__ == "__main__":
-    run(check)
+    file_count = int(sys.argv[1]) if len(sys.argv) > 1 else 300
+    run(lambda servers: check(servers, file_count))
