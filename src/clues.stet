@@ -67,7 +67,7 @@ pub fn read(filename: Str, roster: Roster) -> Clues {
   pieces = pieces_of(filename)
   split = roll_numbers.split(pieces, roster)
   rest = Reading(filename, split.others, roster)
-  settled = whole_names.settle(rest, roster)
+  settled = whole_names.settle(rest.words, rest.titles, rest.all_words, roster)
   Clues {
     rolls: split.rolls,
     strays: rest.strays,

@@ -27,7 +27,7 @@ pub fn is_filler(word: Str) -> Bool { all_fillers.has(word) }
 pub const glued: List<Text> = ["resume", "final", "updated", "latest", "cv"]
 
 // The first of those that's at either end of `text`, and what's left without it or a plural's s.
-pub fn cut_glued(text: Str) -> (Text, Str)? {
+pub fn cut_glued(text: Str) -> (Str, Str)? {
   singular = if ends_with_a_plural(text) { text.trim_suffix("s") } else { text }
   filler = try glued.first_where(it => singular.starts_with(it) or singular.ends_with(it))
   (filler, singular.strip_prefix(filler) else singular.trim_suffix(filler))

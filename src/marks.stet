@@ -22,6 +22,7 @@ pub fn short_copy_number(filename: Str) -> Int {
 }
 
 pub fn without_short_copy_numbers(filename: Str) -> Text {
+  if not filename.has('(') { return filename }
   var text: Text = filename
   for number in 1..=9 { text = text.replace("({number})", " ") }
   text

@@ -72,9 +72,7 @@ fn Reading.add_word(edit self, text: Str, roster: Roster) {
   claim if heeds_list(old @words, roster) { heeds_list(@words, roster) }
 
   @all_words.push(text)
-  sifted = sifting.sift(text, roster)
-  for filler in sifted.built_in { @marks.add_filler(filler) }
-  if sifted.kept is some(word) { @words.push(word) }
+  if sifting.sift(text, roster, edit @marks) is some(word) { @words.push(word) }
 }
 
 fn Reading.add_paper(edit self, pieces: [Piece], roster: Roster) {

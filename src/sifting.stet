@@ -2,35 +2,36 @@
 // that may be some of a name.
 import unicode
 import ./fillers
-import ./marks { is_version_mark }
+import ./marks { Marks, is_version_mark }
 import ./roster { Roster }
 import ./words { Piece, Word }
 
-// The built-in words in one of a filename's words, and what's left to compare with names.
-pub data Sifted { built_in: List<Text>, kept: Word? = none }
+// Returns what's left of a word to compare with names, and adds its built-in words to `marks`. They
+// are taken off its ends, as in "rahulresumefinal", until the rest is known or has no more of them.
+pub fn sift(text: Str, roster: Roster, edit marks: Marks) -> Word? {
+  claim if result is some(word) { heeds_list([word], roster) }
 
-// Built-in words are taken off the ends of `text`, as in "rahulresumefinal", until what's left is
-// known or has no more of them.
-pub fn sift(text: Str, roster: Roster) -> Sifted {
-  claim if result.kept is some(word) { heeds_list([word], roster) }
-
-  var built_in = List<Text>(), rest = text
+  var rest = text
   loop {
     match kind_of(rest, roster) {
-      :name => return Sifted { built_in, kept: Word(rest) }
-      :set_aside(found) => return Sifted { built_in: built_in + found }
+      :name => return Word(rest)
+      :built_in => marks.add_filler(rest)
+      :joined(built_in) => for filler in built_in { marks.add_filler(filler) }
+      :listed => {}
       :unknown => {
-        (filler, shorter) = fillers.cut_glued(rest)
-          else return Sifted { built_in, kept: Word(rest) }
-        built_in.push(filler)
+        (filler, shorter) = fillers.cut_glued(rest) else return Word(rest)
+        marks.add_filler(filler)
         rest = shorter
+        continue
       }
     }
+
+    return none
   }
 }
 
-// `set_aside` holds the built-in words that it's made of, and a listed word has none.
-type Kind = name | set_aside(List<Text>) | unknown
+// `joined` holds the built-in words that it's made of.
+type Kind = name | built_in | joined(List<Text>) | listed | unknown
 
 // A word may pass several of these tests, and the first one wins.
 fn kind_of(word: Str, roster: Roster) -> Kind {
@@ -38,16 +39,16 @@ fn kind_of(word: Str, roster: Roster) -> Kind {
   if roster.is_name(word) { return :name }
 
   // This is before the list, so that a listed "draft" still marks a draft.
-  if fillers.is_filler(word) { return :set_aside([word]) }
+  if fillers.is_filler(word) { return :built_in }
 
   // This is before initials, so that a listed RV is set aside even beside Priya R V.
-  if roster.ignored_words.has(word) and not roster.may_be_a_name(word) { return :set_aside([]) }
+  if roster.ignored_words.has(word) and not roster.may_be_a_name(word) { return :listed }
 
   // This is before joined words, so that a student's CVS isn't the plural of CV.
   if roster.has_initials(word) { return :name }
 
   found = fillers.joined_in(word) else return :unknown
-  if hides_a_name(found, roster) { :unknown } else { :set_aside(found) }
+  if hides_a_name(found, roster) { :unknown } else { :joined(found) }
 }
 
 fn hides_a_name(found: [Text], roster: Roster) -> Bool {

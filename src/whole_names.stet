@@ -2,7 +2,6 @@
 // words are divided as the roster has that name, unless that could wrong someone, and it doesn't go
 // to a student who's called otherwise.
 import ./clues { Clues }
-import ./reading { Reading }
 import ./roll_numbers { is_under_100 }
 import ./roster { Entry, Roster }
 import ./sifting { heeds_list }
@@ -26,12 +25,19 @@ pub fn Clash.is_with(self, key: Str) -> Bool {
   }
 }
 
-pub fn settle(found: Reading, roster: Roster) -> Settled {
-  claim if heeds_list(found.words, roster) { heeds_list(result.words, roster) }
+// `found` may be parts of a name, and `titles` has the positions of those that may be titles
+// instead. `all_words` also has the ones that were set aside.
+pub fn settle(
+  take found: List<Word>,
+  titles: [Size],
+  all_words: [Text],
+  roster: Roster,
+) -> Settled {
+  claim if heeds_list(found, roster) { heeds_list(result.words, roster) }
 
-  written = without_titles(found, roster)
+  written = without_titles(found, titles, roster)
   letters = letters_of(written)
-  var names = names_spelled_with_others(written, found.all_words, roster)
+  var names = names_spelled_with_others(written, all_words, roster)
   if roster.has_whole_name(letters) { names.push_unique(letters) }
 
   named = roster.only_one_called(letters) else return Settled { words: written, names }
@@ -81,11 +87,11 @@ pub fn spells_another_name(found: Clues, leader: Entry) -> Bool {
 }
 
 // A title stays if it helps spell a name, as in "Ms Dhoni" for MS Dhoni, or if no word follows it.
-fn without_titles(found: Reading, roster: Roster) -> List<Word> {
-  claim if heeds_list(found.words, roster) { heeds_list(result, roster) }
+fn without_titles(take found: List<Word>, titles: [Size], roster: Roster) -> List<Word> {
+  claim if heeds_list(found, roster) { heeds_list(result, roster) }
 
-  var kept = copy found.words
-  for removed, position in found.titles {
+  var kept = found
+  for removed, position in titles {
     at = position - removed
     if at == kept.size - 1 or roster.has_whole_name(letters_of(kept)) { break }
     kept.remove(at)
