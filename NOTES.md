@@ -32,44 +32,55 @@
     would without them.
 
 ## Other rules
-- The service belongs to one firm. Its admin adds the colleges, the recruiters, who see every
-  college, and the officers, who each work for one.
-- A later day's upload is a newer revision than an earlier day's "final". Within one day the filename
-  decides, since a folder is uploaded in no useful order.
+
+### Accounts
+- The service belongs to one firm, and each officer works for one college.
+- The admin and a college's own officers can also use the recruiter's routes. The admin can't use an
+  officer's. Removing an account leaves its uploads and decisions, and is also the cure for a
+  forgotten password, since the name can then be used again.
+
+### Rosters
 - A roster is CSV in UTF-8 with a heading line. It needs a column called roll (or Roll No, USN or
   Reg No) and one called name (or Student Name or Full Name). Others are ignored unless they give
   addresses. One bad line refuses the whole roster, and the reply gives its number.
-- A student counts as `changed` if their `emails` differ, even just in order, or because a classmate's
-  row now has one of them. A cell with two addresses in it gives neither.
-- A student doesn't "have" an address that's on a classmate's row too. So a link doesn't remember it,
-  it doesn't stop a link from following its student's other address, and gaining one isn't a change.
-- Any Unicode white space counts as a space in an address, and its 254 bytes are counted in lower case.
+- Roll numbers are compared without case or punctuation, have to be unique that way, and need a digit.
+- A roster has at most 5,000 students and 5 MiB. A roll number has at most 40 bytes, and a name 200
+  bytes and 12 parts.
+- A student counts as `changed` even if just the order of their `emails` differs, or a classmate's row now
+  has one of them.
 - Saving a roster or a list of ignored words waits for every file to be matched, which takes a minute
   or two for a full college with long names. If the other of the two changes meanwhile, the matching
   starts over. After ten minutes it gets a 503, and the old roster or list stays.
 - Two rosters, or two lists, that are sent at once count in the order that the service finished reading
   them, so the first may get `superseded`. It's told so only once its matching is done.
-- A list's 200 words are counted as they're sent, with any repeats. JSON that isn't just a `words` list
-  of texts gets `bad_words` too. The body has at most 5 MiB, and a list may come before the roster.
-- A listed word isn't looked for inside another, so `priya'sinfosys` has the word
-  sinfosys. It's set aside before "cv" or "final" is looked for inside it, so Cvent can be listed.
-  Unlike a built-in word, it isn't found in `NITTresume` or `nittinfosys`.
-- The "two of one name's parts run together" that keep a listed word are any two of its words, in either
-  order, unless both are initials.
-- Roll numbers are compared without case or punctuation, have to be unique that way, and need a digit.
-- A roster has at most 5,000 students and 5 MiB. A roll number has at most 40 bytes, and a name 200
-  bytes and 12 parts.
+
+### Files
 - A file has 1 byte to 10 MiB, and its name at most 255 bytes. A college has at most 10,000 files and
   20 GiB. Any type of file is taken, and files may come before the roster.
-- A file with the same name and content as one that the college has isn't added again. The reply is
-  200 with the earlier file, whose decision and time of upload stay as they were. If it had no sender,
-  it gains this one and is matched again.
-- A number that may be a count is still another student's roll number, so a student's `Resume 2.pdf`
-  waits as `sender_disagrees` if a classmate has the roll number 2.
-- A link remembers only the addresses that its student had then. To give an older link the ones that
-  they have now, an officer links the file again.
+- An upload gets 201 if it adds a file, and 200 if it's a repeat.
+- Saving a roster or a list matches the files again even if it's the same as before.
+- A student whose only files are doubtful or rejected counts as having none.
+- A recruiter's download is named for the student, and keeps its extension only if that's of a
+  common document or picture format.
+
+### Addresses
+- Any Unicode white space counts as a space in an address, and its 254 bytes are counted in lower case.
+  A cell with two addresses in it gives neither.
+- A link doesn't remember an address that's on two students' rows. Such an address doesn't stop a link from
+  following its student's other one, and gaining it isn't a change.
 - A student's `waiting` counts the files that they sent, whoever those name, including any that wait
   as `student_gone`.
+
+### Decisions
+- If two officers decide the same file, the later decision stands. Deleting a file deletes its decision.
+- An automatic link isn't a decision. An officer can make one last by linking the file themselves.
+- To give an older link the addresses that its student has now, an officer links the file again.
+- Between two rosters, a part is replaced if each name has one that the other can't account for. One
+  correction may mix misspellings, initials and added parts, and a misspelled part counts as shared.
+- Accents don't make two names different, but a space or a number does. Saikrishna for Sai Krishna
+  is a correction, and so is Amit Kumar 2 for Amit Kumar 1, unless that was a classmate's name.
+
+### Names
 - A typo is a letter that's added, dropped, changed or swapped, and not the first. A name part may
   have one from five letters on, and two from nine.
 - A title is before a name if any word that isn't set aside comes later, so "Nair, Ms. Priya" has one
@@ -88,8 +99,9 @@
 - Where Md or Kr could be a short form or two initials, it's whichever leaves less of the two names
   unexplained, and a short form if that's a tie. A roster's MD or KR stands for two of a filename's
   words, one of them a longer form, only if the rest of the name is there too.
-- M D and K.R., written apart, are only initials. A roster's Md or Kr can always be read that way
-  too, so Md Khan to Manoj Khan reads as a correction.
+- M D and K.R., written apart, are only initials. A roster's Md or Kr can always be read that way too.
+
+### Roll numbers, dates and versions
 - A number that isn't a roll number on the roster holds a file as `unknown_roll` if it's shaped like
   one or has three or more digits, as a phone number does. Years, dates and the end of the leading
   student's own roll number don't. Other numbers of one or two digits are ignored.
@@ -100,6 +112,12 @@
 - A word beside a roll number that's neither the student's name nor a known word such as "resume"
   counts as a contradiction, unless their whole name is there too and no classmate's name scores 50.
   So does a name on the roster that fits them only with an initial, as Varun fits Arun Verma.
+- A version or a copy number is at most 99, and the day of a date is neither. Only the 1 of v1.2
+  counts. Two digits that are a roll number on the roster are read as that, even in `(12)`.
+- Unless it's written as in `v2`, a number is no version if it's followed by st, nd, rd or th, by a
+  month's name, or by a hyphen and a digit with no space between. So `ver2 Dec` has none.
+
+### Words that are set aside, and other papers
 - The s of "Priya's" isn't an initial, and nor is the v of "resumev2". The usual extensions of
   documents, pictures and archives are set aside, and any other is read as a word.
 - A built-in word in capitals keeps its last letter before another, or before a listed word, a version
@@ -107,28 +125,14 @@
   throughout, only resume, cv, final, updated and latest are found beside a name, so `priyaitresume` has
   the word priyait, and `resumespriya` has spriya. A few names such as Marjan and Janit, and any on the
   roster, aren't read as built-in words joined.
-- CVR or CVS is initials if a student has just those initials in a row. Otherwise its CV is set aside,
-  so `Priya CVR` can go to Priya Reddy.
+- CVR or CVS is initials if a student has just those initials in a row. Otherwise its CV is set aside.
+- A list's 200 words are counted as they're sent, with any repeats. JSON that isn't just a `words` list
+  of texts gets `bad_words` too. The body has at most 5 MiB, and a list may come before the roster.
+- A listed word isn't looked for inside another, so `priya'sinfosys` has the word
+  sinfosys. It's set aside before "cv" or "final" is looked for inside it, so Cvent can be listed.
+  Unlike a built-in word, it isn't found in `NITTresume` or `nittinfosys`.
+- The "two of one name's parts run together" that keep a listed word are any two of its words, in either
+  order, unless both are initials.
 - In the list of other papers, a word ends at punctuation, a digit or a new capital, so `RahulPhoto`
   has photo and `finalmarksheet` has no marksheet. The CV of a roll number such as 21CV001 isn't the
   word CV, and nor is C.V., but a student's initials are if they're written as CV.
-- A version or a copy number is at most 99, and the day of a date is neither. Only the 1 of v1.2
-  counts. Two digits that are a roll number on the roster are read as that, even in `(12)`.
-- Unless it's written as in `v2`, a number is no version if it's followed by st, nd, rd or th, by a
-  month's name, or by a hyphen and a digit with no space between. So `ver2 Dec` has none. Other numbers
-  still can be, so `Resume'27` is version 27, and `Resume 28.12` is version 28.
-- An automatic link isn't a decision, so a new roster can move it or send it to review. An officer
-  can make one last by linking the file themselves.
-- Between two rosters, a part is replaced if each name has one that the other can't account for. One
-  correction may mix misspellings, initials and added parts, and a misspelled part counts as shared.
-- Accents don't make two names different, but a space or a number does. Saikrishna for Sai Krishna
-  is a correction, and so is Amit Kumar 2 for Amit Kumar 1, unless that was a classmate's name.
-- A stored file is matched again when its college next saves a roster or a list, even if that's the
-  same as before, or when it gains a sender. Until then it keeps its last result.
-- If two officers decide the same file, the later decision stands. Deleting a file deletes its decision.
-- A student whose only files are doubtful or rejected counts as having none.
-- A recruiter's download is named for the student, and keeps its extension only if that's of a
-  common document or picture format.
-- The admin and a college's own officers can also use the recruiter's routes. The admin can't use an
-  officer's. Removing an account leaves its uploads and decisions, and is also the cure for a
-  forgotten password, since the name can then be used again.
