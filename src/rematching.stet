@@ -42,11 +42,9 @@ pub fn save(
   turn: Turn,
 ) -> Response {
   loop {
-    return try_to_save(
-      caller, request, college, new, turn,
-    ) catch error.Error { code: "out_of_date", .. } {
-      continue
-    }
+    {
+      return try_to_save(caller, request, college, new, turn)
+    } catch error.Error { code: "out_of_date", .. } {}
   }
 }
 
