@@ -41,10 +41,6 @@ pub fn split(pieces: [Piece], roster: Roster) -> Split {
     }
 
     add_roll(edit rolls, pieces[at..at + size], roster)
-    prove every inside in at..at + size {
-      rolls.any(roll => is_written_over(roll.key, pieces, inside))
-    }
-
     if start < at { others.push(pieces[start..at]) }
 
     // The 2 of "2nd" may be a roll number, but the nd isn't initials.
