@@ -70,6 +70,15 @@ test "a student whose addresses changed counts as changed" with scenarios {
   })
 }
 
+test "a student whose addresses only change places counts as changed" with scenarios {
+  with_server(() => {
+    officer = add_class("21CS001,Priya Nair,a@c.in,b@c.in")
+    expect put_roster(officer, "21CS001,Priya Nair,b@c.in,a@c.in").body
+      == `{"students":1,"added":0,"removed":0,"changed":1}`
+    expect officer.get("/colleges/nitt/students/21CS001").json_at("emails") == `["b@c.in","a@c.in"]`
+  })
+}
+
 test "a new roster matches every file again" with scenarios {
   with_server(() => {
     officer = add_college("nitt")
